@@ -1,0 +1,14 @@
+// The rules that every change to the saved data has to pass, whichever mutation makes it. Each
+// compares the State before the change with the State after it. rules.tests breaks them on purpose.
+import server/saved_state { Tx }
+import ./roles { Role }
+import ./state { State }
+
+pub fn names_are_own(before: State, after: State, tx: Tx) -> Bool {
+  tx.role >= Role.manager.rank()
+    or after.names.all_changes(before.names, (id, _, _) => id == tx.user_id)
+}
+
+pub fn manager_sets_up(before: State, after: State, tx: Tx) -> Bool {
+  tx.role >= Role.manager.rank() or after.firms.all_changes(before.firms, (_, _, _) => false)
+}
