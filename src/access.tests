@@ -13,6 +13,7 @@ test "each route keeps users apart" with scenarios {
   access_test.run(play, set_up_users, [
     :shared("/_calls/account/join"),
     :shared("/_calls/reset/*"),
+    :shared("/_calls/job/setup"),
   ])
 }
 
@@ -33,7 +34,7 @@ test "only a manager can tell what someone's email address is" with scenarios {
 }
 
 // List what a lower role may use after `except`, so that a route that's added later is refused too.
-const only_for_managers = "/_calls/people/* /_calls/firms/* except /_calls/firms/list"
+const only_for_managers = "/_calls/people/* /_calls/firms/* /_calls/job/* except /_calls/job/setup"
 
 // This is called for each of two users, on one server. If the test can't make an export work, it
 // prints a line to add here, and a release waits for that.
@@ -45,7 +46,10 @@ fn set_up_users(name: Str) -> Customer {
   Customer {
     people: [user],
     staff: [copy admin, copy chief],  // They may see every user's data.
-    staff_only: ["/_calls/people/*", "/_calls/firms/*"],
+    staff_only: [
+      "/_calls/people/*", "/_calls/firms/*", "/_calls/job/set_road", "/_calls/job/add_kind",
+      "/_calls/job/change_kind", "/_calls/job/issue_revision",
+    ],
     refused: [(signed_out, "/_calls/account/me"), (chief, only_for_managers)],
     leavers: [(leaver, admin.new_call(Server.people.set_disabled(leaver_id, true)))],
   }

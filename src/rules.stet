@@ -10,5 +10,13 @@ pub fn names_are_own(before: State, after: State, tx: Tx) -> Bool {
 }
 
 pub fn manager_sets_up(before: State, after: State, tx: Tx) -> Bool {
-  tx.role >= Role.manager.rank() or after.firms.all_changes(before.firms, (_, _, _) => false)
+  is_unchanged = after.road == before.road
+    and after.firms.all_changes(before.firms, (_, _, _) => false)
+    and after.kinds.all_changes(before.kinds, (_, _, _) => false)
+    and after.revisions.all_changes(before.revisions, (_, _, _) => false)
+  is_unchanged or tx.role >= Role.manager.rank()
+}
+
+pub fn revisions_are_fixed(before: State, after: State) -> Bool {
+  after.revisions.all_old_rows(before.revisions, _ => false)
 }

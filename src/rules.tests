@@ -1,5 +1,6 @@
 // These tests break each rule on purpose. The mutations never do, so nothing else would notice if
 // a rule were weakened or removed.
+import ../share/points { Run }
 
 // Makes one change as Ann in this role, and returns the name of the rule that stops it.
 fn broken_by(role: Role, before: State, change: fn(edit State)) -> Text? {
@@ -16,8 +17,34 @@ test "only a manager sets someone else's name" {
     == "only a manager sets someone else's name"
 }
 
+fn revision(name: state.RevisionName) -> state.Revision {
+  state.Revision { name, summary: "", issued_at: Moment.epoch() }
+}
+
+fn set_up(edit db: State, part: Int) {
+  match part {
+    0 => db.firms.put("apex", "Apex")
+    1 => db.kinds.put("slope", state.Kind { name: "Slope", price: 20 })
+    2 => db.revisions.put(1, revision("A"))
+    else => db.road = state.Road { name: "Route 9", run: Run { first: 0, last: 9 } }
+  }
+}
+
 test "only a manager sets up the job" {
-  expect broken_by(:manager, State {}, db => db.firms.put("apex", "Apex")) is none
-  expect broken_by(each(:foreman, :crew_chief), State {}, db => db.firms.put("apex", "Apex"))
+  part = each(0..4)
+  expect broken_by(:manager, State {}, db => set_up(edit db, part)) is none
+  expect broken_by(each(:foreman, :crew_chief), State {}, db => set_up(edit db, part))
     == "only a manager sets up the job"
+}
+
+fn new_job() -> State {
+  var db = State {}
+  for part in 0..4 { set_up(edit db, part) }
+  db
+}
+
+test "a revision is never changed or taken back" {
+  rule = "a revision is never changed"
+  expect broken_by(:manager, new_job(), db => db.revisions.put(1, revision("B"))) == rule
+  expect broken_by(:manager, new_job(), db => db.revisions.remove(1)) == rule
 }

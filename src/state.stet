@@ -1,8 +1,11 @@
 // What the server saves, and the rules that it follows. Rows are held in memory, and each change is
 // synced to a log on disk before the reply is sent.
+import calls
 import server/members
 import server/saved_state
 import server/store
+import ../share/money { Price }
+import ../share/points { Run }
 import ./roles { Role }
 import ./rules
 
@@ -13,13 +16,32 @@ pub type UserName = Text
 pub type Name = Text
   where not it.is_blank() and it.char_count() <= 60, "Enter a name of up to 60 characters."
 
+pub type RevisionName = Text
+  where not it.is_blank() and it.char_count() <= 16, "Enter a name of up to 16 characters."
+
+pub type Note = Text where it.char_count() <= 500, "Keep that to 500 characters."
+
+pub data Road { name: Name, run: Run }
+pub data Kind { name: Name, price: Price }
+pub data Revision { name: RevisionName, summary: Note, issued_at: Moment }
+
 pub type State {
+  pub road: Road? = none,
   // By user id. Show these to others, and not email addresses.
   pub names: store.Table<Text, UserName> = store.Table(),
-  pub firms: store.Table<Text, Name> = store.Table(),  // by id
+  pub firms: store.Table<Text, Name> = store.Table(),         // by id
+  pub kinds: store.Table<Text, Kind> = store.Table(),         // by id
+  pub revisions: store.Table<Int, Revision> = store.Table(),  // by number, from 1
 }
 
 pub State is store.Tables
+
+// This is 0 until the first revision is issued.
+pub fn State.current_revision(self) -> Int { @revisions.size() }
+
+pub fn State.kind(self, id: Str) -> Kind {
+  @kinds.get(id) else fail calls.not_found("There's no such kind of stake.")
+}
 
 pub const database = saved_state.Database<State>.new()
 
@@ -41,9 +63,10 @@ pub State is saved_state.Stored {
   // This runs after every change. If a rule is broken, nothing is saved.
   fn rules(before: State, after: State, edit tx: saved_state.Tx) {
     // A new table won't compile until it's listed here, which is the time to give it a rule.
-    State { names: _, firms: _ } = after
+    State { road: _, names: _, firms: _, kinds: _, revisions: _ } = after
 
     tx.guard_rule("only a manager sets someone else's name", rules.names_are_own(before, after, tx))
     tx.guard_rule("only a manager sets up the job", rules.manager_sets_up(before, after, tx))
+    tx.guard_rule("a revision is never changed", rules.revisions_are_fixed(before, after))
   }
 }

@@ -1,0 +1,25 @@
+// The numbered points along the road.
+
+pub type Point = Int where 0 <= it <= 99_999, "Enter a point number from 0 to 99,999."
+
+// The points from `first` to `last`, with both ends included.
+pub data Run { first: Point, last: Point }
+  where first <= last, "The last point can't come before the first."
+
+pub fn Run.size(self) -> Size { @last - @first + 1 }
+
+pub fn Run.has(self, point: Int) -> Bool { @first <= point <= @last }
+
+pub fn Run.contains(self, other: Run) -> Bool { @has(other.first) and @has(other.last) }
+
+pub fn Run.overlaps(self, other: Run) -> Bool {
+  claim result == (any point in @first..=@last { other.has(point) })
+
+  @first <= other.last and other.first <= @last
+}
+
+pub fn Run.label(self) -> Text {
+  if @first == @last { "{@first}" } else { "{@first}–{@last}" }
+}
+
+expect Run { first: 7, last: 7 }.label() == "7" and Run { first: 7, last: 9 }.size() == 3

@@ -1,0 +1,84 @@
+// How the job is set up: its road, its kinds of stake and the revisions of its drawings.
+import calls { Edit, Seen }
+import server/backend { Tx, User }
+import ../share/money { Price }
+import ../share/points { Run }
+import ./access
+import ./names
+import ./state { State }
+
+pub type Name = state.Name
+pub type RevisionName = state.RevisionName
+pub type Note = state.Note
+
+pub data Road { name: Name, run: Run }
+pub data Kind { name: Name, price: Price }
+pub data ListedKind { key id: Text, kind: Kind }
+pub data ListedRevision { key number: Int, name: Text, summary: Text, issued_at: Moment }
+
+// The current revision comes first.
+pub data Setup { road: Road?, kinds: List<ListedKind>, revisions: List<ListedRevision> }
+
+fn shown_road(db: State) -> Road? { db.road.map(road => Road { name: road.name, run: road.run }) }
+
+fn shown_kind(saved: state.Kind) -> Kind { Kind { name: saved.name, price: saved.price } }
+
+export query setup(_user: User, db: State) -> Setup {
+  Setup {
+    road: shown_road(db),
+    kinds: db.kinds.all().map(row => ListedKind { id: row.key(), kind: shown_kind(row.value()) }),
+    revisions: db.revisions.all().reversed().map(row => {
+      state.Revision { name, summary, issued_at } = row.value()
+      ListedRevision { number: row.key(), name, summary, issued_at }
+    }),
+  }
+}
+
+export mutation set_road(user: User, edit db: State, change: Edit<Road?>) -> Road? {
+  access.permit(user, :manage)
+  road =
+    change.over(shown_road(db)) else fail calls.invalid("Enter the road's name and its points.")
+  db.road = state.Road { name: road.name, run: road.run }
+  road
+}
+
+export mutation add_kind(user: User, edit db: State, edit tx: Tx, kind: Kind) -> Text {
+  access.permit(user, :manage)
+  names.check_is_free(kind.name, db.kinds.all().map(row => row.value().name), "a kind of stake")
+  id = tx.new_id()
+  db.kinds.insert(id, state.Kind { name: kind.name, price: kind.price })
+  id
+}
+
+export mutation change_kind(user: User, edit db: State, id: Text, change: Edit<Kind>) -> Kind {
+  access.permit(user, :manage)
+  saved = db.kind(id)
+  kind = change.over(shown_kind(saved))
+  others = db.kinds.all().map(row => row.value().name).filter(name => name != saved.name)
+  names.check_is_free(kind.name, others, "a kind of stake")
+  db.kinds.put(id, state.Kind { name: kind.name, price: kind.price })
+  kind
+}
+
+// `replaces` is the revision that the manager saw as current, so two managers who get the same
+// drawings can't both issue them.
+export mutation issue_revision(
+  user: User,
+  edit db: State,
+  edit tx: Tx,
+  replaces: Seen<Int>,
+  name: RevisionName,
+  summary: Note,
+) {
+  access.permit(user, :manage)
+  replaces.check_unchanged(
+    db.current_revision(),
+    "Another revision has just been issued. Check that yours is still needed.",
+  )
+  names.check_is_free(name, db.revisions.all().map(row => row.value().name), "a revision")
+  db.revisions.insert(db.current_revision() + 1, state.Revision {
+    name,
+    summary,
+    issued_at: tx.now,
+  })
+}
