@@ -20,3 +20,5 @@ fieldset[name=code] { display: contents }
 .fields { display: grid; grid-template-columns: repeat(auto-fit, minmax(8rem, 1fr)); gap: 1rem }
 .short-form { max-width: 26rem }
 .row > .short { flex: 0 0 6rem }
+.who { text-align: start; line-height: 1.15 }
+.who small { display: block; font-weight: 400; color: var(--muted-foreground) }

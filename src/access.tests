@@ -3,7 +3,7 @@ import server/scenarios { anonymous }
 import server/two_worlds
 import ./account { joined, signed_in }
 import ./main { play }
-import ./people { invited }
+import ./people { Position, invited }
 
 // This fails if a user can see or change what's another's, or use what's only for staff. It finds
 // each export by itself, so keep it when you replace the example. If the app is meant to share
@@ -24,11 +24,12 @@ test "only a manager can tell what someone's email address is" with scenarios {
   set_time_limit(5m)
   two_worlds.run(play, worlds => {
     (admin, (bo, _)) = (signed_in("admin"), invited("bo"))
+    chief = Position { role: :crew_chief }
     _ = worlds.secretly_either(
       owner: admin,
       outsiders: [bo, anonymous()],
-      () => admin.post_call(Server.people.invite("Ann", "ann@example.com", :foreman)),
-      () => admin.post_call(Server.people.invite("Ann", "amy@example.com", :foreman)),
+      () => admin.post_call(Server.people.invite("Ann", "ann@example.com", chief)),
+      () => admin.post_call(Server.people.invite("Ann", "amy@example.com", chief)),
     )
   })
 }

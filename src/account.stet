@@ -1,5 +1,5 @@
 // Joining, signing in, and a user's own account.
-import calls
+import calls { Edit }
 import server/backend { Password, Session, User }
 import ../share/joining { anyone_may_join }
 import ./access
@@ -9,12 +9,23 @@ import ./state { database, State }
 
 pub type UserName = state.UserName
 
-pub fn name_of(db: State, user_id: Str) -> Text { db.names.get(user_id) else "" }
-
-pub data Me { name: Text, role: Role, allowed: List<access.Action> }
+// Only a foreman has a `firm`.
+pub data Me { name: UserName, role: Role, firm: Text?, allowed: List<access.Action> }
 
 export query me(user: User, db: State) -> Me {
-  Me { name: name_of(db, user.id), role: roles.with_rank(user.role), allowed: access.allowed(user) }
+  viewer = access.permit(db, user, :see_job)
+  Me {
+    name: db.name_of(user.id),
+    role: roles.with_rank(user.role),
+    firm: viewer.firm_id.map(id => db.firm_name(id)),
+    allowed: viewer.allowed(),
+  }
+}
+
+export mutation rename(user: User, edit db: State, change: Edit<UserName>) -> UserName {
+  name = change.over(db.name_of(user.id))
+  db.names.put(user.id, name)
+  name
 }
 
 // The page calls this twice: the first call mails a code, and the second brings it. Without that, a

@@ -10,13 +10,13 @@ pub type Name = state.Name
 pub data Firm { key id: Text, name: Name }
 
 export query list(user: User, db: State) -> List<Firm> {
-  access.permit(user, :manage)
+  _ = access.permit(db, user, :manage)
   firms = db.firms.all().map(row => Firm { id: row.key(), name: row.value() })
   firms.sorted_by(firm => unicode.lower(firm.name))
 }
 
 export mutation add(user: User, edit db: State, edit tx: Tx, name: Name) -> Text {
-  access.permit(user, :manage)
+  _ = access.permit(db, user, :manage)
   names.check_is_free(name, db.firms.all().values(), "a subcontractor")
   id = tx.new_id()
   db.firms.insert(id, name)
@@ -24,7 +24,7 @@ export mutation add(user: User, edit db: State, edit tx: Tx, name: Name) -> Text
 }
 
 export mutation rename(user: User, edit db: State, id: Text, change: Edit<Name>) -> Name {
-  access.permit(user, :manage)
+  _ = access.permit(db, user, :manage)
   saved = db.firms.get(id) else fail calls.not_found("There's no such subcontractor.")
   name = change.over(saved)
   others = db.firms.all().values().filter(other => other != saved)

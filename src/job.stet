@@ -23,7 +23,8 @@ fn shown_road(db: State) -> Road? { db.road.map(road => Road { name: road.name, 
 
 fn shown_kind(saved: state.Kind) -> Kind { Kind { name: saved.name, price: saved.price } }
 
-export query setup(_user: User, db: State) -> Setup {
+export query setup(user: User, db: State) -> Setup {
+  _ = access.permit(db, user, :see_job)
   Setup {
     road: shown_road(db),
     kinds: db.kinds.all().map(row => ListedKind { id: row.key(), kind: shown_kind(row.value()) }),
@@ -35,7 +36,7 @@ export query setup(_user: User, db: State) -> Setup {
 }
 
 export mutation set_road(user: User, edit db: State, change: Edit<Road?>) -> Road? {
-  access.permit(user, :manage)
+  _ = access.permit(db, user, :manage)
   road =
     change.over(shown_road(db)) else fail calls.invalid("Enter the road's name and its points.")
   db.road = state.Road { name: road.name, run: road.run }
@@ -43,7 +44,7 @@ export mutation set_road(user: User, edit db: State, change: Edit<Road?>) -> Roa
 }
 
 export mutation add_kind(user: User, edit db: State, edit tx: Tx, kind: Kind) -> Text {
-  access.permit(user, :manage)
+  _ = access.permit(db, user, :manage)
   names.check_is_free(kind.name, db.kinds.all().map(row => row.value().name), "a kind of stake")
   id = tx.new_id()
   db.kinds.insert(id, state.Kind { name: kind.name, price: kind.price })
@@ -51,7 +52,7 @@ export mutation add_kind(user: User, edit db: State, edit tx: Tx, kind: Kind) ->
 }
 
 export mutation change_kind(user: User, edit db: State, id: Text, change: Edit<Kind>) -> Kind {
-  access.permit(user, :manage)
+  _ = access.permit(db, user, :manage)
   saved = db.kind(id)
   kind = change.over(shown_kind(saved))
   others = db.kinds.all().map(row => row.value().name).filter(name => name != saved.name)
@@ -70,7 +71,7 @@ export mutation issue_revision(
   name: RevisionName,
   summary: Note,
 ) {
-  access.permit(user, :manage)
+  _ = access.permit(db, user, :manage)
   replaces.check_unchanged(
     db.current_revision(),
     "Another revision has just been issued. Check that yours is still needed.",

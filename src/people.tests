@@ -1,27 +1,42 @@
-import test_tabs { open_tab }
+import test_tabs { css }
 import server/scenarios { TestClient, anonymous, checkpoint }
 import ./account { mailed_code, signed_in }
+import ./firms
 import ./main { play }
 import ./people
 import ./reset
 import ./roles { Role }
 
-// Returns someone whom the admin has invited, and their account's id.
-pub fn invited(name: Str, role: Role = :foreman) -> (TestClient, Text) {
+// Returns someone whom the manager has invited, and their account's id. A foreman gets a firm of
+// their own, unless `firm` names one.
+pub fn invited(name: Str, role: Role = :foreman, firm: Str? = none) -> (TestClient, Text) {
   (admin, since) = (signed_in("admin"), checkpoint())
-  admin.send(Server.people.invite(name, "{name}@example.com", role))
+  var position = Position { role }
+  if role is :foreman {
+    position.firm_id = firm_named(admin, firm else "{name} & Sons")
+  }
+
+  admin.send(Server.people.invite(name, "{name}@example.com", position))
   anonymous().send(Server.reset.set_password(mailed_code(name, since), "a-password"))
   (signed_in(name), id_of(admin, name))
 }
 
+// Returns the firm's id, and adds the firm if it's new.
+pub fn firm_named(manager: TestClient, name: Str) -> Text {
+  known = manager.send(Server.firms.list())
+  known.first_where(firm => firm.name == name)?.id else manager.send(Server.firms.add(name))
+}
+
 fn id_of(staff: TestClient, name: Str) -> Text {
   everyone = staff.send(Server.people.list())
-  copy (everyone.first_where(it => it.email == "{name}@example.com") else panic("not listed")).id
+  copy (everyone.first_where(it => it.email.lower_ascii() == "{name.lower_ascii()}@example.com")
+    else panic("not listed")).id
 }
 
 test "a manager invites another, demotes them, and disables them" with scenarios, test_tabs {
   play(() => {
     (office, since) = (signed_in("admin").open_tab("/people"), checkpoint())
+    office.click("Invite someone")
     office.type("Their name", "ann")
     office.type("Their email", "ann@example.com")
     office.type("Their role", "Project manager")
@@ -30,9 +45,13 @@ test "a manager invites another, demotes them, and disables them" with scenarios
 
     ann = signed_in("ann")
     expect ann.send(Server.people.list()).size == 2
-    office.click("Make ann@example.com foreman")
+    office.click("Actions for ann@example.com")
+    office.click("Change role or firm")
+    office.type("Their role", "Crew chief")
+    office.click("Save")
     expect ann.send(Server.people.list()) fails e and e.kind is :forbidden
-    office.click("Disable ann@example.com")
+    office.click("Actions for ann@example.com")
+    office.click("Disable")
     expect ann.send(Server.people.list()) fails e and e.kind is :signed_out
   })
 }
@@ -40,9 +59,10 @@ test "a manager invites another, demotes them, and disables them" with scenarios
 test "a crew chief can't invite, promote or disable anyone" with scenarios {
   play(() => {
     ((ann, ann_id), (_, bo_id)) = (invited("ann", :crew_chief), invited("bo"))
-    inviting = Server.people.invite("cy", "cy@example.com", :crew_chief)
+    inviting = Server.people.invite("cy", "cy@example.com", Position { role: :crew_chief })
     expect ann.send(inviting) fails e and e.kind is :forbidden
-    expect ann.send(Server.people.set_role(ann_id, :manager)) fails e and e.kind is :forbidden
+    promotion = Edit.of(Position { role: :crew_chief }, Position { role: :manager })
+    expect ann.send(Server.people.set_position(ann_id, promotion)) fails e and e.kind is :forbidden
     expect ann.send(Server.people.set_disabled(bo_id, true)) fails e and e.kind is :forbidden
   })
 }
@@ -53,5 +73,21 @@ test "a manager can disable another, even the first, but not themselves" with sc
     ann.send(Server.people.set_disabled(id_of(ann, "admin"), true))
     expect first.send(Server.people.list()) fails e and e.kind is :signed_out
     expect ann.send(Server.people.set_disabled(ann_id, true)) fails e and e.kind is :forbidden
+  })
+}
+
+test "a foreman has to be given a firm" with scenarios, test_tabs {
+  play(() => {
+    manager = signed_in("admin")
+    _ = firm_named(manager, "Apex Curb")
+    office = manager.open_tab("/people")
+    office.click("Invite someone")
+    office.type("Their name", "Ann")
+    office.type("Their email", "ann@example.com")
+    office.click("Invite")
+    expect office.is_visible("Choose the subcontractor that this foreman works for.")
+    office.type("Their firm", "Apex Curb")
+    office.click("Invite")
+    expect office.texts(css("tbody td"))[1..4] == ["Foreman", "Apex Curb", "ann@example.com"]
   })
 }

@@ -12,6 +12,7 @@ pub fn names_are_own(before: State, after: State, tx: Tx) -> Bool {
 pub fn manager_sets_up(before: State, after: State, tx: Tx) -> Bool {
   is_unchanged = after.road == before.road
     and after.firms.all_changes(before.firms, (_, _, _) => false)
+    and after.employers.all_changes(before.employers, (_, _, _) => false)
     and after.kinds.all_changes(before.kinds, (_, _, _) => false)
     and after.revisions.all_changes(before.revisions, (_, _, _) => false)
   is_unchanged or tx.role >= Role.manager.rank()

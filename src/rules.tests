@@ -26,12 +26,13 @@ fn set_up(edit db: State, part: Int) {
     0 => db.firms.put("apex", "Apex")
     1 => db.kinds.put("slope", state.Kind { name: "Slope", price: 20 })
     2 => db.revisions.put(1, revision("A"))
+    3 => db.employers.put("ann", "apex")
     else => db.road = state.Road { name: "Route 9", run: Run { first: 0, last: 9 } }
   }
 }
 
 test "only a manager sets up the job" {
-  part = each(0..4)
+  part = each(0..5)
   expect broken_by(:manager, State {}, db => set_up(edit db, part)) is none
   expect broken_by(each(:foreman, :crew_chief), State {}, db => set_up(edit db, part))
     == "only a manager sets up the job"
@@ -39,7 +40,7 @@ test "only a manager sets up the job" {
 
 fn new_job() -> State {
   var db = State {}
-  for part in 0..4 { set_up(edit db, part) }
+  for part in 0..5 { set_up(edit db, part) }
   db
 }
 

@@ -30,6 +30,7 @@ pub type State {
   // By user id. Show these to others, and not email addresses.
   pub names: store.Table<Text, UserName> = store.Table(),
   pub firms: store.Table<Text, Name> = store.Table(),         // by id
+  pub employers: store.Table<Text, Text> = store.Table(),     // each foreman's firm, by user id
   pub kinds: store.Table<Text, Kind> = store.Table(),         // by id
   pub revisions: store.Table<Int, Revision> = store.Table(),  // by number, from 1
 }
@@ -38,6 +39,10 @@ pub State is store.Tables
 
 // This is 0 until the first revision is issued.
 pub fn State.current_revision(self) -> Int { @revisions.size() }
+
+pub fn State.name_of(self, user_id: Str) -> UserName { @names.get(user_id) else "Someone" }
+
+pub fn State.firm_name(self, id: Str) -> Text { @firms.get(id) else panic("firms aren't removed") }
 
 pub fn State.kind(self, id: Str) -> Kind {
   @kinds.get(id) else fail calls.not_found("There's no such kind of stake.")
@@ -63,7 +68,7 @@ pub State is saved_state.Stored {
   // This runs after every change. If a rule is broken, nothing is saved.
   fn rules(before: State, after: State, edit tx: saved_state.Tx) {
     // A new table won't compile until it's listed here, which is the time to give it a rule.
-    State { road: _, names: _, firms: _, kinds: _, revisions: _ } = after
+    State { road: _, names: _, firms: _, employers: _, kinds: _, revisions: _ } = after
 
     tx.guard_rule("only a manager sets someone else's name", rules.names_are_own(before, after, tx))
     tx.guard_rule("only a manager sets up the job", rules.manager_sets_up(before, after, tx))

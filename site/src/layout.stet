@@ -60,7 +60,9 @@ view AccountMenu(me: Me) {
   <div class="row">
     <menus.Menu class="ghost" aria-label="Account">
       view label() {
-        <Avatar name={me.name}/> <span class="wide-only">{me.name}</span>
+        <Avatar name={me.name}/> <span class="wide-only who">
+          {me.name} <small>{me.firm else role_label(me.role)}</small>
+        </span>
       }
       <menus.MenuLink href="/account">"Your account"</menus.MenuLink>
       if me.allowed.has(:manage) { <menus.MenuLink href="/people">"People"</menus.MenuLink> }
