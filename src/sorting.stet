@@ -1,0 +1,45 @@
+// Sorts requested points into classes, by comparing them with what the crew has set before.
+import ../share/classes { Class, Strip }
+import ../share/points { Point, Run }
+
+// One trip by the crew, which set a kind of stake at each point of `run` but the `skipped` ones.
+pub data Staking { kind_id: Text, revision: Int, run: Run, skipped: List<Point> }
+
+pub fn Staking.did_set(self, kind_id: Str, point: Int) -> Bool {
+  @run.has(point) and @kind_id == kind_id and not @skipped.has(point)
+}
+
+// This says what `did_set` does, apart from it, so that a slip there would break the claims.
+spec fn sets(staking: Staking, kind_id: Str, point: Int) -> Bool {
+  staking.kind_id == kind_id
+    and staking.run.first <= point <= staking.run.last
+    and (every skipped in staking.skipped { skipped != point })
+}
+
+pub fn classify(history: [Staking], kind_id: Str, point: Int, current_revision: Int) -> Class {
+  claim (result == :repeat) == (any staking in history {
+    sets(staking, kind_id, point) and staking.revision == current_revision
+  })
+
+  claim (result == :new) == (every staking in history { not sets(staking, kind_id, point) })
+
+  var class = Class.new
+  for staking in history {
+    if not staking.did_set(kind_id, point) { continue }
+    if staking.revision == current_revision { return :repeat }
+    class = :redesigned
+  }
+
+  class
+}
+
+pub fn sort(history: [Staking], kind_id: Str, run: Run, current_revision: Int) -> Strip {
+  claim result.run == run
+  claim every point in run.first..=run.last {
+    result.class_at(point) == classify(history, kind_id, point, current_revision)
+  }
+
+  classes =
+    List.filled_by(run.size(), i => classify(history, kind_id, run.first + i, current_revision))
+  Strip { run, classes }
+}
