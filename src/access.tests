@@ -1,7 +1,9 @@
+import calls { Seen }
 import server/access_test { Customer }
 import server/scenarios { anonymous }
 import server/two_worlds
 import ./account { joined, signed_in }
+import ./job
 import ./main { play }
 import ./people { Position, invited }
 
@@ -44,12 +46,14 @@ fn set_up_users(name: Str) -> Customer {
   expect signed_out.post("/_calls/sign_out", "").status() == 204
   ((chief, _), (leaver, leaver_id)) =
     (invited("chief-{name}", :crew_chief), invited("left-{name}", :manager))
+  current = admin.send(Server.job.setup()).revisions.size
+  admin.send(Server.job.issue_revision(Seen.of(current), "Rev {current + 1}", ""))
   Customer {
     people: [user],
     staff: [copy admin, copy chief],  // They may see every user's data.
     staff_only: [
-      "/_calls/people/*", "/_calls/firms/*", "/_calls/job/set_road", "/_calls/job/add_kind",
-      "/_calls/job/change_kind", "/_calls/job/issue_revision",
+      "/_calls/people/*", "/_calls/firms/*", "/_calls/book/*", "/_calls/job/set_road",
+      "/_calls/job/add_kind", "/_calls/job/change_kind", "/_calls/job/issue_revision",
     ],
     refused: [(signed_out, "/_calls/account/me"), (chief, only_for_managers)],
     leavers: [(leaver, admin.new_call(Server.people.set_disabled(leaver_id, true)))],

@@ -11,7 +11,10 @@ pub type Name = state.Name
 pub type RevisionName = state.RevisionName
 pub type Note = state.Note
 
+// The limit keeps the map of the whole road quick to work out.
 pub data Road { name: Name, run: Run }
+  where run.size() <= 10_000, "A road can have up to 10,000 points."
+
 pub data Kind { name: Name, price: Price }
 pub data ListedKind { key id: Text, kind: Kind }
 pub data ListedRevision { key number: Int, name: Text, summary: Text, issued_at: Moment }
@@ -82,4 +85,18 @@ export mutation issue_revision(
     summary,
     issued_at: tx.now,
   })
+}
+
+// Refuses stakes that don't belong on this job.
+pub fn check_can_stake(db: State, kind_id: Str, run: Run) {
+  road = db.road else fail calls.invalid("The project manager hasn't set up the road yet.")
+  if db.current_revision() == 0 {
+    fail calls.invalid("The project manager hasn't issued any drawings yet.")
+  }
+
+  if not road.run.contains(run) {
+    fail calls.invalid("This road's points are {road.run.label()}.")
+  }
+
+  _ = db.kind(kind_id)
 }

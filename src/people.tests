@@ -16,7 +16,7 @@ pub fn invited(name: Str, role: Role = :foreman, firm: Str? = none) -> (TestClie
     position.firm_id = firm_named(admin, firm else "{name} & Sons")
   }
 
-  admin.send(Server.people.invite(name, "{name}@example.com", position))
+  admin.send(Server.people.invite(name, "{name.lower_ascii()}@example.com", position))
   anonymous().send(Server.reset.set_password(mailed_code(name, since), "a-password"))
   (signed_in(name), id_of(admin, name))
 }

@@ -21,3 +21,7 @@ pub fn manager_sets_up(before: State, after: State, tx: Tx) -> Bool {
 pub fn revisions_are_fixed(before: State, after: State) -> Bool {
   after.revisions.all_old_rows(before.revisions, _ => false)
 }
+
+pub fn chief_keeps_book(before: State, after: State, tx: Tx) -> Bool {
+  after.book.all_changes(before.book, (_, _, _) => tx.role == Role.crew_chief.rank())
+}

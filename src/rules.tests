@@ -1,6 +1,8 @@
 // These tests break each rule on purpose. The mutations never do, so nothing else would notice if
 // a rule were weakened or removed.
 import ../share/points { Run }
+import ./cast { march }
+import ./sorting { Staking }
 
 // Makes one change as Ann in this role, and returns the name of the rule that stops it.
 fn broken_by(role: Role, before: State, change: fn(edit State)) -> Text? {
@@ -48,4 +50,16 @@ test "a revision is never changed or taken back" {
   rule = "a revision is never changed"
   expect broken_by(:manager, new_job(), db => db.revisions.put(1, revision("B"))) == rule
   expect broken_by(:manager, new_job(), db => db.revisions.remove(1)) == rule
+}
+
+// Slope stakes at points 0 to 3, from revision 1.
+fn entry() -> state.Entry {
+  staking = Staking { kind_id: "slope", revision: 1, run: Run { first: 0, last: 3 }, skipped: [] }
+  state.Entry { staking, set_on: march(1), note: "", chief_id: "ann" }
+}
+
+test "only a crew chief writes in the field book" {
+  expect broken_by(:crew_chief, new_job(), db => db.book.put(1, entry())) is none
+  expect broken_by(each(:foreman, :manager), new_job(), db => db.book.put(1, entry()))
+    == "only a crew chief writes in the field book"
 }

@@ -1,6 +1,7 @@
 // What the server saves, and the rules that it follows. Rows are held in memory, and each change is
 // synced to a log on disk before the reply is sent.
 import calls
+import time
 import server/members
 import server/saved_state
 import server/store
@@ -8,6 +9,7 @@ import ../share/money { Price }
 import ../share/points { Run }
 import ./roles { Role }
 import ./rules
+import ./sorting { Staking }
 
 // A form shows the message that follows each `where`.
 pub type UserName = Text
@@ -25,14 +27,24 @@ pub data Road { name: Name, run: Run }
 pub data Kind { name: Name, price: Price }
 pub data Revision { name: RevisionName, summary: Note, issued_at: Moment }
 
+// One entry in the crew's field book.
+pub data Entry { staking: Staking, set_on: time.Date, note: Note, chief_id: Text }
+
+pub data BookIndexes { kind: store.Index<Text> }
+
+pub BookIndexes is store.Indexes<Int, Entry> {
+  fn add_keys(edit self, _number: Int, entry: Entry) { @kind.add(entry.staking.kind_id) }
+}
+
 pub type State {
   pub road: Road? = none,
   // By user id. Show these to others, and not email addresses.
   pub names: store.Table<Text, UserName> = store.Table(),
-  pub firms: store.Table<Text, Name> = store.Table(),         // by id
-  pub employers: store.Table<Text, Text> = store.Table(),     // each foreman's firm, by user id
-  pub kinds: store.Table<Text, Kind> = store.Table(),         // by id
+  pub firms: store.Table<Text, Name> = store.Table(),  // by id
+  pub employers: store.Table<Text, Text> = store.Table(),  // each foreman's firm, by user id
+  pub kinds: store.Table<Text, Kind> = store.Table(),  // by id
   pub revisions: store.Table<Int, Revision> = store.Table(),  // by number, from 1
+  pub book: store.Table<Int, Entry, store.InMemory, BookIndexes> = store.Table(),  // likewise
 }
 
 pub State is store.Tables
@@ -44,8 +56,28 @@ pub fn State.name_of(self, user_id: Str) -> UserName { @names.get(user_id) else 
 
 pub fn State.firm_name(self, id: Str) -> Text { @firms.get(id) else panic("firms aren't removed") }
 
+pub fn State.kind_name(self, id: Str) -> Text {
+  @kinds.get(id)?.name else panic("kinds aren't removed")
+}
+
+pub fn State.revision_name(self, number: Int) -> Text {
+  @revisions.get(number)?.name else panic("revisions aren't removed")
+}
+
 pub fn State.kind(self, id: Str) -> Kind {
   @kinds.get(id) else fail calls.not_found("There's no such kind of stake.")
+}
+
+// What the crew has set of one kind of stake.
+pub fn State.history(self, kind_id: Str) -> List<Staking> {
+  @book.all_with_key(it => it.kind, kind_id).values().map(entry => entry.staking)
+}
+
+// Returns the entry's number.
+pub fn State.add_entry(edit self, take entry: Entry) -> Int {
+  number = @book.size() + 1
+  @book.insert(number, entry)
+  number
 }
 
 pub const database = saved_state.Database<State>.new()
@@ -68,10 +100,14 @@ pub State is saved_state.Stored {
   // This runs after every change. If a rule is broken, nothing is saved.
   fn rules(before: State, after: State, edit tx: saved_state.Tx) {
     // A new table won't compile until it's listed here, which is the time to give it a rule.
-    State { road: _, names: _, firms: _, employers: _, kinds: _, revisions: _ } = after
+    State { road: _, names: _, firms: _, employers: _, kinds: _, revisions: _, book: _ } = after
 
     tx.guard_rule("only a manager sets someone else's name", rules.names_are_own(before, after, tx))
     tx.guard_rule("only a manager sets up the job", rules.manager_sets_up(before, after, tx))
     tx.guard_rule("a revision is never changed", rules.revisions_are_fixed(before, after))
+    tx.guard_rule(
+      "only a crew chief writes in the field book",
+      rules.chief_keeps_book(before, after, tx),
+    )
   }
 }

@@ -38,6 +38,11 @@ pub view Shell(children: view()) in Layout {
     <header class="dark">
       <Brand/>
       <nav>
+        if @me.allowed.has(:see_every_firm) {
+          <a href="/book" aria-current={current("book")}>
+            <Icon name={icons.notebook_pen}/>"Field book"
+          </a>
+        }
         if @me.allowed.has(:manage) {
           <a href="/job" aria-current={current("job")}><Icon name={icons.settings}/>"Job"</a>
         }
