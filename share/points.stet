@@ -12,10 +12,14 @@ pub fn Run.has(self, point: Int) -> Bool { @first <= point <= @last }
 
 pub fn Run.contains(self, other: Run) -> Bool { @has(other.first) and @has(other.last) }
 
-pub fn Run.overlaps(self, other: Run) -> Bool {
-  claim result == (any point in @first..=@last { other.has(point) })
+// The points that are in both runs, if there are any.
+pub fn Run.shared_with(self, other: Run) -> Run? {
+  claim every point: Int {
+    (result is some(both) and both.has(point)) == (@has(point) and other.has(point))
+  }
 
-  @first <= other.last and other.first <= @last
+  (first, last) = (max(@first, other.first), min(@last, other.last))
+  if first <= last { Run { first, last } } else { none }
 }
 
 pub fn Run.label(self) -> Text {

@@ -3,6 +3,8 @@
 /* The build works out the page's colors from this one. `stet doc PAGE-PARTS.look` has the other settings, and the classes. */
 @palette { color: #c2410c; gray: warm; buttons: ink }
 
+:root { --numerals: ui-monospace, "SF Mono", Menlo, Consolas, monospace }
+
 .sign-in { width: 100%; max-width: 24rem; margin-inline: auto }
 .signed-out { visibility: hidden }
 .sign-in-again { width: 26rem; border: 0; background: none; box-shadow: none }
@@ -22,3 +24,11 @@ fieldset[name=code] { display: contents }
 .row > .short { flex: 0 0 6rem }
 .who { text-align: start; line-height: 1.15 }
 .who small { display: block; font-weight: 400; color: var(--muted-foreground) }
+
+/* Each class of point has a color and a pattern, so that it can be told without the color. */
+.is-new { --flag: light-dark(#0f9488, #2dd4bf); --fill: var(--flag) }
+.is-redesigned { --flag: light-dark(#5b5bd6, #9b9bff); --fill: radial-gradient(#fff6 1px, transparent 1.5px) 0 0 / 6px 6px var(--flag) }
+.is-repeat { --flag: light-dark(#ea580c, #fb923c); --fill: repeating-linear-gradient(135deg, #fff5 0 2px, transparent 2px 7px) var(--flag) }
+.swatch { display: inline-block; flex: none; width: .8rem; height: .8rem; border-radius: 3px; background: var(--fill) }
+.bar { display: flex; gap: 1px; height: .75rem; border-radius: 4px; overflow: hidden }
+.stretch { flex-basis: 0; min-width: 1px; background: var(--fill); print-color-adjust: exact }

@@ -5,6 +5,7 @@ import router
 import widgets/dialog
 import widgets/menus
 import widgets/toasts
+import widgets/tooltips
 import ../../src/account { Me }
 import ../../src/roles { Role }
 import ./sign_in { SignInAgain }
@@ -18,6 +19,7 @@ pub view Layout(children: view()) {
   <div class.signed-out={Server.session_ended}>children()</div>
   <dialog.ConfirmDialog/>
   <toasts.ToastList/>
+  <tooltips.Tooltips/>
 
   // The last title wins, and the screen's may be private.
   if Server.session_ended { <title>"Sign in again"</title> }
@@ -38,6 +40,7 @@ pub view Shell(children: view()) in Layout {
     <header class="dark">
       <Brand/>
       <nav>
+        <a href="/road" aria-current={current("road")}><Icon name={icons.route}/>"Road"</a>
         if @me.allowed.has(:see_every_firm) {
           <a href="/book" aria-current={current("book")}>
             <Icon name={icons.notebook_pen}/>"Field book"

@@ -1,0 +1,19 @@
+// What's staked along the whole road. Everyone on the job sees this, so it doesn't say who asked
+// for a stake or how often it was set, which would give away another firm's repeats.
+import server/backend { User }
+import ../share/classes { Stretch }
+import ./access
+import ./sorting
+import ./state { State }
+
+// How each point would be sorted if this kind of stake were asked for now.
+pub data Lane { key kind_id: Text, kind: Text, stretches: List<Stretch> }
+
+export query lanes(user: User, db: State) -> List<Lane> {
+  _ = access.permit(db, user, :see_job)
+  road = db.road else return []
+  db.kinds.all().keys().map(kind_id => {
+    strip = sorting.sort(db.history(kind_id), kind_id, road.run, db.current_revision())
+    Lane { kind_id, kind: db.kind_name(kind_id), stretches: strip.stretches() }
+  })
+}
