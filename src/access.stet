@@ -1,8 +1,9 @@
 // Who may see and do what. Queries and mutations ask here, and don't test the user themselves.
 import calls
 import server/backend { User }
+import server/private_rows { Private }
 import ./roles { Role }
-import ./state { State }
+import ./state { Request, State }
 
 pub type Action = see_job | see_every_firm | ask | stake | manage
 
@@ -35,3 +36,32 @@ pub fn permit(db: State, user: User, action: Action) -> Viewer {
 
 // The page asks this, so that it offers only what the server would allow.
 pub fn Viewer.allowed(self) -> List<Action> { Action.all.filter(action => may(@role, action)) }
+
+// This is the only way that a query or a mutation can look inside a firm's row.
+pub fn Viewer.open<T>(self, stored: Private<T>) -> read T? {
+  from stored
+
+  claim (result is not none) == (@role is not :foreman or @firm_id == stored.owner)
+
+  if not may(@role, :see_every_firm) and @firm_id != stored.owner { return none }
+  stored.read(private_rows.read_as(stored.owner))
+}
+
+// Returns the request's firm too. Another firm's request gets the same answer as a made-up id.
+pub fn Viewer.request(self, db: State, id: Str) -> (Text, Request) {
+  if db.requests.get(id) is some(stored) and @open(stored) is some(request) {
+    return (stored.owner, request)
+  }
+
+  fail calls.not_found("There's no such request, or it's another firm's.")
+}
+
+// Each request that the viewer may see, after its id and its firm's id, from the oldest on.
+pub fn Viewer.requests(self, db: State) -> List<(Text, Text, Request)> {
+  rows = match @firm_id {
+    some(firm_id) => db.requests.all_with_key(it => it.firm, firm_id).to_list()
+    none => db.requests.all().to_list()
+  }
+
+  rows.filter_map(((id, stored)) => (copy id, copy stored.owner, copy try @open(stored)))
+}

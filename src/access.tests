@@ -1,18 +1,23 @@
-import calls { Seen }
+import calls { Edit, Seen }
 import server/access_test { Customer }
-import server/scenarios { anonymous }
+import server/scenarios { TestClient, anonymous }
 import server/two_worlds
+import ../share/orders { Order }
 import ./account { joined, signed_in }
+import ./cast { Cast, march, set_up_job }
 import ./job
 import ./main { play }
 import ./people { Position, invited }
+import ./requests { Asked }
+import ./sorting { run }
 
-// This fails if a user can see or change what's another's, or use what's only for staff. It finds
-// each export by itself, so keep it when you replace the example. If the app is meant to share
-// something, list that here.
-test "each route keeps users apart" with scenarios {
+with scenarios
+
+// This fails if a foreman can see or change what's another firm's, or if anyone can use what's for
+// another role. It finds each export by itself, so list here only what's meant to be shared.
+test "each route keeps firms and roles apart" {
   set_time_limit(5m)
-  access_test.run(play, set_up_users, [
+  access_test.run(play_with_job, set_up_firm, [
     :shared("/_calls/account/join"),
     :shared("/_calls/reset/*"),
     :shared("/_calls/job/setup"),
@@ -21,42 +26,70 @@ test "each route keeps users apart" with scenarios {
 }
 
 // The test above lets a `:shared` route send anything. This one plays a scene twice, changing only
-// a secret, and fails if any route then sends an outsider something different. Copy it for each
-// thing that your app hides, such as a private title or a bid.
-test "only a manager can tell what someone's email address is" with scenarios {
+// a secret, and fails if any route then sends an outsider something different.
+test "only a manager can tell what someone's email address is" {
   set_time_limit(5m)
   two_worlds.run(play, worlds => {
-    (admin, (bo, _)) = (signed_in("admin"), invited("bo"))
-    chief = Position { role: :crew_chief }
+    (site, chief) = (Cast(), Position { role: :crew_chief })
     _ = worlds.secretly_either(
-      owner: admin,
-      outsiders: [bo, anonymous()],
-      () => admin.post_call(Server.people.invite("Ann", "ann@example.com", chief)),
-      () => admin.post_call(Server.people.invite("Ann", "amy@example.com", chief)),
+      owner: site.manager,
+      outsiders: [site.abe, anonymous()],
+      () => site.manager.post_call(Server.people.invite("Ann", "ann@example.com", chief)),
+      () => site.manager.post_call(Server.people.invite("Ann", "amy@example.com", chief)),
     )
+    _ = site.ask(site.abe, 100, 110)
   })
 }
 
-// List what a lower role may use after `except`, so that a route that's added later is refused too.
-const only_for_managers = "/_calls/people/* /_calls/firms/* /_calls/job/* except /_calls/job/setup"
+// What a role may use comes after `except`, so that a route that's added later is refused too.
+const not_for_chiefs = """
+  /_calls/people/* /_calls/firms/* /_calls/job/* /_calls/requests/*
+  except /_calls/job/setup
+  """
 
-// This is called for each of two users, on one server. If the test can't make an export work, it
-// prints a line to add here, and a release waits for that.
-fn set_up_users(name: Str) -> Customer {
-  (user, signed_out, admin) = (joined(name), joined("old-{name}"), signed_in("admin"))
+const not_for_managers = "/_calls/book/* /_calls/requests/* except /_calls/book/list"
+
+fn play_with_job(scene: fn()) {
+  play(() => {
+    _ = set_up_job(signed_in("admin"))
+    scene()
+  })
+}
+
+// This is called for each of two firms, on one server.
+fn set_up_firm(name: Str) -> Customer {
+  (foreman, signed_out, manager) = (joined(name), joined("old-{name}"), signed_in("admin"))
   expect signed_out.post("/_calls/sign_out", "").status() == 204
   ((chief, _), (leaver, leaver_id)) =
     (invited("chief-{name}", :crew_chief), invited("left-{name}", :manager))
-  current = admin.send(Server.job.setup()).revisions.size
-  admin.send(Server.job.issue_revision(Seen.of(current), "Rev {current + 1}", ""))
+  current = manager.send(Server.job.setup()).revisions.size
+  manager.send(Server.job.issue_revision(Seen.of(current), "Rev {current + 1}", ""))
+  make_requests(name, foreman)
   Customer {
-    people: [user],
-    staff: [copy admin, copy chief],  // They may see every user's data.
+    people: [foreman],
+    staff: [copy manager, copy chief],  // They may see every firm's data.
     staff_only: [
       "/_calls/people/*", "/_calls/firms/*", "/_calls/book/*", "/_calls/job/set_road",
       "/_calls/job/add_kind", "/_calls/job/change_kind", "/_calls/job/issue_revision",
     ],
-    refused: [(signed_out, "/_calls/account/me"), (chief, only_for_managers)],
-    leavers: [(leaver, admin.new_call(Server.people.set_disabled(leaver_id, true)))],
+    refused: [
+      (signed_out, "/_calls/account/me"),
+      (chief, not_for_chiefs),
+      (copy manager, not_for_managers),
+    ],
+    leavers: [(leaver, manager.new_call(Server.people.set_disabled(leaver_id, true)))],
   }
+}
+
+// The test recognizes a leak by the firm's name, so that goes in each note.
+fn make_requests(name: Str, foreman: TestClient) {
+  kind_id = copy foreman.send(Server.job.setup()).kinds[0].id
+  order = Order { kind_id, run: run(100, 105), needed_by: march(9), note: "For {name}" }
+  unwanted = Asked { id: foreman.send(Server.requests.send(999, order)), order }
+  foreman.send(Server.requests.withdraw(Seen.of(unwanted)))
+  id = foreman.send(Server.requests.send(999, order))
+  _ = foreman.send(Server.requests.change(id, 999, Edit.of(order, Order {
+    ..order,
+    run: run(100, 106),
+  })))
 }

@@ -2,6 +2,7 @@
 import calls
 import time
 import server/backend { Tx, User }
+import ../share/orders { Note }
 import ../share/points { Run }
 import ./access
 import ./dates
@@ -10,7 +11,7 @@ import ./sorting { Staking }
 import ./state { Entry, State }
 
 // What the chief says about any trip, apart from its points.
-pub data FieldNotes { revision: Int, set_on: time.Date, note: job.Note }
+pub data FieldNotes { revision: Int, set_on: time.Date, note: Note }
 
 pub data ListedEntry {
   key number: Int,

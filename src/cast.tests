@@ -2,11 +2,13 @@
 import calls { Edit, Seen }
 import time
 import server/scenarios { TestClient }
+import ../share/orders { Order }
 import ../share/points { Point }
 import ./account { signed_in }
 import ./book { FieldNotes }
 import ./job { Kind, Road }
 import ./people { invited }
+import ./requests { Asked }
 import ./sorting { run }
 
 // Rita is Ridge Grading's foreman, and Abe is Apex Curb's. `slope` and `curb` are kinds' ids.
@@ -19,23 +21,26 @@ pub data Cast {
   curb: Text,
 }
 
-// The road has points 100 to 300, and is on Rev A. A slope stake costs $20 and a curb stake $12.50.
 pub fn Cast.new() -> Cast {
   manager = signed_in("admin")
-  _ = manager.send(Server.job.set_road(Edit.of(none, some(Road {
-    name: "Route 9 widening",
-    run: run(100, 300),
-  }))))
-
-  manager.send(Server.job.issue_revision(Seen.of(0), "Rev A", "Issued for construction"))
+  (slope, curb) = set_up_job(manager)
   Cast {
+    manager,
     chief: invited("Cleo", :crew_chief).0,
     rita: invited("Rita", firm: "Ridge Grading").0,
     abe: invited("Abe", firm: "Apex Curb").0,
-    slope: manager.send(Server.job.add_kind(Kind { name: "Slope", price: 20 })),
-    curb: manager.send(Server.job.add_kind(Kind { name: "Curb", price: 12.50 })),
-    manager,
+    slope,
+    curb,
   }
+}
+
+// Returns the ids of the two kinds of stake.
+pub fn set_up_job(manager: TestClient) -> (Text, Text) {
+  road = Road { name: "Route 9 widening", run: run(100, 300) }
+  _ = manager.send(Server.job.set_road(Edit.of(none, some(road))))
+  manager.send(Server.job.issue_revision(Seen.of(0), "Rev A", "Issued for construction"))
+  slope = manager.send(Server.job.add_kind(Kind { name: "Slope", price: 20 }))
+  (slope, manager.send(Server.job.add_kind(Kind { name: "Curb", price: 12.50 })))
 }
 
 // A scene starts on March 1.
@@ -52,4 +57,14 @@ pub fn Cast.issue_rev_b(self) {
 // Has the chief record slope stakes that nobody asked for.
 pub fn Cast.preset(self, first: Point, last: Point, revision: Int = 1) {
   @chief.send(Server.book.add(@slope, run(first, last), notes(revision)))
+}
+
+pub fn Cast.order(self, first: Point, last: Point) -> Order {
+  Order { kind_id: @slope, run: run(first, last), needed_by: march(3) }
+}
+
+// Has a foreman ask for slope stakes, whatever they cost.
+pub fn Cast.ask(self, foreman: TestClient, first: Point, last: Point) -> Asked {
+  order = @order(first, last)
+  Asked { id: foreman.send(Server.requests.send(9_999, order)), order }
 }

@@ -2,6 +2,7 @@
 import calls { Edit, Seen }
 import server/backend { Tx, User }
 import ../share/money { Price }
+import ../share/orders { Note }
 import ../share/points { Run }
 import ./access
 import ./names
@@ -9,7 +10,6 @@ import ./state { State }
 
 pub type Name = state.Name
 pub type RevisionName = state.RevisionName
-pub type Note = state.Note
 
 // The limit keeps the map of the whole road quick to work out.
 pub data Road { name: Name, run: Run }

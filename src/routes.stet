@@ -3,10 +3,12 @@ import server/backend
 import server/http
 import ./account
 import ./account_mail
+import ./board
 import ./book
 import ./firms
 import ./job
 import ./people
+import ./requests
 import ./reset
 import ./road
 import ./state { database }
@@ -21,10 +23,12 @@ pub fn config() -> http.Config {
 // A file's add_routes serves its queries and mutations.
 pub fn add(edit router: backend.Router) {
   account.add_routes(edit router)
+  board.add_routes(edit router)
   book.add_routes(edit router)
   firms.add_routes(edit router)
   job.add_routes(edit router)
   people.add_routes(edit router)
+  requests.add_routes(edit router)
   reset.add_routes(edit router)
   road.add_routes(edit router)
   backend.add_sign_out(edit router, database)

@@ -1,8 +1,9 @@
 // The rules that every change to the saved data has to pass, whichever mutation makes it. Each
 // compares the State before the change with the State after it. rules.tests breaks them on purpose.
+import server/private_rows { Private }
 import server/saved_state { Tx }
 import ./roles { Role }
-import ./state { State }
+import ./state { Request, State }
 
 pub fn names_are_own(before: State, after: State, tx: Tx) -> Bool {
   tx.role >= Role.manager.rank()
@@ -24,4 +25,45 @@ pub fn revisions_are_fixed(before: State, after: State) -> Bool {
 
 pub fn chief_keeps_book(before: State, after: State, tx: Tx) -> Bool {
   after.book.all_changes(before.book, (_, _, _) => tx.role == Role.crew_chief.rank())
+}
+
+// The rules see every firm's rows. main.stet claims that no query gets here.
+fn opened<T>(stored: Private<T>) -> read T {
+  from stored
+
+  stored.read(private_rows.read_as(stored.owner)) else never
+}
+
+pub fn foremen_change_waiting(before: State, after: State, tx: Tx) -> Bool {
+  if roles.with_rank(tx.role) is not :foreman { return true }
+  after.requests.all_changes(before.requests, (_, old_row, new_row) => {
+    row = new_row else return false
+    was_waiting = old_row.map(it => opened(it).status is :waiting) else true
+    was_waiting
+      and opened(row).status is :waiting | :withdrawn
+      and before.employers.get(tx.user_id) == row.owner
+  })
+}
+
+// Nobody at all can delete a request, give it to another firm, or alter one that has left the
+// queue.
+pub fn accepted_is_locked(before: State, after: State) -> Bool {
+  after.requests.all_changes(before.requests, (_, old_row, new_row) => {
+    previous = old_row else return true
+    row = new_row else return false
+    was = opened(previous)
+    now = opened(row)
+    is_same = now.order == was.order and now.quote == was.quote
+    row.owner == previous.owner
+      and if now.status is :waiting { was.status is :waiting } else { is_same }
+  })
+}
+
+pub fn quotes_are_right(before: State, after: State) -> Bool {
+  after.requests.all_changes(before.requests, (_, old_row, new_row) => {
+    row = new_row else return true
+    Request { order, quote, .. } = opened(row)
+    is_same = old_row is some(was) and opened(was).order == order and opened(was).quote == quote
+    is_same or before.quote(order.kind_id, order.run) == quote
+  })
 }

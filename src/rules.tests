@@ -1,6 +1,7 @@
 // These tests break each rule on purpose. The mutations never do, so nothing else would notice if
 // a rule were weakened or removed.
-import ../share/points { Run }
+import ../share/orders { Order, Status }
+import ../share/points { Point, Run }
 import ./cast { march }
 import ./sorting { Staking }
 
@@ -62,4 +63,51 @@ test "only a crew chief writes in the field book" {
   expect broken_by(:crew_chief, new_job(), db => db.book.put(1, entry())) is none
   expect broken_by(each(:foreman, :manager), new_job(), db => db.book.put(1, entry()))
     == "only a crew chief writes in the field book"
+}
+
+fn request_for(db: State, last: Point, status: Status) -> Request {
+  order = Order { kind_id: "slope", run: Run { first: 2, last }, needed_by: march(3) }
+  Request { number: 1, order, quote: db.quote("slope", order.run) else never, status }
+}
+
+fn put_request(edit db: State, status: Status, firm_id: Str = "apex", last: Point = 5) {
+  db.requests.put("r", Private(firm_id, request_for(db, last, status)))
+}
+
+// Ann's firm, Apex, has asked for points 2 to 5, of which 2 and 3 are repeats.
+fn job_with(status: Status, firm_id: Str = "apex") -> State {
+  var db = new_job()
+  db.book.put(1, entry())
+  put_request(edit db, status, firm_id)
+  db
+}
+
+test "a foreman changes only their firm's waiting requests" {
+  rule = "a foreman changes only their firm's waiting requests"
+  expect broken_by(:foreman, job_with(:waiting), db => put_request(edit db, :waiting, last: 9))
+    is none
+  expect broken_by(:foreman, new_job(), db => put_request(edit db, :waiting, "ridge")) == rule
+  expect broken_by(
+    :foreman,
+    job_with(:waiting, "ridge"),
+    db => put_request(edit db, :withdrawn, "ridge"),
+  ) == rule
+  expect broken_by(:foreman, job_with(:waiting), db => put_request(edit db, :accepted)) == rule
+  expect broken_by(:foreman, job_with(:accepted), db => put_request(edit db, :withdrawn)) == rule
+}
+
+test "an accepted request is locked, even against the crew" {
+  rule = "an accepted request is locked"
+  expect broken_by(:crew_chief, job_with(:waiting), db => put_request(edit db, :accepted)) is none
+  before = job_with(each(Status.waiting, Status.accepted))
+  expect broken_by(:crew_chief, before, db => put_request(edit db, :accepted, last: 9)) == rule
+  expect broken_by(:crew_chief, before, db => put_request(edit db, :accepted, "ridge")) == rule
+  expect broken_by(:crew_chief, before, db => db.requests.remove("r")) == rule
+  expect broken_by(:crew_chief, job_with(:accepted), db => put_request(edit db, :waiting)) == rule
+}
+
+test "a request is sorted by the field book" {
+  all_new = Private("apex", request_for(new_job(), 5, :waiting))
+  expect broken_by(:foreman, job_with(:waiting), db => db.requests.put("r", all_new))
+    == "a request is sorted by the field book"
 }

@@ -3,9 +3,11 @@
 import calls
 import time
 import server/members
+import server/private_rows { Private }
 import server/saved_state
 import server/store
 import ../share/money { Price }
+import ../share/orders { Note, Order, Quote, Status, Step }
 import ../share/points { Run }
 import ./roles { Role }
 import ./rules
@@ -21,8 +23,6 @@ pub type Name = Text
 pub type RevisionName = Text
   where not it.is_blank() and it.char_count() <= 16, "Enter a name of up to 16 characters."
 
-pub type Note = Text where it.char_count() <= 500, "Keep that to 500 characters."
-
 pub data Road { name: Name, run: Run }
 pub data Kind { name: Name, price: Price }
 pub data Revision { name: RevisionName, summary: Note, issued_at: Moment }
@@ -36,6 +36,27 @@ pub BookIndexes is store.Indexes<Int, Entry> {
   fn add_keys(edit self, _number: Int, entry: Entry) { @kind.add(entry.staking.kind_id) }
 }
 
+pub data Event { step: Step, user_id: Text, at: Moment, note: Text }
+
+// Each firm's requests are numbered from 1.
+pub data Request {
+  number: Int,
+  order: Order,
+  quote: Quote,
+  status: Status = :waiting,
+  events: List<Event> = [],
+}
+
+pub fn Request.log(edit self, step: Step, tx: saved_state.Tx, note: Str = "") {
+  @events.push(Event { step, user_id: tx.user_id, at: tx.now, note })
+}
+
+pub data RequestIndexes { firm: store.Index<Text> }
+
+pub RequestIndexes is store.Indexes<Text, Private<Request>> {
+  fn add_keys(edit self, _id: Text, stored: Private<Request>) { @firm.add(stored.owner) }
+}
+
 pub type State {
   pub road: Road? = none,
   // By user id. Show these to others, and not email addresses.
@@ -45,6 +66,9 @@ pub type State {
   pub kinds: store.Table<Text, Kind> = store.Table(),  // by id
   pub revisions: store.Table<Int, Revision> = store.Table(),  // by number, from 1
   pub book: store.Table<Int, Entry, store.InMemory, BookIndexes> = store.Table(),  // likewise
+
+  // By id. A row's owner is its firm, and only access.stet can show what's in it.
+  pub requests: store.Table<Text, Private<Request>, store.InMemory, RequestIndexes> = store.Table(),
 }
 
 pub State is store.Tables
@@ -71,6 +95,16 @@ pub fn State.kind(self, id: Str) -> Kind {
 // What the crew has set of one kind of stake.
 pub fn State.history(self, kind_id: Str) -> List<Staking> {
   @book.all_with_key(it => it.kind, kind_id).values().map(entry => entry.staking)
+}
+
+// Sorts a run as things stand. Returns none if there's no such kind.
+pub fn State.quote(self, kind_id: Str, run: Run) -> Quote? {
+  (kind, revision) = (try @kinds.get(kind_id), @current_revision())
+  Quote {
+    strip: sorting.sort(@history(kind_id), kind_id, run, revision),
+    revision,
+    price: kind.price,
+  }
 }
 
 // Returns the entry's number.
@@ -100,14 +134,48 @@ pub State is saved_state.Stored {
   // This runs after every change. If a rule is broken, nothing is saved.
   fn rules(before: State, after: State, edit tx: saved_state.Tx) {
     // A new table won't compile until it's listed here, which is the time to give it a rule.
-    State { road: _, names: _, firms: _, employers: _, kinds: _, revisions: _, book: _ } = after
+    State {
+      road: _,
+      names: _,
+      firms: _,
+      employers: _,
+      kinds: _,
+      revisions: _,
+      book: _,
+      requests: _,
+    } = after
 
-    tx.guard_rule("only a manager sets someone else's name", rules.names_are_own(before, after, tx))
-    tx.guard_rule("only a manager sets up the job", rules.manager_sets_up(before, after, tx))
-    tx.guard_rule("a revision is never changed", rules.revisions_are_fixed(before, after))
-    tx.guard_rule(
+    names = tx.keeps_rule(
+      "only a manager sets someone else's name",
+      rules.names_are_own(before, after, tx),
+    )
+    proved require names
+
+    setup =
+      tx.keeps_rule("only a manager sets up the job", rules.manager_sets_up(before, after, tx))
+    proved require setup
+
+    revisions =
+      tx.keeps_rule("a revision is never changed", rules.revisions_are_fixed(before, after))
+    proved require revisions
+
+    book = tx.keeps_rule(
       "only a crew chief writes in the field book",
       rules.chief_keeps_book(before, after, tx),
     )
+    proved require book
+
+    foremen = tx.keeps_rule(
+      "a foreman changes only their firm's waiting requests",
+      rules.foremen_change_waiting(before, after, tx),
+    )
+    proved require foremen
+
+    locks = tx.keeps_rule("an accepted request is locked", rules.accepted_is_locked(before, after))
+    proved require locks
+
+    quotes =
+      tx.keeps_rule("a request is sorted by the field book", rules.quotes_are_right(before, after))
+    proved require quotes
   }
 }

@@ -6,6 +6,7 @@ import ./layout { Field, FormButtons, FormDialog }
 
 pub view EntryForm(setup: Setup, on.close) {
   <FormDialog title="Stakes that nobody asked for" on.close={on.close()}>
+    // allow(unchecked-edit): It only adds an entry, and suggests today and the current revision.
     <form
       on.submit={
         await Server.book.add(form)

@@ -1,0 +1,113 @@
+// What a foreman does: asks for stakes, and changes or withdraws a request while it's waiting.
+import calls { Edit, Seen }
+import server/backend { Tx, User }
+import server/private_rows { Private }
+import ../share/money { Usd }
+import ../share/orders { Order, Quote }
+import ../share/points { Run }
+import ./access { Viewer }
+import ./dates
+import ./job
+import ./state { Request, State }
+
+// This is several days' work for a crew, and as much as a strip can show.
+const max_points = 500
+
+// A request as someone saw it when they decided on it.
+pub data Asked { id: Text, order: Order }
+
+// `shown_cost` is what the foreman's screen said. Returns the request's id.
+export mutation send(
+  user: User,
+  edit db: State,
+  edit tx: Tx,
+  shown_cost: Usd,
+  order: Order,
+) -> Text {
+  viewer = access.permit(db, user, :ask)
+  check_date(order, tx.now)
+  quote = checked_quote(db, viewer, none, order.kind_id, order.run)
+  check_cost(quote, shown_cost)
+
+  firm_id = viewer.firm_id else panic("a foreman has a firm")
+  var request = Request { number: db.requests.count_by(it => it.firm, firm_id) + 1, order, quote }
+  request.log(:asked, tx)
+  id = tx.new_id()
+  db.requests.insert(id, Private(firm_id, request))
+  id
+}
+
+export mutation change(
+  user: User,
+  edit db: State,
+  edit tx: Tx,
+  id: Text,
+  shown_cost: Usd,
+  edited: Edit<Order>,
+) -> Order {
+  viewer = access.permit(db, user, :ask)
+  var (firm_id, request) = viewer.request(db, id)
+  check_is_waiting(request)
+  order = edited.over(request.order)
+  if order == request.order { return order }
+  if order.needed_by != request.order.needed_by { check_date(order, tx.now) }
+
+  request.quote = checked_quote(db, viewer, id, order.kind_id, order.run)
+  check_cost(request.quote, shown_cost)
+  request.order = order
+  request.log(:changed, tx)
+  db.requests.put(id, Private(firm_id, request))
+  order
+}
+
+export mutation withdraw(user: User, edit db: State, edit tx: Tx, seen: Seen<Asked>) {
+  id = seen.value.id
+  var (firm_id, request) = access.permit(db, user, :ask).request(db, id)
+  check_is_waiting(request)
+  seen.check_unchanged(Asked { id, order: request.order })
+  request.status = :withdrawn
+  request.log(:withdrew, tx)
+  db.requests.put(id, Private(firm_id, request))
+}
+
+// `own_id` is the request that's being changed, if there is one.
+fn checked_quote(db: State, viewer: Viewer, own_id: Str?, kind_id: Str, run: Run) -> Quote {
+  job.check_can_stake(db, kind_id, run)
+  if run.size() > max_points {
+    fail calls.invalid("Ask for up to {max_points} points at a time.")
+  }
+
+  // Otherwise two of a firm's foremen could ask for the same lost stake, and it would pay twice.
+  for (id, _, other) in viewer.requests(db) {
+    if id == own_id or not other.status.is_open or other.order.kind_id != kind_id { continue }
+    both = other.order.run.shared_with(run) else continue
+    fail calls.invalid(
+      "Your firm's request #{other.number} already asks for these at {both.label()}."
+    )
+  }
+
+  db.quote(kind_id, run) else panic("the kind has been checked")
+}
+
+fn check_cost(quote: Quote, shown_cost: Usd) {
+  if quote.cost() > shown_cost {
+    fail calls.invalid(
+      "That now costs ${quote.cost()}, which is more than you were shown. Check it, and send it again."
+    )
+  }
+}
+
+fn check_date(order: Order, now: Moment) {
+  if order.needed_by < dates.earliest_today(now) {
+    fail calls.invalid("That day has passed. Choose today or a later one.")
+  }
+}
+
+fn check_is_waiting(request: Request) {
+  match request.status {
+    :waiting => {}
+    :accepted | :staked =>
+      fail calls.invalid("The crew has accepted this request, so it can't be changed.")
+    :declined | :withdrawn => fail calls.invalid("This request has been {request.status.name}.")
+  }
+}

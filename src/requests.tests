@@ -1,0 +1,114 @@
+import tasks
+import server/scenarios { anonymous, kill, start, wait }
+import ./board
+import ./cast { Cast, march }
+import ./main { play }
+import ./people { invited }
+
+with scenarios
+
+test "a request is sorted and priced, and each firm numbers its own" {
+  play(() => {
+    site = Cast()
+    site.preset(100, 104)
+    _ = site.rita.send(Server.requests.send(40, site.order(103, 110)))
+    _ = site.abe.send(Server.requests.send(0, site.order(200, 201)))
+    _ = site.rita.send(Server.requests.send(0, Order {
+      ..site.order(103, 110),
+      kind_id: site.curb,
+    }))
+
+    listed = site.chief.send(Server.board.list(true))
+    expect listed.map(it => Text("{it.firm} {it.number} {it.kind} {it.cost}"))
+      == ["Ridge Grading 1 Slope 40.00", "Apex Curb 1 Slope 0.00", "Ridge Grading 2 Curb 0.00"]
+  })
+}
+
+test "a request is refused if it would cost more than the foreman was shown" {
+  play(() => {
+    site = Cast()
+    site.preset(100, 104)
+    expect site.rita.send(Server.requests.send(39.99, site.order(103, 110))) fails e
+      and e.message.starts_with("That now costs $40.00, which is more than you were shown.")
+    asked = site.ask(site.rita, 105, 110)
+    longer = Edit.of(asked.order, site.order(104, 110))
+    expect site.rita.send(Server.requests.change(asked.id, 0, longer)) fails e
+      and e.message.starts_with("That now costs $20.00")
+    _ = site.rita.send(Server.requests.change(asked.id, 20, longer))
+    expect site.rita.send(Server.board.list(true))[0].cost == 20
+  })
+}
+
+test "a day that has passed is refused, but an overdue request can still be changed" {
+  play(() => {
+    site = Cast()
+    asked = site.ask(site.rita, 100, 110)
+    wait(96h)
+    expect site.rita.send(Server.requests.send(0, site.order(120, 130))) fails e
+      and e.message == "That day has passed. Choose today or a later one."
+    earlier = Edit.of(asked.order, Order { ..asked.order, needed_by: march(2) })
+    expect site.rita.send(Server.requests.change(asked.id, 0, earlier)) fails e
+      and e.message.starts_with("That day has passed.")
+    _ = site.rita.send(
+      Server.requests.change(asked.id, 0, Edit.of(asked.order, site.order(100, 105)))
+    )
+  })
+}
+
+test "of two foremen from one firm who ask for the same stake at once, one is told" {
+  play(() => {
+    site = Cast()
+    foremen = [copy site.rita, invited("Ray", firm: "Ridge Grading").0]
+    orders = [site.order(100, 110), site.order(110, 120)]
+    replies = simulate(
+      only: [],
+      () => tasks.map_index(2, i => foremen[i].post_call(Server.requests.send(0, orders[i]))),
+    )
+    expect replies.count(reply => reply.contains("request #1 already asks for these at 110.")) == 1
+    expect site.chief.send(Server.board.list(true)).size == 1
+  })
+}
+
+test "a withdrawn request is closed, and its stakes can be asked for again" {
+  play(() => {
+    site = Cast()
+    asked = site.ask(site.rita, 100, 110)
+    site.rita.send(Server.requests.withdraw(Seen.of(asked)))
+    expect site.rita.send(Server.requests.withdraw(Seen.of(asked))) fails e
+      and e.message == "This request has been withdrawn."
+    _ = site.ask(site.rita, 100, 110)
+    expect site.rita.send(Server.board.list(false)).map(it => it.number) == [1]
+    expect site.rita.send(Server.board.list(true)).map(it => it.number) == [2]
+  })
+}
+
+test "only a firm's own foremen can ask for it, or touch its requests" {
+  play(() => {
+    site = Cast()
+    asked = site.ask(site.rita, 100, 110)
+    shorter = Edit.of(asked.order, site.order(100, 101))
+    expect site.abe.send(Server.board.list(true)).is_empty()
+    expect site.abe.send(Server.requests.change(asked.id, 0, shorter)) fails e
+      and e.kind is :not_found
+    expect site.abe.send(Server.requests.withdraw(Seen.of(asked))) fails e and e.kind is :not_found
+    expect anonymous().send(Server.board.list(true)) fails e and e.kind is :signed_out
+    for staff in [site.chief, site.manager] {
+      expect staff.send(Server.requests.send(0, asked.order)) fails e and e.kind is :forbidden
+      expect staff.send(Server.requests.change(asked.id, 0, shorter)) fails e
+        and e.kind is :forbidden
+      expect staff.send(Server.requests.withdraw(Seen.of(asked))) fails e and e.kind is :forbidden
+    }
+  })
+}
+
+test "a request is saved once, even if it's sent again after the server is killed" {
+  play(() => {
+    site = Cast()
+    same_call = site.rita.with_header("idempotency-key", "k1")
+    first = site.ask(same_call, 100, 110)
+    kill()
+    start([])
+    expect site.ask(same_call, 100, 110) == first
+    expect site.rita.send(Server.board.list(true)).size == 1
+  })
+}
