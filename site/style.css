@@ -32,3 +32,4 @@ fieldset[name=code] { display: contents }
 .swatch { display: inline-block; flex: none; width: .8rem; height: .8rem; border-radius: 3px; background: var(--fill) }
 .bar { display: flex; gap: 1px; height: .75rem; border-radius: 4px; overflow: hidden }
 .stretch { flex-basis: 0; min-width: 1px; background: var(--fill); print-color-adjust: exact }
+.small-strip { width: 10rem; max-width: 100% }

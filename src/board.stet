@@ -25,6 +25,7 @@ export query list(user: User, db: State, is_open: Bool) -> List<Summary> {
 }
 
 fn summary(db: State, id: Str, firm_id: Str, request: Request) -> Summary {
+  strip = db.strip_of(request)
   Summary {
     id,
     firm: db.firm_name(firm_id),
@@ -32,7 +33,7 @@ fn summary(db: State, id: Str, firm_id: Str, request: Request) -> Summary {
     kind: db.kind_name(request.order.kind_id),
     order: request.order,
     status: request.status,
-    stretches: request.quote.strip.stretches(),
-    cost: request.quote.cost(),
+    stretches: strip.stretches(),
+    cost: if request.status.is_open { request.quote.price * strip.count(:repeat) } else { 0 },
   }
 }

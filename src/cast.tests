@@ -1,5 +1,6 @@
 // The job and the people that most scenes start with.
 import calls { Edit, Seen }
+import test_tabs { BrowserTab, css }
 import time
 import server/scenarios { TestClient }
 import ../share/orders { Order }
@@ -67,4 +68,9 @@ pub fn Cast.order(self, first: Point, last: Point) -> Order {
 pub fn Cast.ask(self, foreman: TestClient, first: Point, last: Point) -> Asked {
   order = @order(first, last)
   Asked { id: foreman.send(Server.requests.send(9_999, order)), order }
+}
+
+// The cells in one column of the page's table, counting from 1.
+pub fn column(tab: BrowserTab, number: Int) -> List<Text> {
+  tab.texts(css("tbody td:nth-child({number})"))
 }

@@ -19,8 +19,13 @@ pub data Kind { name: Name, price: Price }
 pub data ListedKind { key id: Text, kind: Kind }
 pub data ListedRevision { key number: Int, name: Text, summary: Text, issued_at: Moment }
 
-// The current revision comes first.
-pub data Setup { road: Road?, kinds: List<ListedKind>, revisions: List<ListedRevision> }
+// The current revision comes first. A job is ready once stakes can be asked for.
+pub data Setup {
+  road: Road?,
+  kinds: List<ListedKind>,
+  revisions: List<ListedRevision>,
+  is_ready: Bool,
+}
 
 fn shown_road(db: State) -> Road? { db.road.map(road => Road { name: road.name, run: road.run }) }
 
@@ -35,6 +40,7 @@ export query setup(user: User, db: State) -> Setup {
       state.Revision { name, summary, issued_at } = row.value()
       ListedRevision { number: row.key(), name, summary, issued_at }
     }),
+    is_ready: db.road is not none and db.kinds.size() > 0 and db.current_revision() > 0,
   }
 }
 

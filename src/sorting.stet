@@ -1,5 +1,6 @@
 // Sorts requested points into classes, by comparing them with what the crew has set before.
 import ../share/classes { Class, Strip }
+import ../share/orders { Quote }
 import ../share/points { Point, Run }
 
 // One trip by the crew, which set a kind of stake at each point of `run` but the `skipped` ones.
@@ -42,4 +43,39 @@ pub fn sort(history: [Staking], kind_id: Str, run: Run, current_revision: Int) -
   classes =
     List.filled_by(run.size(), i => classify(history, kind_id, run.first + i, current_revision))
   Strip { run, classes }
+}
+
+// Sorts a quoted run again, since stakes may have been set, or drawings issued, while it waited.
+// `used_revision` is the one that the crew works from.
+pub fn sort_again(
+  quote: Quote,
+  history: [Staking],
+  kind_id: Str,
+  current_revision: Int,
+  used_revision: Int,
+) -> Strip {
+  claim result.run == quote.strip.run
+  claim every point: Int {
+    (result.class_at(point) == :repeat)
+      == (quote.strip.class_at(point) == :repeat
+        and quote.revision == current_revision
+        and used_revision == current_revision
+        and classify(history, kind_id, point, current_revision) == :repeat)
+  }
+
+  Strip { run, classes: quoted } = quote.strip
+  is_same_design = quote.revision == current_revision and used_revision == current_revision
+  classes = List.filled_by(quoted.size, i => {
+    settle(quoted[i], classify(history, kind_id, run.first + i, current_revision), is_same_design)
+  })
+
+  Strip { run, classes }
+}
+
+// A point can stop being a repeat, but never becomes one, so a firm's cost can only go down.
+table settle(quoted: Class, today: Class, is_same_design: Bool) -> Class {
+  :repeat | :repeat | true => :repeat
+  :new    | :repeat | _    => :new
+  _       | :new    | _    => :new
+  _       | _       | _    => :redesigned
 }

@@ -32,3 +32,22 @@ test "only the current revision makes a repeat, whatever order the history is in
   expect letters(sort(history.reversed(), "slope", run(1, 6), 2)) == "DDRRRN"
   expect letters(sort(history, "slope", run(1, 6), 3)) == "DDDDDN"
 }
+
+// Points 1 to 6, under revision 2, where 1 and 2 are redesigned and 3 and 4 are repeats.
+fn quoted() -> (Quote, List<Staking>) {
+  history: List<Staking> = [slope(1, 1, 2), slope(2, 3, 4)]
+  (Quote { strip: sort(history, "slope", run(1, 6), 2), revision: 2, price: 20 }, history)
+}
+
+test "stakes that are set while a request waits don't add to its repeats" {
+  (quote, history) = quoted()
+  expect letters(sort_again(quote, history, "slope", 2, 2)) == "DDRRNN"
+  expect letters(sort_again(quote, history + [slope(2, 1, 6)], "slope", 2, 2)) == "DDRRNN"
+}
+
+test "nothing stays a repeat if the drawings change, or the crew uses old ones" {
+  (quote, history) = quoted()
+  (current, used) = each((3, 3), (3, 2), (2, 1))
+  expect letters(sort_again(quote, history + [slope(current, 3, 4)], "slope", current, used))
+    == "DDDDNN"
+}

@@ -6,6 +6,7 @@ import server/members
 import server/private_rows { Private }
 import server/saved_state
 import server/store
+import ../share/classes { Strip }
 import ../share/money { Price }
 import ../share/orders { Note, Order, Quote, Status, Step }
 import ../share/points { Run }
@@ -105,6 +106,13 @@ pub fn State.quote(self, kind_id: Str, run: Run) -> Quote? {
     revision,
     price: kind.price,
   }
+}
+
+// A request's points as they're sorted today. They stop changing when it's closed.
+pub fn State.strip_of(self, request: Request) -> Strip {
+  if not request.status.is_open { return request.quote.strip }
+  (kind_id, revision) = (request.order.kind_id, @current_revision())
+  sorting.sort_again(request.quote, @history(kind_id), kind_id, revision, revision)
 }
 
 // Returns the entry's number.

@@ -40,6 +40,7 @@ pub view Shell(children: view()) in Layout {
     <header class="dark">
       <Brand/>
       <nav>
+        <a href="/" aria-current={current("requests")}><Icon name={icons.inbox}/>"Requests"</a>
         <a href="/road" aria-current={current("road")}><Icon name={icons.route}/>"Road"</a>
         if @me.allowed.has(:see_every_firm) {
           <a href="/book" aria-current={current("book")}>
