@@ -33,3 +33,4 @@ fieldset[name=code] { display: contents }
 .bar { display: flex; gap: 1px; height: .75rem; border-radius: 4px; overflow: hidden }
 .stretch { flex-basis: 0; min-width: 1px; background: var(--fill); print-color-adjust: exact }
 .small-strip { width: 10rem; max-width: 100% }
+.verdict { font-size: 1.25rem; font-weight: 650 }

@@ -2,6 +2,7 @@
 import calls
 import server/backend { User }
 import server/private_rows { Private }
+import ../share/orders { Status }
 import ./roles { Role }
 import ./state { Request, State }
 
@@ -36,6 +37,15 @@ pub fn permit(db: State, user: User, action: Action) -> Viewer {
 
 // The page asks this, so that it offers only what the server would allow.
 pub fn Viewer.allowed(self) -> List<Action> { Action.all.filter(action => may(@role, action)) }
+
+// The buttons on a request's screen.
+pub type Offer = change
+
+pub fn Viewer.offers(self, status: Status) -> List<Offer> {
+  Offer.all.filter(offer => match offer {
+    :change => status is :waiting and may(@role, :ask)
+  })
+}
 
 // This is the only way that a query or a mutation can look inside a firm's row.
 pub fn Viewer.open<T>(self, stored: Private<T>) -> read T? {

@@ -1,9 +1,10 @@
 // The requests, as each person may see them.
 import server/backend { User }
-import ../share/classes { Stretch }
+import ../share/classes { Stretch, Strip }
 import ../share/money { Usd }
-import ../share/orders { Order, Status }
-import ./access
+import ../share/orders { Order, Status, Step }
+import ./access { Offer }
+import ./reasons { Reason }
 import ./state { Request, State }
 
 pub data Summary {
@@ -17,11 +18,43 @@ pub data Summary {
   cost: Usd,
 }
 
+pub data LoggedEvent { step: Step, person: Text, at: Moment, note: Text }
+
+pub data Detail {
+  summary: Summary,
+  strip: Strip,
+  reasons: List<Reason>,
+  price: Usd,
+  events: List<LoggedEvent>,
+  offers: List<Offer>,
+}
+
 export query list(user: User, db: State, is_open: Bool) -> List<Summary> {
   visible = access.permit(db, user, :see_job).requests(db)
   visible.filter_map(((id, firm_id, request)) => {
     if request.status.is_open == is_open { some(summary(db, id, firm_id, request)) } else { none }
   })
+}
+
+export query detail(user: User, db: State, id: Text) -> Detail {
+  viewer = access.permit(db, user, :see_job)
+  (firm_id, request) = viewer.request(db, id)
+  strip = db.strip_of(request)
+  Detail {
+    summary: summary(db, id, firm_id, request),
+    reasons: reasons.explain(db, request.order.kind_id, strip, request.quote.revision),
+    strip,
+    price: request.quote.price,
+    events: request.events.map(event => {
+      LoggedEvent {
+        step: event.step,
+        person: db.name_of(event.user_id),
+        at: event.at,
+        note: event.note,
+      }
+    }),
+    offers: viewer.offers(request.status),
+  }
 }
 
 fn summary(db: State, id: Str, firm_id: Str, request: Request) -> Summary {

@@ -1,9 +1,11 @@
 import calls { Seen }
 import test_tabs { css }
 import server/scenarios { wait }
-import ./cast { Cast, column, march }
+import ./book
+import ./cast { Cast, column, march, notes }
 import ./main { play }
 import ./requests
+import ./sorting { run }
 
 with scenarios, test_tabs
 
@@ -54,5 +56,48 @@ test "an open request's repeats become design changes when a revision is issued"
     tab = site.rita.open_tab("/")
     expect tab.texts(css(".stretch")) == ["105–109: Redesigned", "110–114: New"]
     expect column(tab, 5) == ["$0.00"]
+  })
+}
+
+test "a request's screen draws each point, and says why it's in its class" {
+  play(() => {
+    site = Cast()
+    site.preset(100, 103)
+    site.issue_rev_b()
+    wait(24h)
+    site.preset(103, 103, revision: 2)
+    site.chief.send(Server.book.add(site.slope, run(103, 105), notes(2, march(2))))
+    _ = site.ask(site.rita, 101, 106)
+
+    tab = site.rita.open_tab("/")
+    tab.click("Slope 101–106")
+    expect tab.texts(css(".stake"))
+      == ["101 Redesigned", "102 Redesigned", "103 Repeat", "104 Repeat", "105 Repeat", "106 New"]
+    expect tab.texts(css(".stake.is-new")) == ["106 New"]
+      and tab.count(css(".stake.is-repeat")) == 3
+    expect tab.texts(css(".tally li")) == ["1 new", "2 redesigned", "3 repeat"]
+    expect tab.texts(css(".reasons strong")) == ["101–102", "103", "104–105", "106"]
+    expect tab.texts(css(".why")) == [
+      "Design change. First set from Rev A on Mar 1, 2027.",
+      "Replacement. Already set from Rev B on Mar 1, 2027.",
+      "Replacement. Already set from Rev B on Mar 2, 2027.",
+      "First-time work.",
+    ]
+    expect tab.is_visible("Ridge Grading pays up to $60.00")
+  })
+}
+
+test "a foreman withdraws a request, which another firm's can't open" {
+  play(() => {
+    site = Cast()
+    address = "/requests/{site.ask(site.rita, 101, 106).id}"
+    expect site.abe.open_tab(address).is_visible("There's no such request, or it's another firm's.")
+    expect not site.manager.open_tab(address).is_visible("Withdraw")
+    tab = site.rita.open_tab(address)
+    tab.click("Withdraw")
+    tab.click("Withdraw it")
+    expect tab.texts(css(".timeline p"))
+      == ["Rita asked for the stakes", "Rita withdrew the request"]
+    expect tab.is_visible("Withdrawn") and not tab.is_visible("Withdraw")
   })
 }

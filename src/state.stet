@@ -93,9 +93,14 @@ pub fn State.kind(self, id: Str) -> Kind {
   @kinds.get(id) else fail calls.not_found("There's no such kind of stake.")
 }
 
+// The field book's entries for one kind of stake, from the oldest on.
+pub fn State.entries(self, kind_id: Str) -> List<Entry> {
+  @book.all_with_key(it => it.kind, kind_id).values()
+}
+
 // What the crew has set of one kind of stake.
 pub fn State.history(self, kind_id: Str) -> List<Staking> {
-  @book.all_with_key(it => it.kind, kind_id).values().map(entry => entry.staking)
+  @entries(kind_id).map(entry => entry.staking)
 }
 
 // Sorts a run as things stand. Returns none if there's no such kind.

@@ -8,6 +8,7 @@ import ./book_screen
 import ./job/job_screen
 import ./people_screen
 import ./requests/list_screen
+import ./requests/request_screen
 import ./reset_screens
 import ./road_screen
 import ./sign_in { SignInForm }

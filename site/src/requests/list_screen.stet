@@ -116,7 +116,9 @@ view Cell(request: Summary, field: Str) {
 
   match field {
     "title" => <span>
-      <strong>"{request.kind} {request.order.run.label()}"</strong>
+      <a class="row-link" href="/requests/{request.id}">
+        "{request.kind} {request.order.run.label()}"
+      </a>
       <span class="muted">" #{request.number}"</span>
     </span>
     "firm" => "{request.firm}"

@@ -1,0 +1,90 @@
+// One request: its strip, what it costs, and what has happened to it.
+import calls
+import locale
+import widgets/dialog
+import /share/orders { Step }
+import /src/board { Detail, LoggedEvent }
+import /src/requests { Asked }
+import ../layout { Shell }
+import ./cost { Cost }
+import ./status { StatusBadge }
+import ./strip { Reasons, StakeStrip, Tally }
+
+view RequestScreen(id: Text) at "/requests/{id}" in Shell {
+  live detail = await Server.board.detail(id)
+  live request = @detail.summary
+
+  <title>"{@request.firm} #{@request.number}"</title>
+  <header>
+    <hgroup>
+      <div class="row">
+        <h1>"{@request.kind} {@request.order.run.label()}"</h1>
+        <StatusBadge status={@request.status}/>
+      </div>
+      <p>"{@request.firm} #{@request.number}, needed by {locale.date(@request.order.needed_by)}"</p>
+    </hgroup>
+    <Buttons detail={@detail}/>
+  </header>
+  <section class="card stack">
+    <Tally strip={@detail.strip}/>
+    <StakeStrip strip={@detail.strip}/>
+    <Reasons all={@detail.reasons}/>
+  </section>
+  <div class="panels">
+    <section class="card stack">
+      <h2>"Who pays"</h2>
+      if @request.status.is_open {
+        <Cost firm={@request.firm} repeats={@detail.strip.count(:repeat)} price={@detail.price}/>
+      } else {
+        <p class="verdict">"No charge"</p>
+      }
+    </section>
+    <Timeline note={@request.order.note} events={@detail.events}/>
+  </div>
+}
+
+view Buttons(detail: Detail) {
+  live asked = Asked { id: detail.summary.id, order: detail.summary.order }
+
+  if detail.offers.has(:change) { <ForemanButtons asked={@asked}/> }
+}
+
+view ForemanButtons(asked: Asked) {
+  live decision = calls.deciding_on(asked)
+
+  <button
+    on.click={
+      if await dialog.confirm(
+        "Withdraw this request?",
+        accept: "Withdraw it",
+        is_destructive: true,
+      ) {
+        await Server.requests.withdraw(@decision.seen)
+      }
+    }
+  >
+    "Withdraw"
+  </button>
+}
+
+table deed(step: Step) -> Str {
+  :asked    => "asked for the stakes"
+  :changed  => "changed the request"
+  :withdrew => "withdrew the request"
+}
+
+view Timeline(note: Str, events: List<LoggedEvent>) {
+  <section class="card stack">
+    if not note.is_blank() { <h2>"Note for the crew"</h2> <p class="note">{note}</p> }
+    <h2>"History"</h2>
+    <ol class="timeline">
+      for i, logged in events key i {
+        <li>
+          <p>"{logged.person} {deed(logged.step)}"</p>
+          if not logged.note.is_blank() { <q>{logged.note}</q> }
+          <small>{locale.date_time(logged.at)}</small>
+        </li>
+      }
+    </ol>
+  </section>
+}

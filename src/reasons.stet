@@ -1,0 +1,40 @@
+// Says why each point is in its class, so that a foreman can check a charge. A reason names only
+// the first time that a stake was set, since the later times are some firm's repeats.
+import time
+import ../share/classes { Class, Strip }
+import ../share/points { Run }
+import ./state { Entry, State }
+
+pub data FirstSet { revision: Text, on: time.Date }
+
+// Neighboring points that are in one class for the same reason.
+pub data Reason { run: Run, class: Class, first_set: FirstSet? }
+
+// `revision` is the one that the strip was sorted under.
+pub fn explain(db: State, kind_id: Str, strip: Strip, revision: Int) -> List<Reason> {
+  entries = db.entries(kind_id)
+  var reasons = List<Reason>()
+  for i, class in strip.classes {
+    point = strip.run.first + i
+    first_set = first_entry(entries, kind_id, point, class, revision).map(entry => FirstSet {
+      revision: db.revision_name(entry.staking.revision),
+      on: entry.set_on,
+    })
+
+    if reasons.last() is some(last) and last.class == class and last.first_set == first_set {
+      reasons[reasons.size - 1].run.last = point
+    } else {
+      reasons.push(Reason { run: Run { first: point, last: point }, class, first_set })
+    }
+  }
+
+  reasons
+}
+
+fn first_entry(entries: [Entry], kind_id: Str, point: Int, class: Class, revision: Int) -> Entry? {
+  if class is :new { return none }
+  entries.first_where(entry => {
+    entry.staking.did_set(kind_id, point)
+      and (class is :redesigned or entry.staking.revision == revision)
+  })
+}
