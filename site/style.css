@@ -34,3 +34,7 @@ fieldset[name=code] { display: contents }
 .stretch { flex-basis: 0; min-width: 1px; background: var(--fill); print-color-adjust: exact }
 .small-strip { width: 10rem; max-width: 100% }
 .verdict { font-size: 1.25rem; font-weight: 650 }
+
+.order { display: grid; grid-template-columns: 21rem 1fr; align-items: start; gap: 1.25rem }
+.order footer { display: flex; justify-content: end; gap: .5rem }
+@media (width < 52rem) { .order { grid-template-columns: 1fr } }

@@ -22,6 +22,7 @@ test "each route keeps firms and roles apart" {
     :shared("/_calls/reset/*"),
     :shared("/_calls/job/setup"),
     :shared("/_calls/road/lanes"),
+    :shared("/_calls/requests/choices"),
   ])
 }
 

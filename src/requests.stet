@@ -8,6 +8,7 @@ import ../share/points { Run }
 import ./access { Viewer }
 import ./dates
 import ./job
+import ./reasons { Reason }
 import ./state { Request, State }
 
 // This is several days' work for a crew, and as much as a strip can show.
@@ -15,6 +16,26 @@ const max_points = 500
 
 // A request as someone saw it when they decided on it.
 pub data Asked { id: Text, order: Order }
+
+pub type Preview = unfinished | refused(why: Text) | sorted(quote: Quote, reasons: List<Reason>)
+
+// What the form offers. Only a foreman gets this, so nobody else is shown the form.
+export query choices(user: User, db: State) -> job.Setup {
+  _ = access.permit(db, user, :ask)
+  job.setup(user, db)
+}
+
+// What would come of asking for these stakes. `run` is none until the foreman has typed one.
+export query preview(user: User, db: State, own_id: Text?, kind_id: Text, run: Run?) -> Preview {
+  viewer = access.permit(db, user, :ask)
+  points = run else return :unfinished
+  if kind_id.is_empty() { return :unfinished }
+  quote = checked_quote(db, viewer, own_id, kind_id, points) catch refusal {
+    return :refused(refusal.message)
+  }
+
+  :sorted(copy quote, reasons.explain(db, kind_id, quote.strip, quote.revision))
+}
 
 // `shown_cost` is what the foreman's screen said. Returns the request's id.
 export mutation send(

@@ -1,4 +1,5 @@
 import tasks
+import test_tabs { BrowserTab, css }
 import server/scenarios { anonymous, kill, start, wait }
 import ./board
 import ./cast { Cast, march }
@@ -110,5 +111,76 @@ test "a request is saved once, even if it's sent again after the server is kille
     start([])
     expect site.ask(same_call, 100, 110) == first
     expect site.rita.send(Server.board.list(true)).size == 1
+  })
+}
+
+// ## Through the page
+
+fn fill_in(tab: BrowserTab, first: Int, last: Int) {
+  tab.type("Kind of stake", "Slope")
+  tab.type("From point", "{first}")
+  tab.type("To point", "{last}")
+  wait(1s)
+}
+
+test "a foreman sees the strip and the cost before they send a request" with test_tabs {
+  play(() => {
+    site = Cast()
+    site.preset(100, 104)
+    tab = site.rita.open_tab("/")
+    tab.click("Ask for stakes")
+    fill_in(tab, 103, 400)
+    expect tab.is_visible("This road's points are 100–300.")
+    fill_in(tab, 103, 105)
+    expect tab.texts(css(".stake")) == ["103 Repeat", "104 Repeat", "105 New"]
+    expect tab.is_visible("Your firm pays up to $40.00")
+    tab.type("Note for the crew", "A scraper took two out")
+    tab.click("Send request")
+    expect tab.is_visible("Ridge Grading #1, needed by Mar 2, 2027")
+    expect tab.is_visible("A scraper took two out")
+  })
+}
+
+test "a foreman changes a request, withdraws it, and asks again" with test_tabs {
+  play(() => {
+    site = Cast()
+    tab = site.rita.open_tab("/requests/{site.ask(site.rita, 100, 110).id}")
+    tab.click("Change")
+    fill_in(tab, 109, 111)
+    expect tab.texts(css(".stake")) == ["109 New", "110 New", "111 New"]
+    tab.click("Save")
+    expect tab.is_visible("Slope 109–111") and tab.is_visible("Rita changed the request")
+    tab.click("Withdraw")
+    tab.click("Withdraw it")
+    tab.click("Ask again")
+    tab.click("Send request")
+    expect site.rita.send(Server.board.list(true)).map(it => it.order.run.label()) == ["109–111"]
+  })
+}
+
+test "a request is sent once, whatever the network does" with test_tabs {
+  play(() => {
+    site = Cast()
+    tab = site.rita.open_tab("/requests/new")
+    fill_in(tab, 100, 105)
+    tab.set_network(each(:lost_request(1), :lost_reply(1), :repeat(5s)))
+    tab.click("Send request")
+    wait(45s)
+    expect site.rita.send(Server.board.list(true)).size == 1
+    expect tab.is_visible("Rita asked for the stakes")
+  })
+}
+
+test "stakes that are set while a request is on its way aren't charged unseen" with test_tabs {
+  play(() => {
+    site = Cast()
+    tab = site.rita.open_tab("/requests/new")
+    fill_in(tab, 100, 105)
+    tab.set_network(:late_request(2s))
+    tab.click("Send request")
+    site.preset(100, 100)
+    wait(15s)
+    expect tab.has_text(css("form"), "That now costs $20.00")
+    expect site.rita.send(Server.board.list(true)).is_empty()
   })
 }

@@ -7,6 +7,7 @@ import ./account_screen
 import ./book_screen
 import ./job/job_screen
 import ./people_screen
+import ./requests/form_screens
 import ./requests/list_screen
 import ./requests/request_screen
 import ./reset_screens

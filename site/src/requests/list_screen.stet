@@ -1,5 +1,6 @@
 // The first screen: a firm's requests for its foremen, and everyone's for the crew and the manager.
 import fields
+import icons { Icon }
 import locale
 import time
 import extra/data_table
@@ -24,6 +25,9 @@ view ListScreen(edit open: Bool = true) at "/" in Shell {
       <h1>"Requests"</h1>
       <p>"What {@me.firm else "each subcontractor"} has asked the survey crew for."</p>
     </hgroup>
+    if @me.allowed.has(:ask) and @setup.is_ready {
+      <a class="button primary" href="/requests/new"><Icon name={icons.plus}/>"Ask for stakes"</a>
+    }
   </header>
   if not @setup.is_ready {
     <p class="alert warning">

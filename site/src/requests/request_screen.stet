@@ -47,6 +47,12 @@ view Buttons(detail: Detail) {
   live asked = Asked { id: detail.summary.id, order: detail.summary.order }
 
   if detail.offers.has(:change) { <ForemanButtons asked={@asked}/> }
+  if detail.offers.has(:ask_again) {
+    (kind_id, run) = (@asked.order.kind_id, @asked.order.run)
+    <a class="button" href="/requests/new?kind={kind_id}&first={run.first}&last={run.last}">
+      "Ask again"
+    </a>
+  }
 }
 
 view ForemanButtons(asked: Asked) {
@@ -65,6 +71,7 @@ view ForemanButtons(asked: Asked) {
   >
     "Withdraw"
   </button>
+  <a class="button" href="/requests/{asked.id}/change">"Change"</a>
 }
 
 table deed(step: Step) -> Str {
