@@ -6,6 +6,9 @@ import ./points { Run }
 
 pub type Note = Text where it.char_count() <= 500, "Keep that to 500 characters."
 
+pub type Explanation = Text
+  where not it.is_blank() and it.char_count() <= 500, "Say why, in up to 500 characters."
+
 pub data Order { kind_id: Text, run: Run, needed_by: time.Date, note: Note = "" }
 
 // An order's points as they were sorted under `revision`, and the price of each repeat.
@@ -21,4 +24,4 @@ pub table Status | label: Str  | is_open: Bool {
   withdrawn      | "Withdrawn" | false
 }
 
-pub type Step = asked | changed | withdrew
+pub type Step = asked | changed | withdrew | accepted | declined

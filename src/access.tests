@@ -5,6 +5,7 @@ import server/two_worlds
 import ../share/orders { Order }
 import ./account { joined, signed_in }
 import ./cast { Cast, march, set_up_job }
+import ./crew
 import ./job
 import ./main { play }
 import ./people { Position, invited }
@@ -48,7 +49,7 @@ const not_for_chiefs = """
   except /_calls/job/setup
   """
 
-const not_for_managers = "/_calls/book/* /_calls/requests/* except /_calls/book/list"
+const not_for_managers = "/_calls/book/* /_calls/crew/* /_calls/requests/* except /_calls/book/list"
 
 fn play_with_job(scene: fn()) {
   play(() => {
@@ -65,13 +66,14 @@ fn set_up_firm(name: Str) -> Customer {
     (invited("chief-{name}", :crew_chief), invited("left-{name}", :manager))
   current = manager.send(Server.job.setup()).revisions.size
   manager.send(Server.job.issue_revision(Seen.of(current), "Rev {current + 1}", ""))
-  make_requests(name, foreman)
+  make_requests(name, foreman, chief)
   Customer {
     people: [foreman],
     staff: [copy manager, copy chief],  // They may see every firm's data.
     staff_only: [
-      "/_calls/people/*", "/_calls/firms/*", "/_calls/book/*", "/_calls/job/set_road",
-      "/_calls/job/add_kind", "/_calls/job/change_kind", "/_calls/job/issue_revision",
+      "/_calls/people/*", "/_calls/firms/*", "/_calls/book/*", "/_calls/crew/*",
+      "/_calls/job/set_road", "/_calls/job/add_kind", "/_calls/job/change_kind",
+      "/_calls/job/issue_revision",
     ],
     refused: [
       (signed_out, "/_calls/account/me"),
@@ -82,15 +84,17 @@ fn set_up_firm(name: Str) -> Customer {
   }
 }
 
-// The test recognizes a leak by the firm's name, so that goes in each note.
-fn make_requests(name: Str, foreman: TestClient) {
+// Takes a request down each path. The test recognizes a leak by the firm's name in the notes.
+fn make_requests(name: Str, foreman: TestClient, chief: TestClient) {
   kind_id = copy foreman.send(Server.job.setup()).kinds[0].id
   order = Order { kind_id, run: run(100, 105), needed_by: march(9), note: "For {name}" }
-  unwanted = Asked { id: foreman.send(Server.requests.send(999, order)), order }
-  foreman.send(Server.requests.withdraw(Seen.of(unwanted)))
-  id = foreman.send(Server.requests.send(999, order))
-  _ = foreman.send(Server.requests.change(id, 999, Edit.of(order, Order {
-    ..order,
-    run: run(100, 106),
-  })))
+  foreman.send(Server.requests.withdraw(ask(foreman, order)))
+  chief.send(Server.crew.decline(ask(foreman, order), "Not yet, {name}"))
+
+  longer = Edit.of(order, Order { ..order, run: run(100, 106) })
+  _ = foreman.send(Server.requests.change(ask(foreman, order).value.id, 999, longer))
+}
+
+fn ask(foreman: TestClient, order: Order) -> Seen<Asked> {
+  Seen.of(Asked { id: foreman.send(Server.requests.send(999, order)), order })
 }

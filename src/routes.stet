@@ -5,6 +5,7 @@ import ./account
 import ./account_mail
 import ./board
 import ./book
+import ./crew
 import ./firms
 import ./job
 import ./people
@@ -25,6 +26,7 @@ pub fn add(edit router: backend.Router) {
   account.add_routes(edit router)
   board.add_routes(edit router)
   book.add_routes(edit router)
+  crew.add_routes(edit router)
   firms.add_routes(edit router)
   job.add_routes(edit router)
   people.add_routes(edit router)

@@ -1,11 +1,9 @@
 // One request: its strip, what it costs, and what has happened to it.
-import calls
 import locale
-import widgets/dialog
 import /share/orders { Step }
 import /src/board { Detail, LoggedEvent }
-import /src/requests { Asked }
 import ../layout { Shell }
+import ./buttons { Buttons }
 import ./cost { Cost }
 import ./status { StatusBadge }
 import ./strip { Reasons, StakeStrip, Tally }
@@ -43,41 +41,12 @@ view RequestScreen(id: Text) at "/requests/{id}" in Shell {
   </div>
 }
 
-view Buttons(detail: Detail) {
-  live asked = Asked { id: detail.summary.id, order: detail.summary.order }
-
-  if detail.offers.has(:change) { <ForemanButtons asked={@asked}/> }
-  if detail.offers.has(:ask_again) {
-    (kind_id, run) = (@asked.order.kind_id, @asked.order.run)
-    <a class="button" href="/requests/new?kind={kind_id}&first={run.first}&last={run.last}">
-      "Ask again"
-    </a>
-  }
-}
-
-view ForemanButtons(asked: Asked) {
-  live decision = calls.deciding_on(asked)
-
-  <button
-    on.click={
-      if await dialog.confirm(
-        "Withdraw this request?",
-        accept: "Withdraw it",
-        is_destructive: true,
-      ) {
-        await Server.requests.withdraw(@decision.seen)
-      }
-    }
-  >
-    "Withdraw"
-  </button>
-  <a class="button" href="/requests/{asked.id}/change">"Change"</a>
-}
-
 table deed(step: Step) -> Str {
   :asked    => "asked for the stakes"
   :changed  => "changed the request"
   :withdrew => "withdrew the request"
+  :accepted => "accepted the request"
+  :declined => "declined the request"
 }
 
 view Timeline(note: Str, events: List<LoggedEvent>) {
