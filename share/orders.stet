@@ -24,4 +24,4 @@ pub table Status | label: Str  | is_open: Bool {
   withdrawn      | "Withdrawn" | false
 }
 
-pub type Step = asked | changed | withdrew | accepted | declined
+pub type Step = asked | changed | withdrew | accepted | declined | staked

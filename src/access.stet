@@ -4,7 +4,7 @@ import server/backend { User }
 import server/private_rows { Private }
 import ../share/orders { Status }
 import ./roles { Role }
-import ./state { Request, State }
+import ./state { Charge, Request, State }
 
 pub type Action = see_job | see_every_firm | ask | stake | manage
 
@@ -77,4 +77,10 @@ pub fn Viewer.requests(self, db: State) -> List<(Text, Text, Request)> {
   }
 
   rows.filter_map(((id, stored)) => (copy id, copy stored.owner, copy try @open(stored)))
+}
+
+// A request that had no repeats has no charge.
+pub fn Viewer.charge(self, db: State, request_id: Str) -> Charge? {
+  stored = try db.charges.get(request_id)
+  try @open(stored)
 }

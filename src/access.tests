@@ -4,7 +4,8 @@ import server/scenarios { TestClient, anonymous }
 import server/two_worlds
 import ../share/orders { Order }
 import ./account { joined, signed_in }
-import ./cast { Cast, march, set_up_job }
+import ./book
+import ./cast { Cast, march, notes, set_up_job }
 import ./crew
 import ./job
 import ./main { play }
@@ -64,9 +65,9 @@ fn set_up_firm(name: Str) -> Customer {
   expect signed_out.post("/_calls/sign_out", "").status() == 204
   ((chief, _), (leaver, leaver_id)) =
     (invited("chief-{name}", :crew_chief), invited("left-{name}", :manager))
+  make_requests(name, foreman, chief)
   current = manager.send(Server.job.setup()).revisions.size
   manager.send(Server.job.issue_revision(Seen.of(current), "Rev {current + 1}", ""))
-  make_requests(name, foreman, chief)
   Customer {
     people: [foreman],
     staff: [copy manager, copy chief],  // They may see every firm's data.
@@ -86,10 +87,16 @@ fn set_up_firm(name: Str) -> Customer {
 
 // Takes a request down each path. The test recognizes a leak by the firm's name in the notes.
 fn make_requests(name: Str, foreman: TestClient, chief: TestClient) {
-  kind_id = copy foreman.send(Server.job.setup()).kinds[0].id
+  setup = foreman.send(Server.job.setup())
+  kind_id = copy setup.kinds[0].id
   order = Order { kind_id, run: run(100, 105), needed_by: march(9), note: "For {name}" }
   foreman.send(Server.requests.withdraw(ask(foreman, order)))
   chief.send(Server.crew.decline(ask(foreman, order), "Not yet, {name}"))
+
+  chief.send(Server.book.add(order.kind_id, order.run, notes(setup.revisions.size)))
+  repeated = ask(foreman, order)
+  chief.send(Server.crew.accept(repeated))
+  chief.send(Server.crew.record(repeated.value.id, [], notes(setup.revisions.size)))
 
   longer = Edit.of(order, Order { ..order, run: run(100, 106) })
   _ = foreman.send(Server.requests.change(ask(foreman, order).value.id, 999, longer))

@@ -1,12 +1,15 @@
 // The requests, as each person may see them.
+import time
 import server/backend { User }
 import ../share/classes { Stretch, Strip }
 import ../share/money { Usd }
 import ../share/orders { Order, Status, Step }
-import ./access { Offer }
+import ../share/points { Point }
+import ./access { Offer, Viewer }
 import ./reasons { Reason }
 import ./state { Request, State }
 
+// An open request's cost is the most that it can come to, and a closed one's is what's owed.
 pub data Summary {
   key id: Text,
   firm: Text,
@@ -20,19 +23,27 @@ pub data Summary {
 
 pub data LoggedEvent { step: Step, person: Text, at: Moment, note: Text }
 
+// What the crew did for a staked request.
+pub data Outcome { set_on: time.Date, revision: Text, skipped: List<Point>, charged_count: Int }
+
 pub data Detail {
   summary: Summary,
   strip: Strip,
   reasons: List<Reason>,
   price: Usd,
+  outcome: Outcome?,
   events: List<LoggedEvent>,
   offers: List<Offer>,
 }
 
 export query list(user: User, db: State, is_open: Bool) -> List<Summary> {
-  visible = access.permit(db, user, :see_job).requests(db)
-  visible.filter_map(((id, firm_id, request)) => {
-    if request.status.is_open == is_open { some(summary(db, id, firm_id, request)) } else { none }
+  viewer = access.permit(db, user, :see_job)
+  viewer.requests(db).filter_map(((id, firm_id, request)) => {
+    if request.status.is_open == is_open {
+      some(summary(db, viewer, id, firm_id, request))
+    } else {
+      none
+    }
   })
 }
 
@@ -41,10 +52,11 @@ export query detail(user: User, db: State, id: Text) -> Detail {
   (firm_id, request) = viewer.request(db, id)
   strip = db.strip_of(request)
   Detail {
-    summary: summary(db, id, firm_id, request),
+    summary: summary(db, viewer, id, firm_id, request),
     reasons: reasons.explain(db, request.order.kind_id, strip, request.quote.revision),
     strip,
     price: request.quote.price,
+    outcome: outcome(db, viewer, id, request),
     events: request.events.map(event => {
       LoggedEvent {
         step: event.step,
@@ -57,7 +69,7 @@ export query detail(user: User, db: State, id: Text) -> Detail {
   }
 }
 
-fn summary(db: State, id: Str, firm_id: Str, request: Request) -> Summary {
+fn summary(db: State, viewer: Viewer, id: Str, firm_id: Str, request: Request) -> Summary {
   strip = db.strip_of(request)
   Summary {
     id,
@@ -67,6 +79,20 @@ fn summary(db: State, id: Str, firm_id: Str, request: Request) -> Summary {
     order: request.order,
     status: request.status,
     stretches: strip.stretches(),
-    cost: if request.status.is_open { request.quote.price * strip.count(:repeat) } else { 0 },
+    cost: if request.status.is_open {
+      request.quote.price * strip.count(:repeat)
+    } else {
+      viewer.charge(db, id)?.amount() else 0
+    },
+  }
+}
+
+fn outcome(db: State, viewer: Viewer, id: Str, request: Request) -> Outcome? {
+  entry = try db.book.get(try request.work?.entry)
+  Outcome {
+    set_on: entry.set_on,
+    revision: db.revision_name(entry.staking.revision),
+    skipped: entry.staking.skipped,
+    charged_count: viewer.charge(db, id)?.points.size else 0,
   }
 }

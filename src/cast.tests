@@ -7,6 +7,7 @@ import ../share/orders { Order }
 import ../share/points { Point }
 import ./account { signed_in }
 import ./book { FieldNotes }
+import ./crew
 import ./job { Kind, Road }
 import ./people { invited }
 import ./requests { Asked }
@@ -73,4 +74,18 @@ pub fn Cast.ask(self, foreman: TestClient, first: Point, last: Point) -> Asked {
 // The cells in one column of the page's table, counting from 1.
 pub fn column(tab: BrowserTab, number: Int) -> List<Text> {
   tab.texts(css("tbody td:nth-child({number})"))
+}
+
+// Has a foreman ask for slope stakes and the chief accept. Returns the request's id.
+pub fn Cast.accept(self, foreman: TestClient, first: Point, last: Point) -> Text {
+  asked = @ask(foreman, first, last)
+  @chief.send(Server.crew.accept(Seen.of(asked)))
+  asked.id
+}
+
+// The same, and then the crew sets them all from Rev A.
+pub fn Cast.stake(self, foreman: TestClient, first: Point, last: Point) -> Text {
+  id = @accept(foreman, first, last)
+  @chief.send(Server.crew.record(id, [], notes(1, time.date(Clock.now()))))
+  id
 }

@@ -2,10 +2,14 @@
 import calls { Seen }
 import server/backend { Tx, User }
 import server/private_rows { Private }
-import ../share/orders { Explanation, Status }
+import ../share/orders { Explanation, Order, Status }
+import ../share/points { Point }
 import ./access
+import ./book { FieldNotes }
+import ./dates
 import ./requests { Asked }
-import ./state { State }
+import ./sorting { Staking }
+import ./state { Charge, Entry, Request, State, Work }
 
 const changed = "The foreman has just changed this request. Look it over, and try again."
 
@@ -34,6 +38,73 @@ export mutation decline(
   request.status = :declined
   request.log(:declined, tx, why)
   db.requests.put(id, Private(firm_id, request))
+}
+
+// Writes the request's stakes in the field book, closes it, and charges its firm for the repeats.
+export mutation record(
+  user: User,
+  edit db: State,
+  edit tx: Tx,
+  id: Text,
+  skipped: List<Point>,
+  notes: FieldNotes,
+) {
+  var (firm_id, request) = access.permit(db, user, :stake).request(db, id)
+  check_can_record(request, notes)
+  book.check_notes(db, notes, tx.now)
+
+  staking = staking_for(request.order, skipped, notes.revision)
+  history = db.history(staking.kind_id)
+  strip = sorting.sort_again(
+    request.quote,
+    history,
+    staking.kind_id,
+    db.current_revision(),
+    notes.revision,
+  )
+  charge = Charge {
+    points: sorting.repeats_set(strip, staking.skipped),
+    price: request.quote.price,
+  }
+
+  if not charge.points.is_empty() { db.charges.insert(id, Private(firm_id, charge)) }
+
+  entry = Entry {
+    staking,
+    set_on: notes.set_on,
+    note: notes.note,
+    chief_id: user.id,
+    request_id: id,
+  }
+
+  request.work = Work { entry: db.add_entry(entry), strip }
+  request.status = :staked
+  request.log(:staked, tx, notes.note)
+  db.requests.put(id, Private(firm_id, request))
+}
+
+fn check_can_record(request: Request, notes: FieldNotes) {
+  if request.status is :waiting {
+    fail calls.invalid("Accept this request before you record it.")
+  }
+
+  if request.status is not :accepted { fail too_late(request.status) }
+  if request.events.first() is some(asking) and notes.set_on < dates.earliest_today(asking.at) {
+    fail calls.invalid("That day is before the stakes were asked for.")
+  }
+}
+
+fn staking_for(order: Order, skipped: [Point], revision: Int) -> Staking {
+  Order { kind_id, run, .. } = order
+  if not skipped.all(point => run.has(point)) or Set.of(skipped).size < skipped.size {
+    fail calls.invalid("Each skipped point has to be in the request, and be listed once.")
+  }
+
+  if skipped.size == run.size() {
+    fail calls.invalid("No points are marked as set. If none can be, decline the request.")
+  }
+
+  Staking { kind_id, revision, run, skipped: skipped.sorted() }
 }
 
 fn too_late(status: Status) -> calls.CallError {

@@ -1,10 +1,13 @@
 import calls { Edit }
 import tasks
 import test_tabs { css }
-import server/scenarios { becomes_true }
+import server/scenarios { becomes_true, wait }
 import ./board
-import ./cast { Cast }
+import ./cast { Cast, march, notes }
+import ./job { Kind }
 import ./main { play }
+import ./people { invited }
+import ./sorting { letters }
 
 with scenarios
 
@@ -84,5 +87,124 @@ test "nobody but a crew chief accepts or declines" {
       expect someone.send(Server.crew.accept(seen)) fails e and e.kind is :forbidden
       expect someone.send(Server.crew.decline(seen, "No")) fails e and e.kind is :forbidden
     }
+  })
+}
+
+// ## Recording
+
+// A request's strip and its cost, as in "RRN 40.00".
+fn result_of(site: Cast, id: Str) -> Text {
+  detail = site.manager.send(Server.board.detail(id))
+  "{letters(detail.strip)} {detail.summary.cost}"
+}
+
+test "a firm pays for the repeats that were set, and a skipped point stays as it was" {
+  play(() => {
+    site = Cast()
+    site.preset(100, 102)
+    id = site.accept(site.rita, 100, 104)
+    site.chief.send(Server.crew.record(id, [104, 101], notes()))
+    expect result_of(site, id) == "RRRNN 40.00"
+    expect result_of(site, site.ask(site.abe, 100, 104).id) == "RRRRN 80.00"
+  })
+}
+
+test "of two firms that ask for the same new stakes, neither pays" {
+  play(() => {
+    site = Cast()
+    second = site.accept(site.abe, 100, 102)
+    first = site.stake(site.rita, 100, 102)
+    site.chief.send(Server.crew.record(second, [], notes()))
+    expect result_of(site, first) == "NNN 0.00" and result_of(site, second) == "NNN 0.00"
+  })
+}
+
+test "a revision that comes before the stakes are recorded makes them free, and a later one doesn't" {
+  play(() => {
+    site = Cast()
+    site.preset(100, 105)
+    (done, pending) = (site.stake(site.rita, 100, 102), site.accept(site.rita, 103, 105))
+    site.issue_rev_b()
+    used = each(1, 2)
+    site.chief.send(Server.crew.record(pending, [], notes(used)))
+    expect result_of(site, done) == "RRR 60.00" and result_of(site, pending) == "DDD 0.00"
+    expect result_of(site, site.ask(site.rita, 103, 105).id)
+      == if used == 2 { "RRR 60.00" } else { "DDD 0.00" }
+  })
+}
+
+test "nobody pays for stakes that the crew set from old drawings" {
+  play(() => {
+    site = Cast()
+    site.issue_rev_b()
+    site.preset(100, 102, revision: 2)
+    id = site.accept(site.rita, 100, 102)
+    site.chief.send(Server.crew.record(id, [], notes(1)))
+    expect result_of(site, id) == "DDD 0.00"
+  })
+}
+
+test "a request keeps the price that its foreman saw" {
+  play(() => {
+    site = Cast()
+    site.preset(100, 102)
+    id = site.accept(site.rita, 100, 102)
+    dearer = Edit.of(Kind { name: "Slope", price: 20 }, Kind { name: "Slope", price: 50 })
+    _ = site.manager.send(Server.job.change_kind(site.slope, dearer))
+    site.chief.send(Server.crew.record(id, [], notes()))
+    expect result_of(site, id) == "RRR 60.00"
+    expect result_of(site, site.stake(site.rita, 100, 100)) == "R 50.00"
+  })
+}
+
+test "a record that can't be right is refused" {
+  play(() => {
+    site = Cast()
+    wait(48h)
+    (id, waiting) = (site.accept(site.rita, 100, 101), site.ask(site.abe, 100, 101).id)
+    (chief, today) = (site.chief, notes(1, march(3)))
+    expect chief.send(Server.crew.record(waiting, [], today)) fails e
+      and e.message.starts_with("Accept this")
+    expect chief.send(Server.crew.record(id, [102], today)) fails e
+      and e.message.starts_with("Each skipped")
+    expect chief.send(Server.crew.record(id, [100, 100], today)) fails e
+      and e.message.starts_with("Each skipped")
+    expect chief.send(Server.crew.record(id, [100, 101], today)) fails e
+      and e.message.starts_with("No points")
+    expect chief.send(Server.crew.record(id, [], notes(1, march(1)))) fails e
+      and e.message.starts_with("That day is before")
+    expect chief.send(Server.crew.record(id, [], notes(1, march(9)))) fails e
+      and e.message.starts_with("That day hasn't")
+    for someone in [site.rita, site.manager] {
+      expect someone.send(Server.crew.record(id, [], today)) fails e and e.kind is :forbidden
+    }
+  })
+}
+
+test "two chiefs record the same request at once, and it's charged once" {
+  play(() => {
+    site = Cast()
+    site.preset(100, 100)
+    (id, chiefs) =
+      (site.accept(site.rita, 100, 102), [copy site.chief, invited("Cal", :crew_chief).0])
+    replies = simulate(
+      only: [],
+      () => tasks.map_index(2, i => chiefs[i].post_call(Server.crew.record(id, [], notes()))),
+    )
+    expect replies.count(reply => reply.contains("has already been staked")) == 1
+    expect result_of(site, id) == "RNN 20.00"
+  })
+}
+
+test "the entry and the charge are saved together and once, even if the server or its disk fails" {
+  set_time_limit(5m)
+  play(() => {
+    site = Cast()
+    site.preset(100, 100)
+    (id, chief) =
+      (site.accept(site.rita, 100, 102), site.chief.with_header("idempotency-key", "k1"))
+    _ = simulate(() => chief.post_call(Server.crew.record(id, [], notes())))
+    chief.send(Server.crew.record(id, [], notes()))
+    expect result_of(site, id) == "RNN 20.00" and site.chief.send(Server.book.list()).size == 2
   })
 }

@@ -73,9 +73,9 @@ export mutation change(
   if order == request.order { return order }
   if order.needed_by != request.order.needed_by { check_date(order, tx.now) }
 
-  request.quote = checked_quote(db, viewer, id, order.kind_id, order.run)
-  check_cost(request.quote, shown_cost)
-  request.order = order
+  quote = checked_quote(db, viewer, id, order.kind_id, order.run)
+  check_cost(quote, shown_cost)
+  request = Request { ..request, order, quote }
   request.log(:changed, tx)
   db.requests.put(id, Private(firm_id, request))
   order

@@ -3,6 +3,7 @@
 import server/private_rows { Private }
 import server/saved_state { Tx }
 import ./roles { Role }
+import ./sorting
 import ./state { Request, State }
 
 pub fn names_are_own(before: State, after: State, tx: Tx) -> Bool {
@@ -65,5 +66,42 @@ pub fn quotes_are_right(before: State, after: State) -> Bool {
     Request { order, quote, .. } = opened(row)
     is_same = old_row is some(was) and opened(was).order == order and opened(was).quote == quote
     is_same or before.quote(order.kind_id, order.run) == quote
+  })
+}
+
+pub fn charges_are_earned(before: State, after: State) -> Bool {
+  after.charges.all_changes(before.charges, (id, old_row, new_row) => {
+    if old_row is not none { return true }
+    row = new_row else return true
+    asked = after.requests.get(id) else return false
+    Request { order, work, .. } = opened(asked)
+    entry = after.book.get(work?.entry else return false) else return false
+    history = before.history(order.kind_id)
+    row.owner == asked.owner and opened(row).points.all(point => {
+      order.run.has(point)
+        and entry.staking.did_set(order.kind_id, point)
+        and sorting.classify(history, order.kind_id, point, before.current_revision()) == :repeat
+    })
+  })
+}
+
+pub fn charges_are_within_quotes(before: State, after: State) -> Bool {
+  after.charges.all_changes(before.charges, (id, old_row, new_row) => {
+    if old_row is not none { return true }
+    row = new_row else return true
+    asked = before.requests.get(id) else return false
+    charge = opened(row)
+    quote = opened(asked).quote
+    charge.price == quote.price and charge.points.size <= quote.strip.count(:repeat)
+  })
+}
+
+pub fn charges_are_fixed(before: State, after: State) -> Bool {
+  after.charges.all_changes(before.charges, (_, old_row, new_row) => {
+    previous = old_row else return true
+    row = new_row else return false
+    row.owner == previous.owner
+      and opened(row).points == opened(previous).points
+      and opened(row).price == opened(previous).price
   })
 }

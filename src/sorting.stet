@@ -55,6 +55,7 @@ pub fn sort_again(
   used_revision: Int,
 ) -> Strip {
   claim result.run == quote.strip.run
+  claim result.count(:repeat) <= quote.strip.count(:repeat)
   claim every point: Int {
     (result.class_at(point) == :repeat)
       == (quote.strip.class_at(point) == :repeat
@@ -78,4 +79,22 @@ table settle(quoted: Class, today: Class, is_same_design: Bool) -> Class {
   :new    | :repeat | _    => :new
   _       | :new    | _    => :new
   _       | _       | _    => :redesigned
+}
+
+// The points that a firm pays for, which are the repeats that the crew didn't skip.
+pub fn repeats_set(strip: Strip, skipped: [Point]) -> List<Point> {
+  claim every point: Point {
+    result.has(point) == (strip.class_at(point) == :repeat and not skipped.has(point))
+  }
+
+  claim every i in 1..result.size { result[i - 1] < result[i] }
+  claim result.size <= strip.count(:repeat)
+
+  var points = List<Point>()
+  for i, class in strip.classes {
+    point = strip.run.first + i
+    if class == :repeat and not skipped.has(point) { points.push(point) }
+  }
+
+  points
 }

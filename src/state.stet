@@ -7,9 +7,9 @@ import server/private_rows { Private }
 import server/saved_state
 import server/store
 import ../share/classes { Strip }
-import ../share/money { Price }
+import ../share/money { Price, Usd }
 import ../share/orders { Note, Order, Quote, Status, Step }
-import ../share/points { Run }
+import ../share/points { Point, Run }
 import ./roles { Role }
 import ./rules
 import ./sorting { Staking }
@@ -29,7 +29,13 @@ pub data Kind { name: Name, price: Price }
 pub data Revision { name: RevisionName, summary: Note, issued_at: Moment }
 
 // One entry in the crew's field book.
-pub data Entry { staking: Staking, set_on: time.Date, note: Note, chief_id: Text }
+pub data Entry {
+  staking: Staking,
+  set_on: time.Date,
+  note: Note,
+  chief_id: Text,
+  request_id: Text? = none,
+}
 
 pub data BookIndexes { kind: store.Index<Text> }
 
@@ -39,18 +45,27 @@ pub BookIndexes is store.Indexes<Int, Entry> {
 
 pub data Event { step: Step, user_id: Text, at: Moment, note: Text }
 
+// A staked request's entry in the field book, and how its points were finally sorted.
+pub data Work { entry: Int, strip: Strip }
+
 // Each firm's requests are numbered from 1.
 pub data Request {
   number: Int,
   order: Order,
   quote: Quote,
   status: Status = :waiting,
+  work: Work? = none,
   events: List<Event> = [],
-}
+} where quote.strip.run == order.run
 
 pub fn Request.log(edit self, step: Step, tx: saved_state.Tx, note: Str = "") {
   @events.push(Event { step, user_id: tx.user_id, at: tx.now, note })
 }
+
+// What a firm owes for one request. `points` are the repeats that the crew set.
+pub data Charge { points: List<Point>, price: Price }
+
+pub fn Charge.amount(self) -> Usd { @price * @points.size }
 
 pub data RequestIndexes { firm: store.Index<Text> }
 
@@ -68,8 +83,9 @@ pub type State {
   pub revisions: store.Table<Int, Revision> = store.Table(),  // by number, from 1
   pub book: store.Table<Int, Entry, store.InMemory, BookIndexes> = store.Table(),  // likewise
 
-  // By id. A row's owner is its firm, and only access.stet can show what's in it.
+  // By the request's id. A row's owner is its firm, and only access.stet can show what's in it.
   pub requests: store.Table<Text, Private<Request>, store.InMemory, RequestIndexes> = store.Table(),
+  pub charges: store.Table<Text, Private<Charge>> = store.Table(),
 }
 
 pub State is store.Tables
@@ -115,7 +131,7 @@ pub fn State.quote(self, kind_id: Str, run: Run) -> Quote? {
 
 // A request's points as they're sorted today. They stop changing when it's closed.
 pub fn State.strip_of(self, request: Request) -> Strip {
-  if not request.status.is_open { return request.quote.strip }
+  if not request.status.is_open { return request.work?.strip else request.quote.strip }
   (kind_id, revision) = (request.order.kind_id, @current_revision())
   sorting.sort_again(request.quote, @history(kind_id), kind_id, revision, revision)
 }
@@ -156,6 +172,7 @@ pub State is saved_state.Stored {
       revisions: _,
       book: _,
       requests: _,
+      charges: _,
     } = after
 
     names = tx.keeps_rule(
@@ -190,5 +207,23 @@ pub State is saved_state.Stored {
     quotes =
       tx.keeps_rule("a request is sorted by the field book", rules.quotes_are_right(before, after))
     proved require quotes
+
+    repeats = tx.keeps_rule(
+      "a firm pays only for repeats that it asked for and got",
+      rules.charges_are_earned(before, after),
+    )
+    proved require repeats
+
+    costs = tx.keeps_rule(
+      "a firm never pays more than it was quoted",
+      rules.charges_are_within_quotes(before, after),
+    )
+    proved require costs
+
+    charges = tx.keeps_rule(
+      "a charge's firm, points and price never change",
+      rules.charges_are_fixed(before, after),
+    )
+    proved require charges
   }
 }

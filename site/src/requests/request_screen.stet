@@ -2,6 +2,7 @@
 import locale
 import /share/orders { Step }
 import /src/board { Detail, LoggedEvent }
+import ../format { dollars }
 import ../layout { Shell }
 import ./buttons { Buttons }
 import ./cost { Cost }
@@ -33,6 +34,8 @@ view RequestScreen(id: Text) at "/requests/{id}" in Shell {
       <h2>"Who pays"</h2>
       if @request.status.is_open {
         <Cost firm={@request.firm} repeats={@detail.strip.count(:repeat)} price={@detail.price}/>
+      } else if @detail.outcome is some(outcome) and outcome.charged_count > 0 {
+        <p class="verdict">"{@request.firm} pays {dollars(@request.cost)}"</p>
       } else {
         <p class="verdict">"No charge"</p>
       }
@@ -47,6 +50,7 @@ table deed(step: Step) -> Str {
   :withdrew => "withdrew the request"
   :accepted => "accepted the request"
   :declined => "declined the request"
+  :staked   => "recorded the stakes"
 }
 
 view Timeline(note: Str, events: List<LoggedEvent>) {
