@@ -39,7 +39,7 @@ pub fn permit(db: State, user: User, action: Action) -> Viewer {
 pub fn Viewer.allowed(self) -> List<Action> { Action.all.filter(action => may(@role, action)) }
 
 // The buttons on a request's screen.
-pub type Offer = change | ask_again | accept | decline
+pub type Offer = change | ask_again | accept | decline | record
 
 pub fn Viewer.offers(self, status: Status) -> List<Offer> {
   Offer.all.filter(offer => match offer {
@@ -47,6 +47,7 @@ pub fn Viewer.offers(self, status: Status) -> List<Offer> {
     :ask_again => not status.is_open and may(@role, :ask)
     :accept => status is :waiting and may(@role, :stake)
     :decline => status.is_open and may(@role, :stake)
+    :record => status is :accepted and may(@role, :stake)
   })
 }
 

@@ -208,3 +208,40 @@ test "the entry and the charge are saved together and once, even if the server o
     expect result_of(site, id) == "RNN 20.00" and site.chief.send(Server.book.list()).size == 2
   })
 }
+
+test "the chief marks what was set by tapping stakes and dragging the ends" with test_tabs {
+  play(() => {
+    site = Cast()
+    site.preset(100, 102)
+    tab = site.chief.open_tab("/requests/{site.accept(site.rita, 100, 105)}")
+    tab.click("Record stakes")
+    tab.click("Point 101")
+    tab.type("Last point reached", "102")
+    expect tab.is_visible("2 of 6 set")
+    tab.click("Point 104")
+    tab.click("Record")
+    expect tab.texts(css(".stake")) == [
+      "100 Repeat",
+      "101 Repeat, not set",
+      "102 Repeat",
+      "103 New, not set",
+      "104 New",
+      "105 New, not set",
+    ]
+    expect tab.is_visible("The crew set 3 of 6 from Rev A on Mar 1, 2027.")
+    expect tab.is_visible("Ridge Grading pays $40.00")
+    expect site.chief.send(Server.book.list())[1].set_count == 3
+  })
+}
+
+test "a revision that's issued while the chief is recording doesn't change their answer"
+    with test_tabs {
+  play(() => {
+    site = Cast()
+    tab = site.chief.open_tab("/requests/{site.accept(site.rita, 100, 100)}/record")
+    site.issue_rev_b()
+    expect becomes_true(15s, () => tab.has_text(css("form"), "The current revision is Rev B."))
+    tab.click("Record")
+    expect tab.is_visible("The crew set 1 of 1 from Rev A on Mar 1, 2027.")
+  })
+}

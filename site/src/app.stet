@@ -9,6 +9,7 @@ import ./job/job_screen
 import ./people_screen
 import ./requests/form_screens
 import ./requests/list_screen
+import ./requests/record_screen
 import ./requests/request_screen
 import ./reset_screens
 import ./road_screen

@@ -13,6 +13,9 @@ pub view Buttons(detail: Detail) {
   if detail.offers.has(:decline) {
     <CrewButtons asked={@asked} may_accept={detail.offers.has(:accept)}/>
   }
+  if detail.offers.has(:record) {
+    <a class="button primary" href="/requests/{@asked.id}/record">"Record stakes"</a>
+  }
   if detail.offers.has(:ask_again) {
     (kind_id, run) = (@asked.order.kind_id, @asked.order.run)
     <a class="button" href="/requests/new?kind={kind_id}&first={run.first}&last={run.last}">

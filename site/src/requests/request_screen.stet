@@ -26,7 +26,13 @@ view RequestScreen(id: Text) at "/requests/{id}" in Shell {
   </header>
   <section class="card stack">
     <Tally strip={@detail.strip}/>
-    <StakeStrip strip={@detail.strip}/>
+    <StakeStrip strip={@detail.strip} skipped={@detail.outcome?.skipped else []}/>
+    if @detail.outcome is some(outcome) {
+      size = @detail.strip.run.size()
+      <p>
+        "The crew set {size - outcome.skipped.size} of {size} from {outcome.revision} on {locale.date(outcome.set_on)}."
+      </p>
+    }
     <Reasons all={@detail.reasons}/>
   </section>
   <div class="panels">

@@ -10,6 +10,9 @@
   background: linear-gradient(#facc15 0 0) center bottom .3rem / 55% 2px no-repeat #44403c;
   box-shadow: 1px 0 #44403c;
 }
+.skipped::before, .skipped .flag { opacity: .14 }
+.skipped .point { color: #c4bfb9; text-decoration: line-through }
+.strip button { display: block; height: auto; padding: 0; border-radius: 0; background: none }
 
 .flag { flex: none; width: 24px; height: 18px; background: var(--fill); print-color-adjust: exact }
 .is-new > .flag { clip-path: polygon(0 0, 100% 50%, 0 100%) }

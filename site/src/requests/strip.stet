@@ -1,20 +1,46 @@
 // Draws a run as a row of stakes along the road, each flagged with its class.
 import locale
 import /share/classes { Class, Strip }
+import /share/points { Point }
 import /src/reasons { Reason }
 
-pub view StakeStrip(strip: Strip) {
+// `skipped` are the points that the crew didn't set.
+pub view StakeStrip(strip: Strip, skipped: List<Point> = []) {
   <ol class="strip" aria-label="Points">
     for i, class in strip.classes key i {
-      <li><Stake point={strip.run.first + i} sorted_as={class}/></li>
+      point: Point = strip.run.first + i
+      <li><Stake point={point} sorted_as={class} is_skipped={skipped.has(point)}/></li>
     }
   </ol>
 }
 
-view Stake(point: Int, sorted_as: Class) {
-  <span class="stake is-{sorted_as.name}">
+pub view StakePicker(strip: Strip, skipped: List<Point>, on.toggle: Point) {
+  <div class="strip" role="group" aria-label="Points that were set">
+    for i, class in strip.classes key i {
+      point: Point = strip.run.first + i
+      <button
+        type="button"
+        class="plain"
+        aria-label="Point {point}"
+        aria-pressed={not skipped.has(point)}
+        on.click={on.toggle(point)}
+      >
+        <Stake point={point} sorted_as={class} is_skipped={skipped.has(point)}/>
+      </button>
+    }
+  </div>
+}
+
+view Stake(point: Point, sorted_as: Class, is_skipped: Bool) {
+  <span class="stake is-{sorted_as.name}" class.skipped={is_skipped}>
     <span class="flag"></span>
-    <span class="point">"{point}"<span class="sr-only">" {sorted_as.label}"</span></span>
+    <span class="point">
+      "{point}"
+      <span class="sr-only">
+        " {sorted_as.label}"
+        if is_skipped { ", not set" }
+      </span>
+    </span>
   </span>
 }
 
