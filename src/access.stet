@@ -51,14 +51,21 @@ pub fn Viewer.offers(self, status: Status) -> List<Offer> {
   })
 }
 
+fn Viewer.may_see(self, firm_id: Str) -> Bool { may(@role, :see_every_firm) or @firm_id == firm_id }
+
 // This is the only way that a query or a mutation can look inside a firm's row.
 pub fn Viewer.open<T>(self, stored: Private<T>) -> read T? {
   from stored
 
   claim (result is not none) == (@role is not :foreman or @firm_id == stored.owner)
 
-  if not may(@role, :see_every_firm) and @firm_id != stored.owner { return none }
+  if not @may_see(stored.owner) { return none }
   stored.read(private_rows.read_as(stored.owner))
+}
+
+// The firms whose totals the viewer may see.
+pub fn Viewer.firm_ids(self, db: State) -> List<Text> {
+  db.firms.all().keys().filter(id => @may_see(id))
 }
 
 // Returns the request's firm too. Another firm's request gets the same answer as a made-up id.

@@ -88,7 +88,7 @@ fn summary(db: State, viewer: Viewer, id: Str, firm_id: Str, request: Request) -
 }
 
 fn outcome(db: State, viewer: Viewer, id: Str, request: Request) -> Outcome? {
-  entry = try db.book.get(try request.work?.entry)
+  entry = try db.entry_for(request)
   Outcome {
     set_on: entry.set_on,
     revision: db.revision_name(entry.staking.revision),

@@ -5,6 +5,7 @@ import ./account
 import ./account_mail
 import ./board
 import ./book
+import ./charges
 import ./crew
 import ./firms
 import ./job
@@ -26,6 +27,7 @@ pub fn add(edit router: backend.Router) {
   account.add_routes(edit router)
   board.add_routes(edit router)
   book.add_routes(edit router)
+  charges.add_routes(edit router)
   crew.add_routes(edit router)
   firms.add_routes(edit router)
   job.add_routes(edit router)

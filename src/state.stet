@@ -136,6 +136,9 @@ pub fn State.strip_of(self, request: Request) -> Strip {
   sorting.sort_again(request.quote, @history(kind_id), kind_id, revision, revision)
 }
 
+// Only a staked request has an entry.
+pub fn State.entry_for(self, request: Request) -> Entry? { @book.get(try request.work?.entry) }
+
 // Returns the entry's number.
 pub fn State.add_entry(edit self, take entry: Entry) -> Int {
   number = @book.size() + 1

@@ -5,6 +5,7 @@ import site
 import ./layout { Porch }
 import ./account_screen
 import ./book_screen
+import ./charges/charges_screen
 import ./job/job_screen
 import ./people_screen
 import ./requests/form_screens

@@ -41,6 +41,9 @@ pub view Shell(children: view()) in Layout {
       <Brand/>
       <nav>
         <a href="/" aria-current={current("requests")}><Icon name={icons.inbox}/>"Requests"</a>
+        <a href="/charges" aria-current={current("charges")}>
+          <Icon name={icons.receipt}/>"Charges"
+        </a>
         <a href="/road" aria-current={current("road")}><Icon name={icons.route}/>"Road"</a>
         if @me.allowed.has(:see_every_firm) {
           <a href="/book" aria-current={current("book")}>

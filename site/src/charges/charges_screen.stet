@@ -1,0 +1,46 @@
+// The repeats, totaled by subcontractor. A foreman gets just their own firm's.
+import locale
+import time
+import /src/account
+import /src/charges { Total }
+import ../format { dollars }
+import ../layout { Shell }
+import ./tables { LineTable, TotalTable }
+
+view ChargesScreen(edit month: time.YearMonth? = none) at "/charges" in Shell {
+  live me = await Server.account.me()
+  live statement = await Server.charges.statement(@month)
+
+  <title>"Charges"</title>
+  <header>
+    <hgroup>
+      <h1>"Charges"</h1>
+      <p>
+        "Stakes that were set again, from the same drawings, for {@me.firm else "each subcontractor"}."
+      </p>
+    </hgroup>
+    <select aria-label="Month" value={edit @month}>
+      <option value="">"The whole job"</option>
+      for choice in @statement.months key "{choice}" {
+        <option value="{choice}">"{locale.month_name(choice.month)} {choice.year}"</option>
+      }
+    </select>
+  </header>
+  <Figures totals={@statement.totals}/>
+  if @me.allowed.has(:see_every_firm) {
+    <section id="totals">
+      <h2>"By subcontractor"</h2><TotalTable totals={@statement.totals}/>
+    </section>
+  }
+  <section id="lines">
+    <h2>"Each charge"</h2>
+    <LineTable lines={@statement.lines} shows_firms={@me.firm is none}/>
+  </section>
+}
+
+view Figures(totals: List<Total>) {
+  <dl class="stats">
+    <div><dt>"Owed"</dt><dd>{dollars(totals.sum(it => it.owed))}</dd></div>
+    <div><dt>"Repeated stakes"</dt><dd>{totals.sum(it => it.repeats).with_commas()}</dd></div>
+  </dl>
+}

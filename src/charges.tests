@@ -1,0 +1,90 @@
+import test_tabs { BrowserTab, css }
+import server/scenarios { anonymous, kill, start, wait }
+import server/two_worlds
+import ./account { signed_in }
+import ./cast { Cast, march, notes }
+import ./crew
+import ./main { play }
+import ./people { firm_named }
+
+with scenarios
+
+// Ridge has 3 repeats and then 1 more, and Apex has 6. Returns the id of Ridge's first request.
+pub fn run_up_charges(site: Cast) -> Text {
+  site.preset(100, 109)
+  first = site.stake(site.rita, 107, 112)
+  _ = site.stake(site.abe, 100, 105)
+  _ = site.stake(site.rita, 112, 113)
+
+  // Neither first-time work nor an open request is a charge.
+  _ = site.stake(site.abe, 200, 210)
+  _ = site.accept(site.rita, 100, 109)
+  first
+}
+
+pub fn cells(tab: BrowserTab, section: Str) -> Text {
+  tab.texts(css("#{section} tbody td")).filter(it => not it.is_empty()).join(" | ")
+}
+
+test "the manager sees the repeats totaled by subcontractor, even after a restart" with test_tabs {
+  play(() => {
+    site = Cast()
+    _ = (run_up_charges(site), firm_named(site.manager, "Delta Pipe"))
+    kill()
+    start([])
+    tab = site.manager.open_tab("/charges")
+    expect tab.texts(css(".stats dd")) == ["$200.00", "10"]
+    expect cells(tab, "totals")
+      == [
+        "Apex Curb | 60% | 6 | $120.00",
+        "Ridge Grading | 40% | 4 | $80.00",
+        "Delta Pipe | 0% | 0 | $0.00",
+      ].join(" | ")
+  })
+}
+
+test "a foreman sees only their own firm's charges" with test_tabs {
+  play(() => {
+    site = Cast()
+    _ = run_up_charges(site)
+    tab = site.abe.open_tab("/charges")
+    expect tab.texts(css(".stats dd")) == ["$120.00", "6"]
+    expect cells(tab, "lines") == "Slope 100–105 #1 | Mar 1, 2027 | 6 | $120.00"
+    expect not site.abe.post_call(Server.charges.statement(none)).contains("Ridge")
+  })
+}
+
+test "a charge belongs to the month in which its stakes were set" with test_tabs {
+  play(() => {
+    site = Cast()
+    site.preset(100, 109)
+    (in_march, in_april) = (site.accept(site.rita, 100, 102), site.accept(site.rita, 105, 105))
+    wait(24h * 32)
+
+    chief = signed_in("Cleo")
+    chief.send(Server.crew.record(in_march, [], notes(1, march(31))))
+    chief.send(Server.crew.record(in_april, [], notes(1, time.date(Clock.now()))))
+    tab = signed_in("admin").open_tab("/charges")
+    expect tab.texts(css(".stats dd"))[0] == "$80.00"
+    tab.type("Month", "March 2027")
+    expect tab.texts(css(".stats dd"))[0] == "$60.00"
+    tab.type("Month", "April 2027")
+    expect tab.texts(css(".stats dd"))[0] == "$20.00"
+  })
+}
+
+test "nothing that a foreman can call tells them what another firm was charged" {
+  set_time_limit(5m)
+  two_worlds.run(play, worlds => {
+    site = Cast()
+    site.preset(100, 109)
+    id = site.accept(site.rita, 100, 105)
+    _ = worlds.secretly_either(
+      owner: site.rita,
+      outsiders: [site.abe, anonymous()],
+      () => site.chief.post_call(Server.crew.record(id, [], notes())),
+      () => site.chief.post_call(Server.crew.record(id, [101, 102], notes())),
+    )
+    _ = site.stake(site.abe, 100, 109)
+  })
+}
