@@ -24,4 +24,13 @@ pub table Status | label: Str  | is_open: Bool {
   withdrawn      | "Withdrawn" | false
 }
 
-pub type Step = asked | changed | withdrew | accepted | declined | staked
+pub type Step =
+  | asked
+  | changed
+  | withdrew
+  | accepted
+  | declined
+  | staked
+  | disputed
+  | upheld
+  | waived

@@ -2,6 +2,7 @@
 import calls
 import server/backend { User }
 import server/private_rows { Private }
+import ../share/money { Standing }
 import ../share/orders { Status }
 import ./roles { Role }
 import ./state { Charge, Request, State }
@@ -39,15 +40,19 @@ pub fn permit(db: State, user: User, action: Action) -> Viewer {
 pub fn Viewer.allowed(self) -> List<Action> { Action.all.filter(action => may(@role, action)) }
 
 // The buttons on a request's screen.
-pub type Offer = change | ask_again | accept | decline | record
+pub type Offer = change | ask_again | accept | decline | record | dispute | uphold | waive
 
-pub fn Viewer.offers(self, status: Status) -> List<Offer> {
+// `standing` is that of the request's charge, if it has one.
+pub fn Viewer.offers(self, status: Status, standing: Standing?) -> List<Offer> {
   Offer.all.filter(offer => match offer {
-    :change => status is :waiting and may(@role, :ask)
-    :ask_again => not status.is_open and may(@role, :ask)
-    :accept => status is :waiting and may(@role, :stake)
-    :decline => status.is_open and may(@role, :stake)
-    :record => status is :accepted and may(@role, :stake)
+    :change => may(@role, :ask) and status is :waiting
+    :ask_again => may(@role, :ask) and not status.is_open
+    :accept => may(@role, :stake) and status is :waiting
+    :decline => may(@role, :stake) and status.is_open
+    :record => may(@role, :stake) and status is :accepted
+    :dispute => may(@role, :ask) and standing is some(:charged)
+    :uphold => may(@role, :manage) and standing is some(:disputed | :waived)
+    :waive => may(@role, :manage) and standing is some(:charged | :disputed | :upheld)
   })
 }
 

@@ -7,6 +7,7 @@ import ./account { joined, signed_in }
 import ./book
 import ./cast { Cast, march, notes, set_up_job }
 import ./crew
+import ./disputes { seen_bill }
 import ./job
 import ./main { play }
 import ./people { Position, invited }
@@ -46,11 +47,14 @@ test "only a manager can tell what someone's email address is" {
 
 // What a role may use comes after `except`, so that a route that's added later is refused too.
 const not_for_chiefs = """
-  /_calls/people/* /_calls/firms/* /_calls/job/* /_calls/requests/*
+  /_calls/people/* /_calls/firms/* /_calls/job/* /_calls/requests/* /_calls/disputes/*
   except /_calls/job/setup
   """
 
-const not_for_managers = "/_calls/book/* /_calls/crew/* /_calls/requests/* except /_calls/book/list"
+const not_for_managers = """
+  /_calls/book/* /_calls/crew/* /_calls/requests/* /_calls/disputes/*
+  except /_calls/book/list /_calls/disputes/uphold /_calls/disputes/waive
+  """
 
 fn play_with_job(scene: fn()) {
   play(() => {
@@ -65,7 +69,7 @@ fn set_up_firm(name: Str) -> Customer {
   expect signed_out.post("/_calls/sign_out", "").status() == 204
   ((chief, _), (leaver, leaver_id)) =
     (invited("chief-{name}", :crew_chief), invited("left-{name}", :manager))
-  make_requests(name, foreman, chief)
+  make_requests(name, foreman, chief, manager)
   current = manager.send(Server.job.setup()).revisions.size
   manager.send(Server.job.issue_revision(Seen.of(current), "Rev {current + 1}", ""))
   Customer {
@@ -73,8 +77,8 @@ fn set_up_firm(name: Str) -> Customer {
     staff: [copy manager, copy chief],  // They may see every firm's data.
     staff_only: [
       "/_calls/people/*", "/_calls/firms/*", "/_calls/book/*", "/_calls/crew/*",
-      "/_calls/job/set_road", "/_calls/job/add_kind", "/_calls/job/change_kind",
-      "/_calls/job/issue_revision",
+      "/_calls/disputes/uphold", "/_calls/disputes/waive", "/_calls/job/set_road",
+      "/_calls/job/add_kind", "/_calls/job/change_kind", "/_calls/job/issue_revision",
     ],
     refused: [
       (signed_out, "/_calls/account/me"),
@@ -86,7 +90,7 @@ fn set_up_firm(name: Str) -> Customer {
 }
 
 // Takes a request down each path. The test recognizes a leak by the firm's name in the notes.
-fn make_requests(name: Str, foreman: TestClient, chief: TestClient) {
+fn make_requests(name: Str, foreman: TestClient, chief: TestClient, manager: TestClient) {
   setup = foreman.send(Server.job.setup())
   kind_id = copy setup.kinds[0].id
   order = Order { kind_id, run: run(100, 105), needed_by: march(9), note: "For {name}" }
@@ -97,6 +101,10 @@ fn make_requests(name: Str, foreman: TestClient, chief: TestClient) {
   repeated = ask(foreman, order)
   chief.send(Server.crew.accept(repeated))
   chief.send(Server.crew.record(repeated.value.id, [], notes(setup.revisions.size)))
+  id = repeated.value.id
+  foreman.send(Server.disputes.dispute(seen_bill(foreman, id), "Not {name}"))
+  manager.send(Server.disputes.uphold(seen_bill(foreman, id), "It was {name}"))
+  manager.send(Server.disputes.waive(seen_bill(foreman, id), "It wasn't {name}"))
 
   longer = Edit.of(order, Order { ..order, run: run(100, 106) })
   _ = foreman.send(Server.requests.change(ask(foreman, order).value.id, 999, longer))

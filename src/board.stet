@@ -6,6 +6,7 @@ import ../share/money { Usd }
 import ../share/orders { Order, Status, Step }
 import ../share/points { Point }
 import ./access { Offer, Viewer }
+import ./disputes { Bill }
 import ./reasons { Reason }
 import ./state { Request, State }
 
@@ -24,7 +25,7 @@ pub data Summary {
 pub data LoggedEvent { step: Step, person: Text, at: Moment, note: Text }
 
 // What the crew did for a staked request.
-pub data Outcome { set_on: time.Date, revision: Text, skipped: List<Point>, charged_count: Int }
+pub data Outcome { set_on: time.Date, revision: Text, skipped: List<Point> }
 
 pub data Detail {
   summary: Summary,
@@ -32,6 +33,7 @@ pub data Detail {
   reasons: List<Reason>,
   price: Usd,
   outcome: Outcome?,
+  bill: Bill?,
   events: List<LoggedEvent>,
   offers: List<Offer>,
 }
@@ -50,14 +52,16 @@ export query list(user: User, db: State, is_open: Bool) -> List<Summary> {
 export query detail(user: User, db: State, id: Text) -> Detail {
   viewer = access.permit(db, user, :see_job)
   (firm_id, request) = viewer.request(db, id)
+  charge = viewer.charge(db, id)
   strip = db.strip_of(request)
   Detail {
     summary: summary(db, viewer, id, firm_id, request),
     reasons: reasons.explain(db, request.order.kind_id, strip, request.quote.revision),
     strip,
     price: request.quote.price,
-    outcome: outcome(db, viewer, id, request),
-    events: request.events.map(event => {
+    outcome: outcome(db, request),
+    bill: charge.map(it => disputes.bill_for(id, it)),
+    events: (request.events + (charge?.events else [])).map(event => {
       LoggedEvent {
         step: event.step,
         person: db.name_of(event.user_id),
@@ -65,7 +69,7 @@ export query detail(user: User, db: State, id: Text) -> Detail {
         note: event.note,
       }
     }),
-    offers: viewer.offers(request.status),
+    offers: viewer.offers(request.status, charge?.standing),
   }
 }
 
@@ -82,17 +86,16 @@ fn summary(db: State, viewer: Viewer, id: Str, firm_id: Str, request: Request) -
     cost: if request.status.is_open {
       request.quote.price * strip.count(:repeat)
     } else {
-      viewer.charge(db, id)?.amount() else 0
+      viewer.charge(db, id)?.owed() else 0
     },
   }
 }
 
-fn outcome(db: State, viewer: Viewer, id: Str, request: Request) -> Outcome? {
+fn outcome(db: State, request: Request) -> Outcome? {
   entry = try db.entry_for(request)
   Outcome {
     set_on: entry.set_on,
     revision: db.revision_name(entry.staking.revision),
     skipped: entry.staking.skipped,
-    charged_count: viewer.charge(db, id)?.points.size else 0,
   }
 }

@@ -1,7 +1,7 @@
 // The repeats that each firm has been charged for, and their totals.
 import time
 import server/backend { User }
-import ../share/money { Usd }
+import ../share/money { Standing, Usd }
 import ../share/points { Run }
 import ./access { Viewer }
 import ./state { Request, State }
@@ -17,9 +17,19 @@ pub data Line {
   set_on: time.Date,
   repeats: Int,
   amount: Usd,
+  standing: Standing,
+  owed: Usd,
 }
 
-pub data Total { key firm_id: Text, firm: Text, repeats: Int, owed: Usd }
+// `owed` includes what's disputed. `repeats` counts the waived ones too.
+pub data Total {
+  key firm_id: Text,
+  firm: Text,
+  repeats: Int,
+  owed: Usd,
+  disputed: Usd,
+  waived: Usd,
+}
 
 // `months` has each month in which there's a charge, and `totals` begins with who owes most.
 pub data Statement { months: List<time.YearMonth>, totals: List<Total>, lines: List<Line> }
@@ -51,6 +61,8 @@ fn line_for(db: State, viewer: Viewer, id: Str, firm_id: Str, request: Request) 
     set_on: entry.set_on,
     repeats: charge.points.size,
     amount: charge.amount(),
+    standing: charge.standing,
+    owed: charge.owed(),
   }
 }
 
@@ -60,6 +72,8 @@ fn total_for(firm_id: Str, firm: Str, lines: [Line]) -> Total {
     firm_id,
     firm,
     repeats: own.sum(line => line.repeats),
-    owed: own.sum(line => line.amount),
+    owed: own.sum(line => line.owed),
+    disputed: own.filter(line => line.standing is :disputed).sum(line => line.amount),
+    waived: own.filter(line => line.standing is :waived).sum(line => line.amount),
   }
 }

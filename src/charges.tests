@@ -1,11 +1,14 @@
+import calls { Seen }
 import test_tabs { BrowserTab, css }
 import server/scenarios { anonymous, kill, start, wait }
 import server/two_worlds
 import ./account { signed_in }
 import ./cast { Cast, march, notes }
 import ./crew
+import ./disputes { seen_bill }
 import ./main { play }
 import ./people { firm_named }
+import ./requests
 
 with scenarios
 
@@ -33,12 +36,12 @@ test "the manager sees the repeats totaled by subcontractor, even after a restar
     kill()
     start([])
     tab = site.manager.open_tab("/charges")
-    expect tab.texts(css(".stats dd")) == ["$200.00", "10"]
+    expect tab.texts(css(".stats dd")) == ["$200.00", "10", "$0.00", "$0.00"]
     expect cells(tab, "totals")
       == [
-        "Apex Curb | 60% | 6 | $120.00",
-        "Ridge Grading | 40% | 4 | $80.00",
-        "Delta Pipe | 0% | 0 | $0.00",
+        "Apex Curb | 60% | 6 | $0.00 | $0.00 | $120.00",
+        "Ridge Grading | 40% | 4 | $0.00 | $0.00 | $80.00",
+        "Delta Pipe | 0% | 0 | $0.00 | $0.00 | $0.00",
       ].join(" | ")
   })
 }
@@ -48,8 +51,8 @@ test "a foreman sees only their own firm's charges" with test_tabs {
     site = Cast()
     _ = run_up_charges(site)
     tab = site.abe.open_tab("/charges")
-    expect tab.texts(css(".stats dd")) == ["$120.00", "6"]
-    expect cells(tab, "lines") == "Slope 100–105 #1 | Mar 1, 2027 | 6 | $120.00"
+    expect tab.texts(css(".stats dd")) == ["$120.00", "6", "$0.00", "$0.00"]
+    expect cells(tab, "lines") == "Slope 100–105 #1 | Mar 1, 2027 | Charged | 6 | $120.00"
     expect not site.abe.post_call(Server.charges.statement(none)).contains("Ridge")
   })
 }
@@ -74,7 +77,7 @@ test "a charge belongs to the month in which its stakes were set" with test_tabs
 }
 
 test "nothing that a foreman can call tells them what another firm was charged" {
-  set_time_limit(5m)
+  set_time_limit(10m)
   two_worlds.run(play, worlds => {
     site = Cast()
     site.preset(100, 109)
@@ -85,6 +88,8 @@ test "nothing that a foreman can call tells them what another firm was charged" 
       () => site.chief.post_call(Server.crew.record(id, [], notes())),
       () => site.chief.post_call(Server.crew.record(id, [101, 102], notes())),
     )
-    _ = site.stake(site.abe, 100, 109)
+    site.abe.send(Server.requests.withdraw(Seen.of(site.ask(site.abe, 100, 109))))
+    own = seen_bill(site.abe, site.stake(site.abe, 100, 109))
+    site.abe.send(Server.disputes.dispute(own, "No"))
   })
 }

@@ -7,6 +7,7 @@ import ./board
 import ./book
 import ./charges
 import ./crew
+import ./disputes
 import ./firms
 import ./job
 import ./people
@@ -29,6 +30,7 @@ pub fn add(edit router: backend.Router) {
   book.add_routes(edit router)
   charges.add_routes(edit router)
   crew.add_routes(edit router)
+  disputes.add_routes(edit router)
   firms.add_routes(edit router)
   job.add_routes(edit router)
   people.add_routes(edit router)

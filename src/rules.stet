@@ -105,3 +105,15 @@ pub fn charges_are_fixed(before: State, after: State) -> Bool {
       and opened(row).price == opened(previous).price
   })
 }
+
+pub fn charges_move_in_order(before: State, after: State, tx: Tx) -> Bool {
+  after.charges.all_changes(before.charges, (_, old_row, new_row) => {
+    row = new_row else return true
+    was = old_row.map(it => opened(it).standing)
+    match opened(row).standing {
+      :charged => was is none and tx.role == Role.crew_chief.rank()
+      :disputed => was == :charged and before.employers.get(tx.user_id) == row.owner
+      :upheld | :waived => was is not none and tx.role == Role.manager.rank()
+    }
+  })
+}

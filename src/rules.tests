@@ -1,5 +1,6 @@
 // These tests break each rule on purpose. The mutations never do, so nothing else would notice if
 // a rule were weakened or removed.
+import ../share/money { Price, Standing }
 import ../share/orders { Order, Status }
 import ../share/points { Point, Run }
 import ./cast { march }
@@ -110,4 +111,82 @@ test "a request is sorted by the field book" {
   all_new = Private("apex", request_for(new_job(), 5, :waiting))
   expect broken_by(:foreman, job_with(:waiting), db => db.requests.put("r", all_new))
     == "a request is sorted by the field book"
+}
+
+fn put_charge(
+  edit db: State,
+  points: List<Point> = [2],
+  price: Price = 20,
+  standing: Standing = :charged,
+  firm_id: Str = "apex",
+) {
+  db.charges.put("r", Private(firm_id, state.Charge { points, price, standing }))
+}
+
+// Records the request's stakes, apart from point 3. That leaves 2 as the only repeat to charge.
+fn record(edit db: State) {
+  var request = request_for(db, 5, :staked)
+  staking = Staking { kind_id: "slope", revision: 1, run: request.order.run, skipped: [3] }
+  number = db.add_entry(state.Entry { ..entry(), staking })
+  request.work = state.Work { entry: number, strip: request.quote.strip }
+  db.requests.put("r", Private("apex", request))
+}
+
+fn recording_with(charge: fn(edit State)) -> Text? {
+  broken_by(:crew_chief, job_with(:accepted), db => {
+    record(edit db)
+    charge(edit db)
+  })
+}
+
+test "a firm pays only for repeats that it asked for and got" {
+  rule = "a firm pays only for repeats that it asked for and got"
+  expect recording_with(db => put_charge(edit db)) is none
+  expect recording_with(db => put_charge(edit db, firm_id: "ridge")) == rule
+
+  // These weren't asked for, were skipped, and were new.
+  point: Point = each(1, 3, 4)
+  expect recording_with(db => put_charge(edit db, [point])) == rule
+}
+
+test "a firm never pays more than it was quoted" {
+  rule = "a firm never pays more than it was quoted"
+  expect recording_with(db => put_charge(edit db, price: 21)) == rule
+  expect recording_with(db => put_charge(edit db, [2, 2, 2])) == rule
+}
+
+fn charged_job(standing: Standing = :charged, firm_id: Str = "apex") -> State {
+  var db = job_with(:accepted)
+  record(edit db)
+  put_charge(edit db, standing: standing, firm_id: firm_id)
+  db
+}
+
+test "a charge's firm, points and price never change" {
+  rule = "a charge's firm, points and price never change"
+  expect broken_by(:manager, charged_job(), db => put_charge(edit db, [2, 3])) == rule
+  expect broken_by(:manager, charged_job(), db => put_charge(edit db, price: 21)) == rule
+  expect broken_by(:manager, charged_job(), db => put_charge(edit db, firm_id: "ridge")) == rule
+  expect broken_by(each(Role.all), charged_job(), db => db.charges.remove("r")) == rule
+}
+
+test "only its firm disputes a charge, and only a manager decides" {
+  rule = "only its firm disputes a charge, and only a manager decides"
+  expect broken_by(:foreman, charged_job(), db => put_charge(edit db, standing: :disputed)) is none
+  expect broken_by(:manager, charged_job(), db => put_charge(edit db, standing: :waived)) is none
+  expect broken_by(
+    each(:foreman, :crew_chief),
+    charged_job(),
+    db => put_charge(edit db, standing: :waived),
+  ) == rule
+  expect broken_by(:foreman, charged_job(:upheld), db => put_charge(edit db, standing: :disputed))
+    == rule
+  expect broken_by(:crew_chief, charged_job(:waived), db => put_charge(edit db)) == rule
+
+  ridges = charged_job(firm_id: "ridge")
+  expect broken_by(
+    :foreman,
+    ridges,
+    db => put_charge(edit db, standing: :disputed, firm_id: "ridge"),
+  ) == rule
 }

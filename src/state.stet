@@ -7,7 +7,7 @@ import server/private_rows { Private }
 import server/saved_state
 import server/store
 import ../share/classes { Strip }
-import ../share/money { Price, Usd }
+import ../share/money { Price, Standing, Usd }
 import ../share/orders { Note, Order, Quote, Status, Step }
 import ../share/points { Point, Run }
 import ./roles { Role }
@@ -45,6 +45,10 @@ pub BookIndexes is store.Indexes<Int, Entry> {
 
 pub data Event { step: Step, user_id: Text, at: Moment, note: Text }
 
+pub fn Event.new(step: Step, tx: saved_state.Tx, note: Str) -> Event {
+  Event { step, user_id: tx.user_id, at: tx.now, note }
+}
+
 // A staked request's entry in the field book, and how its points were finally sorted.
 pub data Work { entry: Int, strip: Strip }
 
@@ -59,13 +63,23 @@ pub data Request {
 } where quote.strip.run == order.run
 
 pub fn Request.log(edit self, step: Step, tx: saved_state.Tx, note: Str = "") {
-  @events.push(Event { step, user_id: tx.user_id, at: tx.now, note })
+  @events.push(Event(step, tx, note))
 }
 
-// What a firm owes for one request. `points` are the repeats that the crew set.
-pub data Charge { points: List<Point>, price: Price }
+// What a firm owes for one request. `points` are the repeats that the crew set. A dispute is logged
+// here, since a foreman can no longer change the request.
+pub data Charge {
+  points: List<Point>,
+  price: Price,
+  standing: Standing = :charged,
+  events: List<Event> = [],
+}
 
 pub fn Charge.amount(self) -> Usd { @price * @points.size }
+
+pub fn Charge.owed(self) -> Usd {
+  if @standing is :waived { 0 } else { @amount() }
+}
 
 pub data RequestIndexes { firm: store.Index<Text> }
 
@@ -228,5 +242,11 @@ pub State is saved_state.Stored {
       rules.charges_are_fixed(before, after),
     )
     proved require charges
+
+    rulings = tx.keeps_rule(
+      "only its firm disputes a charge, and only a manager decides",
+      rules.charges_move_in_order(before, after, tx),
+    )
+    proved require rulings
   }
 }

@@ -42,5 +42,7 @@ view Figures(totals: List<Total>) {
   <dl class="stats">
     <div><dt>"Owed"</dt><dd>{dollars(totals.sum(it => it.owed))}</dd></div>
     <div><dt>"Repeated stakes"</dt><dd>{totals.sum(it => it.repeats).with_commas()}</dd></div>
+    <div><dt>"In dispute"</dt><dd>{dollars(totals.sum(it => it.disputed))}</dd></div>
+    <div><dt>"Waived"</dt><dd>{dollars(totals.sum(it => it.waived))}</dd></div>
   </dl>
 }

@@ -3,16 +3,17 @@ import fields
 import locale
 import time
 import extra/data_table
-import /share/money { Usd }
+import /share/money { Standing, Usd }
 import /src/charges { Line, Total }
+import ../badges { StandingBadge }
 import ../format { dollars }
 
-data TotalRow { firm_id: Text, firm: Text, repeats: Int, owed: Usd }
+data TotalRow { firm_id: Text, firm: Text, repeats: Int, disputed: Usd, waived: Usd, owed: Usd }
 TotalRow is fields.Fields
 
 fn total_row(total: Total) -> TotalRow {
-  Total { firm_id, firm, repeats, owed } = total
-  TotalRow { firm_id, firm, repeats, owed }
+  Total { firm_id, firm, repeats, disputed, waived, owed } = total
+  TotalRow { firm_id, firm, repeats, disputed, waived, owed }
 }
 
 pub view TotalTable(totals: List<Total>) {
@@ -20,6 +21,8 @@ pub view TotalTable(totals: List<Total>) {
     data_table.column("firm", "Subcontractor"),
     data_table.column("share", "Share of repeats", cell_class: "wide-only", has_data: false),
     data_table.column("repeats", "Repeats"),
+    data_table.column("disputed", "In dispute"),
+    data_table.column("waived", "Waived"),
     data_table.column("owed", "Owed"),
   ]
   live rows = totals.map(total => total_row(total))
@@ -34,6 +37,8 @@ pub view TotalTable(totals: List<Total>) {
     view cell(row, field) {
       match field {
         "share" => <Share fraction={F64(row.repeats) / F64(@all_repeats)}/>
+        "disputed" => <span class.muted={row.disputed == 0}>{dollars(row.disputed)}</span>
+        "waived" => <span class.muted={row.waived == 0}>{dollars(row.waived)}</span>
         "owed" => <strong>{dollars(row.owed)}</strong>
         else => "{@table.cell_text(row, field)}"
       }
@@ -48,13 +53,26 @@ view Share(fraction: F64) {
   </div>
 }
 
-data LineRow { id: Text, title: Text, firm: Text, set_on: time.Date, repeats: Int, amount: Usd }
+data LineRow {
+  id: Text,
+  title: Text,
+  firm: Text,
+  set_on: time.Date,
+  repeats: Int,
+  amount: Usd,
+  standing: Standing,
+}
+
 LineRow is fields.Fields
 
 fn line_row(line: Line) -> LineRow {
-  Line { id, firm, set_on, repeats, amount, .. } = line
+  Line { id, firm, set_on, repeats, amount, standing, .. } = line
   title: Text = "{line.kind} {line.run.label()} #{line.number}"
-  LineRow { id, title, firm, set_on, repeats, amount }
+  LineRow { id, title, firm, set_on, repeats, amount, standing }
+}
+
+fn standings() -> List<data_table.FilterOption> {
+  Standing.all.map(it => data_table.FilterOption { value: it.name, label: it.label })
 }
 
 pub view LineTable(lines: List<Line>, shows_firms: Bool) {
@@ -62,6 +80,7 @@ pub view LineTable(lines: List<Line>, shows_firms: Bool) {
     data_table.column("title", "Request"),
     data_table.column("firm", "Firm", filter: shows_firms, hidden: not shows_firms),
     data_table.column("set_on", "Set on"),
+    data_table.column("standing", "Status", options: standings(), cell_class: "card-top"),
     data_table.column("repeats", "Repeats"),
     data_table.column("amount", "Amount"),
   ]
@@ -73,6 +92,8 @@ pub view LineTable(lines: List<Line>, shows_firms: Bool) {
       match field {
         "title" => <a class="row-link" href="/requests/{row.id}">{row.title}</a>
         "set_on" => "{locale.date(row.set_on)}"
+        "standing" => <StandingBadge standing={row.standing}/>
+        "amount" if row.standing is :waived => <del class="muted">{dollars(row.amount)}</del>
         "amount" => "{dollars(row.amount)}"
         else => "{@table.cell_text(row, field)}"
       }

@@ -10,9 +10,9 @@ import /share/money { Usd }
 import /src/account
 import /src/board { Summary }
 import /src/job
+import ../badges { StatusBadge }
 import ../format { dollars, is_past }
 import ../layout { Shell }
-import ./status { StatusBadge }
 
 view ListScreen(edit open: Bool = true) at "/" in Shell {
   live me = await Server.account.me()

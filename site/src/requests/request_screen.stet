@@ -2,12 +2,11 @@
 import locale
 import /share/orders { Step }
 import /src/board { Detail, LoggedEvent }
-import ../format { dollars }
+import ../badges { StatusBadge }
 import ../layout { Shell }
 import ./buttons { Buttons }
-import ./cost { Cost }
-import ./status { StatusBadge }
 import ./strip { Reasons, StakeStrip, Tally }
+import ./who_pays { WhoPays }
 
 view RequestScreen(id: Text) at "/requests/{id}" in Shell {
   live detail = await Server.board.detail(id)
@@ -36,16 +35,7 @@ view RequestScreen(id: Text) at "/requests/{id}" in Shell {
     <Reasons all={@detail.reasons}/>
   </section>
   <div class="panels">
-    <section class="card stack">
-      <h2>"Who pays"</h2>
-      if @request.status.is_open {
-        <Cost firm={@request.firm} repeats={@detail.strip.count(:repeat)} price={@detail.price}/>
-      } else if @detail.outcome is some(outcome) and outcome.charged_count > 0 {
-        <p class="verdict">"{@request.firm} pays {dollars(@request.cost)}"</p>
-      } else {
-        <p class="verdict">"No charge"</p>
-      }
-    </section>
+    <WhoPays detail={@detail}/>
     <Timeline note={@request.order.note} events={@detail.events}/>
   </div>
 }
@@ -57,6 +47,9 @@ table deed(step: Step) -> Str {
   :accepted => "accepted the request"
   :declined => "declined the request"
   :staked   => "recorded the stakes"
+  :disputed => "disputed the charge"
+  :upheld   => "upheld the charge"
+  :waived   => "waived the charge"
 }
 
 view Timeline(note: Str, events: List<LoggedEvent>) {

@@ -1,0 +1,79 @@
+// The firm that asks for a stake isn't always the one that destroyed it. So a foreman can dispute a
+// charge, and the project manager upholds or waives it.
+import calls { Seen }
+import server/backend { Tx, User }
+import server/private_rows { Private }
+import ../share/money { Standing, Usd }
+import ../share/orders { Explanation }
+import ./access { Viewer }
+import ./state { Charge, Event, State }
+
+// A charge as someone saw it when they decided on it.
+pub data Bill { request_id: Text, repeats: Int, amount: Usd, standing: Standing }
+
+pub fn bill_for(request_id: Str, charge: Charge) -> Bill {
+  Bill {
+    request_id,
+    repeats: charge.points.size,
+    amount: charge.amount(),
+    standing: charge.standing,
+  }
+}
+
+export mutation dispute(
+  user: User,
+  edit db: State,
+  edit tx: Tx,
+  seen: Seen<Bill>,
+  why: Explanation,
+) {
+  (firm_id, charge) = find(db, access.permit(db, user, :ask), seen)
+  if charge.standing is not :charged { fail already(charge.standing) }
+  db.charges.put(
+    seen.value.request_id,
+    Private(firm_id, moved(charge, :disputed, Event(:disputed, tx, why))),
+  )
+}
+
+// This also brings back a charge that was waived by mistake.
+export mutation uphold(
+  user: User,
+  edit db: State,
+  edit tx: Tx,
+  seen: Seen<Bill>,
+  why: Explanation,
+) {
+  (firm_id, charge) = find(db, access.permit(db, user, :manage), seen)
+  if charge.standing is :charged { fail calls.invalid("Nobody has disputed this charge.") }
+  if charge.standing is :upheld { fail already(charge.standing) }
+  db.charges.put(
+    seen.value.request_id,
+    Private(firm_id, moved(charge, :upheld, Event(:upheld, tx, why))),
+  )
+}
+
+export mutation waive(user: User, edit db: State, edit tx: Tx, seen: Seen<Bill>, why: Explanation) {
+  (firm_id, charge) = find(db, access.permit(db, user, :manage), seen)
+  if charge.standing is :waived { fail already(charge.standing) }
+  db.charges.put(
+    seen.value.request_id,
+    Private(firm_id, moved(charge, :waived, Event(:waived, tx, why))),
+  )
+}
+
+// Returns the charge after its firm's id, if it's still as it was seen.
+fn find(db: State, viewer: Viewer, seen: Seen<Bill>) -> (Text, Charge) {
+  id = seen.value.request_id
+  (firm_id, _) = viewer.request(db, id)
+  charge = viewer.charge(db, id) else fail calls.invalid("This request has no charge.")
+  seen.check_unchanged(bill_for(id, charge))
+  (firm_id, charge)
+}
+
+fn moved(charge: Charge, standing: Standing, event: Event) -> Charge {
+  Charge { ..charge, standing, events: charge.events + [event] }
+}
+
+fn already(standing: Standing) -> calls.CallError {
+  calls.invalid("This charge has already been {standing.name}.")
+}
