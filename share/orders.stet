@@ -31,6 +31,7 @@ pub type Step =
   | accepted
   | declined
   | staked
+  | struck
   | disputed
   | upheld
   | waived

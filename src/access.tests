@@ -52,7 +52,7 @@ const not_for_chiefs = """
   """
 
 const not_for_managers = """
-  /_calls/book/* /_calls/crew/* /_calls/requests/* /_calls/disputes/*
+  /_calls/book/* /_calls/crew/* /_calls/strikes/* /_calls/requests/* /_calls/disputes/*
   except /_calls/book/list /_calls/disputes/uphold /_calls/disputes/waive
   """
 
@@ -77,8 +77,9 @@ fn set_up_firm(name: Str) -> Customer {
     staff: [copy manager, copy chief],  // They may see every firm's data.
     staff_only: [
       "/_calls/people/*", "/_calls/firms/*", "/_calls/book/*", "/_calls/crew/*",
-      "/_calls/disputes/uphold", "/_calls/disputes/waive", "/_calls/job/set_road",
-      "/_calls/job/add_kind", "/_calls/job/change_kind", "/_calls/job/issue_revision",
+      "/_calls/strikes/*", "/_calls/disputes/uphold", "/_calls/disputes/waive",
+      "/_calls/job/set_road", "/_calls/job/add_kind", "/_calls/job/change_kind",
+      "/_calls/job/issue_revision",
     ],
     refused: [
       (signed_out, "/_calls/account/me"),

@@ -22,6 +22,8 @@ pub data ListedEntry {
   set_on: time.Date,
   chief: Text,
   note: Text,
+  request_id: Text?,
+  is_struck: Bool,
 }
 
 export query list(user: User, db: State) -> List<ListedEntry> {
@@ -39,7 +41,10 @@ fn listed(db: State, number: Int, entry: Entry) -> ListedEntry {
     revision: db.revision_name(revision),
     set_on: entry.set_on,
     chief: db.name_of(entry.chief_id),
-    note: entry.note,
+    note: entry.struck.map(it => Text("Struck out by {db.name_of(it.user_id)}: {it.note}"))
+      else entry.note,
+    request_id: entry.request_id,
+    is_struck: entry.struck is not none,
   }
 }
 

@@ -93,7 +93,7 @@ test "nobody but a crew chief accepts or declines" {
 // ## Recording
 
 // A request's strip and its cost, as in "RRN 40.00".
-fn result_of(site: Cast, id: Str) -> Text {
+pub fn result_of(site: Cast, id: Str) -> Text {
   detail = site.manager.send(Server.board.detail(id))
   "{letters(detail.strip)} {detail.summary.cost}"
 }

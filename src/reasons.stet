@@ -12,7 +12,7 @@ pub data Reason { run: Run, class: Class, first_set: FirstSet? }
 
 // `revision` is the one that the strip was sorted under.
 pub fn explain(db: State, kind_id: Str, strip: Strip, revision: Int) -> List<Reason> {
-  entries = db.entries(kind_id)
+  entries = db.entries(kind_id).map(((_, entry)) => entry)
   var reasons = List<Reason>()
   for i, class in strip.classes {
     point = strip.run.first + i

@@ -4,7 +4,8 @@ import server/private_rows { Private }
 import server/saved_state { Tx }
 import ./roles { Role }
 import ./sorting
-import ./state { Request, State }
+import ./state { Entry, Request, State }
+import ./strikes
 
 pub fn names_are_own(before: State, after: State, tx: Tx) -> Bool {
   tx.role >= Role.manager.rank()
@@ -26,6 +27,13 @@ pub fn revisions_are_fixed(before: State, after: State) -> Bool {
 
 pub fn chief_keeps_book(before: State, after: State, tx: Tx) -> Bool {
   after.book.all_changes(before.book, (_, _, _) => tx.role == Role.crew_chief.rank())
+}
+
+pub fn entries_are_fixed(before: State, after: State) -> Bool {
+  after.book.all_changes(before.book, (_, old_entry, new_entry) => {
+    was = old_entry else return true
+    new_entry is some(now) and Entry { ..now, struck: none } == was
+  })
 }
 
 // The rules see every firm's rows. main.stet claims that no query gets here.
@@ -77,7 +85,8 @@ pub fn charges_are_earned(before: State, after: State) -> Bool {
     Request { order, work, .. } = opened(asked)
     entry = after.book.get(work?.entry else return false) else return false
     history = before.history(order.kind_id)
-    row.owner == asked.owner and opened(row).points.all(point => {
+    is_for_request = row.owner == asked.owner and entry.request_id == id
+    is_for_request and opened(row).points.all(point => {
       order.run.has(point)
         and entry.staking.did_set(order.kind_id, point)
         and sorting.classify(history, order.kind_id, point, before.current_revision()) == :repeat
@@ -96,14 +105,20 @@ pub fn charges_are_within_quotes(before: State, after: State) -> Bool {
   })
 }
 
+// A charge only goes when the entry that it came from is struck out.
 pub fn charges_are_fixed(before: State, after: State) -> Bool {
-  after.charges.all_changes(before.charges, (_, old_row, new_row) => {
+  after.charges.all_changes(before.charges, (id, old_row, new_row) => {
     previous = old_row else return true
-    row = new_row else return false
+    row = new_row else return is_entry_struck(before, after, id)
     row.owner == previous.owner
       and opened(row).points == opened(previous).points
       and opened(row).price == opened(previous).price
   })
+}
+
+fn is_entry_struck(before: State, after: State, request_id: Str) -> Bool {
+  row = before.requests.get(request_id) else return false
+  after.entry_for(opened(row))?.struck is not none
 }
 
 pub fn charges_move_in_order(before: State, after: State, tx: Tx) -> Bool {
@@ -115,5 +130,15 @@ pub fn charges_move_in_order(before: State, after: State, tx: Tx) -> Bool {
       :disputed => was == :charged and before.employers.get(tx.user_id) == row.owner
       :upheld | :waived => was is not none and tx.role == Role.manager.rank()
     }
+  })
+}
+
+pub fn charges_keep_basis(before: State, after: State) -> Bool {
+  after.book.all_changes(before.book, (number, old_entry, _) => {
+    entry = old_entry else return true
+    strikes.later_requests(after, number, entry).all(((later, request_id)) => {
+      charge = after.charges.get(request_id) else return true
+      not strikes.rests_on(after, later, opened(charge).points, number)
+    })
   })
 }

@@ -127,7 +127,7 @@ fn put_charge(
 fn record(edit db: State) {
   var request = request_for(db, 5, :staked)
   staking = Staking { kind_id: "slope", revision: 1, run: request.order.run, skipped: [3] }
-  number = db.add_entry(state.Entry { ..entry(), staking })
+  number = db.add_entry(state.Entry { ..entry(), staking, request_id: "r" })
   request.work = state.Work { entry: number, strip: request.quote.strip }
   db.requests.put("r", Private("apex", request))
 }
@@ -189,4 +189,25 @@ test "only its firm disputes a charge, and only a manager decides" {
     ridges,
     db => put_charge(edit db, standing: :disputed, firm_id: "ridge"),
   ) == rule
+}
+
+fn strike_out(edit db: State, number: Int) {
+  event = state.Event { step: :struck, user_id: "ann", at: Moment.epoch(), note: "Wrong" }
+  _ = db.book.update(number, wrong => { wrong.struck = copy event })
+}
+
+test "an entry can only be struck out" {
+  rule = "an entry can only be struck out"
+  var before = job_with(:accepted)
+  expect broken_by(:crew_chief, before, db => strike_out(edit db, 1)) is none
+  expect broken_by(:crew_chief, before, db => db.book.remove(1)) == rule
+  expect broken_by(:crew_chief, before, db => db.book.put(1, Entry { ..entry(), set_on: march(2) }))
+    == rule
+  strike_out(edit before, 1)
+  expect broken_by(:crew_chief, before, db => db.book.put(1, entry())) == rule
+}
+
+test "an entry that a charge rests on isn't struck" {
+  expect broken_by(:crew_chief, charged_job(), db => strike_out(edit db, 1))
+    == "an entry that a charge rests on isn't struck"
 }

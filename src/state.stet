@@ -35,12 +35,15 @@ pub data Entry {
   note: Note,
   chief_id: Text,
   request_id: Text? = none,
+  struck: Event? = none,
 }
 
 pub data BookIndexes { kind: store.Index<Text> }
 
 pub BookIndexes is store.Indexes<Int, Entry> {
-  fn add_keys(edit self, _number: Int, entry: Entry) { @kind.add(entry.staking.kind_id) }
+  fn add_keys(edit self, _number: Int, entry: Entry) {
+    if entry.struck is none { @kind.add(entry.staking.kind_id) }
+  }
 }
 
 pub data Event { step: Step, user_id: Text, at: Moment, note: Text }
@@ -123,14 +126,14 @@ pub fn State.kind(self, id: Str) -> Kind {
   @kinds.get(id) else fail calls.not_found("There's no such kind of stake.")
 }
 
-// The field book's entries for one kind of stake, from the oldest on.
-pub fn State.entries(self, kind_id: Str) -> List<Entry> {
-  @book.all_with_key(it => it.kind, kind_id).values()
+// The entries for one kind of stake that haven't been struck out, in order and with their numbers.
+pub fn State.entries(self, kind_id: Str) -> List<(Int, Entry)> {
+  @book.all_with_key(it => it.kind, kind_id).to_list()
 }
 
 // What the crew has set of one kind of stake.
 pub fn State.history(self, kind_id: Str) -> List<Staking> {
-  @entries(kind_id).map(entry => entry.staking)
+  @entries(kind_id).map(((_, entry)) => entry.staking)
 }
 
 // Sorts a run as things stand. Returns none if there's no such kind.
@@ -212,6 +215,10 @@ pub State is saved_state.Stored {
     )
     proved require book
 
+    entries =
+      tx.keeps_rule("an entry can only be struck out", rules.entries_are_fixed(before, after))
+    proved require entries
+
     foremen = tx.keeps_rule(
       "a foreman changes only their firm's waiting requests",
       rules.foremen_change_waiting(before, after, tx),
@@ -248,5 +255,10 @@ pub State is saved_state.Stored {
       rules.charges_move_in_order(before, after, tx),
     )
     proved require rulings
+
+    tx.guard_rule(
+      "an entry that a charge rests on isn't struck",
+      rules.charges_keep_basis(before, after),
+    )
   }
 }

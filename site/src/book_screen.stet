@@ -6,7 +6,9 @@ import extra/data_table
 import /src/account
 import /src/book { ListedEntry }
 import /src/job
+import /src/strikes
 import ./book_forms { EntryForm }
+import ./explained_button { ExplainedButton }
 import ./layout { Shell }
 
 data Row {
@@ -18,13 +20,38 @@ data Row {
   revision: Text,
   chief: Text,
   note: Text,
+  request_id: Text?,
+  is_struck: Bool,
 }
 
 Row is fields.Fields
 
 fn row_for(entry: ListedEntry) -> Row {
-  ListedEntry { number, set_on, kind, run, set_count, revision, chief, note } = entry
-  Row { number, set_on, kind, points: run.label(), set_count, revision, chief, note }
+  ListedEntry {
+    number,
+    set_on,
+    kind,
+    run,
+    set_count,
+    revision,
+    chief,
+    note,
+    request_id,
+    is_struck,
+  } = entry
+
+  Row {
+    number,
+    set_on,
+    kind,
+    points: run.label(),
+    set_count,
+    revision,
+    chief,
+    note,
+    request_id,
+    is_struck,
+  }
 }
 
 view BookScreen() at "/book" in Shell {
@@ -43,13 +70,13 @@ view BookScreen() at "/book" in Shell {
       <button on.click={@is_adding = true}>"Record other stakes"</button>
     }
   </header>
-  <BookTable rows={@entries.map(entry => row_for(entry))}/>
+  <BookTable rows={@entries.map(entry => row_for(entry))} may_strike={@me.allowed.has(:stake)}/>
   if @is_adding {
     <EntryForm setup={@setup} on.close={@is_adding = false}/>
   }
 }
 
-view BookTable(rows: List<Row>) {
+view BookTable(rows: List<Row>, may_strike: Bool) {
   live columns = [
     data_table.column("number", "Entry"),
     data_table.column("set_on", "Set on"),
@@ -59,6 +86,7 @@ view BookTable(rows: List<Row>) {
     data_table.column("revision", "Revision", filter: true),
     data_table.column("chief", "Crew chief"),
     data_table.column("note", "Note", sortable: false, cell_class: "wrap"),
+    data_table.actions_column("Actions", width: 88),
   ]
   live table = data_table.table(rows, row => "{row.number}", @columns, default_sort: "-number")
 
@@ -66,8 +94,28 @@ view BookTable(rows: List<Row>) {
     view cell(row, field) {
       match field {
         "set_on" => "{locale.date(row.set_on)}"
+        "actions" => if may_strike and not row.is_struck { <StrikeButton row={row}/> }
+        "kind" | "points" | "set_count" | "revision" if row.is_struck => <del class="muted">
+          "{@table.cell_text(row, field)}"
+        </del>
+        "points" if row.request_id is some(id) => <a href="/requests/{id}">{row.points}</a>
         else => "{@table.cell_text(row, field)}"
       }
     }
   </data_table.DataTable>
+}
+
+view StrikeButton(row: Row) {
+  <ExplainedButton
+    class="ghost small"
+    aria-label="Strike entry {row.number}"
+    label="Strike"
+    title="Strike out {row.kind} {row.points}"
+    on.explain={await Server.strikes.strike(row.number, value)}
+  >
+    "It stays in the book, but its stakes no longer count as set."
+    if row.request_id is not none {
+      " Its request is reopened for you to record again, and loses its charge and any ruling on that."
+    }
+  </ExplainedButton>
 }

@@ -47,6 +47,7 @@ table deed(step: Step) -> Str {
   :accepted => "accepted the request"
   :declined => "declined the request"
   :staked   => "recorded the stakes"
+  :struck   => "struck out that record"
   :disputed => "disputed the charge"
   :upheld   => "upheld the charge"
   :waived   => "waived the charge"

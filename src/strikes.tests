@@ -1,0 +1,66 @@
+import test_tabs { css }
+import server/scenarios
+import ./cast { Cast, column, notes }
+import ./charges
+import ./crew { result_of }
+import ./disputes { seen_bill }
+import ./main { play }
+
+with scenarios
+
+test "a struck entry no longer makes repeats, and stays in the book" with test_tabs {
+  play(() => {
+    site = Cast()
+    site.preset(100, 102)
+    id = site.accept(site.rita, 101, 103)
+    expect not site.manager.open_tab("/book").is_visible("Strike entry 1")
+    tab = site.chief.open_tab("/book")
+    tab.click("Strike entry 1")
+    tab.type("Why", "Wrong road")
+    tab.click("Strike it")
+    expect column(tab, 8) == ["Struck out by Cleo: Wrong road"]
+    expect result_of(site, id) == "NNN 0.00"
+    expect site.chief.send(Server.strikes.strike(1, "Again")) fails e
+      and e.message == "That entry has already been struck out."
+  })
+}
+
+test "a request whose entry is struck loses its charge, and is recorded again" with test_tabs {
+  play(() => {
+    site = Cast()
+    site.preset(100, 102)
+    id = site.stake(site.rita, 100, 102)
+    site.rita.send(Server.disputes.dispute(seen_bill(site.rita, id), "102 isn't there"))
+    site.chief.send(Server.strikes.strike(2, "We missed one"))
+    expect site.manager.send(Server.charges.statement(none)).lines.is_empty()
+
+    site.chief.send(Server.crew.record(id, [102], notes()))
+    expect result_of(site, id) == "RRR 40.00"
+    expect site.rita.open_tab("/requests/{id}").texts(css(".timeline q"))
+      == ["102 isn't there", "We missed one"]
+  })
+}
+
+test "an entry can't be struck while a charge rests on it alone" {
+  play(() => {
+    site = Cast()
+    site.preset(100, 102)
+    site.preset(102, 102)
+    _ = site.stake(site.rita, 102, 105)
+    site.preset(102, 102)
+    site.chief.send(Server.strikes.strike(1, "Wrong"))
+    expect site.chief.send(Server.strikes.strike(2, "Wrong")) fails e
+      and e.message == "The charge for entry 3 rests on this one, so strike that out first."
+    for number in [3, 2] { site.chief.send(Server.strikes.strike(number, "Wrong")) }
+  })
+}
+
+test "only a crew chief strikes an entry" {
+  play(() => {
+    site = Cast()
+    site.preset(100, 102)
+    for someone in [site.rita, site.manager] {
+      expect someone.send(Server.strikes.strike(1, "Wrong")) fails e and e.kind is :forbidden
+    }
+  })
+}
