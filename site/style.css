@@ -14,6 +14,7 @@
 fieldset[name=code] { display: contents }
 
 .porch { padding-top: 12vh }
+.porch > p { text-align: center }
 .porch > .brand { display: flex; justify-content: center; align-items: center; gap: .5rem; font-size: 1.4rem; font-weight: 700; color: inherit; text-decoration: none }
 .brand svg { color: #f97316; fill: currentColor }
 
@@ -21,7 +22,9 @@ fieldset[name=code] { display: contents }
 .panels > * { align-content: start }
 .fields { display: grid; grid-template-columns: repeat(auto-fit, minmax(8rem, 1fr)); gap: 1rem }
 .short-form { max-width: 26rem }
-.row > .short { flex: 0 0 6rem }
+
+/* A dialog would otherwise take these from the table cell that opens it. */
+dialog { text-align: start; white-space: normal }
 .who { text-align: start; line-height: 1.15 }
 .who small { display: block; font-weight: 400; color: var(--muted-foreground) }
 
@@ -33,8 +36,10 @@ fieldset[name=code] { display: contents }
 .bar { display: flex; gap: 1px; height: .75rem; border-radius: 4px; overflow: hidden }
 .stretch { flex-basis: 0; min-width: 1px; background: var(--fill); print-color-adjust: exact }
 .small-strip { width: 10rem; max-width: 100% }
-.verdict { font-size: 1.25rem; font-weight: 650 }
+.verdict { margin: 0; font-size: 1.25rem; font-weight: 650 }
 
+.order, .record { max-width: none }
+.record > :is(.fields, :has(> label)) { max-width: 32rem }
 .order { display: grid; grid-template-columns: 21rem 1fr; align-items: start; gap: 1.25rem }
 .order footer { display: flex; justify-content: end; gap: .5rem }
 @media (width < 52rem) { .order { grid-template-columns: 1fr } }

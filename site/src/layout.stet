@@ -27,7 +27,11 @@ pub view Layout(children: view()) {
 
 // Goes around the screens that a visitor can see.
 pub view Porch(children: view()) in Layout {
-  <main class="flow narrow porch"><Brand/> children()</main>
+  <main class="flow narrow porch">
+    <Brand/>
+    <p class="muted">"The survey crew's request desk"</p>
+    children()
+  </main>
 }
 
 // Goes around the screens that need an account.

@@ -1,4 +1,4 @@
-.legend { display: flex; flex-wrap: wrap; gap: .5rem 2.5rem; padding: 0; list-style: none }
+.legend { display: flex; flex-wrap: wrap; gap: .5rem 2.5rem; margin-block: 1.5rem; padding: 0; list-style: none }
 .legend li { display: flex; align-items: center; gap: .75rem; line-height: 1.3 }
 .legend small { display: block; color: var(--muted-foreground) }
 .legend .swatch { width: 2.25rem; height: 1.75rem }

@@ -1,3 +1,4 @@
 .share { display: flex; align-items: center; gap: .75rem }
-.track { width: clamp(6rem, 22vw, 20rem); height: .9rem; border-radius: 4px; overflow: hidden; background: var(--muted) }
+.share > span { flex: none; width: 2.5rem; text-align: end }
+.track { flex: 1; height: .9rem; border-radius: 4px; overflow: hidden; background: var(--muted) }
 .track > div { height: 100%; background: var(--fill); print-color-adjust: exact }

@@ -23,7 +23,7 @@ pub view Kinds(all: List<ListedKind>) {
       }
     >
       <div><input name="name" aria-label="New kind of stake" placeholder="Kind" required/></div>
-      <div class="short">
+      <div>
         <input
           name="price"
           aria-label="Its price to replace"

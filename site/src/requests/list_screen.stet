@@ -55,7 +55,7 @@ view ListScreen(edit open: Bool = true) at "/" in Shell {
 view Workload(listed: List<Summary>) {
   live stretches = listed.flat_map(request => copy request.stretches)
 
-  <dl class="stats">
+  <dl class="stats wide-only">
     <div><dt>"Waiting for the crew"</dt><dd>"{listed.count(it => it.status is :waiting)}"</dd></div>
     for class in Class.all key class {
       <div>
@@ -94,7 +94,7 @@ view RequestTable(listed: List<Summary>, is_open: Bool, shows_firms: Bool) {
     data_table.column("strip", "Points", has_data: false),
     data_table.column("needed_by", "Needed by"),
     data_table.column("status", "Status", filter: true, cell_class: "card-top"),
-    data_table.column("cost", "Cost"),
+    data_table.column("cost", if is_open { "Costs up to" } else { "Owed" }),
   ]
   live rows = rows_for(listed)
   live table = data_table.table(

@@ -46,7 +46,7 @@ view RecordForm(id: Text, strip: Strip, revisions: List<ListedRevision>) {
 
   // allow(unchecked-edit): It only adds an entry, and suggests today and the current revision.
   <form
-    class="card"
+    class="card record"
     on.submit={
       await Server.crew.record(id, @skipped, form)
       router.push("/requests/{id}")

@@ -23,6 +23,9 @@ view RequestScreen(id: Text) at "/requests/{id}" in Shell {
     </hgroup>
     <Buttons detail={@detail}/>
   </header>
+  if not @request.order.note.is_blank() {
+    <p class="note"><strong>"Note for the crew: "</strong><span>{@request.order.note}</span></p>
+  }
   <section class="card stack">
     <Tally strip={@detail.strip}/>
     <StakeStrip strip={@detail.strip} skipped={@detail.outcome?.skipped else []}/>
@@ -36,7 +39,7 @@ view RequestScreen(id: Text) at "/requests/{id}" in Shell {
   </section>
   <div class="panels">
     <WhoPays detail={@detail}/>
-    <Timeline note={@request.order.note} events={@detail.events}/>
+    <Timeline events={@detail.events}/>
   </div>
 }
 
@@ -53,9 +56,8 @@ table deed(step: Step) -> Str {
   :waived   => "waived the charge"
 }
 
-view Timeline(note: Str, events: List<LoggedEvent>) {
+view Timeline(events: List<LoggedEvent>) {
   <section class="card stack">
-    if not note.is_blank() { <h2>"Note for the crew"</h2> <p class="note">{note}</p> }
     <h2>"History"</h2>
     <ol class="timeline">
       for i, logged in events key i {
