@@ -13,7 +13,7 @@
 .sign-in-again::backdrop { background: var(--background) }
 fieldset[name=code] { display: contents }
 
-.porch { padding-top: 12vh }
+.porch { --stake-width: 14%; max-width: 26rem; margin-inline: auto; padding: 10vh 1rem 2rem }
 .porch > p { text-align: center }
 .porch > .brand { display: flex; justify-content: center; align-items: center; gap: .5rem; font-size: 1.4rem; font-weight: 700; color: inherit; text-decoration: none }
 .brand svg { color: #f97316; fill: currentColor }
@@ -36,6 +36,7 @@ dialog { text-align: start; white-space: normal }
 .bar { display: flex; gap: 1px; height: .75rem; border-radius: 4px; overflow: hidden }
 .stretch { flex-basis: 0; min-width: 1px; background: var(--fill); print-color-adjust: exact }
 .small-strip { width: 10rem; max-width: 100% }
+.row:empty { display: none }
 .verdict { margin: 0; font-size: 1.25rem; font-weight: 650 }
 
 .order, .record { max-width: none }

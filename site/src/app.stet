@@ -2,12 +2,13 @@
 // import that file here.
 import calls { CallError }
 import site
-import ./layout { Porch }
+import ./layout { Layout }
 import ./account_screen
 import ./book_screen
 import ./charges/charges_screen
 import ./job/job_screen
 import ./people_screen
+import ./porch { Porch }
 import ./requests/form_screens
 import ./requests/list_screen
 import ./requests/record_screen
@@ -21,12 +22,14 @@ const config = site.Config {}
 
 // This takes a screen's place if there's no such address, or if a query that the screen awaits is
 // refused.
-view ErrorPage(error: CallError) at else in Porch {
-  // If a session has just ended, the layout is already offering a sign-in.
-  if error.kind is :signed_out and not Server.session_ended {
-    <SignInForm/>
-  } else {
-    <h1>{error.message}</h1>
-    <a href="/">"Go to the requests"</a>
-  }
+view ErrorPage(error: CallError) at else in Layout {
+  <Porch>
+    // If a session has just ended, the layout is already offering a sign-in.
+    if error.kind is :signed_out and not Server.session_ended {
+      <SignInForm/>
+    } else {
+      <h1>{error.message}</h1>
+      <a href="/">"Go to the requests"</a>
+    }
+  </Porch>
 }

@@ -25,15 +25,6 @@ pub view Layout(children: view()) {
   if Server.session_ended { <title>"Sign in again"</title> }
 }
 
-// Goes around the screens that a visitor can see.
-pub view Porch(children: view()) in Layout {
-  <main class="flow narrow porch">
-    <Brand/>
-    <p class="muted">"The survey crew's request desk"</p>
-    children()
-  </main>
-}
-
 // Goes around the screens that need an account.
 pub view Shell(children: view()) in Layout {
   live me = await Server.account.me()
@@ -68,7 +59,7 @@ fn current(section: Str) -> Literal? {
   if (router.segments().first() else "requests") == section { "page" } else { none }
 }
 
-view Brand() {
+pub view Brand() {
   <a class="brand" href="/"><Icon name={icons.flag_triangle_right}/>"Who Pays for Restaking"</a>
 }
 
