@@ -48,12 +48,12 @@ test "only a manager can tell what someone's email address is" {
 // What a role may use comes after `except`, so that a route that's added later is refused too.
 const not_for_chiefs = """
   /_calls/people/* /_calls/firms/* /_calls/job/* /_calls/requests/* /_calls/disputes/*
-  except /_calls/job/setup
+  except /_calls/job/setup /_calls/disputes/waiting
   """
 
 const not_for_managers = """
   /_calls/book/* /_calls/crew/* /_calls/strikes/* /_calls/requests/* /_calls/disputes/*
-  except /_calls/book/list /_calls/disputes/uphold /_calls/disputes/waive
+  except /_calls/book/list /_calls/disputes/uphold /_calls/disputes/waive /_calls/disputes/waiting
   """
 
 fn play_with_job(scene: fn()) {

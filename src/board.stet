@@ -34,6 +34,7 @@ pub data Detail {
   price: Usd,
   outcome: Outcome?,
   bill: Bill?,
+  set_meanwhile: Int,
   events: List<LoggedEvent>,
   offers: List<Offer>,
 }
@@ -57,6 +58,7 @@ export query detail(user: User, db: State, id: Text) -> Detail {
   Detail {
     summary: summary(db, viewer, id, firm_id, request),
     reasons: reasons.explain(db, request.order.kind_id, strip, request.quote.revision),
+    set_meanwhile: count_set_meanwhile(db, request, strip),
     strip,
     price: request.quote.price,
     outcome: outcome(db, request),
@@ -98,4 +100,11 @@ fn outcome(db: State, request: Request) -> Outcome? {
     revision: db.revision_name(entry.staking.revision),
     skipped: entry.staking.skipped,
   }
+}
+
+// How many of an open request's points have been set, from the current drawings, since it was sent.
+fn count_set_meanwhile(db: State, request: Request, strip: Strip) -> Int {
+  if not request.status.is_open { return 0 }
+  afresh = db.quote(request.order.kind_id, request.order.run) else panic("kinds aren't removed")
+  afresh.strip.count(:repeat) - strip.count(:repeat)
 }

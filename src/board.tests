@@ -101,3 +101,14 @@ test "a foreman withdraws a request, which another firm's can't open" {
     expect tab.is_visible("Withdrawn") and not tab.is_visible("Withdraw")
   })
 }
+
+test "the crew is warned if some of a request's stakes have been set since it was sent" {
+  play(() => {
+    site = Cast()
+    site.preset(100, 100)
+    id = site.accept(site.rita, 100, 110)
+    _ = site.stake(site.abe, 108, 120)
+    expect site.chief.open_tab("/requests/{id}")
+      .has_text(css(".alert"), "has set 3 of these stakes")
+  })
+}

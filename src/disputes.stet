@@ -20,6 +20,13 @@ pub fn bill_for(request_id: Str, charge: Charge) -> Bill {
   }
 }
 
+// How many disputes are waiting for this user to decide.
+export query waiting(user: User, db: State) -> Int {
+  viewer = access.permit(db, user, :see_job)
+  if not viewer.allowed().has(:manage) { return 0 }
+  db.charges.all().keys().count(id => viewer.charge(db, id)?.standing == :disputed)
+}
+
 export mutation dispute(
   user: User,
   edit db: State,

@@ -84,3 +84,12 @@ test "only its own foremen dispute a charge, and only a manager decides" {
     }
   })
 }
+
+test "the manager's first screen says how many disputes are waiting" with test_tabs {
+  play(() => {
+    site = Cast()
+    site.rita.send(Server.disputes.dispute(seen_bill(site.rita, run_up_charges(site)), "Not us."))
+    expect site.manager.open_tab("/").is_visible("1 dispute is waiting for your decision.")
+    expect site.rita.send(Server.disputes.waiting()) == 0
+  })
+}

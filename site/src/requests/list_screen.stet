@@ -9,6 +9,7 @@ import /share/classes { Class }
 import /share/money { Usd }
 import /src/account
 import /src/board { Summary }
+import /src/disputes
 import /src/job
 import ../badges { StatusBadge }
 import ../format { dollars, is_past }
@@ -17,6 +18,7 @@ import ../layout { Shell }
 view ListScreen(edit open: Bool = true) at "/" in Shell {
   live me = await Server.account.me()
   live setup = await Server.job.setup()
+  live dispute_count = await Server.disputes.waiting()
   live listed = await Server.board.list(@open)
 
   <title>"Requests"</title>
@@ -33,6 +35,11 @@ view ListScreen(edit open: Bool = true) at "/" in Shell {
     <p class="alert warning">
       "Stakes can't be asked for until the job has a road, a revision and a kind of stake. "
       if @me.allowed.has(:manage) { <a href="/job">"Set up the job"</a> }
+    </p>
+  }
+  if @dispute_count > 0 {
+    <p class="alert warning">
+      <a href="/charges">"{@dispute_count.with_noun("dispute is", "disputes are")} waiting for your decision."</a>
     </p>
   }
   <tabs.Tabs

@@ -26,6 +26,11 @@ view RequestScreen(id: Text) at "/requests/{id}" in Shell {
   if not @request.order.note.is_blank() {
     <p class="note"><strong>"Note for the crew: "</strong><span>{@request.order.note}</span></p>
   }
+  if @detail.set_meanwhile > 0 {
+    <p class="alert warning">
+      "Since this was sent, the crew has set {@detail.set_meanwhile} of these stakes. Check whether they're still needed."
+    </p>
+  }
   <section class="card stack">
     <Tally strip={@detail.strip}/>
     <StakeStrip strip={@detail.strip} skipped={@detail.outcome?.skipped else []}/>
