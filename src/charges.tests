@@ -76,6 +76,22 @@ test "a charge belongs to the month in which its stakes were set" with test_tabs
   })
 }
 
+test "the charges download as a spreadsheet" with test_tabs {
+  play(() => {
+    site = Cast()
+    site.manager.send(Server.disputes.waive(seen_bill(site.manager, run_up_charges(site)), "Storm"))
+    tab = site.manager.open_tab("/charges?month=2027-03")
+    tab.click("Download")
+    file = copy tab.downloads()[0]
+    expect file.name == "restaking-2027-03.csv"
+    expect file.text().replace("\"", "").lines()[1..] == [
+      "Apex Curb,1,Slope,100,105,2027-03-01,6,120.00,Charged,120.00",
+      "Ridge Grading,1,Slope,107,112,2027-03-01,3,60.00,Waived,0.00",
+      "Ridge Grading,2,Slope,112,113,2027-03-01,1,20.00,Charged,20.00",
+    ]
+  })
+}
+
 test "nothing that a foreman can call tells them what another firm was charged" {
   set_time_limit(10m)
   two_worlds.run(play, worlds => {

@@ -12,7 +12,9 @@ const emblem = Strip {
 pub view Porch(children: view()) {
   <main class="flow narrow porch">
     <Brand/>
-    <p class="muted">"Ask the survey crew for stakes, and see which are new, redesigned or repeats."</p>
+    <p class="muted">
+      "Ask the survey crew for stakes, and see which are new, redesigned or repeats."
+    </p>
     <div aria-hidden="true"><StakeStrip strip={emblem}/></div>
     children()
   </main>

@@ -1,10 +1,12 @@
 // The repeats, totaled by subcontractor. A foreman gets just their own firm's.
+import icons { Icon }
 import locale
 import time
 import /src/account
 import /src/charges { Total }
 import ../format { dollars }
 import ../layout { Shell }
+import ./sheet
 import ./tables { LineTable, TotalTable }
 
 view ChargesScreen(edit month: time.YearMonth? = none) at "/charges" in Shell {
@@ -25,6 +27,12 @@ view ChargesScreen(edit month: time.YearMonth? = none) at "/charges" in Shell {
         <option value="{choice}">"{locale.month_name(choice.month)} {choice.year}"</option>
       }
     </select>
+    <button
+      disabled={@statement.lines.is_empty()}
+      on.click={sheet.download(@statement.lines, @month)}
+    >
+      <Icon name={icons.download}/>"Download"
+    </button>
   </header>
   <Figures totals={@statement.totals}/>
   if @me.allowed.has(:see_every_firm) {

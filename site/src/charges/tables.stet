@@ -19,7 +19,13 @@ fn total_row(total: Total) -> TotalRow {
 pub view TotalTable(totals: List<Total>) {
   live columns = [
     data_table.column("firm", "Subcontractor", width: 240),
-    data_table.column("share", "Share of repeats", width: 300, cell_class: "wide-only", has_data: false),
+    data_table.column(
+      "share",
+      "Share of repeats",
+      width: 300,
+      cell_class: "wide-only",
+      has_data: false,
+    ),
     data_table.column("repeats", "Repeats"),
     data_table.column("disputed", "In dispute"),
     data_table.column("waived", "Waived"),

@@ -39,7 +39,9 @@ view ListScreen(edit open: Bool = true) at "/" in Shell {
   }
   if @dispute_count > 0 {
     <p class="alert warning">
-      <a href="/charges">"{@dispute_count.with_noun("dispute is", "disputes are")} waiting for your decision."</a>
+      <a href="/charges">
+        "{@dispute_count.with_noun("dispute is", "disputes are")} waiting for your decision."
+      </a>
     </p>
   }
   <tabs.Tabs
