@@ -30,6 +30,10 @@ table refusal(action: Action) -> Str {
 pub check Viewer { role: Role, pub readonly firm_id: Text? }
 
 pub fn permit(db: State, user: User, action: Action) -> Viewer {
+  claim if succeeds {
+    result.role == roles.with_rank(user.role) and result.firm_id == db.employers.get(user.id)
+  }
+
   (role, firm_id) = (roles.with_rank(user.role), db.employers.get(user.id))
   if role is :foreman and firm_id is none { fail calls.forbidden(refusal(:see_job)) }
   if not may(role, action) { fail calls.forbidden(refusal(action)) }

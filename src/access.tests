@@ -13,6 +13,7 @@ import ./main { play }
 import ./people { Position, invited }
 import ./requests { Asked }
 import ./sorting { run }
+import ./strikes
 
 with scenarios
 
@@ -106,6 +107,8 @@ fn make_requests(name: Str, foreman: TestClient, chief: TestClient, manager: Tes
   foreman.send(Server.disputes.dispute(seen_bill(foreman, id), "Not {name}"))
   manager.send(Server.disputes.uphold(seen_bill(foreman, id), "It was {name}"))
   manager.send(Server.disputes.waive(seen_bill(foreman, id), "It wasn't {name}"))
+  chief.send(Server.strikes.strike(chief.send(Server.book.list()).size, "Wrong, {name}"))
+  chief.send(Server.crew.record(id, [], notes(setup.revisions.size)))
 
   longer = Edit.of(order, Order { ..order, run: run(100, 106) })
   _ = foreman.send(Server.requests.change(ask(foreman, order).value.id, 999, longer))

@@ -2,7 +2,7 @@
 import calls { Seen }
 import server/backend { Tx, User }
 import server/private_rows { Private }
-import ../share/orders { Explanation, Order, Status }
+import ../share/orders { Explanation, Order, Quote, Status }
 import ../share/points { Point }
 import ./access
 import ./book { FieldNotes }
@@ -10,6 +10,7 @@ import ./dates
 import ./requests { Asked }
 import ./sorting { Staking }
 import ./state { Charge, Entry, Request, State, Work }
+import ../share/classes { Strip }
 
 const changed = "The foreman has just changed this request. Look it over, and try again."
 
@@ -54,19 +55,7 @@ export mutation record(
   book.check_notes(db, notes, tx.now)
 
   staking = staking_for(request.order, skipped, notes.revision)
-  history = db.history(staking.kind_id)
-  strip = sorting.sort_again(
-    request.quote,
-    history,
-    staking.kind_id,
-    db.current_revision(),
-    notes.revision,
-  )
-  charge = Charge {
-    points: sorting.repeats_set(strip, staking.skipped),
-    price: request.quote.price,
-  }
-
+  (strip, charge) = assess(db, request.quote, staking)
   if not charge.points.is_empty() { db.charges.insert(id, Private(firm_id, charge)) }
 
   entry = Entry {
@@ -83,6 +72,25 @@ export mutation record(
   db.requests.put(id, Private(firm_id, request))
 }
 
+// Sorts a request's points for the last time, and works out what its firm pays.
+fn assess(db: State, quote: Quote, staking: Staking) -> (Strip, Charge) {
+  require staking.run == quote.strip.run
+  claim every point in result.1.points {
+    staking.did_set(staking.kind_id, point)
+      and sorting.classify(
+        db.history(staking.kind_id),
+        staking.kind_id,
+        point,
+        db.current_revision(),
+      ) == :repeat
+  }
+
+  Staking { kind_id, revision, skipped, .. } = staking
+  strip = sorting.sort_again(quote, db.history(kind_id), kind_id, db.current_revision(), revision)
+  charge = Charge { points: sorting.repeats_set(strip, skipped), price: quote.price }
+  (strip, charge)
+}
+
 fn check_can_record(request: Request, notes: FieldNotes) {
   if request.status is :waiting {
     fail calls.invalid("Accept this request before you record it.")
@@ -95,6 +103,8 @@ fn check_can_record(request: Request, notes: FieldNotes) {
 }
 
 fn staking_for(order: Order, skipped: [Point], revision: Int) -> Staking {
+  claim if succeeds { result.kind_id == order.kind_id and result.run == order.run }
+
   Order { kind_id, run, .. } = order
   if not skipped.all(point => run.has(point)) or Set.of(skipped).size < skipped.size {
     fail calls.invalid("Each skipped point has to be in the request, and be listed once.")

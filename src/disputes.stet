@@ -71,10 +71,10 @@ export mutation waive(user: User, edit db: State, edit tx: Tx, seen: Seen<Bill>,
 // Returns the charge after its firm's id, if it's still as it was seen.
 fn find(db: State, viewer: Viewer, seen: Seen<Bill>) -> (Text, Charge) {
   id = seen.value.request_id
-  (firm_id, _) = viewer.request(db, id)
-  charge = viewer.charge(db, id) else fail calls.invalid("This request has no charge.")
+  charge = viewer.charge(db, id)
+    else fail calls.not_found("That charge has been removed, or is another firm's.")
   seen.check_unchanged(bill_for(id, charge))
-  (firm_id, charge)
+  (db.charges.get(id)?.owner else never, charge)
 }
 
 fn moved(charge: Charge, standing: Standing, event: Event) -> Charge {

@@ -93,6 +93,8 @@ export mutation withdraw(user: User, edit db: State, edit tx: Tx, seen: Seen<Ask
 
 // `own_id` is the request that's being changed, if there is one.
 fn checked_quote(db: State, viewer: Viewer, own_id: Str?, kind_id: Str, run: Run) -> Quote {
+  claim if succeeds { db.quote(kind_id, run) == result }
+
   job.check_can_stake(db, kind_id, run)
   if run.size() > max_points {
     fail calls.invalid("Ask for up to {max_points} points at a time.")

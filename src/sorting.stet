@@ -7,6 +7,8 @@ import ../share/points { Point, Run }
 pub data Staking { kind_id: Text, revision: Int, run: Run, skipped: List<Point> }
 
 pub fn Staking.did_set(self, kind_id: Str, point: Int) -> Bool {
+  claim result == sets(self, kind_id, point)
+
   @run.has(point) and @kind_id == kind_id and not @skipped.has(point)
 }
 

@@ -128,6 +128,18 @@ pub fn State.kind(self, id: Str) -> Kind {
 
 // The entries for one kind of stake that haven't been struck out, in order and with their numbers.
 pub fn State.entries(self, kind_id: Str) -> List<(Int, Entry)> {
+  claim every found in result {
+    @book.row(found.0) == found.1 and found.1.struck is none and found.1.staking.kind_id == kind_id
+  }
+
+  claim every number: Int {
+    if @book.row(number) is some(entry)
+        and entry.struck is none
+        and entry.staking.kind_id == kind_id {
+      any found in result { found.0 == number }
+    }
+  }
+
   @book.all_with_key(it => it.kind, kind_id).to_list()
 }
 

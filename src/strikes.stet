@@ -25,12 +25,13 @@ export mutation strike(user: User, edit db: State, edit tx: Tx, number: Int, why
     }
   }
 
-  if entry.request_id is some(id) { reopen(edit db, viewer, id, Event(:struck, tx, why)) }
+  if entry.request_id is some(id) { reopen(edit db, viewer, id, number, Event(:struck, tx, why)) }
   db.book.put(number, Entry { ..entry, struck: Event(:struck, tx, why) })
 }
 
-fn reopen(edit db: State, viewer: Viewer, id: Str, event: Event) {
+fn reopen(edit db: State, viewer: Viewer, id: Str, number: Int, event: Event) {
   var (firm_id, request) = viewer.request(db, id)
+  if request.work?.entry != number { panic("an entry and its request name each other") }
   request.events += (viewer.charge(db, id)?.events else []) + [event]
   request.status = :accepted
   request.work = none
