@@ -64,3 +64,15 @@ test "only a crew chief strikes an entry" {
     }
   })
 }
+
+test "a closed request says so if the reason for its repeats has been struck" with test_tabs {
+  play(() => {
+    site = Cast()
+    site.preset(100, 102)
+    id = site.accept(site.rita, 102, 103)
+    site.chief.send(Server.crew.record(id, [102], notes()))
+    site.chief.send(Server.strikes.strike(1, "Wrong"))
+    expect site.rita.open_tab("/requests/{id}").texts(css(".why"))
+      == ["The record that this rested on has since been struck out.", "First-time work."]
+  })
+}

@@ -69,7 +69,8 @@ pub view Reasons(all: List<Reason>) {
 }
 
 fn in_words(reason: Reason) -> Text {
-  first = reason.first_set else return "First-time work."
+  if reason.class is :new { return "First-time work." }
+  first = reason.first_set else return "The record that this rested on has since been struck out."
   earlier: Text = "from {first.revision} on {locale.date(first.on)}"
   if reason.class is :repeat {
     "Replacement. Already set {earlier}."
