@@ -1,0 +1,104 @@
+// Stakes the longest road that's allowed, ten times over, in requests of the largest size. Then it
+// checks the totals, and prints how long each screen's query takes.
+import assert from "node:assert/strict";
+import { spawn } from "node:child_process";
+import { once } from "node:events";
+import { mkdtempSync, rmSync } from "node:fs";
+import { createServer } from "node:net";
+import { tmpdir } from "node:os";
+import { setTimeout as sleep } from "node:timers/promises";
+
+const password = "a-long-password";
+const today = new Date().toISOString().slice(0, 10);
+const port = await freePort();
+const site = `http://127.0.0.1:${port}`;
+const folder = mkdtempSync(`${tmpdir()}/restaking-`);
+const server = spawn(process.argv[2], {
+  env: { PORT: port, DATA: folder, SMTP: "log", ADMIN_EMAIL: "pat@example.com", ADMIN_PASSWORD: password },
+  timeout: 300_000,
+});
+const stopped = once(server, "exit");
+let log = "";
+for (const stream of [server.stdout, server.stderr]) stream.on("data", text => (log += text));
+
+try {
+  await until(() => fetch(`${site}/healthz`).then(reply => reply.ok, () => false));
+  await runJob();
+} finally {
+  server.kill();
+  await stopped;
+  rmSync(folder, { recursive: true });
+}
+
+async function runJob() {
+  const manager = await signIn("pat");
+  const road = { name: "Interstate", run: { first: 90_000, last: 99_999 } };
+  await manager("job/set_road", { change: { was: null, now: road } });
+  await manager("job/issue_revision", { replaces: 0, name: "A", summary: "" });
+  const kind_id = await manager("job/add_kind", { kind: { name: "Slope", price: 10_000 } });
+  const firm_id = await manager("firms/add", { name: "Ridge" });
+  const foreman = await invite(manager, "rita", { role: "foreman", firm_id });
+  const chief = await invite(manager, "cleo", { role: "crew_chief" });
+
+  let id;
+  for (let trip = 0; trip < 200; trip++) {
+    const first = 90_000 + (trip % 20) * 500;
+    const order = { kind_id, run: { first, last: first + 499 }, needed_by: today, note: "" };
+    id = await foreman("requests/send", { shown_cost: 5_000_000, order });
+    await chief("crew/accept", { seen: { id, order } });
+    await chief("crew/record", { id, skipped: [first], notes: { revision: 1, set_on: today, note: "" } });
+  }
+
+  // The first pass along the road is free, and each of the other 180 trips sets 499 repeats.
+  const { totals } = await timed(manager, "charges/statement", { month: null });
+  assert.deepEqual([totals[0].repeats, totals[0].owed], [89_820, 898_200_000]);
+  assert.equal((await timed(foreman, "road/lanes", {}))[0].stretches.length, 40);
+  assert.equal((await timed(foreman, "board/list", { is_open: false })).length, 200);
+  assert.equal((await timed(foreman, "board/detail", { id })).strip.classes.length, 500);
+}
+
+async function post(name, body, cookie = "") {
+  const headers = { "content-type": "application/json", origin: site, cookie };
+  const reply = await fetch(`${site}/_calls/${name}`, { method: "POST", headers, body: JSON.stringify(body) });
+  if (!reply.ok) throw new Error(`${name}: ${reply.status} ${await reply.text()}`);
+  return reply;
+}
+
+// Returns a function that makes calls as this person.
+async function signIn(person) {
+  const reply = await post("account/sign_in", { email: `${person}@example.com`, password });
+  const cookie = reply.headers.getSetCookie().map(line => line.split(";")[0]).join("; ");
+  return async (name, body) => JSON.parse((await (await post(name, body, cookie)).text()) || "null");
+}
+
+async function invite(manager, name, position) {
+  log = "";
+  await manager("people/invite", { name, email: `${name}@example.com`, position });
+  const [, code] = await until(() => log.match(/reset#([\w-]+)/));
+  await post("reset/set_password", { code, password });
+  return signIn(name);
+}
+
+async function timed(person, name, body) {
+  const start = performance.now();
+  const result = await person(name, body);
+  console.log(`${name}: ${Math.round(performance.now() - start)} ms`);
+  return result;
+}
+
+async function until(look) {
+  for (let tries = 0; tries < 600; tries++) {
+    const found = await look();
+    if (found) return found;
+    await sleep(100);
+  }
+  throw new Error(`Gave up waiting. The server printed:\n${log}`);
+}
+
+async function freePort() {
+  const probe = createServer().listen(0, "127.0.0.1");
+  await once(probe, "listening");
+  const { port } = probe.address();
+  await once(probe.close(), "close");
+  return port;
+}
