@@ -1,4 +1,4 @@
-import calls { Seen }
+import calls { Edit, Seen }
 import test_tabs { BrowserTab, css }
 import server/scenarios { anonymous, kill, start, wait }
 import server/two_worlds
@@ -7,8 +7,9 @@ import ./cast { Cast, march, notes }
 import ./crew
 import ./disputes { seen_bill }
 import ./main { play }
-import ./people { firm_named }
+import ./people { Position, firm_named, invited }
 import ./requests
+import ./board
 
 with scenarios
 
@@ -54,6 +55,21 @@ test "a foreman sees only their own firm's charges" with test_tabs {
     expect tab.texts(css(".stats dd")) == ["$120.00", "6", "$0.00", "$0.00"]
     expect cells(tab, "lines") == "Slope 100–105 #1 | Mar 1, 2027 | Charged | 6 | $120.00"
     expect not site.abe.post_call(Server.charges.statement(none)).contains("Ridge")
+  })
+}
+
+test "a foreman who moves to another firm leaves the old one's charges behind" {
+  play(() => {
+    site = Cast()
+    (ray, ray_id) = invited("Ray", firm: "Ridge Grading")
+    site.preset(100, 109)
+    id = site.stake(ray, 100, 101)
+    ridge = Position { role: :foreman, firm_id: firm_named(site.manager, "Ridge Grading") }
+    apex = Position { role: :foreman, firm_id: firm_named(site.manager, "Apex Curb") }
+    _ = site.manager.send(Server.people.set_position(ray_id, Edit.of(ridge, apex)))
+    expect ray.send(Server.board.detail(id)) fails e and e.kind is :not_found
+    expect ray.send(Server.charges.statement(none)).lines.is_empty()
+    expect site.rita.send(Server.charges.statement(none)).totals.map(it => it.owed) == [40]
   })
 }
 

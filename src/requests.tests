@@ -40,6 +40,18 @@ test "a request is refused if it would cost more than the foreman was shown" {
   })
 }
 
+test "a request can have 500 points, and no more" {
+  play(() => {
+    site = Cast()
+    road = site.manager.send(Server.job.setup()).road
+    longer = job.Road { name: "Route 9", run: Run { first: 0, last: 999 } }
+    _ = site.manager.send(Server.job.set_road(Edit.of(road, some(longer))))
+    expect site.ask(site.rita, 0, 500) fails e
+      and e.message == "Ask for up to 500 points at a time."
+    _ = site.ask(site.rita, 0, 499)
+  })
+}
+
 test "a day that has passed is refused, but an overdue request can still be changed" {
   play(() => {
     site = Cast()
