@@ -145,11 +145,22 @@ pub fn State.entries(self, kind_id: Str) -> List<(Int, Entry)> {
 
 // What the crew has set of one kind of stake.
 pub fn State.history(self, kind_id: Str) -> List<Staking> {
+  claim result.size == @entries(kind_id).size
+  claim every i in 0..result.size { result[i] == @entries(kind_id)[i].1.staking }
+
   @entries(kind_id).map(((_, entry)) => entry.staking)
 }
 
 // Sorts a run as things stand. Returns none if there's no such kind.
 pub fn State.quote(self, kind_id: Str, run: Run) -> Quote? {
+  // The rules and the mutations both call this, so only this claim would notice a slip in it.
+  claim if result is some(quoted) {
+    every point in run.first..=run.last {
+      quoted.strip.class_at(point)
+        == sorting.classify(@history(kind_id), kind_id, point, @revisions.size())
+    }
+  }
+
   (kind, revision) = (try @kinds.get(kind_id), @current_revision())
   Quote {
     strip: sorting.sort(@history(kind_id), kind_id, run, revision),
