@@ -44,3 +44,11 @@ dialog { text-align: start; white-space: normal }
 .order { display: grid; grid-template-columns: 21rem 1fr; align-items: start; gap: 1.25rem }
 .order footer { display: flex; justify-content: end; gap: .5rem }
 @media (width < 52rem) { .order { grid-template-columns: 1fr } }
+
+/* A tablet has the whole bar and the whole table, with less room for them. */
+.brand { flex: none; white-space: nowrap }
+@media (40rem < width < 64rem) {
+  .who, .shell nav svg { display: none }
+  .stats { grid-template-columns: repeat(4, 1fr) }
+  .small-strip { width: 4.5rem }
+}

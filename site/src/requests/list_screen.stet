@@ -98,12 +98,12 @@ fn rows_for(listed: [Summary]) -> List<Row> {
 
 view RequestTable(listed: List<Summary>, is_open: Bool, shows_firms: Bool) {
   live columns = [
-    data_table.column("title", "Stakes"),
+    data_table.column("title", "Stakes", cell_class: "wrap"),
     data_table.column("firm", "Firm", filter: shows_firms, hidden: not shows_firms),
     data_table.column("strip", "Points", has_data: false),
     data_table.column("needed_by", "Needed by"),
     data_table.column("status", "Status", filter: true, cell_class: "card-top"),
-    data_table.column("cost", if is_open { "Costs up to" } else { "Owed" }),
+    data_table.column("cost", if is_open { "Max cost" } else { "Owed" }),
   ]
   live rows = rows_for(listed)
   live table = data_table.table(
