@@ -3,7 +3,8 @@
 ## Open questions
 - **Does a revision cover the whole job?** The spec speaks of "the current revision", so there is one for the whole road. A revision that only moves a drain therefore makes the next stake of every kind, at every point, a design change. That errs toward not charging.
 - **Who pays when one firm destroys another's stakes?** The spec totals repeats by subcontractor, and the app can't know who ran a stake over. The firm that asks is charged. It can dispute that, and the project manager can waive it, but can't move it to another firm.
-- **When is a point's class decided?** History can change between asking and staking. A point is only charged if it was a repeat at both times.
+- **When is a point's class decided?** History can change between asking and staking. A point is only charged if it was a repeat at both times. So if two firms ask for the same new stake and the crew sets it twice, neither pays.
+- **Should a correction keep the manager's ruling?** When the crew chief strikes out a request's entry, its charge goes, even if it was upheld or waived. Recording it again makes a fresh charge, and the old ruling stays only in the request's history.
 
 ## Rules that always hold
 
@@ -31,8 +32,23 @@ Nobody gets in without an invitation, and a foreman who has no firm sees nothing
 - A foreman never sees another firm's requests or charges.
 - A firm pays only for repeats that it asked for and that the crew really set.
 - A firm never pays more than its foreman was shown when they sent the request.
-- A request is charged at most once, and a charge's points and price never change.
+- A request has at most one charge, whose points and price never change. It only goes if its entry in the field book is struck out.
 
 ### The record
 - A revision is never changed or taken back.
-- Only a crew chief writes in the field book.
+- Only a crew chief writes in the field book. An entry can be struck out, but never changed or erased.
+- An entry can't be struck out while it's the only reason that a later charge's points were repeats.
+
+## Other rules
+- A request has up to 500 points, and a road up to 10,000. Points are whole numbers from 0 to 99,999.
+- A firm can't ask for a stake that one of its open requests already asks for.
+- Changing a waiting request sorts and prices it afresh. Otherwise it keeps the price that it was sent at.
+- If a revision is issued before a request is recorded, or the crew works from an older one, its repeats become design changes and are free. A later revision leaves a charge alone.
+- Recording closes a request. Skipped points are neither charged nor counted as set, and have to be asked for again.
+- The crew can decline a request even after accepting it, with a reason.
+- Stakes that the chief records without a request are free, and count as history.
+- A charge is owed, even while it's disputed, unless it's waived. A waived one still counts toward its firm's repeats.
+- A charge can be disputed once. The manager can waive any charge, and bring back a waived one.
+- A charge belongs to the month in which its stakes were set.
+- A request can't be needed on a past day. Its stakes can't be recorded for a future day, or one before it was sent. Any date that's today somewhere counts as today.
+- Subcontractors and kinds of stake can be renamed, but not removed.
