@@ -84,6 +84,7 @@ test "a request's screen draws each point, and says why it's in its class" {
       "First-time work.",
     ]
     expect tab.is_visible("Ridge Grading pays up to $60.00")
+    expect tab.is_visible("3 repeats at $20.00, charged only once they're set.")
   })
 }
 

@@ -22,6 +22,7 @@ test "a disputed charge is still owed, and a waived one isn't" with test_tabs {
     site = Cast()
     address = "/requests/{run_up_charges(site)}"
     foreman = site.rita.open_tab(address)
+    expect foreman.is_visible("The crew set 3 repeats at $20.00.")
     explain(foreman, "Dispute", "Apex's truck did it.")
     expect foreman.is_visible("Ridge Grading pays $60.00") and not foreman.is_visible("Dispute")
     expect site.manager.open_tab("/charges").texts(css(".stats dd"))
