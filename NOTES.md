@@ -27,6 +27,7 @@ Nobody gets in without an invitation, and a foreman who has no firm sees nothing
 ### Requests
 - Once the crew accepts a request, nobody can change what it asks for or its price, and no foreman can change it at all.
 - A request stays with the firm that made it, and is never deleted.
+- Only an accepted request can be staked. One that's withdrawn or declined never changes again.
 
 ### Charges
 - A foreman never sees another firm's requests or charges.

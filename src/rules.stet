@@ -2,6 +2,7 @@
 // compares the State before the change with the State after it. rules.tests breaks them on purpose.
 import server/private_rows { Private }
 import server/saved_state { Tx }
+import ../share/orders { Status }
 import ./roles { Role }
 import ./sorting
 import ./state { Entry, Request, State }
@@ -65,6 +66,23 @@ pub fn accepted_is_locked(before: State, after: State) -> Bool {
     is_same = now.order == was.order and now.quote == was.quote
     row.owner == previous.owner
       and if now.status is :waiting { was.status is :waiting } else { is_same }
+  })
+}
+
+// Who may take a request from one status to another. A new request has no status to begin with.
+table mover(was: Status?, now: Status) -> Role? {
+  none            | :waiting               => :foreman
+  some(:waiting)  | :waiting or :withdrawn => :foreman
+  some(:waiting)  | :accepted or :declined => :crew_chief
+  some(:accepted) | :staked or :declined   => :crew_chief
+  some(:staked)   | :accepted              => :crew_chief
+  _               | _                      => none
+}
+
+pub fn requests_move_in_order(before: State, after: State, tx: Tx) -> Bool {
+  after.requests.all_changes(before.requests, (_, old_row, new_row) => {
+    row = new_row else return false
+    mover(old_row.map(it => opened(it).status), opened(row).status) == roles.with_rank(tx.role)
   })
 }
 

@@ -107,6 +107,40 @@ test "an accepted request is locked, even against the crew" {
   expect broken_by(:crew_chief, job_with(:accepted), db => put_request(edit db, :waiting)) == rule
 }
 
+const moves_in_order = "a foreman asks, the crew answers, and what's called off stays off"
+
+test "only a foreman sends, rewrites or withdraws a request" {
+  (staff, waiting) = (each(Role.crew_chief, Role.manager), job_with(:waiting))
+  expect broken_by(:foreman, new_job(), db => put_request(edit db, :waiting)) is none
+  expect broken_by(:foreman, waiting, db => put_request(edit db, :withdrawn)) is none
+  expect broken_by(staff, waiting, db => put_request(edit db, :waiting, last: 9)) == moves_in_order
+  expect broken_by(staff, waiting, db => put_request(edit db, :withdrawn)) == moves_in_order
+  for status in Status.all {
+    expect broken_by(staff, new_job(), db => put_request(edit db, status)) == moves_in_order
+  }
+}
+
+test "only a crew chief accepts or declines a request" {
+  (was, now) = each(
+    (Status.waiting, Status.accepted),
+    (Status.waiting, Status.declined),
+    (Status.accepted, Status.declined),
+  )
+  expect broken_by(:crew_chief, job_with(was), db => put_request(edit db, now)) is none
+  expect broken_by(:manager, job_with(was), db => put_request(edit db, now)) == moves_in_order
+}
+
+test "a request is only staked once it's accepted, and never after it's called off" {
+  expect broken_by(:crew_chief, job_with(:waiting), db => put_request(edit db, :staked))
+    == moves_in_order
+
+  (staff, was) = (each(Role.crew_chief, Role.manager), each(Status.withdrawn, Status.declined))
+  for now in Status.all.filter(status => status != was) {
+    rule = if now is :waiting { "an accepted request is locked" } else { moves_in_order }
+    expect broken_by(staff, job_with(was), db => put_request(edit db, now)) == rule
+  }
+}
+
 test "a request is sorted by the field book" {
   all_new = Private("apex", request_for(new_job(), 5, :waiting))
   expect broken_by(:foreman, job_with(:waiting), db => db.requests.put("r", all_new))

@@ -251,6 +251,12 @@ pub State is saved_state.Stored {
     locks = tx.keeps_rule("an accepted request is locked", rules.accepted_is_locked(before, after))
     proved require locks
 
+    moves = tx.keeps_rule(
+      "a foreman asks, the crew answers, and what's called off stays off",
+      rules.requests_move_in_order(before, after, tx),
+    )
+    proved require moves
+
     quotes =
       tx.keeps_rule("a request is sorted by the field book", rules.quotes_are_right(before, after))
     proved require quotes

@@ -32,6 +32,7 @@ export mutation strike(user: User, edit db: State, edit tx: Tx, number: Int, why
 fn reopen(edit db: State, viewer: Viewer, id: Str, number: Int, event: Event) {
   var (firm_id, request) = viewer.request(db, id)
   if request.work?.entry != number { panic("an entry and its request name each other") }
+  if request.status is not :staked { panic("only a staked request has an entry") }
   request.events += (viewer.charge(db, id)?.events else []) + [event]
   request.status = :accepted
   request.work = none
