@@ -32,12 +32,14 @@ Nobody gets in without an invitation, and a foreman who has no firm sees nothing
 ### Charges
 - A foreman never sees another firm's requests or charges.
 - A firm pays only for repeats that it asked for and that the crew really set.
-- A firm never pays more than its foreman was shown when they sent the request.
+- A firm never pays more than its foreman was shown when they sent the request, or for a point that was shown as free.
+- Every repeat on a staked request's strip is charged, unless the crew skipped it.
 - A request has at most one charge, whose points and price never change. It only goes if its entry in the field book is struck out.
 
 ### The record
 - A revision is never changed or taken back.
 - Only a crew chief writes in the field book. An entry can be struck out, but never changed or erased.
+- A staked request has just one entry that stands, for the kind and the run that it asked for. No other request has one.
 - An entry can't be struck out while it's the only reason that a later charge's points were repeats.
 
 ## Other rules

@@ -77,6 +77,7 @@ fn assess(db: State, quote: Quote, staking: Staking) -> (Strip, Charge) {
   require staking.run == quote.strip.run
   claim every point in result.1.points {
     staking.did_set(staking.kind_id, point)
+      and quote.strip.class_at(point) == :repeat
       and sorting.classify(
         db.history(staking.kind_id),
         staking.kind_id,

@@ -18,7 +18,11 @@ import ./routes
 import ./state { database }
 
 // Only these can look inside a firm's rows. This doesn't cover a copy that they've given out.
-claim never uses private_rows.read_as except [access.Viewer.open, state.State.rules]
+claim never uses private_rows.read_as except [
+  access.Viewer.open,
+  state.State.rules,
+  state.State.invariants,
+]
 
 fn main() {
   system.private_file_modes()  // so that this machine's other users can't read what it saves

@@ -95,6 +95,16 @@ pub fn quotes_are_right(before: State, after: State) -> Bool {
   })
 }
 
+pub fn final_strips_are_right(before: State, after: State) -> Bool {
+  after.requests.all_changes(before.requests, (_, _, new_row) => {
+    row = new_row else return true
+    Request { order, quote, status: :staked, work: some(work), .. } = opened(row) else return true
+    used = after.book.get(work.entry)?.staking.revision else return false
+    history = before.history(order.kind_id)
+    work.strip == sorting.sort_again(quote, history, order.kind_id, before.current_revision(), used)
+  })
+}
+
 pub fn charges_are_earned(before: State, after: State) -> Bool {
   after.charges.all_changes(before.charges, (id, old_row, new_row) => {
     if old_row is not none { return true }
@@ -119,7 +129,9 @@ pub fn charges_are_within_quotes(before: State, after: State) -> Bool {
     asked = before.requests.get(id) else return false
     charge = opened(row)
     quote = opened(asked).quote
-    charge.price == quote.price and charge.points.size <= quote.strip.count(:repeat)
+    charge.price == quote.price
+      and charge.points.size <= quote.strip.count(:repeat)
+      and charge.points.all(point => quote.strip.class_at(point) == :repeat)
   })
 }
 
@@ -159,4 +171,63 @@ pub fn charges_keep_basis(before: State, after: State) -> Bool {
       not strikes.rests_on(after, later, opened(charge).points, number)
     })
   })
+}
+
+// ## How the tables agree
+// A proof starts from any rows at all, so each of these asks that rows which agreed still do. When
+// the server starts, `before` is empty, and they test every row.
+
+pub fn entries_match_requests(before: State, after: State) -> Bool {
+  by_request = after.requests.all_changes(before.requests, (id, old_row, _) => {
+    if has_its_entry(before, id) and not has_its_entry(after, id) { return false }
+    previous = old_row else return true
+    number = opened(previous).work?.entry else return true
+    has_its_request(after, number) or not has_its_request(before, number)
+  })
+
+  by_request and after.book.all_changes(before.book, (number, old_entry, _) => {
+    if has_its_request(before, number) and not has_its_request(after, number) { return false }
+    id = old_entry?.request_id else return true
+    has_its_entry(after, id) or not has_its_entry(before, id)
+  })
+}
+
+// A staked request has an entry that stands, for the stakes that it asked for. No other has one.
+fn has_its_entry(db: State, id: Str) -> Bool {
+  row = db.requests.get(id) else return true
+  Request { order, status, work, .. } = opened(row)
+  number = work?.entry else return status is not :staked
+  entry = db.book.get(number) else return false
+  status is :staked
+    and entry.request_id == id
+    and entry.struck is none
+    and entry.staking.kind_id == order.kind_id
+    and entry.staking.run == order.run
+}
+
+// An entry that stands, and is for a request, is the one that the request names.
+fn has_its_request(db: State, number: Int) -> Bool {
+  some(Entry { request_id: some(id), struck: none, .. }) = db.book.get(number) else return true
+  row = db.requests.get(id) else return false
+  opened(row).status is :staked and opened(row).work?.entry == number
+}
+
+pub fn charges_match_strips(before: State, after: State) -> Bool {
+  after.requests.all_changes(before.requests, (id, _, _) => keeps_its_charge(before, after, id))
+    and after.charges.all_changes(before.charges, (id, _, _) => keeps_its_charge(before, after, id))
+}
+
+fn keeps_its_charge(before: State, after: State, id: Str) -> Bool {
+  has_its_charge(after, id) or not (has_its_charge(before, id) and has_its_entry(before, id))
+}
+
+// A request's firm is charged for just those repeats on its saved strip that the crew set.
+fn has_its_charge(db: State, id: Str) -> Bool {
+  charge = db.charges.get(id)
+  row = db.requests.get(id) else return charge is none
+  work = opened(row).work else return charge is none
+  skipped = db.book.get(work.entry)?.staking.skipped else return false
+  due = sorting.repeats_set(work.strip, skipped)
+  charged = charge else return due.is_empty()
+  charged.owner == row.owner and opened(charged).points == due and not due.is_empty()
 }

@@ -1,5 +1,6 @@
 // These tests break each rule on purpose. The mutations never do, so nothing else would notice if
 // a rule were weakened or removed.
+import ../share/classes { Class, Strip }
 import ../share/money { Price, Standing }
 import ../share/orders { Order, Status }
 import ../share/points { Point, Run }
@@ -158,11 +159,11 @@ fn put_charge(
 }
 
 // Records the request's stakes, apart from point 3. That leaves 2 as the only repeat to charge.
-fn record(edit db: State) {
-  var request = request_for(db, 5, :staked)
+fn record(edit db: State, classes: List<Class> = [:repeat, :repeat, :new, :new]) {
+  var request = request_for(job_with(:accepted), 5, :staked)
   staking = Staking { kind_id: "slope", revision: 1, run: request.order.run, skipped: [3] }
   number = db.add_entry(state.Entry { ..entry(), staking, request_id: "r" })
-  request.work = state.Work { entry: number, strip: request.quote.strip }
+  request.work = state.Work { entry: number, strip: Strip { run: request.order.run, classes } }
   db.requests.put("r", Private("apex", request))
 }
 
@@ -187,6 +188,19 @@ test "a firm never pays more than it was quoted" {
   rule = "a firm never pays more than it was quoted"
   expect recording_with(db => put_charge(edit db, price: 21)) == rule
   expect recording_with(db => put_charge(edit db, [2, 2, 2])) == rule
+}
+
+test "a point that was quoted as free isn't charged in place of one that wasn't" {
+  // Point 4 is set while the request waits.
+  var before = job_with(:accepted)
+  staking = Staking { ..entry().staking, run: Run { first: 4, last: 4 } }
+  _ = before.add_entry(Entry { ..entry(), staking })
+  broken = broken_by(:crew_chief, before, db => {
+    record(edit db)
+    put_charge(edit db, [4])
+  })
+
+  expect broken == "a firm never pays more than it was quoted"
 }
 
 fn charged_job(standing: Standing = :charged, firm_id: Str = "apex") -> State {
@@ -244,4 +258,59 @@ test "an entry can only be struck out" {
 test "an entry that a charge rests on isn't struck" {
   expect broken_by(:crew_chief, charged_job(), db => strike_out(edit db, 1))
     == "an entry that a charge rests on isn't struck"
+}
+
+test "a staked request's strip can't hide a repeat, or invent a design change" {
+  rule = "a staked request is sorted again by the field book"
+  accepted = job_with(:accepted)
+  expect broken_by(:crew_chief, accepted, db => record(edit db, [:new, :repeat, :new, :new]))
+    == rule
+  broken = broken_by(:crew_chief, accepted, db => {
+    record(edit db, [:repeat, :repeat, :new, :redesigned])
+    put_charge(edit db)
+  })
+
+  expect broken == rule
+}
+
+test "a staked request and its entry name each other" {
+  rule = "a staked request and its entry name each other"
+  (accepted, stray) = (job_with(:accepted), Entry { ..entry(), request_id: "r" })
+  expect broken_by(:crew_chief, accepted, db => put_request(edit db, :staked)) == rule
+  expect broken_by(:crew_chief, accepted, db => db.book.put(2, stray)) == rule
+  expect broken_by(:crew_chief, charged_job(), db => db.book.put(3, stray)) == rule
+  expect broken_by(:crew_chief, charged_job(), db => strike_out(edit db, 2)) == rule
+  expect broken_by(:crew_chief, charged_job(), db => reopen(edit db)) == rule
+
+  broken = recording_with(db => {
+    put_charge(edit db)
+    _ = db.book.update(2, longer => { longer.staking.run = Run { first: 2, last: 9 } })
+  })
+
+  expect broken == rule
+}
+
+fn reopen(edit db: State) {
+  db.requests.put("r", job_with(:accepted).requests.get("r") else panic("it has that request"))
+}
+
+test "every repeat that's due is charged, and no charge outlasts its entry" {
+  rule = "a request is charged for just the repeats on its strip that were set"
+  expect recording_with(_ => {}) == rule
+
+  is_removed = each(true, false)
+  broken = broken_by(:crew_chief, charged_job(), db => {
+    strike_out(edit db, 2)
+    reopen(edit db)
+    if is_removed { db.charges.remove("r") }
+  })
+
+  expect if is_removed { broken is none } else { broken == rule }
+}
+
+test "a request whose strip has no repeats isn't charged later" {
+  var free = job_with(:accepted)
+  record(edit free, [:redesigned, :redesigned, :new, :new])
+  expect broken_by(:crew_chief, free, db => put_charge(edit db))
+    == "a request is charged for just the repeats on its strip that were set"
 }

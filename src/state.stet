@@ -261,6 +261,12 @@ pub State is saved_state.Stored {
       tx.keeps_rule("a request is sorted by the field book", rules.quotes_are_right(before, after))
     proved require quotes
 
+    strips = tx.keeps_rule(
+      "a staked request is sorted again by the field book",
+      rules.final_strips_are_right(before, after),
+    )
+    proved require strips
+
     repeats = tx.keeps_rule(
       "a firm pays only for repeats that it asked for and got",
       rules.charges_are_earned(before, after),
@@ -289,5 +295,20 @@ pub State is saved_state.Stored {
       "an entry that a charge rests on isn't struck",
       rules.charges_keep_basis(before, after),
     )
+  }
+
+  // These run after every change too, and on all the rows when a new release first starts.
+  fn invariants(before: State, after: State, edit checks: saved_state.Checks) {
+    entries = checks.keeps_rule(
+      "a staked request and its entry name each other",
+      rules.entries_match_requests(before, after),
+    )
+    proved require entries
+
+    charges = checks.keeps_rule(
+      "a request is charged for just the repeats on its strip that were set",
+      rules.charges_match_strips(before, after),
+    )
+    proved require charges
   }
 }
