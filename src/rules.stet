@@ -4,9 +4,8 @@ import server/private_rows { Private }
 import server/saved_state { Tx }
 import ../share/orders { Status }
 import ./roles { Role }
-import ./sorting
+import ./sorting { Staking }
 import ./state { Entry, Request, State }
-import ./strikes
 
 pub fn names_are_own(before: State, after: State, tx: Tx) -> Bool {
   tx.role >= Role.manager.rank()
@@ -163,14 +162,72 @@ pub fn charges_move_in_order(before: State, after: State, tx: Tx) -> Bool {
   })
 }
 
+// This doesn't call strikes.stet, so that a slip there can't change the rule too.
 pub fn charges_keep_basis(before: State, after: State) -> Bool {
   after.book.all_changes(before.book, (number, old_entry, _) => {
-    entry = old_entry else return true
-    strikes.later_requests(after, number, entry).all(((later, request_id)) => {
-      charge = after.charges.get(request_id) else return true
-      not strikes.rests_on(after, later, opened(charge).points, number)
-    })
+    struck = old_entry?.staking else return true
+    later_charges_have_basis(after, number, struck)
   })
+}
+
+fn later_charges_have_basis(db: State, number: Int, struck: Staking) -> Bool {
+  claim result == later_charges_stand(db, number, struck)
+
+  standing = db.entries(struck.kind_id)
+  for done, (later, entry) in standing {
+    invariant every (other, _) in standing[..done] {
+      other < number or charge_stands(db, other, struck)
+    }
+
+    if later < number { continue }
+    charge = db.charges.get(entry.request_id else continue) else continue
+    again = entry.staking
+    points = opened(charge).points
+    for at, point in points {
+      invariant every checked in points[..at] {
+        if struck.run.has(checked) and again.run.has(checked) {
+          has_basis(db, later, again, checked)
+        }
+      }
+
+      if not (struck.run.has(point) and again.run.has(point)) { continue }
+      was_set = standing.any(((earlier, basis)) => {
+        earlier < later
+          and basis.staking.revision == again.revision
+          and basis.staking.did_set(again.kind_id, point)
+      })
+
+      prove was_set == has_basis(db, later, again, point)
+      if not was_set {
+        prove not charge_stands(db, later, struck)
+        return false
+      }
+    }
+  }
+
+  true
+}
+
+// Wherever an entry after `number` is charged for one of `struck`'s stakes, an earlier entry that
+// stands has set that stake from the same drawings.
+pub spec fn later_charges_stand(db: State, number: Int, struck: Staking) -> Bool {
+  opaque
+
+  every later: Int { later < number or charge_stands(db, later, struck) }
+}
+
+spec fn charge_stands(db: State, later: Int, struck: Staking) -> Bool {
+  if db.book.row(later) is some(Entry { staking, request_id: some(id), struck: none, .. })
+      and staking.kind_id == struck.kind_id
+      and db.charges.row(id) is some(charge) {
+    every point in opened(charge).points {
+      if struck.run.has(point) and staking.run.has(point) { has_basis(db, later, staking, point) }
+    }
+  }
+}
+
+spec fn has_basis(db: State, later: Int, again: Staking, point: Int) -> Bool {
+  any earlier: Int { earlier < later and db.is_basis(earlier, again, point) }
 }
 
 // ## How the tables agree

@@ -255,9 +255,30 @@ test "an entry can only be struck out" {
   expect broken_by(:crew_chief, before, db => db.book.put(1, entry())) == rule
 }
 
+const keeps_basis = "an entry that a charge rests on isn't struck"
+
 test "an entry that a charge rests on isn't struck" {
-  expect broken_by(:crew_chief, charged_job(), db => strike_out(edit db, 1))
-    == "an entry that a charge rests on isn't struck"
+  expect broken_by(:crew_chief, charged_job(), db => strike_out(edit db, 1)) == keeps_basis
+}
+
+// Strikes entry 1 from a book whose entry 2 is `second`, and whose entry 3 is charged for point 2.
+fn striking_beside(second: Staking, is_struck: Bool = false) -> Text? {
+  var before = job_with(:accepted)
+  _ = before.add_entry(Entry { ..entry(), staking: second })
+  if is_struck { strike_out(edit before, 2) }
+  record(edit before)
+  put_charge(edit before)
+  _ = before.add_entry(entry())  // This one comes too late to be the reason.
+  broken_by(:crew_chief, before, db => strike_out(edit db, 1))
+}
+
+test "only an earlier entry for the same stake and revision can take a struck one's place" {
+  same = entry().staking
+  expect striking_beside(same) is none
+  expect striking_beside(same, is_struck: true) == keeps_basis
+  expect striking_beside(Staking { ..same, revision: 2 }) == keeps_basis
+  expect striking_beside(Staking { ..same, kind_id: "curb" }) == keeps_basis
+  expect striking_beside(Staking { ..same, skipped: [2] }) == keeps_basis
 }
 
 test "a staked request's strip can't hide a repeat, or invent a design change" {

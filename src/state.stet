@@ -151,6 +151,14 @@ pub fn State.history(self, kind_id: Str) -> List<Staking> {
   @entries(kind_id).map(((_, entry)) => entry.staking)
 }
 
+// Whether entry `number` stands, and set the same stake as `again` from the same drawings.
+pub spec fn State.is_basis(self, number: Int, again: Staking, point: Int) -> Bool {
+  @book.row(number) is some(entry)
+    and entry.struck is none
+    and entry.staking.revision == again.revision
+    and entry.staking.did_set(again.kind_id, point)
+}
+
 // Sorts a run as things stand. Returns none if there's no such kind.
 pub fn State.quote(self, kind_id: Str, run: Run) -> Quote? {
   // The rules and the mutations both call this, so only this claim would notice a slip in it.
@@ -291,10 +299,11 @@ pub State is saved_state.Stored {
     )
     proved require rulings
 
-    tx.guard_rule(
+    bases = tx.keeps_rule(
       "an entry that a charge rests on isn't struck",
       rules.charges_keep_basis(before, after),
     )
+    proved require bases
   }
 
   // These run after every change too, and on all the rows when a new release first starts.

@@ -5,18 +5,40 @@ import server/private_rows { Private }
 import ../share/orders { Explanation }
 import ../share/points { Point }
 import ./access { Viewer }
-import ./sorting
-import ./state { Entry, Event, State }
+import ./rules
+import ./sorting { Staking }
+import ./state { Charge, Entry, Event, State }
 
 // If the entry was for a request, that loses its charge and can be recorded again.
 export mutation strike(user: User, edit db: State, edit tx: Tx, number: Int, why: Explanation) {
+  claim if succeeds and (old db).book.row(number) is some(struck) {
+    rules.later_charges_stand(db, number, struck.staking)
+  }
+
   viewer = access.permit(db, user, :stake)
   entry = db.book.get(number) else fail calls.not_found("There's no such entry.")
   if entry.struck is not none {
     fail calls.invalid("That entry has already been struck out.")
   }
 
-  for (later, request_id) in later_requests(db, number, entry) {
+  check_no_charge_rests_on(db, viewer, number, entry)
+  if entry.request_id is some(id) { reopen(edit db, viewer, id, number, Event(:struck, tx, why)) }
+  db.book.put(number, Entry { ..entry, struck: Event(:struck, tx, why) })
+}
+
+fn check_no_charge_rests_on(db: State, viewer: Viewer, number: Int, entry: Entry) {
+  claim succeeds == every later: Int {
+    if later > number and request_over(db, later, entry) is some(id) {
+      stands_without(db, viewer.charge(db, id), later, number)
+    }
+  }
+
+  found = later_requests(db, number, entry)
+  for done, (later, request_id) in found {
+    invariant every (other, id) in found[..done] {
+      stands_without(db, viewer.charge(db, id), other, number)
+    }
+
     if viewer.charge(db, request_id) is some(charge)
         and rests_on(db, later, charge.points, number) {
       fail calls.invalid(
@@ -24,9 +46,6 @@ export mutation strike(user: User, edit db: State, edit tx: Tx, number: Int, why
       )
     }
   }
-
-  if entry.request_id is some(id) { reopen(edit db, viewer, id, number, Event(:struck, tx, why)) }
-  db.book.put(number, Entry { ..entry, struck: Event(:struck, tx, why) })
 }
 
 fn reopen(edit db: State, viewer: Viewer, id: Str, number: Int, event: Event) {
@@ -41,19 +60,63 @@ fn reopen(edit db: State, viewer: Viewer, id: Str, number: Int, event: Event) {
 }
 
 // The later entries that set some of the same stakes for a request, with that request's id.
-pub fn later_requests(db: State, number: Int, entry: Entry) -> List<(Int, Text)> {
+fn later_requests(db: State, number: Int, entry: Entry) -> List<(Int, Text)> {
+  claim every (later, id) in result { later > number and request_over(db, later, entry) == id }
+  claim every later: Int {
+    if later > number and request_over(db, later, entry) is some(id) { result.has((later, id)) }
+  }
+
   db.entries(entry.staking.kind_id).filter_map(((later, other)) => {
     if later <= number or other.staking.run.shared_with(entry.staking.run) is none { return none }
     (later, copy try other.request_id)
   })
 }
 
+// The request that entry `number` is for, if it stands and has some of the same stakes as `other`.
+spec fn request_over(db: State, number: Int, other: Entry) -> Text? {
+  Entry { staking, request_id, struck, .. } = try db.book.row(number)
+  Staking { kind_id, run, .. } = other.staking
+  overlaps = staking.run.first <= run.last and run.first <= staking.run.last
+  if struck is none and staking.kind_id == kind_id and overlaps { request_id } else { none }
+}
+
 // Whether any of the `charged` points of entry `later` was only a repeat because of entry `number`.
-pub fn rests_on(db: State, later: Int, charged: [Point], number: Int) -> Bool {
+fn rests_on(db: State, later: Int, charged: [Point], number: Int) -> Bool {
+  claim if db.book.has(later) {
+    result == any point in charged { not has_other_basis(db, later, point, number) }
+  }
+
   staking = db.book.get(later)?.staking else return false
   others = db.entries(staking.kind_id).filter(((other, _)) => other < later and other != number)
   history = others.map(((_, entry)) => entry.staking)
+  prove every point in charged {
+    if sorting.classify(history, staking.kind_id, point, staking.revision) == :repeat {
+      any found in others { db.is_basis(found.0, staking, point) }
+    }
+  }
+
+  prove every point in charged {
+    every other: Int {
+      if other < later and other != number and db.is_basis(other, staking, point) {
+        sorting.classify(history, staking.kind_id, point, staking.revision) == :repeat
+      }
+    }
+  }
+
   charged.any(
     point => sorting.classify(history, staking.kind_id, point, staking.revision) != :repeat
   )
+}
+
+// Whether the charge for entry `later`, if it has one, would still be due without entry `number`.
+spec fn stands_without(db: State, charge: Charge?, later: Int, number: Int) -> Bool {
+  if charge is some(it) {
+    every point in it.points { has_other_basis(db, later, point, number) }
+  }
+}
+
+spec fn has_other_basis(db: State, later: Int, point: Int, number: Int) -> Bool {
+  db.book.row(later) is some(again) and any other: Int {
+    other < later and other != number and db.is_basis(other, again.staking, point)
+  }
 }
