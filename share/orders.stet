@@ -14,7 +14,11 @@ pub data Order { kind_id: Text, run: Run, needed_by: time.Date, note: Note = "" 
 // An order's points as they were sorted under `revision`, and the price of each repeat.
 pub data Quote { strip: Strip, revision: Int, price: Price }
 
-pub fn Quote.cost(self) -> Usd { @price * @strip.count(:repeat) }
+pub fn Quote.cost(self) -> Usd {
+  claim result.units == @price.units * @strip.classes.count(class => class == :repeat)
+
+  @price * @strip.count(:repeat)
+}
 
 pub table Status | label: Str  | is_open: Bool {
   waiting        | "Waiting"   | true

@@ -51,6 +51,12 @@ export query list(user: User, db: State, is_open: Bool) -> List<Summary> {
 }
 
 export query detail(user: User, db: State, id: Text) -> Detail {
+  claim if succeeds {
+    db.saved_request(id) is some(saved)
+      and result.strip == db.strip_of(saved)
+      and result.price == saved.quote.price
+  }
+
   viewer = access.permit(db, user, :see_job)
   (firm_id, request) = viewer.request(db, id)
   charge = viewer.charge(db, id)

@@ -27,6 +27,10 @@ export query choices(user: User, db: State) -> job.Setup {
 
 // What would come of asking for these stakes. `run` is none until the foreman has typed one.
 export query preview(user: User, db: State, own_id: Text?, kind_id: Text, run: Run?) -> Preview {
+  claim if succeeds and result is :sorted(shown, _) {
+    run is some(asked) and db.quote(kind_id, asked) == shown
+  }
+
   viewer = access.permit(db, user, :ask)
   points = run else return :unfinished
   if kind_id.is_empty() { return :unfinished }
@@ -45,6 +49,8 @@ export mutation send(
   shown_cost: Usd,
   order: Order,
 ) -> Text {
+  claim if succeeds { is_saved_as_shown(db, result, order, shown_cost) }
+
   viewer = access.permit(db, user, :ask)
   check_date(order, tx.now)
   quote = checked_quote(db, viewer, none, order.kind_id, order.run)
@@ -66,6 +72,10 @@ export mutation change(
   shown_cost: Usd,
   edited: Edit<Order>,
 ) -> Order {
+  claim if succeeds {
+    identical(db, old db) or is_saved_as_shown(db, id, result, shown_cost)
+  }
+
   viewer = access.permit(db, user, :ask)
   var (firm_id, request) = viewer.request(db, id)
   check_is_waiting(request)
@@ -89,6 +99,12 @@ export mutation withdraw(user: User, edit db: State, edit tx: Tx, seen: Seen<Ask
   request.status = :withdrawn
   request.log(:withdrew, tx)
   db.requests.put(id, Private(firm_id, request))
+}
+
+spec fn is_saved_as_shown(db: State, id: Str, order: Order, shown_cost: Usd) -> Bool {
+  db.saved_request(id) is some(request)
+    and request.order == order
+    and request.quote.cost() <= shown_cost
 }
 
 // `own_id` is the request that's being changed, if there is one.

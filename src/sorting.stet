@@ -66,6 +66,14 @@ pub fn sort_again(
         and classify(history, kind_id, point, current_revision) == :repeat)
   }
 
+  claim every point in result.run.first..=result.run.last {
+    (result.class_at(point) == :new) == match classify(history, kind_id, point, current_revision) {
+      :new => true
+      :redesigned => false
+      :repeat => quote.strip.class_at(point) == :new
+    }
+  }
+
   Strip { run, classes: quoted } = quote.strip
   is_same_design = quote.revision == current_revision and used_revision == current_revision
   classes = List.filled_by(quoted.size, i => {

@@ -6,7 +6,7 @@ import server/members
 import server/private_rows { Private }
 import server/saved_state
 import server/store
-import ../share/classes { Strip }
+import ../share/classes { Class, Strip }
 import ../share/money { Price, Standing, Usd }
 import ../share/orders { Note, Order, Quote, Status, Step }
 import ../share/points { Point, Run }
@@ -126,6 +126,17 @@ pub fn State.kind(self, id: Str) -> Kind {
   @kinds.get(id) else fail calls.not_found("There's no such kind of stake.")
 }
 
+// Claims can look inside any firm's rows, since they never run.
+pub spec fn State.saved_request(self, id: Str) -> Request? {
+  stored = try @requests.row(id)
+  stored.read(private_rows.read_as(stored.owner))
+}
+
+pub spec fn State.saved_charge(self, id: Str) -> Charge? {
+  stored = try @charges.row(id)
+  stored.read(private_rows.read_as(stored.owner))
+}
+
 // The entries for one kind of stake that haven't been struck out, in order and with their numbers.
 pub fn State.entries(self, kind_id: Str) -> List<(Int, Entry)> {
   claim every found in result {
@@ -161,7 +172,12 @@ pub spec fn State.is_basis(self, number: Int, again: Staking, point: Int) -> Boo
 
 // Sorts a run as things stand. Returns none if there's no such kind.
 pub fn State.quote(self, kind_id: Str, run: Run) -> Quote? {
-  // The rules and the mutations both call this, so only this claim would notice a slip in it.
+  // The rules and the mutations both call this, so only these claims would notice a slip in it.
+  claim result?.price == @kinds.row(kind_id)?.price
+  claim if result is some(quoted) {
+    quoted.revision == @revisions.size() and quoted.strip.run == run
+  }
+
   claim if result is some(quoted) {
     every point in run.first..=run.last {
       quoted.strip.class_at(point)
@@ -179,9 +195,28 @@ pub fn State.quote(self, kind_id: Str, run: Run) -> Quote? {
 
 // A request's points as they're sorted today. They stop changing when it's closed.
 pub fn State.strip_of(self, request: Request) -> Strip {
+  claim if request.status is :waiting | :accepted {
+    result.run == request.order.run and every point in result.run.first..=result.run.last {
+      result.class_at(point) == @class_today(request, point)
+    }
+  } else {
+    result == (request.work?.strip else request.quote.strip)
+  }
+
   if not request.status.is_open { return request.work?.strip else request.quote.strip }
   (kind_id, revision) = (request.order.kind_id, @current_revision())
   sorting.sort_again(request.quote, @history(kind_id), kind_id, revision, revision)
+}
+
+// A point stays a repeat only while the drawings and its reason stand. One that was new stays new
+// if another trip sets it from the current drawings.
+spec fn State.class_today(self, request: Request, point: Int) -> Class {
+  (kind_id, quoted) = (request.order.kind_id, request.quote.strip.class_at(point))
+  today = sorting.classify(@history(kind_id), kind_id, point, @revisions.size())
+  if today != :repeat { return today }
+  if quoted == :new { return :new }
+  is_same_design = request.quote.revision == @revisions.size()
+  if quoted == :repeat and is_same_design { :repeat } else { :redesigned }
 }
 
 // Only a staked request has an entry.
