@@ -25,6 +25,23 @@ pub fn revisions_are_fixed(before: State, after: State) -> Bool {
   after.revisions.all_old_rows(before.revisions, _ => false)
 }
 
+// The totals have a row for each firm, so removing one would hide its charges.
+pub fn firms_and_kinds_stay(before: State, after: State) -> Bool {
+  after.firms.all_changes(before.firms, (_, _, name) => name is not none)
+    and after.kinds.all_changes(before.kinds, (_, _, kind) => kind is not none)
+}
+
+// This is what makes the current revision the last one issued, and a later entry's number higher.
+pub fn numbers_run_on(before: State, after: State) -> Bool {
+  revisions = after.revisions.all_changes(before.revisions, (number, was, _) => {
+    was is not none or before.revisions.size() < number <= after.revisions.size()
+  })
+
+  revisions and after.book.all_changes(before.book, (number, was, _) => {
+    was is not none or before.book.size() < number <= after.book.size()
+  })
+}
+
 pub fn chief_keeps_book(before: State, after: State, tx: Tx) -> Bool {
   after.book.all_changes(before.book, (_, _, _) => tx.role == Role.crew_chief.rank())
 }

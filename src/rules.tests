@@ -61,6 +61,21 @@ fn entry() -> state.Entry {
   state.Entry { staking, set_on: march(1), note: "", chief_id: "ann" }
 }
 
+test "a firm or a kind is never removed" {
+  rule = "a firm or a kind is never removed"
+  expect broken_by(:manager, new_job(), db => db.firms.put("apex", "Apex Curb")) is none
+  expect broken_by(:manager, new_job(), db => db.firms.remove("apex")) == rule
+  expect broken_by(:manager, new_job(), db => db.kinds.remove("slope")) == rule
+}
+
+test "revisions and entries are numbered in order" {
+  rule = "revisions and entries are numbered in order"
+  expect broken_by(:manager, new_job(), db => db.revisions.put(2, revision("B"))) is none
+  number = each(0, 3)
+  expect broken_by(:manager, new_job(), db => db.revisions.put(number, revision("B"))) == rule
+  expect broken_by(:crew_chief, new_job(), db => db.book.put(number, entry())) == rule
+}
+
 test "only a crew chief writes in the field book" {
   expect broken_by(:crew_chief, new_job(), db => db.book.put(1, entry())) is none
   expect broken_by(each(:foreman, :manager), new_job(), db => db.book.put(1, entry()))

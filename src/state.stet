@@ -275,6 +275,12 @@ pub State is saved_state.Stored {
       tx.keeps_rule("a revision is never changed", rules.revisions_are_fixed(before, after))
     proved require revisions
 
+    stays = tx.keeps_rule("a firm or a kind is never removed", rules.firms_and_kinds_stay(before, after))
+    proved require stays
+
+    numbers = tx.keeps_rule("revisions and entries are numbered in order", rules.numbers_run_on(before, after))
+    proved require numbers
+
     book = tx.keeps_rule(
       "only a crew chief writes in the field book",
       rules.chief_keeps_book(before, after, tx),
