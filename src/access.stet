@@ -60,7 +60,14 @@ pub fn Viewer.offers(self, status: Status, standing: Standing?) -> List<Offer> {
   })
 }
 
-fn Viewer.may_see(self, firm_id: Str) -> Bool { may(@role, :see_every_firm) or @firm_id == firm_id }
+// The same rule as `may_see`, for claims about what a query sends.
+pub spec fn sees(db: State, user: User, firm_id: Str) -> Bool {
+  roles.with_rank(user.role) is not :foreman or db.employers.row(user.id) == firm_id
+}
+
+pub fn Viewer.may_see(self, firm_id: Str) -> Bool {
+  may(@role, :see_every_firm) or @firm_id == firm_id
+}
 
 // This is the only way that a query or a mutation can look inside a firm's row.
 pub fn Viewer.open<T>(self, stored: Private<T>) -> read T? {
@@ -74,6 +81,9 @@ pub fn Viewer.open<T>(self, stored: Private<T>) -> read T? {
 
 // The firms whose totals the viewer may see.
 pub fn Viewer.firm_ids(self, db: State) -> List<Text> {
+  claim result.all_distinct(id => id)
+  claim every id: Text { result.has(id) == (db.firms.has(id) and @may_see(id)) }
+
   db.firms.all().keys().filter(id => @may_see(id))
 }
 
@@ -88,11 +98,26 @@ pub fn Viewer.request(self, db: State, id: Str) -> (Text, Request) {
 
 // Each request that the viewer may see, after its id and its firm's id, from the oldest on.
 pub fn Viewer.requests(self, db: State) -> List<(Text, Text, Request)> {
-  rows = match @firm_id {
-    some(firm_id) => db.requests.all_with_key(it => it.firm, firm_id).to_list()
-    none => db.requests.all().to_list()
+  claim every (id, owner, request) in result {
+    db.requests.row(id)?.owner == owner and db.saved_request(id) == request and @may_see(owner)
   }
 
+  claim every id: Text {
+    if db.requests.row(id) is some(stored) and @may_see(stored.owner) {
+      any found in result { found.0 == id }
+    }
+  }
+
+  claim result.all_distinct(found => found.0)
+
+  rows = match @firm_id {
+    some(firm_id) if not may(@role, :see_every_firm) =>
+      db.requests.all_with_key(it => it.firm, firm_id).to_list()
+    else => db.requests.all().to_list()
+  }
+
+  prove rows.map(row => row.0).all_distinct(id => id)
+  prove rows.all_distinct(row => row.0)
   rows.filter_map(((id, stored)) => (copy id, copy stored.owner, copy try @open(stored)))
 }
 

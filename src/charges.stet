@@ -1,4 +1,6 @@
 // The repeats that each firm has been charged for, and their totals.
+part proofs/charges
+
 import time
 import server/backend { User }
 import ../share/money { Standing, Usd }
@@ -36,16 +38,68 @@ pub data Statement { months: List<time.YearMonth>, totals: List<Total>, lines: L
 
 // A charge belongs to the month in which its stakes were set. With no month, this covers the job.
 export query statement(user: User, db: State, month: time.YearMonth?) -> Statement {
-  viewer = access.permit(db, user, :see_job)
-  all_lines = viewer.requests(db)
-    .filter_map(((id, firm_id, request)) => line_for(db, viewer, id, firm_id, request))
-  lines = all_lines.filter(line => month is none or line.set_on.year_month() == month)
-  totals = viewer.firm_ids(db).map(id => total_for(id, db.firm_name(id), lines))
-  Statement {
-    months: Set.of(all_lines.map(line => line.set_on.year_month())).into_list().sorted(),
-    totals: totals.sorted_by(total => (-total.owed.units, total.firm[..])),
-    lines,
+  // Each charge of that month which the user may see is listed once, as it's saved. No other is.
+  claim if succeeds and db.is_valid() {
+    every id: Text {
+      (any line in result.lines { line.id == id })
+        == (db.charges.row(id) is some(stored)
+          and access.sees(db, user, stored.owner)
+          and is_in(db, id, month))
+    }
   }
+
+  claim if succeeds { result.lines.all_distinct(line => line.id) }
+  claim if succeeds {
+    every line in result.lines { is_as_saved(db, line) }
+  }
+
+  // Each firm that the user may see has one total, which is the sum of that firm's own charges.
+  claim if succeeds {
+    result.totals.all_distinct(total => total.firm_id) and every id: Text {
+      (any total in result.totals { total.firm_id == id })
+        == (db.firms.has(id) and access.sees(db, user, id))
+    }
+  }
+
+  claim if succeeds and db.is_valid() {
+    every total in result.totals { adds_up(db, total, month) }
+  }
+
+  // The months that are offered add up to the whole job, for each firm and in each column.
+  claim if succeeds and db.is_valid() {
+    every total in result.totals { months_add_up(db, total.firm_id, result.months) }
+  }
+
+  viewer = access.permit(db, user, :see_job)
+  all_lines = lines_for(db, viewer)
+  lines = all_lines.filter(line => month is none or line.set_on.year_month() == month)
+  (months, totals) = (months_of(all_lines), totals_for(db, viewer.firm_ids(db), lines))
+  prove every total in totals {
+    if db.is_valid() {
+      adds_up(db, total, month) and months_add_up(db, total.firm_id, months)
+    }
+  } by {
+    prove viewer.may_see(total.firm_id)
+    lines_add_up(db, lines, total, month)
+    months_cover(db, total.firm_id, months)
+  }
+
+  Statement { months, totals, lines }
+}
+
+fn lines_for(db: State, viewer: Viewer) -> List<Line> {
+  claim every line in result { is_as_saved(db, line) and viewer.may_see(line.firm_id) }
+  claim result.all_distinct(line => line.id)
+  claim if db.is_valid() {
+    every (id, stored) in db.charges.entries() {
+      if viewer.may_see(stored.owner) {
+        any line in result { line.id == id }
+      }
+    }
+  }
+
+  viewer.requests(db)
+    .filter_map(((id, firm_id, request)) => line_for(db, viewer, id, firm_id, request))
 }
 
 fn line_for(db: State, viewer: Viewer, id: Str, firm_id: Str, request: Request) -> Line? {
@@ -66,7 +120,32 @@ fn line_for(db: State, viewer: Viewer, id: Str, firm_id: Str, request: Request) 
   }
 }
 
+fn months_of(lines: [Line]) -> List<time.YearMonth> {
+  claim result.all_distinct(month => month)
+  claim every line in lines { result.has(line.set_on.year_month()) }
+
+  Set.of(lines.map(line => line.set_on.year_month())).into_list().sorted()
+}
+
+fn totals_for(db: State, firm_ids: [Text], lines: [Line]) -> List<Total> {
+  claim if firm_ids.all_distinct(id => id) { result.all_distinct(total => total.firm_id) }
+  claim every id in firm_ids {
+    any total in result { total.firm_id == id }
+  }
+
+  claim every total in result {
+    firm_ids.has(total.firm_id)
+      and db.firms.row(total.firm_id) == total.firm
+      and is_sum_of(total, lines)
+  }
+
+  totals = firm_ids.map(id => total_for(id, db.firm_name(id), lines))
+  totals.sorted_by(total => (-total.owed.units, total.firm[..]))
+}
+
 fn total_for(firm_id: Str, firm: Str, lines: [Line]) -> Total {
+  claim result.firm_id == firm_id and result.firm == firm and is_sum_of(result, lines)
+
   own = lines.filter(line => line.firm_id == firm_id)
   Total {
     firm_id,
@@ -75,5 +154,81 @@ fn total_for(firm_id: Str, firm: Str, lines: [Line]) -> Total {
     owed: own.sum(line => line.owed),
     disputed: own.filter(line => line.standing is :disputed).sum(line => line.amount),
     waived: own.filter(line => line.standing is :waived).sum(line => line.amount),
+  }
+}
+
+// ## What the claims mean
+// These work from the saved rows, and share no arithmetic with the code above.
+
+type Column = repeats | amount | owed | disputed | waived
+
+// What one charge adds to a column, in stakes or in cents.
+spec fn figure(db: State, id: Str, column: Column) -> Int {
+  charge = db.saved_charge(id) else return 0
+  cents = charge.price.units * charge.points.size
+  match (column, charge.standing) {
+    (:repeats, _) => charge.points.size
+    (:amount, _)
+      | (:owed, :charged | :disputed | :upheld)
+      | (:disputed, :disputed)
+      | (:waived, :waived) => cents
+    else => 0
+  }
+}
+
+spec fn day_set(db: State, id: Str) -> time.Date? {
+  work = try (try db.saved_request(id)).work
+  db.book.row(work.entry)?.set_on
+}
+
+spec fn is_in(db: State, id: Str, month: time.YearMonth?) -> Bool {
+  month is none or day_set(db, id)?.year_month() == month
+}
+
+spec fn is_as_saved(db: State, line: Line) -> Bool {
+  db.requests.row(line.id)?.owner == line.firm_id
+    and db.firms.row(line.firm_id) == line.firm
+    and db.saved_charge(line.id)?.standing == line.standing
+    and day_set(db, line.id) == line.set_on
+    and line.repeats == figure(db, line.id, :repeats)
+    and line.amount.units == figure(db, line.id, :amount)
+    and line.owed.units == figure(db, line.id, :owed)
+}
+
+// One column of a firm's total, added up over every charge that's saved.
+spec fn firm_total(db: State, firm_id: Str, month: time.YearMonth?, column: Column) -> Int {
+  db.charges.entries().sum(((id, _)) => firm_figure(db, id, firm_id, month, column))
+}
+
+spec fn firm_figure(
+  db: State,
+  id: Str,
+  firm_id: Str,
+  month: time.YearMonth?,
+  column: Column,
+) -> Int {
+  if db.charges.row(id)?.owner == firm_id and is_in(db, id, month) {
+    figure(db, id, column)
+  } else {
+    0
+  }
+}
+
+spec fn adds_up(db: State, total: Total, month: time.YearMonth?) -> Bool {
+  opaque
+
+  db.firms.row(total.firm_id) == total.firm
+    and total.repeats == firm_total(db, total.firm_id, month, :repeats)
+    and total.owed.units == firm_total(db, total.firm_id, month, :owed)
+    and total.disputed.units == firm_total(db, total.firm_id, month, :disputed)
+    and total.waived.units == firm_total(db, total.firm_id, month, :waived)
+}
+
+spec fn months_add_up(db: State, firm_id: Str, months: [time.YearMonth]) -> Bool {
+  opaque
+
+  every column: Column {
+    months.sum(month => firm_total(db, firm_id, month, column))
+      == firm_total(db, firm_id, none, column)
   }
 }

@@ -137,6 +137,15 @@ pub spec fn State.saved_charge(self, id: Str) -> Charge? {
   stored.read(private_rows.read_as(stored.owner))
 }
 
+// The totals' claims rest on this, and `invariants` keeps it true.
+pub spec fn State.is_valid(self) -> Bool {
+  every id: Text {
+    if @charges.row(id) is some(charge) { @requests.row(id)?.owner == charge.owner }
+  }
+}
+
+pub proof fn new_state_is_valid() { claim State {}.is_valid() }
+
 // The entries for one kind of stake that haven't been struck out, in order and with their numbers.
 pub fn State.entries(self, kind_id: Str) -> List<(Int, Entry)> {
   claim every found in result {
@@ -275,10 +284,14 @@ pub State is saved_state.Stored {
       tx.keeps_rule("a revision is never changed", rules.revisions_are_fixed(before, after))
     proved require revisions
 
-    stays = tx.keeps_rule("a firm or a kind is never removed", rules.firms_and_kinds_stay(before, after))
+    stays =
+      tx.keeps_rule("a firm or a kind is never removed", rules.firms_and_kinds_stay(before, after))
     proved require stays
 
-    numbers = tx.keeps_rule("revisions and entries are numbered in order", rules.numbers_run_on(before, after))
+    numbers = tx.keeps_rule(
+      "revisions and entries are numbered in order",
+      rules.numbers_run_on(before, after),
+    )
     proved require numbers
 
     book = tx.keeps_rule(
@@ -360,5 +373,18 @@ pub State is saved_state.Stored {
       rules.charges_match_strips(before, after),
     )
     proved require charges
+
+    // The last line proves that rows which pass these two are valid. That's only found if they're
+    // written here, and not in rules.stet.
+    is_owned = after.charges.all_changes(before.charges, (id, _, row) => {
+      row is none or after.requests.get(id)?.owner == row?.owner
+    })
+    checks.guard_rule("a charge belongs to its request's firm", is_owned)
+
+    is_kept = after.requests.all_changes(before.requests, (_, was, row) => {
+      was is none or was?.owner == row?.owner
+    })
+    checks.guard_rule("a request stays with its firm", is_kept)
+    proved require if before.is_valid() and checks.have_passed() { after.is_valid() }
   }
 }
