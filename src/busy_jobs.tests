@@ -1,0 +1,267 @@
+// Plays long, tangled jobs on the real server. After each move, it compares what was refused, every
+// request and every total with the model in ledger.tests.
+import calls { Edit, Seen }
+import random
+import time
+import server/scenarios { TestClient }
+import ../share/classes { Strip }
+import ../share/money { Price, Usd }
+import ../share/orders { Order }
+import ../share/points { Point, Run }
+import ./board
+import ./book
+import ./cast { Cast, march, notes }
+import ./charges
+import ./crew
+import ./disputes { seen_bill }
+import ./job { Kind }
+import ./ledger { Ledger, Move, Stakes, Ticket }
+import ./main { play }
+import ./requests { Asked }
+import ./sorting { letters }
+import ./strikes
+
+with scenarios
+
+const firms: List<Text> = ["Apex Curb", "Ridge Grading"]
+const kinds: List<Text> = ["Slope", "Curb"]
+
+// `ids` has each ticket's id on the server.
+data Job { site: Cast, model: Ledger, ids: List<Text> = [] }
+
+test "a busy job matches the model after every move" (seed: u64) {
+  set_time_limit(5m)
+  play(() => {
+    var played = Job { site: Cast(), model: new_model() }
+    for move in draw_moves(seed) {
+      is_done = played.is_done(move)
+      expect (move, is_done) == (move, played.model.make(move))
+      played.compare_requests()
+      for month in [none, some(2), some(3)] {
+        played.compare_charges(played.site.manager, firms, month)
+      }
+
+      for firm in firms { played.compare_charges(played.foreman(firm), [firm], none) }
+    }
+  })
+}
+
+// This fails if a change to the drawing stops it from reaching the cases that it's for.
+test "each awkward case comes up in at least one job in ten" {
+  jobs = List.filled_by(50, seed => cases_in(draw_moves(u64(seed))))
+  expect Awkward.all.filter(case => jobs.count(met => met.has(case)) < 5) == []
+}
+
+fn new_model() -> Ledger {
+  Ledger { cents: Map.of(kinds, kind => (copy kind, if kind == "Slope" { 2_000 } else { 1_250 })) }
+}
+
+// ## Drawing a job
+
+fn draw_moves(seed: u64) -> List<Move> {
+  var rng = random.new(seed), model = new_model(), moves = List<Move>()
+  while moves.size < 120 {
+    move = try_to_draw(edit rng, model) else continue
+    _ = model.make(move)
+    moves.push(move)
+  }
+
+  moves
+}
+
+// Most stakes are of one kind, on a short stretch of road, so that requests often meet.
+fn try_to_draw(edit rng: random.Rng, model: Ledger) -> Move? {
+  (kind, first) = (kinds[rng.below(4) / 3], 100 + rng.below(6))
+  stakes = Stakes { kind, first, last: first + rng.below(4) }
+  revision = if rng.below(6) == 0 { 1 + rng.below(model.revision) } else { model.revision }
+  match rng.below(100) {
+    0..=21 => :ask(firms[rng.below(2)], stakes)
+    22..=26 => :change(try pick(edit rng, model, it => it.status is :waiting), stakes)
+    27 => :withdraw(try pick(edit rng, model, it => it.is_open()))
+    28..=51 => :accept(try pick(edit rng, model, it => it.status is :waiting))
+    52 => :decline(try pick(edit rng, model, it => it.is_open()))
+    53..=80 => {
+      at = try pick(edit rng, model, it => it.status is :accepted)
+      skipped = model.tickets[at].stakes.points().filter(_ => rng.below(4) == 0)
+      :record(at, skipped, revision, 2 + rng.below(2))
+    }
+    81..=83 => :preset(stakes, revision)
+    84..=88 if not model.trips.is_empty() =>
+      :strike(model.trips.size - 1 - rng.below(min(model.trips.size, 6)))
+    89 => :revise
+    90..=92 => :reprice(kind, [0, 1, 1_999, 1_000_000][rng.below(4)])
+    93..=99 => {
+      at = try pick(edit rng, model, it => it.standing is not none)
+      if model.tickets[at].standing is none { return none }
+      [Move.dispute(at), :uphold(at), :waive(at)][rng.below(3)]
+    }
+    else => none
+  }
+}
+
+// Usually picks a ticket that suits the move, but now and then any, so that some moves are refused.
+fn pick(edit rng: random.Rng, model: Ledger, suits: fn(Ticket) -> Bool) -> Int? {
+  takes_any = rng.below(6) == 0
+  found =
+    List.filled_by(model.tickets.size, at => at).filter(at => takes_any or suits(model.tickets[at]))
+  if found.is_empty() { none } else { found[rng.below(found.size)] }
+}
+
+type Awkward =
+  | two_firms_wait_for_one_stake
+  | change_alters_cost
+  | charged_at_old_price
+  | repeat_becomes_free
+  | repeat_is_skipped
+  | ruling_is_struck
+  | strike_is_refused
+  | waiver_is_undone
+  | firm_owes_in_two_months
+
+fn cases_in(moves: [Move]) -> Set<Awkward> {
+  var model = new_model(), met = Set<Awkward>()
+  for move in moves {
+    before = copy model
+    _ = model.make(move)
+    for case in Awkward.all {
+      if not met.has(case) and is_met(case, before, move, model) { met.add(case) }
+    }
+  }
+
+  met
+}
+
+fn is_met(case: Awkward, before: Ledger, move: Move, after: Ledger) -> Bool {
+  open = after.tickets.filter(it => it.is_open())
+  staked = after.tickets.filter(it => it.status is :staked)
+  owing = staked.filter(it => it.owed() > 0)
+  match case {
+    :two_firms_wait_for_one_stake =>
+      open.any(a => open.any(b => a.firm != b.firm and a.stakes.meets(b.stakes)))
+    :change_alters_cost =>
+      move is :change(at, _) and before.cost(before.tickets[at]) != after.cost(after.tickets[at])
+    :charged_at_old_price => move is :record(at, _, _, _)
+      and after.tickets[at].owed() > 0
+      and after.tickets[at].cents != after.price_of(after.tickets[at].stakes.kind)
+    :repeat_becomes_free => staked.any(it => it.quoted.has('R') and not it.final.has('R'))
+    :repeat_is_skipped => owing.any(it => it.final.bytes.count(c => c == 'R') > it.charged.size)
+    :ruling_is_struck => move is :strike(at)
+      and after != before
+      and before.trips[at].ticket is some(own)
+      and before.tickets[own].standing is some(:upheld | :waived)
+    :strike_is_refused => move is :strike(at) and after.trips[at].stands
+    :waiver_is_undone => move is :uphold(at) and before.tickets[at].standing == :waived
+    :firm_owes_in_two_months =>
+      owing.any(a => owing.any(b => a.firm == b.firm and a.month != b.month))
+  }
+}
+
+// ## Making it on the server
+
+fn Job.is_done(edit self, move: Move) -> Bool {
+  @send(move) catch refusal {
+    expect refusal.kind is :invalid
+    return false
+  }
+
+  true
+}
+
+fn Job.send(edit self, move: Move) {
+  Cast { manager, chief, .. } = copy @site
+  match move {
+    :ask(firm, stakes) =>
+      @ids.push(@foreman(firm).send(Server.requests.send(99_999, @order(stakes))))
+    :change(at, stakes) => {
+      edited = Edit.of(@seen(at).value.order, @order(stakes))
+      _ = @owner(at).send(Server.requests.change(@ids[at], 99_999, edited))
+    }
+    :withdraw(at) => @owner(at).send(Server.requests.withdraw(@seen(at)))
+    :accept(at) => chief.send(Server.crew.accept(@seen(at)))
+    :decline(at) => chief.send(Server.crew.decline(@seen(at), "No"))
+    :record(at, skipped, revision, month) => chief.send(
+      Server.crew.record(@ids[at], skipped.map(it => Point(it)), notes(revision, day_in(month)))
+    )
+    :preset(stakes, revision) => {
+      Order { kind_id, run, .. } = @order(stakes)
+      chief.send(Server.book.add(kind_id, run, notes(revision)))
+    }
+    :strike(at) => chief.send(Server.strikes.strike(at + 1, "Wrong"))
+    :revise =>
+      manager.send(Server.job.issue_revision(Seen.of(@model.revision), "R{@model.revision}", ""))
+    :reprice(kind, cents) => {
+      edited = Edit.of(priced(kind, @model.price_of(kind)), priced(kind, cents))
+      _ = manager.send(Server.job.change_kind(@kind_id(kind), edited))
+    }
+    :dispute(at) => @owner(at).send(Server.disputes.dispute(seen_bill(manager, @ids[at]), "Not us"))
+    :uphold(at) => manager.send(Server.disputes.uphold(seen_bill(manager, @ids[at]), "It was"))
+    :waive(at) => manager.send(Server.disputes.waive(seen_bill(manager, @ids[at]), "Storm"))
+  }
+}
+
+fn Job.foreman(self, firm: Str) -> TestClient {
+  if firm == "Apex Curb" { @site.abe } else { @site.rita }
+}
+
+fn Job.owner(self, at: Int) -> TestClient { @foreman(@model.tickets[at].firm) }
+
+fn Job.kind_id(self, kind: Str) -> Text {
+  if kind == "Slope" { @site.slope } else { @site.curb }
+}
+
+fn Job.order(self, stakes: Stakes) -> Order {
+  run = Run { first: Point(stakes.first), last: Point(stakes.last) }
+  Order { kind_id: @kind_id(stakes.kind), run, needed_by: march(3) }
+}
+
+fn Job.seen(self, at: Int) -> Seen<Asked> {
+  Seen.of(Asked { id: @ids[at], order: @order(@model.tickets[at].stakes) })
+}
+
+fn priced(kind: Str, cents: Int) -> Kind {
+  Kind { name: job.Name(kind), price: Price(Usd.units(cents)) }
+}
+
+// As a scene starts, it's still February 28 somewhere.
+fn day_in(month: Int) -> time.Date {
+  time.Date.of(2027, month, if month == 2 { 28 } else { 1 }) else panic("that's a date")
+}
+
+// ## Comparing the two
+
+fn Job.compare_requests(self) {
+  listed = [true, false].flat_map(is_open => @site.chief.send(Server.board.list(is_open)))
+  expect listed.map(it => copy it.id).sorted() == @ids
+  for at, found in listed.sorted_by(it => it.id[..]) {
+    ticket = @model.tickets[at]
+    classes = found.stretches.flat_map(it => List.filled(it.run.size(), it.class))
+    expect letters(Strip { run: found.order.run, classes }) == @model.strip(ticket)
+    expect found.firm == ticket.firm and found.order == @order(ticket.stakes)
+    expect found.status.name == ticket.status.name and found.cost.units == @model.cost(ticket)
+  }
+}
+
+fn Job.compare_charges(self, viewer: TestClient, visible: [Text], month: Int?) {
+  statement = viewer.send(Server.charges.statement(month.map(it => day_in(it).year_month())))
+  charged = @model.tickets.filter(it => it.standing is not none and visible.has(it.firm))
+  expect statement.months.map(it => Int(it.month))
+    == [2, 3].filter(m => charged.any(it => it.month == m))
+
+  due = charged.filter(it => month is none or it.month == month)
+  expect statement.lines.size == due.size
+  for at, line in statement.lines {
+    ticket = due[at]
+    expect line.firm == ticket.firm and line.standing.name == ticket.standing?.name
+    expect (line.repeats, line.amount.units, line.owed.units)
+      == (ticket.charged.size, ticket.amount(), ticket.owed())
+  }
+
+  expect statement.totals.map(it => copy it.firm).sorted() == visible
+  for total in statement.totals {
+    own = due.filter(it => it.firm == total.firm)
+    expect total.repeats == own.sum(it => it.charged.size)
+    expect total.owed.units == own.sum(it => it.owed())
+    expect total.disputed.units == own.filter(it => it.standing == :disputed).sum(it => it.amount())
+    expect total.waived.units == own.filter(it => it.standing == :waived).sum(it => it.amount())
+  }
+}

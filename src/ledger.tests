@@ -1,0 +1,183 @@
+// A plain model of the whole job, written from SPEC.md and NOTES.md. It shares no code with the
+// server. busy_jobs.tests compares the two.
+
+pub data Stakes { kind: Text, first: Int, last: Int }
+
+// `quoted` and `final` have a letter for each point: N for new, D for redesigned and R for a repeat.
+// `standing` is none unless there's a charge.
+pub data Ticket {
+  firm: Text,
+  stakes: Stakes,
+  quoted: Text,
+  revision: Int,
+  cents: Int,
+  status: Stage = :waiting,
+  final: Text = "",
+  charged: List<Int> = [],
+  month: Int = 0,
+  standing: Ruling? = none,
+}
+
+pub type Stage = waiting | accepted | staked | declined | withdrawn
+pub type Ruling = charged | disputed | upheld | waived
+
+pub data Trip { kind: Text, revision: Int, points: List<Int>, ticket: Int?, stands: Bool = true }
+
+pub data Ledger {
+  revision: Int = 1,
+  cents: Map<Text, Int>,
+  tickets: List<Ticket> = [],
+  trips: List<Trip> = [],
+}
+
+// Tickets and trips are named by their positions.
+pub type Move =
+  | ask(firm: Text, stakes: Stakes)
+  | change(ticket: Int, stakes: Stakes)
+  | withdraw(ticket: Int)
+  | accept(ticket: Int)
+  | decline(ticket: Int)
+  | record(ticket: Int, skipped: List<Int>, revision: Int, month: Int)
+  | preset(stakes: Stakes, revision: Int)
+  | strike(trip: Int)
+  | revise
+  | reprice(kind: Text, cents: Int)
+  | dispute(ticket: Int)
+  | uphold(ticket: Int)
+  | waive(ticket: Int)
+
+pub fn Stakes.points(self) -> List<Int> { List.filled_by(@last - @first + 1, i => @first + i) }
+
+// Returns false, and changes nothing, if the move has to be refused.
+pub fn Ledger.make(edit self, move: Move) -> Bool {
+  match move {
+    :ask(firm, stakes) => @tickets.push(@new_ticket(firm, stakes, none) else return false)
+    :change(at, stakes) => return @change(at, stakes)
+    :withdraw(at) => return @advance(at, [:waiting], :withdrawn)
+    :accept(at) => return @advance(at, [:waiting], :accepted)
+    :decline(at) => return @advance(at, [:waiting, :accepted], :declined)
+    :record(at, skipped, revision, month) => return @record(at, skipped, revision, month)
+    :preset(stakes, revision) =>
+      @trips.push(Trip { kind: stakes.kind, revision, points: stakes.points(), ticket: none })
+    :strike(at) => return @strike(at)
+    :revise => @revision += 1
+    :reprice(kind, cents) => @cents[kind] = cents
+    :dispute(at) => return @rule(at, [:charged], :disputed)
+    :uphold(at) => return @rule(at, [:disputed, :waived], :upheld)
+    :waive(at) => return @rule(at, [:charged, :disputed, :upheld], :waived)
+  }
+
+  true
+}
+
+fn Ledger.letter(self, kind: Str, point: Int) -> Text {
+  here = @trips.filter(trip => trip.stands and trip.kind == kind and trip.points.has(point))
+  if here.is_empty() { return "N" }
+  if here.any(trip => trip.revision == @revision) { "R" } else { "D" }
+}
+
+// Returns none if another of the firm's open tickets asks for one of the same stakes.
+fn Ledger.new_ticket(self, firm: Str, stakes: Stakes, replaces: Int?) -> Ticket? {
+  for at, other in @tickets {
+    if at == replaces or other.firm != firm or not other.is_open() { continue }
+    if other.stakes.meets(stakes) { return none }
+  }
+
+  quoted = stakes.points().map(point => @letter(stakes.kind, point)).join("")
+  Ticket { firm, stakes, quoted, revision: @revision, cents: @price_of(stakes.kind) }
+}
+
+pub fn Ledger.price_of(self, kind: Str) -> Int { @cents.get(kind) else panic("no such kind") }
+
+pub fn Stakes.meets(self, other: Stakes) -> Bool {
+  @kind == other.kind and @points().any(point => other.points().has(point))
+}
+
+pub fn Ticket.is_open(self) -> Bool { @status is :waiting | :accepted }
+
+fn Ledger.change(edit self, at: Int, stakes: Stakes) -> Bool {
+  if @tickets[at].status is not :waiting { return false }
+  if @tickets[at].stakes == stakes { return true }
+  @tickets[at] = @new_ticket(@tickets[at].firm, stakes, at) else return false
+  true
+}
+
+fn Ledger.advance(edit self, at: Int, from: [Stage], to: Stage) -> Bool {
+  if not from.has(@tickets[at].status) { return false }
+  @tickets[at].status = to
+  true
+}
+
+fn Ledger.rule(edit self, at: Int, from: [Ruling], to: Ruling) -> Bool {
+  if not from.any(standing => standing == @tickets[at].standing) { return false }
+  @tickets[at].standing = to
+  true
+}
+
+fn Ledger.record(edit self, at: Int, skipped: [Int], revision: Int, month: Int) -> Bool {
+  ticket = copy @tickets[at]
+  points = ticket.stakes.points().filter(point => not skipped.has(point))
+  if ticket.status is not :accepted or points.is_empty() { return false }
+
+  final = @sorted_again(ticket, revision)
+  charged = points.filter(point => final[point - ticket.stakes.first] == 'R')
+  standing: Ruling? = if charged.is_empty() { none } else { :charged }
+  @tickets[at] = Ticket { ..ticket, status: :staked, final, charged, month, standing }
+  @trips.push(Trip { kind: ticket.stakes.kind, revision, points, ticket: at })
+  true
+}
+
+fn Ledger.sorted_again(self, ticket: Ticket, used_revision: Int) -> Text {
+  is_same_design = ticket.revision == @revision and used_revision == @revision
+  var letters = ""
+  for i, point in ticket.stakes.points() {
+    today = @letter(ticket.stakes.kind, point)
+    letters.add(match ticket.quoted[i] {
+      _ if today != "R" => today
+      'N' => "N"
+      'R' if is_same_design => "R"
+      else => "D"
+    })
+  }
+
+  letters
+}
+
+// Tries it on a copy, and keeps that if every charge still has a reason.
+fn Ledger.strike(edit self, at: Int) -> Bool {
+  if not @trips[at].stands { return false }
+  var next = copy self
+  next.trips[at].stands = false
+  if @trips[at].ticket is some(own) {
+    next.tickets[own] = Ticket { ..@tickets[own], status: :accepted, charged: [], standing: none }
+  }
+
+  for i, trip in next.trips {
+    if not trip.stands { continue }
+    earlier = next.trips[..i].filter(it => it.stands and it.kind == trip.kind and it.revision == trip.revision)
+    charged = next.tickets[trip.ticket else continue].charged
+    if not charged.all(point => earlier.any(it => it.points.has(point))) { return false }
+  }
+
+  self = next
+  true
+}
+
+// ## What people should see
+
+pub fn Ledger.strip(self, ticket: Ticket) -> Text {
+  match ticket.status {
+    :waiting | :accepted => @sorted_again(ticket, @revision)
+    :staked => ticket.final
+    :declined | :withdrawn => ticket.quoted
+  }
+}
+
+pub fn Ticket.amount(self) -> Int { @cents * @charged.size }
+
+pub fn Ticket.owed(self) -> Int { if @standing == :waived { 0 } else { @amount() } }
+
+pub fn Ledger.cost(self, ticket: Ticket) -> Int {
+  if not ticket.is_open() { return ticket.owed() }
+  ticket.cents * @strip(ticket).bytes.count(letter => letter == 'R')
+}
