@@ -41,13 +41,9 @@ pub data Detail {
 
 export query list(user: User, db: State, is_open: Bool) -> List<Summary> {
   viewer = access.permit(db, user, :see_job)
-  viewer.requests(db).filter_map(((id, firm_id, request)) => {
-    if request.status.is_open == is_open {
-      some(summary(db, viewer, id, firm_id, request))
-    } else {
-      none
-    }
-  })
+  viewer.requests(db)
+    .filter(((_, _, request)) => request.status.is_open == is_open)
+    .map(((id, firm_id, request)) => summary(db, viewer, id, firm_id, request))
 }
 
 export query detail(user: User, db: State, id: Text) -> Detail {

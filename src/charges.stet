@@ -98,8 +98,18 @@ fn lines_for(db: State, viewer: Viewer) -> List<Line> {
     }
   }
 
-  viewer.requests(db)
-    .filter_map(((id, firm_id, request)) => line_for(db, viewer, id, firm_id, request))
+  // privacy.stet's proof can follow a charge that's read in `map`, but not in `filter_map`.
+  asked = viewer.requests(db)
+  found = asked.map(((id, firm_id, request)) => line_for(db, viewer, id, firm_id, request))
+  prove every i in 0..found.size {
+    if found[i] is some(line) { line.id == asked[i].0 }
+  }
+
+  prove every i in 0..found.size {
+    every j in 0..i { found[i] is none or found[i]?.id != found[j]?.id }
+  }
+
+  found.filter_map(line => line)
 }
 
 fn line_for(db: State, viewer: Viewer, id: Str, firm_id: Str, request: Request) -> Line? {

@@ -3,8 +3,8 @@
 
 pub data Stakes { kind: Text, first: Int, last: Int }
 
-// `quoted` and `final` have a letter for each point: N for new, D for redesigned and R for a repeat.
-// `standing` is none unless there's a charge.
+// `quoted` and `final` have a letter for each point: N for new, D for redesigned and R for a
+// repeat. `standing` is none unless there's a charge.
 pub data Ticket {
   firm: Text,
   stakes: Stakes,
@@ -154,7 +154,9 @@ fn Ledger.strike(edit self, at: Int) -> Bool {
 
   for i, trip in next.trips {
     if not trip.stands { continue }
-    earlier = next.trips[..i].filter(it => it.stands and it.kind == trip.kind and it.revision == trip.revision)
+    earlier = next.trips[..i].filter(
+      it => it.stands and it.kind == trip.kind and it.revision == trip.revision
+    )
     charged = next.tickets[trip.ticket else continue].charged
     if not charged.all(point => earlier.any(it => it.points.has(point))) { return false }
   }
@@ -175,7 +177,9 @@ pub fn Ledger.strip(self, ticket: Ticket) -> Text {
 
 pub fn Ticket.amount(self) -> Int { @cents * @charged.size }
 
-pub fn Ticket.owed(self) -> Int { if @standing == :waived { 0 } else { @amount() } }
+pub fn Ticket.owed(self) -> Int {
+  if @standing == :waived { 0 } else { @amount() }
+}
 
 pub fn Ledger.cost(self, ticket: Ticket) -> Int {
   if not ticket.is_open() { return ticket.owed() }

@@ -49,8 +49,6 @@ export mutation send(
   shown_cost: Usd,
   order: Order,
 ) -> Text {
-  claim if succeeds { is_saved_as_shown(db, result, order, shown_cost) }
-
   viewer = access.permit(db, user, :ask)
   check_date(order, tx.now)
   quote = checked_quote(db, viewer, none, order.kind_id, order.run)
@@ -72,10 +70,6 @@ export mutation change(
   shown_cost: Usd,
   edited: Edit<Order>,
 ) -> Order {
-  claim if succeeds {
-    identical(db, old db) or is_saved_as_shown(db, id, result, shown_cost)
-  }
-
   viewer = access.permit(db, user, :ask)
   var (firm_id, request) = viewer.request(db, id)
   check_is_waiting(request)
@@ -99,12 +93,6 @@ export mutation withdraw(user: User, edit db: State, edit tx: Tx, seen: Seen<Ask
   request.status = :withdrawn
   request.log(:withdrew, tx)
   db.requests.put(id, Private(firm_id, request))
-}
-
-spec fn is_saved_as_shown(db: State, id: Str, order: Order, shown_cost: Usd) -> Bool {
-  db.saved_request(id) is some(request)
-    and request.order == order
-    and request.quote.cost() <= shown_cost
 }
 
 // `own_id` is the request that's being changed, if there is one.
@@ -149,4 +137,41 @@ fn check_is_waiting(request: Request) {
       fail calls.invalid("The crew has accepted this request, so it can't be changed.")
     :declined | :withdrawn => fail calls.invalid("This request has been {request.status.name}.")
   }
+}
+
+// ## A request is never saved at more than the cost that was shown
+// Nothing calls these. If the mutations had the claims themselves, the proofs of State.rules would
+// go by those, and not by their bodies.
+
+pub fn send_keeps_to_cost(
+  user: User,
+  edit db: State,
+  edit tx: Tx,
+  shown_cost: Usd,
+  order: Order,
+) -> ProofOnly<Bool> {
+  claim result
+
+  id = send(user, edit db, edit tx, shown_cost, order) catch _ { return proof_only(true) }
+  proof_only(is_saved_as_shown(db, id, order, shown_cost))
+}
+
+pub fn change_keeps_to_cost(
+  user: User,
+  edit db: State,
+  edit tx: Tx,
+  id: Text,
+  shown_cost: Usd,
+  edited: Edit<Order>,
+) -> ProofOnly<Bool> {
+  claim result
+
+  order = change(user, edit db, edit tx, id, shown_cost, edited) catch _ { return proof_only(true) }
+  proof_only(identical(db, old db) or is_saved_as_shown(db, id, order, shown_cost))
+}
+
+spec fn is_saved_as_shown(db: State, id: Str, order: Order, shown_cost: Usd) -> Bool {
+  db.saved_request(id) is some(request)
+    and request.order == order
+    and request.quote.cost() <= shown_cost
 }

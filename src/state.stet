@@ -379,11 +379,13 @@ pub State is saved_state.Stored {
     is_owned = after.charges.all_changes(before.charges, (id, _, row) => {
       row is none or after.requests.get(id)?.owner == row?.owner
     })
+
     checks.guard_rule("a charge belongs to its request's firm", is_owned)
 
     is_kept = after.requests.all_changes(before.requests, (_, was, row) => {
       was is none or was?.owner == row?.owner
     })
+
     checks.guard_rule("a request stays with its firm", is_kept)
     proved require if before.is_valid() and checks.have_passed() { after.is_valid() }
   }
