@@ -101,9 +101,6 @@ fn lines_for(db: State, viewer: Viewer) -> List<Line> {
   // privacy.stet's proof can follow a charge that's read in `map`, but not in `filter_map`.
   asked = viewer.requests(db)
   found = asked.map(((id, firm_id, request)) => line_for(db, viewer, id, firm_id, request))
-  prove every i in 0..found.size {
-    if found[i] is some(line) { line.id == asked[i].0 }
-  }
 
   prove every i in 0..found.size {
     every j in 0..i { found[i] is none or found[i]?.id != found[j]?.id }

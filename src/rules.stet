@@ -215,10 +215,7 @@ fn later_charges_have_basis(db: State, number: Int, struck: Staking) -> Bool {
       })
 
       prove was_set == has_basis(db, later, again, point)
-      if not was_set {
-        prove not charge_stands(db, later, struck)
-        return false
-      }
+      if not was_set { return false }
     }
   }
 

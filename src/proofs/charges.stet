@@ -46,7 +46,6 @@ proof fn standing_adds_up(db: State, lines: [Line], standing: Standing, column: 
   claim lines.filter(line => line.standing == standing).sum(line => line.amount.units)
     == lines.sum(line => figure(db, line.id, column))
 
-  filter_sum(lines, line => line.standing == standing, line => line.amount.units)
   sum_same(
     lines,
     line => if line.standing == standing { line.amount.units } else { 0 },
@@ -65,9 +64,6 @@ proof fn column_adds_up(
   claim lines.filter(line => line.firm_id == firm_id).sum(line => figure(db, line.id, column))
     == firm_total(db, firm_id, month, column)
 
-  prove lines.filter(line => line.firm_id == firm_id).sum(line => figure(db, line.id, column))
-    == lines.sum(line => firm_figure(db, line.id, firm_id, month, column))
-
   same_sum(
     lines.map(line => line.id),
     db.charges.entries().map(row => row.0),
@@ -82,18 +78,6 @@ proof fn same_sum(listed: [Text], all: [Text], amount: fn(Text) -> Int) {
   require every id in all { listed.has(id) or amount(id) == 0 }
   claim listed.sum(amount) == all.sum(amount)
 
-  prove every id in listed {
-    all.sum(other => if id == other { amount(id) } else { 0 }) == amount(id)
-  } by {
-    only_match(all, id, amount(id))
-  }
-
-  prove every id in all {
-    listed.sum(other => if other == id { amount(other) } else { 0 }) == amount(id)
-  } by {
-    only_match(listed, id, amount(id))
-  }
-
   sum_by_rows_or_columns(
     listed,
     all,
@@ -101,14 +85,6 @@ proof fn same_sum(listed: [Text], all: [Text], amount: fn(Text) -> Int) {
     amount,
     amount,
   )
-}
-
-proof fn only_match<K: Key>(keys: [K], wanted: K, amount: Int) {
-  require keys.all_distinct(it => it)
-  claim keys.sum(it => if it == wanted { amount } else { 0 })
-    == if keys.has(wanted) { amount } else { 0 }
-
-  if keys.size > 0 { only_match(keys[..keys.size - 1], wanted, amount) }
 }
 
 proof fn months_cover(db: State, firm_id: Str, months: [time.YearMonth]) {
@@ -125,15 +101,6 @@ proof fn months_cover(db: State, firm_id: Str, months: [time.YearMonth]) {
     months.sum(month => firm_total(db, firm_id, month, column))
       == firm_total(db, firm_id, none, column)
   } by {
-    prove every row in db.charges.entries() {
-      months.sum(month => firm_figure(db, row.0, firm_id, month, column))
-        == firm_figure(db, row.0, firm_id, none, column)
-    } by {
-      if day_set(db, row.0) is some(day) {
-        only_match(months, day.year_month(), firm_figure(db, row.0, firm_id, none, column))
-      }
-    }
-
     sum_by_rows_or_columns(
       months,
       db.charges.entries(),
