@@ -55,6 +55,10 @@ async function runJob() {
   assert.equal((await timed(foreman, "road/lanes", {}))[0].stretches.length, 40);
   assert.equal((await timed(foreman, "board/list", { is_open: false })).length, 200);
   assert.equal((await timed(foreman, "board/detail", { id })).strip.classes.length, 500);
+
+  // Eight later charges are for the same stakes as this entry, and each has to be looked at.
+  await timed(chief, "strikes/strike", { number: 40, why: "Wrong" });
+  assert.equal((await manager("charges/statement", { month: null })).totals[0].repeats, 89_321);
 }
 
 async function post(name, body, cookie = "") {
