@@ -47,6 +47,7 @@ Nobody gets in without an invitation, and a foreman who has no firm sees nothing
 - A firm can't ask for a stake that one of its open requests already asks for.
 - Changing a waiting request sorts and prices it afresh. Otherwise it keeps the price that it was sent at.
 - If a revision is issued before a request is recorded, or the crew works from an older one, its repeats become design changes and are free. A later revision leaves a charge alone.
+- If another trip sets a point from the current revision while a request is open, the point stays new or redesigned, as it was quoted.
 - Recording closes a request. Skipped points are neither charged nor counted as set, and have to be asked for again.
 - The crew can decline a request even after accepting it, with a reason.
 - Stakes that the chief records without a request are free, and count as history.

@@ -21,22 +21,43 @@ Open http://127.0.0.1:8081 and sign in with those, as the project manager. Under
 To read the code, begin with src/sorting.stet, which decides each point's class. src/rules.stet has the rules that every change has to pass, and src/access.stet says who may see what. The page is in site/, and share/ is used by both.
 
 ## What's proved and what's tested
-These are proved, taking Stet's store and libraries on trust:
-- When a request is sent or changed, each of its points gets exactly one class. It's a repeat just when the field book has the same kind set there under the current revision, and new just when it has never been set there.
-- A point that wasn't a repeat then doesn't become one when the request is sorted again.
-- No mutation lets a foreman change an accepted request, or another firm's. None lets anyone alter an accepted request's order or price, delete a request, or give it to another firm.
-- No mutation charges a firm for a point unless it asked for it, the crew recorded it as set, and it was a repeat at that time. None charges for more repeats than the request's quote had, or at another price, or later changes a charge's points or price.
-- Only its own firm disputes a charge, only a manager decides on one or sets up the job, and only a crew chief writes in the field book. Revisions never change, and an entry can only be struck out.
+The proofs take Stet's store and libraries on trust. They say nothing of a call that panics, and none shows that a valid call is accepted.
+
+### Proved
+**Strips and quotes** (src/sorting.stet, src/state.stet, src/requests.stet)
+- When a request is sent or changed, each of its points gets exactly one class. It's a repeat just when the field book has the same kind set there under the current revision, and new just when it has none of that kind there.
+- Its quote has the kind's price and the revision that was issued last. It's never saved at more than the cost that the page says it showed.
+- On an open request's screen, a point is a repeat just when it was quoted as one, no revision has come since, and the field book still makes it one. When the request is staked, the crew also has to have used that revision. A closed request shows its saved strip.
+
+**What no mutation can do,** including one that's added later (src/rules.stet)
+- Only a firm's own foreman sends, changes or withdraws its request, and only while it's waiting. Only a crew chief accepts, declines or stakes one. Only an accepted one is staked, and a withdrawn or declined one never changes.
+- Nobody alters an accepted request's order or price, deletes a request, or gives it to another firm.
+- A staked request has one entry that stands, for its kind and run. Its firm is charged for every repeat on its strip that the entry doesn't skip, and for nothing else. No other request has a charge.
+- No charge is for a point that was quoted as free, or at any price but the quote's. Its points and price never change, and it goes just when its entry is struck out.
+- Only its own firm disputes a charge, only a manager decides on one or sets up the job, and only a crew chief writes in the field book. Revisions never change, and firms and kinds aren't removed.
+- An entry can only be struck out, and not while it's the only reason for a point that's charged.
+
+**Totals** (src/charges.stet)
+- A statement lists once each charge of its month that the user may see, with the right firm, day, repeats, amount and what's owed. It lists no other.
+- A firm's repeats, and what it owes, has in dispute and has had waived, are each the sum over its own saved charges.
+- In each of those columns, the months that are offered add up to the whole job.
+
+**Privacy** (src/access.stet, src/privacy.stet)
 - The one function through which a query can read a saved request or charge gives a foreman only their own firm's.
+- Adding, altering or removing another firm's charge changes no reply or refusal that a foreman gets from the statement, the list of requests, a request's screen, the count of disputes, or disputing a charge. That covers the charge alone, and not the request and the entry that come with it.
 
-That an entry isn't struck out while a charge rests on it is checked on every change, and not proved.
+### Checked when the server starts
+The proofs are about this release's changes. Rows that another release saved are checked for requests, entries and charges that disagree, and the server won't start if any do. The other rules aren't checked on those rows.
 
-These are only tested:
-- That the current revision is the one that was issued last.
-- That a request is refused if its quote is more than the foreman was shown, or if it overlaps another of their firm's.
-- That valid calls succeed, that every repeat that's due is charged, and the amounts and totals. Generated jobs are compared with a plain model.
-- That no reply gives away another firm's charge indirectly.
-- All that the page shows, and what happens with stale screens, races, lost replies, crashes and restarts.
+### Only tested
+- That valid calls succeed, and that an entry has the day, the revision and the skipped points that the chief gave.
+- That a request is refused if it overlaps another of its firm's, and the limits on dates and sizes.
+- The strips and costs in the list of requests, the cost and the reasons on a request's screen, and the road's map.
+- That no export at all lets a foreman tell whether another firm has a request or a charge, how large that is, or whether it's disputed, upheld, waived or struck out. Stakes that are set for the first time under a revision do show, without their firm. How long a reply takes isn't compared.
+- Which roles may read the field book and the lists of people and firms.
+- All that the page shows and sends, including its grand totals and the spreadsheet, and what happens with stale screens, races, lost replies, crashes and restarts.
+
+src/busy_jobs.tests plays generated jobs with several requests open at once, changes, new prices and revisions, strikes, rulings and two months. After each move, it compares what was refused, every request and every total with the plain model in src/ledger.tests.
 
 ## The page's parts
 It uses Stet's look, data tables, dialogs, toasts, tabs, menus, tooltips, range slider and icons. It leaves out extra/zoomable, since the road's map should stretch only lengthwise and keep its labels' size, and the combobox, since a job has few enough kinds and firms for a plain select.
