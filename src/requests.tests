@@ -196,3 +196,18 @@ test "stakes that are set while a request is on its way aren't charged unseen" w
     expect site.rita.send(Server.board.list(true)).is_empty()
   })
 }
+
+test "saving a request just as it is gives it the cost that the form showed" with test_tabs {
+  play(() => {
+    site = Cast()
+    site.preset(100, 102)
+    id = site.ask(site.rita, 100, 102).id
+    cheaper = Edit.of(job.Kind { name: "Slope", price: 20 }, job.Kind { name: "Slope", price: 5 })
+    _ = site.manager.send(Server.job.change_kind(site.slope, cheaper))
+
+    tab = site.rita.open_tab("/requests/{id}/change")
+    expect tab.texts(css(".verdict")) == ["Your firm pays up to $15.00"]
+    tab.click("Save")
+    expect tab.texts(css(".verdict")) == ["Ridge Grading pays up to $15.00"]
+  })
+}
