@@ -97,7 +97,6 @@ pub fn Ticket.is_open(self) -> Bool { @status is :waiting | :accepted }
 
 fn Ledger.change(edit self, at: Int, stakes: Stakes) -> Bool {
   if @tickets[at].status is not :waiting { return false }
-  if @tickets[at].stakes == stakes { return true }
   @tickets[at] = @new_ticket(@tickets[at].firm, stakes, at) else return false
   true
 }

@@ -167,7 +167,7 @@ pub fn change_keeps_to_cost(
   claim result
 
   order = change(user, edit db, edit tx, id, shown_cost, edited) catch _ { return proof_only(true) }
-  proof_only(identical(db, old db) or is_saved_as_shown(db, id, order, shown_cost))
+  proof_only(is_saved_as_shown(db, id, order, shown_cost))
 }
 
 spec fn is_saved_as_shown(db: State, id: Str, order: Order, shown_cost: Usd) -> Bool {
