@@ -45,7 +45,7 @@ Nobody gets in without an invitation, and a foreman who has no firm sees nothing
 ## Other rules
 - A request has up to 500 points, and a road up to 10,000. Points are whole numbers from 0 to 99,999.
 - A firm can't ask for a stake that one of its open requests already asks for.
-- Changing a waiting request sorts and prices it afresh. Otherwise it keeps the price that it was sent at.
+- Saving a change to a waiting request sorts and prices it afresh, even if nothing was edited. Otherwise it keeps the price that it was sent at.
 - If a revision is issued before a request is recorded, or the crew works from an older one, its repeats become design changes and are free. A later revision leaves a charge alone.
 - If another trip sets a point from the current revision while a request is open, the point stays new or redesigned, as it was quoted.
 - Recording closes a request. Skipped points are neither charged nor counted as set, and have to be asked for again.

@@ -74,7 +74,6 @@ export mutation change(
   var (firm_id, request) = viewer.request(db, id)
   check_is_waiting(request)
   order = edited.over(request.order)
-  if order == request.order { return order }
   if order.needed_by != request.order.needed_by { check_date(order, tx.now) }
 
   quote = checked_quote(db, viewer, id, order.kind_id, order.run)
