@@ -7,7 +7,7 @@ import ./cast { Cast, march, notes }
 import ./job { Kind }
 import ./main { play }
 import ./people { invited }
-import ./sorting { letters }
+import ./sorting { letters, run }
 
 with scenarios
 
@@ -178,6 +178,20 @@ test "a record that can't be right is refused" {
     for someone in [site.rita, site.manager] {
       expect someone.send(Server.crew.record(id, [], today)) fails e and e.kind is :forbidden
     }
+  })
+}
+
+test "stakes can't be dated before the change that asked for them" {
+  play(() => {
+    site = Cast()
+    Asked { id, order: sent } = site.ask(site.rita, 200, 200)
+    wait(96h)
+    site.chief.send(Server.book.add(site.slope, run(100, 102), notes(1, march(5))))
+    order = site.rita.send(Server.requests.change(id, 60, Edit.of(sent, site.order(100, 102))))
+    site.chief.send(Server.crew.accept(Seen.of(Asked { id, order })))
+    expect site.chief.send(Server.crew.record(id, [], notes(1, march(3)))) fails e
+      and e.message.starts_with("That day is before")
+    site.chief.send(Server.crew.record(id, [], notes(1, march(5))))
   })
 }
 
