@@ -3,6 +3,7 @@
 import server/private_rows { Private }
 import server/saved_state { Tx }
 import ../share/orders { Status }
+import ./dates
 import ./roles { Role }
 import ./sorting { Staking }
 import ./state { Entry, Request, State }
@@ -118,6 +119,18 @@ pub fn final_strips_are_right(before: State, after: State) -> Bool {
     used = after.book.get(work.entry)?.staking.revision else return false
     history = before.history(order.kind_id)
     work.strip == sorting.sort_again(quote, history, order.kind_id, before.current_revision(), used)
+  })
+}
+
+// An entry's day decides which month its charge belongs to.
+pub fn stakes_follow_asking(before: State, after: State) -> Bool {
+  after.book.all_changes(before.book, (_, old_entry, new_entry) => {
+    if old_entry is not none { return true }
+    some(Entry { request_id: some(id), set_on, .. }) = new_entry else return true
+    asked = before.requests.get(id) else return false
+    opened(asked).events.all(event => {
+      event.step is not :asked | :changed or dates.earliest_today(event.at) <= set_on
+    })
   })
 }
 

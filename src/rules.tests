@@ -1,8 +1,9 @@
 // These tests break each rule on purpose. The mutations never do, so nothing else would notice if
 // a rule were weakened or removed.
+import time
 import ../share/classes { Class, Strip }
 import ../share/money { Price, Standing }
-import ../share/orders { Order, Status }
+import ../share/orders { Order, Status, Step }
 import ../share/points { Point, Run }
 import ./cast { march }
 import ./sorting { Staking }
@@ -216,6 +217,24 @@ test "a point that was quoted as free isn't charged in place of one that wasn't"
   })
 
   expect broken == "a firm never pays more than it was quoted"
+}
+
+test "stakes aren't dated before they were asked for" {
+  (step, day) = (each(Step.asked, Step.changed, Step.accepted), each(1, 2))
+  at = time.parse("2027-03-0{day}T12:00:00Z") else panic("that's a time")
+  var before = job_with(:accepted), request = request_for(before, 5, :accepted)
+  request.events.push(state.Event { step, user_id: "ann", at, note: "" })
+  before.requests.put("r", Private("apex", request))
+  broken = broken_by(:crew_chief, before, db => {
+    record(edit db)
+    put_charge(edit db)
+  })
+
+  if day == 1 or step is :accepted {
+    expect broken is none
+  } else {
+    expect broken == "stakes aren't dated before they were asked for"
+  }
 }
 
 fn charged_job(standing: Standing = :charged, firm_id: Str = "apex") -> State {

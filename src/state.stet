@@ -329,6 +329,12 @@ pub State is saved_state.Stored {
     )
     proved require strips
 
+    days = tx.keeps_rule(
+      "stakes aren't dated before they were asked for",
+      rules.stakes_follow_asking(before, after),
+    )
+    proved require days
+
     repeats = tx.keeps_rule(
       "a firm pays only for repeats that it asked for and got",
       rules.charges_are_earned(before, after),
