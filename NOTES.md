@@ -54,5 +54,5 @@ Nobody gets in without an invitation, and a foreman who has no firm sees nothing
 - A charge is owed, even while it's disputed, unless it's waived. A waived one still counts toward its firm's repeats.
 - A charge can be disputed once. The manager can waive any charge, and bring back a waived one.
 - A charge belongs to the month in which its stakes were set.
-- A request can't be needed on a past day. Its stakes can't be recorded for a future day, or one before it was sent. Any date that's today somewhere counts as today.
+- A request can't be needed on a past day. Its stakes can't be recorded for a future day, or one before it was sent or last changed. Any date that's today somewhere counts as today.
 - Subcontractors and kinds of stake can be renamed, but not removed.

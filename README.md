@@ -32,7 +32,7 @@ The proofs take Stet's store and libraries on trust. They say nothing of a call 
 **What no mutation can do,** including one that's added later (src/rules.stet)
 - Only a firm's own foreman sends, changes or withdraws its request, and only while it's waiting. Only a crew chief accepts, declines or stakes one. Only an accepted one is staked, and a withdrawn or declined one never changes.
 - Nobody alters an accepted request's order or price, deletes a request, or gives it to another firm.
-- A staked request has one entry that stands, for its kind and run. Its firm is charged for every repeat on its strip that the entry doesn't skip, and for nothing else. No other request has a charge.
+- A staked request has one entry that stands, for its kind and run, and that isn't dated before the request was sent or last changed. Its firm is charged for every repeat on its strip that the entry doesn't skip, and for nothing else. No other request has a charge.
 - No charge is for a point that was quoted as free, or at any price but the quote's. Its points and price never change, and it goes just when its entry is struck out.
 - Only its own firm disputes a charge, only a manager decides on one or sets up the job, and only a crew chief writes in the field book. Revisions never change, and firms and kinds aren't removed.
 - An entry can only be struck out, and not while it's the only reason for a point that's charged.

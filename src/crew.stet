@@ -98,8 +98,9 @@ fn check_can_record(request: Request, notes: FieldNotes) {
   }
 
   if request.status is not :accepted { fail too_late(request.status) }
-  if request.events.first() is some(asking) and notes.set_on < dates.earliest_today(asking.at) {
-    fail calls.invalid("That day is before the stakes were asked for.")
+  askings = request.events.filter(event => event.step is :asked | :changed)
+  if askings.any(asking => notes.set_on < dates.earliest_today(asking.at)) {
+    fail calls.invalid("That day is before the request was sent or last changed.")
   }
 }
 
