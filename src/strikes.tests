@@ -1,10 +1,13 @@
 import test_tabs { css }
-import server/scenarios
-import ./cast { Cast, column, notes }
+import server/scenarios { wait }
+import ./board
+import ./book
+import ./cast { Cast, column, march, notes }
 import ./charges
 import ./crew { result_of }
 import ./disputes { seen_bill }
 import ./main { play }
+import ./sorting { run }
 
 with scenarios
 
@@ -74,5 +77,61 @@ test "a closed request says so if the reason for its repeats has been struck" wi
     site.chief.send(Server.strikes.strike(1, "Wrong"))
     expect site.rita.open_tab("/requests/{id}").texts(css(".why"))
       == ["The record that this rested on has since been struck out.", "First-time work."]
+  })
+}
+
+// ## Stakes that are set after a request was sent
+
+test "a firm doesn't pay for stakes that were first set after it asked" {
+  play(() => {
+    site = Cast()
+    site.preset(100, 102)
+    id = site.accept(site.rita, 100, 102)
+    site.chief.send(Server.strikes.strike(1, "Those were never set"))
+    _ = site.stake(site.abe, 100, 102)
+    expect result_of(site, id) == "NNN 0.00"
+    site.chief.send(Server.crew.record(id, [], notes()))
+    expect result_of(site, id) == "NNN 0.00"
+  })
+}
+
+test "a charge can't be left resting on stakes that were set after its firm asked" {
+  play(() => {
+    site = Cast()
+    site.preset(100, 102)
+    id = site.accept(site.rita, 100, 102)
+    site.preset(100, 102)
+    site.chief.send(Server.crew.record(id, [], notes()))
+    expect site.chief.send(Server.strikes.strike(1, "Those were never set")) fails e
+      and e.message == "The charge for entry 3 rests on this one, so strike that out first."
+  })
+}
+
+test "a request's own trip isn't given as the reason for its points" {
+  play(() => {
+    site = Cast()
+    site.preset(100, 102)
+    site.issue_rev_b()
+    id = site.accept(site.rita, 100, 102)
+    site.chief.send(Server.crew.record(id, [], notes(2)))
+    site.chief.send(Server.strikes.strike(1, "Those were never set"))
+    expect site.rita.send(Server.board.detail(id)).reasons.map(it => it.first_set) == [none]
+  })
+}
+
+test "an entry that's struck and written again, for a day before the request, still makes repeats" {
+  play(() => {
+    site = Cast()
+    site.preset(100, 103)
+    wait(48h)
+    id = site.accept(site.rita, 100, 103)
+    site.chief.send(Server.strikes.strike(1, "We stopped at 102"))
+    day = each(1, 2)
+    wait(12h)
+    site.chief.send(Server.book.add(site.slope, run(100, 102), notes(1, march(day))))
+    site.chief.send(Server.crew.record(id, [], notes(1, march(3))))
+
+    // When it was sent, it was still March 2 somewhere.
+    expect result_of(site, id) == if day == 1 { "RRRN 60.00" } else { "NNNN 0.00" }
   })
 }
