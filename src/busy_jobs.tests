@@ -85,7 +85,7 @@ fn try_to_draw(edit rng: random.Rng, model: Ledger) -> Move? {
       skipped = model.tickets[at].stakes.points().filter(_ => rng.below(4) == 0)
       :record(at, skipped, revision, 2 + rng.below(2))
     }
-    81..=83 => :preset(stakes, revision)
+    81..=83 => :preset(stakes, revision, model.trips.size % 2 == 0)
     84..=88 if not model.trips.is_empty() =>
       :strike(model.trips.size - 1 - rng.below(min(model.trips.size, 6)))
     89 => :revise
@@ -113,6 +113,7 @@ type Awkward =
   | charged_at_old_price
   | repeat_becomes_free
   | repeat_is_skipped
+  | struck_repeat_is_set_later
   | ruling_is_struck
   | strike_is_refused
   | waiver_is_undone
@@ -145,6 +146,7 @@ fn is_met(case: Awkward, before: Ledger, move: Move, after: Ledger) -> Bool {
       and after.tickets[at].cents != after.price_of(after.tickets[at].stakes.kind)
     :repeat_becomes_free => staked.any(it => it.quoted.has('R') and not it.final.has('R'))
     :repeat_is_skipped => owing.any(it => it.final.bytes.count(c => c == 'R') > it.charged.size)
+    :struck_repeat_is_set_later => open.any(it => after.has_only_later_reason(it))
     :ruling_is_struck => move is :strike(at)
       and after != before
       and before.trips[at].ticket is some(own)
@@ -182,9 +184,9 @@ fn Job.send(edit self, move: Move) {
     :record(at, skipped, revision, month) => chief.send(
       Server.crew.record(@ids[at], skipped.map(it => Point(it)), notes(revision, day_in(month)))
     )
-    :preset(stakes, revision) => {
+    :preset(stakes, revision, is_old) => {
       Order { kind_id, run, .. } = @order(stakes)
-      chief.send(Server.book.add(kind_id, run, notes(revision)))
+      chief.send(Server.book.add(kind_id, run, notes(revision, day_in(if is_old { 1 } else { 3 }))))
     }
     :strike(at) => chief.send(Server.strikes.strike(at + 1, "Wrong"))
     :revise =>

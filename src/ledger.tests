@@ -4,13 +4,14 @@
 pub data Stakes { kind: Text, first: Int, last: Int }
 
 // `quoted` and `final` have a letter for each point: N for new, D for redesigned and R for a
-// repeat. `standing` is none unless there's a charge.
+// repeat. `standing` is none unless there's a charge. The book had `trips_before` trips when it was quoted.
 pub data Ticket {
   firm: Text,
   stakes: Stakes,
   quoted: Text,
   revision: Int,
   cents: Int,
+  trips_before: Int,
   status: Stage = :waiting,
   final: Text = "",
   charged: List<Int> = [],
@@ -21,7 +22,8 @@ pub data Ticket {
 pub type Stage = waiting | accepted | staked | declined | withdrawn
 pub type Ruling = charged | disputed | upheld | waived
 
-pub data Trip { kind: Text, revision: Int, points: List<Int>, ticket: Int?, stands: Bool = true }
+// An old trip was made before any ticket was sent, however late it was written down.
+pub data Trip { kind: Text, revision: Int, points: List<Int>, ticket: Int?, is_old: Bool = false, stands: Bool = true }
 
 pub data Ledger {
   revision: Int = 1,
@@ -38,7 +40,7 @@ pub type Move =
   | accept(ticket: Int)
   | decline(ticket: Int)
   | record(ticket: Int, skipped: List<Int>, revision: Int, month: Int)
-  | preset(stakes: Stakes, revision: Int)
+  | preset(stakes: Stakes, revision: Int, is_old: Bool)
   | strike(trip: Int)
   | revise
   | reprice(kind: Text, cents: Int)
@@ -57,8 +59,8 @@ pub fn Ledger.make(edit self, move: Move) -> Bool {
     :accept(at) => return @advance(at, [:waiting], :accepted)
     :decline(at) => return @advance(at, [:waiting, :accepted], :declined)
     :record(at, skipped, revision, month) => return @record(at, skipped, revision, month)
-    :preset(stakes, revision) =>
-      @trips.push(Trip { kind: stakes.kind, revision, points: stakes.points(), ticket: none })
+    :preset(stakes, revision, is_old) =>
+      @trips.push(Trip { kind: stakes.kind, revision, points: stakes.points(), ticket: none, is_old })
     :strike(at) => return @strike(at)
     :revise => @revision += 1
     :reprice(kind, cents) => @cents[kind] = cents
@@ -70,8 +72,13 @@ pub fn Ledger.make(edit self, move: Move) -> Bool {
   true
 }
 
-fn Ledger.letter(self, kind: Str, point: Int) -> Text {
-  here = @trips.filter(trip => trip.stands and trip.kind == kind and trip.points.has(point))
+// The trips that had been made when `count` of them had been written down.
+fn made_by_then(trips: [Trip], count: Int) -> List<Trip> {
+  trips[..count] + trips[count..].filter(trip => trip.is_old)
+}
+
+fn Ledger.letter(self, trips: [Trip], kind: Str, point: Int) -> Text {
+  here = trips.filter(trip => trip.stands and trip.kind == kind and trip.points.has(point))
   if here.is_empty() { return "N" }
   if here.any(trip => trip.revision == @revision) { "R" } else { "D" }
 }
@@ -83,8 +90,8 @@ fn Ledger.new_ticket(self, firm: Str, stakes: Stakes, replaces: Int?) -> Ticket?
     if other.stakes.meets(stakes) { return none }
   }
 
-  quoted = stakes.points().map(point => @letter(stakes.kind, point)).join("")
-  Ticket { firm, stakes, quoted, revision: @revision, cents: @price_of(stakes.kind) }
+  quoted = stakes.points().map(point => @letter(@trips, stakes.kind, point)).join("")
+  Ticket { firm, stakes, quoted, revision: @revision, cents: @price_of(stakes.kind), trips_before: @trips.size }
 }
 
 pub fn Ledger.price_of(self, kind: Str) -> Int { @cents.get(kind) else panic("no such kind") }
@@ -128,9 +135,10 @@ fn Ledger.record(edit self, at: Int, skipped: [Int], revision: Int, month: Int) 
 
 fn Ledger.sorted_again(self, ticket: Ticket, used_revision: Int) -> Text {
   is_same_design = ticket.revision == @revision and used_revision == @revision
+  earlier = made_by_then(@trips, ticket.trips_before)
   var letters = ""
   for i, point in ticket.stakes.points() {
-    today = @letter(ticket.stakes.kind, point)
+    today = @letter(earlier, ticket.stakes.kind, point)
     letters.add(match ticket.quoted[i] {
       _ if today != "R" => today
       'N' => "N"
@@ -140,6 +148,12 @@ fn Ledger.sorted_again(self, ticket: Ticket, used_revision: Int) -> Text {
   }
 
   letters
+}
+
+// Whether a point that was quoted as a repeat is still on the road only by a trip that came later.
+pub fn Ledger.has_only_later_reason(self, ticket: Ticket) -> Bool {
+  by_all_trips = @strip(Ticket { ..ticket, trips_before: @trips.size })
+  by_all_trips.bytes.count(it => it == 'R') > @strip(ticket).bytes.count(it => it == 'R')
 }
 
 // Tries it on a copy, and keeps that if every charge still has a reason.
@@ -153,10 +167,10 @@ fn Ledger.strike(edit self, at: Int) -> Bool {
 
   for i, trip in next.trips {
     if not trip.stands { continue }
-    earlier = next.trips[..i].filter(
+    Ticket { charged, trips_before, .. } = next.tickets[trip.ticket else continue]
+    earlier = made_by_then(next.trips[..i], trips_before).filter(
       it => it.stands and it.kind == trip.kind and it.revision == trip.revision
     )
-    charged = next.tickets[trip.ticket else continue].charged
     if not charged.all(point => earlier.any(it => it.points.has(point))) { return false }
   }
 
