@@ -22,7 +22,7 @@ Nobody gets in without an invitation, and a foreman who has no firm sees nothing
 
 ### Sorting
 - Each requested point falls in exactly one class: new, redesigned or repeat.
-- A point is a repeat only if the same kind of stake was already set there under the current revision.
+- A point is a repeat only if the same kind of stake was already set there under the current revision, when the request was sent or last changed.
 
 ### Requests
 - Once the crew accepts a request, nobody can change what it asks for or its price, and no foreman can change it at all.
@@ -47,7 +47,8 @@ Nobody gets in without an invitation, and a foreman who has no firm sees nothing
 - A firm can't ask for a stake that one of its open requests already asks for.
 - Saving a change to a waiting request sorts and prices it afresh, even if nothing was edited. Otherwise it keeps the price that it was sent at.
 - If a revision is issued before a request is recorded, or the crew works from an older one, its repeats become design changes and are free. A later revision leaves a charge alone.
-- If another trip sets a point from the current revision while a request is open, the point stays new or redesigned, as it was quoted.
+- Stakes that are set after a request was sent or last changed don't alter its strip. An entry that's written later only counts if its day had by then ended everywhere.
+- Striking an entry frees the open requests that rested on it. If it's written again for such an earlier day, their repeats come back, up to what was quoted.
 - Recording closes a request. Skipped points are neither charged nor counted as set, and have to be asked for again.
 - The crew can decline a request even after accepting it, with a reason.
 - Stakes that the chief records without a request are free, and count as history.

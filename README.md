@@ -27,7 +27,7 @@ The proofs take Stet's store and libraries on trust. They say nothing of a call 
 **Strips and quotes** (src/sorting.stet, src/state.stet, src/requests.stet)
 - When a request is sent or changed, each of its points gets exactly one class. It's a repeat just when the field book has the same kind set there under the current revision, and new just when it has none of that kind there.
 - Its quote has the kind's price and the revision that was issued last. It's never saved at more than the cost that the page says it showed.
-- On an open request's screen, a point is a repeat just when it was quoted as one, no revision has come since, and the field book still makes it one. When the request is staked, the crew also has to have used that revision. A closed request shows its saved strip.
+- On an open request's screen, a point is a repeat just when it was quoted as one, no revision has come since, and an entry that stands, for stakes that were set before the request was sent or last changed, still makes it one. When the request is staked, the crew also has to have used that revision. A closed request shows its saved strip.
 
 **What no mutation can do,** including one that's added later (src/rules.stet)
 - Only a firm's own foreman sends, changes or withdraws its request, and only while it's waiting. Only a crew chief accepts, declines or stakes one. Only an accepted one is staked, and a withdrawn or declined one never changes.
@@ -35,7 +35,7 @@ The proofs take Stet's store and libraries on trust. They say nothing of a call 
 - A staked request has one entry that stands, for its kind and run, and that isn't dated before the request was sent or last changed. Its firm is charged for every repeat on its strip that the entry doesn't skip, and for nothing else. No other request has a charge.
 - No charge is for a point that was quoted as free, or at any price but the quote's. Its points and price never change, and it goes just when its entry is struck out.
 - Only its own firm disputes a charge, only a manager decides on one or sets up the job, and only a crew chief writes in the field book. Revisions never change, and firms and kinds aren't removed.
-- An entry can only be struck out, and not while it's the only reason for a point that's charged.
+- An entry can only be struck out, and not while it's the only reason for a point that's charged. Stakes that were set after the firm asked aren't a reason.
 
 **Totals** (src/charges.stet)
 - A statement lists once each charge of its month that the user may see, with the right firm, day, repeats, amount and what's owed. It lists no other.

@@ -59,7 +59,9 @@ export query detail(user: User, db: State, id: Text) -> Detail {
   strip = db.strip_of(request)
   Detail {
     summary: summary(db, viewer, id, firm_id, request),
-    reasons: reasons.explain(db, request.order.kind_id, strip, request.quote.revision),
+    reasons: reasons.explain(
+      db, request.order.kind_id, strip, request.quote.revision, request.cutoff,
+    ),
     set_meanwhile: count_set_meanwhile(db, request, strip),
     strip,
     price: request.quote.price,

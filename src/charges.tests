@@ -120,7 +120,9 @@ test "nothing that a foreman can call tells them what another firm was charged" 
       () => site.chief.post_call(Server.crew.record(id, [], notes())),
       () => site.chief.post_call(Server.crew.record(id, [101, 102], notes())),
     )
-    site.abe.send(Server.requests.withdraw(Seen.of(site.ask(site.abe, 100, 109))))
+    asked = site.ask(site.abe, 100, 109)
+    _ = site.abe.send(Server.requests.change(asked.id, 999, Edit.of(asked.order, asked.order)))
+    site.abe.send(Server.requests.withdraw(Seen.of(asked)))
     own = seen_bill(site.abe, site.stake(site.abe, 100, 109))
     site.abe.send(Server.disputes.dispute(own, "No"))
   })

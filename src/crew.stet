@@ -6,10 +6,9 @@ import ../share/orders { Explanation, Order, Quote, Status }
 import ../share/points { Point }
 import ./access
 import ./book { FieldNotes }
-import ./dates
 import ./requests { Asked }
 import ./sorting { Staking }
-import ./state { Charge, Entry, Request, State, Work }
+import ./state { Charge, Cutoff, Entry, Request, State, Work }
 import ../share/classes { Strip }
 
 const changed = "The foreman has just changed this request. Look it over, and try again."
@@ -55,7 +54,7 @@ export mutation record(
   book.check_notes(db, notes, tx.now)
 
   staking = staking_for(request.order, skipped, notes.revision)
-  (strip, charge) = assess(db, request.quote, staking)
+  (strip, charge) = assess(db, request.quote, request.cutoff, staking)
   if not charge.points.is_empty() { db.charges.insert(id, Private(firm_id, charge)) }
 
   entry = Entry {
@@ -64,6 +63,7 @@ export mutation record(
     note: notes.note,
     chief_id: user.id,
     request_id: id,
+    cutoff: request.cutoff,
   }
 
   request.work = Work { entry: db.add_entry(entry), strip }
@@ -73,13 +73,13 @@ export mutation record(
 }
 
 // Sorts a request's points for the last time, and works out what its firm pays.
-fn assess(db: State, quote: Quote, staking: Staking) -> (Strip, Charge) {
+fn assess(db: State, quote: Quote, cutoff: Cutoff?, staking: Staking) -> (Strip, Charge) {
   require staking.run == quote.strip.run
   claim every point in result.1.points {
     staking.did_set(staking.kind_id, point)
       and quote.strip.class_at(point) == :repeat
       and sorting.classify(
-        db.history(staking.kind_id),
+        db.history_before(staking.kind_id, cutoff),
         staking.kind_id,
         point,
         db.current_revision(),
@@ -87,7 +87,8 @@ fn assess(db: State, quote: Quote, staking: Staking) -> (Strip, Charge) {
   }
 
   Staking { kind_id, revision, skipped, .. } = staking
-  strip = sorting.sort_again(quote, db.history(kind_id), kind_id, db.current_revision(), revision)
+  history = db.history_before(kind_id, cutoff)
+  strip = sorting.sort_again(quote, history, kind_id, db.current_revision(), revision)
   charge = Charge { points: sorting.repeats_set(strip, skipped), price: quote.price }
   (strip, charge)
 }
@@ -98,8 +99,7 @@ fn check_can_record(request: Request, notes: FieldNotes) {
   }
 
   if request.status is not :accepted { fail too_late(request.status) }
-  askings = request.events.filter(event => event.step is :asked | :changed)
-  if askings.any(asking => notes.set_on < dates.earliest_today(asking.at)) {
+  if not request.was_asked_by(notes.set_on) {
     fail calls.invalid("That day is before the request was sent or last changed.")
   }
 }

@@ -4,7 +4,8 @@
 pub data Stakes { kind: Text, first: Int, last: Int }
 
 // `quoted` and `final` have a letter for each point: N for new, D for redesigned and R for a
-// repeat. `standing` is none unless there's a charge. The book had `trips_before` trips when it was quoted.
+// repeat. `standing` is none unless there's a charge. The book had `trips_before` trips when it was
+// quoted.
 pub data Ticket {
   firm: Text,
   stakes: Stakes,
@@ -23,7 +24,14 @@ pub type Stage = waiting | accepted | staked | declined | withdrawn
 pub type Ruling = charged | disputed | upheld | waived
 
 // An old trip was made before any ticket was sent, however late it was written down.
-pub data Trip { kind: Text, revision: Int, points: List<Int>, ticket: Int?, is_old: Bool = false, stands: Bool = true }
+pub data Trip {
+  kind: Text,
+  revision: Int,
+  points: List<Int>,
+  ticket: Int?,
+  is_old: Bool = false,
+  stands: Bool = true,
+}
 
 pub data Ledger {
   revision: Int = 1,
@@ -59,8 +67,13 @@ pub fn Ledger.make(edit self, move: Move) -> Bool {
     :accept(at) => return @advance(at, [:waiting], :accepted)
     :decline(at) => return @advance(at, [:waiting, :accepted], :declined)
     :record(at, skipped, revision, month) => return @record(at, skipped, revision, month)
-    :preset(stakes, revision, is_old) =>
-      @trips.push(Trip { kind: stakes.kind, revision, points: stakes.points(), ticket: none, is_old })
+    :preset(stakes, revision, is_old) => @trips.push(Trip {
+      kind: stakes.kind,
+      revision,
+      points: stakes.points(),
+      ticket: none,
+      is_old,
+    })
     :strike(at) => return @strike(at)
     :revise => @revision += 1
     :reprice(kind, cents) => @cents[kind] = cents
@@ -91,7 +104,14 @@ fn Ledger.new_ticket(self, firm: Str, stakes: Stakes, replaces: Int?) -> Ticket?
   }
 
   quoted = stakes.points().map(point => @letter(@trips, stakes.kind, point)).join("")
-  Ticket { firm, stakes, quoted, revision: @revision, cents: @price_of(stakes.kind), trips_before: @trips.size }
+  Ticket {
+    firm,
+    stakes,
+    quoted,
+    revision: @revision,
+    cents: @price_of(stakes.kind),
+    trips_before: @trips.size,
+  }
 }
 
 pub fn Ledger.price_of(self, kind: Str) -> Int { @cents.get(kind) else panic("no such kind") }
@@ -168,9 +188,8 @@ fn Ledger.strike(edit self, at: Int) -> Bool {
   for i, trip in next.trips {
     if not trip.stands { continue }
     Ticket { charged, trips_before, .. } = next.tickets[trip.ticket else continue]
-    earlier = made_by_then(next.trips[..i], trips_before).filter(
-      it => it.stands and it.kind == trip.kind and it.revision == trip.revision
-    )
+    earlier = made_by_then(next.trips[..i], trips_before)
+      .filter(it => it.stands and it.kind == trip.kind and it.revision == trip.revision)
     if not charged.all(point => earlier.any(it => it.points.has(point))) { return false }
   }
 

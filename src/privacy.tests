@@ -1,6 +1,6 @@
 // Each of these plays a job twice, changing only something of Ridge Grading's, and fails if any
 // reply to Abe or to a visitor differs.
-import calls { Seen }
+import calls { Edit, Seen }
 import server/scenarios { Reply, anonymous }
 import server/two_worlds
 import ./cast { Cast, march, notes }
@@ -27,6 +27,7 @@ fn expect_hidden(prepare: concurrent fn(Cast) -> Text, secret: concurrent fn(Cas
       () => secret(site, id),
     )
     _ = site.abe.send(Server.board.detail(early.id))
+    _ = site.abe.send(Server.requests.change(early.id, 999, Edit.of(early.order, early.order)))
     site.abe.send(Server.requests.withdraw(Seen.of(early)))
     own = seen_bill(site.abe, site.stake(site.abe, 100, 109))
     site.abe.send(Server.disputes.dispute(own, "No"))

@@ -3,16 +3,22 @@
 import time
 import ../share/classes { Class, Strip }
 import ../share/points { Run }
-import ./state { Entry, State }
+import ./state { Cutoff, Entry, State }
 
 pub data FirstSet { revision: Text, on: time.Date }
 
 // Neighboring points that are in one class for the same reason.
 pub data Reason { run: Run, class: Class, first_set: FirstSet? }
 
-// `revision` is the one that the strip was sorted under.
-pub fn explain(db: State, kind_id: Str, strip: Strip, revision: Int) -> List<Reason> {
-  entries = db.entries(kind_id).map(((_, entry)) => entry)
+// `revision` and `cutoff` are those that the strip was sorted under.
+pub fn explain(
+  db: State,
+  kind_id: Str,
+  strip: Strip,
+  revision: Int,
+  cutoff: Cutoff?,
+) -> List<Reason> {
+  entries = db.entries_before(kind_id, cutoff).map(((_, entry)) => entry)
   var reasons = List<Reason>()
   for i, class in strip.classes {
     point = strip.run.first + i

@@ -38,7 +38,7 @@ export query preview(user: User, db: State, own_id: Text?, kind_id: Text, run: R
     return :refused(refusal.message)
   }
 
-  :sorted(copy quote, reasons.explain(db, kind_id, quote.strip, quote.revision))
+  :sorted(copy quote, reasons.explain(db, kind_id, quote.strip, quote.revision, none))
 }
 
 // `shown_cost` is what the foreman's screen said. Returns the request's id.
@@ -55,7 +55,8 @@ export mutation send(
   check_cost(quote, shown_cost)
 
   firm_id = viewer.firm_id else panic("a foreman has a firm")
-  var request = Request { number: db.requests.count_by(it => it.firm, firm_id) + 1, order, quote }
+  number = db.requests.count_by(it => it.firm, firm_id) + 1
+  var request = Request { number, order, quote, cutoff: db.cutoff(tx.now) }
   request.log(:asked, tx)
   id = tx.new_id()
   db.requests.insert(id, Private(firm_id, request))
@@ -78,7 +79,7 @@ export mutation change(
 
   quote = checked_quote(db, viewer, id, order.kind_id, order.run)
   check_cost(quote, shown_cost)
-  request = Request { ..request, order, quote }
+  request = Request { ..request, order, quote, cutoff: db.cutoff(tx.now) }
   request.log(:changed, tx)
   db.requests.put(id, Private(firm_id, request))
   order

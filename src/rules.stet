@@ -112,12 +112,28 @@ pub fn quotes_are_right(before: State, after: State) -> Bool {
   })
 }
 
+pub fn cutoffs_are_right(before: State, after: State, tx: Tx) -> Bool {
+  entries = after.book.all_changes(before.book, (_, old_entry, new_entry) => {
+    if old_entry is not none { return true }
+    some(Entry { request_id: some(id), cutoff, .. }) = new_entry else return true
+    before.requests.get(id) is some(asked) and opened(asked).cutoff == cutoff
+  })
+
+  entries and after.requests.all_changes(before.requests, (_, old_row, new_row) => {
+    row = new_row else return true
+    Request { status, cutoff, .. } = opened(row)
+    if status is not :waiting { return old_row is some(was) and opened(was).cutoff == cutoff }
+    cutoff?.last_entry == before.book.size() and cutoff?.day == dates.earliest_today(tx.now)
+  })
+}
+
 pub fn final_strips_are_right(before: State, after: State) -> Bool {
   after.requests.all_changes(before.requests, (_, _, new_row) => {
     row = new_row else return true
-    Request { order, quote, status: :staked, work: some(work), .. } = opened(row) else return true
+    Request { order, quote, cutoff, status: :staked, work: some(work), .. } =
+      opened(row) else return true
     used = after.book.get(work.entry)?.staking.revision else return false
-    history = before.history(order.kind_id)
+    history = before.history_before(order.kind_id, cutoff)
     work.strip == sorting.sort_again(quote, history, order.kind_id, before.current_revision(), used)
   })
 }
@@ -128,9 +144,7 @@ pub fn stakes_follow_asking(before: State, after: State) -> Bool {
     if old_entry is not none { return true }
     some(Entry { request_id: some(id), set_on, .. }) = new_entry else return true
     asked = before.requests.get(id) else return false
-    opened(asked).events.all(event => {
-      event.step is not :asked | :changed or dates.earliest_today(event.at) <= set_on
-    })
+    opened(asked).was_asked_by(set_on)
   })
 }
 
@@ -139,9 +153,9 @@ pub fn charges_are_earned(before: State, after: State) -> Bool {
     if old_row is not none { return true }
     row = new_row else return true
     asked = after.requests.get(id) else return false
-    Request { order, work, .. } = opened(asked)
+    Request { order, work, cutoff, .. } = opened(asked)
     entry = after.book.get(work?.entry else return false) else return false
-    history = before.history(order.kind_id)
+    history = before.history_before(order.kind_id, cutoff)
     is_for_request = row.owner == asked.owner and entry.request_id == id
     is_for_request and opened(row).points.all(point => {
       order.run.has(point)
@@ -216,18 +230,19 @@ fn later_charges_have_basis(db: State, number: Int, struck: Staking) -> Bool {
     for at, point in points {
       invariant every checked in points[..at] {
         if struck.run.has(checked) and again.run.has(checked) {
-          has_basis(db, later, again, checked)
+          has_basis(db, later, entry, checked)
         }
       }
 
       if not (struck.run.has(point) and again.run.has(point)) { continue }
       was_set = standing.any(((earlier, basis)) => {
         earlier < later
+          and basis.is_before(earlier, entry.cutoff)
           and basis.staking.revision == again.revision
           and basis.staking.did_set(again.kind_id, point)
       })
 
-      prove was_set == has_basis(db, later, again, point)
+      prove was_set == has_basis(db, later, entry, point)
       if not was_set { return false }
     }
   }
@@ -236,7 +251,7 @@ fn later_charges_have_basis(db: State, number: Int, struck: Staking) -> Bool {
 }
 
 // Wherever an entry after `number` is charged for one of `struck`'s stakes, an earlier entry that
-// stands has set that stake from the same drawings.
+// stands had set that stake from the same drawings by the time that it was asked for.
 pub spec fn later_charges_stand(db: State, number: Int, struck: Staking) -> Bool {
   opaque
 
@@ -244,16 +259,17 @@ pub spec fn later_charges_stand(db: State, number: Int, struck: Staking) -> Bool
 }
 
 spec fn charge_stands(db: State, later: Int, struck: Staking) -> Bool {
-  if db.book.row(later) is some(Entry { staking, request_id: some(id), struck: none, .. })
+  if db.book.row(later) is some(again)
+      and again is Entry { staking, request_id: some(id), struck: none, .. }
       and staking.kind_id == struck.kind_id
       and db.charges.row(id) is some(charge) {
     every point in opened(charge).points {
-      if struck.run.has(point) and staking.run.has(point) { has_basis(db, later, staking, point) }
+      if struck.run.has(point) and staking.run.has(point) { has_basis(db, later, again, point) }
     }
   }
 }
 
-spec fn has_basis(db: State, later: Int, again: Staking, point: Int) -> Bool {
+spec fn has_basis(db: State, later: Int, again: Entry, point: Int) -> Bool {
   any earlier: Int { earlier < later and db.is_basis(earlier, again, point) }
 }
 

@@ -8,9 +8,13 @@ import ../share/points { Point, Run }
 import ./cast { march }
 import ./sorting { Staking }
 
+fn noon(day: Int) -> Moment {
+  time.parse("{march(day)}T12:00:00Z") else panic("that's a time")
+}
+
 // Makes one change as Ann in this role, and returns the name of the rule that stops it.
 fn broken_by(role: Role, before: State, change: fn(edit State)) -> Text? {
-  var after = copy before, tx = saved_state.fake_tx("ann", Moment.epoch(), role.rank())
+  var after = copy before, tx = saved_state.fake_tx("ann", noon(2), role.rank())
   change(edit after)
   saved_state.run_rules(before, after, edit tx)
   tx.broken_rule.map(rule => "{rule.text()}")
@@ -85,7 +89,13 @@ test "only a crew chief writes in the field book" {
 
 fn request_for(db: State, last: Point, status: Status) -> Request {
   order = Order { kind_id: "slope", run: Run { first: 2, last }, needed_by: march(3) }
-  Request { number: 1, order, quote: db.quote("slope", order.run) else never, status }
+  Request {
+    number: 1,
+    order,
+    quote: db.quote("slope", order.run) else never,
+    status,
+    cutoff: db.cutoff(noon(2)),
+  }
 }
 
 fn put_request(edit db: State, status: Status, firm_id: Str = "apex", last: Point = 5) {
@@ -164,6 +174,18 @@ test "a request is sorted by the field book" {
     == "a request is sorted by the field book"
 }
 
+test "a request's cutoff is when it was last sent" {
+  (role, status) = each((Role.foreman, Status.waiting), (Role.crew_chief, Status.accepted))
+  cutoff: state.Cutoff? = each(
+    none,
+    some(state.Cutoff { last_entry: 2, day: march(2) }),
+    some(state.Cutoff { last_entry: 1, day: march(3) }),
+  )
+  moved = Private("apex", Request { ..request_for(job_with(:waiting), 5, status), cutoff })
+  expect broken_by(role, job_with(:waiting), db => db.requests.put("r", moved))
+    == "a request's cutoff is when it was last sent"
+}
+
 fn put_charge(
   edit db: State,
   points: List<Point> = [2],
@@ -178,7 +200,7 @@ fn put_charge(
 fn record(edit db: State, classes: List<Class> = [:repeat, :repeat, :new, :new]) {
   var request = request_for(job_with(:accepted), 5, :staked)
   staking = Staking { kind_id: "slope", revision: 1, run: request.order.run, skipped: [3] }
-  number = db.add_entry(state.Entry { ..entry(), staking, request_id: "r" })
+  number = db.add_entry(state.Entry { ..entry(), staking, request_id: "r", cutoff: request.cutoff })
   request.work = state.Work { entry: number, strip: Strip { run: request.order.run, classes } }
   db.requests.put("r", Private("apex", request))
 }
@@ -207,7 +229,7 @@ test "a firm never pays more than it was quoted" {
 }
 
 test "a point that was quoted as free isn't charged in place of one that wasn't" {
-  // Point 4 is set while the request waits.
+  // An earlier trip to point 4 is written down while the request waits.
   var before = job_with(:accepted)
   staking = Staking { ..entry().staking, run: Run { first: 4, last: 4 } }
   _ = before.add_entry(Entry { ..entry(), staking })
@@ -221,9 +243,8 @@ test "a point that was quoted as free isn't charged in place of one that wasn't"
 
 test "stakes aren't dated before they were asked for" {
   (step, day) = (each(Step.asked, Step.changed, Step.accepted), each(1, 2))
-  at = time.parse("2027-03-0{day}T12:00:00Z") else panic("that's a time")
   var before = job_with(:accepted), request = request_for(before, 5, :accepted)
-  request.events.push(state.Event { step, user_id: "ann", at, note: "" })
+  request.events.push(state.Event { step, user_id: "ann", at: noon(day), note: "" })
   before.requests.put("r", Private("apex", request))
   broken = broken_by(:crew_chief, before, db => {
     record(edit db)
@@ -235,6 +256,15 @@ test "stakes aren't dated before they were asked for" {
   } else {
     expect broken == "stakes aren't dated before they were asked for"
   }
+}
+
+test "an entry has its request's cutoff" {
+  broken = recording_with(db => {
+    put_charge(edit db)
+    _ = db.book.update(2, own => { own.cutoff = none })
+  })
+
+  expect broken == "a request's cutoff is when it was last sent"
 }
 
 fn charged_job(standing: Standing = :charged, firm_id: Str = "apex") -> State {
@@ -296,9 +326,9 @@ test "an entry that a charge rests on isn't struck" {
 }
 
 // Strikes entry 1 from a book whose entry 2 is `second`, and whose entry 3 is charged for point 2.
-fn striking_beside(second: Staking, is_struck: Bool = false) -> Text? {
+fn striking_beside(second: Staking, is_struck: Bool = false, day: Int = 1) -> Text? {
   var before = job_with(:accepted)
-  _ = before.add_entry(Entry { ..entry(), staking: second })
+  _ = before.add_entry(Entry { ..entry(), staking: second, set_on: march(day) })
   if is_struck { strike_out(edit before, 2) }
   record(edit before)
   put_charge(edit before)
@@ -309,6 +339,7 @@ fn striking_beside(second: Staking, is_struck: Bool = false) -> Text? {
 test "only an earlier entry for the same stake and revision can take a struck one's place" {
   same = entry().staking
   expect striking_beside(same) is none
+  expect striking_beside(same, day: 2) == keeps_basis
   expect striking_beside(same, is_struck: true) == keeps_basis
   expect striking_beside(Staking { ..same, revision: 2 }) == keeps_basis
   expect striking_beside(Staking { ..same, kind_id: "curb" }) == keeps_basis
@@ -330,7 +361,8 @@ test "a staked request's strip can't hide a repeat, or invent a design change" {
 
 test "a staked request and its entry name each other" {
   rule = "a staked request and its entry name each other"
-  (accepted, stray) = (job_with(:accepted), Entry { ..entry(), request_id: "r" })
+  accepted = job_with(:accepted)
+  stray = Entry { ..entry(), request_id: "r", cutoff: accepted.cutoff(noon(2)) }
   expect broken_by(:crew_chief, accepted, db => put_request(edit db, :staked)) == rule
   expect broken_by(:crew_chief, accepted, db => db.book.put(2, stray)) == rule
   expect broken_by(:crew_chief, charged_job(), db => db.book.put(3, stray)) == rule

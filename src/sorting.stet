@@ -47,7 +47,7 @@ pub fn sort(history: [Staking], kind_id: Str, run: Run, current_revision: Int) -
   Strip { run, classes }
 }
 
-// Sorts a quoted run again, since stakes may have been set, or drawings issued, while it waited.
+// Sorts a quoted run again, since the book may have been corrected, or drawings issued, meanwhile.
 // `used_revision` is the one that the crew works from.
 pub fn sort_again(
   quote: Quote,
@@ -58,21 +58,7 @@ pub fn sort_again(
 ) -> Strip {
   claim result.run == quote.strip.run
   claim result.count(:repeat) <= quote.strip.count(:repeat)
-  claim every point: Int {
-    (result.class_at(point) == :repeat)
-      == (quote.strip.class_at(point) == :repeat
-        and quote.revision == current_revision
-        and used_revision == current_revision
-        and classify(history, kind_id, point, current_revision) == :repeat)
-  }
-
-  claim every point in result.run.first..=result.run.last {
-    (result.class_at(point) == :new) == match classify(history, kind_id, point, current_revision) {
-      :new => true
-      :redesigned => false
-      :repeat => quote.strip.class_at(point) == :new
-    }
-  }
+  claim is_sorted_again(result, quote, history, kind_id, current_revision, used_revision)
 
   Strip { run, classes: quoted } = quote.strip
   is_same_design = quote.revision == current_revision and used_revision == current_revision
@@ -83,7 +69,35 @@ pub fn sort_again(
   Strip { run, classes }
 }
 
-// A point can stop being a repeat, but never becomes one, so a firm's cost can only go down.
+// This is opaque so that the proofs of State.rules, which don't need it, stay small.
+spec fn is_sorted_again(
+  strip: Strip,
+  quote: Quote,
+  history: [Staking],
+  kind_id: Str,
+  current_revision: Int,
+  used_revision: Int,
+) -> Bool {
+  opaque
+
+  has_right_repeats = every point: Int {
+    (strip.class_at(point) == :repeat)
+      == (quote.strip.class_at(point) == :repeat
+        and quote.revision == current_revision
+        and used_revision == current_revision
+        and classify(history, kind_id, point, current_revision) == :repeat)
+  }
+
+  has_right_repeats and every point in strip.run.first..=strip.run.last {
+    (strip.class_at(point) == :new) == match classify(history, kind_id, point, current_revision) {
+      :new => true
+      :redesigned => false
+      :repeat => quote.strip.class_at(point) == :new
+    }
+  }
+}
+
+// Only a point that was quoted as a repeat can end as one, so a firm never pays above its quote.
 table settle(quoted: Class, today: Class, is_same_design: Bool) -> Class {
   :repeat | :repeat | true => :repeat
   :new    | :repeat | _    => :new

@@ -10,6 +10,7 @@ import ../share/classes { Class, Strip }
 import ../share/money { Price, Standing, Usd }
 import ../share/orders { Note, Order, Quote, Status, Step }
 import ../share/points { Point, Run }
+import ./dates
 import ./roles { Role }
 import ./rules
 import ./sorting { Staking }
@@ -28,7 +29,11 @@ pub data Road { name: Name, run: Run }
 pub data Kind { name: Name, price: Price }
 pub data Revision { name: RevisionName, summary: Note, issued_at: Moment }
 
-// One entry in the crew's field book.
+// How far the field book had got when a request was sent or last changed, and the earliest day that
+// it could have been. Foremen aren't sent this, since it would let them count other firms' trips.
+pub data Cutoff { last_entry: Int, day: time.Date }
+
+// One entry in the crew's field book. If it's for a request, it has that request's cutoff.
 pub data Entry {
   staking: Staking,
   set_on: time.Date,
@@ -36,6 +41,14 @@ pub data Entry {
   chief_id: Text,
   request_id: Text? = none,
   struck: Event? = none,
+  cutoff: Cutoff? = none,
+}
+
+// Whether these stakes had been set by the cutoff. An entry that was written later, as a correction
+// is, goes by its day. A request from before cutoffs were saved has none.
+pub fn Entry.is_before(self, number: Int, cutoff: Cutoff?) -> Bool {
+  limit = cutoff else return true
+  number <= limit.last_entry or @set_on < limit.day
 }
 
 pub data BookIndexes { kind: store.Index<Text> }
@@ -63,10 +76,27 @@ pub data Request {
   status: Status = :waiting,
   work: Work? = none,
   events: List<Event> = [],
+  cutoff: Cutoff? = none,
 } where quote.strip.run == order.run
 
 pub fn Request.log(edit self, step: Step, tx: saved_state.Tx, note: Str = "") {
   @events.push(Event(step, tx, note))
+}
+
+// Whether it could have been `day`, or an earlier one, when the request was sent or last changed.
+pub fn Request.was_asked_by(self, day: time.Date) -> Bool {
+  claim result != @is_asked_after(day)
+
+  askings = @events.filter(event => event.step is :asked | :changed)
+  askings.all(asking => dates.earliest_today(asking.at) <= day)
+}
+
+spec fn Request.is_asked_after(self, day: time.Date) -> Bool {
+  opaque
+
+  any event in @events {
+    event.step is :asked | :changed and day < time.date(event.at - 12h)
+  }
 }
 
 // What a firm owes for one request. `points` are the repeats that the crew set. A dispute is logged
@@ -171,12 +201,42 @@ pub fn State.history(self, kind_id: Str) -> List<Staking> {
   @entries(kind_id).map(((_, entry)) => entry.staking)
 }
 
-// Whether entry `number` stands, and set the same stake as `again` from the same drawings.
-pub spec fn State.is_basis(self, number: Int, again: Staking, point: Int) -> Bool {
+// The cutoff for a request that's sent or changed now.
+pub fn State.cutoff(self, now: Moment) -> Cutoff {
+  Cutoff { last_entry: @book.size(), day: dates.earliest_today(now) }
+}
+
+// Those of `entries` whose stakes had been set by the cutoff.
+pub fn State.entries_before(self, kind_id: Str, cutoff: Cutoff?) -> List<(Int, Entry)> {
+  @entries(kind_id).filter(((number, entry)) => entry.is_before(number, cutoff))
+}
+
+pub fn State.history_before(self, kind_id: Str, cutoff: Cutoff?) -> List<Staking> {
+  claim @is_history_before(result, kind_id, cutoff)
+
+  @entries_before(kind_id, cutoff).map(((_, entry)) => entry.staking)
+}
+
+spec fn State.is_history_before(self, history: [Staking], kind_id: Str, cutoff: Cutoff?) -> Bool {
+  opaque
+
+  earlier = @entries(kind_id).filter(((number, entry)) => not came_after(number, entry, cutoff))
+  history == earlier.map(((_, entry)) => entry.staking)
+}
+
+// This is apart from `is_before`, so that a slip there would break the claims.
+spec fn came_after(number: Int, entry: Entry, cutoff: Cutoff?) -> Bool {
+  cutoff is some(limit) and number > limit.last_entry and not (entry.set_on < limit.day)
+}
+
+// Whether entry `number` stands, and set the same stake as `again`, from the same drawings, before
+// that was asked for.
+pub spec fn State.is_basis(self, number: Int, again: Entry, point: Int) -> Bool {
   @book.row(number) is some(entry)
     and entry.struck is none
-    and entry.staking.revision == again.revision
-    and entry.staking.did_set(again.kind_id, point)
+    and not came_after(number, entry, again.cutoff)
+    and entry.staking.revision == again.staking.revision
+    and entry.staking.did_set(again.staking.kind_id, point)
 }
 
 // Sorts a run as things stand. Returns none if there's no such kind.
@@ -214,14 +274,16 @@ pub fn State.strip_of(self, request: Request) -> Strip {
 
   if not request.status.is_open { return request.work?.strip else request.quote.strip }
   (kind_id, revision) = (request.order.kind_id, @current_revision())
-  sorting.sort_again(request.quote, @history(kind_id), kind_id, revision, revision)
+  history = @history_before(kind_id, request.cutoff)
+  sorting.sort_again(request.quote, history, kind_id, revision, revision)
 }
 
 // A point stays a repeat only while the drawings and its reason stand. One that was new stays new
-// if another trip sets it from the current drawings.
+// if an earlier trip from the current drawings is written down late.
 spec fn State.class_today(self, request: Request, point: Int) -> Class {
   (kind_id, quoted) = (request.order.kind_id, request.quote.strip.class_at(point))
-  today = sorting.classify(@history(kind_id), kind_id, point, @revisions.size())
+  history = @history_before(kind_id, request.cutoff)
+  today = sorting.classify(history, kind_id, point, @revisions.size())
   if today != :repeat { return today }
   if quoted == :new { return :new }
   is_same_design = request.quote.revision == @revisions.size()
@@ -322,6 +384,12 @@ pub State is saved_state.Stored {
     quotes =
       tx.keeps_rule("a request is sorted by the field book", rules.quotes_are_right(before, after))
     proved require quotes
+
+    cutoffs = tx.keeps_rule(
+      "a request's cutoff is when it was last sent",
+      rules.cutoffs_are_right(before, after, tx),
+    )
+    proved require cutoffs
 
     strips = tx.keeps_rule(
       "a staked request is sorted again by the field book",

@@ -86,18 +86,22 @@ fn rests_on(db: State, later: Int, charged: [Point], number: Int) -> Bool {
     result == any point in charged { not has_other_basis(db, later, point, number) }
   }
 
-  staking = db.book.get(later)?.staking else return false
-  others = db.entries(staking.kind_id).filter(((other, _)) => other < later and other != number)
+  again = db.book.get(later) else return false
+  staking = again.staking
+  others = db.entries(staking.kind_id).filter(((other, entry)) => {
+    other < later and other != number and entry.is_before(other, again.cutoff)
+  })
+
   history = others.map(((_, entry)) => entry.staking)
   prove every point in charged {
     if sorting.classify(history, staking.kind_id, point, staking.revision) == :repeat {
-      any found in others { db.is_basis(found.0, staking, point) }
+      any found in others { db.is_basis(found.0, again, point) }
     }
   }
 
   prove every point in charged {
     every other: Int {
-      if other < later and other != number and db.is_basis(other, staking, point) {
+      if other < later and other != number and db.is_basis(other, again, point) {
         sorting.classify(history, staking.kind_id, point, staking.revision) == :repeat
       }
     }
@@ -117,6 +121,6 @@ spec fn stands_without(db: State, charge: Charge?, later: Int, number: Int) -> B
 
 spec fn has_other_basis(db: State, later: Int, point: Int, number: Int) -> Bool {
   db.book.row(later) is some(again) and any other: Int {
-    other < later and other != number and db.is_basis(other, again.staking, point)
+    other < later and other != number and db.is_basis(other, again, point)
   }
 }
