@@ -113,3 +113,16 @@ test "the crew is warned if some of a request's stakes have been set since it wa
       .has_text(css(".alert"), "has set 3 of these stakes")
   })
 }
+
+test "the crew is warned before it replaces a stake that it has just replaced for another firm" {
+  play(() => {
+    site = Cast()
+    site.preset(100, 110)
+    id = site.accept(site.rita, 100, 110)
+    _ = site.stake(site.abe, 108, 110)
+    expect site.chief.open_tab("/requests/{id}").screen().contains("has set 3 of these stakes")
+
+    // Those were Apex's repeats, so Ridge isn't told.
+    expect site.rita.open_tab("/requests/{id}").count(css(".alert")) == 0
+  })
+}
