@@ -37,6 +37,7 @@ test "a busy job matches the model after every move" (seed: u64) {
       is_done = played.is_done(move)
       expect (move, is_done) == (move, played.model.make(move))
       played.compare_requests()
+      played.compare_warnings()
       for month in [none, some(2), some(3)] {
         played.compare_charges(played.site.manager, firms, month)
       }
@@ -240,6 +241,15 @@ fn Job.compare_requests(self) {
     expect letters(Strip { run: found.order.run, classes }) == @model.strip(ticket)
     expect found.firm == ticket.firm and found.order == @order(ticket.stakes)
     expect found.status.name == ticket.status.name and found.cost.units == @model.cost(ticket)
+  }
+}
+
+fn Job.compare_warnings(self) {
+  for at, ticket in @model.tickets {
+    if ticket.status is not :accepted { continue }
+    detail = Server.board.detail(@ids[at])
+    expect @site.chief.send(detail).set_meanwhile == @model.set_meanwhile(ticket, false)
+    expect @owner(at).send(detail).set_meanwhile == @model.set_meanwhile(ticket, true)
   }
 }
 

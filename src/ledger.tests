@@ -207,6 +207,20 @@ pub fn Ledger.strip(self, ticket: Ticket) -> Text {
   }
 }
 
+// How many of an open ticket's stakes may no longer be needed. A foreman isn't told of those that
+// were set again, since they're some firm's repeats.
+pub fn Ledger.set_meanwhile(self, ticket: Ticket, is_foreman: Bool) -> Int {
+  (strip, kind) = (@strip(ticket), ticket.stakes.kind)
+  since = @trips[ticket.trips_before..].filter(trip => not trip.is_old)
+  ticket.stakes.points().count(point => {
+    if strip[point - ticket.stakes.first] == 'R' {
+      not is_foreman and @letter(since, kind, point) == "R"
+    } else {
+      @letter(@trips, kind, point) == "R"
+    }
+  })
+}
+
 pub fn Ticket.amount(self) -> Int { @cents * @charged.size }
 
 pub fn Ticket.owed(self) -> Int {
