@@ -49,6 +49,7 @@ Nobody gets in without an invitation, and a foreman who has no firm sees nothing
 - If a revision is issued before a request is recorded, or the crew works from an older one, its repeats become design changes and are free. A later revision leaves a charge alone.
 - Stakes that are set after a request was sent or last changed don't alter its strip. An entry that's written later only counts if its day had by then ended everywhere.
 - Striking an entry frees the open requests that rested on it. If it's written again for such an earlier day, their repeats come back, up to what was quoted.
+- An open request warns of its stakes that have been set since it was sent. Only the crew and the manager are told of those that were set again.
 - Recording closes a request. Skipped points are neither charged nor counted as set, and have to be asked for again.
 - The crew can decline a request even after accepting it, with a reason.
 - Stakes that the chief records without a request are free, and count as history.

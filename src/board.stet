@@ -8,6 +8,7 @@ import ../share/points { Point }
 import ./access { Offer, Viewer }
 import ./disputes { Bill }
 import ./reasons { Reason }
+import ./sorting
 import ./state { Request, State }
 
 // An open request's cost is the most that it can come to, and a closed one's is what's owed.
@@ -62,7 +63,7 @@ export query detail(user: User, db: State, id: Text) -> Detail {
     reasons: reasons.explain(
       db, request.order.kind_id, strip, request.quote.revision, request.cutoff,
     ),
-    set_meanwhile: count_set_meanwhile(db, request, strip),
+    set_meanwhile: count_set_meanwhile(db, viewer, request, strip),
     strip,
     price: request.quote.price,
     outcome: outcome(db, request),
@@ -107,8 +108,21 @@ fn outcome(db: State, request: Request) -> Outcome? {
 }
 
 // How many of an open request's points have been set, from the current drawings, since it was sent.
-fn count_set_meanwhile(db: State, request: Request, strip: Strip) -> Int {
+// A foreman isn't told of those that were set again, since they may be another firm's repeats.
+fn count_set_meanwhile(db: State, viewer: Viewer, request: Request, strip: Strip) -> Int {
   if not request.status.is_open { return 0 }
   afresh = db.quote(request.order.kind_id, request.order.run) else panic("kinds aren't removed")
-  afresh.strip.count(:repeat) - strip.count(:repeat)
+  first_set = afresh.strip.count(:repeat) - strip.count(:repeat)
+  if not viewer.allowed().has(:see_every_firm) { return first_set }
+  first_set + count_replaced(db, request, strip)
+}
+
+fn count_replaced(db: State, request: Request, strip: Strip) -> Int {
+  kind_id = request.order.kind_id
+  since = db.entries(kind_id)
+    .filter(((number, entry)) => not entry.is_before(number, request.cutoff))
+    .map(((_, entry)) => entry.staking)
+  sorting.repeats_set(strip, []).count(point => {
+    sorting.classify(since, kind_id, point, db.current_revision()) == :repeat
+  })
 }
