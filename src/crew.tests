@@ -259,3 +259,15 @@ test "a revision that's issued while the chief is recording doesn't change their
     expect tab.is_visible("The crew set 1 of 1 from Rev A on Mar 1, 2027.")
   })
 }
+
+test "a stake that's marked as not set is still so after a reload" with test_tabs {
+  play(() => {
+    site = Cast()
+    site.preset(100, 102)
+    tab = site.chief.open_tab("/requests/{site.accept(site.rita, 100, 102)}/record")
+    tab.click("Point 101")
+    tab.reload()
+    tab.click("Record")
+    expect tab.texts(css(".verdict")) == ["Ridge Grading pays $40.00"]
+  })
+}
