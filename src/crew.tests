@@ -271,3 +271,48 @@ test "a stake that's marked as not set is still so after a reload" with test_tab
     expect tab.texts(css(".verdict")) == ["Ridge Grading pays $40.00"]
   })
 }
+
+test "all of a record that's half made is there when the chief comes back" with test_tabs {
+  play(() => {
+    site = Cast()
+    site.issue_rev_b()
+    address = "/requests/{site.accept(site.rita, 100, 105)}/record"
+    wait(48h)
+    var tab = site.chief.open_tab(address)
+    tab.click("Point 101")
+    tab.type("Last point reached", "103")
+    tab.type("Revision used", "Rev A")
+    tab.type("Set on", "2027-03-02")
+    tab.type("Note", "A pond")
+    match each("reloads", "looks at the book", "closes the tab") {
+      "reloads" => tab.reload()
+      "looks at the book" => {
+        tab.click("Field book")
+        tab.back()
+      }
+      else => {
+        tab.close()
+        tab = site.chief.open_tab(address)
+      }
+    }
+
+    expect tab.value("Last point reached") == "103"
+    tab.click("Record")
+    expect tab.is_visible("The crew set 3 of 6 from Rev A on Mar 2, 2027.")
+    expect tab.texts(css(".skipped"))
+      == ["101 New, not set", "104 New, not set", "105 New, not set"]
+    expect tab.texts(css(".timeline q")) == ["A pond"]
+  })
+}
+
+test "a record that's canceled doesn't come back" with test_tabs {
+  play(() => {
+    site = Cast()
+    tab = site.chief.open_tab("/requests/{site.accept(site.rita, 100, 105)}/record")
+    tab.click("Point 101")
+    tab.type("Last point reached", "103")
+    tab.click("Cancel")
+    tab.click("Record stakes")
+    expect tab.is_visible("6 of 6 set")
+  })
+}
