@@ -8,6 +8,7 @@ import ./job { Kind }
 import ./main { play }
 import ./people { invited }
 import ./sorting { letters, run }
+import ./strikes
 
 with scenarios
 
@@ -312,6 +313,24 @@ test "a record that's canceled doesn't come back" with test_tabs {
     tab.click("Point 101")
     tab.type("Last point reached", "103")
     tab.click("Cancel")
+    tab.click("Record stakes")
+    expect tab.is_visible("6 of 6 set")
+  })
+}
+
+test "a record is saved once, whatever the network does, and leaves no draft" with test_tabs {
+  play(() => {
+    site = Cast()
+    tab = site.chief.open_tab("/requests/{site.accept(site.rita, 100, 105)}/record")
+    tab.click("Point 101")
+    tab.set_network(each(:lost_request(1), :lost_reply(1), :repeat(5s)))
+    tab.click("Record")
+    wait(45s)
+    tab.set_network(:ok)
+    expect site.chief.send(Server.book.list()).map(it => it.set_count) == [5]
+
+    site.chief.send(Server.strikes.strike(1, "Wrong"))
+    tab.reload()
     tab.click("Record stakes")
     expect tab.is_visible("6 of 6 set")
   })

@@ -1,15 +1,25 @@
 // The forms that write in the field book.
+import editing { Draft }
 import locale
-import /src/book
+import time
+import /share/points { Run }
+import /src/book { FieldNotes }
 import /src/job { ListedRevision, Setup }
 import ./layout { Field, FormButtons, FormDialog }
 
 pub view EntryForm(setup: Setup, on.close) {
+  var suggested = suggested_notes(setup.revisions, Clock.now())
+  var draft = Draft<FieldNotes>.blank().preset((edit new) => new.set(@suggested))
+
+  // The draft goes to the first parameter, and the named fields to the rest.
+  fn add(notes: FieldNotes, kind_id: Text, run: Run) { await Server.book.add(kind_id, run, notes) }
+
   <FormDialog title="Stakes that nobody asked for" on.close={on.close()}>
-    // allow(unchecked-edit): It only adds an entry, and suggests today and the current revision.
     <form
+      edits={edit @draft}
+      key={1}
       on.submit={
-        await Server.book.add(form)
+        await add(form)
         on.close()
       }
     >
@@ -26,31 +36,35 @@ pub view EntryForm(setup: Setup, on.close) {
         <Field label="From point" name="first" inputmode="numeric" required/>
         <Field label="To point" name="last" inputmode="numeric" required/>
       </div>
-      <NotesFields revisions={setup.revisions}/>
+      <NotesFields notes={edit @draft} revisions={setup.revisions}/>
       <FormButtons submit="Record" on.cancel={on.close()}/>
     </form>
   </FormDialog>
 }
 
-// The fields of a book.FieldNotes.
-pub view NotesFields(revisions: List<ListedRevision>) {
-  // This is a var so that the choice stays put if a revision is issued while the form is open.
-  var used: Int = revisions.size
-  var today = locale.local_date(Clock.now())
+// Keep this in a var, so that the choice stays put if a revision is issued while the form is open.
+pub fn suggested_notes(revisions: [ListedRevision], now: Moment) -> FieldNotes {
+  FieldNotes {
+    revision: revisions.size,
+    set_on: locale.local_date(now) else time.date(now),
+    note: "",
+  }
+}
 
+pub view NotesFields(edit notes: Draft<FieldNotes>, revisions: List<ListedRevision>) {
   <div class="fields">
     <label>
       "Revision used"
-      <select name="revision" value={edit @used} required>
+      <select value={edit @notes.revision} required>
         for revision in revisions { <option value={revision.number}>{revision.name}</option> }
       </select>
     </label>
-    <Field label="Set on" name="set_on" type="date" value={@today} required/>
+    <Field label="Set on" type="date" value={edit @notes.set_on} required/>
   </div>
-  if revisions.first() is some(current) and current.number != @used {
+  if revisions.first() is some(current) and @notes.revision.value() != current.number {
     <p class="alert warning">
       "The current revision is {current.name}. Nobody is charged for stakes from an older one."
     </p>
   }
-  <Field label="Note" name="note"/>
+  <Field label="Note" value={edit @notes.note}/>
 }

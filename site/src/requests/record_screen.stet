@@ -1,13 +1,16 @@
 // Where the crew chief says which of a request's points were really set.
+import drafts
+import editing { Draft }
 import router
-import widgets/range_slider
+import widgets/range_slider { Range }
 import /share/classes { Strip }
 import /share/points { Point, Run }
 import /src/board
+import /src/book { FieldNotes }
 import /src/crew
 import /src/job { ListedRevision }
-import ../book_forms { NotesFields }
-import ../layout { FormButtons, Shell }
+import ../book_forms { NotesFields, suggested_notes }
+import ../layout { Shell }
 import ./strip { StakePicker }
 
 view RecordScreen(id: Text) at "/requests/{id}/record" in Shell {
@@ -30,25 +33,44 @@ view RecordScreen(id: Text) at "/requests/{id}/record" in Shell {
   }
 }
 
+// All that the chief enters, so that it's kept if their phone reloads the page.
+data Trip { reached: Run, tapped: List<Point>, notes: FieldNotes }
+
 view RecordForm(id: Text, strip: Strip, revisions: List<ListedRevision>) {
-  var reached = range_slider.Range { low: strip.run.first, high: strip.run.last }
-  var tapped = Set<Point>()
-  live skipped = skipped_points(strip.run, @reached, @tapped)
+  var suggested = Trip {
+    reached: strip.run,
+    tapped: [],
+    notes: suggested_notes(revisions, Clock.now()),
+  }
+
+  var draft = Draft<Trip>.blank().preset((edit new) => new.set(@suggested))
+  live reached = @draft.reached.value() else panic("only whole runs are put there")
+  live skipped = skipped_points(strip.run, @reached, @draft.tapped.filter_map(it => it.value()))
 
   // A tap changes just its own point, even if the ends have to move out to reach it.
   fn toggle(point: Point) {
-    var unset = Set.of(@skipped)
-    if unset.has(point) { _ = unset.swap_remove(point) } else { _ = unset.add(point) }
-    @reached = range_slider.Range { low: min(@reached.low, point), high: max(@reached.high, point) }
-    unset.retain(it => @reached.low <= it <= @reached.high)
-    @tapped = unset
+    unset = if @skipped.has(point) {
+      @skipped.filter(it => it != point)
+    } else {
+      @skipped + [point]
+    }
+
+    wider = Run { first: min(@reached.first, point), last: max(@reached.last, point) }
+    @draft.reached.set(wider)
+    @draft.tapped.set(unset.filter(it => wider.has(it)))
   }
 
-  // allow(unchecked-edit): It only adds an entry, and suggests today and the current revision.
+  fn record(trip: Trip) {
+    await Server.crew.record(id, skipped_points(strip.run, trip.reached, trip.tapped), trip.notes)
+  }
+
   <form
     class="card record"
+    edits={edit @draft}
+    key={id}
     on.submit={
-      await Server.crew.record(id, @skipped, form)
+      await record(form)
+      form.reset()
       router.push("/requests/{id}")
     }
   >
@@ -59,23 +81,50 @@ view RecordForm(id: Text, strip: Strip, revisions: List<ListedRevision>) {
       </p>
     </hgroup>
     <StakePicker strip={strip} skipped={@skipped} on.toggle={toggle(value)}/>
-    <range_slider.Slider
-      aria-label="Points reached"
-      low_label="First point reached"
-      high_label="Last point reached"
-      min={strip.run.first}
-      max={strip.run.last}
-      value={edit @reached}
-    />
-    <NotesFields revisions={revisions}/>
-    <FormButtons submit="Record" on.cancel={router.push("/requests/{id}")}/>
+    <Ends run={strip.run} reached={@reached} on.move={@draft.reached.set(value)}/>
+    <NotesFields notes={edit @draft.notes} revisions={revisions}/>
+    <drafts.Autosave name="record"/>
+    <footer>
+      <button
+        type="button"
+        on.click={
+          form.reset()
+          router.push("/requests/{id}")
+        }
+      >
+        "Cancel"
+      </button>
+      <button class="primary">"Record"</button>
+    </footer>
   </form>
 }
 
-fn skipped_points(run: Run, reached: range_slider.Range, tapped: Set<Point>) -> List<Point> {
+// The slider can only be tied to a var, so this keeps one in step with the draft.
+view Ends(run: Run, reached: Run, on.move: Run) {
+  live given = Range { low: reached.first, high: reached.last }
+  var ends = @given
+
+  task follow {
+    restart on @given
+
+    @ends = @given
+  }
+
+  <range_slider.Slider
+    aria-label="Points reached"
+    low_label="First point reached"
+    high_label="Last point reached"
+    min={run.first}
+    max={run.last}
+    value={edit @ends}
+    on.input={on.move(Run { first: @ends.low, last: @ends.high })}
+  />
+}
+
+fn skipped_points(run: Run, reached: Run, tapped: [Point]) -> List<Point> {
   var skipped = List<Point>()
   for point in run.first..=run.last {
-    if tapped.has(point) or point < reached.low or point > reached.high { skipped.push(point) }
+    if tapped.has(point) or not reached.has(point) { skipped.push(point) }
   }
 
   skipped
