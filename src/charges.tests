@@ -10,6 +10,7 @@ import ./main { play }
 import ./people { Position, firm_named, invited }
 import ./requests
 import ./board
+import ./strikes
 
 with scenarios
 
@@ -89,6 +90,19 @@ test "a charge belongs to the month in which its stakes were set" with test_tabs
     expect tab.texts(css(".stats dd"))[0] == "$60.00"
     tab.type("Month", "April 2027")
     expect tab.texts(css(".stats dd"))[0] == "$20.00"
+  })
+}
+
+test "a month is still named if it has no charges, or its last one goes" with test_tabs {
+  play(() => {
+    site = Cast()
+    site.preset(100, 109)
+    _ = site.stake(site.rita, 100, 102)
+    tab = [site.manager, site.abe][each(0, 1)].open_tab("/charges?month=2027-03")
+    site.chief.send(Server.strikes.strike(2, "Wrong"))
+    wait(15s)
+    expect tab.texts(css(".stats dd"))[0] == "$0.00"
+    expect tab.value("Month") == "2027-03"
   })
 }
 
