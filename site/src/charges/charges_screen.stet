@@ -23,7 +23,7 @@ view ChargesScreen(edit month: time.YearMonth? = none) at "/charges" in Shell {
     </hgroup>
     <select aria-label="Month" value={edit @month}>
       <option value="">"The whole job"</option>
-      for choice in @statement.months key "{choice}" {
+      for choice in months_to_offer(@statement.months, @month) key "{choice}" {
         <option value="{choice}">"{locale.month_name(choice.month)} {choice.year}"</option>
       }
     </select>
@@ -44,6 +44,12 @@ view ChargesScreen(edit month: time.YearMonth? = none) at "/charges" in Shell {
     <h2>"Each charge"</h2>
     <LineTable lines={@statement.lines} shows_firms={@me.firm is none}/>
   </section>
+}
+
+// The chosen month may have no charges.
+fn months_to_offer(charged: [time.YearMonth], chosen: time.YearMonth?) -> List<time.YearMonth> {
+  month = chosen else return charged
+  (charged.filter(other => other != month) + [month]).sorted()
 }
 
 view Figures(totals: List<Total>) {
