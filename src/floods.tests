@@ -1,23 +1,50 @@
 // One foreman mustn't be able to swamp the crew's list, or the server's disk.
 import calls { Edit, Seen }
 import server/scenarios { wait }
-import ../share/orders { Order }
+import ../share/points { Point }
 import ./cast { Cast }
+import ./job { Road }
 import ./main { play }
 import ./people { invited }
-import ./requests
+import ./requests { Asked }
+import ./sorting { run }
 
 with scenarios
 
 const enough = "You've sent or changed 500 requests in the last 24 hours. Try again later."
 
-test "a foreman can't change a request without end" {
+type Flood = sends | sends_and_withdraws | changes
+
+// `first` is for point 0, and nobody has asked for `point`.
+fn add_to(flood: Flood, site: Cast, first: Asked, point: Point) {
+  match flood {
+    :sends => _ = site.ask(site.rita, point, point)
+    :sends_and_withdraws =>
+      site.rita.send(Server.requests.withdraw(Seen.of(site.ask(site.rita, point, point))))
+    :changes =>
+      _ = site.rita.send(Server.requests.change(first.id, 0, Edit.of(first.order, first.order)))
+  }
+}
+
+test "in any mix, a foreman can send or change 500 requests in a day, and no more" {
   set_time_limit(5m)
   play(() => {
     site = Cast()
-    asked = site.ask(site.rita, 100, 100)
-    saving = Server.requests.change(asked.id, 0, Edit.of(asked.order, asked.order))
-    for _ in 1..500 { _ = site.rita.send(saving) }
-    expect site.rita.send(saving) fails e and e.message == enough
+    road = site.manager.send(Server.job.setup()).road
+    longer = Road { name: "Route 9", run: run(0, 999) }
+    _ = site.manager.send(Server.job.set_road(Edit.of(road, some(longer))))
+
+    mix: List<Flood> = if each(true, false) { Flood.all } else { [:changes] }
+    first = site.ask(site.rita, 0, 0)
+    for point in 1..500 { add_to(mix[point % mix.size], site, first, point) }
+    wait(23h)
+    for flood in Flood.all {
+      expect add_to(flood, site, first, 500) fails e and e.message == enough
+    }
+
+    // That doesn't stop the rest of their firm, and it wears off.
+    _ = site.ask(invited("Ray", firm: "Ridge Grading").0, 500, 500)
+    wait(2h)
+    for at, flood in Flood.all { add_to(flood, site, first, 501 + at) }
   })
 }
