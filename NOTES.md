@@ -44,6 +44,7 @@ Nobody gets in without an invitation, and a foreman who has no firm sees nothing
 
 ## Other rules
 - A request has up to 500 points, and a road up to 10,000. Points are whole numbers from 0 to 99,999.
+- A foreman can send or change up to 500 requests in any 24 hours.
 - A firm can't ask for a stake that one of its open requests already asks for.
 - Saving a change to a waiting request sorts and prices it afresh, even if nothing was edited. Otherwise it keeps the price that it was sent at.
 - If a revision is issued before a request is recorded, or the crew works from an older one, its repeats become design changes and are free. A later revision leaves a charge alone.

@@ -51,7 +51,7 @@ The proofs are about this release's changes. Rows that another release saved are
 
 ### Only tested
 - That valid calls succeed, and that an entry has the day, the revision and the skipped points that the chief gave.
-- That a request is refused if it overlaps another of its firm's, and the limits on dates and sizes.
+- That a request is refused if it overlaps another of its firm's, and the other limits on dates, sizes and requests in a day.
 - The strips and costs in the list of requests, the cost and the reasons on a request's screen, and the road's map.
 - That no export at all lets a foreman tell whether another firm has a request or a charge, how large that is, or whether it's disputed, upheld, waived or struck out. Stakes that are set for the first time under a revision do show, without their firm. How long a reply takes isn't compared.
 - Which roles may read the field book and the lists of people and firms.

@@ -14,6 +14,10 @@ import ./state { Request, State }
 // This is several days' work for a crew, and as much as a strip can show.
 const max_points = 500
 
+// This is enough to ask for the longest road in 25 kinds of stake. Requests and their histories are
+// never deleted, so without it one foreman could swamp the crew's list.
+const max_daily_askings = 500
+
 // A request as someone saw it when they decided on it.
 pub data Asked { id: Text, order: Order }
 
@@ -53,6 +57,7 @@ export mutation send(
   check_date(order, tx.now)
   quote = checked_quote(db, viewer, none, order.kind_id, order.run)
   check_cost(quote, shown_cost)
+  check_pace(db, viewer, user.id, tx.now)
 
   firm_id = viewer.firm_id else panic("a foreman has a firm")
   number = db.requests.count_by(it => it.firm, firm_id) + 1
@@ -79,6 +84,7 @@ export mutation change(
 
   quote = checked_quote(db, viewer, id, order.kind_id, order.run)
   check_cost(quote, shown_cost)
+  check_pace(db, viewer, user.id, tx.now)
   request = Request { ..request, order, quote, cutoff: db.cutoff(tx.now) }
   request.log(:changed, tx)
   db.requests.put(id, Private(firm_id, request))
@@ -120,6 +126,18 @@ fn check_cost(quote: Quote, shown_cost: Usd) {
   if quote.cost() > shown_cost {
     fail calls.invalid(
       "That now costs ${quote.cost()}, which is more than you were shown. Check it, and send it again."
+    )
+  }
+}
+
+fn check_pace(db: State, viewer: Viewer, user_id: Str, now: Moment) {
+  askings = viewer.requests(db).sum(((_, _, request)) => request.events.count(event => {
+    event.step is :asked | :changed and event.user_id == user_id and event.at > now - 24h
+  }))
+
+  if askings >= max_daily_askings {
+    fail calls.invalid(
+      "You've sent or changed {max_daily_askings} requests in the last 24 hours. Try again later."
     )
   }
 }
