@@ -70,6 +70,9 @@ fn set_up_firm(name: Str) -> Customer {
   expect signed_out.post("/_calls/sign_out", "").status() == 204
   ((chief, _), (leaver, leaver_id)) =
     (invited("chief-{name}", :crew_chief), invited("left-{name}", :manager))
+
+  // A call that only works once is only tried as someone whom the set-up has finished with.
+  (idle_manager, _) = invited("idle-{name}", :manager)
   make_requests(name, foreman, chief, manager)
   current = manager.send(Server.job.setup()).revisions.size
   manager.send(Server.job.issue_revision(Seen.of(current), "Rev {current + 1}", ""))
@@ -85,7 +88,7 @@ fn set_up_firm(name: Str) -> Customer {
     refused: [
       (signed_out, "/_calls/account/me"),
       (chief, not_for_chiefs),
-      (copy manager, not_for_managers),
+      (idle_manager, not_for_managers),
     ],
     leavers: [(leaver, manager.new_call(Server.people.set_disabled(leaver_id, true)))],
   }

@@ -1,3 +1,4 @@
+import tasks
 import test_tabs { css }
 import server/scenarios { TestClient, anonymous, checkpoint }
 import ./account { mailed_code, signed_in }
@@ -73,6 +74,18 @@ test "a manager can disable another, even the first, but not themselves" with sc
     ann.send(Server.people.set_disabled(id_of(ann, "admin"), true))
     expect first.send(Server.people.list()) fails e and e.kind is :signed_out
     expect ann.send(Server.people.set_disabled(ann_id, true)) fails e and e.kind is :forbidden
+  })
+}
+
+test "of two managers who demote each other at once, one is left" with scenarios {
+  play(() => {
+    managers = [invited("ann", :manager), invited("bo", :manager)]
+    demotion = Edit.of(Position { role: :manager }, Position { role: :crew_chief })
+    replies = simulate(only: [], () => tasks.map_index(2, i => {
+      managers[i].0.post_call(Server.people.set_position(managers[1 - i].1, demotion))
+    }))
+
+    expect replies.count(reply => reply.status() == 200) == 1
   })
 }
 
