@@ -3,8 +3,11 @@
 ## Open questions
 - **Does a revision cover the whole job?** The spec speaks of "the current revision", so there is one for the whole road. A revision that only moves a drain therefore makes the next stake of every kind, at every point, a design change. That errs toward not charging.
 - **Who pays when one firm destroys another's stakes?** The spec totals repeats by subcontractor, and the app can't know who ran a stake over. The firm that asks is charged. It can dispute that, and the project manager can waive it, but can't move it to another firm.
-- **When is a point's class decided?** History can change between asking and staking. A point is only charged if it was a repeat at both times. So if two firms ask for the same new stake and the crew sets it twice, neither pays.
-- **Should a correction keep the manager's ruling?** When the crew chief strikes out a request's entry, its charge goes, even if it was upheld or waived. Recording it again makes a fresh charge, and the old ruling stays only in the request's history.
+- **When is a point's class decided?** History can change between asking and staking. A point is only charged if it was a repeat at both times. So if two firms ask for the same new stake and the crew sets it twice, neither pays. Nor does anyone pay for a repeat that's set just before a revision and recorded after it.
+- **Should one lost stake ever be charged twice?** If two firms ask for it and the chief records both requests, both pay. So does one firm, twice, if a strike reopens its request after it has asked again. The chief is warned on the second request, and can skip the point or decline. The second could be made free, but its firm could then tell that another had a repeat.
+- **Should a correction keep the manager's ruling?** When the crew chief strikes out a request's entry, its charge goes, even if it was upheld or waived. Recording it again makes a fresh charge, and the old ruling stays only in the request's history. So a chief who mends a note makes a waived charge owed again. If a revision has come since, there's no fresh charge, and the manager can't bring it back. Either can change a month that has been billed, and nobody is told. A strike could instead need the manager's consent, or a correction could keep the ruling and the revision.
+- **Does a foreman agree to a total, or to each point?** Only the total is checked when a request is sent. If the book or the price changed after their form was drawn, its repeats can be other points, or more of them, at no more cost. The alternative is to refuse any request whose strip has changed.
+- **Should a request's history keep people's names as they were?** It shows today's. Anyone can change their own, even to someone else's, and so seem not to have asked or disputed. Names could be left to the manager.
 
 ## Rules that always hold
 
@@ -32,7 +35,7 @@ Nobody gets in without an invitation, and a foreman who has no firm sees nothing
 ### Charges
 - A foreman never sees another firm's requests or charges.
 - A firm pays only for repeats that it asked for and that the crew really set.
-- A firm never pays more than its foreman was shown when they sent the request, or for a point that was shown as free.
+- A firm never pays more than its foreman was shown when they sent the request, or for a point that was free on the strip that was saved then.
 - Every repeat on a staked request's strip is charged, unless the crew skipped it.
 - A request has at most one charge, whose points and price never change. It only goes if its entry in the field book is struck out.
 

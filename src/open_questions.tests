@@ -1,0 +1,90 @@
+// What happens today in the cases that NOTES.md puts to the owner. An answer may change any of
+// them.
+import calls { Edit }
+import server/scenarios
+import ./account
+import ./board
+import ./cast { Cast, notes }
+import ./crew { result_of }
+import ./disputes { seen_bill }
+import ./main { play }
+import ./requests
+import ./sorting { letters, run }
+import ./strikes
+
+with scenarios
+
+test "two firms that ask for one lost stake both pay, if the crew records both" {
+  play(() => {
+    site = Cast()
+    site.preset(100, 100)
+    ids = [site.accept(site.rita, 100, 100), site.accept(site.abe, 100, 100)]
+    for id in ids { site.chief.send(Server.crew.record(id, [], notes())) }
+    expect ids.map(id => result_of(site, id)) == ["R 20.00", "R 20.00"]
+  })
+}
+
+test "a strike can leave a firm with two open requests for one stake, and the crew is warned" {
+  play(() => {
+    site = Cast()
+    site.preset(100, 100)
+    (first, second) = (site.stake(site.rita, 100, 100), site.accept(site.rita, 100, 100))
+    site.chief.send(Server.strikes.strike(2, "We never got there"))
+    site.chief.send(Server.crew.record(first, [], notes()))
+    expect site.chief.send(Server.board.detail(second)).set_meanwhile == 1
+    site.chief.send(Server.crew.record(second, [], notes()))
+    expect result_of(site, first) == "R 20.00" and result_of(site, second) == "R 20.00"
+  })
+}
+
+fn correct(site: Cast, id: Str) {
+  site.chief.send(Server.strikes.strike(2, "A slip in the note"))
+  site.chief.send(Server.crew.record(id, [], notes()))
+}
+
+test "a correction makes a waived charge owed again" {
+  play(() => {
+    site = Cast()
+    site.preset(100, 100)
+    id = site.stake(site.rita, 100, 100)
+    site.manager.send(Server.disputes.waive(seen_bill(site.manager, id), "Storm"))
+    expect result_of(site, id) == "R 0.00"
+    correct(site, id)
+    expect result_of(site, id) == "R 20.00"
+  })
+}
+
+test "a correction after a new revision wipes out a charge, even one that was upheld" {
+  play(() => {
+    site = Cast()
+    site.preset(100, 100)
+    id = site.stake(site.rita, 100, 100)
+    site.rita.send(Server.disputes.dispute(seen_bill(site.rita, id), "Not us"))
+    site.manager.send(Server.disputes.uphold(seen_bill(site.manager, id), "It was"))
+    site.issue_rev_b()
+    correct(site, id)
+    expect result_of(site, id) == "D 0.00"
+  })
+}
+
+test "a request from a stale form can have other repeats than it showed, at no more cost" {
+  play(() => {
+    site = Cast()
+    site.preset(100, 100)
+    :sorted(shown, _) = site.rita.send(Server.requests.preview(none, site.slope, run(100, 101)))
+      else panic("it's on the road")
+    site.chief.send(Server.strikes.strike(1, "It was 101"))
+    site.preset(101, 101)
+    id = site.rita.send(Server.requests.send(shown.cost(), site.order(100, 101)))
+    expect letters(shown.strip) == "RN" and result_of(site, id) == "NR 20.00"
+  })
+}
+
+test "a request's history goes by today's names, and anyone can take another's" {
+  play(() => {
+    site = Cast()
+    id = site.ask(site.rita, 100, 100).id
+    _ = site.rita.send(Server.account.rename(Edit.of("Rita", "Cleo")))
+    expect site.manager.send(Server.board.detail(id)).events[0].person == "Cleo"
+  })
+}
