@@ -26,7 +26,7 @@ The proofs take Stet's store and libraries on trust. They say nothing of a call 
 ### Proved
 **Strips and quotes** (src/sorting.stet, src/state.stet, src/requests.stet)
 - When a request is sent or changed, each of its points gets exactly one class. It's a repeat just when the field book has the same kind set there under the current revision, and new just when it has none of that kind there.
-- Its quote has the kind's price and the revision that was issued last. It's never saved at more than the cost that the page says it showed.
+- Its quote has the kind's price and the revision that was issued last. Sending or changing a request never leaves it at more than the total that the page says it showed.
 - On an open request's screen, a point is a repeat just when it was quoted as one, no revision has come since, and an entry that stands, for stakes that were set before the request was sent or last changed, still makes it one. When the request is staked, the crew also has to have used that revision. A closed request shows its saved strip.
 
 **What no mutation can do,** including one that's added later (src/rules.stet)
@@ -47,17 +47,18 @@ The proofs take Stet's store and libraries on trust. They say nothing of a call 
 - Adding, altering or removing another firm's charge changes no reply or refusal that a foreman gets from the statement, the list of requests, a request's screen, the count of disputes, or disputing a charge. That covers the charge alone, and not the request and the entry that come with it.
 
 ### Checked when the server starts
-The proofs are about this release's changes. Rows that another release saved are checked for requests, entries and charges that disagree, and the server won't start if any do. The other rules aren't checked on those rows.
+The proofs are about this release's changes. Rows that another release saved are checked for requests, entries and charges that disagree, and the server won't start if any do. The other rules aren't checked on those rows. A request that was saved without a cutoff (src/state.stet) is compared with the whole field book, including stakes that were set after it was sent.
 
 ### Only tested
 - That valid calls succeed, and that an entry has the day, the revision and the skipped points that the chief gave.
 - That a request is refused if it overlaps another of its firm's, and the other limits on dates, sizes and requests in a day.
-- The strips and costs in the list of requests, the cost and the reasons on a request's screen, and the road's map.
+- The strips and costs in the list of requests, the cost, the reasons and the warning on a request's screen, and the road's map.
 - That no export at all lets a foreman tell whether another firm has a request or a charge, how large that is, or whether it's disputed, upheld, waived or struck out. Stakes that are set for the first time under a revision do show, without their firm. How long a reply takes isn't compared.
+- A request's history, which the rule about an entry's day relies on. No rule stops a mutation from rewriting that.
 - Which roles may read the field book and the lists of people and firms.
 - All that the page shows and sends, including its grand totals and the spreadsheet, and what happens with stale screens, races, lost replies, crashes and restarts.
 
-src/busy_jobs.tests plays generated jobs with several requests open at once, changes, new prices and revisions, strikes, rulings and two months. After each move, it compares what was refused, every request and every total with the plain model in src/ledger.tests.
+src/busy_jobs.tests plays generated jobs with several requests open at once, changes, new prices and revisions, strikes, rulings and two months. After each move, it compares what was refused, every request, the accepted ones' warnings and every total with the plain model in src/ledger.tests.
 
 ## The page's parts
 It uses Stet's look, data tables, dialogs, toasts, tabs, menus, tooltips, range slider and icons. It leaves out extra/zoomable, since the road's map should stretch only lengthwise and keep its labels' size, and the combobox, since a job has few enough kinds and firms for a plain select.
