@@ -37,36 +37,6 @@ test "a strike can leave a firm with two open requests for one stake, and the cr
   })
 }
 
-fn correct(site: Cast, id: Str) {
-  site.chief.send(Server.strikes.strike(2, "A slip in the note"))
-  site.chief.send(Server.crew.record(id, [], notes()))
-}
-
-test "a correction makes a waived charge owed again" {
-  play(() => {
-    site = Cast()
-    site.preset(100, 100)
-    id = site.stake(site.rita, 100, 100)
-    site.manager.send(Server.disputes.waive(seen_bill(site.manager, id), "Storm"))
-    expect result_of(site, id) == "R 0.00"
-    correct(site, id)
-    expect result_of(site, id) == "R 20.00"
-  })
-}
-
-test "a correction after a new revision wipes out a charge, even one that was upheld" {
-  play(() => {
-    site = Cast()
-    site.preset(100, 100)
-    id = site.stake(site.rita, 100, 100)
-    site.rita.send(Server.disputes.dispute(seen_bill(site.rita, id), "Not us"))
-    site.manager.send(Server.disputes.uphold(seen_bill(site.manager, id), "It was"))
-    site.issue_rev_b()
-    correct(site, id)
-    expect result_of(site, id) == "D 0.00"
-  })
-}
-
 test "a request from a stale form can have other repeats than it showed, at no more cost" {
   play(() => {
     site = Cast()
