@@ -15,7 +15,7 @@ import ./charges
 import ./crew
 import ./disputes { seen_bill }
 import ./job { Kind }
-import ./ledger { Ledger, Move, Stakes, Ticket }
+import ./ledger { Ledger, Move, Ruling, Stakes, Ticket }
 import ./main { play }
 import ./requests { Asked }
 import ./sorting { letters }
@@ -62,12 +62,38 @@ fn new_model() -> Ledger {
 fn draw_moves(seed: u64) -> List<Move> {
   var rng = random.new(seed), model = new_model(), moves = List<Move>()
   while moves.size < 120 {
-    move = try_to_draw(edit rng, model) else continue
-    _ = model.make(move)
-    moves.push(move)
+    drawn: List<Move> = if rng.below(16) == 0 {
+      draw_correction(edit rng, model)
+    } else {
+      [try_to_draw(edit rng, model) else continue]
+    }
+
+    for move in drawn {
+      _ = model.make(move)
+      moves.push(move)
+    }
   }
 
   moves
+}
+
+// Single moves seldom line up as a ruling, a revision, a strike and a new record of one ticket.
+fn draw_correction(edit rng: random.Rng, model: Ledger) -> List<Move> {
+  at = pick(edit rng, model, it => it.status is :staked and it.quoted.has('R')) else return []
+  trip = model.trips.find_last_where(it => it.ticket == at) else return []
+  ticket = model.tickets[at]
+  var moves = List<Move>()
+  if ticket.standing is not none {
+    if rng.below(4) > 0 { moves.push(:dispute(at)) }
+    if rng.below(4) > 0 {
+      moves.push([Move.uphold(at), :uphold(at), :waive(at)][rng.below(3)])
+    }
+  }
+
+  if rng.below(6) == 0 { moves.push(:revise) }
+  skipped = ticket.stakes.points().filter(_ => rng.below(4) == 0)
+  revision = if rng.below(4) == 0 { model.revision } else { ticket.revision }
+  moves + [:strike(trip), :record(at, skipped, revision, 3)]
 }
 
 // Most stakes are of one kind, on a short stretch of road, so that requests often meet.
@@ -116,6 +142,10 @@ type Awkward =
   | repeat_is_skipped
   | struck_repeat_is_set_later
   | ruling_is_struck
+  | waiver_is_kept
+  | upheld_is_kept
+  | upheld_gains_point
+  | charged_again_after_revision
   | strike_is_refused
   | waiver_is_undone
   | firm_owes_in_two_months
@@ -152,11 +182,23 @@ fn is_met(case: Awkward, before: Ledger, move: Move, after: Ledger) -> Bool {
       and after != before
       and before.trips[at].ticket is some(own)
       and before.tickets[own].standing is some(:upheld | :waived)
+    :waiver_is_kept => is_charged_again(move, after, :waived, :waived)
+    :upheld_is_kept => is_charged_again(move, after, :upheld, :upheld)
+    :upheld_gains_point => is_charged_again(move, after, :upheld, :charged)
+    :charged_again_after_revision => move is :record(at, _, _, _)
+      and after != before
+      and after.tickets[at].standing is not none
+      and after.tickets[at].revision < after.revision
     :strike_is_refused => move is :strike(at) and after.trips[at].stands
     :waiver_is_undone => move is :uphold(at) and before.tickets[at].standing == :waived
     :firm_owes_in_two_months =>
       owing.any(a => owing.any(b => a.firm == b.firm and a.month != b.month))
   }
+}
+
+fn is_charged_again(move: Move, after: Ledger, was: Ruling, now: Ruling) -> Bool {
+  :record(at, _, _, _) = move else return false
+  after.tickets[at].lost.last()?.1 == was and after.tickets[at].standing == now
 }
 
 // ## Making it on the server

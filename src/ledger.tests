@@ -5,7 +5,8 @@ pub data Stakes { kind: Text, first: Int, last: Int }
 
 // `quoted` and `final` have a letter for each point: N for new, D for redesigned and R for a
 // repeat. `standing` is none unless there's a charge. The book had `trips_before` trips when it was
-// quoted.
+// quoted. `recorded_under` has the job's revision at each recording, and `lost` has each charge that
+// a strike took away.
 pub data Ticket {
   firm: Text,
   stakes: Stakes,
@@ -18,6 +19,8 @@ pub data Ticket {
   charged: List<Int> = [],
   month: Int = 0,
   standing: Ruling? = none,
+  recorded_under: List<Int> = [],
+  lost: List<(List<Int>, Ruling)> = [],
 }
 
 pub type Stage = waiting | accepted | staked | declined | withdrawn
@@ -90,10 +93,10 @@ fn made_by_then(trips: [Trip], count: Int) -> List<Trip> {
   trips[..count] + trips[count..].filter(trip => trip.is_old)
 }
 
-fn Ledger.letter(self, trips: [Trip], kind: Str, point: Int) -> Text {
+fn letter(trips: [Trip], kind: Str, point: Int, revision: Int) -> Text {
   here = trips.filter(trip => trip.stands and trip.kind == kind and trip.points.has(point))
   if here.is_empty() { return "N" }
-  if here.any(trip => trip.revision == @revision) { "R" } else { "D" }
+  if here.any(trip => trip.revision == revision) { "R" } else { "D" }
 }
 
 // Returns none if another of the firm's open tickets asks for one of the same stakes.
@@ -103,7 +106,7 @@ fn Ledger.new_ticket(self, firm: Str, stakes: Stakes, replaces: Int?) -> Ticket?
     if other.stakes.meets(stakes) { return none }
   }
 
-  quoted = stakes.points().map(point => @letter(@trips, stakes.kind, point)).join("")
+  quoted = stakes.points().map(point => letter(@trips, stakes.kind, point, @revision)).join("")
   Ticket {
     firm,
     stakes,
@@ -147,18 +150,28 @@ fn Ledger.record(edit self, at: Int, skipped: [Int], revision: Int, month: Int) 
 
   final = @sorted_again(ticket, revision)
   charged = points.filter(point => final[point - ticket.stakes.first] == 'R')
-  standing: Ruling? = if charged.is_empty() { none } else { :charged }
+  standing: Ruling? = match ticket.lost.last() {
+    _ if charged.is_empty() => none
+    some((points_then, :upheld)) if charged.any(point => not points_then.has(point)) => :charged
+    some((_, ruling)) => ruling
+    none => :charged
+  }
+
   @tickets[at] = Ticket { ..ticket, status: :staked, final, charged, month, standing }
+  @tickets[at].recorded_under.push(@revision)
   @trips.push(Trip { kind: ticket.stakes.kind, revision, points, ticket: at })
   true
 }
 
+// Revisions that came after a ticket was first recorded make no difference to it.
+fn Ledger.revision_of(self, ticket: Ticket) -> Int { ticket.recorded_under.first() else @revision }
+
 fn Ledger.sorted_again(self, ticket: Ticket, used_revision: Int) -> Text {
-  is_same_design = ticket.revision == @revision and used_revision == @revision
+  is_same_design = ticket.revision == @revision_of(ticket) and used_revision == ticket.revision
   earlier = made_by_then(@trips, ticket.trips_before)
   var letters = ""
   for i, point in ticket.stakes.points() {
-    today = @letter(earlier, ticket.stakes.kind, point)
+    today = letter(earlier, ticket.stakes.kind, point, @revision_of(ticket))
     letters.add(match ticket.quoted[i] {
       _ if today != "R" => today
       'N' => "N"
@@ -183,6 +196,9 @@ fn Ledger.strike(edit self, at: Int) -> Bool {
   next.trips[at].stands = false
   if @trips[at].ticket is some(own) {
     next.tickets[own] = Ticket { ..@tickets[own], status: :accepted, charged: [], standing: none }
+    if @tickets[own].standing is some(ruling) {
+      next.tickets[own].lost.push((copy @tickets[own].charged, ruling))
+    }
   }
 
   for i, trip in next.trips {
@@ -201,7 +217,7 @@ fn Ledger.strike(edit self, at: Int) -> Bool {
 
 pub fn Ledger.strip(self, ticket: Ticket) -> Text {
   match ticket.status {
-    :waiting | :accepted => @sorted_again(ticket, @revision)
+    :waiting | :accepted => @sorted_again(ticket, ticket.revision)
     :staked => ticket.final
     :declined | :withdrawn => ticket.quoted
   }
@@ -213,11 +229,11 @@ pub fn Ledger.set_meanwhile(self, ticket: Ticket, is_foreman: Bool) -> Int {
   (strip, kind) = (@strip(ticket), ticket.stakes.kind)
   since = @trips[ticket.trips_before..].filter(trip => not trip.is_old)
   ticket.stakes.points().count(point => {
-    if strip[point - ticket.stakes.first] == 'R' {
-      not is_foreman and @letter(since, kind, point) == "R"
-    } else {
-      @letter(@trips, kind, point) == "R"
-    }
+    is_repeat = strip[point - ticket.stakes.first] == 'R'
+    was_set_again = is_repeat and letter(since, kind, point, ticket.revision) == "R"
+    was_first_set = letter(@trips, kind, point, @revision) == "R"
+      and not (is_repeat and ticket.revision == @revision)
+    was_first_set or (was_set_again and not is_foreman)
   })
 }
 

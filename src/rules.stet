@@ -206,6 +206,16 @@ pub fn charges_move_in_order(before: State, after: State, tx: Tx) -> Bool {
   })
 }
 
+// This goes by the request's history, where a strike leaves the rulings on its charge.
+pub fn waivers_last(before: State, after: State) -> Bool {
+  after.charges.all_changes(before.charges, (id, old_row, new_row) => {
+    if old_row is not none { return true }
+    row = new_row else return true
+    asked = before.requests.get(id) else return false
+    opened(row).standing is :waived or not opened(asked).is_waived()
+  })
+}
+
 // This doesn't call strikes.stet, so that a slip there can't change the rule too.
 pub fn charges_keep_basis(before: State, after: State) -> Bool {
   after.book.all_changes(before.book, (number, old_entry, _) => {

@@ -196,9 +196,13 @@ fn put_charge(
   db.charges.put("r", Private(firm_id, state.Charge { points, price, standing }))
 }
 
+fn saved(db: State) -> Request {
+  opened(db.requests.get("r") else panic("it has that request"))
+}
+
 // Records the request's stakes, apart from point 3. That leaves 2 as the only repeat to charge.
 fn record(edit db: State, classes: List<Class> = [:repeat, :repeat, :new, :new]) {
-  var request = request_for(job_with(:accepted), 5, :staked)
+  var request = Request { ..saved(db), status: :staked }
   staking = Staking { kind_id: "slope", revision: 1, run: request.order.run, skipped: [3] }
   number = db.add_entry(state.Entry { ..entry(), staking, request_id: "r", cutoff: request.cutoff })
   request.work = state.Work { entry: number, strip: Strip { run: request.order.run, classes } }
@@ -301,6 +305,23 @@ test "only its firm disputes a charge, and only a manager decides" {
     ridges,
     db => put_charge(edit db, standing: :disputed, firm_id: "ridge"),
   ) == rule
+}
+
+fn put_events(edit db: State, steps: [Step]) {
+  var request = saved(db)
+  request.events = steps.map(step => state.Event { step, user_id: "ann", at: noon(1), note: "" })
+  db.requests.put("r", Private("apex", request))
+}
+
+test "a request that was waived isn't charged again" {
+  var before = job_with(:accepted)
+  put_events(edit before, [:staked, :upheld, :waived, :struck, :staked, :struck])
+  broken = broken_by(:crew_chief, before, db => {
+    record(edit db)
+    put_charge(edit db)
+  })
+
+  expect broken == "a request that was waived isn't charged again"
 }
 
 fn strike_out(edit db: State, number: Int) {

@@ -99,6 +99,11 @@ spec fn Request.is_asked_after(self, day: time.Date) -> Bool {
   }
 }
 
+// Whether the manager's last ruling, on the charges that have been struck out, was to waive one.
+pub fn Request.is_waived(self) -> Bool {
+  @events.last_where(event => event.step is :upheld | :waived)?.step == :waived
+}
+
 // What a firm owes for one request. `points` are the repeats that the crew set. A dispute is logged
 // here, since a foreman can no longer change the request.
 pub data Charge {
@@ -426,6 +431,12 @@ pub State is saved_state.Stored {
       rules.charges_move_in_order(before, after, tx),
     )
     proved require rulings
+
+    waivers = tx.keeps_rule(
+      "a request that was waived isn't charged again",
+      rules.waivers_last(before, after),
+    )
+    proved require waivers
 
     bases = tx.keeps_rule(
       "an entry that a charge rests on isn't struck",
