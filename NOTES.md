@@ -5,7 +5,6 @@
 - **Who pays when one firm destroys another's stakes?** The spec totals repeats by subcontractor, and the app can't know who ran a stake over. The firm that asks is charged. It can dispute that, and the project manager can waive it, but can't move it to another firm.
 - **When is a point's class decided?** History can change between asking and staking. A point is only charged if it was a repeat at both times. So if two firms ask for the same new stake and the crew sets it twice, neither pays. Nor does anyone pay for a repeat that's set just before a revision and recorded after it.
 - **Should one lost stake ever be charged twice?** If two firms ask for it and the chief records both requests, both pay. So does one firm, twice, if a strike reopens its request after it has asked again. The chief is warned on the second request, and can skip the point or decline. The second could be made free, but its firm could then tell that another had a repeat.
-- **Should a correction keep the manager's ruling?** When the crew chief strikes out a request's entry, its charge goes, even if it was upheld or waived. Recording it again makes a fresh charge, and the old ruling stays only in the request's history. So a chief who mends a note makes a waived charge owed again. If a revision has come since, there's no fresh charge, and the manager can't bring it back. Either can change a month that has been billed, and nobody is told. A strike could instead need the manager's consent, or a correction could keep the ruling and the revision.
 - **Does a foreman agree to a total, or to each point?** Only the total is checked when a request is sent. If the book or the price changed after their form was drawn, its repeats can be other points, or more of them, at no more cost. The alternative is to refuse any request whose strip has changed.
 - **Should a request's history keep people's names as they were?** It shows today's. Anyone can change their own, even to someone else's, and so seem not to have asked or disputed. Names could be left to the manager.
 
@@ -38,6 +37,13 @@ Nobody gets in without an invitation, and a foreman who has no firm sees nothing
 - A firm never pays more than its foreman was shown when they sent the request, or for a point that was free on the strip that was saved then.
 - Every repeat on a staked request's strip is charged, unless the crew skipped it.
 - A request has at most one charge, whose points and price never change. It only goes if its entry in the field book is struck out.
+- Once the manager has waived a request's charge, nothing is owed on that request unless a manager brings it back.
+
+### Corrections
+A correction strikes out a request's entry, which reopens the request, and then records it again. These hold however many times that's done.
+- Revisions that were issued after a request was first recorded don't free its repeats, so long as the new entry names the revision that it was quoted under. Naming another makes them design changes.
+- While it's reopened, its strip and cost show those repeats, but it adds nothing to the totals.
+- Its new charge takes the standing that its last charge had, even if a recording in between had no charge. The one exception is an upheld charge that gains a point, even in place of another. That becomes an ordinary charge, which the firm may dispute afresh.
 
 ### The record
 - A revision is never changed or taken back.
@@ -50,7 +56,7 @@ Nobody gets in without an invitation, and a foreman who has no firm sees nothing
 - A foreman can send or change up to 500 requests in any 24 hours.
 - A firm can't ask for a stake that one of its open requests already asks for.
 - Saving a change to a waiting request sorts and prices it afresh, even if nothing was edited. Otherwise it keeps the price that it was sent at.
-- If a revision is issued before a request is recorded, or the crew works from an older one, its repeats become design changes and are free. A later revision leaves a charge alone.
+- If a revision is issued before a request is first recorded, or the crew works from an older one, its repeats become design changes and are free. A later revision leaves a charge alone.
 - Stakes that are set after a request was sent or last changed don't alter its strip. An entry that's written later only counts if its day had by then ended everywhere.
 - Striking an entry frees the open requests that rested on it. If it's written again for such an earlier day, their repeats come back, up to what was quoted.
 - An open request warns of its stakes that have been set since it was sent. Only the crew and the manager are told of those that were set again.
@@ -59,7 +65,8 @@ Nobody gets in without an invitation, and a foreman who has no firm sees nothing
 - The crew can decline a request even after accepting it, with a reason.
 - Stakes that the chief records without a request are free, and count as history.
 - A charge is owed, even while it's disputed, unless it's waived. A waived one still counts toward its firm's repeats.
-- A charge can be disputed once. The manager can waive any charge, and bring back a waived one.
+- A charge can be disputed once, unless a correction adds a point after it's upheld. The manager can waive any charge, and bring back a waived one.
+- A ruling that an earlier release lost in a correction stays lost until the request is next corrected. A waiver then comes back. So does a dispute or an upholding, if the request has had no charge under this release.
 - A charge belongs to the month in which its stakes were set.
 - A request can't be needed on a past day. Its stakes can't be recorded for a future day, or one before it was sent or last changed. Any date that's today somewhere counts as today.
 - Subcontractors and kinds of stake can be renamed, but not removed.

@@ -112,17 +112,21 @@ fn outcome(db: State, request: Request) -> Outcome? {
 fn count_set_meanwhile(db: State, viewer: Viewer, request: Request, strip: Strip) -> Int {
   if not request.status.is_open { return 0 }
   afresh = db.quote(request.order.kind_id, request.order.run) else panic("kinds aren't removed")
-  first_set = afresh.strip.count(:repeat) - strip.count(:repeat)
-  if not viewer.allowed().has(:see_every_firm) { return first_set }
-  first_set + count_replaced(db, request, strip)
+
+  // A reopened request's repeats can be from older drawings than these.
+  is_current = request.quote.revision == afresh.revision
+  first_set = sorting.repeats_set(afresh.strip, [])
+    .filter(point => not (is_current and strip.class_at(point) == :repeat))
+  if not viewer.allowed().has(:see_every_firm) { return first_set.size }
+  Set.of(first_set + replaced(db, request, strip)).size
 }
 
-fn count_replaced(db: State, request: Request, strip: Strip) -> Int {
+fn replaced(db: State, request: Request, strip: Strip) -> List<Point> {
   kind_id = request.order.kind_id
   since = db.entries(kind_id)
     .filter(((number, entry)) => not entry.is_before(number, request.cutoff))
     .map(((_, entry)) => entry.staking)
-  sorting.repeats_set(strip, []).count(point => {
-    sorting.classify(since, kind_id, point, db.current_revision()) == :repeat
+  sorting.repeats_set(strip, []).filter(point => {
+    sorting.classify(since, kind_id, point, request.quote.revision) == :repeat
   })
 }

@@ -2,13 +2,14 @@
 import calls { Seen }
 import server/backend { Tx, User }
 import server/private_rows { Private }
-import ../share/orders { Explanation, Order, Quote, Status }
+import ../share/orders { Explanation, Order, Status }
 import ../share/points { Point }
 import ./access
 import ./book { FieldNotes }
+import ./corrections
 import ./requests { Asked }
 import ./sorting { Staking }
-import ./state { Charge, Cutoff, Entry, Request, State, Work }
+import ./state { Charge, Entry, Request, State, Work }
 import ../share/classes { Strip }
 
 const changed = "The foreman has just changed this request. Look it over, and try again."
@@ -54,7 +55,7 @@ export mutation record(
   book.check_notes(db, notes, tx.now)
 
   staking = staking_for(request.order, skipped, notes.revision)
-  (strip, charge) = assess(db, request.quote, request.cutoff, staking)
+  (strip, charge) = assess(db, id, request, staking)
   if not charge.points.is_empty() { db.charges.insert(id, Private(firm_id, charge)) }
 
   entry = Entry {
@@ -66,31 +67,33 @@ export mutation record(
     cutoff: request.cutoff,
   }
 
+  request.first_recorded_under = db.revision_for(request)
   request.work = Work { entry: db.add_entry(entry), strip }
   request.status = :staked
   request.log(:staked, tx, notes.note)
   db.requests.put(id, Private(firm_id, request))
 }
 
-// Sorts a request's points for the last time, and works out what its firm pays.
-fn assess(db: State, quote: Quote, cutoff: Cutoff?, staking: Staking) -> (Strip, Charge) {
-  require staking.run == quote.strip.run
+// Sorts a request's points as they were set, and works out what its firm pays.
+fn assess(db: State, id: Str, request: Request, staking: Staking) -> (Strip, Charge) {
+  require staking.run == request.quote.strip.run
   claim every point in result.1.points {
     staking.did_set(staking.kind_id, point)
-      and quote.strip.class_at(point) == :repeat
+      and request.quote.strip.class_at(point) == :repeat
       and sorting.classify(
-        db.history_before(staking.kind_id, cutoff),
+        db.history_before(staking.kind_id, request.cutoff),
         staking.kind_id,
         point,
-        db.current_revision(),
+        db.revision_for(request),
       ) == :repeat
   }
 
   Staking { kind_id, revision, skipped, .. } = staking
-  history = db.history_before(kind_id, cutoff)
-  strip = sorting.sort_again(quote, history, kind_id, db.current_revision(), revision)
-  charge = Charge { points: sorting.repeats_set(strip, skipped), price: quote.price }
-  (strip, charge)
+  history = db.history_before(kind_id, request.cutoff)
+  strip = sorting.sort_again(request.quote, history, kind_id, db.revision_for(request), revision)
+  points = sorting.repeats_set(strip, skipped)
+  standing = corrections.standing_for(db, id, request, points)
+  (strip, Charge { points, price: request.quote.price, standing })
 }
 
 fn check_can_record(request: Request, notes: FieldNotes) {

@@ -3,10 +3,11 @@
 import server/private_rows { Private }
 import server/saved_state { Tx }
 import ../share/orders { Status }
+import ./corrections
 import ./dates
 import ./roles { Role }
 import ./sorting { Staking }
-import ./state { Entry, Request, State }
+import ./state { Entry, PastCharge, Request, State }
 
 pub fn names_are_own(before: State, after: State, tx: Tx) -> Bool {
   tx.role >= Role.manager.rank()
@@ -128,13 +129,14 @@ pub fn cutoffs_are_right(before: State, after: State, tx: Tx) -> Bool {
 }
 
 pub fn final_strips_are_right(before: State, after: State) -> Bool {
-  after.requests.all_changes(before.requests, (_, _, new_row) => {
+  after.requests.all_changes(before.requests, (_, old_row, new_row) => {
     row = new_row else return true
     Request { order, quote, cutoff, status: :staked, work: some(work), .. } =
       opened(row) else return true
+    revision = before.revision_for(opened(old_row else return false))
     used = after.book.get(work.entry)?.staking.revision else return false
     history = before.history_before(order.kind_id, cutoff)
-    work.strip == sorting.sort_again(quote, history, order.kind_id, before.current_revision(), used)
+    work.strip == sorting.sort_again(quote, history, order.kind_id, revision, used)
   })
 }
 
@@ -156,11 +158,12 @@ pub fn charges_are_earned(before: State, after: State) -> Bool {
     Request { order, work, cutoff, .. } = opened(asked)
     entry = after.book.get(work?.entry else return false) else return false
     history = before.history_before(order.kind_id, cutoff)
+    revision = before.revision_for(opened(before.requests.get(id) else return false))
     is_for_request = row.owner == asked.owner and entry.request_id == id
     is_for_request and opened(row).points.all(point => {
       order.run.has(point)
         and entry.staking.did_set(order.kind_id, point)
-        and sorting.classify(history, order.kind_id, point, before.current_revision()) == :repeat
+        and sorting.classify(history, order.kind_id, point, revision) == :repeat
     })
   })
 }
@@ -197,11 +200,11 @@ fn is_entry_struck(before: State, after: State, request_id: Str) -> Bool {
 pub fn charges_move_in_order(before: State, after: State, tx: Tx) -> Bool {
   after.charges.all_changes(before.charges, (_, old_row, new_row) => {
     row = new_row else return true
-    was = old_row.map(it => opened(it).standing)
+    was = old_row.map(it => opened(it).standing) else return tx.role == Role.crew_chief.rank()
     match opened(row).standing {
-      :charged => was is none and tx.role == Role.crew_chief.rank()
+      :charged => false
       :disputed => was == :charged and before.employers.get(tx.user_id) == row.owner
-      :upheld | :waived => was is not none and tx.role == Role.manager.rank()
+      :upheld | :waived => tx.role == Role.manager.rank()
     }
   })
 }
@@ -213,6 +216,33 @@ pub fn waivers_last(before: State, after: State) -> Bool {
     row = new_row else return true
     asked = before.requests.get(id) else return false
     opened(row).standing is :waived or not opened(asked).is_waived()
+  })
+}
+
+// Only a recording sets the one, and only the loss of a charge sets the other.
+pub fn requests_keep_past(before: State, after: State) -> Bool {
+  after.requests.all_changes(before.requests, (id, old_row, new_row) => {
+    Request { status, first_recorded_under, last_charge, .. } = opened(new_row else return true)
+    previous = old_row else return first_recorded_under is none and last_charge is none
+    was = opened(previous)
+    has_revision = first_recorded_under
+      == if status is :staked { before.revision_for(was) } else { was.first_recorded_under }
+
+    has_revision
+      and if before.charges.get(id) is some(lost) and not after.charges.has(id) {
+        last_charge == PastCharge { points: opened(lost).points, standing: opened(lost).standing }
+      } else {
+        last_charge == was.last_charge
+      }
+  })
+}
+
+pub fn standings_carry_over(before: State, after: State) -> Bool {
+  after.charges.all_changes(before.charges, (id, old_row, new_row) => {
+    if old_row is not none { return true }
+    charge = opened(new_row else return true)
+    asked = before.requests.get(id) else return false
+    charge.standing == corrections.standing_for(before, id, opened(asked), charge.points)
   })
 }
 

@@ -202,7 +202,7 @@ fn saved(db: State) -> Request {
 
 // Records the request's stakes, apart from point 3. That leaves 2 as the only repeat to charge.
 fn record(edit db: State, classes: List<Class> = [:repeat, :repeat, :new, :new]) {
-  var request = Request { ..saved(db), status: :staked }
+  var request = Request { ..saved(db), status: :staked, first_recorded_under: 1 }
   staking = Staking { kind_id: "slope", revision: 1, run: request.order.run, skipped: [3] }
   number = db.add_entry(state.Entry { ..entry(), staking, request_id: "r", cutoff: request.cutoff })
   request.work = state.Work { entry: number, strip: Strip { run: request.order.run, classes } }
@@ -384,7 +384,9 @@ test "a staked request and its entry name each other" {
   rule = "a staked request and its entry name each other"
   accepted = job_with(:accepted)
   stray = Entry { ..entry(), request_id: "r", cutoff: accepted.cutoff(noon(2)) }
-  expect broken_by(:crew_chief, accepted, db => put_request(edit db, :staked)) == rule
+  unentered =
+    Private("apex", Request { ..saved(accepted), status: :staked, first_recorded_under: 1 })
+  expect broken_by(:crew_chief, accepted, db => db.requests.put("r", unentered)) == rule
   expect broken_by(:crew_chief, accepted, db => db.book.put(2, stray)) == rule
   expect broken_by(:crew_chief, charged_job(), db => db.book.put(3, stray)) == rule
   expect broken_by(:crew_chief, charged_job(), db => strike_out(edit db, 2)) == rule
@@ -399,7 +401,56 @@ test "a staked request and its entry name each other" {
 }
 
 fn reopen(edit db: State) {
-  db.requests.put("r", job_with(:accepted).requests.get("r") else panic("it has that request"))
+  db.requests.put("r", Private("apex", Request { ..saved(db), status: :accepted, work: none }))
+}
+
+fn remove_charge(edit db: State, kept: PastCharge?) {
+  db.requests.put("r", Private("apex", Request { ..saved(db), last_charge: kept }))
+  db.charges.remove("r")
+}
+
+test "a request keeps its first recording's revision, and its last charge" {
+  rule = "a request keeps its first recording's revision, and its last charge"
+  kept: PastCharge? = each(
+    none,
+    some(PastCharge { points: [2], standing: :charged }),
+    some(PastCharge { points: [2, 3], standing: :upheld }),
+  )
+  broken = broken_by(:crew_chief, charged_job(:upheld), db => {
+    strike_out(edit db, 2)
+    reopen(edit db)
+    remove_charge(edit db, kept)
+  })
+
+  expect broken == rule
+  revision: Int? = each(none, some(2))
+  expect recording_with(db => {
+    put_charge(edit db)
+    db.requests.put("r", Private("apex", Request { ..saved(db), first_recorded_under: revision }))
+  }) == rule
+}
+
+test "a new charge stands as its request's last one did" {
+  (last, right): (PastCharge?, Standing) = each(
+    (none, Standing.charged),
+    (some(PastCharge { points: [3], standing: :disputed }), Standing.disputed),
+    (some(PastCharge { points: [2, 3], standing: :upheld }), Standing.upheld),
+    (some(PastCharge { points: [3], standing: :upheld }), Standing.charged),
+  )
+  var before = job_with(:accepted)
+  remove_charge(edit before, last)
+  for standing in Standing.all {
+    broken = broken_by(:crew_chief, before, db => {
+      record(edit db)
+      put_charge(edit db, standing: standing)
+    })
+
+    expect if standing == right {
+      broken is none
+    } else {
+      broken == "a new charge stands as its request's last one did"
+    }
+  }
 }
 
 test "every repeat that's due is charged, and no charge outlasts its entry" {
@@ -410,7 +461,9 @@ test "every repeat that's due is charged, and no charge outlasts its entry" {
   broken = broken_by(:crew_chief, charged_job(), db => {
     strike_out(edit db, 2)
     reopen(edit db)
-    if is_removed { db.charges.remove("r") }
+    if is_removed {
+      remove_charge(edit db, PastCharge { points: [2], standing: :charged })
+    }
   })
 
   expect if is_removed { broken is none } else { broken == rule }

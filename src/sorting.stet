@@ -48,7 +48,8 @@ pub fn sort(history: [Staking], kind_id: Str, run: Run, current_revision: Int) -
 }
 
 // Sorts a quoted run again, since the book may have been corrected, or drawings issued, meanwhile.
-// `used_revision` is the one that the crew works from.
+// `used_revision` is the one that the crew works from. For a correction, `current_revision` is the
+// one that was current at the first recording.
 pub fn sort_again(
   quote: Quote,
   history: [Staking],

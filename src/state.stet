@@ -68,7 +68,11 @@ pub fn Event.new(step: Step, tx: saved_state.Tx, note: Str) -> Event {
 // A staked request's entry in the field book, and how its points were finally sorted.
 pub data Work { entry: Int, strip: Strip }
 
-// Each firm's requests are numbered from 1.
+// What's kept of a charge when its entry is struck out.
+pub data PastCharge { points: List<Point>, standing: Standing }
+
+// Each firm's requests are numbered from 1. `first_recorded_under` is the revision that was current
+// then, whichever one the crew used.
 pub data Request {
   number: Int,
   order: Order,
@@ -77,6 +81,8 @@ pub data Request {
   work: Work? = none,
   events: List<Event> = [],
   cutoff: Cutoff? = none,
+  first_recorded_under: Int? = none,
+  last_charge: PastCharge? = none,
 } where quote.strip.run == order.run
 
 pub fn Request.log(edit self, step: Step, tx: saved_state.Tx, note: Str = "") {
@@ -144,6 +150,22 @@ pub State is store.Tables
 
 // This is 0 until the first revision is issued.
 pub fn State.current_revision(self) -> Int { @revisions.size() }
+
+// The revision that a request is sorted under. That's the current one until it's first recorded,
+// and stays the same through any corrections.
+pub fn State.revision_for(self, request: Request) -> Int {
+  claim if request.first_recorded_under is some(revision) {
+    result == revision
+  } else if every event in request.events { event.step is not :staked } {
+    result == @revisions.size()
+  }
+
+  if request.first_recorded_under is some(revision) { return revision }
+  first = request.events.first_where(event => event.step is :staked) else return @current_revision()
+
+  // An earlier release recorded it, and only saved when.
+  @revisions.all().values().count(revision => revision.issued_at <= first.at)
+}
 
 pub fn State.name_of(self, user_id: Str) -> UserName { @names.get(user_id) else "Someone" }
 
@@ -278,7 +300,7 @@ pub fn State.strip_of(self, request: Request) -> Strip {
   }
 
   if not request.status.is_open { return request.work?.strip else request.quote.strip }
-  (kind_id, revision) = (request.order.kind_id, @current_revision())
+  (kind_id, revision) = (request.order.kind_id, @revision_for(request))
   history = @history_before(kind_id, request.cutoff)
   sorting.sort_again(request.quote, history, kind_id, revision, revision)
 }
@@ -288,10 +310,10 @@ pub fn State.strip_of(self, request: Request) -> Strip {
 spec fn State.class_today(self, request: Request, point: Int) -> Class {
   (kind_id, quoted) = (request.order.kind_id, request.quote.strip.class_at(point))
   history = @history_before(kind_id, request.cutoff)
-  today = sorting.classify(history, kind_id, point, @revisions.size())
+  today = sorting.classify(history, kind_id, point, @revision_for(request))
   if today != :repeat { return today }
   if quoted == :new { return :new }
-  is_same_design = request.quote.revision == @revisions.size()
+  is_same_design = request.quote.revision == @revision_for(request)
   if quoted == :repeat and is_same_design { :repeat } else { :redesigned }
 }
 
@@ -437,6 +459,18 @@ pub State is saved_state.Stored {
       rules.waivers_last(before, after),
     )
     proved require waivers
+
+    pasts = tx.keeps_rule(
+      "a request keeps its first recording's revision, and its last charge",
+      rules.requests_keep_past(before, after),
+    )
+    proved require pasts
+
+    standings = tx.keeps_rule(
+      "a new charge stands as its request's last one did",
+      rules.standings_carry_over(before, after),
+    )
+    proved require standings
 
     bases = tx.keeps_rule(
       "an entry that a charge rests on isn't struck",

@@ -7,9 +7,9 @@ import ../share/points { Point }
 import ./access { Viewer }
 import ./rules
 import ./sorting { Staking }
-import ./state { Charge, Entry, Event, State }
+import ./state { Charge, Entry, Event, PastCharge, State }
 
-// If the entry was for a request, that loses its charge and can be recorded again.
+// If the entry was for a request, that has no charge until it's recorded again.
 export mutation strike(user: User, edit db: State, edit tx: Tx, number: Int, why: Explanation) {
   claim if succeeds and (old db).book.row(number) is some(struck) {
     rules.later_charges_stand(db, number, struck.staking)
@@ -52,7 +52,12 @@ fn reopen(edit db: State, viewer: Viewer, id: Str, number: Int, event: Event) {
   var (firm_id, request) = viewer.request(db, id)
   if request.work?.entry != number { panic("an entry and its request name each other") }
   if request.status is not :staked { panic("only a staked request has an entry") }
-  request.events += (viewer.charge(db, id)?.events else []) + [event]
+  if viewer.charge(db, id) is some(charge) {
+    request.events += charge.events
+    request.last_charge = PastCharge { points: charge.points, standing: charge.standing }
+  }
+
+  request.events.push(event)
   request.status = :accepted
   request.work = none
   db.requests.put(id, Private(firm_id, request))
