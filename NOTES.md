@@ -61,6 +61,7 @@ A correction strikes out a request's entry, which reopens the request, and then 
 - Striking an entry frees the open requests that rested on it. If it's written again for such an earlier day, their repeats come back, up to what was quoted.
 - An open request warns of its stakes that have been set since it was sent. Only the crew and the manager are told of those that were set again.
 - Recording closes a request. Skipped points are neither charged nor counted as set, and have to be asked for again.
+- The Record screen suggests the current revision, or for a correction, the one that was current at the first recording.
 - A record that's half made stays on the chief's device until it's saved, canceled or discarded.
 - The crew can decline a request even after accepting it, with a reason.
 - Stakes that the chief records without a request are free, and count as history.

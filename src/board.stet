@@ -28,10 +28,12 @@ pub data LoggedEvent { step: Step, person: Text, at: Moment, note: Text }
 // What the crew did for a staked request.
 pub data Outcome { set_on: time.Date, revision: Text, skipped: List<Point> }
 
+// `revision` is the one that the request is sorted under.
 pub data Detail {
   summary: Summary,
   strip: Strip,
   reasons: List<Reason>,
+  revision: Int,
   price: Usd,
   outcome: Outcome?,
   bill: Bill?,
@@ -65,6 +67,7 @@ export query detail(user: User, db: State, id: Text) -> Detail {
     ),
     set_meanwhile: count_set_meanwhile(db, viewer, request, strip),
     strip,
+    revision: db.revision_for(request),
     price: request.quote.price,
     outcome: outcome(db, request),
     bill: charge.map(it => disputes.bill_for(id, it)),

@@ -161,6 +161,24 @@ test "a correction doesn't bring back repeats that a revision freed before the f
   })
 }
 
+test "a chief who only mends a note after a revision leaves the charge as it was" with test_tabs {
+  play(() => {
+    site = Cast()
+    site.preset(100, 104)
+    id = site.stake(site.rita, 100, 104)
+    site.issue_rev_b()
+    strike_last(site)
+    tab = site.chief.open_tab("/requests/{id}/record")
+    expect tab.texts(css("form .alert")) == [
+      "This was first recorded while Rev A was current. Nobody is charged for stakes from any other revision.",
+    ]
+    tab.type("Note", "By the culvert")
+    tab.click("Record")
+    expect tab.is_visible("The crew set 5 of 5 from Rev A on Mar 1, 2027.")
+    expect tab.is_visible("Ridge Grading pays $100.00")
+  })
+}
+
 test "a waiver that crosses a correction is either refused or kept" {
   play(() => {
     site = Cast()

@@ -8,7 +8,7 @@ import /src/job { ListedRevision, Setup }
 import ./layout { Field, FormButtons, FormDialog }
 
 pub view EntryForm(setup: Setup, on.close) {
-  var suggested = suggested_notes(setup.revisions, Clock.now())
+  var suggested = suggested_notes(setup.revisions.size, Clock.now())
   var draft = Draft<FieldNotes>.blank().preset((edit new) => new.set(@suggested))
 
   // The draft goes to the first parameter, and the named fields to the rest.
@@ -43,15 +43,16 @@ pub view EntryForm(setup: Setup, on.close) {
 }
 
 // Keep this in a var, so that the choice stays put if a revision is issued while the form is open.
-pub fn suggested_notes(revisions: [ListedRevision], now: Moment) -> FieldNotes {
-  FieldNotes {
-    revision: revisions.size,
-    set_on: locale.local_date(now) else time.date(now),
-    note: "",
-  }
+pub fn suggested_notes(revision: Int, now: Moment) -> FieldNotes {
+  FieldNotes { revision, set_on: locale.local_date(now) else time.date(now), note: "" }
 }
 
-pub view NotesFields(edit notes: Draft<FieldNotes>, revisions: List<ListedRevision>) {
+// `sorted_under` is the revision that a request's repeats go by, if these notes are for a request.
+pub view NotesFields(
+  edit notes: Draft<FieldNotes>,
+  revisions: List<ListedRevision>,
+  sorted_under: Int? = none,
+) {
   <div class="fields">
     <label>
       "Revision used"
@@ -61,7 +62,12 @@ pub view NotesFields(edit notes: Draft<FieldNotes>, revisions: List<ListedRevisi
     </label>
     <Field label="Set on" type="date" value={edit @notes.set_on} required/>
   </div>
-  if revisions.first() is some(current) and @notes.revision.value() != current.number {
+  if revisions.first_where(it => it.number == sorted_under) is some(own)
+      and own.number < revisions.size {
+    <p class="alert warning">
+      "This was first recorded while {own.name} was current. Nobody is charged for stakes from any other revision."
+    </p>
+  } else if revisions.first() is some(current) and @notes.revision.value() != current.number {
     <p class="alert warning">
       "The current revision is {current.name}. Nobody is charged for stakes from an older one."
     </p>

@@ -115,7 +115,7 @@ view StrikeButton(row: Row) {
   >
     "It stays in the book, but its stakes no longer count as set."
     if row.request_id is not none {
-      " Its request is reopened for you to record again, and loses its charge and any ruling on that."
+      " Its request is reopened for you to record again, and has no charge until you do. Any dispute or ruling carries over."
     }
   </ExplainedButton>
 }

@@ -24,7 +24,7 @@ view RecordScreen(id: Text) at "/requests/{id}/record" in Shell {
     <p>"{@request.kind} {@request.order.run.label()}, for {@request.firm} #{@request.number}"</p>
   </hgroup>
   if @detail.offers.has(:record) {
-    <RecordForm id={id} strip={@detail.strip} revisions={@setup.revisions}/>
+    <RecordForm id={id} strip={@detail.strip} revision={@detail.revision} revisions={@setup.revisions}/>
   } else {
     <p class="alert">
       "This request is {@request.status.name}. A crew chief records one after accepting it. "
@@ -36,11 +36,11 @@ view RecordScreen(id: Text) at "/requests/{id}/record" in Shell {
 // All that the chief enters, so that it's kept if their phone reloads the page.
 data Trip { reached: Run, tapped: List<Point>, notes: FieldNotes }
 
-view RecordForm(id: Text, strip: Strip, revisions: List<ListedRevision>) {
+view RecordForm(id: Text, strip: Strip, revision: Int, revisions: List<ListedRevision>) {
   var suggested = Trip {
     reached: strip.run,
     tapped: [],
-    notes: suggested_notes(revisions, Clock.now()),
+    notes: suggested_notes(revision, Clock.now()),
   }
 
   var draft = Draft<Trip>.blank().preset((edit new) => new.set(@suggested))
@@ -82,7 +82,7 @@ view RecordForm(id: Text, strip: Strip, revisions: List<ListedRevision>) {
     </hgroup>
     <StakePicker strip={strip} skipped={@skipped} on.toggle={toggle(value)}/>
     <Ends run={strip.run} reached={@reached} on.move={@draft.reached.set(value)}/>
-    <NotesFields notes={edit @draft.notes} revisions={revisions}/>
+    <NotesFields notes={edit @draft.notes} revisions={revisions} sorted_under={revision}/>
     <drafts.Autosave name="record"/>
     <footer>
       <button
