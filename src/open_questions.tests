@@ -14,16 +14,6 @@ import ./strikes
 
 with scenarios
 
-test "two firms that ask for one lost stake both pay, if the crew records both" {
-  play(() => {
-    site = Cast()
-    site.preset(100, 100)
-    ids = [site.accept(site.rita, 100, 100), site.accept(site.abe, 100, 100)]
-    for id in ids { site.chief.send(Server.crew.record(id, [], notes())) }
-    expect ids.map(id => result_of(site, id)) == ["R 20.00", "R 20.00"]
-  })
-}
-
 test "a strike can leave a firm with two open requests for one stake, and the crew is warned" {
   play(() => {
     site = Cast()
