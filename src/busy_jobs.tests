@@ -91,9 +91,16 @@ fn draw_correction(edit rng: random.Rng, model: Ledger) -> List<Move> {
   }
 
   if rng.below(6) == 0 { moves.push(:revise) }
-  skipped = ticket.stakes.points().filter(_ => rng.below(4) == 0)
   revision = if rng.below(4) == 0 { model.revision } else { ticket.revision }
-  moves + [:strike(trip), :record(at, skipped, revision, 3)]
+  moves + [:strike(trip), draw_record(edit rng, model, at, revision)]
+}
+
+// The chief skips one point in four, and confirms three in four of any that have been replaced.
+fn draw_record(edit rng: random.Rng, model: Ledger, at: Int, revision: Int) -> Move {
+  points = model.tickets[at].stakes.points()
+  (skipped, confirmed) =
+    (points.filter(_ => rng.below(4) == 0), points.filter(_ => rng.below(4) > 0))
+  :record(at, skipped, revision, 2 + rng.below(2), confirmed)
 }
 
 // Most stakes are of one kind, on a short stretch of road, so that requests often meet.
@@ -109,8 +116,7 @@ fn try_to_draw(edit rng: random.Rng, model: Ledger) -> Move? {
     52 => :decline(try pick(edit rng, model, it => it.is_open()))
     53..=80 => {
       at = try pick(edit rng, model, it => it.status is :accepted)
-      skipped = model.tickets[at].stakes.points().filter(_ => rng.below(4) == 0)
-      :record(at, skipped, revision, 2 + rng.below(2))
+      draw_record(edit rng, model, at, revision)
     }
     81..=83 => :preset(stakes, revision, model.trips.size % 2 == 0)
     84..=88 if not model.trips.is_empty() =>
@@ -140,6 +146,9 @@ type Awkward =
   | charged_at_old_price
   | repeat_becomes_free
   | repeat_is_skipped
+  | replacement_is_unconfirmed
+  | replacement_is_skipped
+  | replacement_is_charged
   | struck_repeat_is_set_later
   | ruling_is_struck
   | waiver_is_kept
@@ -172,11 +181,21 @@ fn is_met(case: Awkward, before: Ledger, move: Move, after: Ledger) -> Bool {
       open.any(a => open.any(b => a.firm != b.firm and a.stakes.meets(b.stakes)))
     :change_alters_cost =>
       move is :change(at, _) and before.cost(before.tickets[at]) != after.cost(after.tickets[at])
-    :charged_at_old_price => move is :record(at, _, _, _)
+    :charged_at_old_price => move is :record(at, _, _, _, _)
       and after.tickets[at].owed() > 0
       and after.tickets[at].cents != after.price_of(after.tickets[at].stakes.kind)
     :repeat_becomes_free => staked.any(it => it.quoted.has('R') and not it.final.has('R'))
     :repeat_is_skipped => owing.any(it => it.final.bytes.count(c => c == 'R') > it.charged.size)
+    :replacement_is_unconfirmed => move is :record(at, skipped, _, _, confirmed)
+      and before.tickets[at].status is :accepted
+      and before.replaced(before.tickets[at])
+        .any(it => not skipped.has(it) and not confirmed.has(it))
+    :replacement_is_skipped => move is :record(at, skipped, _, _, confirmed)
+      and after != before
+      and before.replaced(before.tickets[at]).any(it => skipped.has(it) and not confirmed.has(it))
+    :replacement_is_charged => move is :record(at, _, _, _, _)
+      and after != before
+      and before.replaced(before.tickets[at]).any(it => after.tickets[at].charged.has(it))
     :struck_repeat_is_set_later => open.any(it => after.has_only_later_reason(it))
     :ruling_is_struck => move is :strike(at)
       and after != before
@@ -185,7 +204,7 @@ fn is_met(case: Awkward, before: Ledger, move: Move, after: Ledger) -> Bool {
     :waiver_is_kept => is_charged_again(move, after, :waived, :waived)
     :upheld_is_kept => is_charged_again(move, after, :upheld, :upheld)
     :upheld_gains_point => is_charged_again(move, after, :upheld, :charged)
-    :charged_again_after_revision => move is :record(at, _, _, _)
+    :charged_again_after_revision => move is :record(at, _, _, _, _)
       and after != before
       and after.tickets[at].standing is not none
       and after.tickets[at].revision < after.revision
@@ -197,7 +216,7 @@ fn is_met(case: Awkward, before: Ledger, move: Move, after: Ledger) -> Bool {
 }
 
 fn is_charged_again(move: Move, after: Ledger, was: Ruling, now: Ruling) -> Bool {
-  :record(at, _, _, _) = move else return false
+  :record(at, _, _, _, _) = move else return false
   after.tickets[at].lost.last()?.1 == was and after.tickets[at].standing == now
 }
 
@@ -224,7 +243,7 @@ fn Job.send(edit self, move: Move) {
     :withdraw(at) => @owner(at).send(Server.requests.withdraw(@seen(at)))
     :accept(at) => chief.send(Server.crew.accept(@seen(at)))
     :decline(at) => chief.send(Server.crew.decline(@seen(at), "No"))
-    :record(at, skipped, revision, month) => chief.send(
+    :record(at, skipped, revision, month, _) => chief.send(
       Server.crew.record(@ids[at], skipped.map(it => Point(it)), notes(revision, day_in(month)))
     )
     :preset(stakes, revision, is_old) => {

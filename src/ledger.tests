@@ -50,7 +50,7 @@ pub type Move =
   | withdraw(ticket: Int)
   | accept(ticket: Int)
   | decline(ticket: Int)
-  | record(ticket: Int, skipped: List<Int>, revision: Int, month: Int)
+  | record(ticket: Int, skipped: List<Int>, revision: Int, month: Int, confirmed: List<Int>)
   | preset(stakes: Stakes, revision: Int, is_old: Bool)
   | strike(trip: Int)
   | revise
@@ -69,7 +69,10 @@ pub fn Ledger.make(edit self, move: Move) -> Bool {
     :withdraw(at) => return @advance(at, [:waiting], :withdrawn)
     :accept(at) => return @advance(at, [:waiting], :accepted)
     :decline(at) => return @advance(at, [:waiting, :accepted], :declined)
-    :record(at, skipped, revision, month) => return @record(at, skipped, revision, month)
+    :record(at, skipped, revision, month, confirmed) => {
+      if not @replaced(@tickets[at]).all(it => skipped.has(it) or confirmed.has(it)) { return false }
+      return @record(at, skipped, revision, month)
+    }
     :preset(stakes, revision, is_old) => @trips.push(Trip {
       kind: stakes.kind,
       revision,
@@ -223,17 +226,24 @@ pub fn Ledger.strip(self, ticket: Ticket) -> Text {
   }
 }
 
+// The repeats that have been set again since an open ticket was sent or last changed.
+pub fn Ledger.replaced(self, ticket: Ticket) -> List<Int> {
+  (strip, since) = (@strip(ticket), @trips[ticket.trips_before..].filter(trip => not trip.is_old))
+  ticket.stakes.points().filter(point => {
+    strip[point - ticket.stakes.first] == 'R'
+      and letter(since, ticket.stakes.kind, point, ticket.revision) == "R"
+  })
+}
+
 // How many of an open ticket's stakes may no longer be needed. A foreman isn't told of those that
 // were set again, since they're some firm's repeats.
 pub fn Ledger.set_meanwhile(self, ticket: Ticket, is_foreman: Bool) -> Int {
-  (strip, kind) = (@strip(ticket), ticket.stakes.kind)
-  since = @trips[ticket.trips_before..].filter(trip => not trip.is_old)
+  (strip, kind, replaced) = (@strip(ticket), ticket.stakes.kind, @replaced(ticket))
   ticket.stakes.points().count(point => {
     is_repeat = strip[point - ticket.stakes.first] == 'R'
-    was_set_again = is_repeat and letter(since, kind, point, ticket.revision) == "R"
     was_first_set = letter(@trips, kind, point, @revision) == "R"
       and not (is_repeat and ticket.revision == @revision)
-    was_first_set or (was_set_again and not is_foreman)
+    was_first_set or (replaced.has(point) and not is_foreman)
   })
 }
 
