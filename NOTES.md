@@ -4,7 +4,6 @@
 - **Does a revision cover the whole job?** The spec speaks of "the current revision", so there is one for the whole road. A revision that only moves a drain therefore makes the next stake of every kind, at every point, a design change. That errs toward not charging.
 - **Who pays when one firm destroys another's stakes?** The spec totals repeats by subcontractor, and the app can't know who ran a stake over. The firm that asks is charged. It can dispute that, and the project manager can waive it, but can't move it to another firm.
 - **When is a point's class decided?** History can change between asking and staking. A point is only charged if it was a repeat at both times. So if two firms ask for the same new stake and the crew sets it twice, neither pays. Nor does anyone pay for a repeat that's set just before a revision and recorded after it.
-- **Should one lost stake ever be charged twice?** If two firms ask for it and the chief records both requests, both pay. So does one firm, twice, if a strike reopens its request after it has asked again. The chief is warned on the second request, and can skip the point or decline. The second could be made free, but its firm could then tell that another had a repeat.
 - **Does a foreman agree to a total, or to each point?** Only the total is checked when a request is sent. If the book or the price changed after their form was drawn, its repeats can be other points, or more of them, at no more cost. The alternative is to refuse any request whose strip has changed.
 - **Should a request's history keep people's names as they were?** It shows today's. Anyone can change their own, even to someone else's, and so seem not to have asked or disputed. Names could be left to the manager.
 
@@ -37,6 +36,7 @@ Nobody gets in without an invitation, and a foreman who has no firm sees nothing
 - A firm never pays more than its foreman was shown when they sent the request, or for a point that was free on the strip that was saved then.
 - Every repeat on a staked request's strip is charged, unless the crew skipped it.
 - A request has at most one charge, whose points and price never change. It only goes if its entry in the field book is struck out.
+- A request can't be recorded while any of its repeats has been replaced since it was sent or last changed, until the chief marks each as not set or confirms that it was set a separate time. A confirmed one is charged as usual. The Record screen names them, and foremen are told nothing of the replacement or the confirmation.
 - Once the manager has waived a request's charge, nothing is owed on that request unless a manager brings it back.
 
 ### Corrections
@@ -60,6 +60,7 @@ A correction strikes out a request's entry, which reopens the request, and then 
 - Stakes that are set after a request was sent or last changed don't alter its strip. An entry that's written later only counts if its day had by then ended everywhere.
 - Striking an entry frees the open requests that rested on it. If it's written again for such an earlier day, their repeats come back, up to what was quoted.
 - An open request warns of its stakes that have been set since it was sent. Only the crew and the manager are told of those that were set again.
+- A repeat has been replaced if an entry that stands set it from the revision that the request was quoted under. A confirmation lapses if it's replaced once more, and a correction has to confirm it again.
 - Recording closes a request. Skipped points are neither charged nor counted as set, and have to be asked for again.
 - The Record screen suggests the current revision, or for a correction, the one that was current at the first recording.
 - A record that's half made stays on the chief's device until it's saved, canceled or discarded.

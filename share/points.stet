@@ -27,3 +27,19 @@ pub fn Run.label(self) -> Text {
 }
 
 expect Run { first: 7, last: 7 }.label() == "7" and Run { first: 7, last: 9 }.size() == 3
+
+// Names points that are in order, with each stretch of neighbors as a run.
+pub fn label_all(points: [Point]) -> Text {
+  var runs = List<Run>()
+  for point in points {
+    if runs.last()?.last == point - 1 {
+      runs[runs.size - 1].last = point
+    } else {
+      runs.push(Run { first: point, last: point })
+    }
+  }
+
+  runs.map(run => run.label()).join(", ")
+}
+
+expect label_all([0, 2, 3, 4, 7]) == "0, 2–4, 7"

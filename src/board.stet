@@ -8,6 +8,8 @@ import ../share/points { Point }
 import ./access { Offer, Viewer }
 import ./disputes { Bill }
 import ./reasons { Reason }
+import ./replacements { Replacement }
+import ./roles
 import ./sorting
 import ./state { Request, State }
 
@@ -38,6 +40,7 @@ pub data Detail {
   outcome: Outcome?,
   bill: Bill?,
   set_meanwhile: Int,
+  replaced: List<Replacement>,
   events: List<LoggedEvent>,
   offers: List<Offer>,
 }
@@ -56,16 +59,21 @@ export query detail(user: User, db: State, id: Text) -> Detail {
       and result.price == saved.quote.price
   }
 
+  claim if succeeds and roles.with_rank(user.role) is :foreman { result.replaced.is_empty() }
+
   viewer = access.permit(db, user, :see_job)
   (firm_id, request) = viewer.request(db, id)
   charge = viewer.charge(db, id)
   strip = db.strip_of(request)
+  is_told = request.status.is_open and viewer.allowed().has(:see_every_firm)
+  replaced: List<Replacement> = if is_told { replacements.since_asked(db, request) } else { [] }
   Detail {
     summary: summary(db, viewer, id, firm_id, request),
     reasons: reasons.explain(
       db, request.order.kind_id, strip, request.quote.revision, request.cutoff,
     ),
-    set_meanwhile: count_set_meanwhile(db, viewer, request, strip),
+    set_meanwhile: count_set_meanwhile(db, request, strip, replaced),
+    replaced,
     strip,
     revision: db.revision_for(request),
     price: request.quote.price,
@@ -111,8 +119,8 @@ fn outcome(db: State, request: Request) -> Outcome? {
 }
 
 // How many of an open request's points have been set, from the current drawings, since it was sent.
-// A foreman isn't told of those that were set again, since they may be another firm's repeats.
-fn count_set_meanwhile(db: State, viewer: Viewer, request: Request, strip: Strip) -> Int {
+// Of those that were set again, it counts just the `replaced` ones that the viewer is told of.
+fn count_set_meanwhile(db: State, request: Request, strip: Strip, replaced: [Replacement]) -> Int {
   if not request.status.is_open { return 0 }
   afresh = db.quote(request.order.kind_id, request.order.run) else panic("kinds aren't removed")
 
@@ -120,16 +128,5 @@ fn count_set_meanwhile(db: State, viewer: Viewer, request: Request, strip: Strip
   is_current = request.quote.revision == afresh.revision
   first_set = sorting.repeats_set(afresh.strip, [])
     .filter(point => not (is_current and strip.class_at(point) == :repeat))
-  if not viewer.allowed().has(:see_every_firm) { return first_set.size }
-  Set.of(first_set + replaced(db, request, strip)).size
-}
-
-fn replaced(db: State, request: Request, strip: Strip) -> List<Point> {
-  kind_id = request.order.kind_id
-  since = db.entries(kind_id)
-    .filter(((number, entry)) => not entry.is_before(number, request.cutoff))
-    .map(((_, entry)) => entry.staking)
-  sorting.repeats_set(strip, []).filter(point => {
-    sorting.classify(since, kind_id, point, request.quote.revision) == :repeat
-  })
+  Set.of(first_set + replaced.map(it => it.point)).size
 }

@@ -243,8 +243,13 @@ fn Job.send(edit self, move: Move) {
     :withdraw(at) => @owner(at).send(Server.requests.withdraw(@seen(at)))
     :accept(at) => chief.send(Server.crew.accept(@seen(at)))
     :decline(at) => chief.send(Server.crew.decline(@seen(at), "No"))
-    :record(at, skipped, revision, month, _) => chief.send(
-      Server.crew.record(@ids[at], skipped.map(it => Point(it)), notes(revision, day_in(month)))
+    :record(at, skipped, revision, month, confirmed) => chief.send(
+      Server.crew.record(
+        @ids[at],
+        skipped.map(it => Point(it)),
+        notes(revision, day_in(month)),
+        chief.send(Server.board.detail(@ids[at])).replaced.filter(it => confirmed.has(it.point)),
+      )
     )
     :preset(stakes, revision, is_old) => {
       Order { kind_id, run, .. } = @order(stakes)
@@ -309,8 +314,11 @@ fn Job.compare_warnings(self) {
   for at, ticket in @model.tickets {
     if ticket.status is not :accepted { continue }
     detail = Server.board.detail(@ids[at])
-    expect @site.chief.send(detail).set_meanwhile == @model.set_meanwhile(ticket, false)
-    expect @owner(at).send(detail).set_meanwhile == @model.set_meanwhile(ticket, true)
+    (for_chief, for_foreman) = (@site.chief.send(detail), @owner(at).send(detail))
+    expect for_chief.set_meanwhile == @model.set_meanwhile(ticket, false)
+    expect for_chief.replaced.map(it => Int(it.point)) == @model.replaced(ticket)
+    expect for_foreman.set_meanwhile == @model.set_meanwhile(ticket, true)
+    expect for_foreman.replaced.is_empty()
   }
 }
 

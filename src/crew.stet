@@ -7,6 +7,7 @@ import ../share/points { Point }
 import ./access
 import ./book { FieldNotes }
 import ./corrections
+import ./replacements { Replacement }
 import ./requests { Asked }
 import ./sorting { Staking }
 import ./state { Charge, Entry, Request, State, Work }
@@ -42,6 +43,7 @@ export mutation decline(
 }
 
 // Writes the request's stakes in the field book, closes it, and charges its firm for the repeats.
+// `confirmed` are the replacements that the chief has been shown, and says are apart from this one.
 export mutation record(
   user: User,
   edit db: State,
@@ -49,12 +51,14 @@ export mutation record(
   id: Text,
   skipped: List<Point>,
   notes: FieldNotes,
+  confirmed: List<Replacement> = [],
 ) {
   var (firm_id, request) = access.permit(db, user, :stake).request(db, id)
   check_can_record(request, notes)
   book.check_notes(db, notes, tx.now)
 
   staking = staking_for(request.order, skipped, notes.revision)
+  replacements.check_are_settled(db, request, skipped, confirmed)
   (strip, charge) = assess(db, id, request, staking)
   if not charge.points.is_empty() { db.charges.insert(id, Private(firm_id, charge)) }
 

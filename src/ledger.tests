@@ -5,8 +5,8 @@ pub data Stakes { kind: Text, first: Int, last: Int }
 
 // `quoted` and `final` have a letter for each point: N for new, D for redesigned and R for a
 // repeat. `standing` is none unless there's a charge. The book had `trips_before` trips when it was
-// quoted. `recorded_under` has the job's revision at each recording, and `lost` has each charge that
-// a strike took away.
+// quoted. `recorded_under` has the job's revision at each recording, and `lost` has each charge
+// that a strike took away.
 pub data Ticket {
   firm: Text,
   stakes: Stakes,
@@ -70,7 +70,10 @@ pub fn Ledger.make(edit self, move: Move) -> Bool {
     :accept(at) => return @advance(at, [:waiting], :accepted)
     :decline(at) => return @advance(at, [:waiting, :accepted], :declined)
     :record(at, skipped, revision, month, confirmed) => {
-      if not @replaced(@tickets[at]).all(it => skipped.has(it) or confirmed.has(it)) { return false }
+      if not @replaced(@tickets[at]).all(it => skipped.has(it) or confirmed.has(it)) {
+        return false
+      }
+
       return @record(at, skipped, revision, month)
     }
     :preset(stakes, revision, is_old) => @trips.push(Trip {

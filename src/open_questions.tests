@@ -6,26 +6,12 @@ import ./account
 import ./board
 import ./cast { Cast, notes }
 import ./crew { result_of }
-import ./disputes { seen_bill }
 import ./main { play }
 import ./requests
 import ./sorting { letters, run }
 import ./strikes
 
 with scenarios
-
-test "a strike can leave a firm with two open requests for one stake, and the crew is warned" {
-  play(() => {
-    site = Cast()
-    site.preset(100, 100)
-    (first, second) = (site.stake(site.rita, 100, 100), site.accept(site.rita, 100, 100))
-    site.chief.send(Server.strikes.strike(2, "We never got there"))
-    site.chief.send(Server.crew.record(first, [], notes()))
-    expect site.chief.send(Server.board.detail(second)).set_meanwhile == 1
-    site.chief.send(Server.crew.record(second, [], notes()))
-    expect result_of(site, first) == "R 20.00" and result_of(site, second) == "R 20.00"
-  })
-}
 
 test "a request from a stale form can have other repeats than it showed, at no more cost" {
   play(() => {

@@ -58,6 +58,24 @@ test "a foreman can't tell whether another firm has a charge" {
   )
 }
 
+test "a foreman can't tell whether their repeats were also replaced for another firm" {
+  set_time_limit(10m)
+  two_worlds.run(play, worlds => {
+    site = Cast()
+    site.preset(100, 109)
+    (ridge, apex) = (site.accept(site.rita, 100, 105), site.accept(site.abe, 103, 110))
+    _ = worlds.secretly(
+      owner: site.rita,
+      outsiders: [site.abe, anonymous()],
+      () => site.chief.post_call(Server.crew.record(ridge, [], notes())),
+    )
+    _ = site.abe.send(Server.board.detail(apex))
+    replaced = site.chief.send(Server.board.detail(apex)).replaced
+    site.chief.send(Server.crew.record(apex, [], notes(), replaced))
+    _ = site.abe.send(Server.board.detail(apex))
+  })
+}
+
 test "a foreman can't tell whether another firm's charge is disputed" {
   set_time_limit(10m)
   expect_hidden(

@@ -101,7 +101,8 @@ test "a charge can't be left resting on stakes that were set after its firm aske
     site.preset(100, 102)
     id = site.accept(site.rita, 100, 102)
     site.preset(100, 102)
-    site.chief.send(Server.crew.record(id, [], notes()))
+    replaced = site.chief.send(Server.board.detail(id)).replaced
+    site.chief.send(Server.crew.record(id, [], notes(), replaced))
     expect site.chief.send(Server.strikes.strike(1, "Those were never set")) fails e
       and e.message == "The charge for entry 3 rests on this one, so strike that out first."
   })

@@ -4,11 +4,12 @@ import editing { Draft }
 import router
 import widgets/range_slider { Range }
 import /share/classes { Strip }
-import /share/points { Point, Run }
+import /share/points { Point, Run, label_all }
 import /src/board
 import /src/book { FieldNotes }
 import /src/crew
 import /src/job { ListedRevision }
+import /src/replacements { Replacement }
 import ../book_forms { NotesFields, suggested_notes }
 import ../layout { Shell }
 import ./strip { StakePicker }
@@ -24,7 +25,13 @@ view RecordScreen(id: Text) at "/requests/{id}/record" in Shell {
     <p>"{@request.kind} {@request.order.run.label()}, for {@request.firm} #{@request.number}"</p>
   </hgroup>
   if @detail.offers.has(:record) {
-    <RecordForm id={id} strip={@detail.strip} revision={@detail.revision} revisions={@setup.revisions}/>
+    <RecordForm
+      id={id}
+      strip={@detail.strip}
+      revision={@detail.revision}
+      replaced={@detail.replaced}
+      revisions={@setup.revisions}
+    />
   } else {
     <p class="alert">
       "This request is {@request.status.name}. A crew chief records one after accepting it. "
@@ -34,9 +41,20 @@ view RecordScreen(id: Text) at "/requests/{id}/record" in Shell {
 }
 
 // All that the chief enters, so that it's kept if their phone reloads the page.
-data Trip { reached: Run, tapped: List<Point>, notes: FieldNotes }
+data Trip {
+  reached: Run,
+  tapped: List<Point>,
+  confirmed: List<Replacement> = [],
+  notes: FieldNotes,
+}
 
-view RecordForm(id: Text, strip: Strip, revision: Int, revisions: List<ListedRevision>) {
+view RecordForm(
+  id: Text,
+  strip: Strip,
+  revision: Int,
+  replaced: List<Replacement>,
+  revisions: List<ListedRevision>,
+) {
   var suggested = Trip {
     reached: strip.run,
     tapped: [],
@@ -61,7 +79,8 @@ view RecordForm(id: Text, strip: Strip, revision: Int, revisions: List<ListedRev
   }
 
   fn record(trip: Trip) {
-    await Server.crew.record(id, skipped_points(strip.run, trip.reached, trip.tapped), trip.notes)
+    unset = skipped_points(strip.run, trip.reached, trip.tapped)
+    await Server.crew.record(id, unset, trip.notes, trip.confirmed)
   }
 
   <form
@@ -82,6 +101,14 @@ view RecordForm(id: Text, strip: Strip, revision: Int, revisions: List<ListedRev
     </hgroup>
     <StakePicker strip={strip} skipped={@skipped} on.toggle={toggle(value)}/>
     <Ends run={strip.run} reached={@reached} on.move={@draft.reached.set(value)}/>
+    if not replaced.is_empty() {
+      <Replaced
+        all={replaced}
+        skipped={@skipped}
+        confirmed={@draft.confirmed.filter_map(it => it.value())}
+        on.confirm={@draft.confirmed.set(value)}
+      />
+    }
     <NotesFields notes={edit @draft.notes} revisions={revisions} sorted_under={revision}/>
     <drafts.Autosave name="record"/>
     <footer>
@@ -97,6 +124,33 @@ view RecordForm(id: Text, strip: Strip, revision: Int, revisions: List<ListedRev
       <button class="primary">"Record"</button>
     </footer>
   </form>
+}
+
+// The box confirms the stakes that it names, so it clears if another is added to those.
+view Replaced(
+  all: List<Replacement>,
+  skipped: List<Point>,
+  confirmed: List<Replacement>,
+  on.confirm: List<Replacement>,
+) {
+  live marked_set = all.filter(it => not skipped.has(it.point))
+
+  <div class="alert warning replaced">
+    <p role="status">
+      "Since this was sent or last changed, the crew has already replaced {label_all(all.map(it => it.point))}. Mark each as not set, unless it really was set a separate time."
+    </p>
+    if not @marked_set.is_empty() {
+      <label>
+        <input
+          type="checkbox"
+          data-never-store=""
+          checked={@marked_set.all(it => confirmed.has(it))}
+          on.change={on.confirm(if checked { @marked_set } else { [] })}
+        />
+        "We set {label_all(@marked_set.map(it => it.point))} a separate time"
+      </label>
+    }
+  </div>
 }
 
 // The slider can only be tied to a var, so this keeps one in step with the draft.

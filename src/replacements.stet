@@ -1,0 +1,35 @@
+// Two requests can ask for one lost stake. If the crew set it once, only one of them may pay.
+import calls
+import ../share/points
+import ../share/points { Point }
+import ./sorting
+import ./state { Request, State }
+
+// A repeat that has been set again since its request was sent or last changed. `entry` is the
+// latest that did so, which means that a confirmation lapses if the stake is replaced once more.
+// Foremen aren't sent these, since they may be another firm's repeats.
+pub data Replacement { point: Point, entry: Int }
+
+// An open request's, in the order of their points.
+pub fn since_asked(db: State, request: Request) -> List<Replacement> {
+  kind_id = request.order.kind_id
+  since = db.entries(kind_id).filter(((number, entry)) => {
+    not entry.is_before(number, request.cutoff) and entry.staking.revision == request.quote.revision
+  })
+
+  sorting.repeats_set(db.strip_of(request), []).filter_map(point => {
+    (number, _) = try since.last_where(((_, entry)) => entry.staking.did_set(kind_id, point))
+    Replacement { point, entry: number }
+  })
+}
+
+// `confirmed` are those that the chief says were really set a separate time.
+pub fn check_are_settled(db: State, request: Request, skipped: [Point], confirmed: [Replacement]) {
+  unsettled =
+    since_asked(db, request).filter(it => not skipped.has(it.point) and not confirmed.has(it))
+  if unsettled.is_empty() { return }
+  named = points.label_all(unsettled.map(it => it.point))
+  fail calls.invalid(
+    "Not recorded, since the crew has already replaced {named}. Mark each as not set, or confirm that it was set a separate time."
+  )
+}
