@@ -52,6 +52,11 @@ pub fn notes(revision: Int = 1, set_on: time.Date = march(1)) -> FieldNotes {
   FieldNotes { revision, set_on, note: "" }
 }
 
+pub fn Cast.set_road(self, first: Point, last: Point) {
+  (was, now) = (@manager.send(Server.job.setup()).road, Road { name: "Route 9", run: run(first, last) })
+  _ = @manager.send(Server.job.set_road(Edit.of(was, some(now))))
+}
+
 pub fn Cast.issue_rev_b(self) {
   @manager.send(Server.job.issue_revision(Seen.of(1), "Rev B", "Ditch moved out two feet"))
 }

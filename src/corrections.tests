@@ -1,4 +1,3 @@
-import calls { Edit }
 import tasks
 import test_tabs { css }
 import time
@@ -10,7 +9,6 @@ import ./cast { Cast, column, march, notes }
 import ./charges { Total }
 import ./crew { result_of }
 import ./disputes { seen_bill }
-import ./job { Road }
 import ./main { play }
 import ./sorting { Staking, letters, run }
 import ./state { Entry, Event }
@@ -79,9 +77,7 @@ test "a waived charge is still waived after a correction" with test_tabs {
 test "an upheld charge outlasts a new revision, and a correction with no charge" with test_tabs {
   play(() => {
     site = Cast()
-    road = site.manager.send(Server.job.setup()).road
-    longer = Road { name: "Route 9", run: run(100, 500) }
-    _ = site.manager.send(Server.job.set_road(Edit.of(road, some(longer))))
+    site.set_road(100, 500)
     site.preset(400, 404)
     id = site.stake(site.abe, 400, 404)
     site.abe.send(Server.disputes.dispute(seen_bill(site.abe, id), "Not us"))

@@ -1,5 +1,5 @@
 import tasks
-import test_tabs { BrowserTab, css }
+import test_tabs { css }
 import server/scenarios
 import ./board
 import ./book
@@ -7,6 +7,7 @@ import ./cast { Cast, notes }
 import ./crew { result_of }
 import ./main { play }
 import ./people { invited }
+import ./requests { press_late }
 import ./strikes
 
 with scenarios
@@ -17,22 +18,13 @@ fn both_ask(site: Cast) -> (Text, Text) {
   (site.accept(site.rita, 200, 204), site.accept(site.abe, 203, 206))
 }
 
-// Presses Record, and has `meanwhile` happen before that reaches the server.
-fn record_late(tab: BrowserTab, meanwhile: fn()) {
-  tab.set_network(:late_request(2s))
-  tab.click("Record")
-  meanwhile()
-  scenarios.wait(15s)
-  tab.set_network(:ok)
-}
-
 test "stakes that were just replaced for another firm aren't recorded again unawares"
     with test_tabs {
   play(() => {
     site = Cast()
     (ridge, apex) = both_ask(site)
     tab = site.chief.open_tab("/requests/{apex}/record")
-    record_late(tab, () => site.chief.send(Server.crew.record(ridge, [], notes())))
+    press_late(tab, "Record", () => site.chief.send(Server.crew.record(ridge, [], notes())))
     expect result_of(site, ridge) == "RRRRR 100.00"
     expect site.chief.send(Server.book.list()).size == 2
     expect tab.has_text(css("form"), "Not recorded, since the crew has already replaced 203–204.")
@@ -88,7 +80,7 @@ test "a confirmation outlasts a reload, but not another replacement" with test_t
     tab.reload()
     expect tab.is_checked(box)
 
-    record_late(tab, () => _ = site.stake(site.rita, 204, 204))
+    press_late(tab, "Record", () => _ = site.stake(site.rita, 204, 204))
     expect tab.is_visible(refusal("204")) and not tab.is_checked(box)
     tab.reload()
     expect not tab.is_checked(box)

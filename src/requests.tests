@@ -5,6 +5,7 @@ import ./board
 import ./cast { Cast, march }
 import ./main { play }
 import ./people { invited }
+import ./strikes
 
 with scenarios
 
@@ -43,9 +44,7 @@ test "a request is refused if it would cost more than the foreman was shown" {
 test "a request can have 500 points, and no more" {
   play(() => {
     site = Cast()
-    road = site.manager.send(Server.job.setup()).road
-    longer = job.Road { name: "Route 9", run: Run { first: 0, last: 999 } }
-    _ = site.manager.send(Server.job.set_road(Edit.of(road, some(longer))))
+    site.set_road(0, 999)
     expect site.ask(site.rita, 0, 500) fails e
       and e.message == "Ask for up to 500 points at a time."
     _ = site.ask(site.rita, 0, 499)
@@ -194,6 +193,56 @@ test "stakes that are set while a request is on its way aren't charged unseen" w
     wait(15s)
     expect tab.has_text(css("form"), "That now costs $20.00")
     expect site.rita.send(Server.board.list(true)).is_empty()
+  })
+}
+
+// Presses a button, and has `meanwhile` happen before that reaches the server.
+pub fn press_late(tab: BrowserTab, button: Str, meanwhile: fn()) {
+  tab.set_network(:late_request(2s))
+  tab.click(button)
+  meanwhile()
+  wait(15s)
+  tab.set_network(:ok)
+}
+
+// Rita's form for 300 and 301, which shows a repeat and a new point.
+fn open_form(site: Cast, button: Str) -> BrowserTab {
+  site.set_road(100, 500)
+  site.preset(300, 300)
+  own: Text = if button == "Save" { "{site.ask(site.rita, 100, 100).id}/change" } else { "new" }
+  tab = site.rita.open_tab("/requests/{own}")
+  fill_in(tab, 300, 301)
+  tab.type("Note for the crew", "By the gate")
+  expect tab.texts(css(".stake")) == ["300 Repeat", "301 New"]
+  expect tab.is_visible("Your firm pays up to $20.00")
+  tab
+}
+
+test "a point that the form showed as free isn't saved as a repeat" with test_tabs {
+  play(() => {
+    (site, button) = (Cast(), each("Send request", "Save"))
+    tab = open_form(site, button)
+    saved = site.rita.send(Server.board.list(true))
+    press_late(tab, button, () => {
+      site.chief.send(Server.strikes.strike(1, "It was 301"))
+      site.preset(301, 301)
+    })
+
+    expect site.rita.send(Server.board.list(true)) == saved
+    expect tab.has_text(css("form"), "This now has a repeat at 301, which you weren't shown.")
+    expect tab.texts(css(".stake")) == ["300 New", "301 Repeat"]
+    expect tab.is_visible("Your firm pays up to $20.00")
+    tab.click(button)
+    expect tab.is_visible("Ridge Grading pays up to $20.00") and tab.is_visible("By the gate")
+  })
+}
+
+test "a point that has become free is no reason to refuse a form" with test_tabs {
+  play(() => {
+    (site, button) = (Cast(), each("Send request", "Save"))
+    tab = open_form(site, button)
+    press_late(tab, button, () => site.chief.send(Server.strikes.strike(1, "Never set")))
+    expect tab.is_visible("Slope 300–301") and tab.texts(css(".verdict")) == ["No charge"]
   })
 }
 
