@@ -5,7 +5,7 @@ import server/two_worlds
 import ../share/orders { Order }
 import ./account { joined, signed_in }
 import ./book
-import ./cast { Cast, march, notes, set_up_job }
+import ./cast { Cast, all_repeats, march, notes, set_up_job }
 import ./crew
 import ./disputes { seen_bill }
 import ./job
@@ -114,9 +114,9 @@ fn make_requests(name: Str, foreman: TestClient, chief: TestClient, manager: Tes
   chief.send(Server.crew.record(id, [], notes(setup.revisions.size)))
 
   longer = Edit.of(order, Order { ..order, run: run(100, 106) })
-  _ = foreman.send(Server.requests.change(ask(foreman, order).value.id, 999, longer))
+  _ = foreman.send(Server.requests.change(ask(foreman, order).value.id, all_repeats(run(100, 106)), longer))
 }
 
 fn ask(foreman: TestClient, order: Order) -> Seen<Asked> {
-  Seen.of(Asked { id: foreman.send(Server.requests.send(999, order)), order })
+  Seen.of(Asked { id: foreman.send(Server.requests.send(all_repeats(order.run), order)), order })
 }

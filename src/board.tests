@@ -16,7 +16,7 @@ test "the crew sees every firm's open requests, with the most urgent first" {
     site.issue_rev_b()
     site.preset(107, 109, revision: 2)
     _ = site.ask(site.rita, 105, 114)
-    _ = site.abe.send(Server.requests.send(0, Order {
+    _ = site.abe.send(Server.requests.send(none, Order {
       ..site.order(200, 200),
       needed_by: march(1),
     }))

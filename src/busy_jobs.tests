@@ -10,7 +10,7 @@ import ../share/orders { Order }
 import ../share/points { Point, Run }
 import ./board
 import ./book
-import ./cast { Cast, march, notes }
+import ./cast { Cast, all_repeats, march, notes }
 import ./charges
 import ./crew
 import ./disputes { seen_bill }
@@ -235,10 +235,10 @@ fn Job.send(edit self, move: Move) {
   Cast { manager, chief, .. } = copy @site
   match move {
     :ask(firm, stakes) =>
-      @ids.push(@foreman(firm).send(Server.requests.send(99_999, @order(stakes))))
+      @ids.push(@foreman(firm).send(Server.requests.send(all_repeats(@order(stakes).run), @order(stakes))))
     :change(at, stakes) => {
       edited = Edit.of(@seen(at).value.order, @order(stakes))
-      _ = @owner(at).send(Server.requests.change(@ids[at], 99_999, edited))
+      _ = @owner(at).send(Server.requests.change(@ids[at], all_repeats(@order(stakes).run), edited))
     }
     :withdraw(at) => @owner(at).send(Server.requests.withdraw(@seen(at)))
     :accept(at) => chief.send(Server.crew.accept(@seen(at)))

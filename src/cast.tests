@@ -3,8 +3,10 @@ import calls { Edit, Seen }
 import test_tabs { BrowserTab, css }
 import time
 import server/scenarios { TestClient }
-import ../share/orders { Order }
-import ../share/points { Point }
+import ../share/classes { Class, Strip }
+import ../share/money { Price }
+import ../share/orders { Order, Quote }
+import ../share/points { Point, Run }
 import ./account { signed_in }
 import ./book { FieldNotes }
 import ./crew
@@ -70,10 +72,15 @@ pub fn Cast.order(self, first: Point, last: Point) -> Order {
   Order { kind_id: @slope, run: run(first, last), needed_by: march(3) }
 }
 
+// What a form would show if each of these points were a repeat. By default, no price is higher.
+pub fn all_repeats(points: Run, price: Price = 10_000) -> Quote {
+  Quote { strip: Strip { run: points, classes: List.filled(points.size(), Class.repeat) }, revision: 1, price }
+}
+
 // Has a foreman ask for slope stakes, whatever they cost.
 pub fn Cast.ask(self, foreman: TestClient, first: Point, last: Point) -> Asked {
   order = @order(first, last)
-  Asked { id: foreman.send(Server.requests.send(9_999, order)), order }
+  Asked { id: foreman.send(Server.requests.send(all_repeats(order.run), order)), order }
 }
 
 // The cells in one column of the page's table, counting from 1.

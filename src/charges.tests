@@ -3,7 +3,7 @@ import test_tabs { BrowserTab, css }
 import server/scenarios { anonymous, kill, start, wait }
 import server/two_worlds
 import ./account { signed_in }
-import ./cast { Cast, march, notes }
+import ./cast { Cast, all_repeats, march, notes }
 import ./crew
 import ./disputes { seen_bill }
 import ./main { play }
@@ -135,7 +135,7 @@ test "nothing that a foreman can call tells them what another firm was charged" 
       () => site.chief.post_call(Server.crew.record(id, [101, 102], notes())),
     )
     asked = site.ask(site.abe, 100, 109)
-    _ = site.abe.send(Server.requests.change(asked.id, 999, Edit.of(asked.order, asked.order)))
+    _ = site.abe.send(Server.requests.change(asked.id, all_repeats(asked.order.run), Edit.of(asked.order, asked.order)))
     site.abe.send(Server.requests.withdraw(Seen.of(asked)))
     own = seen_bill(site.abe, site.stake(site.abe, 100, 109))
     site.abe.send(Server.disputes.dispute(own, "No"))

@@ -3,7 +3,7 @@ import tasks
 import test_tabs { css }
 import server/scenarios { becomes_true, wait }
 import ./board
-import ./cast { Cast, march, notes }
+import ./cast { Cast, all_repeats, march, notes }
 import ./job { Kind }
 import ./main { play }
 import ./people { invited }
@@ -36,7 +36,7 @@ test "if a change and an acceptance cross, just one of them goes through" {
   play(() => {
     site = Cast()
     asked = site.ask(site.rita, 100, 110)
-    longer = Server.requests.change(asked.id, 0, Edit.of(asked.order, site.order(100, 200)))
+    longer = Server.requests.change(asked.id, none, Edit.of(asked.order, site.order(100, 200)))
     replies = simulate(only: [], () => tasks.map_index(2, i => {
       if i == 0 {
         site.rita.post_call(longer)
@@ -56,7 +56,7 @@ test "the chief can't accept or decline a request that has changed since they sa
     site = Cast()
     asked = site.ask(site.rita, 100, 110)
     _ = site.rita.send(
-      Server.requests.change(asked.id, 0, Edit.of(asked.order, site.order(100, 200)))
+      Server.requests.change(asked.id, none, Edit.of(asked.order, site.order(100, 200)))
     )
     expect site.chief.send(Server.crew.accept(Seen.of(asked))) fails e and e.message == changed
     expect site.chief.send(Server.crew.decline(Seen.of(asked), "No")) fails e
@@ -188,7 +188,8 @@ test "stakes can't be dated before the change that asked for them" {
     Asked { id, order: sent } = site.ask(site.rita, 200, 200)
     wait(96h)
     site.chief.send(Server.book.add(site.slope, run(100, 102), notes(1, march(5))))
-    order = site.rita.send(Server.requests.change(id, 60, Edit.of(sent, site.order(100, 102))))
+    shown = all_repeats(run(100, 102), 20)
+    order = site.rita.send(Server.requests.change(id, shown, Edit.of(sent, site.order(100, 102))))
     site.chief.send(Server.crew.accept(Seen.of(Asked { id, order })))
     expect site.chief.send(Server.crew.record(id, [], notes(1, march(3)))) fails e
       and e.message.starts_with("That day is before")

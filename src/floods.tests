@@ -22,7 +22,7 @@ fn add_to(flood: Flood, site: Cast, first: Asked, point: Point) {
     :sends_and_withdraws =>
       site.rita.send(Server.requests.withdraw(Seen.of(site.ask(site.rita, point, point))))
     :changes =>
-      _ = site.rita.send(Server.requests.change(first.id, 0, Edit.of(first.order, first.order)))
+      _ = site.rita.send(Server.requests.change(first.id, none, Edit.of(first.order, first.order)))
   }
 }
 

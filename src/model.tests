@@ -6,7 +6,7 @@ import ../share/money { Usd }
 import ../share/orders { Order }
 import ../share/points { Point }
 import ./board
-import ./cast { Cast, march, notes }
+import ./cast { Cast, all_repeats, march, notes }
 import ./charges
 import ./crew
 import ./job
@@ -39,7 +39,7 @@ fn take_trip(site: Cast, edit model: Model, trip: Trip) {
   kind_id = if trip.is_slope { site.slope } else { site.curb }
   foreman = if trip.is_ridge { site.rita } else { site.abe }
   order = Order { kind_id, run: run(first, last), needed_by: march(3) }
-  id = foreman.send(Server.requests.send(9_999, order))
+  id = foreman.send(Server.requests.send(all_repeats(order.run), order))
   var expected = ""
   for point in first..=last { expected.add(model.letter(trip.is_slope, point)) }
   expect letters(foreman.send(Server.board.detail(id)).strip) == expected

@@ -3,11 +3,12 @@
 import calls { Edit, Seen }
 import server/scenarios { Reply, anonymous }
 import server/two_worlds
-import ./cast { Cast, march, notes }
+import ./cast { Cast, all_repeats, march, notes }
 import ./crew
 import ./disputes { seen_bill }
 import ./main { play }
 import ./requests
+import ./sorting { run }
 import ./strikes
 import ./board
 
@@ -27,7 +28,8 @@ fn expect_hidden(prepare: concurrent fn(Cast) -> Text, secret: concurrent fn(Cas
       () => secret(site, id),
     )
     _ = site.abe.send(Server.board.detail(early.id))
-    _ = site.abe.send(Server.requests.change(early.id, 999, Edit.of(early.order, early.order)))
+    shown = all_repeats(early.order.run)
+    _ = site.abe.send(Server.requests.change(early.id, shown, Edit.of(early.order, early.order)))
     site.abe.send(Server.requests.withdraw(Seen.of(early)))
     own = seen_bill(site.abe, site.stake(site.abe, 100, 109))
     site.abe.send(Server.disputes.dispute(own, "No"))
@@ -40,7 +42,7 @@ test "a foreman can't tell whether another firm has a request" {
   set_time_limit(10m)
   expect_hidden(
     _ => "",
-    (site, _) => site.rita.post_call(Server.requests.send(999, site.order(105, 115))),
+    (site, _) => site.rita.post_call(Server.requests.send(all_repeats(run(105, 115)), site.order(105, 115))),
   )
 }
 

@@ -2,7 +2,6 @@
 import calls { Edit, Seen }
 import server/backend { Tx, User }
 import server/private_rows { Private }
-import ../share/money { Usd }
 import ../share/orders { Order, Quote }
 import ../share/points { Run }
 import ./access { Viewer }
@@ -45,18 +44,12 @@ export query preview(user: User, db: State, own_id: Text?, kind_id: Text, run: R
   :sorted(copy quote, reasons.explain(db, kind_id, quote.strip, quote.revision, none))
 }
 
-// `shown_cost` is what the foreman's screen said. Returns the request's id.
-export mutation send(
-  user: User,
-  edit db: State,
-  edit tx: Tx,
-  shown_cost: Usd,
-  order: Order,
-) -> Text {
+// `shown` is the quote on the foreman's form, if one had come. Returns the request's id.
+export mutation send(user: User, edit db: State, edit tx: Tx, shown: Quote?, order: Order) -> Text {
   viewer = access.permit(db, user, :ask)
   check_date(order, tx.now)
   quote = checked_quote(db, viewer, none, order.kind_id, order.run)
-  check_cost(quote, shown_cost)
+  check_cost(quote, shown)
   check_pace(db, viewer, user.id, tx.now)
 
   firm_id = viewer.firm_id else panic("a foreman has a firm")
@@ -73,7 +66,7 @@ export mutation change(
   edit db: State,
   edit tx: Tx,
   id: Text,
-  shown_cost: Usd,
+  shown: Quote?,
   edited: Edit<Order>,
 ) -> Order {
   viewer = access.permit(db, user, :ask)
@@ -83,7 +76,7 @@ export mutation change(
   if order.needed_by != request.order.needed_by { check_date(order, tx.now) }
 
   quote = checked_quote(db, viewer, id, order.kind_id, order.run)
-  check_cost(quote, shown_cost)
+  check_cost(quote, shown)
   check_pace(db, viewer, user.id, tx.now)
   request = Request { ..request, order, quote, cutoff: db.cutoff(tx.now) }
   request.log(:changed, tx)
@@ -122,8 +115,10 @@ fn checked_quote(db: State, viewer: Viewer, own_id: Str?, kind_id: Str, run: Run
   db.quote(kind_id, run) else panic("the kind has been checked")
 }
 
-fn check_cost(quote: Quote, shown_cost: Usd) {
-  if quote.cost() > shown_cost {
+fn check_cost(quote: Quote, shown: Quote?) {
+  claim succeeds == is_agreed(quote, shown)
+
+  if quote.cost() > (shown?.cost() else 0) {
     fail calls.invalid(
       "That now costs ${quote.cost()}, which is more than you were shown. Check it, and send it again."
     )
@@ -157,39 +152,47 @@ fn check_is_waiting(request: Request) {
   }
 }
 
-// ## A request is never saved at more than the cost that was shown
+// ## A request is only saved with repeats that its form showed, at no higher price
 // Nothing calls these. If the mutations had the claims themselves, the proofs of State.rules would
 // go by those, and not by their bodies.
 
-pub fn send_keeps_to_cost(
+pub fn send_keeps_to_form(
   user: User,
   edit db: State,
   edit tx: Tx,
-  shown_cost: Usd,
+  shown: Quote?,
   order: Order,
 ) -> ProofOnly<Bool> {
   claim result
 
-  id = send(user, edit db, edit tx, shown_cost, order) catch _ { return proof_only(true) }
-  proof_only(is_saved_as_shown(db, id, order, shown_cost))
+  id = send(user, edit db, edit tx, shown, order) catch _ { return proof_only(true) }
+  proof_only(is_saved_as_shown(db, id, order, shown))
 }
 
-pub fn change_keeps_to_cost(
+pub fn change_keeps_to_form(
   user: User,
   edit db: State,
   edit tx: Tx,
   id: Text,
-  shown_cost: Usd,
+  shown: Quote?,
   edited: Edit<Order>,
 ) -> ProofOnly<Bool> {
   claim result
 
-  order = change(user, edit db, edit tx, id, shown_cost, edited) catch _ { return proof_only(true) }
-  proof_only(is_saved_as_shown(db, id, order, shown_cost))
+  order = change(user, edit db, edit tx, id, shown, edited) catch _ { return proof_only(true) }
+  proof_only(is_saved_as_shown(db, id, order, shown))
 }
 
-spec fn is_saved_as_shown(db: State, id: Str, order: Order, shown_cost: Usd) -> Bool {
+spec fn is_saved_as_shown(db: State, id: Str, order: Order, shown: Quote?) -> Bool {
   db.saved_request(id) is some(request)
     and request.order == order
-    and request.quote.cost() <= shown_cost
+    and is_agreed(request.quote, shown)
+}
+
+spec fn is_agreed(quote: Quote, shown: Quote?) -> Bool {
+  every point: Int {
+    if quote.strip.class_at(point) == :repeat {
+      shown is some(form) and form.strip.class_at(point) == :repeat and quote.price <= form.price
+    }
+  }
 }

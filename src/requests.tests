@@ -2,9 +2,10 @@ import tasks
 import test_tabs { BrowserTab, css }
 import server/scenarios { anonymous, kill, start, wait }
 import ./board
-import ./cast { Cast, march }
+import ./cast { Cast, all_repeats, march }
 import ./main { play }
 import ./people { invited }
+import ./sorting { run }
 import ./strikes
 
 with scenarios
@@ -13,9 +14,9 @@ test "a request is sorted and priced, and each firm numbers its own" {
   play(() => {
     site = Cast()
     site.preset(100, 104)
-    _ = site.rita.send(Server.requests.send(40, site.order(103, 110)))
-    _ = site.abe.send(Server.requests.send(0, site.order(200, 201)))
-    _ = site.rita.send(Server.requests.send(0, Order {
+    _ = site.rita.send(Server.requests.send(all_repeats(run(103, 104), 20), site.order(103, 110)))
+    _ = site.abe.send(Server.requests.send(none, site.order(200, 201)))
+    _ = site.rita.send(Server.requests.send(none, Order {
       ..site.order(103, 110),
       kind_id: site.curb,
     }))
@@ -30,13 +31,14 @@ test "a request is refused if it would cost more than the foreman was shown" {
   play(() => {
     site = Cast()
     site.preset(100, 104)
-    expect site.rita.send(Server.requests.send(39.99, site.order(103, 110))) fails e
-      and e.message.starts_with("That now costs $40.00, which is more than you were shown.")
+    expect site.rita.send(
+      Server.requests.send(all_repeats(run(103, 104), 19.99), site.order(103, 110))
+    ) fails e and e.message.starts_with("That now costs $40.00, which is more than you were shown.")
     asked = site.ask(site.rita, 105, 110)
     longer = Edit.of(asked.order, site.order(104, 110))
-    expect site.rita.send(Server.requests.change(asked.id, 0, longer)) fails e
+    expect site.rita.send(Server.requests.change(asked.id, none, longer)) fails e
       and e.message.starts_with("That now costs $20.00")
-    _ = site.rita.send(Server.requests.change(asked.id, 20, longer))
+    _ = site.rita.send(Server.requests.change(asked.id, all_repeats(run(104, 104), 20), longer))
     expect site.rita.send(Server.board.list(true))[0].cost == 20
   })
 }
@@ -56,13 +58,13 @@ test "a day that has passed is refused, but an overdue request can still be chan
     site = Cast()
     asked = site.ask(site.rita, 100, 110)
     wait(96h)
-    expect site.rita.send(Server.requests.send(0, site.order(120, 130))) fails e
+    expect site.rita.send(Server.requests.send(none, site.order(120, 130))) fails e
       and e.message == "That day has passed. Choose today or a later one."
     earlier = Edit.of(asked.order, Order { ..asked.order, needed_by: march(2) })
-    expect site.rita.send(Server.requests.change(asked.id, 0, earlier)) fails e
+    expect site.rita.send(Server.requests.change(asked.id, none, earlier)) fails e
       and e.message.starts_with("That day has passed.")
     _ = site.rita.send(
-      Server.requests.change(asked.id, 0, Edit.of(asked.order, site.order(100, 105)))
+      Server.requests.change(asked.id, none, Edit.of(asked.order, site.order(100, 105)))
     )
   })
 }
@@ -74,7 +76,7 @@ test "of two foremen from one firm who ask for the same stake at once, one is to
     orders = [site.order(100, 110), site.order(110, 120)]
     replies = simulate(
       only: [],
-      () => tasks.map_index(2, i => foremen[i].post_call(Server.requests.send(0, orders[i]))),
+      () => tasks.map_index(2, i => foremen[i].post_call(Server.requests.send(none, orders[i]))),
     )
     expect replies.count(reply => reply.contains("request #1 already asks for these at 110.")) == 1
     expect site.chief.send(Server.board.list(true)).size == 1
@@ -100,13 +102,13 @@ test "only a firm's own foremen can ask for it, or touch its requests" {
     asked = site.ask(site.rita, 100, 110)
     shorter = Edit.of(asked.order, site.order(100, 101))
     expect site.abe.send(Server.board.list(true)).is_empty()
-    expect site.abe.send(Server.requests.change(asked.id, 0, shorter)) fails e
+    expect site.abe.send(Server.requests.change(asked.id, none, shorter)) fails e
       and e.kind is :not_found
     expect site.abe.send(Server.requests.withdraw(Seen.of(asked))) fails e and e.kind is :not_found
     expect anonymous().send(Server.board.list(true)) fails e and e.kind is :signed_out
     for staff in [site.chief, site.manager] {
-      expect staff.send(Server.requests.send(0, asked.order)) fails e and e.kind is :forbidden
-      expect staff.send(Server.requests.change(asked.id, 0, shorter)) fails e
+      expect staff.send(Server.requests.send(none, asked.order)) fails e and e.kind is :forbidden
+      expect staff.send(Server.requests.change(asked.id, none, shorter)) fails e
         and e.kind is :forbidden
       expect staff.send(Server.requests.withdraw(Seen.of(asked))) fails e and e.kind is :forbidden
     }

@@ -4,8 +4,7 @@ import editing { Draft }
 import locale
 import router
 import time
-import /share/money { Usd }
-import /share/orders { Order }
+import /share/orders { Order, Quote }
 import /share/points { Point, Run }
 import /src/board
 import /src/job { Setup }
@@ -38,7 +37,7 @@ view NewRequest(
     edits={edit @draft}
     key={1}
     on.submit={
-      id = await Server.requests.send(shown_cost(@preview), form)
+      id = await Server.requests.send(shown_quote(@preview), form)
       router.push("/requests/{id}")
     }
   >
@@ -62,7 +61,7 @@ view ChangeRequest(id: Text) at "/requests/{id}/change" in Shell {
     edits={edit @draft}
     key={id}
     on.submit={
-      await Server.requests.change(id, shown_cost(@preview), form)
+      await Server.requests.change(id, shown_quote(@preview), form)
       router.push("/requests/{id}")
     }
   >
@@ -71,9 +70,9 @@ view ChangeRequest(id: Text) at "/requests/{id}/change" in Shell {
   </form>
 }
 
-// The server refuses a request that would cost more than this.
-fn shown_cost(preview: Preview?) -> Usd {
-  if preview is some(:sorted(quote, _)) { quote.cost() } else { 0 }
+// The server refuses a request that has any repeats but these, or has them at a higher price.
+fn shown_quote(preview: Preview?) -> Quote? {
+  if preview is some(:sorted(quote, _)) { quote } else { none }
 }
 
 view OrderFields(edit order: Draft<Order>, setup: Setup) {
