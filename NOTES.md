@@ -4,7 +4,6 @@
 - **Does a revision cover the whole job?** The spec speaks of "the current revision", so there is one for the whole road. A revision that only moves a drain therefore makes the next stake of every kind, at every point, a design change. That errs toward not charging.
 - **Who pays when one firm destroys another's stakes?** The spec totals repeats by subcontractor, and the app can't know who ran a stake over. The firm that asks is charged. It can dispute that, and the project manager can waive it, but can't move it to another firm.
 - **When is a point's class decided?** History can change between asking and staking. A point is only charged if it was a repeat at both times. So if two firms ask for the same new stake and the crew sets it twice, neither pays. Nor does anyone pay for a repeat that's set just before a revision and recorded after it.
-- **Does a foreman agree to a total, or to each point?** Only the total is checked when a request is sent. If the book or the price changed after their form was drawn, its repeats can be other points, or more of them, at no more cost. The alternative is to refuse any request whose strip has changed.
 - **Should a request's history keep people's names as they were?** It shows today's. Anyone can change their own, even to someone else's, and so seem not to have asked or disputed. Names could be left to the manager.
 
 ## Rules that always hold
@@ -33,7 +32,8 @@ Nobody gets in without an invitation, and a foreman who has no firm sees nothing
 ### Charges
 - A foreman never sees another firm's requests or charges.
 - A firm pays only for repeats that it asked for and that the crew really set.
-- A firm never pays more than its foreman was shown when they sent the request, or for a point that was free on the strip that was saved then.
+- A firm never pays for a point that its foreman was shown as free, or at a higher price than they were shown, on the form that last sent or saved the request.
+- So Send or Save is refused if any point is now a repeat that the form didn't show as one, or if the price of its repeats has risen. The form says why, keeps what was typed, and shows the fresh strip. A point that has become free is no reason to refuse.
 - Every repeat on a staked request's strip is charged, unless the crew skipped it.
 - A request has at most one charge, whose points and price never change. It only goes if its entry in the field book is struck out.
 - A request can't be recorded while any of its repeats has been replaced since it was sent or last changed, until the chief marks each as not set or confirms that it was set a separate time. A confirmed one is charged as usual. The Record screen names them, and foremen are told nothing of the replacement or the confirmation.

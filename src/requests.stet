@@ -3,11 +3,12 @@ import calls { Edit, Seen }
 import server/backend { Tx, User }
 import server/private_rows { Private }
 import ../share/orders { Order, Quote }
-import ../share/points { Run }
+import ../share/points { Run, label_all }
 import ./access { Viewer }
 import ./dates
 import ./job
 import ./reasons { Reason }
+import ./sorting
 import ./state { Request, State }
 
 // This is several days' work for a crew, and as much as a strip can show.
@@ -49,7 +50,7 @@ export mutation send(user: User, edit db: State, edit tx: Tx, shown: Quote?, ord
   viewer = access.permit(db, user, :ask)
   check_date(order, tx.now)
   quote = checked_quote(db, viewer, none, order.kind_id, order.run)
-  check_cost(quote, shown)
+  check_is_agreed(quote, shown)
   check_pace(db, viewer, user.id, tx.now)
 
   firm_id = viewer.firm_id else panic("a foreman has a firm")
@@ -76,7 +77,7 @@ export mutation change(
   if order.needed_by != request.order.needed_by { check_date(order, tx.now) }
 
   quote = checked_quote(db, viewer, id, order.kind_id, order.run)
-  check_cost(quote, shown)
+  check_is_agreed(quote, shown)
   check_pace(db, viewer, user.id, tx.now)
   request = Request { ..request, order, quote, cutoff: db.cutoff(tx.now) }
   request.log(:changed, tx)
@@ -115,12 +116,20 @@ fn checked_quote(db: State, viewer: Viewer, own_id: Str?, kind_id: Str, run: Run
   db.quote(kind_id, run) else panic("the kind has been checked")
 }
 
-fn check_cost(quote: Quote, shown: Quote?) {
+fn check_is_agreed(quote: Quote, shown: Quote?) {
   claim succeeds == is_agreed(quote, shown)
 
-  if quote.cost() > (shown?.cost() else 0) {
+  repeats = sorting.repeats_set(quote.strip, [])
+  unseen = repeats.filter(point => shown?.strip.class_at(point) != :repeat)
+  if not unseen.is_empty() {
     fail calls.invalid(
-      "That now costs ${quote.cost()}, which is more than you were shown. Check it, and send it again."
+      "This now has a repeat at {label_all(unseen)}, which you weren't shown. Check it, and send it again."
+    )
+  }
+
+  if not repeats.is_empty() and shown is some(form) and quote.price > form.price {
+    fail calls.invalid(
+      "Each repeat now costs ${quote.price}, which is more than you were shown. Check it, and send it again."
     )
   }
 }

@@ -1,6 +1,7 @@
 import tasks
 import test_tabs { BrowserTab, css }
 import server/scenarios { anonymous, kill, start, wait }
+import ../share/money { Price }
 import ./board
 import ./cast { Cast, all_repeats, march }
 import ./main { play }
@@ -33,11 +34,12 @@ test "a request is refused if it would cost more than the foreman was shown" {
     site.preset(100, 104)
     expect site.rita.send(
       Server.requests.send(all_repeats(run(103, 104), 19.99), site.order(103, 110))
-    ) fails e and e.message.starts_with("That now costs $40.00, which is more than you were shown.")
+    ) fails e
+      and e.message.starts_with("Each repeat now costs $20.00, which is more than you were shown.")
     asked = site.ask(site.rita, 105, 110)
     longer = Edit.of(asked.order, site.order(104, 110))
     expect site.rita.send(Server.requests.change(asked.id, none, longer)) fails e
-      and e.message.starts_with("That now costs $20.00")
+      and e.message.starts_with("This now has a repeat at 104,")
     _ = site.rita.send(Server.requests.change(asked.id, all_repeats(run(104, 104), 20), longer))
     expect site.rita.send(Server.board.list(true))[0].cost == 20
   })
@@ -193,7 +195,7 @@ test "stakes that are set while a request is on its way aren't charged unseen" w
     tab.click("Send request")
     site.preset(100, 100)
     wait(15s)
-    expect tab.has_text(css("form"), "That now costs $20.00")
+    expect tab.has_text(css("form"), "This now has a repeat at 100,")
     expect site.rita.send(Server.board.list(true)).is_empty()
   })
 }
@@ -248,13 +250,30 @@ test "a point that has become free is no reason to refuse a form" with test_tabs
   })
 }
 
+fn reprice_slope(site: Cast, price: Price) {
+  edited = Edit.of(job.Kind { name: "Slope", price: 20 }, job.Kind { name: "Slope", price })
+  _ = site.manager.send(Server.job.change_kind(site.slope, edited))
+}
+
+test "a higher price is refused even if the total falls, but not if no repeat is left" {
+  play(() => {
+    site = Cast()
+    site.preset(100, 100)
+    reprice_slope(site, 25)
+    shown = all_repeats(run(100, 110), 20)
+    expect site.rita.send(Server.requests.send(shown, site.order(100, 110))) fails e
+      and e.message.starts_with("Each repeat now costs $25.00,")
+    site.chief.send(Server.strikes.strike(1, "Never set"))
+    _ = site.rita.send(Server.requests.send(shown, site.order(100, 110)))
+  })
+}
+
 test "saving a request just as it is gives it the cost that the form showed" with test_tabs {
   play(() => {
     site = Cast()
     site.preset(100, 102)
     id = site.ask(site.rita, 100, 102).id
-    cheaper = Edit.of(job.Kind { name: "Slope", price: 20 }, job.Kind { name: "Slope", price: 5 })
-    _ = site.manager.send(Server.job.change_kind(site.slope, cheaper))
+    reprice_slope(site, 5)
 
     tab = site.rita.open_tab("/requests/{id}/change")
     expect tab.texts(css(".verdict")) == ["Your firm pays up to $15.00"]
