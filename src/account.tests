@@ -1,5 +1,5 @@
 // Scenes get their users from `joined` and `signed_in`, and from people.tests.
-import test_tabs { BrowserTab, open_tab }
+import test_tabs { BrowserTab, css, open_tab }
 import server/scenarios {
   Checkpoint, Reply, TestClient, anonymous, as_user, becomes_true, checkpoint, last_as_reply,
 }
@@ -62,6 +62,15 @@ test "nobody joins without the code that was mailed to their address" with scena
     refusal = if anyone_may_join { "That code is wrong" } else { "You need an invitation" }
     expect post_join("bo", code).contains(refusal)
     expect anonymous().send(Server.account.sign_in("bo@example.com", "a-password")) fails _
+  })
+}
+
+test "a foreman or a crew chief isn't offered a way to change a name" with scenarios, test_tabs {
+  play(() => {
+    tab = invited("Rita", each(:foreman, :crew_chief)).0.open_tab("/account")
+    expect tab.texts(css("main label")) == ["Current password", "New password"]
+    tab.visit("/people")
+    expect tab.count(css("main table")) == 0
   })
 }
 
