@@ -9,9 +9,10 @@ import ./roles { Role }
 import ./sorting { Staking }
 import ./state { Entry, PastCharge, Request, State }
 
-pub fn names_are_own(before: State, after: State, tx: Tx) -> Bool {
+// Someone who is joining has no name yet, and gives their own.
+pub fn manager_changes_names(before: State, after: State, tx: Tx) -> Bool {
   tx.role >= Role.manager.rank()
-    or after.names.all_changes(before.names, (id, _, _) => id == tx.user_id)
+    or after.names.all_changes(before.names, (id, was, _) => was is none and id == tx.user_id)
 }
 
 pub fn manager_sets_up(before: State, after: State, tx: Tx) -> Bool {

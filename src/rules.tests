@@ -20,11 +20,18 @@ fn broken_by(role: Role, before: State, change: fn(edit State)) -> Text? {
   tx.broken_rule.map(rule => "{rule.text()}")
 }
 
-test "only a manager sets someone else's name" {
-  expect broken_by(:foreman, State {}, db => db.names.put("ann", "Ann")) is none
+test "only a manager changes a name" {
+  rule = "only a manager changes a name"
+  (role, id) = (each(Role.foreman, Role.crew_chief), each("ann", "bo"))
+  var named = State {}
+  named.names.put(id, "Rita")
+  expect broken_by(:manager, named, db => db.names.put(id, "Cleo")) is none
+  expect broken_by(role, named, db => db.names.put(id, "Cleo")) == rule
+  expect broken_by(role, named, db => db.names.remove(id)) == rule
+
+  expect broken_by(role, State {}, db => db.names.put("ann", "Ann")) is none
   expect broken_by(:manager, State {}, db => db.names.put("bo", "Bo")) is none
-  expect broken_by(:crew_chief, State {}, db => db.names.put("bo", "Bo"))
-    == "only a manager sets someone else's name"
+  expect broken_by(role, State {}, db => db.names.put("bo", "Bo")) == rule
 }
 
 fn revision(name: state.RevisionName) -> state.Revision {

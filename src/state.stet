@@ -360,8 +360,8 @@ pub State is saved_state.Stored {
     } = after
 
     names = tx.keeps_rule(
-      "only a manager sets someone else's name",
-      rules.names_are_own(before, after, tx),
+      "only a manager changes a name",
+      rules.manager_changes_names(before, after, tx),
     )
     proved require names
 
