@@ -4,7 +4,6 @@
 - **Does a revision cover the whole job?** The spec speaks of "the current revision", so there is one for the whole road. A revision that only moves a drain therefore makes the next stake of every kind, at every point, a design change. That errs toward not charging.
 - **Who pays when one firm destroys another's stakes?** The spec totals repeats by subcontractor, and the app can't know who ran a stake over. The firm that asks is charged. It can dispute that, and the project manager can waive it, but can't move it to another firm.
 - **When is a point's class decided?** History can change between asking and staking. A point is only charged if it was a repeat at both times. So if two firms ask for the same new stake and the crew sets it twice, neither pays. Nor does anyone pay for a repeat that's set just before a revision and recorded after it.
-- **Should a request's history keep people's names as they were?** It shows today's. Anyone can change their own, even to someone else's, and so seem not to have asked or disputed. Names could be left to the manager.
 
 ## Rules that always hold
 
@@ -17,6 +16,7 @@
 | Ask for stakes, change or withdraw a waiting request, and dispute a charge | for their own firm | no | no |
 | Accept or decline a request, and write in the field book | no | yes | no |
 | Set up the job, issue revisions, invite people, and uphold or waive a charge | no | no | yes |
+| Change anyone's name, including their own, from the list of people | no | no | yes |
 
 Nobody gets in without an invitation, and a foreman who has no firm sees nothing of the job.
 
@@ -71,4 +71,5 @@ A correction strikes out a request's entry, which reopens the request, and then 
 - A ruling that an earlier release lost in a correction stays lost until the request is next corrected. A waiver then comes back. So does a dispute or an upholding, if the request has had no charge under this release.
 - A charge belongs to the month in which its stakes were set.
 - A request can't be needed on a past day. Its stakes can't be recorded for a future day, or one before it was sent or last changed. Any date that's today somewhere counts as today.
+- Histories show people's names as they are today.
 - Subcontractors and kinds of stake can be renamed, but not removed.

@@ -1,5 +1,5 @@
 // Joining, signing in, and a user's own account.
-import calls { Edit }
+import calls
 import server/backend { Password, Session, User }
 import ../share/joining { anyone_may_join }
 import ./access
@@ -20,12 +20,6 @@ export query me(user: User, db: State) -> Me {
     firm: viewer.firm_id.map(id => db.firm_name(id)),
     allowed: viewer.allowed(),
   }
-}
-
-export mutation rename(user: User, edit db: State, change: Edit<UserName>) -> UserName {
-  name = change.over(db.name_of(user.id))
-  db.names.put(user.id, name)
-  name
 }
 
 // The page calls this twice: the first call mails a code, and the second brings it. Without that, a

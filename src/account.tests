@@ -73,13 +73,3 @@ test "a foreman or a crew chief isn't offered a way to change a name" with scena
     expect tab.count(css("main table")) == 0
   })
 }
-
-test "the first manager gives their name" with scenarios, test_tabs {
-  play(() => {
-    manager = signed_in("admin")
-    tab = manager.open_tab("/account")
-    tab.type("Your name", "Pat Okafor")
-    tab.click("Change name")
-    expect manager.send(Server.account.me()).name == "Pat Okafor"
-  })
-}

@@ -30,7 +30,7 @@ pub data Position { role: Role, firm_id: Text? = none }
 
 pub data Person {
   key id: Text,
-  name: Text,
+  name: UserName,
   email: Text,
   position: Position,
   firm: Text,
@@ -85,6 +85,20 @@ export mutation withdraw(staff: Staff, edit db: State, edit tx: Tx, id: Text) {
   members.withdraw_invitation(edit tx, id, members.as_staff(staff), database)
   db.names.remove(id)
   db.employers.remove(id)
+}
+
+// Histories show today's names, so nobody else may change one. A manager can change their own.
+export mutation rename(
+  _: Staff,
+  edit db: State,
+  edit tx: Tx,
+  id: Text,
+  change: Edit<UserName>,
+) -> UserName {
+  if tx.members.get(id) is none { fail calls.not_found("That person isn't on the job.") }
+  name = change.over(db.name_of(id))
+  db.names.put(id, name)
+  name
 }
 
 export mutation set_position(

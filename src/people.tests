@@ -2,6 +2,7 @@ import tasks
 import test_tabs { css }
 import server/scenarios { TestClient, anonymous, checkpoint }
 import ./account { mailed_code, signed_in }
+import ./cast { Cast }
 import ./firms
 import ./main { play }
 import ./people
@@ -102,5 +103,42 @@ test "a foreman has to be given a firm" with scenarios, test_tabs {
     office.type("Their firm", "Apex Curb")
     office.click("Invite")
     expect office.texts(css("tbody td"))[1..4] == ["Foreman", "Apex Curb", "ann@example.com"]
+  })
+}
+
+test "only a manager renames someone, and histories show the new name" with scenarios, test_tabs {
+  play(() => {
+    site = Cast()
+    id = site.ask(site.rita, 100, 100).id
+    for someone in [site.rita, site.chief] {
+      for name in ["Rita", "Cleo"] {
+        renaming = Server.people.rename(id_of(site.manager, name), Edit.of(UserName(name), "Abe"))
+        expect someone.send(renaming) fails e and e.kind is :forbidden
+      }
+    }
+
+    expect site.manager.send(Server.people.rename("nobody", Edit.of("Someone", "Abe"))) fails e
+      and e.kind is :not_found
+
+    office = site.manager.open_tab("/people")
+    office.click("Actions for rita@example.com")
+    office.click("Change name")
+    office.type("Name", "Rita Ortiz")
+    office.click("Save")
+    expect site.rita.open_tab("/requests/{id}").texts(css(".timeline p"))
+      == ["Rita Ortiz asked for the stakes"]
+  })
+}
+
+test "the first manager gives their name" with scenarios, test_tabs {
+  play(() => {
+    manager = signed_in("admin")
+    office = manager.open_tab("/people")
+    office.click("Actions for admin@example.com")
+    expect not office.is_visible("Disable") and not office.is_visible("Change role or firm")
+    office.click("Change name")
+    office.type("Name", "Pat Okafor")
+    office.click("Save")
+    expect manager.send(Server.account.me()).name == "Pat Okafor"
   })
 }

@@ -1,5 +1,4 @@
 // A user's own account.
-import editing { Draft }
 import ../../src/account
 import ./layout { Field, Shell }
 
@@ -9,7 +8,7 @@ view AccountScreen() at "/account" in Shell {
 
   <title>"Your account"</title>
   <h1>"Your account"</h1>
-  <NameForm name={@me.name}/>
+  <p class="muted">"You're signed in as {@me.name}. A project manager can change that name, under People."</p>
   <form
     class="card short-form"
     on.submit={
@@ -37,19 +36,5 @@ view AccountScreen() at "/account" in Shell {
     <p role="status">
       if @is_changed { "Your password has been changed." }
     </p>
-  </form>
-}
-
-view NameForm(name: account.UserName) {
-  var draft = Draft.of(name)
-
-  <form
-    class="card short-form"
-    edits={edit @draft}
-    key={1}
-    on.submit={await Server.account.rename(form)}
-  >
-    <Field label="Your name" value={edit @draft} required autocomplete="name"/>
-    <button>"Change name"</button>
   </form>
 }

@@ -1,4 +1,4 @@
-// The forms that invite someone, and that change their place on the job.
+// The forms that invite someone, and that change their name or their place on the job.
 import editing { Draft }
 import /src/firms { Firm }
 import /src/people { Person, Position }
@@ -21,6 +21,24 @@ pub view InviteForm(all_firms: List<Firm>, on.close) {
       <Field label="Their email" name="email" type="email" required autocomplete="off"/>
       <PositionFields position={edit @draft} all_firms={all_firms}/>
       <FormButtons submit="Invite" on.cancel={on.close()}/>
+    </form>
+  </FormDialog>
+}
+
+pub view NameEditor(person: Person, on.close) {
+  var draft = Draft.of(person.name)
+
+  <FormDialog title="Rename {person.name}" on.close={on.close()}>
+    <form
+      edits={edit @draft}
+      key={person.id}
+      on.submit={
+        await Server.people.rename(person.id, form)
+        on.close()
+      }
+    >
+      <Field label="Name" value={edit @draft} required autocomplete="off"/>
+      <FormButtons on.cancel={on.close()}/>
     </form>
   </FormDialog>
 }

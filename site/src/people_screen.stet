@@ -6,7 +6,7 @@ import widgets/menus
 import /src/firms { Firm }
 import /src/people { Person }
 import ./layout { Shell, role_label }
-import ./people_forms { InviteForm, PositionEditor }
+import ./people_forms { InviteForm, NameEditor, PositionEditor }
 
 data Row { name: Text, email: Text, role: Text, firm: Text, id: Text }
 Row is fields.Fields
@@ -37,7 +37,7 @@ view PeopleScreen() at "/people" in Shell {
       person = @everyone.first_where(it => it.id == row.id) else return
       match field {
         "name" => <PersonName person={person}/>
-        "actions" => if person.may_change { <PersonMenu person={person} all_firms={@all_firms}/> }
+        "actions" => <PersonMenu person={person} all_firms={@all_firms}/>
         else => "{@table.cell_text(row, field)}"
       }
     }
@@ -61,20 +61,25 @@ view PersonName(person: Person) {
 }
 
 view PersonMenu(person: Person, all_firms: List<Firm>) {
+  var is_renaming = false
   var is_editing = false
 
   <menus.Menu class="ghost icon small" aria-label="Actions for {person.email}">
     view label() { <Icon name={icons.ellipsis}/> }
-    <menus.MenuItem on.click={@is_editing = true}>"Change role or firm"</menus.MenuItem>
-    <menus.MenuItem on.click={await Server.people.set_disabled(person.id, not person.is_disabled)}>
-      if person.is_disabled { "Enable" } else { "Disable" }
-    </menus.MenuItem>
+    <menus.MenuItem on.click={@is_renaming = true}>"Change name"</menus.MenuItem>
+    if person.may_change {
+      <menus.MenuItem on.click={@is_editing = true}>"Change role or firm"</menus.MenuItem>
+      <menus.MenuItem on.click={await Server.people.set_disabled(person.id, not person.is_disabled)}>
+        if person.is_disabled { "Enable" } else { "Disable" }
+      </menus.MenuItem>
+    }
     if person.is_invited {
       <menus.MenuItem on.click={await Server.people.withdraw(person.id)}>
         "Withdraw the invitation"
       </menus.MenuItem>
     }
   </menus.Menu>
+  if @is_renaming { <NameEditor person={person} on.close={@is_renaming = false}/> }
   if @is_editing {
     <PositionEditor person={person} all_firms={all_firms} on.close={@is_editing = false}/>
   }
