@@ -2,10 +2,11 @@ import calls { Edit, Seen }
 import server/access_test { Customer }
 import server/scenarios { TestClient, anonymous }
 import server/two_worlds
-import ../share/orders { Order }
+import ../share/classes { Class, Strip }
+import ../share/orders { Order, Quote }
 import ./account { joined, signed_in }
 import ./book
-import ./cast { Cast, all_repeats, march, notes, set_up_job }
+import ./cast { Cast, march, notes, set_up_job }
 import ./crew
 import ./disputes { seen_bill }
 import ./job
@@ -73,6 +74,7 @@ fn set_up_firm(name: Str) -> Customer {
 
   // A call that only works once is only tried as someone whom the set-up has finished with.
   (idle_manager, _) = invited("idle-{name}", :manager)
+  (idle_chief, _) = invited("idle-chief-{name}", :crew_chief)
   make_requests(name, foreman, chief, manager)
   current = manager.send(Server.job.setup()).revisions.size
   manager.send(Server.job.issue_revision(Seen.of(current), "Rev {current + 1}", ""))
@@ -87,7 +89,7 @@ fn set_up_firm(name: Str) -> Customer {
     ],
     refused: [
       (signed_out, "/_calls/account/me"),
-      (chief, not_for_chiefs),
+      (idle_chief, not_for_chiefs),
       (idle_manager, not_for_managers),
     ],
     leavers: [(leaver, manager.new_call(Server.people.set_disabled(leaver_id, true)))],
@@ -114,9 +116,15 @@ fn make_requests(name: Str, foreman: TestClient, chief: TestClient, manager: Tes
   chief.send(Server.crew.record(id, [], notes(setup.revisions.size)))
 
   longer = Edit.of(order, Order { ..order, run: run(100, 106) })
-  _ = foreman.send(Server.requests.change(ask(foreman, order).value.id, all_repeats(run(100, 106)), longer))
+  _ = foreman.send(Server.requests.change(ask(foreman, order).value.id, shown(), longer))
 }
 
 fn ask(foreman: TestClient, order: Order) -> Seen<Asked> {
-  Seen.of(Asked { id: foreman.send(Server.requests.send(all_repeats(order.run), order)), order })
+  Seen.of(Asked { id: foreman.send(Server.requests.send(shown(), order)), order })
+}
+
+// A form's quote that has every class, and each repeat that the set-up makes.
+fn shown() -> Quote {
+  classes: List<Class> = [:redesigned, :repeat, :repeat, :repeat, :repeat, :repeat, :repeat, :new]
+  Quote { strip: Strip { run: run(99, 106), classes }, revision: 1, price: 20 }
 }
