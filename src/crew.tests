@@ -80,6 +80,31 @@ test "the chief declines a request, and its foreman reads why" with test_tabs {
   })
 }
 
+test "a declined request's history has each step, with its person and its time" with test_tabs {
+  play(() => {
+    site = Cast()
+    Asked { id, order: sent } = site.ask(site.rita, 100, 110)
+    wait(1h)
+    order = site.rita.send(Server.requests.change(id, none, Edit.of(sent, site.order(100, 105))))
+    wait(1h)
+    site.chief.send(Server.crew.accept(Seen.of(Asked { id, order })))
+    wait(1h)
+    site.chief.send(Server.crew.decline(Seen.of(Asked { id, order }), "Paved over"))
+
+    tab = site.rita.open_tab("/requests/{id}")
+    expect tab.texts(css(".timeline p")) == [
+      "Rita asked for the stakes",
+      "Rita changed the request",
+      "Cleo accepted the request",
+      "Cleo declined the request",
+    ]
+    expect tab.texts(css(".timeline small"))
+      == ["9:00 AM", "10:00 AM", "11:00 AM", "12:00 PM"].map(time => Text("Mar 1, 2027, {time}"))
+    expect tab.count(css(".timeline q")) == 1
+    expect tab.texts(css(".timeline li:last-child q")) == ["Paved over"]
+  })
+}
+
 test "nobody but a crew chief accepts or declines" {
   play(() => {
     site = Cast()
