@@ -101,8 +101,8 @@ fn make_requests(name: Str, foreman: TestClient, chief: TestClient, manager: Tes
   setup = foreman.send(Server.job.setup())
   kind_id = copy setup.kinds[0].id
   order = Order { kind_id, run: run(100, 105), needed_by: march(9), note: "For {name}" }
-  foreman.send(Server.requests.withdraw(ask(foreman, order)))
-  chief.send(Server.crew.decline(ask(foreman, order), "Not yet, {name}"))
+  foreman.send(Server.requests.withdraw(ask(foreman, order, shown_as: :new)))
+  chief.send(Server.crew.decline(ask(foreman, order, shown_as: :redesigned), "Not yet, {name}"))
 
   chief.send(Server.book.add(order.kind_id, order.run, notes(setup.revisions.size)))
   repeated = ask(foreman, order)
@@ -116,15 +116,16 @@ fn make_requests(name: Str, foreman: TestClient, chief: TestClient, manager: Tes
   chief.send(Server.crew.record(id, [], notes(setup.revisions.size)))
 
   longer = Edit.of(order, Order { ..order, run: run(100, 106) })
-  _ = foreman.send(Server.requests.change(ask(foreman, order).value.id, shown(), longer))
+  _ = foreman.send(
+    Server.requests.change(ask(foreman, order).value.id, shown(order, :repeat), longer)
+  )
 }
 
-fn ask(foreman: TestClient, order: Order) -> Seen<Asked> {
-  Seen.of(Asked { id: foreman.send(Server.requests.send(shown(), order)), order })
+fn ask(foreman: TestClient, order: Order, shown_as: Class = :repeat) -> Seen<Asked> {
+  Seen.of(Asked { id: foreman.send(Server.requests.send(shown(order, shown_as), order)), order })
 }
 
-// A form's quote that has every class, and each repeat that the set-up makes.
-fn shown() -> Quote {
-  classes: List<Class> = [:redesigned, :repeat, :repeat, :repeat, :repeat, :repeat, :repeat, :new]
-  Quote { strip: Strip { run: run(99, 106), classes }, revision: 1, price: 20 }
+fn shown(order: Order, class: Class) -> Quote {
+  strip = Strip { run: order.run, classes: List.filled(order.run.size(), class) }
+  Quote { strip, revision: 1, price: 20 }
 }
