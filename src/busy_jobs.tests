@@ -234,8 +234,9 @@ fn Job.is_done(edit self, move: Move) -> Bool {
 fn Job.send(edit self, move: Move) {
   Cast { manager, chief, .. } = copy @site
   match move {
-    :ask(firm, stakes) =>
-      @ids.push(@foreman(firm).send(Server.requests.send(all_repeats(@order(stakes).run), @order(stakes))))
+    :ask(firm, stakes) => @ids.push(
+      @foreman(firm).send(Server.requests.send(all_repeats(@order(stakes).run), @order(stakes)))
+    )
     :change(at, stakes) => {
       edited = Edit.of(@seen(at).value.order, @order(stakes))
       _ = @owner(at).send(Server.requests.change(@ids[at], all_repeats(@order(stakes).run), edited))

@@ -55,7 +55,8 @@ pub fn notes(revision: Int = 1, set_on: time.Date = march(1)) -> FieldNotes {
 }
 
 pub fn Cast.set_road(self, first: Point, last: Point) {
-  (was, now) = (@manager.send(Server.job.setup()).road, Road { name: "Route 9", run: run(first, last) })
+  (was, now) =
+    (@manager.send(Server.job.setup()).road, Road { name: "Route 9", run: run(first, last) })
   _ = @manager.send(Server.job.set_road(Edit.of(was, some(now))))
 }
 
@@ -74,7 +75,11 @@ pub fn Cast.order(self, first: Point, last: Point) -> Order {
 
 // What a form would show if each of these points were a repeat. By default, no price is higher.
 pub fn all_repeats(points: Run, price: Price = 10_000) -> Quote {
-  Quote { strip: Strip { run: points, classes: List.filled(points.size(), Class.repeat) }, revision: 1, price }
+  Quote {
+    strip: Strip { run: points, classes: List.filled(points.size(), Class.repeat) },
+    revision: 1,
+    price,
+  }
 }
 
 // Has a foreman ask for slope stakes, whatever they cost.

@@ -135,7 +135,13 @@ test "nothing that a foreman can call tells them what another firm was charged" 
       () => site.chief.post_call(Server.crew.record(id, [101, 102], notes())),
     )
     asked = site.ask(site.abe, 100, 109)
-    _ = site.abe.send(Server.requests.change(asked.id, all_repeats(asked.order.run), Edit.of(asked.order, asked.order)))
+    _ = site.abe.send(
+      Server.requests.change(
+        asked.id,
+        all_repeats(asked.order.run),
+        Edit.of(asked.order, asked.order),
+      )
+    )
     site.abe.send(Server.requests.withdraw(Seen.of(asked)))
     own = seen_bill(site.abe, site.stake(site.abe, 100, 109))
     site.abe.send(Server.disputes.dispute(own, "No"))

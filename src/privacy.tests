@@ -42,7 +42,9 @@ test "a foreman can't tell whether another firm has a request" {
   set_time_limit(10m)
   expect_hidden(
     _ => "",
-    (site, _) => site.rita.post_call(Server.requests.send(all_repeats(run(105, 115)), site.order(105, 115))),
+    (site, _) => site.rita.post_call(
+      Server.requests.send(all_repeats(run(105, 115)), site.order(105, 115))
+    ),
   )
 }
 

@@ -8,7 +8,9 @@ view AccountScreen() at "/account" in Shell {
 
   <title>"Your account"</title>
   <h1>"Your account"</h1>
-  <p class="muted">"You're signed in as {@me.name}. A project manager can change that name, under People."</p>
+  <p class="muted">
+    "You're signed in as {@me.name}. A project manager can change that name, under People."
+  </p>
   <form
     class="card short-form"
     on.submit={

@@ -69,7 +69,9 @@ view PersonMenu(person: Person, all_firms: List<Firm>) {
     <menus.MenuItem on.click={@is_renaming = true}>"Change name"</menus.MenuItem>
     if person.may_change {
       <menus.MenuItem on.click={@is_editing = true}>"Change role or firm"</menus.MenuItem>
-      <menus.MenuItem on.click={await Server.people.set_disabled(person.id, not person.is_disabled)}>
+      <menus.MenuItem
+        on.click={await Server.people.set_disabled(person.id, not person.is_disabled)}
+      >
         if person.is_disabled { "Enable" } else { "Disable" }
       </menus.MenuItem>
     }
@@ -79,7 +81,9 @@ view PersonMenu(person: Person, all_firms: List<Firm>) {
       </menus.MenuItem>
     }
   </menus.Menu>
-  if @is_renaming { <NameEditor person={person} on.close={@is_renaming = false}/> }
+  if @is_renaming {
+    <NameEditor person={person} on.close={@is_renaming = false}/>
+  }
   if @is_editing {
     <PositionEditor person={person} all_firms={all_firms} on.close={@is_editing = false}/>
   }
