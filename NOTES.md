@@ -46,6 +46,7 @@ A correction strikes out a request's entry, which reopens the request, and then 
 - Its new charge takes the standing that its last charge had, even if a recording in between had no charge. The one exception is an upheld charge that gains a point, even in place of another. That becomes an ordinary charge, which the firm may dispute afresh.
 
 ### The record
+- No line of a request's history is ever changed, lost or shown twice. That includes disputes and rulings.
 - A revision is never changed or taken back.
 - Only a crew chief writes in the field book. An entry can be struck out, but never changed or erased.
 - A staked request has just one entry that stands, for the kind and the run that it asked for. No other request has one.

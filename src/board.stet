@@ -59,6 +59,15 @@ export query detail(user: User, db: State, id: Text) -> Detail {
       and result.price == saved.quote.price
   }
 
+  // The history has each saved line once, in order, with its person's name as it is today.
+  claim if succeeds and db.is_valid() {
+    lines = (db.saved_request(id)?.events else []) + (db.saved_charge(id)?.events else [])
+    result.events.size == lines.size and every i, line in lines {
+      LoggedEvent { step, person, at, note } = result.events[i]
+      (step, at, note) == (line.step, line.at, line.note) and person == db.name_of(line.user_id)
+    }
+  }
+
   claim if succeeds and roles.with_rank(user.role) is :foreman { result.replaced.is_empty() }
 
   viewer = access.permit(db, user, :see_job)

@@ -7,7 +7,7 @@ import ./corrections
 import ./dates
 import ./roles { Role }
 import ./sorting { Staking }
-import ./state { Entry, PastCharge, Request, State }
+import ./state { Entry, Event, PastCharge, Request, State }
 
 // Someone who is joining has no name yet, and gives their own.
 pub fn manager_changes_names(before: State, after: State, tx: Tx) -> Bool {
@@ -208,6 +208,31 @@ pub fn charges_move_in_order(before: State, after: State, tx: Tx) -> Bool {
       :upheld | :waived => tx.role == Role.manager.rank()
     }
   })
+}
+
+// A request's history is its own lines, and then those of its charge. A change may add one line at
+// the end, which has to be its caller's and have its time, so no earlier line can be added again.
+pub fn histories_only_grow(before: State, after: State, tx: Tx) -> Bool {
+  after.requests.all_changes(before.requests, (id, _, _) => keeps_history(before, after, id, tx))
+    and after.charges.all_changes(
+      before.charges,
+      (id, _, _) => keeps_history(before, after, id, tx),
+    )
+}
+
+fn keeps_history(before: State, after: State, id: Str, tx: Tx) -> Bool {
+  // `invariants` rules this out, but a proof starts from any rows at all.
+  is_staked = before.requests.get(id) is some(row) and opened(row).status is :staked
+  if before.charges.has(id) and not is_staked { return true }
+
+  (was, now) = (history_of(before, id), history_of(after, id))
+  added = now.last() else return was.is_empty()
+  now == was or (now == was + [added] and added.user_id == tx.user_id and added.at == tx.now)
+}
+
+fn history_of(db: State, id: Str) -> List<Event> {
+  own = db.requests.get(id).map(row => copy opened(row).events) else []
+  own + (db.charges.get(id).map(row => copy opened(row).events) else [])
 }
 
 // This goes by the request's history, where a strike leaves the rulings on its charge.

@@ -316,7 +316,7 @@ test "only its firm disputes a charge, and only a manager decides" {
 
 fn put_events(edit db: State, steps: [Step]) {
   var request = saved(db)
-  request.events = steps.map(step => state.Event { step, user_id: "ann", at: noon(1), note: "" })
+  request.events = steps.map(step => line(step))
   db.requests.put("r", Private("apex", request))
 }
 
@@ -481,4 +481,57 @@ test "a request whose strip has no repeats isn't charged later" {
   record(edit free, [:redesigned, :redesigned, :new, :new])
   expect broken_by(:crew_chief, free, db => put_charge(edit db))
     == "a request is charged for just the repeats on its strip that were set"
+}
+
+// ## Histories
+
+const only_grows = "a request's history is only added to"
+
+fn line(step: Step, day: Int = 1, user_id: Str = "ann") -> Event {
+  Event { step, user_id, at: noon(day), note: "" }
+}
+
+test "a request's history is only added to, by one line of the caller's" {
+  (asked, accepted, declined) = (line(:asked), line(:accepted), line(:declined, 2))
+  var before = job_with(:accepted)
+  put_events(edit before, [:asked, :accepted])
+  histories: List<List<Event>> = [
+    [asked, accepted, declined],
+    [],
+    [declined],
+    [asked, declined],
+    [accepted, asked, declined],
+    [Event { ..asked, note: "Urgent" }, accepted, declined],
+    [asked, accepted, accepted],
+    [asked, accepted, declined, declined],
+    [asked, accepted, line(:declined, 2, "bo")],
+  ]
+  for i, events in histories {
+    row = Private("apex", Request { ..saved(before), status: :declined, events })
+    broken = broken_by(:crew_chief, before, db => db.requests.put("r", row))
+    expect if i == 0 { broken is none } else { broken == only_grows }
+  }
+}
+
+fn put_ruling(edit db: State, standing: Standing, events: List<Event>) {
+  db.charges.put("r", Private("apex", state.Charge { points: [2], price: 20, standing, events }))
+}
+
+test "a dispute stays in the history, once, through a ruling or a strike" {
+  (disputed, waived, struck) = (line(:disputed), line(:waived, 2), line(:struck, 2))
+  var before = charged_job()
+  put_ruling(edit before, :disputed, [disputed])
+  expect broken_by(:manager, before, db => put_ruling(edit db, :waived, [disputed, waived])) is none
+  expect broken_by(:manager, before, db => put_ruling(edit db, :waived, [waived])) == only_grows
+
+  copies = each(0..3)
+  broken = broken_by(:crew_chief, before, db => {
+    strike_out(edit db, 2)
+    reopen(edit db)
+    remove_charge(edit db, PastCharge { points: [2], standing: :disputed })
+    events = List.filled(copies, disputed) + [struck]
+    db.requests.put("r", Private("apex", Request { ..saved(db), events }))
+  })
+
+  expect if copies == 1 { broken is none } else { broken == only_grows }
 }

@@ -359,10 +359,8 @@ pub State is saved_state.Stored {
       charges: _,
     } = after
 
-    names = tx.keeps_rule(
-      "only a manager changes a name",
-      rules.manager_changes_names(before, after, tx),
-    )
+    names =
+      tx.keeps_rule("only a manager changes a name", rules.manager_changes_names(before, after, tx))
     proved require names
 
     setup =
@@ -477,6 +475,12 @@ pub State is saved_state.Stored {
       rules.charges_keep_basis(before, after),
     )
     proved require bases
+
+    histories = tx.keeps_rule(
+      "a request's history is only added to",
+      rules.histories_only_grow(before, after, tx),
+    )
+    proved require histories
   }
 
   // These run after every change too, and on all the rows when a new release first starts.
