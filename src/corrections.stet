@@ -6,6 +6,14 @@ import ./state { PastCharge, Request, State }
 
 // `points` are those of the new charge.
 pub fn standing_for(db: State, id: Str, request: Request, points: [Point]) -> Standing {
+  claim if request.is_waived() {
+    result is :waived
+  } else if request.last_charge is some(last) {
+    result == carry_over(last, points)
+  } else if every event in request.events { event.step is not (:disputed | :upheld) } {
+    result is :charged
+  }
+
   if request.is_waived() { return :waived }
   if request.last_charge is some(last) { return carry_over(last, points) }
   carry_over(charge_in_history(db, id, request) else return :charged, points)

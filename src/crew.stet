@@ -22,7 +22,7 @@ export mutation accept(user: User, edit db: State, edit tx: Tx, seen: Seen<Asked
   seen.check_unchanged(Asked { id, order: request.order }, changed)
   request.status = :accepted
   request.log(:accepted, tx)
-  db.requests.put(id, Private(firm_id, request))
+  db.put_request(id, firm_id, request)
 }
 
 // The crew can also decline a request that it has accepted, which is how one is called off.
@@ -39,7 +39,7 @@ export mutation decline(
   seen.check_unchanged(Asked { id, order: request.order }, changed)
   request.status = :declined
   request.log(:declined, tx, why)
-  db.requests.put(id, Private(firm_id, request))
+  db.put_request(id, firm_id, request)
 }
 
 // Writes the request's stakes in the field book, closes it, and charges its firm for the repeats.
@@ -75,12 +75,18 @@ export mutation record(
   request.work = Work { entry: db.add_entry(entry), strip }
   request.status = :staked
   request.log(:staked, tx, notes.note)
-  db.requests.put(id, Private(firm_id, request))
+  db.put_request(id, firm_id, request)
 }
 
 // Sorts a request's points as they were set, and works out what its firm pays.
 fn assess(db: State, id: Str, request: Request, staking: Staking) -> (Strip, Charge) {
   require staking.run == request.quote.strip.run
+  claim result.1.points == sorting.repeats_set(result.0, staking.skipped)
+  claim result.1.events.is_empty()
+  claim if request.status is :accepted and staking.kind_id == request.order.kind_id {
+    were_repeats(db, request, result.1.points)
+  }
+
   claim every point in result.1.points {
     staking.did_set(staking.kind_id, point)
       and request.quote.strip.class_at(point) == :repeat
@@ -113,6 +119,9 @@ fn check_can_record(request: Request, notes: FieldNotes) {
 
 fn staking_for(order: Order, skipped: [Point], revision: Int) -> Staking {
   claim if succeeds { result.kind_id == order.kind_id and result.run == order.run }
+  claim if succeeds {
+    every point in skipped { result.skipped.has(point) }
+  }
 
   Order { kind_id, run, .. } = order
   if not skipped.all(point => run.has(point)) or Set.of(skipped).size < skipped.size {
@@ -128,4 +137,56 @@ fn staking_for(order: Order, skipped: [Point], revision: Int) -> Staking {
 
 fn too_late(status: Status) -> calls.CallError {
   calls.invalid("This request has already been {status.name}.")
+}
+
+// ## A replaced repeat is only charged if the chief confirmed it
+// Nothing calls this. If `record` had the claim itself, the proofs of State.rules would go by that.
+
+pub fn record_needs_confirming(
+  user: User,
+  edit db: State,
+  edit tx: Tx,
+  id: Text,
+  skipped: List<Point>,
+  notes: FieldNotes,
+  confirmed: List<Replacement>,
+) -> ProofOnly<Bool> {
+  claim result
+
+  before = copy db
+  record(user, edit db, edit tx, id, skipped, notes, confirmed) catch _ { return proof_only(true) }
+  proof if before.saved_request(id) is some(request)
+      and before.saved_charge(id) is none
+      and db.saved_charge(id) is some(charge) {
+    prove request.status is :accepted
+    prove replacements.are_settled(before, request, skipped, confirmed)
+    prove every point in charge.points { not skipped.has(point) }
+    prove were_repeats(before, request, charge.points)
+  }
+
+  proof_only(charges_as_confirmed(before, db, id, confirmed))
+}
+
+spec fn charges_as_confirmed(
+  before: State,
+  after: State,
+  id: Str,
+  confirmed: [Replacement],
+) -> Bool {
+  if before.saved_request(id) is some(request)
+      and before.saved_charge(id) is none
+      and after.saved_charge(id) is some(charge) {
+    every point in charge.points {
+      if replacements.is_replaced(before, request, point) {
+        any it in confirmed { it.point == point }
+      }
+    }
+  }
+}
+
+// Whether the open request's strip has each of these as a repeat.
+spec fn were_repeats(db: State, request: Request, points: [Point]) -> Bool {
+  opaque
+
+  every point in points { db.strip_of(request).class_at(point) == :repeat }
 }

@@ -12,6 +12,8 @@ pub data Replacement { point: Point, entry: Int }
 
 // An open request's, in the order of their points.
 pub fn since_asked(db: State, request: Request) -> List<Replacement> {
+  claim lists_replaced(result, db, request)
+
   kind_id = request.order.kind_id
   since = db.entries(kind_id).filter(((number, entry)) => {
     not entry.is_before(number, request.cutoff) and entry.staking.revision == request.quote.revision
@@ -25,6 +27,8 @@ pub fn since_asked(db: State, request: Request) -> List<Replacement> {
 
 // `confirmed` are those that the chief says were really set a separate time.
 pub fn check_are_settled(db: State, request: Request, skipped: [Point], confirmed: [Replacement]) {
+  claim if succeeds { are_settled(db, request, skipped, confirmed) }
+
   unsettled =
     since_asked(db, request).filter(it => not skipped.has(it.point) and not confirmed.has(it))
   if unsettled.is_empty() { return }
@@ -32,4 +36,42 @@ pub fn check_are_settled(db: State, request: Request, skipped: [Point], confirme
   fail calls.invalid(
     "Not recorded, since the crew has already replaced {named}. Mark each as not set, or confirm that it was set a separate time."
   )
+}
+
+// ## What the claims mean
+// Those that are opaque keep the proofs of State.rules small.
+
+// Whether an entry that stands set this stake, from the request's drawings, after it was asked for.
+pub spec fn is_replaced(db: State, request: Request, point: Int) -> Bool {
+  any number: Int {
+    db.book.row(number) is some(entry)
+      and entry.struck is none
+      and state.came_after(number, entry, request.cutoff)
+      and entry.staking.revision == request.quote.revision
+      and entry.staking.did_set(request.order.kind_id, point)
+  }
+}
+
+spec fn lists_replaced(listed: [Replacement], db: State, request: Request) -> Bool {
+  opaque
+
+  every point: Point {
+    (any it in listed { it.point == point })
+      == (db.strip_of(request).class_at(point) == :repeat and is_replaced(db, request, point))
+  }
+}
+
+pub spec fn are_settled(
+  db: State,
+  request: Request,
+  skipped: [Point],
+  confirmed: [Replacement],
+) -> Bool {
+  opaque
+
+  every point: Point {
+    if db.strip_of(request).class_at(point) == :repeat and is_replaced(db, request, point) {
+      skipped.has(point) or any it in confirmed { it.point == point }
+    }
+  }
 }

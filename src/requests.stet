@@ -81,7 +81,7 @@ export mutation change(
   check_pace(db, viewer, user.id, tx.now)
   request = Request { ..request, order, quote, cutoff: db.cutoff(tx.now) }
   request.log(:changed, tx)
-  db.requests.put(id, Private(firm_id, request))
+  db.put_request(id, firm_id, request)
   order
 }
 
@@ -92,7 +92,7 @@ export mutation withdraw(user: User, edit db: State, edit tx: Tx, seen: Seen<Ask
   seen.check_unchanged(Asked { id, order: request.order })
   request.status = :withdrawn
   request.log(:withdrew, tx)
-  db.requests.put(id, Private(firm_id, request))
+  db.put_request(id, firm_id, request)
 }
 
 // `own_id` is the request that's being changed, if there is one.
@@ -199,6 +199,8 @@ spec fn is_saved_as_shown(db: State, id: Str, order: Order, shown: Quote?) -> Bo
 }
 
 spec fn is_agreed(quote: Quote, shown: Quote?) -> Bool {
+  opaque
+
   every point: Int {
     if quote.strip.class_at(point) == :repeat {
       shown is some(form) and form.strip.class_at(point) == :repeat and quote.price <= form.price

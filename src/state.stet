@@ -107,6 +107,10 @@ spec fn Request.is_asked_after(self, day: time.Date) -> Bool {
 
 // Whether the manager's last ruling, on the charges that have been struck out, was to waive one.
 pub fn Request.is_waived(self) -> Bool {
+  claim result == any i, event in @events {
+    event.step is :waived and every later in @events[i..] { later.step is not :upheld }
+  }
+
   @events.last_where(event => event.step is :upheld | :waived)?.step == :waived
 }
 
@@ -252,7 +256,7 @@ spec fn State.is_history_before(self, history: [Staking], kind_id: Str, cutoff: 
 }
 
 // This is apart from `is_before`, so that a slip there would break the claims.
-spec fn came_after(number: Int, entry: Entry, cutoff: Cutoff?) -> Bool {
+pub spec fn came_after(number: Int, entry: Entry, cutoff: Cutoff?) -> Bool {
   cutoff is some(limit) and number > limit.last_entry and not (entry.set_on < limit.day)
 }
 
@@ -319,6 +323,15 @@ spec fn State.class_today(self, request: Request, point: Int) -> Class {
 
 // Only a staked request has an entry.
 pub fn State.entry_for(self, request: Request) -> Entry? { @book.get(try request.work?.entry) }
+
+// The proofs of State.rules go by these claims, which is far quicker than following the write.
+pub fn State.put_request(edit self, id: Str, firm_id: Str, take request: Request) {
+  claim identical(self, State { ..old self, requests: @requests })
+  claim @requests.differs_only_at(old @requests, id)
+  claim @requests.row(id)?.owner == firm_id and identical(@saved_request(id), some(request))
+
+  @requests.put(id, Private(firm_id, request))
+}
 
 // Returns the entry's number.
 pub fn State.add_entry(edit self, take entry: Entry) -> Int {

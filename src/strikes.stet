@@ -1,7 +1,6 @@
 // Correcting the field book. As on paper, a wrong entry is struck out, and never erased.
 import calls
 import server/backend { Tx, User }
-import server/private_rows { Private }
 import ../share/orders { Explanation }
 import ../share/points { Point }
 import ./access { Viewer }
@@ -60,7 +59,7 @@ fn reopen(edit db: State, viewer: Viewer, id: Str, number: Int, event: Event) {
   request.events.push(event)
   request.status = :accepted
   request.work = none
-  db.requests.put(id, Private(firm_id, request))
+  db.put_request(id, firm_id, request)
   db.charges.remove(id)
 }
 
