@@ -40,13 +40,14 @@ async function runJob() {
   const foreman = await invite(manager, "rita", { role: "foreman", firm_id });
   const chief = await invite(manager, "cleo", { role: "crew_chief" });
 
+  const notes = { revision: 1, set_on: today, note: "" };
   let id;
   for (let trip = 0; trip < 200; trip++) {
     const first = 90_000 + (trip % 20) * 500;
     const order = { kind_id, run: { first, last: first + 499 }, needed_by: today, note: "" };
-    id = await foreman("requests/send", { shown_cost: 5_000_000, order });
+    id = await foreman("requests/send", { shown: allRepeats(order.run), order });
     await chief("crew/accept", { seen: { id, order } });
-    await chief("crew/record", { id, skipped: [first], notes: { revision: 1, set_on: today, note: "" } });
+    await chief("crew/record", { id, skipped: [first], notes });
   }
 
   // The first pass along the road is free, and each of the other 180 trips sets 499 repeats.
@@ -59,6 +60,19 @@ async function runJob() {
   // Eight later charges are for the same stakes as this entry, and each has to be looked at.
   await timed(chief, "strikes/strike", { number: 40, why: "Wrong" });
   assert.equal((await manager("charges/statement", { month: null })).totals[0].repeats, 89_321);
+
+  // Its request is recorded again after a revision. Those eight replaced all 499 of its repeats.
+  await manager("job/issue_revision", { replaces: 1, name: "B", summary: "" });
+  const [reopened] = await timed(chief, "board/list", { is_open: true });
+  const { replaced } = await timed(chief, "board/detail", { id: reopened.id });
+  const correction = { id: reopened.id, skipped: [], notes };
+  await assert.rejects(chief("crew/record", correction), /already replaced 99501–99999/);
+  await timed(chief, "crew/record", { ...correction, confirmed: replaced });
+  assert.equal((await manager("charges/statement", { month: null })).totals[0].repeats, 89_820);
+}
+
+function allRepeats(run) {
+  return { strip: { run, classes: Array(run.last - run.first + 1).fill("repeat") }, revision: 1, price: 10_000 };
 }
 
 async function post(name, body, cookie = "") {
