@@ -41,6 +41,7 @@ dialog { text-align: start; white-space: normal }
 
 .order, .record { max-width: none }
 .record > :is(.fields, :has(> label)) { max-width: 32rem }
+.replaced { display: grid; gap: .75rem }
 .record :not(.strip, footer) > button + button { margin-left: 0.5rem; }
 .order { display: grid; grid-template-columns: 21rem 1fr; align-items: start; gap: 1.25rem }
 .order footer { display: flex; justify-content: end; gap: .5rem }
