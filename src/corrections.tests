@@ -175,6 +175,18 @@ test "a chief who only mends a note after a revision leaves the charge as it was
   })
 }
 
+test "a manager whose screen is behind doesn't uphold points that a correction has swapped in" {
+  play(() => {
+    site = Cast()
+    id = charge_for_four(site)
+    dispute(site, id)
+    seen = seen_bill(site.manager, id)
+    expect correct(site, id, [100]) == "RRRRR 80.00 disputed"
+    expect site.manager.send(Server.disputes.uphold(seen, "It was")) fails e
+      and e.code == "changed_elsewhere"
+  })
+}
+
 test "a waiver that crosses a correction is either refused or kept" {
   play(() => {
     site = Cast()
