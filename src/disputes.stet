@@ -5,19 +5,15 @@ import server/backend { Tx, User }
 import server/private_rows { Private }
 import ../share/money { Standing, Usd }
 import ../share/orders { Explanation }
+import ../share/points { Point }
 import ./access { Viewer }
 import ./state { Charge, Event, State }
 
 // A charge as someone saw it when they decided on it.
-pub data Bill { request_id: Text, repeats: Int, amount: Usd, standing: Standing }
+pub data Bill { request_id: Text, points: List<Point>, amount: Usd, standing: Standing }
 
 pub fn bill_for(request_id: Str, charge: Charge) -> Bill {
-  Bill {
-    request_id,
-    repeats: charge.points.size,
-    amount: charge.amount(),
-    standing: charge.standing,
-  }
+  Bill { request_id, points: charge.points, amount: charge.amount(), standing: charge.standing }
 }
 
 // How many disputes are waiting for this user to decide.

@@ -38,7 +38,7 @@ view Charge(detail: Detail, bill: Bill) {
       <StandingBadge standing={bill.standing}/>
     </div>
     <p class="muted">
-      "The crew set {bill.repeats.with_noun("repeat", "repeats")} at {dollars(detail.price)}."
+      "The crew set {bill.points.size.with_noun("repeat", "repeats")} at {dollars(detail.price)}."
     </p>
   </div>
   <div class="row">
