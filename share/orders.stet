@@ -1,7 +1,7 @@
 // What a foreman asks for, what they're told it costs, and the steps that a request goes through.
 import time
 import ./classes { Strip }
-import ./money { Price, Usd }
+import ./money { Price }
 import ./points { Run }
 
 pub type Note = Text where it.char_count() <= 500, "Keep that to 500 characters."
@@ -13,12 +13,6 @@ pub data Order { kind_id: Text, run: Run, needed_by: time.Date, note: Note = "" 
 
 // An order's points as they were sorted under `revision`, and the price of each repeat.
 pub data Quote { strip: Strip, revision: Int, price: Price }
-
-pub fn Quote.cost(self) -> Usd {
-  claim result.units == @price.units * @strip.classes.count(class => class == :repeat)
-
-  @price * @strip.count(:repeat)
-}
 
 pub table Status | label: Str  | is_open: Bool {
   waiting        | "Waiting"   | true
