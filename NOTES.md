@@ -1,9 +1,8 @@
 # Notes
 
 ## Open questions
-- **Does a revision cover the whole job?** The spec speaks of "the current revision", so there is one for the whole road. A revision that only moves a drain therefore makes the next stake of every kind, at every point, a design change. That errs toward not charging.
-- **Who pays when one firm destroys another's stakes?** The spec totals repeats by subcontractor, and the app can't know who ran a stake over. The firm that asks is charged. It can dispute that, and the project manager can waive it, but can't move it to another firm.
-- **When is a point's class decided?** History can change between asking and staking. A point is only charged if it was a repeat at both times. So if two firms ask for the same new stake and the crew sets it twice, neither pays. Nor does anyone pay for a repeat that's set just before a revision and recorded after it.
+- **Should a charge that an earlier release made owed again be waived now?** Saved data has to open with the same charges, but a waiver has to last. Such a charge is left as it is until the manager waives it again, or the request is next corrected. Its history shows a waiver before a strike.
+- **Does "shown as free" mean only on the form?** It's taken to. A request's own screen can show a repeat as free for a while, after its reason is struck or a correction names another revision, and a later entry can bring it back. It's never a point that was free on the form.
 
 ## Rules that always hold
 
@@ -18,11 +17,12 @@
 | Set up the job, issue revisions, invite people, and uphold or waive a charge | no | no | yes |
 | Change anyone's name, including their own, from the list of people | no | no | yes |
 
-Nobody gets in without an invitation, and a foreman who has no firm sees nothing of the job.
+Histories show people's names as they are today. Nobody gets in without an invitation, and a foreman who has no firm sees nothing of the job.
 
 ### Sorting
 - Each requested point falls in exactly one class: new, redesigned or repeat.
 - A point is a repeat only if the same kind of stake was already set there under the current revision, when the request was sent or last changed.
+- A revision covers the whole job, for now. Even one that only moves a drain makes the next stake of every kind, at every point, a design change.
 
 ### Requests
 - Once the crew accepts a request, nobody can change what it asks for or its price, and no foreman can change it at all.
@@ -31,7 +31,9 @@ Nobody gets in without an invitation, and a foreman who has no firm sees nothing
 
 ### Charges
 - A foreman never sees another firm's requests or charges.
+- The firm that asks pays, whoever destroyed the stake. It can dispute that, and the manager can waive the charge, but can't move it to another firm.
 - A firm pays only for repeats that it asked for and that the crew really set.
+- A point is charged only if it was a repeat both when it was asked for and when it was recorded, apart from the corrections below. So if two firms ask for the same new stake and the crew sets it twice, neither pays.
 - A firm never pays for a point that its foreman was shown as free, or at a higher price than they were shown, on the form that last sent or saved the request.
 - So Send or Save is refused if any point is now a repeat that the form didn't show as one, or if the price of its repeats has risen. The form says why, keeps what was typed, and shows the fresh strip. A point that has become free is no reason to refuse.
 - Every repeat on a staked request's strip is charged, unless the crew skipped it.
@@ -69,8 +71,7 @@ A correction strikes out a request's entry, which reopens the request, and then 
 - Stakes that the chief records without a request are free, and count as history.
 - A charge is owed, even while it's disputed, unless it's waived. A waived one still counts toward its firm's repeats.
 - A charge can be disputed once, unless a correction adds a point after it's upheld. The manager can waive any charge, and bring back a waived one.
-- A ruling that an earlier release lost in a correction stays lost until the request is next corrected. A waiver then comes back. So does a dispute or an upholding, if the request has had no charge under this release.
+- Where an earlier release struck out a charge, the next recording goes by the request's history. It keeps a waiver, and if this release has never seen a charge on that request, its last dispute or upholding.
 - A charge belongs to the month in which its stakes were set.
 - A request can't be needed on a past day. Its stakes can't be recorded for a future day, or one before it was sent or last changed. Any date that's today somewhere counts as today.
-- Histories show people's names as they are today.
 - Subcontractors and kinds of stake can be renamed, but not removed.

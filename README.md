@@ -3,8 +3,8 @@
 A survey crew's request desk for a highway job. It sorts every stake that's asked for into first-time work, a design change, or a replacement that a subcontractor pays for.
 
 - **Foremen** ask for a kind of stake along a run of points. As they type, they see a strip of new, redesigned and repeated points, with the reason for each and the cost. They can dispute a charge.
-- **The crew chief** accepts a request, which locks it, and then records the points that were really set and the revision that was used. A wrong entry in the field book is struck out, and never erased.
-- **The project manager** sets up the job, issues revisions, and sees the repeats totaled by subcontractor, for a month or the whole job. They uphold or waive charges, and can download them.
+- **The crew chief** accepts a request, which locks it, and then records the points that were really set and the revision that was used. If a lost stake has just been replaced for another request, they have to skip it or confirm that it was set again. A wrong entry in the field book is struck out, and never erased, and recording its request again keeps the manager's ruling.
+- **The project manager** sets up the job, issues revisions, and sees the repeats totaled by subcontractor, for a month or the whole job. They uphold or waive charges, and can download them. Only they can change someone's name.
 
 [NOTES.md](NOTES.md) has the rules and the open questions.
 
@@ -26,15 +26,21 @@ The proofs take Stet's store and libraries on trust. They say nothing of a call 
 ### Proved
 **Strips and quotes** (src/sorting.stet, src/state.stet, src/requests.stet)
 - When a request is sent or changed, each of its points gets exactly one class. It's a repeat just when the field book has the same kind set there under the current revision, and new just when it has none of that kind there.
-- Its quote has the kind's price and the revision that was issued last. Sending or changing a request never leaves it at more than the total that the page says it showed.
-- On an open request's screen, a point is a repeat just when it was quoted as one, no revision has come since, and an entry that stands, for stakes that were set before the request was sent or last changed, still makes it one. When the request is staked, the crew also has to have used that revision. A closed request shows its saved strip.
+- Its quote has the kind's price and the revision that was issued last. Sending or changing a request never saves a repeat that the page doesn't say it showed as one, or at a higher price. That check refuses nothing else.
+- On an open request's screen, a point is a repeat just when it was quoted as one, no revision has come since then and before it was first recorded, and an entry that stands, for stakes that were set before the request was sent or last changed, still makes it one. When the request is staked, the crew also has to have used the revision that it was quoted under. A closed request shows its saved strip.
+
+**Replacements and histories** (src/replacements.stet, src/crew.stet, src/board.stet)
+- The list of an open request's replaced repeats has just those that an entry which stands has set, from the same drawings, since it was sent or last changed. Recording never charges for one unless the page says that the chief confirmed that point. A foreman's screen is never sent that list.
+- A request's screen is sent each line of its saved history once, in order, with its person's name as it is today.
 
 **What no mutation can do,** including one that's added later (src/rules.stet)
 - Only a firm's own foreman sends, changes or withdraws its request, and only while it's waiting. Only a crew chief accepts, declines or stakes one. Only an accepted one is staked, and a withdrawn or declined one never changes.
 - Nobody alters an accepted request's order or price, deletes a request, or gives it to another firm.
 - A staked request has one entry that stands, for its kind and run, and that isn't dated before the request was sent or last changed. Its firm is charged for every repeat on its strip that the entry doesn't skip, and for nothing else. No other request has a charge.
 - No charge is for a point that was quoted as free, or at any price but the quote's. Its points and price never change, and it goes just when its entry is struck out.
-- Only its own firm disputes a charge, only a manager decides on one or sets up the job, and only a crew chief writes in the field book. Revisions never change, and firms and kinds aren't removed.
+- A request keeps the revision that was current when it was first recorded, and the points and standing of its last charge. Its new charge has that standing, unless that was upheld and it gains a point, which makes it an ordinary one. If the manager's last ruling in its history is a waiver, the new charge is waived whatever else holds.
+- A request's history, with its disputes and rulings, only ever gains one line at its end, which has the caller and the time of that change.
+- Only its own firm disputes a charge, only a manager decides on one, changes a name or sets up the job, and only a crew chief writes in the field book. Revisions never change, and firms and kinds aren't removed.
 - An entry can only be struck out, and not while it's the only reason for a point that's charged. Stakes that were set after the firm asked aren't a reason.
 
 **Totals** (src/charges.stet)
@@ -47,18 +53,19 @@ The proofs take Stet's store and libraries on trust. They say nothing of a call 
 - Adding, altering or removing another firm's charge changes no reply or refusal that a foreman gets from the statement, the list of requests, a request's screen, the count of disputes, or disputing a charge. That covers the charge alone, and not the request and the entry that come with it.
 
 ### Checked when the server starts
-The proofs are about this release's changes. Rows that another release saved are checked for requests, entries and charges that disagree, and the server won't start if any do. The other rules aren't checked on those rows. A request that was saved without a cutoff (src/state.stet) is compared with the whole field book, including stakes that were set after it was sent.
+The proofs are about this release's changes. Rows that another release saved are checked for requests, entries and charges that disagree, and the server won't start if any do. The other rules aren't checked on those rows. A request that was saved without a cutoff (src/state.stet) is compared with the whole field book, including stakes that were set after it was sent. One that an earlier release recorded goes by the times in its history for its first recording's revision, and one whose charge that release struck out goes by its history and the struck entry for its standing. Both of those are only tested.
 
 ### Only tested
 - That valid calls succeed, and that an entry has the day, the revision and the skipped points that the chief gave.
 - That a request is refused if it overlaps another of its firm's, and the other limits on dates, sizes and requests in a day.
 - The strips and costs in the list of requests, the cost, the reasons and the warning on a request's screen, and the road's map.
-- That no export at all lets a foreman tell whether another firm has a request or a charge, how large that is, or whether it's disputed, upheld, waived or struck out. Stakes that are set for the first time under a revision do show, without their firm. How long a reply takes isn't compared.
-- A request's history, which the rule about an entry's day relies on. No rule stops a mutation from rewriting that.
+- That no export at all lets a foreman tell whether another firm has a request or a charge, how large that is, whether it's for their own request's repeats, or whether it's disputed, upheld, waived or struck out. Stakes that are set for the first time under a revision do show, without their firm. How long a reply takes isn't compared.
+- That each step adds the right line to a request's history. The rules about an entry's day and about a waiver rely on that.
+- That a confirmation lapses if its stake is replaced once more, and that a ruling from a stale screen is refused.
 - Which roles may read the field book and the lists of people and firms.
 - All that the page shows and sends, including its grand totals and the spreadsheet, and what happens with stale screens, races, lost replies, crashes and restarts.
 
-src/busy_jobs.tests plays generated jobs with several requests open at once, changes, new prices and revisions, strikes, rulings and two months. After each move, it compares what was refused, every request, the accepted ones' warnings and every total with the plain model in src/ledger.tests.
+src/busy_jobs.tests plays generated jobs with several requests open at once, changes, new prices and revisions, strikes, rulings, corrections, confirmations and two months. After each move, it compares what was refused, every request, the accepted ones' warnings and every total with the plain model in src/ledger.tests.
 
 ## The page's parts
 It uses Stet's look, data tables, dialogs, toasts, tabs, menus, tooltips, range slider and icons. It leaves out extra/zoomable, since the road's map should stretch only lengthwise and keep its labels' size, and the combobox, since a job has few enough kinds and firms for a plain select.
