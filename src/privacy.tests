@@ -7,7 +7,7 @@ import ./cast { Cast, all_repeats, march, notes }
 import ./crew
 import ./disputes { seen_bill }
 import ./main { play }
-import ./requests
+import ./requests { Asked }
 import ./sorting { run }
 import ./strikes
 import ./board
@@ -28,12 +28,16 @@ fn expect_hidden(prepare: concurrent fn(Cast) -> Text, secret: concurrent fn(Cas
       () => secret(site, id),
     )
     _ = site.abe.send(Server.board.detail(early.id))
-    shown = all_repeats(early.order.run)
-    _ = site.abe.send(Server.requests.change(early.id, shown, Edit.of(early.order, early.order)))
-    site.abe.send(Server.requests.withdraw(Seen.of(early)))
+    change_and_withdraw(site, early)
     own = seen_bill(site.abe, site.stake(site.abe, 100, 109))
     site.abe.send(Server.disputes.dispute(own, "No"))
   })
+}
+
+fn change_and_withdraw(site: Cast, asked: Asked) {
+  shown = all_repeats(asked.order.run)
+  _ = site.abe.send(Server.requests.change(asked.id, shown, Edit.of(asked.order, asked.order)))
+  site.abe.send(Server.requests.withdraw(Seen.of(asked)))
 }
 
 fn charged(site: Cast) -> Text { site.stake(site.rita, 100, 105) }
@@ -77,6 +81,7 @@ test "a foreman can't tell whether their repeats were also replaced for another 
     replaced = site.chief.send(Server.board.detail(apex)).replaced
     site.chief.send(Server.crew.record(apex, [], notes(), replaced))
     _ = site.abe.send(Server.board.detail(apex))
+    change_and_withdraw(site, site.ask(site.abe, 100, 110))
   })
 }
 
