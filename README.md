@@ -27,7 +27,7 @@ The proofs take Stet's store and libraries on trust. They say nothing of a call 
 **Strips and quotes** (src/sorting.stet, src/state.stet, src/requests.stet)
 - When a request is sent or changed, each of its points gets exactly one class. It's a repeat just when the field book has the same kind set there under the current revision, and new just when it has none of that kind there.
 - Its quote has the kind's price and the revision that was issued last. Sending or changing a request never saves a repeat that the page doesn't say it showed as one, or at a higher price. That check refuses nothing else.
-- On an open request's screen, a point is a repeat just when it was quoted as one, no revision has come since then and before it was first recorded, and an entry that stands, for stakes that were set before the request was sent or last changed, still makes it one. When the request is staked, the crew also has to have used the revision that it was quoted under. A closed request shows its saved strip.
+- On an open request's screen, a point is a repeat just when it was quoted as one, no revision has come since, and an entry that stands, for stakes that were set before the request was sent or last changed, still makes it one. Revisions that came after it was first recorded don't count. When the request is staked, the crew also has to have used the revision that it was quoted under. A closed request shows its saved strip.
 
 **Replacements and histories** (src/replacements.stet, src/crew.stet, src/board.stet)
 - The list of an open request's replaced repeats has just those that an entry which stands has set, from the same drawings, since it was sent or last changed. Recording never charges for one unless the page says that the chief confirmed that point. A foreman's screen is never sent that list.
@@ -39,7 +39,7 @@ The proofs take Stet's store and libraries on trust. They say nothing of a call 
 - A staked request has one entry that stands, for its kind and run, and that isn't dated before the request was sent or last changed. Its firm is charged for every repeat on its strip that the entry doesn't skip, and for nothing else. No other request has a charge.
 - No charge is for a point that was quoted as free, or at any price but the quote's. Its points and price never change, and it goes just when its entry is struck out.
 - A request keeps the revision that was current when it was first recorded, and the points and standing of its last charge. Its new charge has that standing, unless that was upheld and it gains a point, which makes it an ordinary one. If the manager's last ruling in its history is a waiver, the new charge is waived whatever else holds.
-- A request's history, with its disputes and rulings, only ever gains one line at its end, which has the caller and the time of that change.
+- A request's history, with its disputes and rulings, is only added to. A change adds at most one line, at its end, which has the caller and the time of that change.
 - Only its own firm disputes a charge, only a manager decides on one, changes a name or sets up the job, and only a crew chief writes in the field book. Revisions never change, and firms and kinds aren't removed.
 - An entry can only be struck out, and not while it's the only reason for a point that's charged. Stakes that were set after the firm asked aren't a reason.
 
