@@ -1,15 +1,14 @@
 # Notes
 
 ## Open questions
-- **Should a charge that an earlier release made owed again be waived now?** Saved data has to open with the same charges, but a waiver has to last. Such a charge is left as it is until the manager waives it again, or the request is next corrected. Its history shows a waiver before a strike.
-- **Does "shown as free" mean only on the form?** It's taken to. A request's own screen can show a repeat as free for a while, after its reason is struck or a correction names another revision, and a later entry can bring it back. It's never a point that was free on the form.
+- **If the road has been shortened, should a revision's form count the stakes that are now off it?** It's taken not to, so that its count of stakes agrees with the map. A revision of the whole job still covers them, and the form does count their repeats on open requests.
 
 ## Rules that always hold
 
 ### Who may see and do what
 | | Foreman | Crew chief | Project manager |
 |-|-|-|-|
-| See the kinds of stake, their prices, the revisions and what's staked on the road | yes | yes | yes |
+| See the kinds of stake, their prices, the revisions, what each covers and what's staked on the road | yes | yes | yes |
 | See requests and charges | their own firm's | all | all |
 | See the field book, which is the record of what was set | no | yes | yes |
 | Ask for stakes, change or withdraw a waiting request, and dispute a charge | for their own firm | no | no |
@@ -19,10 +18,19 @@
 
 Histories show people's names as they are today. Nobody gets in without an invitation, and a foreman who has no firm sees nothing of the job.
 
+### Revisions
+- A stake is one kind at one point. A revision covers the whole job, or 1 to 20 parts. A part is a run of points on the road, with every kind of stake or with one or more chosen kinds. Parts may overlap.
+- "The whole job" and "every kind" include the points and kinds that are added later.
+- The first revision covers the whole job, and so does each that an earlier release saved.
+- A revision is never changed or taken back. Nor is what it covers, even if the road changes.
+- A revision never changes the class or the cost of a stake that it doesn't cover.
+- Issuing a revision never makes a point a repeat, and never alters a charge.
+
 ### Sorting
 - Each requested point falls in exactly one class: new, redesigned or repeat.
-- A point is a repeat only if the same kind of stake was already set there under the current revision, when the request was sent or last changed.
-- A revision covers the whole job, for now. Even one that only moves a drain makes the next stake of every kind, at every point, a design change.
+- A point is a repeat only if the same kind of stake was already set there under that stake's current revision, when the request was sent or last changed.
+- A stake's current revision is the latest that covers it. An entry names one revision, and each of its stakes counts as set under the latest that covers that stake, up to and including the one named.
+- So revisions are always compared stake by stake. Two have the *same drawings* for a stake if the latest that covers it, up to each of them, is the same.
 
 ### Requests
 - Once the crew accepts a request, nobody can change what it asks for or its price, and no foreman can change it at all.
@@ -34,38 +42,41 @@ Histories show people's names as they are today. Nobody gets in without an invit
 - The firm that asks pays, whoever destroyed the stake. It can dispute that, and the manager can waive the charge, but can't move it to another firm.
 - A firm pays only for repeats that it asked for and that the crew really set.
 - A point is charged only if it was a repeat both when it was asked for and when it was recorded, apart from the corrections below. So if two firms ask for the same new stake and the crew sets it twice, neither pays.
-- A firm never pays for a point that its foreman was shown as free, or at a higher price than they were shown, on the form that last sent or saved the request.
+- A firm never pays for a point that its foreman was shown as free, or at a higher price than they were shown, on the form that last sent or saved the request. Only the form counts. The request's own screen can show a repeat as free for a while, after its reason is struck or a correction names other drawings, and a later entry can bring it back.
 - So Send or Save is refused if any point is now a repeat that the form didn't show as one, or if the price of its repeats has risen. The form says why, keeps what was typed, and shows the fresh strip. A point that has become free is no reason to refuse.
+- No firm pays for a stake whose drawings changed between the setting that made it a repeat and its request's first recording.
 - Every repeat on a staked request's strip is charged, unless the crew skipped it.
 - A request has at most one charge, whose points and price never change. It only goes if its entry in the field book is struck out.
 - A request can't be recorded while any of its repeats has been replaced since it was sent or last changed, until the chief marks each as not set or confirms that it was set a separate time. A confirmed one is charged as usual. The Record screen names them, and foremen are told nothing of the replacement or the confirmation.
-- Once the manager has waived a request's charge, nothing is owed on that request unless a manager brings it back.
+- Once the manager has waived a request's charge, nothing is owed on that request unless a manager brings it back. But a charge that an earlier release made owed again stays until it's waived or corrected. Its history shows a waiver before a strike.
 
 ### Corrections
 A correction strikes out a request's entry, which reopens the request, and then records it again. These hold however many times that's done.
-- Revisions that were issued after a request was first recorded don't free its repeats, so long as the new entry names the revision that it was quoted under. Naming another makes them design changes.
+- Revisions that were issued after a request was first recorded don't free its repeats by themselves. A correction keeps each repeat whose drawings, in the revision that it names, are those that it was quoted under. The rest become design changes, and so do those that a revision freed before the first recording.
 - While it's reopened, its strip and cost show those repeats, but it adds nothing to the totals.
 - Its new charge takes the standing that its last charge had, even if a recording in between had no charge. The one exception is an upheld charge that gains a point, even in place of another. That becomes an ordinary charge, which the firm may dispute afresh.
 
 ### The record
 - No line of a request's history is ever changed, lost or shown twice. That includes disputes and rulings.
-- A revision is never changed or taken back.
 - Only a crew chief writes in the field book. An entry can be struck out, but never changed or erased.
 - A staked request has just one entry that stands, for the kind and the run that it asked for. No other request has one.
-- An entry can't be struck out while it's the only reason that a later charge's points were repeats.
+- An entry can't be struck out while it's the only reason that a later charge's points were repeats, even if the two entries name different revisions.
 
 ## Other rules
 - A request has up to 500 points, and a road up to 10,000. Points are whole numbers from 0 to 99,999.
 - A foreman can send or change up to 500 requests in any 24 hours.
 - A firm can't ask for a stake that one of its open requests already asks for.
 - Saving a change to a waiting request sorts and prices it afresh, even if nothing was edited. Otherwise it keeps the price that it was sent at.
-- If a revision is issued before a request is first recorded, or the crew works from an older one, its repeats become design changes and are free. A later revision leaves a charge alone.
+- A revision that's issued before a request is first recorded frees the repeats that it covers, which become design changes. If the crew works from an older revision, that frees the repeats whose drawings differ.
+- A revision's form shows how many of the map's current stakes would go out of date, and how many repeats on open requests it would free, at their quoted prices. A stake that two requests ask for counts for each, and a reopened request's don't count. Issuing isn't refused if those figures have just changed.
+- A repeat's reason names the first entry in the field book that set it from those drawings, by that entry's day and the revision that it names. On the request form, a design change's reason also names the stake's current revision.
 - Stakes that are set after a request was sent or last changed don't alter its strip. An entry that's written later only counts if its day had by then ended everywhere.
 - Striking an entry frees the open requests that rested on it. If it's written again for such an earlier day, their repeats come back, up to what was quoted.
 - An open request warns of its stakes that have been set since it was sent. Only the crew and the manager are told of those that were set again.
-- A repeat has been replaced if an entry that stands set it from the revision that the request was quoted under. A confirmation lapses if it's replaced once more, and a correction has to confirm it again.
+- A repeat has been replaced if an entry that stands set it from the drawings that the request was quoted under. A confirmation lapses if it's replaced once more, and a correction has to confirm it again.
 - Recording closes a request. Skipped points are neither charged nor counted as set, and have to be asked for again.
-- The Record screen suggests the current revision, or for a correction, the one that was current at the first recording.
+- The Record screen suggests the latest revision and today. For a correction, it suggests the revision that was the latest at the first recording, and the day of the entry that was struck last.
+- The request form keeps its cost and its buttons in view, however long the strip is.
 - A record that's half made stays on the chief's device until it's saved, canceled or discarded.
 - The crew can decline a request even after accepting it, with a reason.
 - Stakes that the chief records without a request are free, and count as history.
