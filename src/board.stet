@@ -30,7 +30,8 @@ pub data LoggedEvent { step: Step, person: Text, at: Moment, note: Text }
 // What the crew did for a staked request.
 pub data Outcome { set_on: time.Date, revision: Text, skipped: List<Point> }
 
-// `revision` is the one that the request is sorted under.
+// `revision` is the one that the request is sorted under. If it has been reopened, `struck_day` is
+// the day of its last entry.
 pub data Detail {
   summary: Summary,
   strip: Strip,
@@ -38,6 +39,7 @@ pub data Detail {
   revision: Int,
   price: Usd,
   outcome: Outcome?,
+  struck_day: time.Date?,
   bill: Bill?,
   set_meanwhile: Int,
   replaced: List<Replacement>,
@@ -87,6 +89,7 @@ export query detail(user: User, db: State, id: Text) -> Detail {
     revision: db.revision_for(request),
     price: request.quote.price,
     outcome: outcome(db, request),
+    struck_day: struck_day(db, id, request),
     bill: charge.map(it => disputes.bill_for(id, it)),
     events: (request.events + (charge?.events else [])).map(event => {
       LoggedEvent {
@@ -125,6 +128,15 @@ fn outcome(db: State, request: Request) -> Outcome? {
     revision: db.revision_name(entry.staking.revision),
     skipped: entry.staking.skipped,
   }
+}
+
+fn struck_day(db: State, id: Str, request: Request) -> time.Date? {
+  if request.status is not :accepted { return none }
+  for row in db.book.all().reversed() {
+    if row.value().request_id == id { return row.value().set_on }
+  }
+
+  none
 }
 
 // How many of an open request's points have been set, from the current drawings, since it was sent.

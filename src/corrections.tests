@@ -1,7 +1,7 @@
 import tasks
 import test_tabs { css }
 import time
-import server/scenarios
+import server/scenarios { wait }
 import ../share/orders { Order, Step }
 import ./board
 import ./book
@@ -172,6 +172,26 @@ test "a chief who only mends a note after a revision leaves the charge as it was
     tab.click("Record")
     expect tab.is_visible("The crew set 5 of 5 from Rev A on Mar 1, 2027.")
     expect tab.is_visible("Ridge Grading pays $100.00")
+  })
+}
+
+test "a correction is suggested the day of the entry that was struck last" with test_tabs {
+  play(() => {
+    site = Cast()
+    site.preset(100, 104)
+    (id, other) = (site.stake(site.rita, 100, 104), site.accept(site.abe, 200, 204))
+    wait(96h)
+    strike_last(site)
+    site.chief.send(Server.crew.record(id, [], notes(1, march(3))))
+    strike_last(site)
+    site.preset(150, 150)
+    strike_last(site)
+    expect site.chief.open_tab("/requests/{other}/record").value("Set on") == "2027-03-05"
+
+    tab = site.chief.open_tab("/requests/{id}/record")
+    tab.type("Note", "By the culvert")
+    tab.click("Record")
+    expect tab.is_visible("The crew set 5 of 5 from Rev A on Mar 3, 2027.")
   })
 }
 

@@ -2,6 +2,7 @@
 import drafts
 import editing { Draft }
 import router
+import time
 import widgets/range_slider { Range }
 import /share/classes { Strip }
 import /share/points { Point, Run, label_all }
@@ -29,6 +30,7 @@ view RecordScreen(id: Text) at "/requests/{id}/record" in Shell {
       id={id}
       strip={@detail.strip}
       revision={@detail.revision}
+      struck_day={@detail.struck_day}
       replaced={@detail.replaced}
       revisions={@setup.revisions}
     />
@@ -52,13 +54,14 @@ view RecordForm(
   id: Text,
   strip: Strip,
   revision: Int,
+  struck_day: time.Date?,
   replaced: List<Replacement>,
   revisions: List<ListedRevision>,
 ) {
   var suggested = Trip {
     reached: strip.run,
     tapped: [],
-    notes: suggested_notes(revision, Clock.now()),
+    notes: suggested_notes(revision, Clock.now(), day: struck_day),
   }
 
   var draft = Draft<Trip>.blank().preset((edit new) => new.set(@suggested))
