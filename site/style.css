@@ -43,9 +43,18 @@ dialog { text-align: start; white-space: normal }
 .record > :is(.fields, :has(> label)) { max-width: 32rem }
 .replaced { display: grid; gap: .75rem }
 .record :not(.strip, footer) > button + button { margin-left: 0.5rem; }
-.order { display: grid; grid-template-columns: 21rem 1fr; align-items: start; gap: 1.25rem }
-.order footer { display: flex; justify-content: end; gap: .5rem }
-@media (width < 52rem) { .order { grid-template-columns: 1fr } }
+.order-cards { display: grid; grid-template-columns: 21rem 1fr; align-items: start; gap: 1.25rem }
+@media (width < 52rem) { .order-cards { grid-template-columns: 1fr } }
+
+/* The cost and Send stay at the foot of the window. The look's bars are a 3.25rem header, and on a phone the nav that's below these. */
+.order { display: flex; flex-direction: column; align-items: stretch }
+.send-bar { position: sticky; bottom: calc(var(--look-bars) - 3.25rem); z-index: 1; display: flex; flex-wrap: wrap; align-items: center; gap: .5rem 1rem; padding-block: .75rem; box-shadow: 0 0 1rem #0002 }
+.send-bar p { margin: 0 }
+.send-bar footer { display: flex; gap: .5rem; margin: 0 0 0 auto }
+.order-cards :is(input, select, textarea) { scroll-margin-bottom: 13rem }
+
+/* Send can be pressed from anywhere on the form, so its refusal stays in view too. */
+.order > .form-error { order: -1; position: sticky; top: 3.75rem; z-index: 1 }
 
 /* A tablet has the whole bar and the whole table, with less room for them. */
 .brand { flex: none; white-space: nowrap }

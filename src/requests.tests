@@ -156,6 +156,31 @@ test "a foreman sees the strip and the cost before they send a request" with tes
   })
 }
 
+test "the cost and Send are in view however long the strip is" with test_tabs {
+  set_time_limit(2m)
+  play(() => {
+    site = Cast()
+    site.set_road(100, 599)
+    site.preset(100, 104)
+    own: Text = "{site.ask(site.rita, 100, 100).id}/change"
+    for (address, first) in [(own, 100), (Text("new"), 101)] {
+      tab = site.rita.open_tab("/requests/{address}")
+      for last in [first + 60, 599] {
+        fill_in(tab, first, last)
+        for (width, height) in [(1280, 720), (768, 1024), (360, 640)] {
+          tab.resize(width, height)
+          nav = tab.bounding_box(css("nav"))
+          for target in [".verdict", "form .primary"] {
+            box = tab.bounding_box(css(target))
+            expect 0.0 <= box.y and box.y + box.height <= F64(height) and not box.overlaps(nav)
+            expect 0.0 <= box.x and box.x + box.width <= F64(width)
+          }
+        }
+      }
+    }
+  })
+}
+
 test "a foreman changes a request, withdraws it, and asks again" with test_tabs {
   play(() => {
     site = Cast()
@@ -197,6 +222,20 @@ test "stakes that are set while a request is on its way aren't charged unseen" w
     wait(15s)
     expect tab.has_text(css("form"), "This now has a repeat at 100,")
     expect site.rita.send(Server.board.list(true)).is_empty()
+  })
+}
+
+test "a refusal is in view on a phone, however long the strip is" with test_tabs {
+  set_time_limit(2m)
+  play(() => {
+    site = Cast()
+    tab = site.rita.open_tab("/requests/new")
+    tab.resize(360, 640)
+    fill_in(tab, 100, 300)
+    press_late(tab, "Send request", () => site.preset(200, 200))
+    refusal = tab.bounding_box(css(".form-error"))
+    expect tab.bounding_box(css(".shell > header")).height <= refusal.y
+    expect refusal.y + refusal.height <= tab.bounding_box(css(".send-bar")).y
   })
 }
 

@@ -41,10 +41,9 @@ view NewRequest(
       router.push("/requests/{id}")
     }
   >
-    <OrderFields order={edit @draft} setup={@setup}/>
-    <Answer preview={@preview}>
+    <OrderBody order={edit @draft} setup={@setup} preview={@preview}>
       <FormButtons submit="Send request" on.cancel={router.push("/")}/>
-    </Answer>
+    </OrderBody>
   </form>
 }
 
@@ -65,14 +64,33 @@ view ChangeRequest(id: Text) at "/requests/{id}/change" in Shell {
       router.push("/requests/{id}")
     }
   >
-    <OrderFields order={edit @draft} setup={@setup}/>
-    <Answer preview={@preview}><FormButtons on.cancel={router.push("/requests/{id}")}/></Answer>
+    <OrderBody order={edit @draft} setup={@setup} preview={@preview}>
+      <FormButtons on.cancel={router.push("/requests/{id}")}/>
+    </OrderBody>
   </form>
 }
 
 // The server refuses a request that has any repeats but these, or has them at a higher price.
 fn shown_quote(preview: Preview?) -> Quote? {
   if preview is some(:sorted(quote, _)) { quote } else { none }
+}
+
+// `children` are the form's buttons, which stay in view with the cost.
+view OrderBody(edit order: Draft<Order>, setup: Setup, preview: Preview?, children: view()) {
+  live latest = calls.keep_previous(preview)
+
+  <div class="order-cards">
+    <OrderFields order={edit @order} setup={setup}/>
+    <div class="card stack" aria-busy={@latest.is_stale}><Answer preview={@latest.value}/></div>
+  </div>
+  <div class="card send-bar">
+    <div aria-busy={@latest.is_stale}>
+      if shown_quote(@latest.value) is some(quote) {
+        <Cost firm="Your firm" repeats={quote.strip.count(:repeat)} price={quote.price}/>
+      }
+    </div>
+    children()
+  </div>
 }
 
 view OrderFields(edit order: Draft<Order>, setup: Setup) {
@@ -99,22 +117,16 @@ view OrderFields(edit order: Draft<Order>, setup: Setup) {
   </div>
 }
 
-view Answer(preview: Preview?, children: view()) {
-  live latest = calls.keep_previous(preview)
-
-  <div class="card stack" aria-busy={@latest.is_stale}>
-    match @latest.value {
-      some(:sorted(quote, reasons)) => {
-        <Tally strip={quote.strip}/>
-        <StakeStrip strip={quote.strip}/>
-        <Reasons all={reasons}/>
-        <Cost firm="Your firm" repeats={quote.strip.count(:repeat)} price={quote.price}/>
-      }
-      some(:refused(why)) => <p class="alert warning" role="status">{why}</p>
-      else => <p class="empty">
-        "Choose a kind and its points, and you'll see which are new, redesigned or repeats before you send it."
-      </p>
+view Answer(preview: Preview?) {
+  match preview {
+    some(:sorted(quote, reasons)) => {
+      <Tally strip={quote.strip}/>
+      <StakeStrip strip={quote.strip}/>
+      <Reasons all={reasons}/>
     }
-    children()
-  </div>
+    some(:refused(why)) => <p class="alert warning" role="status">{why}</p>
+    else => <p class="empty">
+      "Choose a kind and its points, and you'll see which are new, redesigned or repeats before you send it."
+    </p>
+  }
 }
