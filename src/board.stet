@@ -7,6 +7,7 @@ import ../share/orders { Order, Status, Step }
 import ../share/points { Point }
 import ./access { Offer, Viewer }
 import ./disputes { Bill }
+import ./drawings
 import ./reasons { Reason }
 import ./replacements { Replacement }
 import ./roles
@@ -146,8 +147,11 @@ fn count_set_meanwhile(db: State, request: Request, strip: Strip, replaced: [Rep
   afresh = db.quote(request.order.kind_id, request.order.run) else panic("kinds aren't removed")
 
   // A reopened request's repeats can be from older drawings than these.
-  is_current = request.quote.revision == afresh.revision
-  first_set = sorting.repeats_set(afresh.strip, [])
-    .filter(point => not (is_current and strip.class_at(point) == :repeat))
+  changes = db.changes(request.order.kind_id)
+  first_set = sorting.repeats_set(afresh.strip, []).filter(point => {
+    is_current = drawings.at(changes, point, afresh.revision).has(request.quote.revision)
+    not (is_current and strip.class_at(point) == :repeat)
+  })
+
   Set.of(first_set + replaced.map(it => it.point)).size
 }

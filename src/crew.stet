@@ -92,6 +92,7 @@ fn assess(db: State, id: Str, request: Request, staking: Staking) -> (Strip, Cha
       and request.quote.strip.class_at(point) == :repeat
       and sorting.classify(
         db.history_before(staking.kind_id, request.cutoff),
+        db.changes(staking.kind_id),
         staking.kind_id,
         point,
         db.revision_for(request),
@@ -99,8 +100,9 @@ fn assess(db: State, id: Str, request: Request, staking: Staking) -> (Strip, Cha
   }
 
   Staking { kind_id, revision, skipped, .. } = staking
-  history = db.history_before(kind_id, request.cutoff)
-  strip = sorting.sort_again(request.quote, history, kind_id, db.revision_for(request), revision)
+  (history, changes) = (db.history_before(kind_id, request.cutoff), db.changes(kind_id))
+  strip =
+    sorting.sort_again(request.quote, history, changes, kind_id, db.revision_for(request), revision)
   points = sorting.repeats_set(strip, skipped)
   standing = corrections.standing_for(db, id, request, points)
   (strip, Charge { points, price: request.quote.price, standing })

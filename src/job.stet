@@ -37,10 +37,10 @@ export query setup(user: User, db: State) -> Setup {
     road: shown_road(db),
     kinds: db.kinds.all().map(row => ListedKind { id: row.key(), kind: shown_kind(row.value()) }),
     revisions: db.revisions.all().reversed().map(row => {
-      state.Revision { name, summary, issued_at } = row.value()
+      state.Revision { name, summary, issued_at, .. } = row.value()
       ListedRevision { number: row.key(), name, summary, issued_at }
     }),
-    is_ready: db.road is not none and db.kinds.size() > 0 and db.current_revision() > 0,
+    is_ready: db.road is not none and db.kinds.size() > 0 and db.latest_revision() > 0,
   }
 }
 
@@ -82,21 +82,17 @@ export mutation issue_revision(
 ) {
   _ = access.permit(db, user, :manage)
   replaces.check_unchanged(
-    db.current_revision(),
+    db.latest_revision(),
     "Another revision has just been issued. Check that yours is still needed.",
   )
   names.check_is_free(name, db.revisions.all().map(row => row.value().name), "a revision")
-  db.revisions.insert(db.current_revision() + 1, state.Revision {
-    name,
-    summary,
-    issued_at: tx.now,
-  })
+  db.revisions.insert(db.latest_revision() + 1, state.Revision { name, summary, issued_at: tx.now })
 }
 
 // Refuses stakes that don't belong on this job.
 pub fn check_can_stake(db: State, kind_id: Str, run: Run) {
   road = db.road else fail calls.invalid("The project manager hasn't set up the road yet.")
-  if db.current_revision() == 0 {
+  if db.latest_revision() == 0 {
     fail calls.invalid("The project manager hasn't issued any drawings yet.")
   }
 

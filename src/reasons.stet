@@ -3,6 +3,7 @@
 import time
 import ../share/classes { Class, Strip }
 import ../share/points { Run }
+import ./drawings { Span }
 import ./state { Cutoff, Entry, State }
 
 pub data FirstSet { revision: Text, on: time.Date }
@@ -19,10 +20,12 @@ pub fn explain(
   cutoff: Cutoff?,
 ) -> List<Reason> {
   entries = db.entries_before(kind_id, cutoff).map(((_, entry)) => entry)
+  changes = db.changes(kind_id)
   var reasons = List<Reason>()
   for i, class in strip.classes {
     point = strip.run.first + i
-    first_set = first_entry(entries, kind_id, point, class, revision).map(entry => FirstSet {
+    current = drawings.at(changes, point, revision)
+    first_set = first_entry(entries, kind_id, point, class, current).map(entry => FirstSet {
       revision: db.revision_name(entry.staking.revision),
       on: entry.set_on,
     })
@@ -37,10 +40,10 @@ pub fn explain(
   reasons
 }
 
-fn first_entry(entries: [Entry], kind_id: Str, point: Int, class: Class, revision: Int) -> Entry? {
+fn first_entry(entries: [Entry], kind_id: Str, point: Int, class: Class, current: Span) -> Entry? {
   if class is :new { return none }
   entries.first_where(entry => {
     entry.staking.did_set(kind_id, point)
-      and (class is :redesigned or entry.staking.revision == revision)
+      and (class is :redesigned or current.has(entry.staking.revision))
   })
 }

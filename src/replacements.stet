@@ -2,6 +2,7 @@
 import calls
 import ../share/points
 import ../share/points { Point }
+import ./drawings
 import ./sorting
 import ./state { Request, State }
 
@@ -15,12 +16,15 @@ pub fn since_asked(db: State, request: Request) -> List<Replacement> {
   claim lists_replaced(result, db, request)
 
   kind_id = request.order.kind_id
-  since = db.entries(kind_id).filter(((number, entry)) => {
-    not entry.is_before(number, request.cutoff) and entry.staking.revision == request.quote.revision
-  })
-
+  since =
+    db.entries(kind_id).filter(((number, entry)) => not entry.is_before(number, request.cutoff))
+  changes = db.changes(kind_id)
   sorting.repeats_set(db.strip_of(request), []).filter_map(point => {
-    (number, _) = try since.last_where(((_, entry)) => entry.staking.did_set(kind_id, point))
+    quoted = drawings.at(changes, point, request.quote.revision)
+    (number, _) = try since.last_where(((_, entry)) => {
+      quoted.has(entry.staking.revision) and entry.staking.did_set(kind_id, point)
+    })
+
     Replacement { point, entry: number }
   })
 }
@@ -47,7 +51,12 @@ pub spec fn is_replaced(db: State, request: Request, point: Int) -> Bool {
     db.book.row(number) is some(entry)
       and entry.struck is none
       and state.came_after(number, entry, request.cutoff)
-      and entry.staking.revision == request.quote.revision
+      and drawings.are_same(
+        db.changes(request.order.kind_id),
+        point,
+        entry.staking.revision,
+        request.quote.revision,
+      )
       and entry.staking.did_set(request.order.kind_id, point)
   }
 }

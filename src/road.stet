@@ -13,7 +13,13 @@ export query lanes(user: User, db: State) -> List<Lane> {
   _ = access.permit(db, user, :see_job)
   road = db.road else return []
   db.kinds.all().keys().map(kind_id => {
-    strip = sorting.sort(db.history(kind_id), kind_id, road.run, db.current_revision())
+    strip = sorting.sort(
+      db.history(kind_id),
+      db.changes(kind_id),
+      kind_id,
+      road.run,
+      db.latest_revision(),
+    )
     Lane { kind_id, kind: db.kind_name(kind_id), stretches: strip.stretches() }
   })
 }

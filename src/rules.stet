@@ -5,6 +5,7 @@ import server/saved_state { Tx }
 import ../share/orders { Status }
 import ./corrections
 import ./dates
+import ./drawings
 import ./roles { Role }
 import ./sorting { Staking }
 import ./state { Entry, Event, PastCharge, Request, State }
@@ -34,7 +35,7 @@ pub fn firms_and_kinds_stay(before: State, after: State) -> Bool {
     and after.kinds.all_changes(before.kinds, (_, _, kind) => kind is not none)
 }
 
-// This is what makes the current revision the last one issued, and a later entry's number higher.
+// This is what makes the latest revision the last one issued, and a later entry's number higher.
 pub fn numbers_run_on(before: State, after: State) -> Bool {
   revisions = after.revisions.all_changes(before.revisions, (number, was, _) => {
     was is not none or before.revisions.size() < number <= after.revisions.size()
@@ -137,7 +138,8 @@ pub fn final_strips_are_right(before: State, after: State) -> Bool {
     revision = before.revision_for(opened(old_row else return false))
     used = after.book.get(work.entry)?.staking.revision else return false
     history = before.history_before(order.kind_id, cutoff)
-    work.strip == sorting.sort_again(quote, history, order.kind_id, revision, used)
+    changes = before.changes(order.kind_id)
+    work.strip == sorting.sort_again(quote, history, changes, order.kind_id, revision, used)
   })
 }
 
@@ -159,12 +161,13 @@ pub fn charges_are_earned(before: State, after: State) -> Bool {
     Request { order, work, cutoff, .. } = opened(asked)
     entry = after.book.get(work?.entry else return false) else return false
     history = before.history_before(order.kind_id, cutoff)
+    changes = before.changes(order.kind_id)
     revision = before.revision_for(opened(before.requests.get(id) else return false))
     is_for_request = row.owner == asked.owner and entry.request_id == id
     is_for_request and opened(row).points.all(point => {
       order.run.has(point)
         and entry.staking.did_set(order.kind_id, point)
-        and sorting.classify(history, order.kind_id, point, revision) == :repeat
+        and sorting.classify(history, changes, order.kind_id, point, revision) == :repeat
     })
   })
 }
@@ -283,7 +286,7 @@ pub fn charges_keep_basis(before: State, after: State) -> Bool {
 fn later_charges_have_basis(db: State, number: Int, struck: Staking) -> Bool {
   claim result == later_charges_stand(db, number, struck)
 
-  standing = db.entries(struck.kind_id)
+  (standing, changes) = (db.entries(struck.kind_id), db.changes(struck.kind_id))
   for done, (later, entry) in standing {
     invariant every (other, _) in standing[..done] {
       other < number or charge_stands(db, other, struck)
@@ -301,10 +304,11 @@ fn later_charges_have_basis(db: State, number: Int, struck: Staking) -> Bool {
       }
 
       if not (struck.run.has(point) and again.run.has(point)) { continue }
+      same = drawings.at(changes, point, again.revision)
       was_set = standing.any(((earlier, basis)) => {
         earlier < later
           and basis.is_before(earlier, entry.cutoff)
-          and basis.staking.revision == again.revision
+          and same.has(basis.staking.revision)
           and basis.staking.did_set(again.kind_id, point)
       })
 

@@ -2,6 +2,7 @@
 // a rule were weakened or removed.
 import time
 import ../share/classes { Class, Strip }
+import ../share/coverage { Coverage, Part }
 import ../share/money { Price, Standing }
 import ../share/orders { Order, Status, Step }
 import ../share/points { Point, Run }
@@ -354,22 +355,35 @@ test "an entry that a charge rests on isn't struck" {
 }
 
 // Strikes entry 1 from a book whose entry 2 is `second`, and whose entry 3 is charged for point 2.
-fn striking_beside(second: Staking, is_struck: Bool = false, day: Int = 1) -> Text? {
+// Revision 2 has this coverage.
+fn striking_beside(
+  second: Staking,
+  is_struck: Bool = false,
+  day: Int = 1,
+  coverage: Coverage = :whole_job,
+) -> Text? {
   var before = job_with(:accepted)
   _ = before.add_entry(Entry { ..entry(), staking: second, set_on: march(day) })
   if is_struck { strike_out(edit before, 2) }
   record(edit before)
   put_charge(edit before)
   _ = before.add_entry(entry())  // This one comes too late to be the reason.
+  before.revisions.put(2, state.Revision { ..revision("B"), coverage })
   broken_by(:crew_chief, before, db => strike_out(edit db, 1))
 }
 
-test "only an earlier entry for the same stake and revision can take a struck one's place" {
+fn only(point: Point) -> Coverage {
+  :parts([Part { run: Run { first: point, last: point }, kinds: :every_kind }])
+}
+
+test "only an earlier entry for the same stake and drawings can take a struck one's place" {
   same = entry().staking
   expect striking_beside(same) is none
   expect striking_beside(same, day: 2) == keeps_basis
   expect striking_beside(same, is_struck: true) == keeps_basis
   expect striking_beside(Staking { ..same, revision: 2 }) == keeps_basis
+  expect striking_beside(Staking { ..same, revision: 2 }, coverage: only(2)) == keeps_basis
+  expect striking_beside(Staking { ..same, revision: 2 }, coverage: only(3)) is none
   expect striking_beside(Staking { ..same, kind_id: "curb" }) == keeps_basis
   expect striking_beside(Staking { ..same, skipped: [2] }) == keeps_basis
 }

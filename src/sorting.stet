@@ -2,6 +2,7 @@
 import ../share/classes { Class, Strip }
 import ../share/orders { Quote }
 import ../share/points { Point, Run }
+import ./drawings { Change, are_same }
 
 // One trip by the crew, which set a kind of stake at each point of `run` but the `skipped` ones.
 pub data Staking { kind_id: Text, revision: Int, run: Run, skipped: List<Point> }
@@ -19,52 +20,63 @@ spec fn sets(staking: Staking, kind_id: Str, point: Int) -> Bool {
     and (every skipped in staking.skipped { skipped != point })
 }
 
-pub fn classify(history: [Staking], kind_id: Str, point: Int, current_revision: Int) -> Class {
+// `changes` are where the job's revisions cover this kind. The point's own current revision is the
+// latest of those that covers it, up to and including `revision`.
+pub fn classify(
+  history: [Staking],
+  changes: [Change],
+  kind_id: Str,
+  point: Int,
+  revision: Int,
+) -> Class {
   claim (result == :repeat) == (any staking in history {
-    sets(staking, kind_id, point) and staking.revision == current_revision
+    sets(staking, kind_id, point) and are_same(changes, point, staking.revision, revision)
   })
 
   claim (result == :new) == (every staking in history { not sets(staking, kind_id, point) })
 
+  current = drawings.at(changes, point, revision)
   var class = Class.new
   for staking in history {
     if not staking.did_set(kind_id, point) { continue }
-    if staking.revision == current_revision { return :repeat }
+    if current.has(staking.revision) { return :repeat }
     class = :redesigned
   }
 
   class
 }
 
-pub fn sort(history: [Staking], kind_id: Str, run: Run, current_revision: Int) -> Strip {
+pub fn sort(history: [Staking], changes: [Change], kind_id: Str, run: Run, revision: Int) -> Strip {
   claim result.run == run
   claim every point in run.first..=run.last {
-    result.class_at(point) == classify(history, kind_id, point, current_revision)
+    result.class_at(point) == classify(history, changes, kind_id, point, revision)
   }
 
   classes =
-    List.filled_by(run.size(), i => classify(history, kind_id, run.first + i, current_revision))
+    List.filled_by(run.size(), i => classify(history, changes, kind_id, run.first + i, revision))
   Strip { run, classes }
 }
 
 // Sorts a quoted run again, since the book may have been corrected, or drawings issued, meanwhile.
-// `used_revision` is the one that the crew works from. For a correction, `current_revision` is the
-// one that was current at the first recording.
+// `used_revision` is the one that the crew works from. `revision` is the latest, or for a
+// correction, the one that was the latest at the first recording.
 pub fn sort_again(
   quote: Quote,
   history: [Staking],
+  changes: [Change],
   kind_id: Str,
-  current_revision: Int,
+  revision: Int,
   used_revision: Int,
 ) -> Strip {
   claim result.run == quote.strip.run
   claim result.count(:repeat) <= quote.strip.count(:repeat)
-  claim is_sorted_again(result, quote, history, kind_id, current_revision, used_revision)
+  claim is_sorted_again(result, quote, history, changes, kind_id, revision, used_revision)
 
   Strip { run, classes: quoted } = quote.strip
-  is_same_design = quote.revision == current_revision and used_revision == current_revision
   classes = List.filled_by(quoted.size, i => {
-    settle(quoted[i], classify(history, kind_id, run.first + i, current_revision), is_same_design)
+    current = drawings.at(changes, run.first + i, revision)
+    is_same_design = current.has(quote.revision) and current.has(used_revision)
+    settle(quoted[i], classify(history, changes, kind_id, run.first + i, revision), is_same_design)
   })
 
   Strip { run, classes }
@@ -75,8 +87,9 @@ spec fn is_sorted_again(
   strip: Strip,
   quote: Quote,
   history: [Staking],
+  changes: [Change],
   kind_id: Str,
-  current_revision: Int,
+  revision: Int,
   used_revision: Int,
 ) -> Bool {
   opaque
@@ -84,13 +97,13 @@ spec fn is_sorted_again(
   has_right_repeats = every point: Int {
     (strip.class_at(point) == :repeat)
       == (quote.strip.class_at(point) == :repeat
-        and quote.revision == current_revision
-        and used_revision == current_revision
-        and classify(history, kind_id, point, current_revision) == :repeat)
+        and are_same(changes, point, quote.revision, revision)
+        and are_same(changes, point, used_revision, revision)
+        and classify(history, changes, kind_id, point, revision) == :repeat)
   }
 
   has_right_repeats and every point in strip.run.first..=strip.run.last {
-    (strip.class_at(point) == :new) == match classify(history, kind_id, point, current_revision) {
+    (strip.class_at(point) == :new) == match classify(history, changes, kind_id, point, revision) {
       :new => true
       :redesigned => false
       :repeat => quote.strip.class_at(point) == :new

@@ -7,10 +7,12 @@ import server/private_rows { Private }
 import server/saved_state
 import server/store
 import ../share/classes { Class, Strip }
+import ../share/coverage { Coverage }
 import ../share/money { Price, Standing, Usd }
 import ../share/orders { Note, Order, Quote, Status, Step }
 import ../share/points { Point, Run }
 import ./dates
+import ./drawings { Change }
 import ./roles { Role }
 import ./rules
 import ./sorting { Staking }
@@ -27,7 +29,13 @@ pub type RevisionName = Text
 
 pub data Road { name: Name, run: Run }
 pub data Kind { name: Name, price: Price }
-pub data Revision { name: RevisionName, summary: Note, issued_at: Moment }
+
+pub data Revision {
+  name: RevisionName,
+  summary: Note,
+  issued_at: Moment,
+  coverage: Coverage = :whole_job,
+}
 
 // How far the field book had got when a request was sent or last changed, and the earliest day that
 // it could have been. Foremen aren't sent this, since it would let them count other firms' trips.
@@ -71,7 +79,7 @@ pub data Work { entry: Int, strip: Strip }
 // What's kept of a charge when its entry is struck out.
 pub data PastCharge { points: List<Point>, standing: Standing }
 
-// Each firm's requests are numbered from 1. `first_recorded_under` is the revision that was current
+// Each firm's requests are numbered from 1. `first_recorded_under` is the revision that was latest
 // then, whichever one the crew used.
 pub data Request {
   number: Int,
@@ -153,9 +161,18 @@ pub type State {
 pub State is store.Tables
 
 // This is 0 until the first revision is issued.
-pub fn State.current_revision(self) -> Int { @revisions.size() }
+pub fn State.latest_revision(self) -> Int { @revisions.size() }
 
-// The revision that a request is sorted under. That's the current one until it's first recorded,
+// Where each revision covers this kind of stake.
+pub fn State.changes(self, kind_id: Str) -> List<Change> { changes_in(@revisions, kind_id) }
+
+fn changes_in(revisions: store.Table<Int, Revision>, kind_id: Str) -> List<Change> {
+  revisions.all().to_list().flat_map(((number, revision)) => {
+    revision.coverage.runs_for(kind_id).map(run => Change { revision: number, run })
+  })
+}
+
+// The revision that a request is sorted under. That's the latest one until it's first recorded,
 // and stays the same through any corrections.
 pub fn State.revision_for(self, request: Request) -> Int {
   claim if request.first_recorded_under is some(revision) {
@@ -165,7 +182,7 @@ pub fn State.revision_for(self, request: Request) -> Int {
   }
 
   if request.first_recorded_under is some(revision) { return revision }
-  first = request.events.first_where(event => event.step is :staked) else return @current_revision()
+  first = request.events.first_where(event => event.step is :staked) else return @latest_revision()
 
   // An earlier release recorded it, and only saved when.
   @revisions.all().values().count(revision => revision.issued_at <= first.at)
@@ -266,7 +283,12 @@ pub spec fn State.is_basis(self, number: Int, again: Entry, point: Int) -> Bool 
   @book.row(number) is some(entry)
     and entry.struck is none
     and not came_after(number, entry, again.cutoff)
-    and entry.staking.revision == again.staking.revision
+    and drawings.are_same(
+      @changes(again.staking.kind_id),
+      point,
+      entry.staking.revision,
+      again.staking.revision,
+    )
     and entry.staking.did_set(again.staking.kind_id, point)
 }
 
@@ -281,13 +303,13 @@ pub fn State.quote(self, kind_id: Str, run: Run) -> Quote? {
   claim if result is some(quoted) {
     every point in run.first..=run.last {
       quoted.strip.class_at(point)
-        == sorting.classify(@history(kind_id), kind_id, point, @revisions.size())
+        == sorting.classify(@history(kind_id), @changes(kind_id), kind_id, point, @revisions.size())
     }
   }
 
-  (kind, revision) = (try @kinds.get(kind_id), @current_revision())
+  (kind, revision) = (try @kinds.get(kind_id), @latest_revision())
   Quote {
-    strip: sorting.sort(@history(kind_id), kind_id, run, revision),
+    strip: sorting.sort(@history(kind_id), @changes(kind_id), kind_id, run, revision),
     revision,
     price: kind.price,
   }
@@ -306,7 +328,7 @@ pub fn State.strip_of(self, request: Request) -> Strip {
   if not request.status.is_open { return request.work?.strip else request.quote.strip }
   (kind_id, revision) = (request.order.kind_id, @revision_for(request))
   history = @history_before(kind_id, request.cutoff)
-  sorting.sort_again(request.quote, history, kind_id, revision, revision)
+  sorting.sort_again(request.quote, history, @changes(kind_id), kind_id, revision, revision)
 }
 
 // A point stays a repeat only while the drawings and its reason stand. One that was new stays new
@@ -314,10 +336,11 @@ pub fn State.strip_of(self, request: Request) -> Strip {
 spec fn State.class_today(self, request: Request, point: Int) -> Class {
   (kind_id, quoted) = (request.order.kind_id, request.quote.strip.class_at(point))
   history = @history_before(kind_id, request.cutoff)
-  today = sorting.classify(history, kind_id, point, @revision_for(request))
+  today = sorting.classify(history, @changes(kind_id), kind_id, point, @revision_for(request))
   if today != :repeat { return today }
   if quoted == :new { return :new }
-  is_same_design = request.quote.revision == @revision_for(request)
+  is_same_design =
+    drawings.are_same(@changes(kind_id), point, request.quote.revision, @revision_for(request))
   if quoted == :repeat and is_same_design { :repeat } else { :redesigned }
 }
 

@@ -96,9 +96,9 @@ fn rests_on(db: State, later: Int, charged: [Point], number: Int) -> Bool {
     other < later and other != number and entry.is_before(other, again.cutoff)
   })
 
-  history = others.map(((_, entry)) => entry.staking)
+  (history, changes) = (others.map(((_, entry)) => entry.staking), db.changes(staking.kind_id))
   prove every point in charged {
-    if sorting.classify(history, staking.kind_id, point, staking.revision) == :repeat {
+    if sorting.classify(history, changes, staking.kind_id, point, staking.revision) == :repeat {
       any found in others { db.is_basis(found.0, again, point) }
     }
   }
@@ -106,13 +106,13 @@ fn rests_on(db: State, later: Int, charged: [Point], number: Int) -> Bool {
   prove every point in charged {
     every other: Int {
       if other < later and other != number and db.is_basis(other, again, point) {
-        sorting.classify(history, staking.kind_id, point, staking.revision) == :repeat
+        sorting.classify(history, changes, staking.kind_id, point, staking.revision) == :repeat
       }
     }
   }
 
   charged.any(
-    point => sorting.classify(history, staking.kind_id, point, staking.revision) != :repeat
+    point => sorting.classify(history, changes, staking.kind_id, point, staking.revision) != :repeat
   )
 }
 

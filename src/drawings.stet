@@ -1,0 +1,48 @@
+// A revision changes only the stakes that it covers, so several revisions in a row can have the
+// same drawings for a stake. This says which those are, for one kind of stake.
+import ../share/points { Run }
+
+// A run of points at which a revision covers this kind.
+pub data Change { revision: Int, run: Run }
+
+// The revisions that have the same drawings for one stake. `first` is the one that drew it so.
+pub data Span { first: Int, last: Int }
+
+const every_revision = Span { first: Int.min_value(), last: Int.max_value() }
+
+pub fn Span.has(self, revision: Int) -> Bool { @first <= revision <= @last }
+
+// What's left on `kept`'s side, if the stake changed in revision `changed`.
+fn Span.split(self, changed: Int, kept: Int) -> Span {
+  if changed <= kept {
+    Span { first: max(@first, changed), last: @last }
+  } else {
+    Span { first: @first, last: min(@last, changed - 1) }
+  }
+}
+
+// The revisions that draw the stake at `point` as `revision` does.
+pub fn at(changes: [Change], point: Int, revision: Int) -> Span {
+  claim every other: Int {
+    result.has(other) == are_same(changes, point, other, revision)
+  }
+
+  var span = every_revision
+  for change in changes {
+    if change.run.has(point) { span = span.split(change.revision, revision) }
+  }
+
+  span
+}
+
+// Whether nothing has covered the stake after one of these revisions, up to and including the
+// other. This is opaque so that the proofs of State.rules stay small.
+pub spec fn are_same(changes: [Change], point: Int, one: Int, other: Int) -> Bool {
+  opaque
+
+  every change in changes {
+    if change.run.first <= point <= change.run.last {
+      (change.revision <= one) == (change.revision <= other)
+    }
+  }
+}
