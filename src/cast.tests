@@ -4,6 +4,7 @@ import test_tabs { BrowserTab, css }
 import time
 import server/scenarios { TestClient }
 import ../share/classes { Class, Strip }
+import ../share/coverage { Coverage, Part }
 import ../share/money { Price }
 import ../share/orders { Order, Quote }
 import ../share/points { Point, Run }
@@ -60,8 +61,17 @@ pub fn Cast.set_road(self, first: Point, last: Point) {
   _ = @manager.send(Server.job.set_road(Edit.of(was, some(now))))
 }
 
-pub fn Cast.issue_rev_b(self) {
-  @manager.send(Server.job.issue_revision(Seen.of(1), "Rev B", "Ditch moved out two feet"))
+pub fn Cast.issue_rev_b(self, coverage: Coverage = :whole_job) {
+  @manager.send(Server.job.issue_revision(Seen.of(1), "Rev B", "Ditch moved out two feet", coverage))
+}
+
+// A part of a revision, for one kind of stake.
+pub fn part(kind_id: Str, first: Point, last: Point) -> Part {
+  Part { run: run(first, last), kinds: :chosen([kind_id]) }
+}
+
+pub fn every_kind(first: Point, last: Point) -> Part {
+  Part { run: run(first, last), kinds: :every_kind }
 }
 
 // Has the chief record slope stakes that nobody asked for.

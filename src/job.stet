@@ -1,12 +1,15 @@
 // How the job is set up: its road, its kinds of stake and the revisions of its drawings.
 import calls { Edit, Seen }
 import server/backend { Tx, User }
+import ../share/coverage { Coverage, Part }
 import ../share/money { Price }
 import ../share/orders { Note }
 import ../share/points { Run }
 import ./access
 import ./names
 import ./state { State }
+
+const max_parts = 20
 
 pub type Name = state.Name
 pub type RevisionName = state.RevisionName
@@ -19,7 +22,7 @@ pub data Kind { name: Name, price: Price }
 pub data ListedKind { key id: Text, kind: Kind }
 pub data ListedRevision { key number: Int, name: Text, summary: Text, issued_at: Moment }
 
-// The current revision comes first. A job is ready once stakes can be asked for.
+// The latest revision comes first. A job is ready once stakes can be asked for.
 pub data Setup {
   road: Road?,
   kinds: List<ListedKind>,
@@ -70,7 +73,7 @@ export mutation change_kind(user: User, edit db: State, id: Text, change: Edit<K
   kind
 }
 
-// `replaces` is the revision that the manager saw as current, so two managers who get the same
+// `replaces` is the revision that the manager saw as the latest, so two managers who get the same
 // drawings can't both issue them.
 export mutation issue_revision(
   user: User,
@@ -79,6 +82,7 @@ export mutation issue_revision(
   replaces: Seen<Int>,
   name: RevisionName,
   summary: Note,
+  coverage: Coverage = :whole_job,
 ) {
   _ = access.permit(db, user, :manage)
   replaces.check_unchanged(
@@ -86,7 +90,43 @@ export mutation issue_revision(
     "Another revision has just been issued. Check that yours is still needed.",
   )
   names.check_is_free(name, db.revisions.all().map(row => row.value().name), "a revision")
-  db.revisions.insert(db.latest_revision() + 1, state.Revision { name, summary, issued_at: tx.now })
+  check_coverage(db, coverage)
+  db.revisions.insert(db.latest_revision() + 1, state.Revision {
+    name,
+    summary,
+    issued_at: tx.now,
+    coverage,
+  })
+}
+
+// Refuses what the next revision can't cover.
+pub fn check_coverage(db: State, coverage: Coverage) {
+  :parts(parts) = coverage else return
+  if db.latest_revision() == 0 {
+    fail calls.invalid("The first revision has to cover the whole job.")
+  }
+
+  if parts.is_empty() or parts.size > max_parts {
+    fail calls.invalid("A revision covers the whole job, or from 1 to {max_parts} parts.")
+  }
+
+  for i, part in parts { check_part(db, i + 1, part) }
+}
+
+fn check_part(db: State, number: Int, part: Part) {
+  road = db.road else fail calls.invalid("Set up the road before a revision covers part of it.")
+  if not road.run.contains(part.run) {
+    fail calls.invalid("Part {number} has to be on the road, whose points are {road.run.label()}.")
+  }
+
+  :chosen(ids) = part.kinds else return
+  if ids.is_empty() {
+    fail calls.invalid("Choose at least one kind of stake for part {number}.")
+  }
+
+  if not ids.all(id => db.kinds.has(id)) or Set.of(ids).size < ids.size {
+    fail calls.invalid("Each kind in part {number} has to be one of the job's, and be listed once.")
+  }
 }
 
 // Refuses stakes that don't belong on this job.

@@ -2,8 +2,10 @@ import test_tabs { css }
 import server/scenarios
 import ../share/points { Run }
 import ./account { signed_in }
+import ./cast { Cast, every_kind, part }
 import ./main { play }
 import ./people { invited }
+import ./sorting { run }
 
 with scenarios
 
@@ -62,5 +64,64 @@ test "of two managers who replace the same revision, the second is told" {
     first.send(Server.job.issue_revision(Seen.of(0), "Rev A", ""))
     expect second.send(Server.job.issue_revision(Seen.of(0), "A", "")) fails e
       and e.message.starts_with("Another revision has just been issued.")
+  })
+}
+
+// ## What a revision may cover
+
+fn refusal_of(site: Cast, parts: List<Part>) -> Text {
+  site.issue_rev_b(coverage: :parts(parts)) catch refusal {
+    expect site.manager.send(Server.job.setup()).revisions.size == 1
+    return refusal.message
+  }
+
+  "issued"
+}
+
+test "a revision has 1 to 20 parts, each on the road and with a kind" {
+  play(() => {
+    site = Cast()
+    site.set_road(0, 999)
+    good = part(site.slope, 0, 999)
+    for count in [0, 21] {
+      expect refusal_of(site, List.filled(count, good))
+        == "A revision covers the whole job, or from 1 to 20 parts."
+    }
+
+    expect refusal_of(site, [good, Part { run: run(0, 10), kinds: :chosen([]) }])
+      == "Choose at least one kind of stake for part 2."
+    expect refusal_of(site, [every_kind(990, 1000), good])
+      == "Part 1 has to be on the road, whose points are 0–999."
+    for other in [site.slope, "paving"] {
+      expect refusal_of(site, [Part { run: run(0, 10), kinds: :chosen([site.slope, other]) }])
+        == "Each kind in part 1 has to be one of the job's, and be listed once."
+    }
+
+    for person in [site.rita, site.chief] {
+      expect person.send(Server.job.issue_revision(Seen.of(1), "Rev B", "", :parts([good]))) fails e
+        and e.kind is :forbidden
+    }
+
+    expect refusal_of(site, List.filled(20, good)) == "issued"
+  })
+}
+
+test "the first revision covers the whole job, and a part needs a road" {
+  play(() => {
+    (manager, coverage) = (signed_in("admin"), Coverage.parts([every_kind(0, 10)]))
+    if each(true, false) {
+      _ = manager.send(Server.job.set_road(Edit.of(none, some(Road {
+        name: "Route 9",
+        run: run(0, 999),
+      }))))
+
+      expect manager.send(Server.job.issue_revision(Seen.of(0), "Rev A", "", coverage)) fails e
+        and e.message == "The first revision has to cover the whole job."
+      expect manager.send(Server.job.setup()).revisions.is_empty()
+    } else {
+      manager.send(Server.job.issue_revision(Seen.of(0), "Rev A", ""))
+      expect manager.send(Server.job.issue_revision(Seen.of(1), "Rev B", "", coverage)) fails e
+        and e.message == "Set up the road before a revision covers part of it."
+    }
   })
 }

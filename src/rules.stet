@@ -8,7 +8,7 @@ import ./dates
 import ./drawings
 import ./roles { Role }
 import ./sorting { Staking }
-import ./state { Entry, Event, PastCharge, Request, State }
+import ./state { Entry, Event, PastCharge, Request, Revision, State }
 
 // Someone who is joining has no name yet, and gives their own.
 pub fn manager_changes_names(before: State, after: State, tx: Tx) -> Bool {
@@ -27,6 +27,19 @@ pub fn manager_sets_up(before: State, after: State, tx: Tx) -> Bool {
 
 pub fn revisions_are_fixed(before: State, after: State) -> Bool {
   after.revisions.all_old_rows(before.revisions, _ => false)
+}
+
+pub fn coverages_are_allowed(before: State, after: State) -> Bool {
+  after.revisions.all_changes(before.revisions, (number, _, revision) => {
+    some(Revision { coverage: :parts(parts), .. }) = revision else return true
+    road = before.road else return false
+    number > 1 and 1 <= parts.size <= 20 and parts.all(part => {
+      road.run.contains(part.run) and match part.kinds {
+        :every_kind => true
+        :chosen(ids) => not ids.is_empty() and ids.all(id => before.kinds.has(id))
+      }
+    })
+  })
 }
 
 // The totals have a row for each firm, so removing one would hide its charges.

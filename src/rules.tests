@@ -68,6 +68,22 @@ test "a revision is never changed or taken back" {
   expect broken_by(:manager, new_job(), db => db.revisions.remove(1)) == rule
 }
 
+fn issuing(before: State, parts: List<Part>) -> Text? {
+  issued = state.Revision { ..revision("B"), coverage: :parts(parts) }
+  broken_by(:manager, before, db => db.revisions.put(db.latest_revision() + 1, issued))
+}
+
+test "a revision covers the whole job, or 1 to 20 parts of it" {
+  rule = "a revision covers the whole job, or 1 to 20 parts of it"
+  part = Part { run: Run { first: 0, last: 9 }, kinds: :chosen(["slope"]) }
+  expect issuing(new_job(), List.filled(each(1, 20), part)) is none
+  expect issuing(new_job(), List.filled(each(0, 21), part)) == rule
+  expect issuing(new_job(), [part, Part { ..part, run: Run { first: 0, last: 10 } }]) == rule
+  expect issuing(new_job(), [Part { ..part, kinds: :chosen([]) }]) == rule
+  expect issuing(new_job(), [Part { ..part, kinds: :chosen(["slope", "curb"]) }]) == rule
+  expect issuing(State { ..new_job(), revisions: State {}.revisions }, [part]) == rule
+}
+
 // Slope stakes at points 0 to 3, from revision 1.
 fn entry() -> state.Entry {
   staking = Staking { kind_id: "slope", revision: 1, run: Run { first: 0, last: 3 }, skipped: [] }

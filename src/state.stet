@@ -407,6 +407,12 @@ pub State is saved_state.Stored {
       tx.keeps_rule("a revision is never changed", rules.revisions_are_fixed(before, after))
     proved require revisions
 
+    coverages = tx.keeps_rule(
+      "a revision covers the whole job, or 1 to 20 parts of it",
+      rules.coverages_are_allowed(before, after),
+    )
+    proved require coverages
+
     stays =
       tx.keeps_rule("a firm or a kind is never removed", rules.firms_and_kinds_stay(before, after))
     proved require stays
