@@ -1,10 +1,11 @@
 // Plays long, tangled jobs on the real server. After each move, it compares what was refused, every
-// request and every total with the model in ledger.tests.
+// request, the map and every total with the model in ledger.tests.
 import calls { Edit, Seen }
 import random
 import time
 import server/scenarios { TestClient }
-import ../share/classes { Strip }
+import ../share/classes { Stretch, Strip }
+import ../share/coverage { Coverage, Part }
 import ../share/money { Price, Usd }
 import ../share/orders { Order }
 import ../share/points { Point, Run }
@@ -15,9 +16,10 @@ import ./charges
 import ./crew
 import ./disputes { seen_bill }
 import ./job { Kind }
-import ./ledger { Ledger, Move, Ruling, Stakes, Ticket }
+import ./ledger { Ledger, Move, Patch, Ruling, Stakes, Ticket }
 import ./main { play }
 import ./requests { Asked }
+import ./road
 import ./sorting { letters }
 import ./strikes
 
@@ -38,6 +40,7 @@ test "a busy job matches the model after every move" (seed: u64) {
       expect (move, is_done) == (move, played.model.make(move))
       played.compare_requests()
       played.compare_warnings()
+      played.compare_map()
       for month in [none, some(2), some(3)] {
         played.compare_charges(played.site.manager, firms, month)
       }
@@ -90,9 +93,19 @@ fn draw_correction(edit rng: random.Rng, model: Ledger) -> List<Move> {
     }
   }
 
-  if rng.below(6) == 0 { moves.push(:revise) }
+  if rng.below(4) == 0 { moves.push(draw_revision(edit rng)) }
   revision = if rng.below(4) == 0 { model.revision } else { ticket.revision }
   moves + [:strike(trip), draw_record(edit rng, model, at, revision)]
+}
+
+// Most revisions cover a few points in one or two parts, which may overlap.
+fn draw_revision(edit rng: random.Rng) -> Move {
+  if rng.below(4) == 0 { return :revise(none) }
+  :revise(List.filled_by(1 + rng.below(2), _ => {
+    choices: List<List<Text>?> = [none, some(["Slope"]), some(["Curb"]), some(kinds)]
+    first = 100 + rng.below(8)
+    Patch { kinds: choices[rng.below(4)], first, last: first + rng.below(3) }
+  }))
 }
 
 // The chief skips one point in four, and confirms three in four of any that have been replaced.
@@ -107,8 +120,8 @@ fn draw_record(edit rng: random.Rng, model: Ledger, at: Int, revision: Int) -> M
 fn try_to_draw(edit rng: random.Rng, model: Ledger) -> Move? {
   (kind, first) = (kinds[rng.below(4) / 3], 100 + rng.below(6))
   stakes = Stakes { kind, first, last: first + rng.below(4) }
-  revision = if rng.below(6) == 0 { 1 + rng.below(model.revision) } else { model.revision }
-  match rng.below(100) {
+  revision = if rng.below(4) == 0 { 1 + rng.below(model.revision) } else { model.revision }
+  match rng.below(103) {
     0..=21 => :ask(firms[rng.below(2)], stakes)
     22..=26 => :change(try pick(edit rng, model, it => it.status is :waiting), stakes)
     27 => :withdraw(try pick(edit rng, model, it => it.is_open()))
@@ -121,7 +134,7 @@ fn try_to_draw(edit rng: random.Rng, model: Ledger) -> Move? {
     81..=83 => :preset(stakes, revision, model.trips.size % 2 == 0)
     84..=88 if not model.trips.is_empty() =>
       :strike(model.trips.size - 1 - rng.below(min(model.trips.size, 6)))
-    89 => :revise
+    89 | 100..=102 => draw_revision(edit rng)
     90..=92 => :reprice(kind, [0, 1, 1_999, 1_000_000][rng.below(4)])
     93..=99 => {
       at = try pick(edit rng, model, it => it.standing is not none)
@@ -158,6 +171,9 @@ type Awkward =
   | strike_is_refused
   | waiver_is_undone
   | firm_owes_in_two_months
+  | revision_spares_a_repeat
+  | charged_under_another_revision
+  | replaced_under_another_revision
 
 fn cases_in(moves: [Move]) -> Set<Awkward> {
   var model = new_model(), met = Set<Awkward>()
@@ -212,6 +228,14 @@ fn is_met(case: Awkward, before: Ledger, move: Move, after: Ledger) -> Bool {
     :waiver_is_undone => move is :uphold(at) and before.tickets[at].standing == :waived
     :firm_owes_in_two_months =>
       owing.any(a => owing.any(b => a.firm == b.firm and a.month != b.month))
+    :revision_spares_a_repeat =>
+      move is :revise(_) and open.any(it => 0 < after.cost(it) < before.cost(it))
+    :charged_under_another_revision => move is :record(at, _, used, _, _)
+      and after != before
+      and after.tickets[at].standing is not none
+      and after.tickets[at].revision != used
+    :replaced_under_another_revision => move is :record(_, _, used, _, _)
+      and open.any(it => it.revision != used and after.replaced(it) != before.replaced(it))
   }
 }
 
@@ -257,8 +281,14 @@ fn Job.send(edit self, move: Move) {
       chief.send(Server.book.add(kind_id, run, notes(revision, day_in(if is_old { 1 } else { 3 }))))
     }
     :strike(at) => chief.send(Server.strikes.strike(at + 1, "Wrong"))
-    :revise =>
-      manager.send(Server.job.issue_revision(Seen.of(@model.revision), "R{@model.revision}", ""))
+    :revise(patches) => manager.send(
+      Server.job.issue_revision(
+        Seen.of(@model.revision),
+        "R{@model.revision}",
+        "",
+        @coverage(patches),
+      )
+    )
     :reprice(kind, cents) => {
       edited = Edit.of(priced(kind, @model.price_of(kind)), priced(kind, cents))
       _ = manager.send(Server.job.change_kind(@kind_id(kind), edited))
@@ -284,6 +314,17 @@ fn Job.order(self, stakes: Stakes) -> Order {
   Order { kind_id: @kind_id(stakes.kind), run, needed_by: march(3) }
 }
 
+fn Job.coverage(self, patches: List<Patch>?) -> Coverage {
+  :parts((patches else return :whole_job).map(patch => Part {
+    run: Run { first: Point(patch.first), last: Point(patch.last) },
+    kinds: if patch.kinds is some(names) {
+      :chosen(names.map(it => @kind_id(it)))
+    } else {
+      :every_kind
+    },
+  }))
+}
+
 fn Job.seen(self, at: Int) -> Seen<Asked> {
   Seen.of(Asked { id: @ids[at], order: @order(@model.tickets[at].stakes) })
 }
@@ -304,10 +345,20 @@ fn Job.compare_requests(self) {
   expect listed.map(it => copy it.id).sorted() == @ids
   for at, found in listed.sorted_by(it => it.id[..]) {
     ticket = @model.tickets[at]
-    classes = found.stretches.flat_map(it => List.filled(it.run.size(), it.class))
-    expect letters(Strip { run: found.order.run, classes }) == @model.strip(ticket)
+    expect letters_of(found.order.run, found.stretches) == @model.strip(ticket)
     expect found.firm == ticket.firm and found.order == @order(ticket.stakes)
     expect found.status.name == ticket.status.name and found.cost.units == @model.cost(ticket)
+  }
+}
+
+fn letters_of(run: Run, stretches: [Stretch]) -> Text {
+  letters(Strip { run, classes: stretches.flat_map(it => List.filled(it.run.size(), it.class)) })
+}
+
+fn Job.compare_map(self) {
+  for lane in @site.rita.send(Server.road.lanes()) {
+    expect letters_of(Run { first: 100, last: 300 }, lane.stretches)
+      == @model.lane(Stakes { kind: lane.kind, first: 100, last: 300 })
   }
 }
 

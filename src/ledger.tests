@@ -36,8 +36,13 @@ pub data Trip {
   stands: Bool = true,
 }
 
+// Part of a revision. With no list of kinds, it's for all of them.
+pub data Patch { kinds: List<Text>?, first: Int, last: Int }
+
+// `revision` is the latest. One that isn't in `patches` covers the whole job.
 pub data Ledger {
   revision: Int = 1,
+  patches: Map<Int, List<Patch>> = Map(),
   cents: Map<Text, Int>,
   tickets: List<Ticket> = [],
   trips: List<Trip> = [],
@@ -53,7 +58,7 @@ pub type Move =
   | record(ticket: Int, skipped: List<Int>, revision: Int, month: Int, confirmed: List<Int>)
   | preset(stakes: Stakes, revision: Int, is_old: Bool)
   | strike(trip: Int)
-  | revise
+  | revise(patches: List<Patch>?)
   | reprice(kind: Text, cents: Int)
   | dispute(ticket: Int)
   | uphold(ticket: Int)
@@ -84,7 +89,10 @@ pub fn Ledger.make(edit self, move: Move) -> Bool {
       is_old,
     })
     :strike(at) => return @strike(at)
-    :revise => @revision += 1
+    :revise(patches) => {
+      @revision += 1
+      if patches is some(parts) { @patches[@revision] = parts }
+    }
     :reprice(kind, cents) => @cents[kind] = cents
     :dispute(at) => return @rule(at, [:charged], :disputed)
     :uphold(at) => return @rule(at, [:disputed, :waived], :upheld)
@@ -99,10 +107,26 @@ fn made_by_then(trips: [Trip], count: Int) -> List<Trip> {
   trips[..count] + trips[count..].filter(trip => trip.is_old)
 }
 
-fn letter(trips: [Trip], kind: Str, point: Int, revision: Int) -> Text {
+fn Ledger.covers(self, revision: Int, kind: Str, point: Int) -> Bool {
+  parts = @patches.get(revision) else return true
+  parts.any(part => part.first <= point <= part.last and part.kinds?.has(kind) != false)
+}
+
+// The latest revision that covers a stake, up to and including the one that's named.
+fn Ledger.drawn_in(self, kind: Str, point: Int, named: Int) -> Int {
+  var revision = named
+  while not @covers(revision, kind, point) { revision -= 1 }
+  revision
+}
+
+fn Ledger.is_alike(self, kind: Str, point: Int, one: Int, other: Int) -> Bool {
+  @drawn_in(kind, point, one) == @drawn_in(kind, point, other)
+}
+
+fn Ledger.letter(self, trips: [Trip], kind: Str, point: Int, revision: Int) -> Text {
   here = trips.filter(trip => trip.stands and trip.kind == kind and trip.points.has(point))
   if here.is_empty() { return "N" }
-  if here.any(trip => trip.revision == revision) { "R" } else { "D" }
+  if here.any(trip => @is_alike(kind, point, trip.revision, revision)) { "R" } else { "D" }
 }
 
 // Returns none if another of the firm's open tickets asks for one of the same stakes.
@@ -112,7 +136,7 @@ fn Ledger.new_ticket(self, firm: Str, stakes: Stakes, replaces: Int?) -> Ticket?
     if other.stakes.meets(stakes) { return none }
   }
 
-  quoted = stakes.points().map(point => letter(@trips, stakes.kind, point, @revision)).join("")
+  quoted = stakes.points().map(point => @letter(@trips, stakes.kind, point, @revision)).join("")
   Ticket {
     firm,
     stakes,
@@ -173,11 +197,14 @@ fn Ledger.record(edit self, at: Int, skipped: [Int], revision: Int, month: Int) 
 fn Ledger.revision_of(self, ticket: Ticket) -> Int { ticket.recorded_under.first() else @revision }
 
 fn Ledger.sorted_again(self, ticket: Ticket, used_revision: Int) -> Text {
-  is_same_design = ticket.revision == @revision_of(ticket) and used_revision == ticket.revision
   earlier = made_by_then(@trips, ticket.trips_before)
   var letters = ""
   for i, point in ticket.stakes.points() {
-    today = letter(earlier, ticket.stakes.kind, point, @revision_of(ticket))
+    is_same_design = [@revision_of(ticket), used_revision].all(revision => {
+      @is_alike(ticket.stakes.kind, point, revision, ticket.revision)
+    })
+
+    today = @letter(earlier, ticket.stakes.kind, point, @revision_of(ticket))
     letters.add(match ticket.quoted[i] {
       _ if today != "R" => today
       'N' => "N"
@@ -211,8 +238,7 @@ fn Ledger.strike(edit self, at: Int) -> Bool {
     if not trip.stands { continue }
     Ticket { charged, trips_before, .. } = next.tickets[trip.ticket else continue]
     earlier = made_by_then(next.trips[..i], trips_before)
-      .filter(it => it.stands and it.kind == trip.kind and it.revision == trip.revision)
-    if not charged.all(point => earlier.any(it => it.points.has(point))) { return false }
+    if not charged.all(point => @letter(earlier, trip.kind, point, trip.revision) == "R") { return false }
   }
 
   self = next
@@ -229,12 +255,17 @@ pub fn Ledger.strip(self, ticket: Ticket) -> Text {
   }
 }
 
+// The map's letters for these stakes.
+pub fn Ledger.lane(self, stakes: Stakes) -> Text {
+  stakes.points().map(point => @letter(@trips, stakes.kind, point, @revision)).join("")
+}
+
 // The repeats that have been set again since an open ticket was sent or last changed.
 pub fn Ledger.replaced(self, ticket: Ticket) -> List<Int> {
   (strip, since) = (@strip(ticket), @trips[ticket.trips_before..].filter(trip => not trip.is_old))
   ticket.stakes.points().filter(point => {
     strip[point - ticket.stakes.first] == 'R'
-      and letter(since, ticket.stakes.kind, point, ticket.revision) == "R"
+      and @letter(since, ticket.stakes.kind, point, ticket.revision) == "R"
   })
 }
 
@@ -244,8 +275,8 @@ pub fn Ledger.set_meanwhile(self, ticket: Ticket, is_foreman: Bool) -> Int {
   (strip, kind, replaced) = (@strip(ticket), ticket.stakes.kind, @replaced(ticket))
   ticket.stakes.points().count(point => {
     is_repeat = strip[point - ticket.stakes.first] == 'R'
-    was_first_set = letter(@trips, kind, point, @revision) == "R"
-      and not (is_repeat and ticket.revision == @revision)
+    was_first_set = @letter(@trips, kind, point, @revision) == "R"
+      and not (is_repeat and @is_alike(kind, point, ticket.revision, @revision))
     was_first_set or (replaced.has(point) and not is_foreman)
   })
 }
