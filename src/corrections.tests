@@ -166,7 +166,7 @@ test "a chief who only mends a note after a revision leaves the charge as it was
     strike_last(site)
     tab = site.chief.open_tab("/requests/{id}/record")
     expect tab.texts(css("form .alert")) == [
-      "This was first recorded while Rev A was current. Nobody is charged for stakes from any other revision.",
+      "This was first recorded while Rev A was the latest revision. If you choose another, nobody is charged for the stakes whose drawings differ in it.",
     ]
     tab.type("Note", "By the culvert")
     tab.click("Record")

@@ -281,7 +281,7 @@ test "a revision that's issued while the chief is recording doesn't change their
     site = Cast()
     tab = site.chief.open_tab("/requests/{site.accept(site.rita, 100, 100)}/record")
     site.issue_rev_b()
-    expect becomes_true(15s, () => tab.has_text(css("form"), "The current revision is Rev B."))
+    expect becomes_true(15s, () => tab.has_text(css("form"), "The latest revision is Rev B."))
     tab.click("Record")
     expect tab.is_visible("The crew set 1 of 1 from Rev A on Mar 1, 2027.")
   })

@@ -20,7 +20,14 @@ pub data Road { name: Name, run: Run }
 
 pub data Kind { name: Name, price: Price }
 pub data ListedKind { key id: Text, kind: Kind }
-pub data ListedRevision { key number: Int, name: Text, summary: Text, issued_at: Moment }
+
+pub data ListedRevision {
+  key number: Int,
+  name: Text,
+  summary: Text,
+  issued_at: Moment,
+  coverage: Coverage,
+}
 
 // The latest revision comes first. A job is ready once stakes can be asked for.
 pub data Setup {
@@ -40,8 +47,8 @@ export query setup(user: User, db: State) -> Setup {
     road: shown_road(db),
     kinds: db.kinds.all().map(row => ListedKind { id: row.key(), kind: shown_kind(row.value()) }),
     revisions: db.revisions.all().reversed().map(row => {
-      state.Revision { name, summary, issued_at, .. } = row.value()
-      ListedRevision { number: row.key(), name, summary, issued_at }
+      state.Revision { name, summary, issued_at, coverage } = row.value()
+      ListedRevision { number: row.key(), name, summary, issued_at, coverage }
     }),
     is_ready: db.road is not none and db.kinds.size() > 0 and db.latest_revision() > 0,
   }

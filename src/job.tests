@@ -43,7 +43,7 @@ test "the manager adds a kind of stake and changes its price" with test_tabs {
   })
 }
 
-test "the revision that was issued last is the current one" with test_tabs {
+test "the revision that was issued last is marked as the latest" with test_tabs {
   play(() => {
     tab = signed_in("admin").open_tab("/job")
     for name in ["Rev 9", "Rev 10"] {
@@ -53,7 +53,7 @@ test "the revision that was issued last is the current one" with test_tabs {
     }
 
     expect tab.texts(css("#revisions strong")) == ["Rev 10", "Rev 9"]
-    expect tab.texts(css("#revisions li:first-child .badge")) == ["Current"]
+    expect tab.texts(css("#revisions li:first-child .badge")) == ["Latest"]
     expect tab.count(css("#revisions .badge")) == 1
   })
 }

@@ -9,15 +9,17 @@ import ./state { Cutoff, Entry, State }
 pub data FirstSet { revision: Text, on: time.Date }
 
 // Neighboring points that are in one class for the same reason.
-pub data Reason { run: Run, class: Class, first_set: FirstSet? }
+pub data Reason { run: Run, class: Class, first_set: FirstSet?, current_revision: Text? }
 
-// `revision` and `cutoff` are those that the strip was sorted under.
+// `revision` and `cutoff` are those that the strip was sorted under. A design change only
+// `names_current` on the form, since later on it may be one because the crew used other drawings.
 pub fn explain(
   db: State,
   kind_id: Str,
   strip: Strip,
   revision: Int,
   cutoff: Cutoff?,
+  names_current: Bool = false,
 ) -> List<Reason> {
   entries = db.entries_before(kind_id, cutoff).map(((_, entry)) => entry)
   changes = db.changes(kind_id)
@@ -30,10 +32,13 @@ pub fn explain(
       on: entry.set_on,
     })
 
-    if reasons.last() is some(last) and last.class == class and last.first_set == first_set {
+    is_named = names_current and class is :redesigned
+    current_revision: Text? = if is_named { db.revision_name(current.first) } else { none }
+    reason = Reason { run: Run { first: point, last: point }, class, first_set, current_revision }
+    if reasons.last() is some(last) and last == Reason { ..reason, run: last.run } {
       reasons[reasons.size - 1].run.last = point
     } else {
-      reasons.push(Reason { run: Run { first: point, last: point }, class, first_set })
+      reasons.push(reason)
     }
   }
 

@@ -42,7 +42,10 @@ export query preview(user: User, db: State, own_id: Text?, kind_id: Text, run: R
     return :refused(refusal.message)
   }
 
-  :sorted(copy quote, reasons.explain(db, kind_id, quote.strip, quote.revision, none))
+  :sorted(
+    copy quote,
+    reasons.explain(db, kind_id, quote.strip, quote.revision, none, names_current: true),
+  )
 }
 
 // `shown` is the quote on the foreman's form, if one had come. Returns the request's id.

@@ -3,7 +3,7 @@ import test_tabs { BrowserTab, css }
 import server/scenarios { anonymous, kill, start, wait }
 import ../share/money { Price }
 import ./board
-import ./cast { Cast, all_repeats, march }
+import ./cast { Cast, all_repeats, march, part }
 import ./main { play }
 import ./people { invited }
 import ./sorting { run }
@@ -131,8 +131,8 @@ test "a request is saved once, even if it's sent again after the server is kille
 
 // ## Through the page
 
-fn fill_in(tab: BrowserTab, first: Int, last: Int) {
-  tab.type("Kind of stake", "Slope")
+pub fn fill_in(tab: BrowserTab, first: Int, last: Int, kind: Str = "Slope") {
+  tab.type("Kind of stake", kind)
   tab.type("From point", "{first}")
   tab.type("To point", "{last}")
   wait(1s)
@@ -153,6 +153,24 @@ test "a foreman sees the strip and the cost before they send a request" with tes
     tab.click("Send request")
     expect tab.is_visible("Ridge Grading #1, needed by Mar 2, 2027")
     expect tab.is_visible("A scraper took two out")
+  })
+}
+
+test "on the form, each design change names its own stake's current revision" with test_tabs {
+  play(() => {
+    site = Cast()
+    site.preset(100, 106)
+    site.issue_rev_b(coverage: :parts([part(site.slope, 101, 103)]))
+    rev_c = [part(site.slope, 103, 104), part(site.curb, 100, 106)]
+    site.manager.send(Server.job.issue_revision(Seen.of(2), "Rev C", "", :parts(rev_c)))
+    tab = site.rita.open_tab("/requests/new")
+    fill_in(tab, 101, 105)
+    expect tab.texts(css(".reasons strong")) == ["101–102", "103–104", "105"]
+    expect tab.texts(css(".why")) == [
+      "Design change in Rev B. First set from Rev A on Mar 1, 2027.",
+      "Design change in Rev C. First set from Rev A on Mar 1, 2027.",
+      "Replacement. Already set from Rev A on Mar 1, 2027.",
+    ]
   })
 }
 

@@ -66,11 +66,11 @@ pub view NotesFields(
   if revisions.first_where(it => it.number == sorted_under) is some(own)
       and own.number < revisions.size {
     <p class="alert warning">
-      "This was first recorded while {own.name} was current. Nobody is charged for stakes from any other revision."
+      "This was first recorded while {own.name} was the latest revision. If you choose another, nobody is charged for the stakes whose drawings differ in it."
     </p>
-  } else if revisions.first() is some(current) and @notes.revision.value() != current.number {
+  } else if revisions.first() is some(latest) and @notes.revision.value() != latest.number {
     <p class="alert warning">
-      "The current revision is {current.name}. Nobody is charged for stakes from an older one."
+      "The latest revision is {latest.name}. With an older one, nobody is charged for the stakes whose drawings have changed since."
     </p>
   }
   <Field label="Note" value={edit @notes.note}/>

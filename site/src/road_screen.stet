@@ -5,11 +5,12 @@ import /share/points { Run }
 import /src/job
 import /src/road { Lane }
 import ./layout { Shell }
+import ./revision_items { RevisionItems }
 
 table meaning(class: Class) -> Str {
   :new        => "Never set"
-  :redesigned => "Set from an older revision"
-  :repeat     => "Set from the current revision"
+  :redesigned => "Set before its drawings changed"
+  :repeat     => "Set from its current drawings"
 }
 
 view RoadScreen() at "/road" in Shell {
@@ -17,11 +18,18 @@ view RoadScreen() at "/road" in Shell {
   live lanes = await Server.road.lanes()
 
   <title>"The road"</title>
-  if @setup.road is some(whole) and @setup.revisions.first() is some(current) {
+  if @setup.road is some(whole) and @setup.revisions.first() is some(latest) {
     <hgroup>
-      <h1>{whole.name}</h1><p>"Points {whole.run.label()}. The drawings are at {current.name}."</p>
+      <h1>{whole.name}</h1><p>"Points {whole.run.label()}. The latest revision is {latest.name}."</p>
     </hgroup>
     <RoadMap key={whole.run.label()} whole={whole.run} lanes={@lanes}/>
+    <section id="revisions" class="card stack">
+      <hgroup>
+        <h2>"What each revision covers"</h2>
+        <p>"A stake's current revision is the latest that covers it."</p>
+      </hgroup>
+      <RevisionItems setup={@setup}/>
+    </section>
   } else {
     <h1>"The road"</h1>
     <p class="empty">"The job hasn't been set up yet."</p>

@@ -22,7 +22,7 @@ view JobScreen() at "/job" in Shell {
   </header>
   <div class="panels">
     <RoadForm road={@setup.road}/>
-    <Revisions all={@setup.revisions}/>
+    <Revisions setup={@setup}/>
     <Kinds all={@setup.kinds}/>
     <Firms all={@all_firms}/>
   </div>

@@ -1,31 +1,23 @@
 // The revisions of the drawings.
 import calls
-import locale
-import /src/job { ListedRevision }
+import /src/job { Setup }
 import ../layout { Field, FormButtons, FormDialog }
+import ../revision_items { RevisionItems }
 
-pub view Revisions(all: List<ListedRevision>) {
+pub view Revisions(setup: Setup) {
   var is_issuing = false
 
   <section id="revisions" class="card stack">
     <hgroup>
-      <h2>"Drawing revisions"</h2><p>"Only stakes set from the current one can be repeats."</p>
+      <h2>"Drawing revisions"</h2><p>"A stake's current revision is the latest that covers it, and only one that was set from that can be a repeat."</p>
     </hgroup>
-    if all.is_empty() {
+    if setup.revisions.is_empty() {
       <p class="empty">"Issue the drawings that the job starts with."</p>
     }
-    <ul class="list">
-      for revision in all {
-        <li>
-          <div><strong>{revision.name}</strong><small>{revision.summary}</small></div>
-          if revision.number == all.size { <span class="badge success">"Current"</span> }
-          <span class="muted">{locale.moment_date(revision.issued_at)}</span>
-        </li>
-      }
-    </ul>
+    <RevisionItems setup={setup}/>
     <div><button on.click={@is_issuing = true}>"Issue a revision"</button></div>
     if @is_issuing {
-      <IssueForm current={all.size} on.close={@is_issuing = false}/>
+      <IssueForm current={setup.revisions.size} on.close={@is_issuing = false}/>
     }
   </section>
 }
@@ -44,7 +36,7 @@ view IssueForm(current: Int, on.close) {
       <Field label="What changed" name="summary"/>
       if current > 0 {
         <p class="alert warning">
-          "This can't be undone. The next request for any stake that's already set counts as a design change, and is free."
+          "This can't be undone. If a stake that it covers is already set, the next request for that counts as a design change, and is free."
         </p>
       }
       <FormButtons submit="Issue it" on.cancel={on.close()}/>

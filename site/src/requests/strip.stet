@@ -74,6 +74,8 @@ fn in_words(reason: Reason) -> Text {
   earlier: Text = "from {first.revision} on {locale.date(first.on)}"
   if reason.class is :repeat {
     "Replacement. Already set {earlier}."
+  } else if reason.current_revision is some(current) {
+    "Design change in {current}. First set {earlier}."
   } else {
     "Design change. First set {earlier}."
   }
