@@ -50,6 +50,7 @@ test "only a manager can tell what someone's email address is" {
 // What a role may use comes after `except`, so that a route that's added later is refused too.
 const not_for_chiefs = """
   /_calls/people/* /_calls/firms/* /_calls/job/* /_calls/requests/* /_calls/disputes/*
+  /_calls/revisions/*
   except /_calls/job/setup /_calls/disputes/waiting
   """
 
@@ -85,7 +86,7 @@ fn set_up_firm(name: Str) -> Customer {
       "/_calls/people/*", "/_calls/firms/*", "/_calls/book/*", "/_calls/crew/*",
       "/_calls/strikes/*", "/_calls/disputes/uphold", "/_calls/disputes/waive",
       "/_calls/job/set_road", "/_calls/job/add_kind", "/_calls/job/change_kind",
-      "/_calls/job/issue_revision",
+      "/_calls/job/issue_revision", "/_calls/revisions/*",
     ],
     refused: [
       (signed_out, "/_calls/account/me"),

@@ -19,6 +19,7 @@ import ./job { Kind }
 import ./ledger { Ledger, Move, Patch, Ruling, Stakes, Ticket }
 import ./main { play }
 import ./requests { Asked }
+import ./revisions { Effect }
 import ./road
 import ./sorting { letters }
 import ./strikes
@@ -36,6 +37,7 @@ test "a busy job matches the model after every move" (seed: u64) {
   play(() => {
     var played = Job { site: Cast(), model: new_model() }
     for move in draw_moves(seed) {
+      if move is :revise(patches) { played.compare_forecast(patches) }
       is_done = played.is_done(move)
       expect (move, is_done) == (move, played.model.make(move))
       played.compare_requests()
@@ -361,6 +363,22 @@ fn Job.compare_map(self) {
       == @model.lane(Stakes { kind: lane.kind, first: 100, last: 300 })
   }
 }
+
+// The model has no forecast. It issues the revision in a copy, and sees what changed.
+fn Job.compare_forecast(self, patches: List<Patch>?) {
+  var next = copy @model
+  _ = next.make(:revise(patches))
+  lanes = kinds.map(kind => Stakes { kind, first: 100, last: 300 })
+  expected = Effect {
+    outdated: lanes.sum(it => repeats(@model.lane(it)) - repeats(next.lane(it))),
+    freed: @model.tickets.sum(it => repeats(@model.strip(it)) - repeats(next.strip(it))),
+    worth: Usd.units(@model.tickets.sum(it => @model.cost(it) - next.cost(it))),
+  }
+
+  expect @site.manager.send(Server.revisions.forecast(@coverage(patches))) == :would(expected)
+}
+
+fn repeats(strip: Str) -> Int { strip.bytes.count(letter => letter == 'R') }
 
 fn Job.compare_warnings(self) {
   for at, ticket in @model.tickets {

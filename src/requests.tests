@@ -307,7 +307,7 @@ test "a point that has become free is no reason to refuse a form" with test_tabs
   })
 }
 
-fn reprice_slope(site: Cast, price: Price) {
+pub fn reprice_slope(site: Cast, price: Price) {
   edited = Edit.of(job.Kind { name: "Slope", price: 20 }, job.Kind { name: "Slope", price })
   _ = site.manager.send(Server.job.change_kind(site.slope, edited))
 }

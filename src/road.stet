@@ -1,7 +1,8 @@
 // What's staked along the whole road. Everyone on the job sees this, so it doesn't say who asked
 // for a stake or how often it was set, which would give away another firm's repeats.
 import server/backend { User }
-import ../share/classes { Stretch }
+import ../share/classes { Stretch, Strip }
+import ../share/points { Run }
 import ./access
 import ./sorting
 import ./state { State }
@@ -13,13 +14,11 @@ export query lanes(user: User, db: State) -> List<Lane> {
   _ = access.permit(db, user, :see_job)
   road = db.road else return []
   db.kinds.all().keys().map(kind_id => {
-    strip = sorting.sort(
-      db.history(kind_id),
-      db.changes(kind_id),
-      kind_id,
-      road.run,
-      db.latest_revision(),
-    )
+    strip = strip_for(db, kind_id, road.run)
     Lane { kind_id, kind: db.kind_name(kind_id), stretches: strip.stretches() }
   })
+}
+
+pub fn strip_for(db: State, kind_id: Str, run: Run) -> Strip {
+  sorting.sort(db.history(kind_id), db.changes(kind_id), kind_id, run, db.latest_revision())
 }

@@ -13,6 +13,7 @@ import ./job
 import ./people
 import ./requests
 import ./reset
+import ./revisions
 import ./road
 import ./state { database }
 import ./strikes
@@ -37,6 +38,7 @@ pub fn add(edit router: backend.Router) {
   people.add_routes(edit router)
   requests.add_routes(edit router)
   reset.add_routes(edit router)
+  revisions.add_routes(edit router)
   road.add_routes(edit router)
   strikes.add_routes(edit router)
   backend.add_sign_out(edit router, database)
