@@ -68,7 +68,7 @@ A correction strikes out a request's entry, which reopens the request, and then 
 - A firm can't ask for a stake that one of its open requests already asks for.
 - Saving a change to a waiting request sorts and prices it afresh, even if nothing was edited. Otherwise it keeps the price that it was sent at.
 - A revision that's issued before a request is first recorded frees the repeats that it covers, which become design changes. If the crew works from an older revision, that frees the repeats whose drawings differ.
-- A revision's form shows how many of the map's current stakes would go out of date, and how many repeats on open requests it would free, at their quoted prices. A stake that two requests ask for counts for each, and a reopened request's don't count. Issuing isn't refused if those figures have just changed.
+- A revision's form shows how many of the map's current stakes would go out of date, and how many repeats on open requests it would free, at their quoted prices. A stake that two requests ask for counts for each, and a reopened request's don't count. The form can't be sent until those figures have come, but isn't refused if they've just changed.
 - A repeat's reason names the first entry in the field book that set it from those drawings, by that entry's day and the revision that it names. On the request form, a design change's reason also names the stake's current revision.
 - Stakes that are set after a request was sent or last changed don't alter its strip. An entry that's written later only counts if its day had by then ended everywhere.
 - Striking an entry frees the open requests that rested on it. If it's written again for such an earlier day, their repeats come back, up to what was quoted.

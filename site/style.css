@@ -25,6 +25,7 @@ fieldset[name=code] { display: contents }
 
 /* A dialog would otherwise take these from the table cell that opens it. */
 dialog { text-align: start; white-space: normal }
+dialog:has(.issue) { width: 36rem }
 .who { text-align: start; line-height: 1.15 }
 .who small { display: block; font-weight: 400; color: var(--muted-foreground) }
 

@@ -1,5 +1,6 @@
 import calls { Edit, Seen }
-import server/scenarios
+import test_tabs { BrowserTab, css }
+import server/scenarios { becomes_true, wait }
 import ./account { signed_in }
 import ./cast { Cast, all_repeats, every_kind, notes, part }
 import ./main { play }
@@ -55,5 +56,132 @@ test "a forecast counts the stakes that are on the map, and the repeats wherever
 test "a job with nothing in it has a forecast too" {
   play(() => {
     expect signed_in("admin").send(Server.revisions.forecast(some(:whole_job))) == :would(Effect {})
+  })
+}
+
+// ## Through the page
+
+pub fn start_revision(site: Cast, name: Str) -> BrowserTab {
+  tab = site.manager.open_tab("/job")
+  tab.click("Issue a revision")
+  tab.type("Name", name)
+  tab.type("Covers", "Parts of the job")
+  tab
+}
+
+// With no list of kinds, the part is for every kind.
+pub fn fill_in_part(
+  tab: BrowserTab,
+  number: Int,
+  first: Int,
+  last: Int,
+  kinds: List<Text>? = none,
+) {
+  if number > tab.count(css(".part")) { tab.click("Add a part") }
+  tab.type("From point, part {number}", "{first}")
+  tab.type("To point, part {number}", "{last}")
+  if kinds is some(names) {
+    tab.type("Stakes, part {number}", "Chosen kinds")
+    for name in names {
+      tab.type("Kinds, part {number}", name)
+      tab.click(css("[role=option]", text: name))
+    }
+  }
+
+  wait(1s)
+}
+
+pub fn figures(tab: BrowserTab) -> List<Text> { tab.texts(css(".forecast p"))[..2] }
+
+test "the form follows what's typed and what's asked for, and issues what it shows" with test_tabs {
+  play(() => {
+    site = Cast()
+    site.preset(100, 109)
+    tab = start_revision(site, "Rev B")
+    wait(1s)
+    expect tab.has_text(css(".forecast"), "Give each part its first and last point")
+    fill_in_part(tab, 1, 100, 101)
+    fill_in_part(tab, 2, 109, 120, kinds: ["Curb", "Slope"])
+    expect figures(tab) == [
+      "3 current stakes would go out of date.",
+      "0 repeats on open requests, worth $0.00, would be freed.",
+    ]
+
+    tab.click("Remove part 1")
+    _ = site.ask(site.rita, 100, 109)
+    expect becomes_true(
+      15s,
+      () => tab.is_visible("1 repeat on open requests, worth $20.00, would be freed."),
+    )
+    expect figures(tab)[0] == "1 current stake would go out of date."
+    tab.click("Issue it")
+    expect tab.texts(css("#revisions li p"))
+      == ["Covers Slope, Curb at 109–120.", "Covers the whole job."]
+  })
+}
+
+test "a coverage that's refused is kept on the form, and nothing is saved" with test_tabs {
+  play(() => {
+    site = Cast()
+    site.set_road(0, 999)
+    tab = start_revision(site, "Rev B")
+    fill_in_part(tab, 1, 990, 999)
+    why = match each("no parts", "21 parts", "no kind", "off the road", "backwards") {
+      "no parts" => {
+        tab.click("Remove part 1")
+        "A revision covers the whole job, or from 1 to 20 parts."
+      }
+      "21 parts" => {
+        for number in 2..=21 { fill_in_part(tab, number, number, number) }
+        "A revision covers the whole job, or from 1 to 20 parts."
+      }
+      "no kind" => {
+        fill_in_part(tab, 2, 0, 10, kinds: [])
+        "Choose at least one kind of stake for part 2."
+      }
+      "off the road" => {
+        fill_in_part(tab, 1, 990, 1000)
+        "Part 1 has to be on the road, whose points are 0–999."
+      }
+      else => {
+        fill_in_part(tab, 1, 990, 980)
+        "The last point can't come before the first."
+      }
+    }
+
+    parts = tab.count(css(".part"))
+    tab.click("Issue it")
+    expect tab.texts(css(".form-error, .field-error")) == [why]
+    expect site.manager.send(Server.job.setup()).revisions.size == 1
+    expect tab.value("Name") == "Rev B" and tab.count(css(".part")) == parts
+    expect parts == 0 or tab.value("From point, part 1") == "990"
+  })
+}
+
+test "a revision can't be issued until its figures have come" with test_tabs {
+  play(() => {
+    site = Cast()
+    tab = start_revision(site, "Rev B")
+    fill_in_part(tab, 1, 100, 101)
+    tab.set_network(:late_request(5s), only: `"last":200`)
+    tab.type("To point, part 1", "200")
+    expect tab.texts(css(".forecast p")) == ["Working out what this would do…"]
+    expect tab.is_disabled("Issue it")
+    wait(15s)
+    expect tab.is_enabled("Issue it")
+  })
+}
+
+test "a part that's half typed doesn't stop a revision of the whole job" with test_tabs {
+  play(() => {
+    site = Cast()
+    site.preset(100, 109)
+    tab = start_revision(site, "Rev B")
+    tab.type("From point, part 1", "105")
+    tab.type("Covers", "The whole job")
+    wait(1s)
+    expect figures(tab)[0] == "10 current stakes would go out of date."
+    tab.click("Issue it")
+    expect tab.texts(css("#revisions li p")) == ["Covers the whole job.", "Covers the whole job."]
   })
 }

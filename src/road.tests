@@ -19,7 +19,7 @@ test "the map shows where each kind is staked, and follows the crew's work" {
     expect tab.texts(css(".lane h2")) == ["Slope", "Curb"]
     expect tab.texts(css(".lane hgroup p")) == ["20 current, 40 out of date", "Not staked here"]
     expect tab.texts(css(".stretch")) == [
-      "100–139: Set before its drawings changed",
+      "100–139: Set from older drawings",
       "140–159: Set from its current drawings",
       "160–300: Never set",
       "100–300: Never set",

@@ -90,10 +90,10 @@ pub view FormDialog(title: Str, on.close, children: view()) {
   </dialog.Dialog>
 }
 
-pub view FormButtons(submit: Str = "Save", on.cancel) {
+pub view FormButtons(submit: Str = "Save", is_ready: Bool = true, on.cancel) {
   <footer>
     <button type="button" on.click={on.cancel()}>"Cancel"</button>
-    <button class="primary">{submit}</button>
+    <button class="primary" disabled={not is_ready}>{submit}</button>
   </footer>
 }
 

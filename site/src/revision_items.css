@@ -1,5 +1,4 @@
 .revisions { max-height: 28rem; overflow-y: auto }
-.revisions li { align-items: start }
-.revisions p { margin: 0 }
-.revisions li > span { flex: none }
+.revisions li { flex-wrap: wrap; align-items: start; row-gap: 0 }
+.revisions p { flex: 1 0 100%; margin: 0 }
 @media print { .revisions { max-height: none } }

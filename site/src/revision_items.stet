@@ -10,10 +10,10 @@ pub view RevisionItems(setup: Setup) {
         <div>
           <strong>{revision.name}</strong>
           <small>{revision.summary}</small>
-          <p>"Covers {in_words(revision.coverage, setup.kinds)}."</p>
         </div>
         if revision.number == setup.revisions.size { <span class="badge success">"Latest"</span> }
         <span class="muted">{locale.moment_date(revision.issued_at)}</span>
+        <p>"Covers {in_words(revision.coverage, setup.kinds)}."</p>
       </li>
     }
   </ul>

@@ -9,7 +9,7 @@ import ./revision_items { RevisionItems }
 
 table meaning(class: Class) -> Str {
   :new        => "Never set"
-  :redesigned => "Set before its drawings changed"
+  :redesigned => "Set from older drawings"
   :repeat     => "Set from its current drawings"
 }
 
