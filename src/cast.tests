@@ -62,7 +62,9 @@ pub fn Cast.set_road(self, first: Point, last: Point) {
 }
 
 pub fn Cast.issue_rev_b(self, coverage: Coverage = :whole_job) {
-  @manager.send(Server.job.issue_revision(Seen.of(1), "Rev B", "Ditch moved out two feet", coverage))
+  @manager.send(
+    Server.job.issue_revision(Seen.of(1), "Rev B", "Ditch moved out two feet", coverage)
+  )
 }
 
 // A part of a revision, for one kind of stake.

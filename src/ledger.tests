@@ -238,7 +238,9 @@ fn Ledger.strike(edit self, at: Int) -> Bool {
     if not trip.stands { continue }
     Ticket { charged, trips_before, .. } = next.tickets[trip.ticket else continue]
     earlier = made_by_then(next.trips[..i], trips_before)
-    if not charged.all(point => @letter(earlier, trip.kind, point, trip.revision) == "R") { return false }
+    if not charged.all(point => @letter(earlier, trip.kind, point, trip.revision) == "R") {
+      return false
+    }
   }
 
   self = next

@@ -20,7 +20,8 @@ view RoadScreen() at "/road" in Shell {
   <title>"The road"</title>
   if @setup.road is some(whole) and @setup.revisions.first() is some(latest) {
     <hgroup>
-      <h1>{whole.name}</h1><p>"Points {whole.run.label()}. The latest revision is {latest.name}."</p>
+      <h1>{whole.name}</h1>
+      <p>"Points {whole.run.label()}. The latest revision is {latest.name}."</p>
     </hgroup>
     <RoadMap key={whole.run.label()} whole={whole.run} lanes={@lanes}/>
     <section id="revisions" class="card stack">

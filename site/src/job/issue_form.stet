@@ -29,8 +29,18 @@ pub view IssueForm(setup: Setup, on.close) {
 
   fn add_part() { @draft.scope.parts.add().id.set(Random.below(1 << 50)) }
 
+  fn choose_kinds(row_id: Int?, kind_ids: List<Text>) {
+    at = @draft.scope.parts.find_where(row => row.id.value() == row_id) else return
+    @draft.scope.parts[at].kinds.chosen.set(kind_ids)
+  }
+
   fn issue(typed: Typed) {
-    await Server.job.issue_revision(@decision.seen, typed.name, typed.summary, typed.scope.coverage())
+    await Server.job.issue_revision(
+      @decision.seen,
+      typed.name,
+      typed.summary,
+      typed.scope.coverage(),
+    )
   }
 
   <FormDialog title="New revision" on.close={on.close()}>
@@ -50,7 +60,10 @@ pub view IssueForm(setup: Setup, on.close) {
       } else {
         <label>
           "Covers"
-          <select value={edit @draft.scope} on.change={if @draft.scope.parts.is_empty() { add_part() }}>
+          <select
+            value={edit @draft.scope}
+            on.change={if @draft.scope.parts.is_empty() { add_part() }}
+          >
             <option value="whole_job">"The whole job"</option>
             <option value="parts">"Parts of the job"</option>
           </select>
@@ -60,34 +73,61 @@ pub view IssueForm(setup: Setup, on.close) {
             <PartFields
               row={edit @draft.scope.parts[i]}
               number={i + 1}
-              kinds={setup.kinds}
-              on.remove={_ = @draft.scope.parts.remove(i)}
-            />
+              on.remove={@draft.scope.parts.retain(other => other.id.value() != row.id.value())}
+            >
+              if row.kinds.chosen.is_on() {
+                <KindPicker
+                  label="Kinds, part {i + 1}"
+                  kinds={setup.kinds}
+                  chosen={row.kinds.chosen.filter_map(id => id.value())}
+                  on.change={choose_kinds(row.id.value(), value)}
+                />
+              }
+            </PartFields>
           }
-          <div><button type="button" on.click={add_part()}><Icon name={icons.plus}/>"Add a part"</button></div>
+          <div>
+            <button type="button" on.click={add_part()}>
+              <Icon name={icons.plus}/>"Add a part"
+            </button>
+          </div>
         }
-        <div class="alert warning forecast" role="status"><WhatItWouldDo forecast={@forecast}/></div>
+        <div class="alert warning forecast" role="status">
+          <WhatItWouldDo forecast={@forecast}/>
+        </div>
       }
       <FormButtons submit="Issue it" is_ready={@forecast is not none} on.cancel={on.close()}/>
     </form>
   </FormDialog>
 }
 
-view PartFields(edit row: Draft<Row>, number: Int, kinds: List<ListedKind>, on.remove) {
-  var search = ""
-  live options = kinds.map(it => Option { value: it.id, label: it.kind.name })
-  live chosen = @row.kinds.chosen.filter_map(id => id.value())
-
+view PartFields(edit row: Draft<Row>, number: Int, on.remove, children: view()) {
   <div class="part stack" role="group" aria-label="Part {number}">
     <div class="row">
       <strong>"Part {number}"</strong>
-      <button type="button" class="ghost small end" aria-label="Remove part {number}" on.click={on.remove()}>
+      <button
+        type="button"
+        class="ghost small end"
+        aria-label="Remove part {number}"
+        on.click={on.remove()}
+      >
         "Remove"
       </button>
     </div>
     <div class="fields">
-      <Field label="From point" aria-label="From point, part {number}" inputmode="numeric" value={edit @row.run.first} required/>
-      <Field label="To point" aria-label="To point, part {number}" inputmode="numeric" value={edit @row.run.last} required/>
+      <Field
+        label="From point"
+        aria-label="From point, part {number}"
+        inputmode="numeric"
+        value={edit @row.run.first}
+        required
+      />
+      <Field
+        label="To point"
+        aria-label="To point, part {number}"
+        inputmode="numeric"
+        value={edit @row.run.last}
+        required
+      />
       <div>
         <label>
           "Stakes"
@@ -98,17 +138,22 @@ view PartFields(edit row: Draft<Row>, number: Int, kinds: List<ListedKind>, on.r
         </label>
       </div>
     </div>
-    if @row.kinds.chosen.is_on() {
-      <combobox.MultiSelect
-        aria-label="Kinds, part {number}"
-        placeholder="Choose a kind"
-        chosen={@chosen.filter_map(id => @options.first_where(it => it.value == id))}
-        options={@options.filter(it => text_search.contains(it.label, @search))}
-        on.search={@search = value}
-        on.change={@row.kinds.chosen.set(value.map(it => copy it.value))}
-      />
-    }
+    children()
   </div>
+}
+
+view KindPicker(label: Str, kinds: List<ListedKind>, chosen: List<Text>, on.change: List<Text>) {
+  var search = ""
+  live options = kinds.map(it => Option { value: it.id, label: it.kind.name })
+
+  <combobox.MultiSelect
+    aria-label={label}
+    placeholder="Choose a kind"
+    chosen={chosen.filter_map(id => @options.first_where(it => it.value == id))}
+    options={@options.filter(it => text_search.contains(it.label, @search))}
+    on.search={@search = value}
+    on.change={on.change(value.map(it => copy it.value))}
+  />
 }
 
 // This never keeps the last figures while it waits, since they're for another coverage.
@@ -116,11 +161,15 @@ view WhatItWouldDo(forecast: Forecast?) {
   match forecast {
     some(:would(Effect { outdated, freed, worth })) => {
       <p>"{outdated.with_noun("current stake", "current stakes")} would go out of date."</p>
-      <p>"{freed.with_noun("repeat", "repeats")} on open requests, worth {dollars(worth)}, would be freed."</p>
+      <p>
+        "{freed.with_noun("repeat", "repeats")} on open requests, worth {dollars(worth)}, would be freed."
+      </p>
       <p><strong>"This can't be undone."</strong></p>
     }
     some(:refused(why)) => <p>{why}</p>
-    some(:unfinished) => <p>"Give each part its first and last point, in order, to see what this would do."</p>
+    some(:unfinished) => <p>
+      "Give each part its first and last point, in order, to see what this would do."
+    </p>
     none => <p>"Working out what this would do…"</p>
   }
 }

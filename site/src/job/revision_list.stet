@@ -8,7 +8,10 @@ pub view Revisions(setup: Setup) {
 
   <section id="revisions" class="card stack">
     <hgroup>
-      <h2>"Drawing revisions"</h2><p>"A stake's current revision is the latest that covers it, and only one that was set from that can be a repeat."</p>
+      <h2>"Drawing revisions"</h2>
+      <p>
+        "A stake's current revision is the latest that covers it, and only one that was set from that can be a repeat."
+      </p>
     </hgroup>
     if setup.revisions.is_empty() {
       <p class="empty">"Issue the drawings that the job starts with."</p>
