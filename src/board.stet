@@ -50,9 +50,13 @@ pub data Detail {
 
 export query list(user: User, db: State, is_open: Bool) -> List<Summary> {
   viewer = access.permit(db, user, :see_job)
+  by_kind = db.records_by_kind()
   viewer.requests(db)
     .filter(((_, _, request)) => request.status.is_open == is_open)
-    .map(((id, firm_id, request)) => summary(db, viewer, id, firm_id, request))
+    .map(((id, firm_id, request)) => {
+      records = by_kind.get(request.order.kind_id) else panic("kinds aren't removed")
+      summary(db, viewer, id, firm_id, request, db.strip_from(records, request))
+    })
 }
 
 export query detail(user: User, db: State, id: Text) -> Detail {
@@ -80,7 +84,7 @@ export query detail(user: User, db: State, id: Text) -> Detail {
   is_told = request.status.is_open and viewer.allowed().has(:see_every_firm)
   replaced: List<Replacement> = if is_told { replacements.since_asked(db, request) } else { [] }
   Detail {
-    summary: summary(db, viewer, id, firm_id, request),
+    summary: summary(db, viewer, id, firm_id, request, strip),
     reasons: reasons.explain(
       db, request.order.kind_id, strip, request.quote.revision, request.cutoff,
     ),
@@ -104,8 +108,14 @@ export query detail(user: User, db: State, id: Text) -> Detail {
   }
 }
 
-fn summary(db: State, viewer: Viewer, id: Str, firm_id: Str, request: Request) -> Summary {
-  strip = db.strip_of(request)
+fn summary(
+  db: State,
+  viewer: Viewer,
+  id: Str,
+  firm_id: Str,
+  request: Request,
+  strip: Strip,
+) -> Summary {
   Summary {
     id,
     firm: db.firm_name(firm_id),

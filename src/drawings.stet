@@ -35,6 +35,33 @@ pub fn at(changes: [Change], point: Int, revision: Int) -> Span {
   span
 }
 
+// What `at` gives for each point of a run, without going through all the changes for each.
+pub fn along(changes: [Change], run: Run, revision: Int) -> List<Span> {
+  claim result.size == run.size()
+  claim every i, span in result {
+    every other: Int {
+      span.has(other) == are_same(changes, run.first + i, other, revision)
+    }
+  }
+
+  var shared = every_revision
+  for change in changes {
+    if change.run.contains(run) { shared = shared.split(change.revision, revision) }
+  }
+
+  var spans = List.filled(run.size(), shared)
+  for change in changes {
+    // A change to the whole run hides those that are further from `revision`.
+    if shared.split(change.revision, revision) == shared { continue }
+    both = change.run.shared_with(run) else continue
+    for i in both.first - run.first..=both.last - run.first {
+      spans[i] = spans[i].split(change.revision, revision)
+    }
+  }
+
+  spans
+}
+
 // Whether nothing has covered the stake after one of these revisions, up to and including the
 // other. This is opaque so that the proofs of State.rules stay small.
 pub spec fn are_same(changes: [Change], point: Int, one: Int, other: Int) -> Bool {

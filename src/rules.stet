@@ -308,7 +308,7 @@ fn later_charges_have_basis(db: State, number: Int, struck: Staking) -> Bool {
     if later < number { continue }
     charge = db.charges.get(entry.request_id else continue) else continue
     again = entry.staking
-    points = opened(charge).points
+    (points, spans) = (opened(charge).points, drawings.along(changes, again.run, again.revision))
     for at, point in points {
       invariant every checked in points[..at] {
         if struck.run.has(checked) and again.run.has(checked) {
@@ -317,7 +317,7 @@ fn later_charges_have_basis(db: State, number: Int, struck: Staking) -> Bool {
       }
 
       if not (struck.run.has(point) and again.run.has(point)) { continue }
-      same = drawings.at(changes, point, again.revision)
+      same = spans[point - again.run.first]
       was_set = standing.any(((earlier, basis)) => {
         earlier < later
           and basis.is_before(earlier, entry.cutoff)

@@ -2,7 +2,7 @@
 import ../share/classes { Class, Strip }
 import ../share/orders { Quote }
 import ../share/points { Point, Run }
-import ./drawings { Change, are_same }
+import ./drawings { Change, Span, are_same }
 
 // One trip by the crew, which set a kind of stake at each point of `run` but the `skipped` ones.
 pub data Staking { kind_id: Text, revision: Int, run: Run, skipped: List<Point> }
@@ -35,11 +35,22 @@ pub fn classify(
 
   claim (result == :new) == (every staking in history { not sets(staking, kind_id, point) })
 
-  current = drawings.at(changes, point, revision)
+  classify_under(history, kind_id, point, drawings.at(changes, point, revision))
+}
+
+fn classify_under(history: [Staking], kind_id: Str, point: Int, current: Span) -> Class {
+  claim (result == :repeat) == (any staking in history {
+    sets(staking, kind_id, point) and current.has(staking.revision)
+  })
+
+  claim (result == :new) == (every staking in history { not sets(staking, kind_id, point) })
+
   var class = Class.new
   for staking in history {
+    is_current = current.has(staking.revision)
+    if class is :redesigned and not is_current { continue }  // It couldn't change the answer.
     if not staking.did_set(kind_id, point) { continue }
-    if current.has(staking.revision) { return :repeat }
+    if is_current { return :repeat }
     class = :redesigned
   }
 
@@ -52,8 +63,9 @@ pub fn sort(history: [Staking], changes: [Change], kind_id: Str, run: Run, revis
     result.class_at(point) == classify(history, changes, kind_id, point, revision)
   }
 
+  spans = drawings.along(changes, run, revision)
   classes =
-    List.filled_by(run.size(), i => classify(history, changes, kind_id, run.first + i, revision))
+    List.filled_by(run.size(), i => classify_under(history, kind_id, run.first + i, spans[i]))
   Strip { run, classes }
 }
 
@@ -73,10 +85,11 @@ pub fn sort_again(
   claim is_sorted_again(result, quote, history, changes, kind_id, revision, used_revision)
 
   Strip { run, classes: quoted } = quote.strip
+  spans = drawings.along(changes, run, revision)
   classes = List.filled_by(quoted.size, i => {
-    current = drawings.at(changes, run.first + i, revision)
+    current = spans[i]
     is_same_design = current.has(quote.revision) and current.has(used_revision)
-    settle(quoted[i], classify(history, changes, kind_id, run.first + i, revision), is_same_design)
+    settle(quoted[i], classify_under(history, kind_id, run.first + i, current), is_same_design)
   })
 
   Strip { run, classes }

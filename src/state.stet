@@ -167,9 +167,8 @@ pub fn State.latest_revision(self) -> Int { @revisions.size() }
 pub fn State.changes(self, kind_id: Str) -> List<Change> { changes_in(@revisions, kind_id) }
 
 fn changes_in(revisions: store.Table<Int, Revision>, kind_id: Str) -> List<Change> {
-  revisions.all().to_list().flat_map(((number, revision)) => {
-    revision.coverage.runs_for(kind_id).map(run => Change { revision: number, run })
-  })
+  runs = revisions.all().map(row => (row.key(), row.value().coverage.runs_for(kind_id)))
+  runs.flat_map(((number, covered)) => covered.map(run => Change { revision: number, run }))
 }
 
 // The revision that a request is sorted under. That's the latest one until it's first recorded,
@@ -325,10 +324,30 @@ pub fn State.strip_of(self, request: Request) -> Strip {
     result == (request.work?.strip else request.quote.strip)
   }
 
+  @strip_from(@records(request.order.kind_id), request)
+}
+
+// All that one kind of stake is sorted by. A query that sorts many requests reads this just once.
+pub type Records { entries: List<(Int, Entry)>, changes: List<Change> }
+
+fn State.records(self, kind_id: Str) -> Records {
+  Records { entries: @entries(kind_id), changes: @changes(kind_id) }
+}
+
+pub fn State.records_by_kind(self) -> Map<Text, Records> {
+  Map.of(@kinds.all().keys(), id => (copy id, @records(id)))
+}
+
+// What `strip_of` gives, if `records` are those of the request's kind.
+pub fn State.strip_from(self, records: Records, request: Request) -> Strip {
   if not request.status.is_open { return request.work?.strip else request.quote.strip }
-  (kind_id, revision) = (request.order.kind_id, @revision_for(request))
-  history = @history_before(kind_id, request.cutoff)
-  sorting.sort_again(request.quote, history, @changes(kind_id), kind_id, revision, revision)
+  (order, revision) = (request.order, @revision_for(request))
+  history = records.entries.filter_map(((number, entry)) => {
+    is_near = entry.staking.run.shared_with(order.run) is not none
+    if is_near and entry.is_before(number, request.cutoff) { copy entry.staking } else { none }
+  })
+
+  sorting.sort_again(request.quote, history, records.changes, order.kind_id, revision, revision)
 }
 
 // A point stays a repeat only while the drawings and its reason stand. One that was new stays new

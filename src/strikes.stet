@@ -111,9 +111,8 @@ fn rests_on(db: State, later: Int, charged: [Point], number: Int) -> Bool {
     }
   }
 
-  charged.any(
-    point => sorting.classify(history, changes, staking.kind_id, point, staking.revision) != :repeat
-  )
+  strip = sorting.sort(history, changes, staking.kind_id, staking.run, staking.revision)
+  charged.any(point => strip.class_at(point) != :repeat)
 }
 
 // Whether the charge for entry `later`, if it has one, would still be due without entry `number`.
@@ -124,7 +123,7 @@ spec fn stands_without(db: State, charge: Charge?, later: Int, number: Int) -> B
 }
 
 spec fn has_other_basis(db: State, later: Int, point: Int, number: Int) -> Bool {
-  db.book.row(later) is some(again) and any other: Int {
+  db.book.row(later) is some(again) and again.staking.run.has(point) and any other: Int {
     other < later and other != number and db.is_basis(other, again, point)
   }
 }
