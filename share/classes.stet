@@ -16,6 +16,41 @@ pub fn Strip.class_at(self, point: Int) -> Class? {
 
 pub fn Strip.count(self, class: Class) -> Size { @classes.count(other => other == class) }
 
+// A strip with a letter for each point, for sending thousands at once. Stretches would be far
+// larger, since revisions' parts can cut each strip into hundreds.
+pub data PackedStrip { run: Run, letters: Text }
+
+table letter_for(class: Class) -> u8 {
+  :new        => 'N'
+  :redesigned => 'D'
+  :repeat     => 'R'
+}
+
+pub fn Strip.pack(self) -> PackedStrip {
+  var letters = ""
+  for class in @classes { letters.push(letter_for(class)) }
+  PackedStrip { run: @run, letters }
+}
+
+pub fn PackedStrip.unpack(self) -> Strip {
+  classes = @letters.bytes.map(letter => {
+    Class.all.first_where(class => letter_for(class) == letter)
+      else panic("no class has that letter")
+  })
+
+  Strip { run: @run, classes }
+}
+
+pub fn PackedStrip.count(self, class: Class) -> Size {
+  @letters.bytes.count(letter => letter == letter_for(class))
+}
+
+test "a packed strip has the same classes" (classes: List<Class>, class: Class) {
+  if classes.is_empty() { return }
+  strip = Strip { run: Run { first: 7, last: 6 + classes.size }, classes }
+  expect strip.pack().unpack() == strip and strip.pack().count(class) == strip.count(class)
+}
+
 // Neighboring points that have the same class.
 pub data Stretch { run: Run, class: Class }
 

@@ -1,7 +1,7 @@
 // The requests, as each person may see them.
 import time
 import server/backend { User }
-import ../share/classes { Stretch, Strip }
+import ../share/classes { PackedStrip, Strip }
 import ../share/money { Usd }
 import ../share/orders { Order, Status, Step }
 import ../share/points { Point }
@@ -22,7 +22,7 @@ pub data Summary {
   kind: Text,
   order: Order,
   status: Status,
-  stretches: List<Stretch>,
+  strip: PackedStrip,
   cost: Usd,
 }
 
@@ -123,7 +123,7 @@ fn summary(
     kind: db.kind_name(request.order.kind_id),
     order: request.order,
     status: request.status,
-    stretches: strip.stretches(),
+    strip: strip.pack(),
     cost: if request.status.is_open {
       request.quote.price * strip.count(:repeat)
     } else {

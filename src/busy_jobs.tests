@@ -347,7 +347,8 @@ fn Job.compare_requests(self) {
   expect listed.map(it => copy it.id).sorted() == @ids
   for at, found in listed.sorted_by(it => it.id[..]) {
     ticket = @model.tickets[at]
-    expect letters_of(found.order.run, found.stretches) == @model.strip(ticket)
+    expect found.strip.run == found.order.run
+      and letters(found.strip.unpack()) == @model.strip(ticket)
     expect found.firm == ticket.firm and found.order == @order(ticket.stakes)
     expect found.status.name == ticket.status.name and found.cost.units == @model.cost(ticket)
   }

@@ -62,14 +62,12 @@ view ListScreen(edit open: Bool = true) at "/" in Shell {
 }
 
 view Workload(listed: List<Summary>) {
-  live stretches = listed.flat_map(request => copy request.stretches)
-
   <dl class="stats wide-only">
     <div><dt>"Waiting for the crew"</dt><dd>"{listed.count(it => it.status is :waiting)}"</dd></div>
     for class in Class.all key class {
       <div>
         <dt><span class="swatch is-{class.name}"></span>" {class.label} points"</dt>
-        <dd>"{@stretches.filter(it => it.class == class).sum(it => it.run.size())}"</dd>
+        <dd>"{listed.sum(it => it.strip.count(class))}"</dd>
       </div>
     }
   </dl>
@@ -148,7 +146,7 @@ view Cell(request: Summary, field: Str) {
 
 view SmallStrip(request: Summary) {
   <div class="bar small-strip">
-    for stretch in request.stretches key stretch.run.first {
+    for stretch in request.strip.unpack().stretches() key stretch.run.first {
       words = "{stretch.run.label()}: {stretch.class.label}"
       <span
         class="stretch is-{stretch.class.name}"
