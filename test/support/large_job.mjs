@@ -1,34 +1,9 @@
 // Stakes the longest road that's allowed, ten times over, in requests of the largest size. Then it
 // checks the totals, and prints how long each screen's query takes.
 import assert from "node:assert/strict";
-import { spawn } from "node:child_process";
-import { once } from "node:events";
-import { mkdtempSync, rmSync } from "node:fs";
-import { createServer } from "node:net";
-import { tmpdir } from "node:os";
-import { setTimeout as sleep } from "node:timers/promises";
+import { allRepeats, invite, signIn, timed, today, withServer } from "./server.mjs";
 
-const password = "a-long-password";
-const today = new Date().toISOString().slice(0, 10);
-const port = await freePort();
-const site = `http://127.0.0.1:${port}`;
-const folder = mkdtempSync(`${tmpdir()}/restaking-`);
-const server = spawn(process.argv[2], {
-  env: { PORT: port, DATA: folder, SMTP: "log", ADMIN_EMAIL: "pat@example.com", ADMIN_PASSWORD: password },
-  timeout: 300_000,
-});
-const stopped = once(server, "exit");
-let log = "";
-for (const stream of [server.stdout, server.stderr]) stream.on("data", text => (log += text));
-
-try {
-  await until(() => fetch(`${site}/healthz`).then(reply => reply.ok, () => false));
-  await runJob();
-} finally {
-  server.kill();
-  await stopped;
-  rmSync(folder, { recursive: true });
-}
+await withServer(runJob);
 
 async function runJob() {
   const manager = await signIn("pat");
@@ -69,54 +44,4 @@ async function runJob() {
   await assert.rejects(chief("crew/record", correction), /already replaced 99501–99999/);
   await timed(chief, "crew/record", { ...correction, confirmed: replaced });
   assert.equal((await manager("charges/statement", { month: null })).totals[0].repeats, 89_820);
-}
-
-function allRepeats(run) {
-  return { strip: { run, classes: Array(run.last - run.first + 1).fill("repeat") }, revision: 1, price: 10_000 };
-}
-
-async function post(name, body, cookie = "") {
-  const headers = { "content-type": "application/json", origin: site, cookie };
-  const reply = await fetch(`${site}/_calls/${name}`, { method: "POST", headers, body: JSON.stringify(body) });
-  if (!reply.ok) throw new Error(`${name}: ${reply.status} ${await reply.text()}`);
-  return reply;
-}
-
-// Returns a function that makes calls as this person.
-async function signIn(person) {
-  const reply = await post("account/sign_in", { email: `${person}@example.com`, password });
-  const cookie = reply.headers.getSetCookie().map(line => line.split(";")[0]).join("; ");
-  return async (name, body) => JSON.parse((await (await post(name, body, cookie)).text()) || "null");
-}
-
-async function invite(manager, name, position) {
-  log = "";
-  await manager("people/invite", { name, email: `${name}@example.com`, position });
-  const [, code] = await until(() => log.match(/reset#([\w-]+)/));
-  await post("reset/set_password", { code, password });
-  return signIn(name);
-}
-
-async function timed(person, name, body) {
-  const start = performance.now();
-  const result = await person(name, body);
-  console.log(`${name}: ${Math.round(performance.now() - start)} ms`);
-  return result;
-}
-
-async function until(look) {
-  for (let tries = 0; tries < 600; tries++) {
-    const found = await look();
-    if (found) return found;
-    await sleep(100);
-  }
-  throw new Error(`Gave up waiting. The server printed:\n${log}`);
-}
-
-async function freePort() {
-  const probe = createServer().listen(0, "127.0.0.1");
-  await once(probe, "listening");
-  const { port } = probe.address();
-  await once(probe.close(), "close");
-  return port;
 }
