@@ -65,7 +65,7 @@ export mutation add(
 }
 
 pub fn check_notes(db: State, notes: FieldNotes, now: Moment) {
-  if not db.revisions.has(notes.revision) {
+  if not (1 <= notes.revision <= db.latest_revision()) {
     fail calls.invalid("Choose the revision that the stakes were set from.")
   }
 

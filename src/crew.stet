@@ -7,6 +7,7 @@ import ../share/points { Point }
 import ./access
 import ./book { FieldNotes }
 import ./corrections
+import ./drawings
 import ./replacements { Replacement }
 import ./requests { Asked }
 import ./sorting { Staking }
@@ -104,6 +105,18 @@ fn assess(db: State, id: Str, request: Request, staking: Staking) -> (Strip, Cha
   strip =
     sorting.sort_again(request.quote, history, changes, kind_id, db.revision_for(request), revision)
   points = sorting.repeats_set(strip, skipped)
+  prove every point in points {
+    request.quote.strip.class_at(point) == :repeat
+      and drawings.are_same(changes, point, request.quote.revision, db.revision_for(request))
+      and sorting.classify(history, changes, kind_id, point, db.revision_for(request)) == :repeat
+  }
+
+  proof if request.status is :accepted
+      and kind_id == request.order.kind_id
+      and db.strip_of(request) returns today {
+    prove every point in points { today.class_at(point) == :repeat }
+  }
+
   standing = corrections.standing_for(db, id, request, points)
   (strip, Charge { points, price: request.quote.price, standing })
 }

@@ -45,16 +45,41 @@ pub fn along(changes: [Change], run: Run, revision: Int) -> List<Span> {
   }
 
   var shared = every_revision
-  for change in changes {
+  for done, change in changes {
+    invariant every other: Int {
+      shared.has(other)
+        == every it in changes[..done] { not it.run.contains(run) or it.spares(other, revision) }
+    }
+
     if change.run.contains(run) { shared = shared.split(change.revision, revision) }
   }
 
   var spans = List.filled(run.size(), shared)
-  for change in changes {
+  for done, change in changes {
+    invariant spans.size == run.size()
+    invariant every i, span in spans {
+      every other: Int {
+        span.has(other)
+          == (shared.has(other) and every it in changes[..done] {
+            not it.run.has(run.first + i) or it.spares(other, revision)
+          })
+      }
+    }
+
     // A change to the whole run hides those that are further from `revision`.
     if shared.split(change.revision, revision) == shared { continue }
     both = change.run.shared_with(run) else continue
+    spec before = spans
     for i in both.first - run.first..=both.last - run.first {
+      invariant spans.size == before.size and every j, span in spans {
+        span
+          == if both.first - run.first <= j < i {
+            before[j].split(change.revision, revision)
+          } else {
+            before[j]
+          }
+      }
+
       spans[i] = spans[i].split(change.revision, revision)
     }
   }
@@ -72,4 +97,8 @@ pub spec fn are_same(changes: [Change], point: Int, one: Int, other: Int) -> Boo
       (change.revision <= one) == (change.revision <= other)
     }
   }
+}
+
+spec fn Change.spares(self, one: Int, other: Int) -> Bool {
+  (@revision <= one) == (@revision <= other)
 }

@@ -108,6 +108,13 @@ export mutation issue_revision(
 
 // Refuses what the next revision can't cover.
 pub fn check_coverage(db: State, coverage: Coverage) {
+  claim succeeds
+    == if coverage is :parts(parts) {
+      db.revisions.size() > 0
+        and 1 <= parts.size <= 20
+        and every part in parts { is_part_of_job(db, part) }
+    }
+
   :parts(parts) = coverage else return
   if db.latest_revision() == 0 {
     fail calls.invalid("The first revision has to cover the whole job.")
@@ -121,6 +128,8 @@ pub fn check_coverage(db: State, coverage: Coverage) {
 }
 
 fn check_part(db: State, number: Int, part: Part) {
+  claim succeeds == is_part_of_job(db, part)
+
   road = db.road else fail calls.invalid("Set up the road before a revision covers part of it.")
   if not road.run.contains(part.run) {
     fail calls.invalid("Part {number} has to be on the road, whose points are {road.run.label()}.")
@@ -134,6 +143,14 @@ fn check_part(db: State, number: Int, part: Part) {
   if not ids.all(id => db.kinds.has(id)) or Set.of(ids).size < ids.size {
     fail calls.invalid("Each kind in part {number} has to be one of the job's, and be listed once.")
   }
+}
+
+spec fn is_part_of_job(db: State, part: Part) -> Bool {
+  db.road is some(road)
+    and road.run.contains(part.run)
+    and if part.kinds is :chosen(ids) {
+      not ids.is_empty() and ids.all_distinct(id => id) and every id in ids { db.kinds.has(id) }
+    }
 }
 
 // Refuses stakes that don't belong on this job.

@@ -63,6 +63,13 @@ pub fn chief_keeps_book(before: State, after: State, tx: Tx) -> Bool {
   after.book.all_changes(before.book, (_, _, _) => tx.role == Role.crew_chief.rank())
 }
 
+// Otherwise issuing that revision would make its stakes current.
+pub fn entries_name_revisions(before: State, after: State) -> Bool {
+  after.book.all_changes(before.book, (_, was, entry) => {
+    was is not none or (entry is some(added) and added.staking.revision <= before.latest_revision())
+  })
+}
+
 pub fn entries_are_fixed(before: State, after: State) -> Bool {
   after.book.all_changes(before.book, (_, old_entry, new_entry) => {
     was = old_entry else return true

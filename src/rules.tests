@@ -111,6 +111,12 @@ test "only a crew chief writes in the field book" {
     == "only a crew chief writes in the field book"
 }
 
+test "an entry doesn't name a revision that's still to come" {
+  early = Entry { ..entry(), staking: Staking { ..entry().staking, revision: 2 } }
+  expect broken_by(:crew_chief, new_job(), db => db.book.put(1, early))
+    == "an entry doesn't name a revision that's still to come"
+}
+
 fn request_for(db: State, last: Point, status: Status) -> Request {
   order = Order { kind_id: "slope", run: Run { first: 2, last }, needed_by: march(3) }
   Request {

@@ -167,8 +167,51 @@ pub fn State.latest_revision(self) -> Int { @revisions.size() }
 pub fn State.changes(self, kind_id: Str) -> List<Change> { changes_in(@revisions, kind_id) }
 
 fn changes_in(revisions: store.Table<Int, Revision>, kind_id: Str) -> List<Change> {
-  runs = revisions.all().map(row => (row.key(), row.value().coverage.runs_for(kind_id)))
-  runs.flat_map(((number, covered)) => covered.map(run => Change { revision: number, run }))
+  claim are_changes(result, revisions, kind_id)
+
+  lists = revisions.all().map(row => row.value().changes(row.key(), kind_id))
+  changes = lists.flat_map(list => copy list)
+  prove every number: Int {
+    if revisions.row(number) is some(revision) {
+      any list in lists { list == revision.changes(number, kind_id) }
+    }
+  }
+
+  prove every list in lists {
+    every change in list { changes.has(change) }
+  }
+
+  prove every change in changes {
+    revisions.row(change.revision) is some(revision)
+      and revision.changes(change.revision, kind_id).has(change)
+  }
+
+  changes
+}
+
+fn Revision.changes(self, number: Int, kind_id: Str) -> List<Change> {
+  claim every change in result { change.revision == number }
+  claim every point: Point {
+    (any change in result { change.run.has(point) }) == @coverage.covers(kind_id, point)
+  }
+
+  @coverage.runs_for(kind_id).map(run => Change { revision: number, run })
+}
+
+// This is opaque so that the proofs of State.rules stay small.
+spec fn are_changes(
+  changes: [Change],
+  revisions: store.Table<Int, Revision>,
+  kind_id: Str,
+) -> Bool {
+  opaque
+
+  every number: Int {
+    every point: Point {
+      (any change in changes { change.revision == number and change.run.has(point) })
+        == (revisions.row(number) is some(revision) and revision.coverage.covers(kind_id, point))
+    }
+  }
 }
 
 // The revision that a request is sorted under. That's the latest one until it's first recorded,
@@ -324,7 +367,20 @@ pub fn State.strip_of(self, request: Request) -> Strip {
     result == (request.work?.strip else request.quote.strip)
   }
 
-  @strip_from(@records(request.order.kind_id), request)
+  Order { kind_id, run, .. } = request.order
+  records = @records(kind_id)
+  proof {
+    (near, all) =
+      (records.history_near(run, request.cutoff), @history_before(kind_id, request.cutoff))
+    prove every staking in near { all.has(staking) }
+    prove every staking in all { staking.run.shared_with(run) is none or near.has(staking) }
+    prove every point in run.first..=run.last {
+      sorting.classify(near, records.changes, kind_id, point, @revision_for(request))
+        == sorting.classify(all, records.changes, kind_id, point, @revision_for(request))
+    }
+  }
+
+  @strip_from(records, request)
 }
 
 // All that one kind of stake is sorted by. A query that sorts many requests reads this just once.
@@ -342,12 +398,28 @@ pub fn State.records_by_kind(self) -> Map<Text, Records> {
 pub fn State.strip_from(self, records: Records, request: Request) -> Strip {
   if not request.status.is_open { return request.work?.strip else request.quote.strip }
   (order, revision) = (request.order, @revision_for(request))
-  history = records.entries.filter_map(((number, entry)) => {
-    is_near = entry.staking.run.shared_with(order.run) is not none
-    if is_near and entry.is_before(number, request.cutoff) { copy entry.staking } else { none }
-  })
-
+  history = records.history_near(order.run, request.cutoff)
   sorting.sort_again(request.quote, history, records.changes, order.kind_id, revision, revision)
+}
+
+// The trips that had been made by the cutoff, and that reach into this run.
+fn Records.history_near(self, run: Run, cutoff: Cutoff?) -> List<Staking> {
+  claim every staking in result {
+    any (number, entry) in @entries {
+      entry.staking == staking and not came_after(number, entry, cutoff)
+    }
+  }
+
+  claim every (number, entry) in @entries {
+    came_after(number, entry, cutoff)
+      or entry.staking.run.shared_with(run) is none
+      or result.has(entry.staking)
+  }
+
+  @entries.filter_map(((number, entry)) => {
+    is_near = entry.staking.run.shared_with(run) is not none
+    if is_near and entry.is_before(number, cutoff) { copy entry.staking } else { none }
+  })
 }
 
 // A point stays a repeat only while the drawings and its reason stand. One that was new stays new
@@ -447,6 +519,12 @@ pub State is saved_state.Stored {
       rules.chief_keeps_book(before, after, tx),
     )
     proved require book
+
+    named = tx.keeps_rule(
+      "an entry doesn't name a revision that's still to come",
+      rules.entries_name_revisions(before, after),
+    )
+    proved require named
 
     entries =
       tx.keeps_rule("an entry can only be struck out", rules.entries_are_fixed(before, after))
