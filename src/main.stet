@@ -15,6 +15,7 @@ import server/saved_state
 import ./access
 import ./people
 import ./privacy
+import ./revision_rules
 import ./routes
 import ./state { database }
 

@@ -199,7 +199,7 @@ fn Revision.changes(self, number: Int, kind_id: Str) -> List<Change> {
 }
 
 // This is opaque so that the proofs of State.rules stay small.
-spec fn are_changes(
+pub spec fn are_changes(
   changes: [Change],
   revisions: store.Table<Int, Revision>,
   kind_id: Str,
