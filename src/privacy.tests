@@ -3,7 +3,7 @@
 import calls { Edit, Seen }
 import server/scenarios { Reply, anonymous }
 import server/two_worlds
-import ./cast { Cast, all_repeats, march, notes }
+import ./cast { Cast, all_repeats, march, notes, part }
 import ./crew
 import ./disputes { seen_bill }
 import ./main { play }
@@ -63,6 +63,17 @@ test "a foreman can't tell whether another firm has a charge" {
         Server.crew.record(site.accept(site.rita, 100, 105), [], notes(1, day_before))
       )
     },
+  )
+}
+
+test "a foreman can't tell that another firm's repeats were set under a later revision" {
+  set_time_limit(10m)
+  expect_hidden(
+    site => {
+      site.issue_rev_b(coverage: :parts([part(site.slope, 108, 120)]))
+      site.accept(site.rita, 100, 105)
+    },
+    (site, id) => site.chief.post_call(Server.crew.record(id, [], notes(2))),
   )
 }
 
