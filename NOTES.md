@@ -19,7 +19,7 @@
 Histories show people's names as they are today. Nobody gets in without an invitation, and a foreman who has no firm sees nothing of the job.
 
 ### Revisions
-- A stake is one kind at one point. A revision covers the whole job, or 1 to 20 parts. A part is a run of points on the road, with every kind of stake or with one or more chosen kinds. Parts may overlap.
+- A stake is one kind at one point. A revision covers the whole job, or 1 to 20 parts. A part is a run of points on the road, with every kind of stake or with one or more of the job's kinds, each chosen once. Parts may overlap.
 - "The whole job" and "every kind" include the points and kinds that are added later.
 - The first revision covers the whole job, and so does each that an earlier release saved.
 - A revision is never changed or taken back. Nor is what it covers, even if the road changes.

@@ -4,7 +4,7 @@ A survey crew's request desk for a highway job. It sorts every stake that's aske
 
 - **Foremen** ask for a kind of stake along a run of points. As they type, they see a strip of new, redesigned and repeated points, with the reason for each and the cost. They can dispute a charge.
 - **The crew chief** accepts a request, which locks it, and then records the points that were really set and the revision that was used. If a lost stake has just been replaced for another request, they have to skip it or confirm that it was set again. A wrong entry in the field book is struck out, and never erased, and recording its request again keeps the manager's ruling.
-- **The project manager** sets up the job, issues revisions, and sees the repeats totaled by subcontractor, for a month or the whole job. They uphold or waive charges, and can download them. Only they can change someone's name.
+- **The project manager** sets up the job and issues revisions. Each covers the whole job or just some stakes, and its form first shows what it would put out of date and free. They see the repeats totaled by subcontractor, for a month or the whole job. They uphold or waive charges, and can download them. Only they can change someone's name.
 
 [NOTES.md](NOTES.md) has the rules and the open questions.
 
@@ -18,16 +18,23 @@ Open http://127.0.0.1:8081 and sign in with those, as the project manager. Under
     stet prove --thorough
     stet test --thorough --scripts
 
-To read the code, begin with src/sorting.stet, which decides each point's class. src/rules.stet has the rules that every change has to pass, and src/access.stet says who may see what. The page is in site/, and share/ is used by both.
+To read the code, begin with src/sorting.stet, which decides each point's class, and src/drawings.stet, which says which revisions have the same drawings for a stake. src/rules.stet has the rules that every change has to pass, and src/access.stet says who may see what. The page is in site/, and share/ is used by both.
 
 ## What's proved and what's tested
 The proofs take Stet's store and libraries on trust. They say nothing of a call that panics, and none shows that a valid call is accepted.
 
 ### Proved
 **Strips and quotes** (src/sorting.stet, src/state.stet, src/requests.stet)
-- When a request is sent or changed, each of its points gets exactly one class. It's a repeat just when the field book has the same kind set there under the current revision, and new just when it has none of that kind there.
+- When a request is sent or changed, each of its points gets exactly one class. It's a repeat just when the field book has the same kind set there under that stake's current revision, and new just when it has none of that kind there.
 - Its quote has the kind's price and the revision that was issued last. Sending or changing a request never saves a repeat that the page doesn't say it showed as one, or at a higher price. That check refuses nothing else.
-- On an open request's screen, a point is a repeat just when it was quoted as one, no revision has come since, and an entry that stands, for stakes that were set before the request was sent or last changed, still makes it one. Revisions that came after it was first recorded don't count. When the request is staked, the crew also has to have used the revision that it was quoted under. A closed request shows its saved strip.
+- On an open request's screen, a point is a repeat just when it was quoted as one, no revision has covered it since, and an entry that stands, for stakes that were set before the request was sent or last changed, still makes it one. Revisions that came after it was first recorded don't count. When the request is staked, the revision that the crew used also has to have the drawings for that stake that it was quoted under. A closed request shows its saved strip.
+
+**Revisions** (src/revision_rules.stet, src/drawings.stet, src/job.stet)
+- Two revisions count as the same drawings for a stake just when the latest that covers it, up to each of them, is the same one.
+- Issuing a revision saves it with the coverage that was sent, and changes nothing else, so it alters no charge and no quote. The check on its coverage refuses only what NOTES.md rules out.
+- A stake that it doesn't cover keeps its class, both for a new request and on each saved one. Recording that stake makes it a repeat just when it would have before, whether the crew names the new revision or an older one.
+- It turns no point into a repeat. This and the last rule take it that no entry or request names a revision that's still to come. They leave out a request that an earlier release recorded.
+- Each point that a recording charges for had been set before the firm asked, and no revision covered it between that entry's revision and the request's first recording.
 
 **Replacements and histories** (src/replacements.stet, src/crew.stet, src/board.stet)
 - The list of an open request's replaced repeats has just those that an entry which stands has set, from the same drawings, since it was sent or last changed. Recording never charges for one unless the page says that the chief confirmed that point. A foreman's screen is never sent that list.
@@ -41,6 +48,7 @@ The proofs take Stet's store and libraries on trust. They say nothing of a call 
 - A request keeps the revision that was current when it was first recorded, and the points and standing of its last charge. Its new charge has that standing, unless that was upheld and it gains a point, which makes it an ordinary one. If the manager's last ruling in its history is a waiver, the new charge is waived whatever else holds.
 - A request's history, with its disputes and rulings, is only added to. A change adds at most one line, at its end, which has the caller and the time of that change.
 - Only its own firm disputes a charge, only a manager decides on one, changes a name or sets up the job, and only a crew chief writes in the field book. Revisions never change, and firms and kinds aren't removed.
+- The first revision covers the whole job. A later one covers that or 1 to 20 parts, each on the road and with at least one of the job's kinds, or with every kind. No entry names a revision that's still to come.
 - An entry can only be struck out, and not while it's the only reason for a point that's charged. Stakes that were set after the firm asked aren't a reason.
 
 **Totals** (src/charges.stet)
@@ -59,16 +67,18 @@ The proofs are about this release's changes. Rows that another release saved are
 - That valid calls succeed, and that an entry has the day, the revision and the skipped points that the chief gave.
 - That a request is refused if it overlaps another of its firm's, and the other limits on dates, sizes and requests in a day.
 - The strips and costs in the list of requests, the cost, the reasons and the warning on a request's screen, and the road's map.
-- That no export at all lets a foreman tell whether another firm has a request or a charge, how large that is, whether it's for their own request's repeats, or whether it's disputed, upheld, waived or struck out. Stakes that are set for the first time under a revision do show, without their firm. How long a reply takes isn't compared.
+- The figures on a revision's form, the words for what each revision covers, and the day that's suggested for a correction.
+- That each screen's query takes under a second with 100 revisions of 20 parts, 3,000 requests and 10,000 points (test/revised_job.sh).
+- That no export at all lets a foreman tell whether another firm has a request or a charge, how large that is, whether it's for their own request's repeats, or whether it's disputed, upheld, waived or struck out. Stakes that are set for the first time from their drawings do show, without their firm. How long a reply takes isn't compared.
 - That each step adds the right line to a request's history. The rules about an entry's day and about a waiver rely on that.
 - That a confirmation lapses if its stake is replaced once more, and that a ruling from a stale screen is refused.
 - Which roles may read the field book and the lists of people and firms.
 - All that the page shows and sends, including its grand totals and the spreadsheet, and what happens with stale screens, races, lost replies, crashes and restarts.
 
-src/busy_jobs.tests plays generated jobs with several requests open at once, changes, new prices and revisions, strikes, rulings, corrections, confirmations and two months. After each move, it compares what was refused, every request, the accepted ones' warnings and every total with the plain model in src/ledger.tests.
+src/busy_jobs.tests plays generated jobs with several requests open at once, changes, new prices, revisions of the whole job or of parts, strikes, rulings, corrections, confirmations and two months. After each move, it compares what was refused, every request, the accepted ones' warnings, the map, each revision's figures and every total with the plain model in src/ledger.tests.
 
 ## The page's parts
-It uses Stet's look, data tables, dialogs, toasts, tabs, menus, tooltips, range slider and icons. It leaves out extra/zoomable, since the road's map should stretch only lengthwise and keep its labels' size, and the combobox, since a job has few enough kinds and firms for a plain select.
+It uses Stet's look, data tables, dialogs, toasts, tabs, menus, tooltips, range slider and icons, and the combobox's MultiSelect for a part's kinds. It leaves out extra/zoomable, since the road's map should stretch only lengthwise and keep its labels' size, and the combobox where just one kind or firm is chosen, since a job has few enough for a plain select. The revisions are a list and not a data table, since each is a few lines of words in a fixed order.
 
 ## Putting it online
 Stet's pages are experimental, and `stet doc KNOWN.pages` lists their known bugs.

@@ -106,7 +106,7 @@ export mutation issue_revision(
   })
 }
 
-// Refuses what the next revision can't cover.
+// Refuses a coverage that the next revision can't have.
 pub fn check_coverage(db: State, coverage: Coverage) {
   claim succeeds
     == if coverage is :parts(parts) {
