@@ -1,7 +1,8 @@
 # Notes
 
 ## Open questions
-- **If the road has been shortened, should a revision's form count the stakes that are now off it?** It's taken not to, so that its count of stakes agrees with the map. A revision of the whole job still covers them, and the form does count their repeats on open requests.
+- **Should a foreman's trouble spots count other firms' charges?** They don't, since a foreman never sees another firm's charges, and a row's count, day and amount would each give those away. So a foreman's list is worked out from their own firm's charges alone, along the whole road, and says so. It won't warn them of stakes that were replaced for others. Sharing even the points would need that rule to be changed.
+- **If the road has been shortened, should stakes that are now off it still be trouble spots?** They're taken to be, since the list covers the whole job and their charges still stand.
 
 ## Rules that always hold
 
@@ -9,7 +10,7 @@
 | | Foreman | Crew chief | Project manager |
 |-|-|-|-|
 | See the kinds of stake, their prices, the revisions, what each covers and what's staked on the road | yes | yes | yes |
-| See requests and charges | their own firm's | all | all |
+| See requests, charges and the trouble spots that those make | their own firm's | all | all |
 | See the field book, which is the record of what was set | no | yes | yes |
 | Ask for stakes, change or withdraw a waiting request, and dispute a charge | for their own firm | no | no |
 | Accept or decline a request, and write in the field book | no | yes | no |
@@ -55,6 +56,12 @@ A correction strikes out a request's entry, which reopens the request, and then 
 - Revisions that were issued after a request was first recorded don't free its repeats by themselves. A correction keeps each repeat whose drawings, in the revision that it names, are those that it was quoted under. The rest become design changes, and so do those that a revision freed before the first recording.
 - While it's reopened, its strip and cost show those repeats, but it adds nothing to the totals.
 - Its new charge takes the standing that its last charge had, even if a recording in between had no charge. The one exception is an upheld charge that gains a point, even in place of another. That becomes an ordinary charge, which the firm may dispute afresh.
+- If nothing else has changed, a correction that's recorded as suggested has the same points, amount and month as the charge that it replaces.
+
+### Trouble spots
+- A stake has been replaced once for each charge that includes it, under any revision, even a disputed or waived one. A charge whose entry is struck out no longer counts. For a foreman, only their own firm's charges count.
+- A trouble spot is a longest unbroken run of one kind whose stakes have all been replaced the same number of times, and at least twice.
+- Its figures agree with the charges behind it. They're that number, the latest day on which any of its stakes was replaced, and what's owed for those stakes alone, at each charge's own price.
 
 ### The record
 - No line of a request's history is ever changed, lost or shown twice. That includes disputes and rulings.
@@ -68,14 +75,14 @@ A correction strikes out a request's entry, which reopens the request, and then 
 - A firm can't ask for a stake that one of its open requests already asks for.
 - Saving a change to a waiting request sorts and prices it afresh, even if nothing was edited. Otherwise it keeps the price that it was sent at.
 - A revision that's issued before a request is first recorded frees the repeats that it covers, which become design changes. If the crew works from an older revision, that frees the repeats whose drawings differ.
-- A revision's form shows how many of the map's current stakes would go out of date, and how many repeats on open requests it would free, at their quoted prices. A stake that two requests ask for counts for each, and a reopened request's don't count. The form can't be sent until those figures have come, but isn't refused if they've just changed.
+- A revision's form shows how many of the map's current stakes would go out of date, and how many repeats on open requests it would free, at their quoted prices. A stake that two requests ask for counts for each, and a reopened request's don't count. If the road has been shortened, the count of stakes leaves out those now off it, though their repeats on open requests still count. The form can't be sent until those figures have come, but isn't refused if they've just changed.
 - A repeat's reason names the first entry in the field book that set it from those drawings, by that entry's day and the revision that it names. On the request form, a design change's reason also names the stake's current revision.
 - Stakes that are set after a request was sent or last changed don't alter its strip. An entry that's written later only counts if its day had by then ended everywhere.
 - Striking an entry frees the open requests that rested on it. If it's written again for such an earlier day, their repeats come back, up to what was quoted.
 - An open request warns of its stakes that have been set since it was sent. Only the crew and the manager are told of those that were set again.
 - A repeat has been replaced if an entry that stands set it from the drawings that the request was quoted under. A confirmation lapses if it's replaced once more, and a correction has to confirm it again.
 - Recording closes a request. Skipped points are neither charged nor counted as set, and have to be asked for again.
-- The Record screen suggests the latest revision and today. For a correction, it suggests the revision that was the latest at the first recording, and the day of the entry that was struck last.
+- The Record screen suggests the latest revision and today. For a correction, it suggests the revision, the day and the skipped points of the entry that was struck last, but not its note or its confirmations.
 - The request form keeps its cost and its buttons in view, however long the strip is.
 - A record that's half made stays on the chief's device until it's saved, canceled or discarded.
 - The crew can decline a request even after accepting it, with a reason.
@@ -84,5 +91,6 @@ A correction strikes out a request's entry, which reopens the request, and then 
 - A charge can be disputed once, unless a correction adds a point after it's upheld. The manager can waive any charge, and bring back a waived one.
 - Where an earlier release struck out a charge, the next recording goes by the request's history. It keeps a waiver, and if this release has never seen a charge on that request, its last dispute or upholding.
 - A charge belongs to the month in which its stakes were set.
+- The Road screen lists ten trouble spots at most, whatever stretch the map shows, and says how many more there are. The most often replaced come first. Ties go to the most owed, then the lowest first point, then the map's order of kinds.
 - A request can't be needed on a past day. Its stakes can't be recorded for a future day, or one before it was sent or last changed. Any date that's today somewhere counts as today.
 - Subcontractors and kinds of stake can be renamed, but not removed.
