@@ -12,7 +12,7 @@ import ./reasons { Reason }
 import ./replacements { Replacement }
 import ./roles
 import ./sorting
-import ./state { Request, State }
+import ./state { Entry, Request, State }
 
 // An open request's cost is the most that it can come to, and a closed one's is what's owed.
 pub data Summary {
@@ -31,8 +31,10 @@ pub data LoggedEvent { step: Step, person: Text, at: Moment, note: Text }
 // What the crew did for a staked request.
 pub data Outcome { set_on: time.Date, revision: Text, skipped: List<Point> }
 
-// `revision` is the one that the request is sorted under. If it has been reopened, `struck_day` is
-// the day of its last entry.
+// What a reopened request's last entry said, which is where its correction starts from.
+pub data StruckEntry { revision: Int, set_on: time.Date, skipped: List<Point> }
+
+// `revision` is the one that the request is sorted under.
 pub data Detail {
   summary: Summary,
   strip: Strip,
@@ -40,7 +42,7 @@ pub data Detail {
   revision: Int,
   price: Usd,
   outcome: Outcome?,
-  struck_day: time.Date?,
+  struck: StruckEntry?,
   bill: Bill?,
   set_meanwhile: Int,
   replaced: List<Replacement>,
@@ -94,7 +96,7 @@ export query detail(user: User, db: State, id: Text) -> Detail {
     revision: db.revision_for(request),
     price: request.quote.price,
     outcome: outcome(db, request),
-    struck_day: struck_day(db, id, request),
+    struck: struck_entry(db, id, request),
     bill: charge.map(it => disputes.bill_for(id, it)),
     events: (request.events + (charge?.events else [])).map(event => {
       LoggedEvent {
@@ -141,10 +143,13 @@ fn outcome(db: State, request: Request) -> Outcome? {
   }
 }
 
-fn struck_day(db: State, id: Str, request: Request) -> time.Date? {
+fn struck_entry(db: State, id: Str, request: Request) -> StruckEntry? {
   if request.status is not :accepted { return none }
   for row in db.book.all().reversed() {
-    if row.value().request_id == id { return row.value().set_on }
+    Entry { staking, set_on, request_id, .. } = row.value()
+    if request_id == id {
+      return StruckEntry { revision: staking.revision, set_on, skipped: staking.skipped }
+    }
   }
 
   none

@@ -1,11 +1,11 @@
 import tasks
-import test_tabs { css }
+import test_tabs { BrowserTab, css }
 import time
 import server/scenarios { wait }
 import ../share/orders { Order, Step }
 import ./board
 import ./book
-import ./cast { Cast, column, march, notes }
+import ./cast { Cast, column, march, notes, part }
 import ./charges { Total }
 import ./crew { result_of }
 import ./disputes { seen_bill }
@@ -192,6 +192,53 @@ test "a correction is suggested the day of the entry that was struck last" with 
     tab.type("Note", "By the culvert")
     tab.click("Record")
     expect tab.is_visible("The crew set 5 of 5 from Rev A on Mar 3, 2027.")
+  })
+}
+
+fn marked_not_set(tab: BrowserTab) -> List<Text> {
+  tab.texts(css(".skipped .point")).map(label => Text(label.cut(' ').0))
+}
+
+test "mending a note keeps the struck entry's revision and skipped points" with test_tabs {
+  play(() => {
+    site = Cast()
+    site.set_road(0, 999)
+    site.issue_rev_b(coverage: :parts([part(site.slope, 505, 509)]))
+    site.preset(500, 509, revision: 2)
+    id = site.accept(site.abe, 500, 509)
+    site.chief.send(Server.crew.record(id, [500], notes(1)))
+    expect total_for(site, "Apex Curb").owed == 80
+    wait(96h)
+    strike_last(site)
+
+    tab = site.chief.open_tab("/requests/{id}/record")
+    expect tab.value("Set on") == "2027-03-01" and marked_not_set(tab) == ["500"]
+    tab.type("Note", "By the culvert")
+    tab.click("Record")
+    expect tab.is_visible("The crew set 9 of 10 from Rev A on Mar 1, 2027.")
+    bill = seen_bill(site.manager, id).value
+    expect bill.amount == 80 and bill.points == [501, 502, 503, 504]
+  })
+}
+
+test "the points that a correction starts without can be tapped or dragged back" with test_tabs {
+  play(() => {
+    site = Cast()
+    site.preset(100, 109)
+    id = site.accept(site.rita, 100, 109)
+    site.chief.send(Server.crew.record(id, [102], notes()))
+    _ = correct(site, id, [100, 103, 105, 107, 108, 109])
+    strike_last(site)
+
+    tab = site.chief.open_tab("/requests/{id}/record")
+    expect marked_not_set(tab) == ["100", "103", "105", "107", "108", "109"]
+    tab.click("Point 103")
+    tab.type("Last point reached", "109")
+    tab.reload()
+    expect marked_not_set(tab) == ["100", "105"]
+    tab.click("Point 100")
+    tab.click("Record")
+    expect seen_bill(site.manager, id).value.points == [100, 101, 102, 103, 104, 106, 107, 108, 109]
   })
 }
 

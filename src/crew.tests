@@ -349,6 +349,7 @@ test "a record is saved once, whatever the network does, and leaves no draft" wi
     site = Cast()
     tab = site.chief.open_tab("/requests/{site.accept(site.rita, 100, 105)}/record")
     tab.click("Point 101")
+    tab.type("Note", "By the culvert")
     tab.set_network(each(:lost_request(1), :lost_reply(1), :repeat(5s)))
     tab.click("Record")
     wait(45s)
@@ -358,6 +359,9 @@ test "a record is saved once, whatever the network does, and leaves no draft" wi
     site.chief.send(Server.strikes.strike(1, "Wrong"))
     tab.reload()
     tab.click("Record stakes")
-    expect tab.is_visible("6 of 6 set")
+
+    // The skipped point comes from the struck entry. A draft would bring back the note too.
+    expect tab.is_visible("5 of 6 set") and tab.value("Note") == ""
+    expect not tab.screen().contains("By the culvert") and not tab.is_visible("Continue here")
   })
 }

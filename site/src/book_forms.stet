@@ -43,9 +43,9 @@ pub view EntryForm(setup: Setup, on.close) {
 }
 
 // Keep this in a var, so that the choice stays put if a revision is issued while the form is open.
-pub fn suggested_notes(revision: Int, now: Moment, day: time.Date? = none) -> FieldNotes {
+pub fn suggested_notes(revision: Int, now: Moment) -> FieldNotes {
   today = locale.local_date(now) else time.date(now)
-  FieldNotes { revision, set_on: day else today, note: "" }
+  FieldNotes { revision, set_on: today, note: "" }
 }
 
 // `sorted_under` is the revision that a request's repeats go by, if these notes are for a request.

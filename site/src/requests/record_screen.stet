@@ -2,11 +2,10 @@
 import drafts
 import editing { Draft }
 import router
-import time
 import widgets/range_slider { Range }
 import /share/classes { Strip }
 import /share/points { Point, Run, label_all }
-import /src/board
+import /src/board { StruckEntry }
 import /src/book { FieldNotes }
 import /src/crew
 import /src/job { ListedRevision }
@@ -30,7 +29,7 @@ view RecordScreen(id: Text) at "/requests/{id}/record" in Shell {
       id={id}
       strip={@detail.strip}
       revision={@detail.revision}
-      struck_day={@detail.struck_day}
+      struck={@detail.struck}
       replaced={@detail.replaced}
       revisions={@setup.revisions}
     />
@@ -50,18 +49,32 @@ data Trip {
   notes: FieldNotes,
 }
 
+// Points that were skipped at either end go on the slider, so that one drag brings them all back.
+fn trip_for(run: Run, struck: StruckEntry) -> Trip {
+  StruckEntry { revision, set_on, skipped } = struck
+  var first = run.first, last = run.last
+  while first < last and skipped.has(first) { first += 1 }
+  while first < last and skipped.has(last) { last -= 1 }
+  reached = Run { first, last }
+  Trip {
+    reached,
+    tapped: skipped.filter(point => reached.has(point)),
+    notes: FieldNotes { revision, set_on, note: "" },
+  }
+}
+
 view RecordForm(
   id: Text,
   strip: Strip,
   revision: Int,
-  struck_day: time.Date?,
+  struck: StruckEntry?,
   replaced: List<Replacement>,
   revisions: List<ListedRevision>,
 ) {
-  var suggested = Trip {
-    reached: strip.run,
-    tapped: [],
-    notes: suggested_notes(revision, Clock.now(), day: struck_day),
+  var suggested = if struck is some(entry) {
+    trip_for(strip.run, entry)
+  } else {
+    Trip { reached: strip.run, tapped: [], notes: suggested_notes(revision, Clock.now()) }
   }
 
   var draft = Draft<Trip>.blank().preset((edit new) => new.set(@suggested))
@@ -101,6 +114,9 @@ view RecordForm(
       <p>
         "Tap each stake that you didn't set. If you only got part of the way, drag the ends in."
       </p>
+      if struck is not none {
+        <p>"The points, the revision and the day start as they were in the struck entry."</p>
+      }
     </hgroup>
     <StakePicker strip={strip} skipped={@skipped} on.toggle={toggle(value)}/>
     <Ends run={strip.run} reached={@reached} on.move={@draft.reached.set(value)}/>
