@@ -66,6 +66,17 @@ test "a foreman can't tell whether another firm has a charge" {
   )
 }
 
+test "a foreman can't tell whether another firm has a trouble spot" {
+  set_time_limit(10m)
+  expect_hidden(
+    site => {
+      _ = charged(site)
+      site.accept(site.rita, 100, 105)
+    },
+    (site, id) => site.chief.post_call(Server.crew.record(id, [], notes())),
+  )
+}
+
 test "a foreman can't tell that another firm's repeats were set under a later revision" {
   set_time_limit(10m)
   expect_hidden(

@@ -17,6 +17,7 @@ import ./revisions
 import ./road
 import ./state { database }
 import ./strikes
+import ./trouble
 
 // To keep one user from filling the server, add `calls_per_tenant` (`stet doc OVERLOAD`).
 pub fn config() -> http.Config {
@@ -41,6 +42,7 @@ pub fn add(edit router: backend.Router) {
   revisions.add_routes(edit router)
   road.add_routes(edit router)
   strikes.add_routes(edit router)
+  trouble.add_routes(edit router)
   backend.add_sign_out(edit router, database)
   router.background(() => account_mail.send_codes(database))
   router.background(() => account_mail.send_links(database))

@@ -1,0 +1,186 @@
+// The first four tests are the owner's own cases.
+import calls { Edit, Seen }
+import server/scenarios { TestClient, wait }
+import ../share/orders { Order }
+import ./book
+import ./cast { Cast, all_repeats, march, notes, part }
+import ./crew
+import ./disputes { seen_bill }
+import ./job { Kind }
+import ./main { play }
+import ./requests { Asked }
+import ./sorting { run }
+import ./strikes
+import ./board
+
+with scenarios
+
+fn fresh_job() -> Cast {
+  site = Cast()
+  site.set_road(0, 999)
+  site
+}
+
+// A foreman asks for these, and the chief records them today under the latest revision.
+fn have_set(
+  site: Cast,
+  foreman: TestClient,
+  kind_id: Str,
+  points: Run,
+  skipped: List<Point> = [],
+) -> Text {
+  today = time.date(Clock.now())
+  order = Order { kind_id, run: points, needed_by: today }
+  id = foreman.send(Server.requests.send(all_repeats(points), order))
+  site.chief.send(Server.crew.accept(Seen.of(Asked { id, order })))
+  latest = site.chief.send(Server.job.setup()).revisions.size
+  site.chief.send(Server.crew.record(id, skipped, notes(latest, today)))
+  id
+}
+
+// These were staked before, and Ridge has them set twice.
+fn lose_twice(site: Cast, kind_id: Str, points: Run) {
+  site.chief.send(Server.book.add(kind_id, points, notes()))
+  for _ in 0..2 { _ = have_set(site, site.rita, kind_id, points) }
+}
+
+fn raise_slope_to_30(site: Cast) {
+  raise = Edit.of(Kind { name: "Slope", price: 20 }, Kind { name: "Slope", price: 30 })
+  _ = site.manager.send(Server.job.change_kind(site.slope, raise))
+}
+
+fn rows(person: TestClient) -> List<Text> {
+  person.send(Server.trouble.spots()).worst.map(it => {
+    Text("{it.kind} {it.run.label()}, {it.times} times, March {it.last_on.day}, {it.owed}")
+  })
+}
+
+test "a spot is a run of stakes that were replaced equally often, and at least twice" {
+  play(() => {
+    site = fresh_job()
+    site.preset(100, 109)
+    _ = have_set(site, site.rita, site.slope, run(100, 109))
+    expect rows(site.manager) == []
+    for points in [run(103, 106), run(105, 106)] {
+      wait(24h)
+      _ = have_set(site, site.rita, site.slope, points)
+    }
+
+    for person in [site.manager, site.chief, site.rita] {
+      expect rows(person)
+        == ["Slope 105–106, 3 times, March 3, 120.00", "Slope 103–104, 2 times, March 2, 80.00"]
+    }
+  })
+}
+
+test "each charge counts at its own price, even if it's disputed or waived, until it's struck" {
+  play(() => {
+    site = fresh_job()
+    site.preset(200, 204)
+    _ = have_set(site, site.rita, site.slope, run(200, 204))
+    raise_slope_to_30(site)
+    id = have_set(site, site.abe, site.slope, run(200, 204))
+    expect rows(site.manager) == ["Slope 200–204, 2 times, March 1, 250.00"]
+    site.abe.send(Server.disputes.dispute(seen_bill(site.abe, id), "Not us"))
+    expect rows(site.manager) == ["Slope 200–204, 2 times, March 1, 250.00"]
+    site.manager.send(Server.disputes.waive(seen_bill(site.manager, id), "Storm"))
+    expect rows(site.manager) == ["Slope 200–204, 2 times, March 1, 100.00"]
+    site.chief.send(Server.strikes.strike(3, "Wrong"))
+    expect rows(site.manager) == []
+  })
+}
+
+test "only the stakes that were charged count, under any revision" {
+  play(() => {
+    site = fresh_job()
+    _ = have_set(site, site.rita, site.slope, run(300, 304))
+    site.preset(300, 304)
+    _ = have_set(site, site.rita, site.slope, run(300, 304))
+    expect rows(site.manager) == []
+
+    site.issue_rev_b(coverage: :parts([part(site.slope, 300, 301)]))
+    _ = have_set(site, site.rita, site.slope, run(300, 304), skipped: [304])
+    expect rows(site.manager) == ["Slope 302–303, 2 times, March 1, 80.00"]
+    wait(72h)
+    _ = have_set(site, site.rita, site.slope, run(300, 301))
+    expect rows(site.manager) == ["Slope 300–303, 2 times, March 4, 160.00"]
+  })
+}
+
+test "ties go to the most owed and then the lowest point, and ten are listed" {
+  play(() => {
+    site = fresh_job()
+    lose_twice(site, site.curb, run(390, 391))
+    lose_twice(site, site.slope, run(410, 411))
+    lose_twice(site, site.slope, run(400, 401))
+    var expected: List<Text> = [
+      "Slope 400–401, 2 times, March 1, 80.00",
+      "Slope 410–411, 2 times, March 1, 80.00",
+      "Curb 390–391, 2 times, March 1, 50.00",
+    ]
+    expect rows(site.manager) == expected
+
+    for point in 420..=436 by 2 {
+      lose_twice(site, site.slope, run(point, point))
+      if point <= 432 { expected.push("Slope {point}, 2 times, March 1, 40.00") }
+      expect rows(site.manager) == expected
+      expect site.manager.send(Server.trouble.spots()).more == max(0, point - 432) / 2
+    }
+  })
+}
+
+test "a foreman's spots go by their own firm's charges alone" {
+  play(() => {
+    site = fresh_job()
+    lose_twice(site, site.slope, run(100, 104))
+    wait(24h)
+    _ = have_set(site, site.abe, site.slope, run(103, 104))
+    expect rows(site.manager)
+      == ["Slope 103–104, 3 times, March 2, 120.00", "Slope 100–102, 2 times, March 1, 120.00"]
+    expect rows(site.rita) == ["Slope 100–104, 2 times, March 1, 200.00"]
+    expect site.abe.send(Server.trouble.spots()) == TroubleSpots { worst: [], more: 0 }
+  })
+}
+
+test "the most often replaced comes before the most owed, and the map's order breaks a last tie" {
+  play(() => {
+    site = fresh_job()
+    anchor = site.manager.send(Server.job.add_kind(Kind { name: "Anchor", price: 20 }))
+    lose_twice(site, anchor, run(10, 12))
+    lose_twice(site, site.slope, run(10, 12))
+    lose_twice(site, anchor, run(5, 7))
+    lose_twice(site, site.curb, run(13, 13))
+    _ = have_set(site, site.abe, site.curb, run(13, 13))
+    expect rows(site.manager) == [
+      "Curb 13, 3 times, March 1, 37.50",
+      "Anchor 5–7, 2 times, March 1, 120.00",
+      "Slope 10–12, 2 times, March 1, 120.00",
+      "Anchor 10–12, 2 times, March 1, 120.00",
+    ]
+  })
+}
+
+test "a spot's day is the latest that was set, and not the last that was written down" {
+  play(() => {
+    site = fresh_job()
+    site.preset(100, 101)
+    late = site.accept(site.abe, 100, 101)
+    wait(96h)
+    _ = have_set(site, site.rita, site.slope, run(100, 101))
+    replaced = site.chief.send(Server.board.detail(late)).replaced
+    site.chief.send(Server.crew.record(late, [], notes(1, march(2)), replaced))
+    expect rows(site.manager) == ["Slope 100–101, 2 times, March 5, 80.00"]
+  })
+}
+
+test "spots at the first and last points stay listed when the road is moved off them" {
+  play(() => {
+    site = fresh_job()
+    lose_twice(site, site.slope, run(0, 1))
+    site.set_road(99_000, 99_999)
+    lose_twice(site, site.slope, run(99_998, 99_999))
+    site.set_road(500, 600)
+    expect rows(site.manager)
+      == ["Slope 0–1, 2 times, March 1, 80.00", "Slope 99998–99999, 2 times, March 1, 80.00"]
+  })
+}
