@@ -1,6 +1,7 @@
 // The first four tests are the owner's own cases.
 import calls { Edit, Seen }
-import server/scenarios { TestClient, wait }
+import test_tabs { BrowserTab, css }
+import server/scenarios { TestClient, becomes_true, wait }
 import ../share/orders { Order }
 import ./book
 import ./cast { Cast, all_repeats, march, notes, part }
@@ -55,7 +56,12 @@ fn rows(person: TestClient) -> List<Text> {
   })
 }
 
-test "a spot is a run of stakes that were replaced equally often, and at least twice" {
+fn rows_on(tab: BrowserTab) -> List<Text> {
+  tab.texts(css("#trouble tbody td")).chunks(4).map(cells => cells.join(" | "))
+}
+
+test "a spot is a run of stakes that were replaced equally often, and at least twice"
+    with test_tabs {
   play(() => {
     site = fresh_job()
     site.preset(100, 109)
@@ -69,11 +75,21 @@ test "a spot is a run of stakes that were replaced equally often, and at least t
     for person in [site.manager, site.chief, site.rita] {
       expect rows(person)
         == ["Slope 105–106, 3 times, March 3, 120.00", "Slope 103–104, 2 times, March 2, 80.00"]
+      tab = person.open_tab("/road")
+      for first in ["0", "500"] {
+        tab.type("First point shown", first)
+        expect tab.is_visible("Showing {first}–999")
+          and rows_on(tab) == [
+            "Slope 105–106 | 3 times | Mar 3, 2027 | $120.00",
+            "Slope 103–104 | 2 times | Mar 2, 2027 | $80.00",
+          ]
+      }
     }
   })
 }
 
-test "each charge counts at its own price, even if it's disputed or waived, until it's struck" {
+test "each charge counts at its own price, even if it's disputed or waived, until it's struck"
+    with test_tabs {
   play(() => {
     site = fresh_job()
     site.preset(200, 204)
@@ -85,7 +101,11 @@ test "each charge counts at its own price, even if it's disputed or waived, unti
     expect rows(site.manager) == ["Slope 200–204, 2 times, March 1, 250.00"]
     site.manager.send(Server.disputes.waive(seen_bill(site.manager, id), "Storm"))
     expect rows(site.manager) == ["Slope 200–204, 2 times, March 1, 100.00"]
+
+    tab = site.manager.open_tab("/road")
+    expect rows_on(tab) == ["Slope 200–204 | 2 times | Mar 1, 2027 | $100.00"]
     site.chief.send(Server.strikes.strike(3, "Wrong"))
+    expect becomes_true(15s, () => tab.is_visible("There are no trouble spots."))
     expect rows(site.manager) == []
   })
 }
@@ -107,7 +127,7 @@ test "only the stakes that were charged count, under any revision" {
   })
 }
 
-test "ties go to the most owed and then the lowest point, and ten are listed" {
+test "ties go to the most owed and then the lowest point, and ten are listed" with test_tabs {
   play(() => {
     site = fresh_job()
     lose_twice(site, site.curb, run(390, 391))
@@ -125,11 +145,19 @@ test "ties go to the most owed and then the lowest point, and ten are listed" {
       if point <= 432 { expected.push("Slope {point}, 2 times, March 1, 40.00") }
       expect rows(site.manager) == expected
       expect site.manager.send(Server.trouble.spots()).more == max(0, point - 432) / 2
+      if point < 432 { continue }
+      tab = site.manager.open_tab("/road")
+      expect rows_on(tab).map(row => Text(row.cut_text(" | ").0))
+        == expected.map(row => Text(row.cut(',').0))
+      expect tab.texts(css("#trouble > p")).join("")
+        == ["", "There is 1 more.", "There are 2 more."][(point - 432) / 2]
+      tab.close()
     }
   })
 }
 
-test "a foreman's spots go by their own firm's charges alone" {
+test "a foreman's spots go by their own firm's charges alone, and their screen says so"
+    with test_tabs {
   play(() => {
     site = fresh_job()
     lose_twice(site, site.slope, run(100, 104))
@@ -139,6 +167,10 @@ test "a foreman's spots go by their own firm's charges alone" {
       == ["Slope 103–104, 3 times, March 2, 120.00", "Slope 100–102, 2 times, March 1, 120.00"]
     expect rows(site.rita) == ["Slope 100–104, 2 times, March 1, 200.00"]
     expect site.abe.send(Server.trouble.spots()) == TroubleSpots { worst: [], more: 0 }
+    expect site.abe.open_tab("/road").texts(css("#trouble p")) == [
+      "Stakes that were replaced at least twice for Apex Curb, anywhere on the job. Other firms' charges aren't counted.",
+      "There are no trouble spots.",
+    ]
   })
 }
 

@@ -1,11 +1,14 @@
-// A map of the road, with a lane for each kind of stake.
+// A map of the road, with a lane for each kind of stake, and its trouble spots.
 import widgets/range_slider
 import /share/classes { Class, Stretch }
 import /share/points { Run }
+import /src/account
 import /src/job
 import /src/road { Lane }
+import /src/trouble
 import ./layout { Shell }
 import ./revision_items { RevisionItems }
+import ./trouble_list { TroubleList }
 
 table meaning(class: Class) -> Str {
   :new        => "Never set"
@@ -14,8 +17,10 @@ table meaning(class: Class) -> Str {
 }
 
 view RoadScreen() at "/road" in Shell {
+  live me = await Server.account.me()
   live setup = await Server.job.setup()
   live lanes = await Server.road.lanes()
+  live spots = await Server.trouble.spots()
 
   <title>"The road"</title>
   if @setup.road is some(whole) and @setup.revisions.first() is some(latest) {
@@ -24,6 +29,7 @@ view RoadScreen() at "/road" in Shell {
       <p>"Points {whole.run.label()}. The latest revision is {latest.name}."</p>
     </hgroup>
     <RoadMap key={whole.run.label()} whole={whole.run} lanes={@lanes}/>
+    <TroubleList spots={@spots} firm={@me.firm}/>
     <section id="revisions" class="card stack">
       <hgroup>
         <h2>"What each revision covers"</h2>
