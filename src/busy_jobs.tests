@@ -1,5 +1,5 @@
 // Plays long, tangled jobs on the real server. After each move, it compares what was refused, every
-// request, the map and every total with the model in ledger.tests.
+// request, the map, its trouble spots and every total with the model in ledger.tests.
 import calls { Edit, Seen }
 import random
 import time
@@ -16,13 +16,14 @@ import ./charges
 import ./crew
 import ./disputes { seen_bill }
 import ./job { Kind }
-import ./ledger { Ledger, Move, Patch, Ruling, Stakes, Ticket }
+import ./ledger { Ledger, Move, Patch, Ruling, Stakes, Ticket, Trouble }
 import ./main { play }
 import ./requests { Asked }
 import ./revisions { Effect }
 import ./road
 import ./sorting { letters }
 import ./strikes
+import ./trouble
 
 with scenarios
 
@@ -47,9 +48,47 @@ test "a busy job matches the model after every move" (seed: u64) {
         played.compare_charges(played.site.manager, firms, month)
       }
 
-      for firm in firms { played.compare_charges(played.foreman(firm), [firm], none) }
+      played.compare_trouble(played.site.manager, firms)
+      for firm in firms {
+        played.compare_charges(played.foreman(firm), [firm], none)
+        played.compare_trouble(played.foreman(firm), [firm])
+      }
     }
   })
+}
+
+test "a busy job's last charge comes back the same if it's corrected as suggested" (seed: u64) {
+  set_time_limit(5m)
+  moves = until_last_charge(draw_moves(seed))
+  some(:record(at, _, _, _, _)) = moves.last() else return
+  play(() => {
+    var played = Job { site: Cast(), model: new_model() }
+    for move in moves { expect played.is_done(move) == played.model.make(move) }
+    (chief, id) = (played.site.chief, played.ids[at])
+    (bill, statement) = (seen_bill(chief, id).value, chief.send(Server.charges.statement(none)))
+
+    chief.send(Server.strikes.strike(played.model.trips.size, "The note is wrong"))
+    detail = chief.send(Server.board.detail(id))
+    struck = detail.struck else panic("it has just been struck")
+    chief.send(
+      Server.crew.record(id, struck.skipped, notes(struck.revision, struck.set_on), detail.replaced)
+    )
+    expect seen_bill(chief, id).value == bill
+    expect chief.send(Server.charges.statement(none)) == statement
+  })
+}
+
+fn until_last_charge(moves: [Move]) -> List<Move> {
+  var model = new_model(), count = 0
+  for i, move in moves {
+    if model.make(move)
+        and move is :record(at, _, _, _, _)
+        and model.tickets[at].standing is not none {
+      count = i + 1
+    }
+  }
+
+  moves[..count]
 }
 
 // This fails if a change to the drawing stops it from reaching the cases that it's for.
@@ -176,6 +215,8 @@ type Awkward =
   | revision_spares_a_repeat
   | charged_under_another_revision
   | replaced_under_another_revision
+  | firms_share_a_trouble_spot
+  | one_firm_has_a_trouble_spot
 
 fn cases_in(moves: [Move]) -> Set<Awkward> {
   var model = new_model(), met = Set<Awkward>()
@@ -238,6 +279,10 @@ fn is_met(case: Awkward, before: Ledger, move: Move, after: Ledger) -> Bool {
       and after.tickets[at].revision != used
     :replaced_under_another_revision => move is :record(_, _, used, _, _)
       and open.any(it => it.revision != used and after.replaced(it) != before.replaced(it))
+    :firms_share_a_trouble_spot => move is :record(_, _, _, _, _)
+      and troubles(after, firms).size > firms.sum(firm => troubles(after, [firm]).size)
+    :one_firm_has_a_trouble_spot =>
+      move is :record(_, _, _, _, _) and firms.any(firm => not troubles(after, [firm]).is_empty())
   }
 }
 
@@ -363,6 +408,23 @@ fn Job.compare_map(self) {
     expect letters_of(Run { first: 100, last: 300 }, lane.stretches)
       == @model.lane(Stakes { kind: lane.kind, first: 100, last: 300 })
   }
+}
+
+// Every drawn stake is from 100 to 108.
+fn troubles(model: Ledger, visible: [Text]) -> List<Trouble> {
+  model.troubles(visible, kinds.map(kind => Stakes { kind, first: 100, last: 108 }))
+}
+
+fn Job.compare_trouble(self, viewer: TestClient, visible: [Text]) {
+  (spots, all) = (viewer.send(Server.trouble.spots()), troubles(@model, visible))
+  listed = spots.worst.map(it => Trouble {
+    stakes: Stakes { kind: it.kind, first: it.run.first, last: it.run.last },
+    times: it.times,
+    month: it.last_on.month,
+    cents: it.owed.units,
+  })
+
+  expect listed == all[..min(all.size, 10)] and spots.more == all.size - listed.size
 }
 
 // The model has no forecast. It issues the revision in a copy, and sees what changed.

@@ -293,3 +293,36 @@ pub fn Ledger.cost(self, ticket: Ticket) -> Int {
   if not ticket.is_open() { return ticket.owed() }
   ticket.cents * @strip(ticket).bytes.count(letter => letter == 'R')
 }
+
+pub data Trouble { stakes: Stakes, times: Int, month: Int, cents: Int }
+
+// Every trouble spot that these firms' charges make, worst first. It tries each run inside `lanes`,
+// which are in the map's order.
+pub fn Ledger.troubles(self, firms: [Text], lanes: [Stakes]) -> List<Trouble> {
+  var found = List<Trouble>()
+  for lane in lanes {
+    own = @tickets.filter(it => firms.has(it.firm) and it.stakes.kind == lane.kind)
+    for first in lane.first..=lane.last {
+      for last in first..=lane.last {
+        found.push(trouble_at(own, Stakes { kind: lane.kind, first, last }) else continue)
+      }
+    }
+  }
+
+  found.sorted_by(it => (-it.times, -it.cents, it.stakes.first))
+}
+
+fn times_charged(tickets: [Ticket], point: Int) -> Int { tickets.count(it => it.charged.has(point)) }
+
+fn trouble_at(tickets: [Ticket], stakes: Stakes) -> Trouble? {
+  (points, times) = (stakes.points(), times_charged(tickets, stakes.first))
+  if times < 2
+      or points.any(point => times_charged(tickets, point) != times)
+      or [stakes.first - 1, stakes.last + 1].any(point => times_charged(tickets, point) == times) {
+    return none
+  }
+
+  shares = tickets.map(it => Ticket { ..it, charged: it.charged.filter(point => points.has(point)) })
+  month = try shares.filter(it => not it.charged.is_empty()).map(it => it.month).max()
+  Trouble { stakes, times, month, cents: shares.sum(it => it.owed()) }
+}
