@@ -2,7 +2,7 @@
 // Then it checks a forecast against what its revision does, and that each screen's query takes
 // under a second. Most requests are open and most parts are small, since that's the most work.
 import assert from "node:assert/strict";
-import { allRepeats, invite, signIn, today, withServer } from "./server.mjs";
+import { allRepeats, bestTime, invite, signIn, today, withServer } from "./server.mjs";
 
 await withServer(async () => {
   const job = await setUp();
@@ -84,6 +84,7 @@ async function checkScreens(job, id) {
     [chief, "board/detail", { id }],
     [foremen[0], "requests/preview", { own_id: null, kind_id: kinds[0], run: { first: 0, last: 499 } }],
     [foremen[0], "road/lanes", {}],
+    [manager, "trouble/spots", {}],
     [manager, "job/setup", {}],
     [manager, "revisions/forecast", { coverage: nextCoverage(job) }],
     [manager, "revisions/forecast", { coverage: "whole_job" }],
@@ -91,15 +92,7 @@ async function checkScreens(job, id) {
     [manager, "charges/statement", { month: null }],
     [manager, "disputes/waiting", {}],
   ]) {
-    // The best of three leaves out a stall in the machine that runs this.
-    let best = Infinity;
-    for (let tries = 0; tries < 3; tries++) {
-      const start = performance.now();
-      assert.equal((await person(name, body)).refused, undefined);
-      best = Math.min(best, Math.round(performance.now() - start));
-    }
-
-    console.log(`${name}: ${best} ms`);
+    const best = await bestTime(person, name, body);
     assert.ok(best < 1_000, `${name} took ${best} ms`);
   }
 }

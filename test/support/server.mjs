@@ -1,4 +1,5 @@
 // Starts the built server, whose path is the script's argument, and calls it as the page would.
+import assert from "node:assert/strict";
 import { spawn } from "node:child_process";
 import { once } from "node:events";
 import { mkdtempSync, rmSync } from "node:fs";
@@ -61,6 +62,19 @@ export async function timed(person, name, body) {
   const result = await person(name, body);
   console.log(`${name}: ${Math.round(performance.now() - start)} ms`);
   return result;
+}
+
+// The best of three leaves out a stall in the machine that runs this.
+export async function bestTime(person, name, body) {
+  let best = Infinity;
+  for (let tries = 0; tries < 3; tries++) {
+    const start = performance.now();
+    assert.equal((await person(name, body)).refused, undefined);
+    best = Math.min(best, Math.round(performance.now() - start));
+  }
+
+  console.log(`${name}: ${best} ms`);
+  return best;
 }
 
 async function until(look) {
