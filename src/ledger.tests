@@ -312,7 +312,9 @@ pub fn Ledger.troubles(self, firms: [Text], lanes: [Stakes]) -> List<Trouble> {
   found.sorted_by(it => (-it.times, -it.cents, it.stakes.first))
 }
 
-fn times_charged(tickets: [Ticket], point: Int) -> Int { tickets.count(it => it.charged.has(point)) }
+fn times_charged(tickets: [Ticket], point: Int) -> Int {
+  tickets.count(it => it.charged.has(point))
+}
 
 fn trouble_at(tickets: [Ticket], stakes: Stakes) -> Trouble? {
   (points, times) = (stakes.points(), times_charged(tickets, stakes.first))
@@ -322,7 +324,8 @@ fn trouble_at(tickets: [Ticket], stakes: Stakes) -> Trouble? {
     return none
   }
 
-  shares = tickets.map(it => Ticket { ..it, charged: it.charged.filter(point => points.has(point)) })
+  shares =
+    tickets.map(it => Ticket { ..it, charged: it.charged.filter(point => points.has(point)) })
   month = try shares.filter(it => not it.charged.is_empty()).map(it => it.month).max()
   Trouble { stakes, times, month, cents: shares.sum(it => it.owed()) }
 }

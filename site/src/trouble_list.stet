@@ -35,7 +35,11 @@ pub view TroubleList(spots: TroubleSpots, firm: Text?) {
     }
     if spots.more > 0 {
       <p class="muted">
-        if spots.more == 1 { "There is 1 more." } else { "There are {spots.more.with_commas()} more." }
+        if spots.more == 1 {
+          "There is 1 more."
+        } else {
+          "There are {spots.more.with_commas()} more."
+        }
       </p>
     }
   </section>
