@@ -10,6 +10,7 @@ import ./charges
 import ./disputes { Bill }
 import ./roles
 import ./state { Charge, State }
+import ./trouble
 
 type Outcome<T, E> = replied(T) | refused(E)
 
@@ -79,6 +80,17 @@ pub fn waiting_keeps_secret(edit db: State, user: User, secret: Secret) -> Proof
   before = outcome(() => disputes.waiting(user, db))
   secret.apply(edit db)
   after = outcome(() => disputes.waiting(user, db))
+  proof_only(identical(before, after))
+}
+
+pub fn spots_keep_secret(edit db: State, user: User, secret: Secret) -> ProofOnly<Bool>
+    fails nothing {
+  claim result
+
+  if not secret.is_kept_from(db, user) { return proof_only(true) }
+  before = outcome(() => trouble.spots(user, db))
+  secret.apply(edit db)
+  after = outcome(() => trouble.spots(user, db))
   proof_only(identical(before, after))
 }
 

@@ -72,7 +72,7 @@ proof fn column_adds_up(
 }
 
 // A sum over some of the ids is the sum over all of them, if the others add nothing.
-proof fn same_sum(listed: [Text], all: [Text], amount: fn(Text) -> Int) {
+pub proof fn same_sum(listed: [Text], all: [Text], amount: fn(Text) -> Int) {
   require listed.all_distinct(id => id), all.all_distinct(id => id)
   require every id in listed { all.has(id) }
   require every id in all { listed.has(id) or amount(id) == 0 }
