@@ -96,7 +96,7 @@ export query detail(user: User, db: State, id: Text) -> Detail {
     revision: db.revision_for(request),
     price: request.quote.price,
     outcome: outcome(db, request),
-    struck: struck_entry(db, id, request),
+    struck: if request.status is :accepted { struck_entry(db, id) } else { none },
     bill: charge.map(it => disputes.bill_for(id, it)),
     events: (request.events + (charge?.events else [])).map(event => {
       LoggedEvent {
@@ -143,16 +143,26 @@ fn outcome(db: State, request: Request) -> Outcome? {
   }
 }
 
-fn struck_entry(db: State, id: Str, request: Request) -> StruckEntry? {
-  if request.status is not :accepted { return none }
-  for row in db.book.all().reversed() {
-    Entry { staking, set_on, request_id, .. } = row.value()
-    if request_id == id {
-      return StruckEntry { revision: staking.revision, set_on, skipped: staking.skipped }
+// The last entry that was written for this request.
+pub fn struck_entry(db: State, id: Str) -> StruckEntry? {
+  claim every number: Int {
+    if is_last_entry(db, id, number) and db.book.row(number) is some(entry) {
+      result == StruckEntry {
+        revision: entry.staking.revision,
+        set_on: entry.set_on,
+        skipped: entry.staking.skipped,
+      }
     }
   }
 
-  none
+  last = try db.book.all().keys().last_where(number => db.book.get(number)?.request_id == id)
+  Entry { staking, set_on, .. } = try db.book.get(last)
+  StruckEntry { revision: staking.revision, set_on, skipped: staking.skipped }
+}
+
+pub spec fn is_last_entry(db: State, id: Str, number: Int) -> Bool {
+  db.book.row(number)?.request_id == id
+    and every later: Int { later <= number or db.book.row(later)?.request_id != id }
 }
 
 // How many of an open request's points have been set, from the current drawings, since it was sent.

@@ -13,6 +13,7 @@ import server/http
 import server/private_rows
 import server/saved_state
 import ./access
+import ./correction_rules
 import ./people
 import ./privacy
 import ./revision_rules

@@ -1,0 +1,227 @@
+// Proves that a correction which is recorded as suggested gives the same charge again. Nothing
+// calls this code.
+import time
+import server/backend { Tx, User }
+import ../share/classes { Class }
+import ../share/orders { Explanation, Note }
+import ../share/points { Point }
+import ./board
+import ./book { FieldNotes }
+import ./crew
+import ./drawings { are_same }
+import ./replacements { Replacement }
+import ./sorting
+import ./state { Entry, Request, State }
+import ./strikes
+
+// The chief records a request, strikes that out, and records it again from the struck entry.
+pub fn suggestion_keeps_charge(
+  user: User,
+  edit db: State,
+  edit tx: Tx,
+  id: Text,
+  skipped: List<Point>,
+  notes: FieldNotes,
+  confirmed: List<Replacement>,
+  why: Explanation,
+  note: Note,
+  confirmed_again: List<Replacement>,
+  request: Request,
+  point: Point,
+) -> ProofOnly<Bool> {
+  proved require identical(db.saved_request(id), some(request)) and db.saved_charge(id) is none
+  proved require is_numbered(db)
+  claim result
+
+  before = copy db
+  record(user, edit db, edit tx, id, skipped, notes, confirmed, point) catch _ {
+    return proof_only(true)
+  }
+
+  first = copy db
+  strike(user, edit db, edit tx, id, before.book.size() + 1, why) catch _ {
+    return proof_only(true)
+  }
+
+  _ = is_sorted_alike(before, db, request, before.revision_for(request), point)
+  prove board.is_last_entry(db, id, before.book.size() + 1)
+  struck = board.struck_entry(db, id) else return proof_only(false)
+  suggested = FieldNotes { revision: struck.revision, set_on: struck.set_on, note }
+  record(user, edit db, edit tx, id, struck.skipped, suggested, confirmed_again, point) catch _ {
+    return proof_only(true)
+  }
+
+  proof_only(
+    price_paid(db, id, point) == price_paid(first, id, point)
+      and day_set(db, id) == day_set(first, id)
+  )
+}
+
+// State.rules numbers each entry that's written in this way.
+spec fn is_numbered(db: State) -> Bool {
+  every number: Int {
+    if db.book.has(number) { number <= db.book.size() }
+  }
+}
+
+// In cents. It's none if the request isn't charged for this point.
+spec fn price_paid(db: State, id: Str, point: Point) -> Int? {
+  charge = try db.saved_charge(id)
+  if charge.points.has(point) { charge.price.units } else { none }
+}
+
+spec fn day_set(db: State, id: Str) -> time.Date? {
+  work = try (try db.saved_request(id)).work
+  db.book.row(work.entry)?.set_on
+}
+
+// ## What each step does
+// If the mutations had these claims themselves, the proofs of State.rules would go by them.
+
+fn record(
+  user: User,
+  edit db: State,
+  edit tx: Tx,
+  id: Text,
+  skipped: List<Point>,
+  notes: FieldNotes,
+  confirmed: List<Replacement>,
+  point: Point,
+) {
+  spec number = (old db).book.size() + 1
+  claim if succeeds {
+    identical(db.revisions, (old db).revisions)
+      and db.book.differs_only_at((old db).book, number)
+      and not (old db).book.has(number)
+      and db.book.row(number) is some(entry)
+      and (entry.request_id, entry.set_on, entry.staking.revision)
+        == (some(id), notes.set_on, notes.revision)
+      and entry.staking.skipped.has(point) == skipped.has(point)
+  }
+
+  claim if succeeds {
+    (old db).saved_request(id) is some(was)
+      and db.saved_request(id) is some(now)
+      and asks_the_same(was, now)
+      and now.first_recorded_under == (old db).revision_for(was)
+      and now.work?.entry == number
+  }
+
+  claim if succeeds
+      and (old db).saved_charge(id) is none
+      and (old db).saved_request(id) is some(was) {
+    is_due = not skipped.has(point)
+      and is_repeat(old db, was, (old db).revision_for(was), notes.revision, point)
+    price_paid(db, id, point) == if is_due { some(was.quote.price.units) } else { none }
+  }
+
+  before = copy db
+  crew.record(user, edit db, edit tx, id, skipped, notes, confirmed)
+  proof if before.saved_charge(id) is none
+      and before.saved_request(id) is some(was)
+      and db.saved_request(id)?.work is some(work)
+      and db.book.row(work.entry) is some(entry) {
+    prove (work.strip.class_at(point) == :repeat)
+      == is_repeat(before, was, before.revision_for(was), notes.revision, point)
+    prove entry.staking.skipped.has(point) == skipped.has(point)
+    spec due = sorting.repeats_set(work.strip, entry.staking.skipped)
+    prove due.has(point) == (work.strip.class_at(point) == :repeat and not skipped.has(point))
+    prove (db.saved_charge(id)?.points else []) == due
+  }
+}
+
+fn strike(user: User, edit db: State, edit tx: Tx, id: Text, number: Int, why: Explanation) {
+  claim if succeeds and (old db).book.row(number) is some(entry) and entry.request_id == id {
+    identical(db.revisions, (old db).revisions)
+      and db.book.differs_only_at((old db).book, number)
+      and db.book.row(number) is some(struck)
+      and struck.struck is not none
+      and Entry { ..struck, struck: none } == entry
+      and db.saved_charge(id) is none
+      and (old db).saved_request(id) is some(was)
+      and db.saved_request(id) is some(now)
+      and asks_the_same(was, now)
+      and now.first_recorded_under == was.first_recorded_under
+  }
+
+  strikes.strike(user, edit db, edit tx, number, why)
+}
+
+// An entry that's written and then struck out makes no difference to how a point is sorted.
+fn is_sorted_alike(
+  before: State,
+  after: State,
+  request: Request,
+  under: Int,
+  point: Point,
+) -> ProofOnly<Bool> {
+  spec number = before.book.size() + 1
+  proved require identical(after.revisions, before.revisions)
+    and after.book.differs_only_at(before.book, number)
+  proved require not before.book.has(number) and after.book.row(number)?.struck is not none
+  claim every used: Int {
+    is_repeat(after, request, under, used, point) == is_repeat(before, request, under, used, point)
+  }
+
+  _ = class_before(before, request, under, point)
+  _ = class_before(after, request, under, point)
+  prove identical(after.changes(request.order.kind_id), before.changes(request.order.kind_id))
+  prove every other: Int {
+    is_reason(after, request, under, point, other)
+      == is_reason(before, request, under, point, other)
+  }
+
+  proof_only(true)
+}
+
+fn class_before(db: State, request: Request, under: Int, point: Point) -> Class {
+  spec kind = request.order.kind_id
+  claim result == sorting.classify(
+    db.history_before(kind, request.cutoff),
+    db.changes(kind),
+    kind,
+    point,
+    under,
+  )
+  claim (result == :repeat) == any number: Int { is_reason(db, request, under, point, number) }
+
+  kind_id = request.order.kind_id
+  (entries, changes) = (db.entries_before(kind_id, request.cutoff), db.changes(kind_id))
+  history = db.history_before(kind_id, request.cutoff)
+  class = sorting.classify(history, changes, kind_id, point, under)
+  prove history == entries.map(((_, entry)) => entry.staking)
+  prove (class == :repeat) == any (_, entry) in entries {
+    entry.staking.did_set(kind_id, point)
+      and are_same(changes, point, entry.staking.revision, under)
+  }
+
+  prove every number: Int {
+    if is_reason(db, request, under, point, number) {
+      any found in entries { found.0 == number }
+    }
+  }
+
+  class
+}
+
+spec fn is_reason(db: State, request: Request, under: Int, point: Point, number: Int) -> Bool {
+  db.book.row(number) is some(entry)
+    and entry.struck is none
+    and not state.came_after(number, entry, request.cutoff)
+    and entry.staking.did_set(request.order.kind_id, point)
+    and are_same(db.changes(request.order.kind_id), point, entry.staking.revision, under)
+}
+
+spec fn asks_the_same(was: Request, now: Request) -> Bool {
+  identical((now.order, now.quote, now.cutoff), (was.order, was.quote, was.cutoff))
+}
+
+// Whether the point ends as a repeat, if it's sorted `under` one revision and set from `used`.
+spec fn is_repeat(db: State, request: Request, under: Int, used: Int, point: Point) -> Bool {
+  kind_id = request.order.kind_id
+  (history, changes) = (db.history_before(kind_id, request.cutoff), db.changes(kind_id))
+  request.quote.strip.class_at(point) == :repeat
+    and are_same(changes, point, request.quote.revision, under)
+    and are_same(changes, point, used, under)
+    and sorting.classify(history, changes, kind_id, point, under) == :repeat
+}
