@@ -3,8 +3,9 @@
 A survey crew's request desk for a highway job. It sorts every stake that's asked for into first-time work, a design change, or a replacement that a subcontractor pays for.
 
 - **Foremen** ask for a kind of stake along a run of points. As they type, they see a strip of new, redesigned and repeated points, with the reason for each and the cost. They can dispute a charge.
-- **The crew chief** accepts a request, which locks it, and then records the points that were really set and the revision that was used. If a lost stake has just been replaced for another request, they have to skip it or confirm that it was set again. A wrong entry in the field book is struck out, and never erased, and recording its request again keeps the manager's ruling.
+- **The crew chief** accepts a request, which locks it, and then records the points that were really set and the revision that was used. If a lost stake has just been replaced for another request, they have to skip it or confirm that it was set again. A wrong entry in the field book is struck out, and never erased, and recording its request again starts from that entry and keeps the manager's ruling.
 - **The project manager** sets up the job and issues revisions. Each covers the whole job or just some stakes, and its form first shows what it would put out of date and free. They see the repeats totaled by subcontractor, for a month or the whole job. They uphold or waive charges, and can download them. Only they can change someone's name.
+- **Everyone** has a map of what's staked along the road, and under it the ten worst trouble spots, where stakes keep getting lost. A foreman's go by their own firm's charges alone.
 
 [NOTES.md](NOTES.md) has the rules and the open questions.
 
@@ -40,6 +41,9 @@ The proofs take Stet's store and libraries on trust. They say nothing of a call 
 - The list of an open request's replaced repeats has just those that an entry which stands has set, from the same drawings, since it was sent or last changed. Recording never charges for one unless the page says that the chief confirmed that point. A foreman's screen is never sent that list.
 - A request's screen is sent each line of its saved history once, in order, with its person's name as it is today.
 
+**Corrections** (src/correction_rules.stet, src/board.stet)
+- If a request is recorded, struck out and recorded again with the revision, the day and the skipped points that are found in its last entry, with nothing else in between, it's charged for the same points, at the same price and on the same day. This takes it that no entry has a number above the book's size. Putting those on the Record screen is only tested.
+
 **What no mutation can do,** including one that's added later (src/rules.stet)
 - Only a firm's own foreman sends, changes or withdraws its request, and only while it's waiting. Only a crew chief accepts, declines or stakes one. Only an accepted one is staked, and a withdrawn or declined one never changes.
 - Nobody alters an accepted request's order or price, deletes a request, or gives it to another firm.
@@ -56,9 +60,14 @@ The proofs take Stet's store and libraries on trust. They say nothing of a call 
 - A firm's repeats, and what it owes, has in dispute and has had waived, are each the sum over its own saved charges.
 - In each of those columns, the months that are offered add up to the whole job.
 
+**Trouble spots** (src/trouble.stet)
+- Each one that's sent is a longest run of one kind whose stakes are each in the same number of the saved charges that the user may see, and in at least two. It has that number, those charges' latest day, and what's owed for just its stakes, at each charge's own price.
+- Every such run is counted once. The first ten are sent, in the order that NOTES.md gives, with the number that are left. The last tie goes by the kinds' ids, and that the map has that order too is only tested.
+- The figures take it that each charge is its request's firm's and has no point twice, which the rules above keep true.
+
 **Privacy** (src/access.stet, src/privacy.stet)
 - The one function through which a query can read a saved request or charge gives a foreman only their own firm's.
-- Adding, altering or removing another firm's charge changes no reply or refusal that a foreman gets from the statement, the list of requests, a request's screen, the count of disputes, or disputing a charge. That covers the charge alone, and not the request and the entry that come with it.
+- Adding, altering or removing another firm's charge changes no reply or refusal that a foreman gets from the statement, the list of requests, a request's screen, the count of disputes, the trouble spots, or disputing a charge. That covers the charge alone, and not the request and the entry that come with it.
 
 ### Checked when the server starts
 The proofs are about this release's changes. Rows that another release saved are checked for requests, entries and charges that disagree, and the server won't start if any do. The other rules aren't checked on those rows. A request that was saved without a cutoff (src/state.stet) is compared with the whole field book, including stakes that were set after it was sent. One that an earlier release recorded goes by the times in its history for its first recording's revision, and one whose charge that release struck out goes by its history and the struck entry for its standing. Both of those are only tested.
@@ -67,15 +76,15 @@ The proofs are about this release's changes. Rows that another release saved are
 - That valid calls succeed, and that an entry has the day, the revision and the skipped points that the chief gave.
 - That a request is refused if it overlaps another of its firm's, and the other limits on dates, sizes and requests in a day.
 - The strips and costs in the list of requests, the cost, the reasons and the warning on a request's screen, and the road's map.
-- The figures on a revision's form, the words for what each revision covers, and the day that's suggested for a correction.
-- That each screen's query takes under a second with 100 revisions of 20 parts, 3,000 requests and 10,000 points (test/revised_job.sh).
+- The figures on a revision's form, the words for what each revision covers, and what the Record screen suggests for a correction.
+- That each screen's query takes under a second with 100 revisions of 20 parts, 3,000 requests and 10,000 points (test/revised_job.sh), and that the Road screen's do together with 3,000 charges (test/charged_job.sh).
 - That no export at all lets a foreman tell whether another firm has a request or a charge, how large that is, whether it's for their own request's repeats, or whether it's disputed, upheld, waived or struck out. Stakes that are set for the first time from their drawings do show, without their firm. How long a reply takes isn't compared.
 - That each step adds the right line to a request's history. The rules about an entry's day and about a waiver rely on that.
 - That a confirmation lapses if its stake is replaced once more, and that a ruling from a stale screen is refused.
 - Which roles may read the field book and the lists of people and firms.
 - All that the page shows and sends, including its grand totals and the spreadsheet, and what happens with stale screens, races, lost replies, crashes and restarts.
 
-src/busy_jobs.tests plays generated jobs with several requests open at once, changes, new prices, revisions of the whole job or of parts, strikes, rulings, corrections, confirmations and two months. After each move, it compares what was refused, every request, the accepted ones' warnings, the map, each revision's figures and every total with the plain model in src/ledger.tests.
+src/busy_jobs.tests plays generated jobs with several requests open at once, changes, new prices, revisions of the whole job or of parts, strikes, rulings, corrections, confirmations and two months. After each move, it compares what was refused, every request, the accepted ones' warnings, the map, the trouble spots, each revision's figures and every total with the plain model in src/ledger.tests.
 
 ## The page's parts
 It uses Stet's look, data tables, dialogs, toasts, tabs, menus, tooltips, range slider and icons, and the combobox's MultiSelect for a part's kinds. It leaves out extra/zoomable, since the road's map should stretch only lengthwise and keep its labels' size, and the combobox where just one kind or firm is chosen, since a job has few enough for a plain select. The revisions are a list and not a data table, since each is a few lines of words in a fixed order.
