@@ -7,7 +7,7 @@ A survey crew's request desk for a highway job. It sorts every stake that's aske
 - **The project manager** sets up the job and issues revisions. Each covers the whole job or just some stakes, and its form first shows what it would put out of date and free. They see the repeats totaled by subcontractor, for a month or the whole job. They uphold or waive charges, and can download them. Only they can change someone's name.
 - **Everyone** has a map of what's staked along the road, and under it the ten worst trouble spots, where stakes keep getting lost. A foreman's go by their own firm's charges alone.
 
-[NOTES.md](NOTES.md) has the rules and the open questions.
+[NOTES.md](NOTES.md) has the rules and the open questions, and [REVIEWS.md](REVIEWS.md) has the bugs that reviews have found.
 
 ## Starting it
 It's written in Stet, and needs Node 22.15 or later to develop.
@@ -22,38 +22,41 @@ Open http://127.0.0.1:8081 and sign in with those, as the project manager. Under
 To read the code, begin with src/sorting.stet, which decides each point's class, and src/drawings.stet, which says which revisions have the same drawings for a stake. src/rules.stet has the rules that every change has to pass, and src/access.stet says who may see what. The page is in site/, and share/ is used by both.
 
 ## What's proved and what's tested
-The proofs take Stet's store and libraries on trust. They say nothing of a call that panics, and none shows that a valid call is accepted.
+The proofs take Stet's store and libraries on trust. They say nothing of a call that panics, and none shows that a valid call is accepted. The rules below are about the server, and not the page.
+
+Below, a request is *asked* when it's sent or last changed, and an entry *stands* until it's struck out. An entry is *earlier* than a request if it was written before the request was asked, or is dated on a day that had by then ended in every time zone. Any other entry is *later*, even if its stakes were really set first. So correcting an entry can make it later than a request from that day or the next, whose repeats then become free.
 
 ### Proved
 **Strips and quotes** (src/sorting.stet, src/state.stet, src/requests.stet)
-- When a request is sent or changed, each of its points gets exactly one class. It's a repeat just when the field book has the same kind set there under that stake's current revision, and new just when it has none of that kind there.
-- Its quote has the kind's price and the revision that was issued last. Sending or changing a request never saves a repeat that the page doesn't say it showed as one, or at a higher price. That check refuses nothing else.
-- On an open request's screen, a point is a repeat just when it was quoted as one, no revision has covered it since, and an entry that stands, for stakes that were set before the request was sent or last changed, still makes it one. Revisions that came after it was first recorded don't count. When the request is staked, the revision that the crew used also has to have the drawings for that stake that it was quoted under. A closed request shows its saved strip.
+- When a request is asked, each of its points gets exactly one class. It's a repeat just when the field book has the same kind set there under that stake's current revision, and new just when it has none of that kind there.
+- Its quote has the kind's price and the revision that was issued last. It's saved only if the page reports having shown each of its repeats, at that price or more. That check refuses nothing else.
+- On an open request's screen, a point is a repeat just when it was quoted as one, no revision has covered it since, and an earlier entry that stands still makes it one. Revisions that came after the request was first recorded don't count.
+- When the request is recorded, the point stays a repeat only if the crew also used the drawings that it was quoted under. A closed request shows its saved strip.
 
 **Revisions** (src/revision_rules.stet, src/drawings.stet, src/job.stet)
 - Two revisions count as the same drawings for a stake just when the latest that covers it, up to each of them, is the same one.
 - Issuing a revision saves it with the coverage that was sent, and changes nothing else, so it alters no charge and no quote. The check on its coverage refuses only what NOTES.md rules out.
-- A stake that it doesn't cover keeps its class, both for a new request and on each saved one. Recording that stake makes it a repeat just when it would have before, whether the crew names the new revision or an older one.
-- It turns no point into a repeat. This and the last rule take it that no entry or request names a revision that's still to come. They leave out a request that an earlier release recorded.
-- Each point that a recording charges for had been set before the firm asked, and no revision covered it between that entry's revision and the request's first recording.
+- A new revision turns no point into a repeat. A stake that it doesn't cover keeps its class on new and saved requests, and is charged for as it would have been, whether the crew names the new revision or an older one. This isn't proved for a request that an older release recorded, and it assumes that nothing saved names a revision that's still to come.
+- Each point that a recording charges for was set by an earlier entry, and no revision covered it between that entry's revision and the request's first recording.
 
 **Replacements and histories** (src/replacements.stet, src/crew.stet, src/board.stet)
-- The list of an open request's replaced repeats has just those that an entry which stands has set, from the same drawings, since it was sent or last changed. Recording never charges for one unless the page says that the chief confirmed that point. A foreman's screen is never sent that list.
+- An open request's repeat counts as replaced just when a later entry that stands has set it from the same drawings. It's never charged for unless the page reports that the chief confirmed that point. A foreman's screen is never sent the list of replaced repeats.
 - A request's screen is sent each line of its saved history once, in order, with its person's name as it is today.
 
 **Corrections** (src/correction_rules.stet, src/board.stet)
-- If a request is recorded, struck out and recorded again with the revision, the day and the skipped points that are found in its last entry, with nothing else in between, it's charged for the same points, at the same price and on the same day. This takes it that no entry has a number above the book's size. Putting those on the Record screen is only tested.
+- A correction with the struck entry's revision, day and skipped points is charged for the same points, at the same price and on the same day. That's proved only if nothing else at all happens on the job between the first recording and the second. Other entries that are written or struck meanwhile can raise the charge or remove it.
+- Starting the Record screen from the struck entry is only tested, and fails in a tab that was left open in the background or offline (REVIEWS.md).
 
 **What no mutation can do,** including one that's added later (src/rules.stet)
 - Only a firm's own foreman sends, changes or withdraws its request, and only while it's waiting. Only a crew chief accepts, declines or stakes one. Only an accepted one is staked, and a withdrawn or declined one never changes.
 - Nobody alters an accepted request's order or price, deletes a request, or gives it to another firm.
-- A staked request has one entry that stands, for its kind and run, and that isn't dated before the request was sent or last changed. Its firm is charged for every repeat on its strip that the entry doesn't skip, and for nothing else. No other request has a charge.
-- No charge is for a point that was quoted as free, or at any price but the quote's. Its points and price never change, and it goes just when its entry is struck out.
-- A request keeps the revision that was current when it was first recorded, and the points and standing of its last charge. Its new charge has that standing, unless that was upheld and it gains a point, which makes it an ordinary one. If the manager's last ruling in its history is a waiver, the new charge is waived whatever else holds.
+- A staked request has one entry that stands, for its kind and run, and that isn't dated before the request was asked, though time zones allow it to be a day early. Its firm is charged for every repeat on its strip that the entry doesn't skip, and for nothing else. No other request has a charge.
+- No charge is for a point that was quoted as free, or at any price but the quote's. Its points and price never change, and it goes just when its entry is struck out. Recording the request again makes a new charge, which can have other points.
+- Through a correction, a request keeps the revision that was current at its first recording, and its charge stays disputed, upheld or waived. But an upheld charge that gains a point becomes an ordinary one. If the manager's last ruling was a waiver, the new charge is always waived.
 - A request's history, with its disputes and rulings, is only added to. A change adds at most one line, at its end, which has the caller and the time of that change.
 - Only its own firm disputes a charge, only a manager decides on one, changes a name or sets up the job, and only a crew chief writes in the field book. Revisions never change, and firms and kinds aren't removed.
 - The first revision covers the whole job. A later one covers that or 1 to 20 parts, each on the road and with at least one of the job's kinds, or with every kind. No entry names a revision that's still to come.
-- An entry can only be struck out, and not while it's the only reason for a point that's charged. Stakes that were set after the firm asked aren't a reason.
+- An entry can only be struck out, and not while it's the only reason for a point that's charged. Only an entry that's earlier than the charged request counts as a reason.
 
 **Totals** (src/charges.stet)
 - A statement lists once each charge of its month that the user may see, with the right firm, day, repeats, amount and what's owed. It lists no other.
@@ -63,14 +66,14 @@ The proofs take Stet's store and libraries on trust. They say nothing of a call 
 **Trouble spots** (src/trouble.stet)
 - Each one that's sent is a longest run of one kind whose stakes are each in the same number of the saved charges that the user may see, and in at least two. It has that number, those charges' latest day, and what's owed for just its stakes, at each charge's own price.
 - Every such run is counted once. The first ten are sent, in the order that NOTES.md gives, with the number that are left. The last tie goes by the kinds' ids, and that the map has that order too is only tested.
-- The figures take it that each charge is its request's firm's and has no point twice, which the rules above keep true.
+- The figures assume that each charge belongs to its request's firm and has no point twice, which the rules above keep true.
 
 **Privacy** (src/access.stet, src/privacy.stet)
-- The one function through which a query can read a saved request or charge gives a foreman only their own firm's.
+- A query can read a saved request or charge through just one function, which gives a foreman only their own firm's. The field book shows every firm's trips, and keeping foremen out of it is only tested.
 - Adding, altering or removing another firm's charge changes no reply or refusal that a foreman gets from the statement, the list of requests, a request's screen, the count of disputes, the trouble spots, or disputing a charge. That covers the charge alone, and not the request and the entry that come with it.
 
 ### Checked when the server starts
-The proofs are about this release's changes. Rows that another release saved are checked for requests, entries and charges that disagree, and the server won't start if any do. The other rules aren't checked on those rows. A request that was saved without a cutoff (src/state.stet) is compared with the whole field book, including stakes that were set after it was sent. One that an earlier release recorded goes by the times in its history for its first recording's revision, and one whose charge that release struck out goes by its history and the struck entry for its standing. Both of those are only tested.
+The proofs are about this release's changes. Rows that another release saved are checked for requests, entries and charges that disagree, and the server won't start if any do. The other rules aren't checked on those rows. A request that was saved without a cutoff (src/state.stet) is compared with the whole field book, including stakes that were set after it was sent, and its repeats never count as replaced. One that an older release recorded goes by the times in its history for its first recording's revision, and one whose charge that release struck out goes by its history and the struck entry for its standing. Both of those are only tested.
 
 ### Only tested
 - That valid calls succeed, and that an entry has the day, the revision and the skipped points that the chief gave.
