@@ -195,7 +195,7 @@ test "a correction is suggested the day of the entry that was struck last" with 
   })
 }
 
-fn marked_not_set(tab: BrowserTab) -> List<Text> {
+pub fn marked_not_set(tab: BrowserTab) -> List<Text> {
   tab.texts(css(".skipped .point")).map(label => Text(label.cut(' ').0))
 }
 
