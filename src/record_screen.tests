@@ -1,5 +1,5 @@
 // The Record screen saves just the marks that the chief made, or that it rightly suggested.
-import test_tabs { BrowserTab, css }
+import test_tabs { BoundingBox, BrowserTab, css }
 import server/scenarios
 import ./cast { Cast }
 import ./corrections { marked_not_set }
@@ -36,5 +36,50 @@ test "a tap on a number marks that stake alone, on a long request" {
     tab.click("Record")
     bill = seen_bill(site.manager, id).value
     expect bill.amount.units == amount * 100 and not bill.points.any(point => tapped.has(point))
+  })
+}
+
+// How far a request is from the longest, since small numbers are drawn most often.
+type Shortfall = Int where 0 <= it < 500
+
+// Edges may be out by a rounding.
+fn is_inside(part: BoundingBox, whole: BoundingBox) -> Bool {
+  whole.x - 0.1 <= part.x
+    and whole.y - 0.1 <= part.y
+    and part.x + part.width <= whole.x + whole.width + 0.1
+    and part.y + part.height <= whole.y + whole.height + 0.1
+}
+
+// `holder` is the element that a stake's flag and number should be in, with no other's.
+fn expect_stakes_apart(tab: BrowserTab, holder: Str, count: Int) {
+  holders = tab.bounding_boxes(css(".strip > {holder}"))
+  for part in [".flag", ".point"] {
+    boxes = tab.bounding_boxes(css(".strip {part}"))
+    expect boxes.size == count
+    for i, box in boxes { expect is_inside(box, holders[i]) }
+  }
+
+  for i, box in holders[1..] {
+    left = holders[i]
+    expect box.x >= left.x + left.width - 0.1 or box.y >= left.y + left.height - 0.1
+  }
+
+  expect not tab.overflows_horizontally(css("html, .strip"))
+}
+
+test "each stake has a place of its own, at any length and in any window" (less: Shortfall) {
+  set_time_limit(5m)
+  play(() => {
+    site = Cast()
+
+    // These have the widest numbers.
+    id = accept_repeats(site, 99_500 + less, 99_999)
+    for (screen, holder) in [("/record", "button"), ("", "li")] {
+      tab = site.chief.open_tab("/requests/{id}{screen}")
+      for width in [320, 390, 768, 1_280] {
+        tab.resize(width, 800)
+        expect_stakes_apart(tab, holder, 500 - less)
+      }
+    }
   })
 }
