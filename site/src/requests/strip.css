@@ -1,5 +1,7 @@
 .strip, .tally, .reasons { margin: 0; padding: 0; list-style: none }
-.strip { display: grid; grid-template-columns: repeat(auto-fill, minmax(var(--stake-width, 2.75rem), 1fr)); row-gap: .9rem; max-height: 25rem; overflow: hidden auto; print-color-adjust: exact }
+
+/* Rows of buttons would otherwise shrink to fit the strip's height, and cover each other. */
+.strip { display: grid; grid-template-columns: repeat(auto-fill, minmax(var(--stake-width, 2.75rem), 1fr)); grid-auto-rows: max-content; row-gap: .9rem; max-height: 25rem; overflow: hidden auto; print-color-adjust: exact }
 
 /* A stake is a wooden lath with a flag, standing on a piece of road that has its number. */
 .stake { position: relative; display: block; padding-top: 2.9rem }
