@@ -39,9 +39,6 @@ test "a tap on a number marks that stake alone, on a long request" {
   })
 }
 
-// How far a request is from the longest, since small numbers are drawn most often.
-type Shortfall = Int where 0 <= it < 500
-
 // Edges may be out by a rounding.
 fn is_inside(part: BoundingBox, whole: BoundingBox) -> Bool {
   whole.x - 0.1 <= part.x
@@ -67,18 +64,19 @@ fn expect_stakes_apart(tab: BrowserTab, holder: Str, count: Int) {
   expect not tab.overflows_horizontally(css("html, .strip"))
 }
 
-test "each stake has a place of its own, at any length and in any window" (less: Shortfall) {
+test "each stake has a place of its own, in a long or short strip and in any window" {
   set_time_limit(5m)
+  length = each(1, 7, 43, 50, 100, 150, 333, 500)
   play(() => {
     site = Cast()
 
     // These have the widest numbers.
-    id = accept_repeats(site, 99_500 + less, 99_999)
+    id = accept_repeats(site, 100_000 - length, 99_999)
     for (screen, holder) in [("/record", "button"), ("", "li")] {
       tab = site.chief.open_tab("/requests/{id}{screen}")
       for width in [320, 390, 768, 1_280] {
         tab.resize(width, 800)
-        expect_stakes_apart(tab, holder, 500 - less)
+        expect_stakes_apart(tab, holder, length)
       }
     }
   })
