@@ -12,7 +12,7 @@ import ./disputes { seen_bill }
 import ./main { play }
 import ./sorting { Staking, letters, run }
 import ./state { Entry, Event }
-import ./strikes
+import ./strikes { rests }
 
 with scenarios
 
@@ -267,6 +267,114 @@ test "a waiver that crosses a correction is either refused or kept" {
 
     expect replies[1].status() == 200
     expect total_for(site, "Ridge Grading").owed == if replies[0].status() == 200 { 0 } else { 80 }
+  })
+}
+
+// ## Corrections that other requests rest on
+
+// Has the chief record a reopened request as the Record screen suggests, with a new note.
+fn record_as_suggested(site: Cast, id: Str) {
+  tab = site.chief.open_tab("/requests/{id}/record")
+  expect tab.count(css(".replaced")) == 0
+  tab.type("Note", "By the culvert")
+  tab.click("Record")
+  expect tab.is_visible("Cleo recorded the stakes") and tab.address() == "/requests/{id}"
+}
+
+// On March 1, Ridge has 100 to 109 set for the first time, and five hours later Apex asks for them.
+fn ridge_then_apex(site: Cast) -> (Text, Text) {
+  ridge = site.stake(site.rita, 100, 109)
+  wait(5h)
+  (ridge, site.accept(site.abe, 100, 109))
+}
+
+test "mending a note on one firm's entry keeps another firm's charge" with test_tabs {
+  play(() => {
+    site = Cast()
+    (ridge, apex) = ridge_then_apex(site)
+    site.chief.send(Server.crew.record(apex, [], notes()))
+    expect site.chief.send(Server.strikes.strike(1, "A slip")) fails e and e.message == rests(2)
+    wait(96h)
+    for number in [2, 1] { site.chief.send(Server.strikes.strike(number, "A slip")) }
+    for id in [ridge, apex] { record_as_suggested(site, id) }
+
+    expect total_for(site, "Ridge Grading").owed == 0 and total_for(site, "Apex Curb").owed == 200
+    expect result_of(site, apex) == "RRRRRRRRRR 200.00"
+    expect site.abe.send(Server.board.detail(apex)).outcome?.set_on == march(1)
+    expect site.chief.send(Server.strikes.strike(3, "A slip")) fails e and e.message == rests(4)
+  })
+}
+
+test "a correction is earlier than another firm's open request just for the day that it first had"
+    with test_tabs {
+  play(() => {
+    site = Cast()
+    (ridge, apex) = ridge_then_apex(site)
+    wait(96h)
+    strike_last(site)
+    record_as_suggested(site, ridge)
+    expect result_of(site, apex) == "RRRRRRRRRR 200.00"
+    for someone in [site.abe, site.chief] {
+      expect someone.open_tab("/requests/{apex}").count(css(".alert")) == 0
+    }
+
+    _ = correct(site, ridge, [100, 101])
+    expect result_of(site, apex) == "NNRRRRRRRR 160.00"
+    strike_last(site)
+    site.chief.send(Server.crew.record(ridge, [], notes(1, march(2))))
+    expect result_of(site, apex) == "NNNNNNNNNN 0.00"
+    _ = correct(site, ridge)
+    expect result_of(site, apex) == "RRRRRRRRRR 200.00"
+  })
+}
+
+test "a corrected replacement still has to be confirmed by a request that was sent before it"
+    with test_tabs {
+  play(() => {
+    site = Cast()
+    site.preset(200, 204)
+    (ridge, apex) = (site.accept(site.rita, 200, 204), site.accept(site.abe, 200, 204))
+    site.chief.send(Server.crew.record(ridge, [], notes()))
+    strike_last(site)
+    record_as_suggested(site, ridge)
+    expect result_of(site, ridge) == "RRRRR 100.00"
+
+    tab = site.chief.open_tab("/requests/{apex}/record")
+    tab.click("Record")
+    expect tab.has_text(css("form"), "Not recorded, since the crew has already replaced 200–204.")
+    tab.click("We set 200–204 a separate time")
+    tab.click("Record")
+    expect tab.is_visible("Apex Curb pays $100.00")
+  })
+}
+
+test "a corrected entry keeps its place as the reason for a repeat" {
+  play(() => {
+    site = Cast()
+    (ridge, apex) = (site.accept(site.rita, 100, 104), site.accept(site.abe, 100, 104))
+    site.chief.send(Server.crew.record(ridge, [], notes()))
+    wait(24h)
+    site.chief.send(Server.crew.record(apex, [], notes(1, march(2))))
+    site.chief.send(Server.strikes.strike(1, "A slip"))
+    site.chief.send(Server.crew.record(ridge, [], notes()))
+    reasons = site.abe.send(Server.board.detail(site.ask(site.abe, 100, 104).id)).reasons
+    expect reasons.map(it => it.first_set?.on) == [some(march(1))]
+  })
+}
+
+test "a charge can rest on a correction that was written after it" {
+  play(() => {
+    site = Cast()
+    ridge = site.stake(site.rita, 100, 104)
+    site.preset(100, 104)
+    _ = site.stake(site.abe, 100, 104)
+    site.chief.send(Server.strikes.strike(1, "A slip"))
+    site.chief.send(Server.crew.record(ridge, [], notes()))
+
+    // Either can go, but not both.
+    (first, second) = each((2, 4), (4, 2))
+    site.chief.send(Server.strikes.strike(first, "Wrong"))
+    expect site.chief.send(Server.strikes.strike(second, "Wrong")) fails e and e.message == rests(3)
   })
 }
 

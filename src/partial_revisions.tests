@@ -13,7 +13,7 @@ import ./sorting { letters, run }
 import ./book
 import ./job
 import ./road
-import ./strikes
+import ./strikes { rests }
 import ./board { Summary }
 import ./charges
 
@@ -137,8 +137,7 @@ test "a repeat rests on its first entry, and names it, whichever revision a late
     site.chief.send(Server.crew.record(id, [], notes(2, march(3))))
     expect result_of(site, id) == "RRRRR 100.00"
     expect reasons_on(ritas_form(site, 400, 404)) == reasons
-    expect site.chief.send(Server.strikes.strike(1, "Wrong")) fails e
-      and e.message == "The charge for entry 2 rests on this one, so strike that out first."
+    expect site.chief.send(Server.strikes.strike(1, "Wrong")) fails e and e.message == rests(2)
   })
 }
 

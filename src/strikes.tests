@@ -11,6 +11,10 @@ import ./sorting { run }
 
 with scenarios
 
+pub fn rests(number: Int) -> Text {
+  "The charge for entry {number} rests on this one, so strike that out first, and record it again last."
+}
+
 test "a struck entry no longer makes repeats, and stays in the book" with test_tabs {
   play(() => {
     site = Cast()
@@ -52,8 +56,7 @@ test "an entry can't be struck while a charge rests on it alone" {
     _ = site.stake(site.rita, 102, 105)
     site.preset(102, 102)
     site.chief.send(Server.strikes.strike(1, "Wrong"))
-    expect site.chief.send(Server.strikes.strike(2, "Wrong")) fails e
-      and e.message == "The charge for entry 3 rests on this one, so strike that out first."
+    expect site.chief.send(Server.strikes.strike(2, "Wrong")) fails e and e.message == rests(3)
     for number in [3, 2] { site.chief.send(Server.strikes.strike(number, "Wrong")) }
   })
 }
@@ -104,7 +107,7 @@ test "a charge can't be left resting on stakes that were set after its firm aske
     replaced = site.chief.send(Server.board.detail(id)).replaced
     site.chief.send(Server.crew.record(id, [], notes(), replaced))
     expect site.chief.send(Server.strikes.strike(1, "Those were never set")) fails e
-      and e.message == "The charge for entry 3 rests on this one, so strike that out first."
+      and e.message == rests(3)
   })
 }
 
