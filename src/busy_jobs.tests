@@ -9,7 +9,7 @@ import ../share/coverage { Coverage, Part }
 import ../share/money { Price, Usd }
 import ../share/orders { Order }
 import ../share/points { Point, Run }
-import ./board
+import ./board { Detail }
 import ./book
 import ./cast { Cast, all_repeats, march, notes }
 import ./charges
@@ -68,13 +68,41 @@ test "a busy job's last charge comes back the same if it's corrected as suggeste
     (bill, statement) = (seen_bill(chief, id).value, chief.send(Server.charges.statement(none)))
 
     chief.send(Server.strikes.strike(played.model.trips.size, "The note is wrong"))
-    detail = chief.send(Server.board.detail(id))
-    struck = detail.struck else panic("it has just been struck")
-    chief.send(
-      Server.crew.record(id, struck.skipped, notes(struck.revision, struck.set_on), detail.replaced)
-    )
+    record_as_suggested(chief, id)
     expect seen_bill(chief, id).value == bill
     expect chief.send(Server.charges.statement(none)) == statement
+  })
+}
+
+test "mending the note on any entry of a busy job changes no other request" (seed: u64) {
+  set_time_limit(5m)
+  play(() => {
+    var played = Job { site: Cast(), model: new_model() }
+    for move in draw_moves(seed) { expect played.is_done(move) == played.model.make(move) }
+    for at, trip in copy played.model.trips {
+      id = played.ids[trip.ticket else continue]
+      others = played.as_shown(but: id)
+      if not played.is_done(:strike(at)) { continue }
+      record_as_suggested(played.site.chief, id)
+      expect played.as_shown(but: id) == others
+    }
+  })
+}
+
+fn record_as_suggested(chief: TestClient, id: Str) {
+  detail = chief.send(Server.board.detail(id))
+  struck = detail.struck else panic("it has just been struck")
+  chief.send(
+    Server.crew.record(id, struck.skipped, notes(struck.revision, struck.set_on), detail.replaced)
+  )
+}
+
+// Each request's screen. The entry that replaced a repeat isn't shown, so that's left out.
+fn Job.as_shown(self, but: Str) -> List<Detail> {
+  @ids.filter(id => id != but).map(id => {
+    var detail = @site.chief.send(Server.board.detail(id))
+    for edit replacement in detail.replaced { replacement.entry = 0 }
+    detail
   })
 }
 
@@ -204,6 +232,7 @@ type Awkward =
   | replacement_is_skipped
   | replacement_is_charged
   | struck_repeat_is_set_later
+  | correction_brings_back_a_repeat
   | ruling_is_struck
   | waiver_is_kept
   | upheld_is_kept
@@ -256,6 +285,8 @@ fn is_met(case: Awkward, before: Ledger, move: Move, after: Ledger) -> Bool {
       and after != before
       and before.replaced(before.tickets[at]).any(it => after.tickets[at].charged.has(it))
     :struck_repeat_is_set_later => open.any(it => after.has_only_later_reason(it))
+    :correction_brings_back_a_repeat =>
+      move is :record(_, _, _, _, _) and open.any(it => after.cost(it) > before.cost(it))
     :ruling_is_struck => move is :strike(at)
       and after != before
       and before.trips[at].ticket is some(own)

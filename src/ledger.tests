@@ -26,12 +26,15 @@ pub data Ticket {
 pub type Stage = waiting | accepted | staked | declined | withdrawn
 pub type Ruling = charged | disputed | upheld | waived
 
-// An old trip was made before any ticket was sent, however late it was written down.
+// An old trip was made before any ticket was sent, however late it was written down. A trip counts
+// as written when the book had `place` trips. Each month has just one day.
 pub data Trip {
   kind: Text,
   revision: Int,
   points: List<Int>,
   ticket: Int?,
+  place: Int,
+  month: Int = 0,
   is_old: Bool = false,
   stands: Bool = true,
 }
@@ -86,6 +89,7 @@ pub fn Ledger.make(edit self, move: Move) -> Bool {
       revision,
       points: stakes.points(),
       ticket: none,
+      place: @trips.size,
       is_old,
     })
     :strike(at) => return @strike(at)
@@ -104,7 +108,7 @@ pub fn Ledger.make(edit self, move: Move) -> Bool {
 
 // The trips that had been made when `count` of them had been written down.
 fn made_by_then(trips: [Trip], count: Int) -> List<Trip> {
-  trips[..count] + trips[count..].filter(trip => trip.is_old)
+  trips.filter(trip => trip.place < count or trip.is_old)
 }
 
 fn Ledger.covers(self, revision: Int, kind: Str, point: Int) -> Bool {
@@ -189,7 +193,8 @@ fn Ledger.record(edit self, at: Int, skipped: [Int], revision: Int, month: Int) 
 
   @tickets[at] = Ticket { ..ticket, status: :staked, final, charged, month, standing }
   @tickets[at].recorded_under.push(@revision)
-  @trips.push(Trip { kind: ticket.stakes.kind, revision, points, ticket: at })
+  place = @trips.find_where(trip => trip.ticket == at and trip.month == month) else @trips.size
+  @trips.push(Trip { kind: ticket.stakes.kind, revision, points, ticket: at, place, month })
   true
 }
 
@@ -237,7 +242,7 @@ fn Ledger.strike(edit self, at: Int) -> Bool {
   for i, trip in next.trips {
     if not trip.stands { continue }
     Ticket { charged, trips_before, .. } = next.tickets[trip.ticket else continue]
-    earlier = made_by_then(next.trips[..i], trips_before)
+    earlier = made_by_then(next.trips.filter(it => it.place < i), trips_before)
     if not charged.all(point => @letter(earlier, trip.kind, point, trip.revision) == "R") {
       return false
     }
@@ -264,7 +269,8 @@ pub fn Ledger.lane(self, stakes: Stakes) -> Text {
 
 // The repeats that have been set again since an open ticket was sent or last changed.
 pub fn Ledger.replaced(self, ticket: Ticket) -> List<Int> {
-  (strip, since) = (@strip(ticket), @trips[ticket.trips_before..].filter(trip => not trip.is_old))
+  strip = @strip(ticket)
+  since = @trips.filter(trip => trip.place >= ticket.trips_before and not trip.is_old)
   ticket.stakes.points().filter(point => {
     strip[point - ticket.stakes.first] == 'R'
       and @letter(since, ticket.stakes.kind, point, ticket.revision) == "R"
