@@ -1,8 +1,7 @@
 # Notes
 
 ## Open questions
-- **Should a foreman's trouble spots count other firms' charges?** They don't, since a foreman never sees another firm's charges, and a row's count, day and amount would each give those away. So a foreman's list is worked out from their own firm's charges alone, along the whole road, and says so. It won't warn them of stakes that were replaced for others. Sharing even the points would need that rule to be changed.
-- **If the road has been shortened, should stakes that are now off it still be trouble spots?** They're taken to be, since the list covers the whole job and their charges still stand.
+- **Does a correction that an earlier release saved also count as written when it was first recorded?** It's taken to, since otherwise mending its note once more would change other requests. No saved charge changes. But an open request that such a correction had made free gets back its quoted repeats at the upgrade, and one that was recorded for less gets them back if it's corrected.
 
 ## Rules that always hold
 
@@ -56,10 +55,13 @@ A correction strikes out a request's entry, which reopens the request, and then 
 - Revisions that were issued after a request was first recorded don't free its repeats by themselves. A correction keeps each repeat whose drawings, in the revision that it names, are those that it was quoted under. The rest become design changes, and so do those that a revision freed before the first recording.
 - While it's reopened, its strip and cost show those repeats, but it adds nothing to the totals.
 - Its new charge takes the standing that its last charge had, even if a recording in between had no charge. The one exception is an upheld charge that gains a point, even in place of another. That becomes an ordinary charge, which the firm may dispute afresh.
+- A correction counts as written when its request was first recorded for that same day. So it's earlier than each request that was sent after that, it keeps its place as a repeat's reason, and a charge can rest on it. Any other entry counts from when it's written.
+- Correcting only the note on a request's entry changes no other request's strip or cost.
 - If nothing else has changed, a correction that's recorded as suggested has the same points, amount and month as the charge that it replaces.
 
 ### Trouble spots
 - A stake has been replaced once for each charge that includes it, under any revision, even a disputed or waived one. A charge whose entry is struck out no longer counts. For a foreman, only their own firm's charges count.
+- Stakes that are off the road, since it was shortened, are still listed.
 - A trouble spot is a longest unbroken run of one kind whose stakes have all been replaced the same number of times, and at least twice.
 - Its figures agree with the charges behind it. They're that number, the latest day on which any of its stakes was replaced, and what's owed for those stakes alone, at each charge's own price.
 
@@ -77,8 +79,9 @@ A correction strikes out a request's entry, which reopens the request, and then 
 - A revision that's issued before a request is first recorded frees the repeats that it covers, which become design changes. If the crew works from an older revision, that frees the repeats whose drawings differ.
 - A revision's form shows how many of the map's current stakes would go out of date, and how many repeats on open requests it would free, at their quoted prices. A stake that two requests ask for counts for each, and a reopened request's don't count. If the road has been shortened, the count of stakes leaves out those now off it, though their repeats on open requests still count. The form can't be sent until those figures have come, but isn't refused if they've just changed.
 - A repeat's reason names the first entry in the field book that set it from those drawings, by that entry's day and the revision that it names. On the request form, a design change's reason also names the stake's current revision.
-- Stakes that are set after a request was sent or last changed don't alter its strip. An entry that's written later only counts if its day had by then ended everywhere.
-- Striking an entry frees the open requests that rested on it. If it's written again for such an earlier day, their repeats come back, up to what was quoted.
+- Stakes that are set after a request was sent or last changed don't alter its strip. An entry that counts as written later only alters it if its day had by then ended everywhere.
+- Striking an entry frees the open requests that rested on it. If it's corrected for the same day, or written again for such an earlier day, their repeats come back, up to what was quoted.
+- A request that's recorded while its reason is struck stays free. So the refusal to strike an entry that a charge rests on says to strike the charge's entry first, and to record that again last.
 - An open request warns of its stakes that have been set since it was sent. Only the crew and the manager are told of those that were set again.
 - A repeat has been replaced if an entry that stands set it from the drawings that the request was quoted under. A confirmation lapses if it's replaced once more, and a correction has to confirm it again.
 - Recording closes a request. Skipped points are neither charged nor counted as set, and have to be asked for again.

@@ -158,11 +158,12 @@ fn is_sorted_alike(
   spec number = before.book.size() + 1
   proved require identical(after.revisions, before.revisions)
     and after.book.differs_only_at(before.book, number)
-  proved require not before.book.has(number) and after.book.row(number)?.struck is not none
+  proved require is_numbered(before) and after.book.row(number)?.struck is not none
   claim every used: Int {
     is_repeat(after, request, under, used, point) == is_repeat(before, request, under, used, point)
   }
 
+  proof state.places_are_kept(before.book, after.book, number)
   _ = class_before(before, request, under, point)
   _ = class_before(after, request, under, point)
   prove identical(after.changes(request.order.kind_id), before.changes(request.order.kind_id))
@@ -207,7 +208,7 @@ fn class_before(db: State, request: Request, under: Int, point: Point) -> Class 
 spec fn is_reason(db: State, request: Request, under: Int, point: Point, number: Int) -> Bool {
   db.book.row(number) is some(entry)
     and entry.struck is none
-    and not state.came_after(number, entry, request.cutoff)
+    and not state.came_after(db.book, number, entry, request.cutoff)
     and entry.staking.did_set(request.order.kind_id, point)
     and are_same(db.changes(request.order.kind_id), point, entry.staking.revision, under)
 }

@@ -111,12 +111,6 @@ fn assess(db: State, id: Str, request: Request, staking: Staking) -> (Strip, Cha
       and sorting.classify(history, changes, kind_id, point, db.revision_for(request)) == :repeat
   }
 
-  proof if request.status is :accepted
-      and kind_id == request.order.kind_id
-      and db.strip_of(request) returns today {
-    prove every point in points { today.class_at(point) == :repeat }
-  }
-
   standing = corrections.standing_for(db, id, request, points)
   (strip, Charge { points, price: request.quote.price, standing })
 }
@@ -177,6 +171,9 @@ pub fn record_needs_confirming(
     prove replacements.are_settled(before, request, skipped, confirmed)
     prove every point in charge.points { not skipped.has(point) }
     prove were_repeats(before, request, charge.points)
+    if before.strip_of(request) returns today {
+      prove every point in charge.points { today.class_at(point) == :repeat }
+    }
   }
 
   proof_only(charges_as_confirmed(before, db, id, confirmed))
@@ -203,5 +200,6 @@ spec fn charges_as_confirmed(
 spec fn were_repeats(db: State, request: Request, points: [Point]) -> Bool {
   opaque
 
-  every point in points { db.strip_of(request).class_at(point) == :repeat }
+  history = db.history_before(request.order.kind_id, request.cutoff)
+  every point in points { db.class_today(request, history, point) == :repeat }
 }

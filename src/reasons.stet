@@ -21,7 +21,10 @@ pub fn explain(
   cutoff: Cutoff?,
   names_current: Bool = false,
 ) -> List<Reason> {
-  entries = db.entries_before(kind_id, cutoff).map(((_, entry)) => entry)
+  entries = db.entries_before(kind_id, cutoff)
+    .map(((number, entry)) => (entry.place(db.book, number), entry))
+    .sorted_by(((place, _)) => place)
+    .map(((_, entry)) => entry)
   changes = db.changes(kind_id)
   var reasons = List<Reason>()
   for i, class in strip.classes {

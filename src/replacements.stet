@@ -13,11 +13,11 @@ pub data Replacement { point: Point, entry: Int }
 
 // An open request's, in the order of their points.
 pub fn since_asked(db: State, request: Request) -> List<Replacement> {
-  claim lists_replaced(result, db, request)
+  claim db.strip_of(request) returns _ and lists_replaced(result, db, request)
 
   kind_id = request.order.kind_id
-  since =
-    db.entries(kind_id).filter(((number, entry)) => not entry.is_before(number, request.cutoff))
+  since = db.entries(kind_id)
+    .filter(((number, entry)) => not entry.is_before(db.book, number, request.cutoff))
   changes = db.changes(kind_id)
   sorting.repeats_set(db.strip_of(request), []).filter_map(point => {
     quoted = drawings.at(changes, point, request.quote.revision)
@@ -31,7 +31,9 @@ pub fn since_asked(db: State, request: Request) -> List<Replacement> {
 
 // `confirmed` are those that the chief says were really set a separate time.
 pub fn check_are_settled(db: State, request: Request, skipped: [Point], confirmed: [Replacement]) {
-  claim if succeeds { are_settled(db, request, skipped, confirmed) }
+  claim if succeeds {
+    db.strip_of(request) returns _ and are_settled(db, request, skipped, confirmed)
+  }
 
   unsettled =
     since_asked(db, request).filter(it => not skipped.has(it.point) and not confirmed.has(it))
@@ -50,7 +52,7 @@ pub spec fn is_replaced(db: State, request: Request, point: Int) -> Bool {
   any number: Int {
     db.book.row(number) is some(entry)
       and entry.struck is none
-      and state.came_after(number, entry, request.cutoff)
+      and state.came_after(db.book, number, entry, request.cutoff)
       and drawings.are_same(
         db.changes(request.order.kind_id),
         point,

@@ -1,9 +1,9 @@
 import tasks
 import test_tabs { css }
-import server/scenarios
+import server/scenarios { wait }
 import ./board
 import ./book
-import ./cast { Cast, notes }
+import ./cast { Cast, march, notes }
 import ./crew { result_of }
 import ./main { play }
 import ./people { invited }
@@ -110,10 +110,26 @@ test "a strike can leave a firm with two open requests for one stake, and it pay
     site.preset(100, 100)
     (first, second) = (site.stake(site.rita, 100, 100), site.accept(site.rita, 100, 100))
     site.chief.send(Server.strikes.strike(2, "We never got there"))
-    site.chief.send(Server.crew.record(first, [], notes()))
+
+    // For the same day, it would count as the first trip, which came before the second request.
+    wait(24h)
+    site.chief.send(Server.crew.record(first, [], notes(1, march(2))))
     expect site.chief.send(Server.board.detail(second)).set_meanwhile == 1
-    expect site.chief.send(Server.crew.record(second, [], notes())) fails e
+    expect site.chief.send(Server.crew.record(second, [], notes(1, march(2)))) fails e
       and e.message == refusal("100")
+  })
+}
+
+test "mending a replacement's note doesn't make it replace a stake that was asked for after it" {
+  play(() => {
+    site = Cast()
+    site.preset(100, 100)
+    (first, second) = (site.stake(site.rita, 100, 100), site.accept(site.rita, 100, 100))
+    site.chief.send(Server.strikes.strike(2, "A slip in the note"))
+    site.chief.send(Server.crew.record(first, [], notes()))
+    expect site.chief.send(Server.board.detail(second)).set_meanwhile == 0
+    site.chief.send(Server.crew.record(second, [], notes()))
+    expect result_of(site, first) == "R 20.00" and result_of(site, second) == "R 20.00"
   })
 }
 

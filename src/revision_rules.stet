@@ -310,7 +310,7 @@ spec fn was_set_unchanged(db: State, request: Request, point: Point, recorded_un
   any number: Int {
     db.book.row(number) is some(entry)
       and entry.struck is none
-      and not state.came_after(number, entry, request.cutoff)
+      and not state.came_after(db.book, number, entry, request.cutoff)
       and entry.staking.did_set(request.order.kind_id, point)
       and every between: Int {
         if entry.staking.revision < between <= recorded_under {

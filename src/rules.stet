@@ -298,21 +298,21 @@ pub fn standings_carry_over(before: State, after: State) -> Bool {
 // This doesn't call strikes.stet, so that a slip there can't change the rule too.
 pub fn charges_keep_basis(before: State, after: State) -> Bool {
   after.book.all_changes(before.book, (number, old_entry, _) => {
-    struck = old_entry?.staking else return true
-    later_charges_have_basis(after, number, struck)
+    struck = old_entry else return true
+    later_charges_have_basis(after, struck.place(before.book, number), struck.staking)
   })
 }
 
-fn later_charges_have_basis(db: State, number: Int, struck: Staking) -> Bool {
-  claim result == later_charges_stand(db, number, struck)
+fn later_charges_have_basis(db: State, place: Int, struck: Staking) -> Bool {
+  claim result == later_charges_stand(db, place, struck)
 
   (standing, changes) = (db.entries(struck.kind_id), db.changes(struck.kind_id))
   for done, (later, entry) in standing {
     invariant every (other, _) in standing[..done] {
-      other < number or charge_stands(db, other, struck)
+      other < place or charge_stands(db, other, struck)
     }
 
-    if later < number { continue }
+    if later < place { continue }
     charge = db.charges.get(entry.request_id else continue) else continue
     again = entry.staking
     (points, spans) = (opened(charge).points, drawings.along(changes, again.run, again.revision))
@@ -326,10 +326,9 @@ fn later_charges_have_basis(db: State, number: Int, struck: Staking) -> Bool {
       if not (struck.run.has(point) and again.run.has(point)) { continue }
       same = spans[point - again.run.first]
       was_set = standing.any(((earlier, basis)) => {
-        earlier < later
-          and basis.is_before(earlier, entry.cutoff)
-          and same.has(basis.staking.revision)
+        same.has(basis.staking.revision)
           and basis.staking.did_set(again.kind_id, point)
+          and basis.precedes(db.book, earlier, later, entry)
       })
 
       prove was_set == has_basis(db, later, entry, point)
@@ -340,12 +339,12 @@ fn later_charges_have_basis(db: State, number: Int, struck: Staking) -> Bool {
   true
 }
 
-// Wherever an entry after `number` is charged for one of `struck`'s stakes, an earlier entry that
+// Wherever an entry after `place` is charged for one of `struck`'s stakes, an earlier entry that
 // stands had set that stake from the same drawings by the time that it was asked for.
-pub spec fn later_charges_stand(db: State, number: Int, struck: Staking) -> Bool {
+pub spec fn later_charges_stand(db: State, place: Int, struck: Staking) -> Bool {
   opaque
 
-  every later: Int { later < number or charge_stands(db, later, struck) }
+  every later: Int { later < place or charge_stands(db, later, struck) }
 }
 
 spec fn charge_stands(db: State, later: Int, struck: Staking) -> Bool {
@@ -360,7 +359,7 @@ spec fn charge_stands(db: State, later: Int, struck: Staking) -> Bool {
 }
 
 spec fn has_basis(db: State, later: Int, again: Entry, point: Int) -> Bool {
-  any earlier: Int { earlier < later and db.is_basis(earlier, again, point) }
+  any earlier: Int { db.is_basis(earlier, later, again, point) }
 }
 
 // ## How the tables agree

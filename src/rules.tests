@@ -410,6 +410,23 @@ test "only an earlier entry for the same stake and drawings can take a struck on
   expect striking_beside(Staking { ..same, skipped: [2] }) == keeps_basis
 }
 
+test "a correction with no cutoff doesn't rest on stakes that were set after its first recording" {
+  var before = job_with(:accepted)
+  first_day = each(1, 2)
+  strike_out(edit before, before.add_entry(Entry {
+    ..entry(),
+    request_id: "r",
+    set_on: march(first_day),
+  }))
+
+  _ = before.add_entry(entry())
+  record(edit before)
+  put_charge(edit before)
+  _ = before.book.update(4, own => { own.cutoff = none })
+  broken = broken_by(:crew_chief, before, db => strike_out(edit db, 1))
+  expect if first_day == 1 { broken == keeps_basis } else { broken is none }
+}
+
 test "a staked request's strip can't hide a repeat, or invent a design change" {
   rule = "a staked request is sorted again by the field book"
   accepted = job_with(:accepted)

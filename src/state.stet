@@ -52,19 +52,108 @@ pub data Entry {
   cutoff: Cutoff? = none,
 }
 
-// Whether these stakes had been set by the cutoff. An entry that was written later, as a correction
-// is, goes by its day. A request from before cutoffs were saved has none.
-pub fn Entry.is_before(self, number: Int, cutoff: Cutoff?) -> Bool {
-  limit = cutoff else return true
-  number <= limit.last_entry or @set_on < limit.day
-}
-
-pub data BookIndexes { kind: store.Index<Text> }
+// `recording` is by the request's id and the day, and has the struck entries too.
+pub data BookIndexes { kind: store.Index<Text>, recording: store.Index<(Text, time.Date)> }
 
 pub BookIndexes is store.Indexes<Int, Entry> {
   fn add_keys(edit self, _number: Int, entry: Entry) {
     if entry.struck is none { @kind.add(entry.staking.kind_id) }
+    if entry.request_id is some(id) { @recording.add((copy id, entry.set_on)) }
   }
+}
+
+pub type Book = store.Table<Int, Entry, store.InMemory, BookIndexes>
+
+// The number that an entry counts as written under. For a correction, that's the first that its
+// request had for the same day.
+pub fn Entry.place(self, book: Book, number: Int) -> Int {
+  claim result == place_of(book, number, self)
+
+  id = @request_id else return number
+  first = book.all_with_key(it => it.recording, (copy id, @set_on)).keys().min()
+  min(number, first else number)
+}
+
+// Whether these stakes had been set by the cutoff. An entry that counts as written later goes by
+// its day. A request from before cutoffs were saved has none.
+pub fn Entry.is_before(self, book: Book, number: Int, cutoff: Cutoff?) -> Bool {
+  claim result != came_after(book, number, self, cutoff)
+
+  limit = cutoff else return true
+  number <= limit.last_entry or @set_on < limit.day or @place(book, number) <= limit.last_entry
+}
+
+// Whether the charge for `again`, which is entry `later`, can rest on this entry. Without a cutoff,
+// a correction goes by its own place too, or it and a later charge could each rest on the other.
+pub fn Entry.precedes(self, book: Book, number: Int, later: Int, again: Entry) -> Bool {
+  claim result == came_first(book, number, self, later, again)
+
+  limit = if again.cutoff is none { again.place(book, later) } else { later }
+  number != later
+    and @is_before(book, number, again.cutoff)
+    and (number < limit or @place(book, number) < limit)
+}
+
+// These are apart from the three above, so that a slip there would break the claims.
+pub spec fn place_of(book: Book, number: Int, entry: Entry) -> Int {
+  opaque
+
+  claim result == number or (result < number and is_same_recording(book.row(result), entry))
+  claim every first: Int {
+    if is_same_recording(book.row(first), entry) { result <= first }
+  }
+
+  same =
+    book.entries().filter(((first, other)) => first < number and is_same_recording(other, entry))
+  same.first()?.0 else number
+}
+
+spec fn is_same_recording(other: Entry?, entry: Entry) -> Bool {
+  entry.request_id is some(id)
+    and other is some(it)
+    and it.request_id == id
+    and it.set_on == entry.set_on
+}
+
+// A strike moves no entry, and nor does writing one after it.
+pub proof fn places_are_kept(before: Book, after: Book, changed: Int) {
+  require after.differs_only_at(before, changed)
+  require after.row(changed) is some(now)
+    and if before.row(changed) is some(was) {
+      (now.request_id, now.set_on) == (was.request_id, was.set_on)
+    }
+
+  claim every number: Int {
+    if before.row(number) is some(entry) and (before.has(changed) or number < changed) {
+      place_of(after, number, entry) == place_of(before, number, entry)
+    }
+  }
+
+  prove every number: Int {
+    if before.row(number) is some(entry) and (before.has(changed) or number < changed) {
+      place_of(after, number, entry) == place_of(before, number, entry)
+    }
+  } by {
+    if before.row(number) is some(entry) {
+      spec was = place_of(before, number, entry)
+      spec now = place_of(after, number, entry)
+      prove was == number or is_same_recording(after.row(was), entry)
+      prove now == number or is_same_recording(before.row(now), entry)
+    }
+  }
+}
+
+pub spec fn came_after(book: Book, number: Int, entry: Entry, cutoff: Cutoff?) -> Bool {
+  cutoff is some(limit)
+    and place_of(book, number, entry) > limit.last_entry
+    and not (entry.set_on < limit.day)
+}
+
+spec fn came_first(book: Book, number: Int, entry: Entry, later: Int, again: Entry) -> Bool {
+  number != later
+    and not came_after(book, number, entry, again.cutoff)
+    and place_of(book, number, entry)
+      < if again.cutoff is none { place_of(book, later, again) } else { later }
 }
 
 pub data Event { step: Step, user_id: Text, at: Moment, note: Text }
@@ -147,11 +236,11 @@ pub type State {
   pub road: Road? = none,
   // By user id. Show these to others, and not email addresses.
   pub names: store.Table<Text, UserName> = store.Table(),
-  pub firms: store.Table<Text, Name> = store.Table(),  // by id
-  pub employers: store.Table<Text, Text> = store.Table(),  // each foreman's firm, by user id
-  pub kinds: store.Table<Text, Kind> = store.Table(),  // by id
+  pub firms: store.Table<Text, Name> = store.Table(),         // by id
+  pub employers: store.Table<Text, Text> = store.Table(),     // each foreman's firm, by user id
+  pub kinds: store.Table<Text, Kind> = store.Table(),         // by id
   pub revisions: store.Table<Int, Revision> = store.Table(),  // by number, from 1
-  pub book: store.Table<Int, Entry, store.InMemory, BookIndexes> = store.Table(),  // likewise
+  pub book: Book = store.Table(),                             // likewise
 
   // By the request's id. A row's owner is its firm, and only access.stet can show what's in it.
   pub requests: store.Table<Text, Private<Request>, store.InMemory, RequestIndexes> = store.Table(),
@@ -298,7 +387,7 @@ pub fn State.cutoff(self, now: Moment) -> Cutoff {
 
 // Those of `entries` whose stakes had been set by the cutoff.
 pub fn State.entries_before(self, kind_id: Str, cutoff: Cutoff?) -> List<(Int, Entry)> {
-  @entries(kind_id).filter(((number, entry)) => entry.is_before(number, cutoff))
+  @entries(kind_id).filter(((number, entry)) => entry.is_before(@book, number, cutoff))
 }
 
 pub fn State.history_before(self, kind_id: Str, cutoff: Cutoff?) -> List<Staking> {
@@ -310,21 +399,17 @@ pub fn State.history_before(self, kind_id: Str, cutoff: Cutoff?) -> List<Staking
 spec fn State.is_history_before(self, history: [Staking], kind_id: Str, cutoff: Cutoff?) -> Bool {
   opaque
 
-  earlier = @entries(kind_id).filter(((number, entry)) => not came_after(number, entry, cutoff))
+  earlier =
+    @entries(kind_id).filter(((number, entry)) => not came_after(@book, number, entry, cutoff))
   history == earlier.map(((_, entry)) => entry.staking)
 }
 
-// This is apart from `is_before`, so that a slip there would break the claims.
-pub spec fn came_after(number: Int, entry: Entry, cutoff: Cutoff?) -> Bool {
-  cutoff is some(limit) and number > limit.last_entry and not (entry.set_on < limit.day)
-}
-
-// Whether entry `number` stands, and set the same stake as `again`, from the same drawings, before
-// that was asked for.
-pub spec fn State.is_basis(self, number: Int, again: Entry, point: Int) -> Bool {
+// Whether entry `number` stands, and set the same stake as `again`, which is entry `later`, from
+// the same drawings, before that was asked for.
+pub spec fn State.is_basis(self, number: Int, later: Int, again: Entry, point: Int) -> Bool {
   @book.row(number) is some(entry)
     and entry.struck is none
-    and not came_after(number, entry, again.cutoff)
+    and came_first(@book, number, entry, later, again)
     and drawings.are_same(
       @changes(again.staking.kind_id),
       point,
@@ -361,7 +446,8 @@ pub fn State.quote(self, kind_id: Str, run: Run) -> Quote? {
 pub fn State.strip_of(self, request: Request) -> Strip {
   claim if request.status is :waiting | :accepted {
     result.run == request.order.run and every point in result.run.first..=result.run.last {
-      result.class_at(point) == @class_today(request, point)
+      result.class_at(point)
+        == @class_today(request, @history_before(request.order.kind_id, request.cutoff), point)
     }
   } else {
     result == (request.work?.strip else request.quote.strip)
@@ -369,18 +455,40 @@ pub fn State.strip_of(self, request: Request) -> Strip {
 
   Order { kind_id, run, .. } = request.order
   records = @records(kind_id)
-  proof {
-    (near, all) =
-      (records.history_near(run, request.cutoff), @history_before(kind_id, request.cutoff))
+  strip = @strip_from(records, request)
+  proof if records.history_near(@book, run, request.cutoff) returns near
+      and @history_before(kind_id, request.cutoff) returns all {
     prove every staking in near { all.has(staking) }
     prove every staking in all { staking.run.shared_with(run) is none or near.has(staking) }
     prove every point in run.first..=run.last {
       sorting.classify(near, records.changes, kind_id, point, @revision_for(request))
         == sorting.classify(all, records.changes, kind_id, point, @revision_for(request))
     }
+
+    if request.status is :waiting | :accepted {
+      prove strip == sorting.sort_again(
+        request.quote,
+        near,
+        records.changes,
+        kind_id,
+        @revision_for(request),
+        @revision_for(request),
+      )
+      prove every point in run.first..=run.last {
+        (strip.class_at(point) == :repeat) == (@class_today(request, all, point) == :repeat)
+      }
+
+      prove every point in run.first..=run.last {
+        (strip.class_at(point) == :new) == (@class_today(request, all, point) == :new)
+      }
+
+      prove every point in run.first..=run.last {
+        strip.class_at(point) == @class_today(request, all, point)
+      }
+    }
   }
 
-  @strip_from(records, request)
+  strip
 }
 
 // All that one kind of stake is sorted by. A query that sorts many requests reads this just once.
@@ -398,35 +506,34 @@ pub fn State.records_by_kind(self) -> Map<Text, Records> {
 pub fn State.strip_from(self, records: Records, request: Request) -> Strip {
   if not request.status.is_open { return request.work?.strip else request.quote.strip }
   (order, revision) = (request.order, @revision_for(request))
-  history = records.history_near(order.run, request.cutoff)
+  history = records.history_near(@book, order.run, request.cutoff)
   sorting.sort_again(request.quote, history, records.changes, order.kind_id, revision, revision)
 }
 
 // The trips that had been made by the cutoff, and that reach into this run.
-fn Records.history_near(self, run: Run, cutoff: Cutoff?) -> List<Staking> {
+fn Records.history_near(self, book: Book, run: Run, cutoff: Cutoff?) -> List<Staking> {
   claim every staking in result {
     any (number, entry) in @entries {
-      entry.staking == staking and not came_after(number, entry, cutoff)
+      entry.staking == staking and not came_after(book, number, entry, cutoff)
     }
   }
 
   claim every (number, entry) in @entries {
-    came_after(number, entry, cutoff)
+    came_after(book, number, entry, cutoff)
       or entry.staking.run.shared_with(run) is none
       or result.has(entry.staking)
   }
 
   @entries.filter_map(((number, entry)) => {
     is_near = entry.staking.run.shared_with(run) is not none
-    if is_near and entry.is_before(number, cutoff) { copy entry.staking } else { none }
+    if is_near and entry.is_before(book, number, cutoff) { copy entry.staking } else { none }
   })
 }
 
 // A point stays a repeat only while the drawings and its reason stand. One that was new stays new
-// if an earlier trip from the current drawings is written down late.
-spec fn State.class_today(self, request: Request, point: Int) -> Class {
+// if an earlier trip from the current drawings is written down late. `history` is up to the cutoff.
+pub spec fn State.class_today(self, request: Request, history: [Staking], point: Int) -> Class {
   (kind_id, quoted) = (request.order.kind_id, request.quote.strip.class_at(point))
-  history = @history_before(kind_id, request.cutoff)
   today = sorting.classify(history, @changes(kind_id), kind_id, point, @revision_for(request))
   if today != :repeat { return today }
   if quoted == :new { return :new }

@@ -11,7 +11,7 @@ import ./state { Charge, Entry, Event, PastCharge, State }
 // If the entry was for a request, that has no charge until it's recorded again.
 export mutation strike(user: User, edit db: State, edit tx: Tx, number: Int, why: Explanation) {
   claim if succeeds and (old db).book.row(number) is some(struck) {
-    rules.later_charges_stand(db, number, struck.staking)
+    rules.later_charges_stand(db, state.place_of((old db).book, number, struck), struck.staking)
   }
 
   viewer = access.permit(db, user, :stake)
@@ -21,13 +21,15 @@ export mutation strike(user: User, edit db: State, edit tx: Tx, number: Int, why
   }
 
   check_no_charge_rests_on(db, viewer, number, entry)
+  spec before = db.book
   if entry.request_id is some(id) { reopen(edit db, viewer, id, number, Event(:struck, tx, why)) }
   db.book.put(number, Entry { ..entry, struck: Event(:struck, tx, why) })
+  proof state.places_are_kept(before, db.book, number)
 }
 
 fn check_no_charge_rests_on(db: State, viewer: Viewer, number: Int, entry: Entry) {
   claim succeeds == every later: Int {
-    if later > number and request_over(db, later, entry) is some(id) {
+    if is_later(db, later, number, entry) and request_over(db, later, entry) is some(id) {
       stands_without(db, viewer.charge(db, id), later, number)
     }
   }
@@ -41,7 +43,7 @@ fn check_no_charge_rests_on(db: State, viewer: Viewer, number: Int, entry: Entry
     if viewer.charge(db, request_id) is some(charge)
         and rests_on(db, later, charge.points, number) {
       fail calls.invalid(
-        "The charge for entry {later} rests on this one, so strike that out first."
+        "The charge for entry {later} rests on this one, so strike that out first, and record it again last."
       )
     }
   }
@@ -63,17 +65,28 @@ fn reopen(edit db: State, viewer: Viewer, id: Str, number: Int, event: Event) {
   db.charges.remove(id)
 }
 
-// The later entries that set some of the same stakes for a request, with that request's id.
+// The entries after this one's place that set some of the same stakes for a request, with its id.
 fn later_requests(db: State, number: Int, entry: Entry) -> List<(Int, Text)> {
-  claim every (later, id) in result { later > number and request_over(db, later, entry) == id }
-  claim every later: Int {
-    if later > number and request_over(db, later, entry) is some(id) { result.has((later, id)) }
+  claim every (later, id) in result {
+    is_later(db, later, number, entry) and request_over(db, later, entry) == id
   }
 
+  claim every later: Int {
+    if is_later(db, later, number, entry) and request_over(db, later, entry) is some(id) {
+      result.has((later, id))
+    }
+  }
+
+  place = entry.place(db.book, number)
   db.entries(entry.staking.kind_id).filter_map(((later, other)) => {
-    if later <= number or other.staking.run.shared_with(entry.staking.run) is none { return none }
+    if later < place or later == number { return none }
+    if other.staking.run.shared_with(entry.staking.run) is none { return none }
     (later, copy try other.request_id)
   })
+}
+
+spec fn is_later(db: State, later: Int, number: Int, entry: Entry) -> Bool {
+  later != number and later >= state.place_of(db.book, number, entry)
 }
 
 // The request that entry `number` is for, if it stands and has some of the same stakes as `other`.
@@ -93,19 +106,21 @@ fn rests_on(db: State, later: Int, charged: [Point], number: Int) -> Bool {
   again = db.book.get(later) else return false
   staking = again.staking
   others = db.entries(staking.kind_id).filter(((other, entry)) => {
-    other < later and other != number and entry.is_before(other, again.cutoff)
+    other != number
+      and entry.staking.run.shared_with(staking.run) is not none
+      and entry.precedes(db.book, other, later, again)
   })
 
   (history, changes) = (others.map(((_, entry)) => entry.staking), db.changes(staking.kind_id))
   prove every point in charged {
     if sorting.classify(history, changes, staking.kind_id, point, staking.revision) == :repeat {
-      any found in others { db.is_basis(found.0, again, point) }
+      any found in others { db.is_basis(found.0, later, again, point) }
     }
   }
 
   prove every point in charged {
     every other: Int {
-      if other < later and other != number and db.is_basis(other, again, point) {
+      if other != number and staking.run.has(point) and db.is_basis(other, later, again, point) {
         sorting.classify(history, changes, staking.kind_id, point, staking.revision) == :repeat
       }
     }
@@ -123,7 +138,7 @@ spec fn stands_without(db: State, charge: Charge?, later: Int, number: Int) -> B
 }
 
 spec fn has_other_basis(db: State, later: Int, point: Int, number: Int) -> Bool {
-  db.book.row(later) is some(again) and again.staking.run.has(point) and any other: Int {
-    other < later and other != number and db.is_basis(other, again, point)
-  }
+  db.book.row(later) is some(again)
+    and again.staking.run.has(point)
+    and any other: Int { other != number and db.is_basis(other, later, again, point) }
 }
