@@ -1,5 +1,5 @@
-// Proves that a correction which is recorded as suggested gives the same charge again. Nothing
-// calls this code.
+// Proves that a correction which is recorded as suggested gives the same charge again, and changes
+// no other request. Nothing calls this code.
 import time
 import server/backend { Tx, User }
 import ../share/classes { Class }
@@ -11,7 +11,7 @@ import ./crew
 import ./drawings { are_same }
 import ./replacements { Replacement }
 import ./sorting
-import ./state { Entry, Request, State }
+import ./state { Book, Entry, Request, State }
 import ./strikes
 
 // The chief records a request, strikes that out, and records it again from the struck entry.
@@ -97,6 +97,9 @@ fn record(
       and (entry.request_id, entry.set_on, entry.staking.revision)
         == (some(id), notes.set_on, notes.revision)
       and entry.staking.skipped.has(point) == skipped.has(point)
+      and entry.struck is none
+      and is_for(entry, (old db).saved_request(id))
+      and changes_only(old db, db, id)
   }
 
   claim if succeeds {
@@ -134,6 +137,8 @@ fn strike(user: User, edit db: State, edit tx: Tx, id: Text, number: Int, why: E
   claim if succeeds and (old db).book.row(number) is some(entry) and entry.request_id == id {
     identical(db.revisions, (old db).revisions)
       and db.book.differs_only_at((old db).book, number)
+      and db.book.size() == (old db).book.size()
+      and changes_only(old db, db, id)
       and db.book.row(number) is some(struck)
       and struck.struck is not none
       and Entry { ..struck, struck: none } == entry
@@ -185,6 +190,7 @@ fn class_before(db: State, request: Request, under: Int, point: Point) -> Class 
     under,
   )
   claim (result == :repeat) == any number: Int { is_reason(db, request, under, point, number) }
+  claim (result != :new) == any number: Int { was_set(db, request, point, number) }
 
   kind_id = request.order.kind_id
   (entries, changes) = (db.entries_before(kind_id, request.cutoff), db.changes(kind_id))
@@ -196,8 +202,9 @@ fn class_before(db: State, request: Request, under: Int, point: Point) -> Class 
       and are_same(changes, point, entry.staking.revision, under)
   }
 
+  prove (class != :new) == any (_, entry) in entries { entry.staking.did_set(kind_id, point) }
   prove every number: Int {
-    if is_reason(db, request, under, point, number) {
+    if was_set(db, request, point, number) {
       any found in entries { found.0 == number }
     }
   }
@@ -205,12 +212,22 @@ fn class_before(db: State, request: Request, under: Int, point: Point) -> Class 
   class
 }
 
-spec fn is_reason(db: State, request: Request, under: Int, point: Point, number: Int) -> Bool {
+spec fn was_set(db: State, request: Request, point: Point, number: Int) -> Bool {
   db.book.row(number) is some(entry)
     and entry.struck is none
     and not state.came_after(db.book, number, entry, request.cutoff)
     and entry.staking.did_set(request.order.kind_id, point)
+}
+
+spec fn is_reason(db: State, request: Request, under: Int, point: Point, number: Int) -> Bool {
+  was_set(db, request, point, number)
+    and db.book.row(number) is some(entry)
     and are_same(db.changes(request.order.kind_id), point, entry.staking.revision, under)
+}
+
+spec fn changes_only(before: State, after: State, id: Text) -> Bool {
+  after.requests.differs_only_at(before.requests, id)
+    and after.charges.differs_only_at(before.charges, id)
 }
 
 spec fn asks_the_same(was: Request, now: Request) -> Bool {
@@ -225,4 +242,156 @@ spec fn is_repeat(db: State, request: Request, under: Int, used: Int, point: Poi
     and are_same(changes, point, request.quote.revision, under)
     and are_same(changes, point, used, under)
     and sorting.classify(history, changes, kind_id, point, under) == :repeat
+}
+
+// ## Mending a note changes no other request
+
+// The chief strikes out a request's entry, however long after it was written, and records that
+// again with a new note. `other` is any other request, open or closed.
+pub fn mending_spares_others(
+  user: User,
+  edit db: State,
+  edit tx: Tx,
+  id: Text,
+  number: Int,
+  entry: Entry,
+  why: Explanation,
+  note: Note,
+  confirmed: List<Replacement>,
+  other_id: Text,
+  other: Request,
+  point: Point,
+) -> ProofOnly<Bool> {
+  proved require is_numbered(db) and identical(db.book.row(number), some(entry))
+  proved require entry.request_id == id and is_for(entry, db.saved_request(id))
+  proved require other_id != id and identical(db.saved_request(other_id), some(other))
+  claim result
+
+  before = copy db
+  strike(user, edit db, edit tx, id, number, why) catch _ { return proof_only(true) }
+  struck = copy db
+  notes = FieldNotes { revision: entry.staking.revision, set_on: entry.set_on, note }
+  record(user, edit db, edit tx, id, entry.staking.skipped, notes, confirmed, point) catch _ {
+    return proof_only(true)
+  }
+
+  proof correction_takes_place(before.book, struck.book, db.book, number)
+  _ = is_mended_alike(before, db, number, other, before.revision_for(other), point)
+  (was, now) = (before.strip_of(other), db.strip_of(other))
+  proof_only(
+    identical(db.saved_request(other_id), some(other))
+      and identical(db.saved_charge(other_id), before.saved_charge(other_id))
+      and now.class_at(point) == was.class_at(point)
+  )
+}
+
+// State.invariants has this of each entry that stands.
+spec fn is_for(entry: Entry, request: Request?) -> Bool {
+  request is some(it)
+    and (entry.staking.kind_id, entry.staking.run) == (it.order.kind_id, it.order.run)
+}
+
+// Entry `number` is struck out, and then another is written for the same request and day.
+proof fn correction_takes_place(before: Book, struck: Book, after: Book, number: Int) {
+  spec added = before.size() + 1
+
+  require every other: Int {
+    if before.has(other) { other < added }
+  }
+
+  require struck.differs_only_at(before, number) and after.differs_only_at(struck, added)
+  require before.row(number) is some(was)
+    and was.request_id is not none
+    and struck.row(number) is some(gone)
+    and after.row(added) is some(now)
+    and (gone.request_id, gone.set_on) == (was.request_id, was.set_on)
+    and (now.request_id, now.set_on) == (was.request_id, was.set_on)
+
+  claim keeps_places(before, after, number)
+
+  state.places_are_kept(before, struck, number)
+  state.places_are_kept(struck, after, added)
+  if before.row(number) is some(was) and after.row(added) is some(now) {
+    spec first = state.place_of(before, number, was)
+    spec again = state.place_of(after, added, now)
+    prove state.is_same_recording(after.row(first), now)
+    prove again <= first
+    prove Int.min_value() <= again
+    prove state.is_same_recording(before.row(again), was)
+  }
+}
+
+spec fn keeps_places(before: Book, after: Book, number: Int) -> Bool {
+  added = before.size() + 1
+  before.row(number) is some(was)
+    and after.row(added) is some(now)
+    and state.place_of(after, added, now) == state.place_of(before, number, was)
+    and every other: Int {
+      if other != number and before.row(other) is some(entry) {
+        state.place_of(after, other, entry) == state.place_of(before, other, entry)
+      }
+    }
+}
+
+// An entry that takes another's place, and says the same of a point, leaves its class as it was.
+fn is_mended_alike(
+  before: State,
+  after: State,
+  number: Int,
+  request: Request,
+  under: Int,
+  point: Point,
+) -> ProofOnly<Bool> {
+  spec added = before.book.size() + 1
+  spec kind = request.order.kind_id
+  proved require identical(after.revisions, before.revisions)
+    and keeps_places(before.book, after.book, number)
+  proved require every other: Int {
+    other == number or other == added or identical(after.book.row(other), before.book.row(other))
+  }
+
+  proved require not before.book.has(added) and after.book.row(number)?.struck is not none
+  proved require before.book.row(number) is some(was)
+    and after.book.row(added) is some(now)
+    and was.struck is none
+    and now.struck is none
+    and (now.set_on, now.staking.revision) == (was.set_on, was.staking.revision)
+    and now.staking.did_set(kind, point) == was.staking.did_set(kind, point)
+  claim sorting.classify(
+    after.history_before(kind, request.cutoff),
+    after.changes(kind),
+    kind,
+    point,
+    under,
+  )
+    == sorting.classify(
+      before.history_before(kind, request.cutoff),
+      before.changes(kind),
+      kind,
+      point,
+      under,
+    )
+
+  old_class = class_before(before, request, under, point)
+  new_class = class_before(after, request, under, point)
+  prove identical(after.changes(kind), before.changes(kind))
+  prove was_set(after, request, point, added) == was_set(before, request, point, number)
+  prove is_reason(after, request, under, point, added)
+    == is_reason(before, request, under, point, number)
+  prove every other: Int {
+    other == number
+      or other == added
+      or was_set(after, request, point, other) == was_set(before, request, point, other)
+  }
+
+  prove every other: Int {
+    other == number
+      or other == added
+      or is_reason(after, request, under, point, other)
+        == is_reason(before, request, under, point, other)
+  }
+
+  prove (new_class == :new) == (old_class == :new)
+  prove (new_class == :repeat) == (old_class == :repeat)
+  proof_only(true)
 }

@@ -108,7 +108,7 @@ pub spec fn place_of(book: Book, number: Int, entry: Entry) -> Int {
   same.first()?.0 else number
 }
 
-spec fn is_same_recording(other: Entry?, entry: Entry) -> Bool {
+pub spec fn is_same_recording(other: Entry?, entry: Entry) -> Bool {
   entry.request_id is some(id)
     and other is some(it)
     and it.request_id == id
