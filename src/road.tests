@@ -1,8 +1,11 @@
-import test_tabs { css }
+import test_tabs { BoundingBox, BrowserTab, css }
 import server/scenarios { becomes_true }
+import ../share/classes { Class, Strip }
 import ../share/coverage { Part }
+import ../share/points { Point }
 import ./account { signed_in }
-import ./cast { Cast, every_kind, part }
+import ./cast { Cast, every_kind, notes, part }
+import ./crew
 import ./main { play }
 import ./sorting { run }
 
@@ -65,5 +68,111 @@ test "the map can be narrowed to part of the road" {
 test "the map says so if there's no road yet" {
   play(() => {
     expect signed_in("admin").open_tab("/road").is_visible("The job hasn't been set up yet.")
+  })
+}
+
+// ## Where each stake is drawn
+
+const slope_lane = ".lane:nth-child(2)"
+
+// Ridge has a run set, apart from the points that are `skipped`.
+fn stake_but(site: Cast, first: Point, last: Point, skipped: fn(Point) -> Bool, revision: Int = 1) {
+  points = List.filled_by(last - first + 1, i => Point(first + i)).filter(point => skipped(point))
+  site.chief.send(Server.crew.record(site.accept(site.rita, first, last), points, notes(revision)))
+}
+
+fn boxes_in(tab: BrowserTab, holder: Str, class: Class) -> List<BoundingBox> {
+  target = css("{holder} .stretch.is-{class.name}")
+  if tab.count(target) == 0 { [] } else { tab.bounding_boxes(target) }
+}
+
+// Each point is under something that's drawn for it, and nothing is drawn more than two pixels from
+// a point of its class. Bare road may be covered by a stake, and a stake by another.
+fn expect_in_place(tab: BrowserTab, holder: Str, scale: BoundingBox, strip: Strip) {
+  var is_shown = strip.classes.map(class => class is :new)
+  for class in Class.all {
+    for box in boxes_in(tab, holder, class) {
+      expect scale.x - 0.1 <= box.x and box.x + box.width <= scale.x + scale.width + 0.1
+      for pixel in 0..=box.width.to_int_clamped(0, 2_000) {
+        x = box.x + F64(pixel)
+        expect strip.classes[index_at(x - 2.0, scale, strip)..=index_at(x + 2.0, scale, strip)].has(
+          class
+        )
+      }
+
+      if class is :new or box.width < 0.9 { continue }
+      for i in index_at(box.x - 0.1, scale, strip)..=index_at(
+        box.x + box.width + 0.1,
+        scale,
+        strip,
+      ) {
+        is_shown[i] = true
+      }
+    }
+  }
+
+  expect is_shown.find(false) is none and not tab.overflows_horizontally(css("html"))
+}
+
+fn index_at(x: F64, scale: BoundingBox, strip: Strip) -> Int {
+  size = strip.run.size()
+  ((x - scale.x) / scale.width * F64(size)).to_int_clamped(0, size - 1)
+}
+
+// `strip` has the right class for each point that the map shows.
+fn expect_under_ruler(tab: BrowserTab, strip: Strip) {
+  (ruler, labels) = (tab.bounding_box(css(".ruler")), tab.texts(css(".ruler span")))
+  for i, box in tab.bounding_boxes(css(".ruler span")) {
+    named = labels[i].to_int() else panic("a label is a number")
+    expect index_at(box.x + box.width / 2.0, ruler, strip) + strip.run.first == named
+  }
+
+  expect_in_place(tab, slope_lane, ruler, strip)
+}
+
+fn strip_where(first: Point, last: Point, is_set: fn(Int) -> Bool) -> Strip {
+  classes =
+    List.filled_by(last - first + 1, i => if is_set(first + i) { Class.repeat } else { Class.new })
+  Strip { run: run(first, last), classes }
+}
+
+test "many gaps at the start of the road don't move the stakes after them" {
+  set_time_limit(5m)
+  play(() => {
+    site = Cast()
+    site.set_road(0, 9_999)
+    stake_but(site, 0, 199, point => point % 2 == 1)
+    site.preset(5_000, 8_999)
+    tab = site.chief.open_tab("/road")
+    tab.resize(each(390, 1_280), 800)
+    expect tab.texts(css("{slope_lane} p")) == ["4100 current, 0 out of date"]
+    expect_under_ruler(
+      tab,
+      strip_where(0, 9_999, it => (it < 200 and it % 2 == 0) or 5_000 <= it <= 8_999),
+    )
+
+    tab.type("Last point shown", "19")
+    expect_under_ruler(tab, strip_where(0, 19, it => it % 2 == 0))
+    expect tab.texts(css("{slope_lane} .stretch")) == List.filled_by(20, point => {
+      Text("{point}: {if point % 2 == 0 { "Set from its current drawings" } else { "Never set" }}")
+    })
+  })
+}
+
+test "a road that's almost wholly staked looks it" {
+  set_time_limit(5m)
+  play(() => {
+    site = Cast()
+    site.set_road(0, 9_999)
+    for first in 0..9_000 by 500 {
+      stake_but(site, first, first + 499, point => point % 30 == 0)
+    }
+
+    tab = site.chief.open_tab("/road")
+    tab.resize(each(390, 1_280), 800)
+    expect tab.texts(css("{slope_lane} p")) == ["8700 current, 0 out of date"]
+    expect_under_ruler(tab, strip_where(0, 9_999, it => it < 9_000 and it % 30 != 0))
+    expect boxes_in(tab, slope_lane, :new)[..300].sum(box => box.width)
+      < tab.bounding_box(css(".ruler")).width * 0.04
   })
 }
