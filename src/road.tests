@@ -1,10 +1,12 @@
+import random
 import test_tabs { BoundingBox, BrowserTab, css }
 import server/scenarios { becomes_true }
 import ../share/classes { Class, Strip }
 import ../share/coverage { Part }
-import ../share/points { Point }
+import ../share/points { Point, Run }
 import ./account { signed_in }
 import ./cast { Cast, every_kind, notes, part }
+import ./board
 import ./crew
 import ./main { play }
 import ./sorting { run }
@@ -174,5 +176,55 @@ test "a road that's almost wholly staked looks it" {
     expect_under_ruler(tab, strip_where(0, 9_999, it => it < 9_000 and it % 30 != 0))
     expect boxes_in(tab, slope_lane, :new)[..300].sum(box => box.width)
       < tab.bounding_box(css(".ruler")).width * 0.04
+  })
+}
+
+// Stakes four runs with few or many gaps, some from drawings that are then changed. The road's last
+// point is staked too. Returns the id of a request for the first of those runs.
+fn stake_at_random(site: Cast, edit rng: random.Rng, road: Run) -> Text {
+  site.set_road(road.first, road.last)
+  starts = List.filled_by(4, _ => Point(road.first + rng.below(road.size() - 499)))
+  for i, first in starts {
+    percent = [50, 3, 97, rng.below(100)][i]
+    stake_but(site, first, first + 499, point => point > first and rng.below(100) < percent)
+  }
+
+  site.issue_rev_b(coverage: :parts(List.filled_by(20, i => {
+    first = starts[i % 4] + rng.below(400)
+    every_kind(first, first + rng.below(if i < 4 { 100 } else { 3 }))
+  })))
+
+  site.preset(road.last, road.last, revision: 2)
+  site.ask(site.abe, starts[0], starts[0] + 499).id
+}
+
+fn strip_on_map(site: Cast, shown: Run) -> Strip {
+  classes = site.chief.send(Server.road.lanes())[0].stretches.flat_map(it => {
+    List.filled(it.run.shared_with(shown)?.size() else 0, it.class)
+  })
+
+  Strip { run: shown, classes }
+}
+
+test "any road's stakes are drawn at their own points, on the map and in the list of requests" {
+  set_time_limit(5m)
+  size = each(700, 2_500, 6_001, 10_000)
+  play(() => {
+    var rng = random.new(u64(size))
+    (site, road) = (Cast(), run(100_000 - size, 99_999))
+    id = stake_at_random(site, edit rng, road)
+    (map, list) = (site.chief.open_tab("/road"), site.chief.open_tab("/"))
+    first = road.first + rng.below(size / 2)
+    for shown in [road, run(first, first + rng.below(size / 2))] {
+      map.type("First point shown", "{shown.first}")
+      map.type("Last point shown", "{shown.last}")
+      for width in [320, 390, 768, 1_280] {
+        map.resize(width, 800)
+        expect_under_ruler(map, strip_on_map(site, shown))
+      }
+    }
+
+    strip = site.chief.send(Server.board.detail(id)).strip
+    expect_in_place(list, ".small-strip", list.bounding_box(css(".small-strip")), strip)
   })
 }
