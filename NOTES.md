@@ -59,6 +59,10 @@ A correction strikes out a request's entry, which reopens the request, and then 
 - Correcting only the note on a request's entry changes no other request's strip or cost.
 - If nothing else has changed, a correction that's recorded as suggested has the same points, amount and month as the charge that it replaces.
 
+### The map
+- It shows every stake where the ruler says it is, to within two pixels, and the whole range fits without scrolling sideways.
+- Stretches that are too thin to draw may be merged, but the counts stay exact, and narrowing the map shows them.
+
 ### Trouble spots
 - A stake has been replaced once for each charge that includes it, under any revision, even a disputed or waived one. A charge whose entry is struck out no longer counts. For a foreman, only their own firm's charges count.
 - Stakes that are off the road, since it was shortened, are still listed.
@@ -94,6 +98,7 @@ A correction strikes out a request's entry, which reopens the request, and then 
 - A charge can be disputed once, unless a correction adds a point after it's upheld. The manager can waive any charge, and bring back a waived one.
 - Where an earlier release struck out a charge, the next recording goes by the request's history. It keeps a waiver, and if this release has never seen a charge on that request, its last dispute or upholding.
 - A charge belongs to the month in which its stakes were set.
+- The map only merges stretches of under a thousandth of what it shows, with their short neighbors. Even a lone stake gets a mark, which is dimmer the less of it is staked, but a gap that thin may not show.
 - The Road screen lists ten trouble spots at most, whatever stretch the map shows, and says how many more there are. The most often replaced come first. Ties go to the most owed, then the lowest first point, then the map's order of kinds.
 - A request can't be needed on a past day. Its stakes can't be recorded for a future day, or one before it was sent or last changed. Any date that's today somewhere counts as today.
 - Subcontractors and kinds of stake can be renamed, but not removed.

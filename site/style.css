@@ -34,8 +34,8 @@ dialog:has(.issue) { width: 36rem }
 .is-redesigned { --flag: light-dark(#5b5bd6, #9b9bff); --fill: radial-gradient(#fff6 1px, transparent 1.5px) 0 0 / 6px 6px var(--flag) }
 .is-repeat { --flag: light-dark(#ea580c, #fb923c); --fill: repeating-linear-gradient(135deg, #fff5 0 2px, transparent 2px 7px) var(--flag) }
 .swatch { display: inline-block; flex: none; width: .8rem; height: .8rem; border-radius: 3px; background: var(--fill) }
-.bar { display: flex; gap: 1px; height: .75rem; border-radius: 4px; overflow: hidden }
-.stretch { flex-basis: 0; min-width: 1px; background: var(--fill); print-color-adjust: exact }
+.bar { position: relative; isolation: isolate; height: .75rem; border-radius: 4px; overflow: hidden }
+.stretch { position: absolute; inset-block: 0; contain: strict; min-width: 1px; background: var(--fill); print-color-adjust: exact }
 .small-strip { width: 10rem; max-width: 100% }
 .row:empty { display: none }
 .verdict { margin: 0; font-size: 1.25rem; font-weight: 650 }

@@ -63,7 +63,7 @@ test "the map can be narrowed to part of the road" {
     expect tab.texts(css(".stretch"))
       == ["150–159: Set from its current drawings", "160–170: Never set", "150–170: Never set"]
     expect tab.texts(css(".ruler span")) == ["150", "155", "160", "165", "170"]
-    expect tab.attribute(css(".stretch.is-repeat"), "style")?.contains("flex-grow: 10") == true
+    expect_under_ruler(tab, strip_where(150, 170, it => it < 160))
   })
 }
 
@@ -174,8 +174,8 @@ test "a road that's almost wholly staked looks it" {
     tab.resize(each(390, 1_280), 800)
     expect tab.texts(css("{slope_lane} p")) == ["8700 current, 0 out of date"]
     expect_under_ruler(tab, strip_where(0, 9_999, it => it < 9_000 and it % 30 != 0))
-    expect boxes_in(tab, slope_lane, :new)[..300].sum(box => box.width)
-      < tab.bounding_box(css(".ruler")).width * 0.04
+    expect boxes_in(tab, slope_lane, :repeat).sum(box => box.width)
+      > tab.bounding_box(css(".ruler")).width * 0.86
   })
 }
 

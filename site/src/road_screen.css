@@ -4,7 +4,7 @@
 .legend .swatch { width: 2.25rem; height: 1.75rem }
 
 .lane { display: grid; grid-template-columns: 12rem 1fr; align-items: center; gap: .25rem 1rem }
-.lane h2 { font-size: 1rem }
+.lane h2 { font-size: 1rem; overflow-wrap: anywhere }
 .lane p { margin: 0; font-size: .8125rem }
 .lane .bar { height: 2.5rem }
 
@@ -12,6 +12,10 @@
 .paved.is-new {
   background: linear-gradient(90deg, #facc15 55%, transparent 0) left center / 22px 2px repeat-x #44403c;
 }
+.lane .stretch.is-new { min-width: 0; background: none }
+
+/* Stakes go over bare road, so that even one shows. */
+.lane .stretch:not(.is-new) { z-index: 1 }
 
 .ruler { position: relative; height: 1.6rem; border-bottom: 1px solid var(--input); font: .75rem var(--numerals); color: var(--muted-foreground) }
 .ruler span { position: absolute; inset-block: 0; translate: -50% }

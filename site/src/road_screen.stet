@@ -6,7 +6,9 @@ import /src/account
 import /src/job
 import /src/road { Lane }
 import /src/trouble
+import ./bar_part { BarPart }
 import ./layout { Shell }
+import ./patches { Patch }
 import ./revision_items { RevisionItems }
 import ./trouble_list { TroubleList }
 
@@ -60,7 +62,7 @@ view RoadMap(whole: Run, lanes: List<Lane>) {
   <div class="card stack">
     <div class="lane"><span></span><Ruler shown={@shown}/></div>
     for lane in lanes {
-      <LaneRow kind={lane.kind} stretches={within(lane.stretches, @shown)}/>
+      <LaneRow lane={lane} shown={@shown}/>
     }
     <div class="lane">
       <span class="muted">"Showing {@shown.label()}"</span>
@@ -73,26 +75,35 @@ view RoadMap(whole: Run, lanes: List<Lane>) {
         value={edit @range}
       />
     </div>
+    <small class="muted">"A dim mark is only partly staked. Narrow the map to see each point."</small>
   </div>
 }
 
-view LaneRow(kind: Str, stretches: List<Stretch>) {
+view LaneRow(lane: Lane, shown: Run) {
+  live drawn = patches.merge(within(lane.stretches, shown), shown)
+
   <div class="lane">
-    <hgroup><h2>{kind}</h2><p>{summary(stretches)}</p></hgroup>
-    <div class="bar">
-      for stretch in stretches key stretch.run.first {
-        words = "{stretch.run.label()}: {meaning(stretch.class)}"
-        <span
-          class="stretch paved is-{stretch.class.name}"
-          style.flex-grow={stretch.run.size()}
-          data-tip={words}
+    <hgroup><h2>{lane.kind}</h2><p>{summary(@drawn)}</p></hgroup>
+    <div class="bar paved is-new">
+      for patch in @drawn key patch.run.first {
+        if patch.is_left_to_lane(shown) { continue }
+        words: Text = if patch.is_mixed() { summary([patch]) } else { meaning(patch.class()) }
+        <BarPart
+          run={patch.run}
+          whole={shown}
+          words="{patch.run.label()}: {words}"
+          class="stretch is-{patch.class().name}"
+          style.box-shadow="inset 0 0 0 2rem rgb(68 64 60 / {dimming(patch, shown)})"
           tabindex="0"
-        >
-          <span class="sr-only">{words}</span>
-        </span>
+        />
       }
     </div>
   </div>
+}
+
+// The fewer stakes that a mark has, the more of the road's color is laid over it.
+fn dimming(patch: Patch, shown: Run) -> F64 {
+  if patch.class() is :new { 0.0 } else { 0.5 * (1.0 - patch.share_staked(shown)) }
 }
 
 view Ruler(shown: Run) {
@@ -115,9 +126,8 @@ fn within(stretches: [Stretch], shown: Run) -> List<Stretch> {
   stretches.filter_map(stretch => Stretch { ..stretch, run: try stretch.run.shared_with(shown) })
 }
 
-fn summary(stretches: [Stretch]) -> Text {
-  current = stretches.filter(it => it.class == :repeat).sum(it => it.run.size())
-  outdated = stretches.filter(it => it.class == :redesigned).sum(it => it.run.size())
+fn summary(drawn: [Patch]) -> Text {
+  (current, outdated) = (drawn.sum(it => it.current), drawn.sum(it => it.outdated))
   if current + outdated == 0 {
     "Not staked here"
   } else {

@@ -12,6 +12,7 @@ import /src/board { Summary }
 import /src/disputes
 import /src/job
 import ../badges { StatusBadge }
+import ../bar_part { BarPart }
 import ../format { dollars, is_past }
 import ../layout { Shell }
 
@@ -147,14 +148,14 @@ view Cell(request: Summary, field: Str) {
 view SmallStrip(request: Summary) {
   <div class="bar small-strip">
     for stretch in request.strip.unpack().stretches() key stretch.run.first {
-      words = "{stretch.run.label()}: {stretch.class.label}"
-      <span
+      // The thinner go on top, so that one repeat among hundreds of points still shows.
+      <BarPart
+        run={stretch.run}
+        whole={request.strip.run}
+        words="{stretch.run.label()}: {stretch.class.label}"
         class="stretch is-{stretch.class.name}"
-        style.flex-grow={stretch.run.size()}
-        data-tip={words}
-      >
-        <span class="sr-only">{words}</span>
-      </span>
+        style.z-index={request.strip.run.size() - stretch.run.size()}
+      />
     }
   </div>
 }
