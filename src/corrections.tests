@@ -16,7 +16,7 @@ import ./strikes { rests }
 
 with scenarios
 
-fn strike_last(site: Cast) {
+pub fn strike_last(site: Cast) {
   site.chief.send(Server.strikes.strike(site.chief.send(Server.book.list()).size, "A slip"))
 }
 

@@ -1,8 +1,11 @@
 // The Record screen saves just the marks that the chief made, or that it rightly suggested.
 import test_tabs { BoundingBox, BrowserTab, css }
-import server/scenarios
-import ./cast { Cast }
-import ./corrections { marked_not_set }
+import server/scenarios { wait }
+import ../share/points { Point }
+import ./book { FieldNotes }
+import ./cast { Cast, notes, part }
+import ./corrections { marked_not_set, strike_last }
+import ./crew
 import ./disputes { seen_bill }
 import ./main { play }
 
@@ -79,5 +82,65 @@ test "each stake has a place of its own, in a long or short strip and in any win
         expect_stakes_apart(tab, holder, length)
       }
     }
+  })
+}
+
+// ## A screen that was already open
+
+type Absence = in_background | offline
+
+// Nothing that happens `meanwhile` reaches the tab until afterward.
+fn while_away(tab: BrowserTab, absence: Absence, meanwhile: fn()) {
+  if absence is :offline { tab.set_network(:offline) } else { tab.hide() }
+  wait(2m)
+  meanwhile()
+  if absence is :offline { tab.set_network(:ok) } else { tab.show() }
+  wait(30s)
+}
+
+// Rev B covers 105 to 109, and Apex asks for 100 to 109, which were set under it.
+fn accept_under_rev_b(site: Cast) -> Text {
+  site.issue_rev_b(coverage: :parts([part(site.slope, 105, 109)]))
+  site.preset(100, 109, revision: 2)
+  site.accept(site.abe, 100, 109)
+}
+
+fn record_and_strike(site: Cast, id: Str, skipped: List<Point>, used: FieldNotes) {
+  site.chief.send(Server.crew.record(id, skipped, used))
+  wait(5s)
+  strike_last(site)
+  wait(5s)
+}
+
+test "a screen that missed a recording and its strike starts from the struck entry" {
+  play(() => {
+    site = Cast()
+    id = accept_under_rev_b(site)
+    tab = site.chief.open_tab("/requests/{id}/record")
+    while_away(tab, each(Absence.all), () => record_and_strike(site, id, [100], notes(1)))
+    expect tab.value("Revision used") == "1" and marked_not_set(tab) == ["100"]
+
+    tab.type("Note", "By the culvert")
+    tab.click("Record")
+    bill = seen_bill(site.manager, id).value
+    expect bill.amount == 80 and bill.points == [101, 102, 103, 104]
+  })
+}
+
+test "a record that's sent before its screen has heard of a strike isn't saved" {
+  play(() => {
+    site = Cast()
+    id = accept_under_rev_b(site)
+    tab = site.chief.open_tab("/requests/{id}/record")
+    tab.set_network(:offline)
+    record_and_strike(site, id, [100], notes(1))
+    tab.click("Record")
+    tab.set_network(:ok)
+    wait(30s)
+    expect site.chief.send(Server.book.list()).size == 2
+    expect tab.value("Revision used") == "1" and marked_not_set(tab) == ["100"]
+
+    tab.click("Record")
+    expect seen_bill(site.manager, id).value.amount == 80
   })
 }
