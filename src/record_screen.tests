@@ -1,4 +1,5 @@
 // The Record screen saves just the marks that the chief made, or that it rightly suggested.
+import calls { Seen }
 import test_tabs { BoundingBox, BrowserTab, css }
 import server/scenarios { wait }
 import ../share/points { Point }
@@ -7,6 +8,7 @@ import ./cast { Cast, notes, part }
 import ./corrections { marked_not_set, strike_last }
 import ./crew
 import ./disputes { seen_bill }
+import ./job
 import ./main { play }
 
 with scenarios, test_tabs
@@ -142,5 +144,45 @@ test "a record that's sent before its screen has heard of a strike isn't saved" 
 
     tab.click("Record")
     expect seen_bill(site.manager, id).value.amount == 80
+  })
+}
+
+// One of the ten points from 100.
+type Offset = Int where 0 <= it <= 9
+
+type Happening = corrected(skipped: Offset?, is_old_revision: Bool) | revised
+type Happenings = List<Happening> where it.size <= 3
+
+fn bring_about(site: Cast, id: Str, happenings: [Happening]) {
+  for happening in happenings {
+    latest = site.manager.send(Server.job.setup()).revisions.size
+    match happening {
+      :corrected(offset, is_old_revision) => {
+        skipped: List<Point> = if offset is some(it) { [100 + it] } else { [] }
+        record_and_strike(site, id, skipped, notes(if is_old_revision { 1 } else { latest }))
+      }
+      :revised => site.manager.send(Server.job.issue_revision(Seen.of(latest), "R{latest}", ""))
+    }
+  }
+}
+
+test "a screen that has caught up is just like one that stayed in view" (
+  earlier: Happenings,
+  tapped: Offset?,
+  missed: Happenings,
+  absence: Absence,
+) {
+  set_time_limit(5m)
+  play(() => {
+    site = Cast()
+    id = accept_under_rev_b(site)
+    bring_about(site, id, earlier)
+    tabs = ["desk", "truck"].map(it => site.chief.open_tab("/requests/{id}/record", browser: it))
+    if tapped is some(offset) {
+      for tab in tabs { tab.click("Point {100 + offset}") }
+    }
+
+    while_away(tabs[1], absence, () => bring_about(site, id, missed))
+    expect tabs[1].screen() == tabs[0].screen()
   })
 }
