@@ -90,6 +90,7 @@ A correction strikes out a request's entry, which reopens the request, and then 
 - A repeat has been replaced if an entry that stands set it from the drawings that the request was quoted under. A confirmation lapses if it's replaced once more, and a correction has to confirm it again.
 - Recording closes a request. Skipped points are neither charged nor counted as set, and have to be asked for again.
 - The Record screen suggests the latest revision and today. For a correction, it suggests the revision, the day and the skipped points of the entry that was struck last, but not its note or its confirmations.
+- A Record screen that missed a strike starts over from the struck entry once it has caught up, just like one that stayed in view. A record that it sends before then is refused.
 - The request form keeps its cost and its buttons in view, however long the strip is.
 - A record that's half made stays on the chief's device until it's saved, canceled or discarded.
 - The crew can decline a request even after accepting it, with a reason.

@@ -23,9 +23,11 @@ pub fn suggestion_keeps_charge(
   skipped: List<Point>,
   notes: FieldNotes,
   confirmed: List<Replacement>,
+  strikes_seen: Int?,
   why: Explanation,
   note: Note,
   confirmed_again: List<Replacement>,
+  seen_again: Int?,
   request: Request,
   point: Point,
 ) -> ProofOnly<Bool> {
@@ -34,7 +36,7 @@ pub fn suggestion_keeps_charge(
   claim result
 
   before = copy db
-  record(user, edit db, edit tx, id, skipped, notes, confirmed, point) catch _ {
+  record(user, edit db, edit tx, id, skipped, notes, confirmed, strikes_seen, point) catch _ {
     return proof_only(true)
   }
 
@@ -47,7 +49,17 @@ pub fn suggestion_keeps_charge(
   prove board.is_last_entry(db, id, before.book.size() + 1)
   struck = board.struck_entry(db, id) else return proof_only(false)
   suggested = FieldNotes { revision: struck.revision, set_on: struck.set_on, note }
-  record(user, edit db, edit tx, id, struck.skipped, suggested, confirmed_again, point) catch _ {
+  record(
+    user,
+    edit db,
+    edit tx,
+    id,
+    struck.skipped,
+    suggested,
+    confirmed_again,
+    seen_again,
+    point,
+  ) catch _ {
     return proof_only(true)
   }
 
@@ -86,6 +98,7 @@ fn record(
   skipped: List<Point>,
   notes: FieldNotes,
   confirmed: List<Replacement>,
+  strikes_seen: Int?,
   point: Point,
 ) {
   spec number = (old db).book.size() + 1
@@ -119,7 +132,7 @@ fn record(
   }
 
   before = copy db
-  crew.record(user, edit db, edit tx, id, skipped, notes, confirmed)
+  crew.record(user, edit db, edit tx, id, skipped, notes, confirmed, strikes_seen)
   proof if before.saved_charge(id) is none
       and before.saved_request(id) is some(was)
       and db.saved_request(id)?.work is some(work)
@@ -258,6 +271,7 @@ pub fn mending_spares_others(
   why: Explanation,
   note: Note,
   confirmed: List<Replacement>,
+  strikes_seen: Int?,
   other_id: Text,
   other: Request,
   point: Point,
@@ -271,7 +285,17 @@ pub fn mending_spares_others(
   strike(user, edit db, edit tx, id, number, why) catch _ { return proof_only(true) }
   struck = copy db
   notes = FieldNotes { revision: entry.staking.revision, set_on: entry.set_on, note }
-  record(user, edit db, edit tx, id, entry.staking.skipped, notes, confirmed, point) catch _ {
+  record(
+    user,
+    edit db,
+    edit tx,
+    id,
+    entry.staking.skipped,
+    notes,
+    confirmed,
+    strikes_seen,
+    point,
+  ) catch _ {
     return proof_only(true)
   }
 

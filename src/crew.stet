@@ -45,6 +45,7 @@ export mutation decline(
 
 // Writes the request's stakes in the field book, closes it, and charges its firm for the repeats.
 // `confirmed` are the replacements that the chief has been shown, and says are apart from this one.
+// `strikes_seen` is how often their screen had the request as struck out, if it says.
 export mutation record(
   user: User,
   edit db: State,
@@ -53,9 +54,10 @@ export mutation record(
   skipped: List<Point>,
   notes: FieldNotes,
   confirmed: List<Replacement> = [],
+  strikes_seen: Int? = none,
 ) {
   var (firm_id, request) = access.permit(db, user, :stake).request(db, id)
-  check_can_record(request, notes)
+  check_can_record(request, notes, strikes_seen)
   book.check_notes(db, notes, tx.now)
 
   staking = staking_for(request.order, skipped, notes.revision)
@@ -115,12 +117,18 @@ fn assess(db: State, id: Str, request: Request, staking: Staking) -> (Strip, Cha
   (strip, Charge { points, price: request.quote.price, standing })
 }
 
-fn check_can_record(request: Request, notes: FieldNotes) {
+fn check_can_record(request: Request, notes: FieldNotes, strikes_seen: Int?) {
   if request.status is :waiting {
     fail calls.invalid("Accept this request before you record it.")
   }
 
   if request.status is not :accepted { fail too_late(request.status) }
+  if strikes_seen is some(seen) and seen != request.events.count(event => event.step is :struck) {
+    fail calls.invalid(
+      "Not recorded, since this request has just been recorded and struck out. Look it over, and try again."
+    )
+  }
+
   if not request.was_asked_by(notes.set_on) {
     fail calls.invalid("That day is before the request was sent or last changed.")
   }
@@ -159,11 +167,15 @@ pub fn record_needs_confirming(
   skipped: List<Point>,
   notes: FieldNotes,
   confirmed: List<Replacement>,
+  strikes_seen: Int?,
 ) -> ProofOnly<Bool> {
   claim result
 
   before = copy db
-  record(user, edit db, edit tx, id, skipped, notes, confirmed) catch _ { return proof_only(true) }
+  record(user, edit db, edit tx, id, skipped, notes, confirmed, strikes_seen) catch _ {
+    return proof_only(true)
+  }
+
   proof if before.saved_request(id) is some(request)
       and before.saved_charge(id) is none
       and db.saved_charge(id) is some(charge) {

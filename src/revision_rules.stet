@@ -258,6 +258,7 @@ pub fn record_charges_unchanged_stakes(
   skipped: List<Point>,
   notes: FieldNotes,
   confirmed: List<Replacement>,
+  strikes_seen: Int?,
   request: Request,
   point: Point,
 ) -> ProofOnly<Bool> {
@@ -267,7 +268,7 @@ pub fn record_charges_unchanged_stakes(
   before = copy db
   revision = db.revision_for(request)
   _ = class_before(db, request, point, revision)
-  crew.record(user, edit db, edit tx, id, skipped, notes, confirmed) catch _ {
+  crew.record(user, edit db, edit tx, id, skipped, notes, confirmed, strikes_seen) catch _ {
     return proof_only(true)
   }
 

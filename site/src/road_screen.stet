@@ -75,7 +75,9 @@ view RoadMap(whole: Run, lanes: List<Lane>) {
         value={edit @range}
       />
     </div>
-    <small class="muted">"A dim mark is only partly staked. Narrow the map to see each point."</small>
+    <small class="muted">
+      "A dim mark is only partly staked. Narrow the map to see each point."
+    </small>
   </div>
 }
 

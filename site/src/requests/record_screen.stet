@@ -18,6 +18,7 @@ view RecordScreen(id: Text) at "/requests/{id}/record" in Shell {
   live detail = await Server.board.detail(id)
   live setup = await Server.job.setup()
   live request = @detail.summary
+  live strikes = @detail.events.count(event => event.step is :struck)
 
   <title>"Record stakes"</title>
   <hgroup>
@@ -25,8 +26,11 @@ view RecordScreen(id: Text) at "/requests/{id}/record" in Shell {
     <p>"{@request.kind} {@request.order.run.label()}, for {@request.firm} #{@request.number}"</p>
   </hgroup>
   if @detail.offers.has(:record) {
+    // The form starts over at each strike, even if this tab never saw the request staked.
     <RecordForm
+      key={@strikes}
       id={id}
+      strikes={@strikes}
       strip={@detail.strip}
       revision={@detail.revision}
       struck={@detail.struck}
@@ -65,6 +69,7 @@ fn trip_for(run: Run, struck: StruckEntry) -> Trip {
 
 view RecordForm(
   id: Text,
+  strikes: Int,
   strip: Strip,
   revision: Int,
   struck: StruckEntry?,
@@ -96,7 +101,7 @@ view RecordForm(
 
   fn record(trip: Trip) {
     unset = skipped_points(strip.run, trip.reached, trip.tapped)
-    await Server.crew.record(id, unset, trip.notes, trip.confirmed)
+    await Server.crew.record(id, unset, trip.notes, trip.confirmed, strikes)
   }
 
   <form
