@@ -87,6 +87,26 @@ test "each stake has a place of its own, in a long or short strip and in any win
   })
 }
 
+// ## Taps and drags
+
+test "a stake that's tapped as not set stays so when an end is dragged over it and back" {
+  play(() => {
+    site = Cast()
+    id = accept_repeats(site, 100, 109)
+    tab = site.chief.open_tab("/requests/{id}/record")
+    tab.click("Point 108")
+    tab.type("Last point reached", "105")
+    tab.click("Point 102")
+    tab.type("Last point reached", "109")
+    expect tab.is_visible("8 of 10 set") and marked_not_set(tab) == ["102", "108"]
+
+    is_tapped_again = each(false, true)
+    if is_tapped_again { tab.click("Point 108") }
+    tab.click("Record")
+    expect seen_bill(site.manager, id).value.amount == if is_tapped_again { 180 } else { 160 }
+  })
+}
+
 // ## A screen that was already open
 
 type Absence = in_background | offline
