@@ -1,8 +1,10 @@
 // The Record screen saves just the marks that the chief made, or that it rightly suggested.
 import calls { Seen }
+import random
 import test_tabs { BoundingBox, BrowserTab, css }
 import server/scenarios { wait }
 import ../share/points { Point }
+import ./board
 import ./book { FieldNotes }
 import ./cast { Cast, notes, part }
 import ./corrections { marked_not_set, strike_last }
@@ -10,6 +12,7 @@ import ./crew
 import ./disputes { seen_bill }
 import ./job
 import ./main { play }
+import ./sorting { run }
 
 with scenarios, test_tabs
 
@@ -89,6 +92,9 @@ test "each stake has a place of its own, in a long or short strip and in any win
 
 // ## Taps and drags
 
+// One of the ten points from 100.
+type Offset = Int where 0 <= it <= 9
+
 test "a stake that's tapped as not set stays so when an end is dragged over it and back" {
   play(() => {
     site = Cast()
@@ -104,6 +110,53 @@ test "a stake that's tapped as not set stays so when an end is dragged over it a
     if is_tapped_again { tab.click("Point 108") }
     tab.click("Record")
     expect seen_bill(site.manager, id).value.amount == if is_tapped_again { 180 } else { 160 }
+  })
+}
+
+fn unset_points(tab: BrowserTab) -> List<Int> {
+  marked_not_set(tab).map(label => label.to_int() else panic("a label is a number"))
+}
+
+fn end_of(tab: BrowserTab, slider: Str) -> Int {
+  tab.value(slider).to_int() else panic("a slider has a number")
+}
+
+test "any taps and drags change just what they should, and those marks are saved" (seed: u64) {
+  set_time_limit(5m)
+  play(() => {
+    var rng = random.new(seed), tapped_off = List<Int>()
+    (site, all) = (Cast(), List.filled_by(10, i => 100 + i))
+    id = accept_repeats(site, 100, 109)
+    tab = site.chief.open_tab("/requests/{id}/record")
+    for _ in 0..20 {
+      (point, was) = (all[rng.below(10)], unset_points(tab))
+      (first, last) = (end_of(tab, "First point reached"), end_of(tab, "Last point reached"))
+      match rng.below(9) {
+        0..=3 => {
+          tab.click("Point {point}")
+          expect unset_points(tab) == all.filter(it => was.has(it) != (it == point))
+          if was.has(point) { tapped_off.retain(it => it != point) } else { tapped_off.push(point) }
+        }
+        4 | 5 => tab.type("First point reached", "{min(point, last)}")
+        6 | 7 => tab.type("Last point reached", "{max(point, first)}")
+        else => {
+          tab.reload()
+          expect unset_points(tab) == was
+        }
+      }
+
+      now = unset_points(tab)
+      reached = run(end_of(tab, "First point reached"), end_of(tab, "Last point reached"))
+      expect all.all(it => now.has(it) or (reached.has(it) and not tapped_off.has(it)))
+      expect all.all(
+        it => was.has(it) or not now.has(it) or tapped_off.has(it) or not reached.has(it)
+      )
+    }
+
+    shown = all.filter(it => not unset_points(tab).has(it))
+    tab.click("Record")
+    expect (site.manager.send(Server.board.detail(id)).bill?.points.map(it => Int(it)) else [])
+      == shown
   })
 }
 
@@ -166,9 +219,6 @@ test "a record that's sent before its screen has heard of a strike isn't saved" 
     expect seen_bill(site.manager, id).value.amount == 80
   })
 }
-
-// One of the ten points from 100.
-type Offset = Int where 0 <= it <= 9
 
 type Happening = corrected(skipped: Offset?, is_old_revision: Bool) | revised
 type Happenings = List<Happening> where it.size <= 3
