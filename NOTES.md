@@ -70,6 +70,8 @@ A correction strikes out a request's entry, which reopens the request, and then 
 - Its figures agree with the charges behind it. They're that number, the latest day on which any of its stakes was replaced, and what's owed for those stakes alone, at each charge's own price.
 
 ### The record
+- The Record screen saves just the marks that the chief made or that it rightly suggested. A stake that's tapped as not set stays so until it's tapped again, wherever the ends are dragged.
+- At any length, each of its numbers can be read, with scrolling if need be, and a tap on a stake or its number marks that stake alone.
 - No line of a request's history is ever changed, lost or shown twice. That includes disputes and rulings.
 - Only a crew chief writes in the field book. An entry can be struck out, but never changed or erased.
 - A staked request has just one entry that stands, for the kind and the run that it asked for. No other request has one.

@@ -84,9 +84,11 @@ view RecordForm(
 
   var draft = Draft<Trip>.blank().preset((edit new) => new.set(@suggested))
   live reached = @draft.reached.value() else panic("only whole runs are put there")
-  live skipped = skipped_points(strip.run, @reached, @draft.tapped.filter_map(it => it.value()))
+  live tapped = @draft.tapped.filter_map(it => it.value())
+  live skipped = skipped_points(strip.run, @reached, @tapped)
 
-  // A tap changes just its own point, even if the ends have to move out to reach it.
+  // A tap changes just its own point, even if the ends have to move out to reach it. Earlier taps
+  // are kept beyond the ends too, in case those are dragged back.
   fn toggle(point: Point) {
     unset = if @skipped.has(point) {
       @skipped.filter(it => it != point)
@@ -96,7 +98,7 @@ view RecordForm(
 
     wider = Run { first: min(@reached.first, point), last: max(@reached.last, point) }
     @draft.reached.set(wider)
-    @draft.tapped.set(unset.filter(it => wider.has(it)))
+    @draft.tapped.set(unset.filter(it => wider.has(it) or @tapped.has(it)))
   }
 
   fn record(trip: Trip) {
