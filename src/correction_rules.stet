@@ -140,6 +140,7 @@ fn record(
     prove (work.strip.class_at(point) == :repeat)
       == is_repeat(before, was, before.revision_for(was), notes.revision, point)
     prove entry.staking.skipped.has(point) == skipped.has(point)
+    prove work.entry == before.book.size() + 1
     spec due = sorting.repeats_set(work.strip, entry.staking.skipped)
     prove due.has(point) == (work.strip.class_at(point) == :repeat and not skipped.has(point))
     prove (db.saved_charge(id)?.points else []) == due

@@ -118,6 +118,10 @@ fn assess(db: State, id: Str, request: Request, staking: Staking) -> (Strip, Cha
 }
 
 fn check_can_record(request: Request, notes: FieldNotes, strikes_seen: Int?) {
+  claim if succeeds {
+    request.status is :accepted and request.was_asked_by(notes.set_on)
+  }
+
   if request.status is :waiting {
     fail calls.invalid("Accept this request before you record it.")
   }
