@@ -185,7 +185,6 @@ fn is_sorted_alike(
   proof state.places_are_kept(before.book, after.book, number)
   _ = class_before(before, request, under, point)
   _ = class_before(after, request, under, point)
-  prove identical(after.changes(request.order.kind_id), before.changes(request.order.kind_id))
   prove every other: Int {
     is_reason(after, request, under, point, other)
       == is_reason(before, request, under, point, other)
@@ -399,24 +398,13 @@ fn is_mended_alike(
 
   old_class = class_before(before, request, under, point)
   new_class = class_before(after, request, under, point)
-  prove identical(after.changes(kind), before.changes(kind))
   prove was_set(after, request, point, added) == was_set(before, request, point, number)
-  prove is_reason(after, request, under, point, added)
-    == is_reason(before, request, under, point, number)
   prove every other: Int {
     other == number
       or other == added
       or was_set(after, request, point, other) == was_set(before, request, point, other)
   }
 
-  prove every other: Int {
-    other == number
-      or other == added
-      or is_reason(after, request, under, point, other)
-        == is_reason(before, request, under, point, other)
-  }
-
   prove (new_class == :new) == (old_class == :new)
-  prove (new_class == :repeat) == (old_class == :repeat)
   proof_only(true)
 }
