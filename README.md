@@ -7,10 +7,37 @@ A survey crew's request desk for a highway job. It sorts every stake that's aske
 - **The project manager** sets up the job and issues revisions. Each covers the whole job or just some stakes, and its form first shows what it would put out of date and free. They see the repeats totaled by subcontractor, for a month or the whole job. They uphold or waive charges, and can download them. Only they can change someone's name.
 - **Everyone** has a map of what's staked along the road, and under it the ten worst trouble spots, where stakes keep getting lost. A foreman's go by their own firm's charges alone.
 
-[NOTES.md](NOTES.md) has the rules and the open questions, and [REVIEWS.md](REVIEWS.md) has the bugs that reviews have found.
+[NOTES.md](NOTES.md) has the rules and any open questions.
+
+## Known limits
+[REVIEWS.md](REVIEWS.md) has an example of most of these, among all that reviews have found.
+
+**A firm can pay too much**
+- Two requests can both pay for one lost stake, with nothing to confirm. That happens if a waiting one is edited, even just its note, after the other is set. It also happens if the first was recorded before it was really set, the second was then sent, and the first is corrected for the same day.
+- An entry can name a revision that was issued after its day, and the form suggests the latest. A design change is then charged as a repeat.
+- A request's screen can show no charge while its reason is struck, and be charged once that's written again. An entry that's written late can likewise raise a charge at its next correction, up to the quote.
+- A half-made record isn't put back by itself on a later day. Every point shows as set until the chief presses "Continue here".
+- Undoing a waiver upholds the charge, so the firm can't dispute it even if it never had.
+
+**A charge can be lost**
+- A request that's recorded while its reason is struck is free, so corrections have to be recorded in the order that the refusal gives.
+- A chief can cancel even an upheld charge without the manager, by striking its entry and declining the request.
+- A request for new stakes stays free however long it's left open, even if they're set and lost meanwhile.
+- Correcting an older replacement asks the chief to skip or confirm any stake that has been replaced since. Skipping it drops a charge that was due.
+
+**Something can mislead**
+- Foremen read the chief's reason for striking their request's entry, and the dialog doesn't say so. An entry with no request loses its note from every screen once it's struck.
+- On a revision's form, Enter on a mistyped kind issues the revision without that kind, and it can't be taken back.
+- The spreadsheet ignores the search, so it has every firm's charges.
+- A disabled manager's invitations still work until they're withdrawn.
+- With thousands of charges of one kind, striking an entry takes seconds, and may be refused as too much work.
+
+**After an upgrade**
+- Correcting a request that an earlier release recorded can turn no charge into one.
+- A request that was saved without a cutoff is never warned of a replacement, and can be charged on stakes that were set after it was sent.
 
 ## Starting it
-It's written in Stet, and needs Node 22.15 or later to develop.
+It's written in Stet, and needs Node 22.15 or later to develop, and Chromium for some of its tests.
 
     ADMIN_EMAIL=you@example.com ADMIN_PASSWORD=a-long-password stet run --watch
 
@@ -24,7 +51,7 @@ To read the code, begin with src/sorting.stet, which decides each point's class,
 ## What's proved and what's tested
 The proofs take Stet's store and libraries on trust. They say nothing of a call that panics, and none shows that a valid call is accepted. The rules below are about the server, and not the page.
 
-Below, a request is *asked* when it's sent or last changed, and an entry *stands* until it's struck out. An entry is *earlier* than a request if it was written before the request was asked, or is dated on a day that had by then ended in every time zone. Any other entry is *later*, even if its stakes were really set first. So correcting an entry can make it later than a request from that day or the next, whose repeats then become free.
+Below, a request is *asked* when it's sent or last changed, and an entry *stands* until it's struck out. A correction counts as *written* when its request was first recorded for that same day. An entry is *earlier* than a request if it was written before the request was asked, or is dated on a day that had by then ended in every time zone. Any other entry is *later*, even if its stakes were really set first. So an entry whose day is corrected, or one with no request that's struck and entered again, can become later than a request from that day or the next, whose repeats then become free.
 
 ### Proved
 **Strips and quotes** (src/sorting.stet, src/state.stet, src/requests.stet)
@@ -45,7 +72,8 @@ Below, a request is *asked* when it's sent or last changed, and an entry *stands
 
 **Corrections** (src/correction_rules.stet, src/board.stet)
 - A correction with the struck entry's revision, day and skipped points is charged for the same points, at the same price and on the same day. That's proved only if nothing else at all happens on the job between the first recording and the second. Other entries that are written or struck meanwhile can raise the charge or remove it.
-- Starting the Record screen from the struck entry is only tested, and fails in a tab that was left open in the background or offline (REVIEWS.md).
+- Striking out a request's entry, however old, and recording it again with the same revision, day and skipped points changes no other request, its strip or its charge. That's proved if nothing happens between the strike and the recording. That its reasons and warnings stay too, and that striking two entries and recording both keeps a charge, are only tested.
+- Starting the Record screen from the struck entry is only tested.
 
 **What no mutation can do,** including one that's added later (src/rules.stet)
 - Only a firm's own foreman sends, changes or withdraws its request, and only while it's waiting. Only a crew chief accepts, declines or stakes one. Only an accepted one is staked, and a withdrawn or declined one never changes.
@@ -56,7 +84,7 @@ Below, a request is *asked* when it's sent or last changed, and an entry *stands
 - A request's history, with its disputes and rulings, is only added to. A change adds at most one line, at its end, which has the caller and the time of that change.
 - Only its own firm disputes a charge, only a manager decides on one, changes a name or sets up the job, and only a crew chief writes in the field book. Revisions never change, and firms and kinds aren't removed.
 - The first revision covers the whole job. A later one covers that or 1 to 20 parts, each on the road and with at least one of the job's kinds, or with every kind. No entry names a revision that's still to come.
-- An entry can only be struck out, and not while it's the only reason for a point that's charged. Only an entry that's earlier than the charged request counts as a reason.
+- An entry can only be struck out, and not while it's the only reason for a point that's charged. Only an entry that's earlier than the charged request, and was written before the charge's own, counts as a reason.
 
 **Totals** (src/charges.stet)
 - A statement lists once each charge of its month that the user may see, with the right firm, day, repeats, amount and what's owed. It lists no other.
@@ -80,6 +108,8 @@ The proofs are about this release's changes. Rows that another release saved are
 - That a request is refused if it overlaps another of its firm's, and the other limits on dates, sizes and requests in a day.
 - The strips and costs in the list of requests, the cost, the reasons and the warning on a request's screen, and the road's map.
 - The figures on a revision's form, the words for what each revision covers, and what the Record screen suggests for a correction.
+- That the Record screen saves just the marks that any taps and drags made, and that one which was hidden or offline catches up with a strike, and is refused until then.
+- In Chromium, from 320 to 1,280 pixels wide, that each stake of a long request can be tapped, and that the map draws each stretch within two pixels of its points.
 - That each screen's query takes under a second with 100 revisions of 20 parts, 3,000 requests and 10,000 points (test/revised_job.sh), and that the Road screen's do together with 3,000 charges (test/charged_job.sh).
 - That no export at all lets a foreman tell whether another firm has a request or a charge, how large that is, whether it's for their own request's repeats, or whether it's disputed, upheld, waived or struck out. Stakes that are set for the first time from their drawings do show, without their firm. How long a reply takes isn't compared.
 - That each step adds the right line to a request's history. The rules about an entry's day and about a waiver rely on that.
@@ -87,7 +117,7 @@ The proofs are about this release's changes. Rows that another release saved are
 - Which roles may read the field book and the lists of people and firms.
 - All that the page shows and sends, including its grand totals and the spreadsheet, and what happens with stale screens, races, lost replies, crashes and restarts.
 
-src/busy_jobs.tests plays generated jobs with several requests open at once, changes, new prices, revisions of the whole job or of parts, strikes, rulings, corrections, confirmations and two months. After each move, it compares what was refused, every request, the accepted ones' warnings, the map, the trouble spots, each revision's figures and every total with the plain model in src/ledger.tests.
+src/busy_jobs.tests plays generated jobs with several requests open at once, changes, new prices, revisions of the whole job or of parts, strikes, rulings, corrections, confirmations and two months. After each move, it compares what was refused, every request, the accepted ones' warnings, the map, the trouble spots, each revision's figures and every total with the plain model in src/ledger.tests. It also mends the note on each request's entry that can be struck, and compares every other request's screen before and after.
 
 ## The page's parts
 It uses Stet's look, data tables, dialogs, toasts, tabs, menus, tooltips, range slider and icons, and the combobox's MultiSelect for a part's kinds. It leaves out extra/zoomable, since the road's map should stretch only lengthwise and keep its labels' size, and the combobox where just one kind or firm is chosen, since a job has few enough for a plain select. The revisions are a list and not a data table, since each is a few lines of words in a fixed order.

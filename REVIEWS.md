@@ -1,4 +1,5 @@
 # Reviews
+The first review's bugs 1 and 2, and the second's 1 to 4, have since been fixed. The other findings stand.
 
 ## 2027-01-08, of 632e384
 Four bugs were found. Each job has slope stakes at $20 and starts under Rev A, with Rita for Ridge, Abe for Apex and Cleo as chief.
