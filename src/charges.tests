@@ -11,6 +11,7 @@ import ./people { Position, firm_named, invited }
 import ./requests
 import ./board
 import ./strikes
+import ./trouble
 
 with scenarios
 
@@ -45,6 +46,34 @@ test "the manager sees the repeats totaled by subcontractor, even after a restar
         "Ridge Grading | 40% | 4 | $0.00 | $0.00 | $80.00",
         "Delta Pipe | 0% | 0 | $0.00 | $0.00 | $0.00",
       ].join(" | ")
+  })
+}
+
+test "the totals go by what's owed and then by name, and agree with the trouble spots" {
+  play(() => {
+    site = Cast()
+    site.set_road(0, 9_999)
+    site.preset(100, 104)
+    _ = site.stake(site.rita, 100, 104)
+    apex = site.stake(site.abe, 100, 104)
+    expect totals_in_words(site) == [
+      "Apex Curb: 5 repeats, 100.00 owed, 0.00 waived",
+      "Ridge Grading: 5 repeats, 100.00 owed, 0.00 waived",
+    ]
+
+    site.manager.send(Server.disputes.waive(seen_bill(site.manager, apex), "Storm"))
+    expect totals_in_words(site) == [
+      "Ridge Grading: 5 repeats, 100.00 owed, 0.00 waived",
+      "Apex Curb: 5 repeats, 0.00 owed, 100.00 waived",
+    ]
+    [spot] = site.manager.send(Server.trouble.spots()).worst else panic("there isn't just one")
+    expect spot.run.label() == "100–104" and spot.times == 2 and spot.owed == 100
+  })
+}
+
+fn totals_in_words(site: Cast) -> List<Text> {
+  site.manager.send(Server.charges.statement(none)).totals.map(it => {
+    Text("{it.firm}: {it.repeats} repeats, {it.owed} owed, {it.waived} waived")
   })
 }
 

@@ -146,6 +146,23 @@ test "a waiver covers points that are added, until the manager brings the charge
   })
 }
 
+test "a waiver that's undone after one correction doesn't come back with the next" {
+  play(() => {
+    site = Cast()
+    site.set_road(0, 9_999)
+    site.preset(100, 104)
+    id = site.stake(site.abe, 100, 104)
+    waive(site, id)
+    expect correct(site, id, [104]) == "RRRRR 80.00 waived"
+    expect total_for(site, "Apex Curb").owed == 0
+    uphold(site, id)
+    expect total_for(site, "Apex Curb").owed == 80
+    expect correct(site, id) == "RRRRR 100.00 charged"
+    expect total_for(site, "Apex Curb").owed == 100
+    site.abe.send(Server.disputes.dispute(seen_bill(site.abe, id), "Not us"))
+  })
+}
+
 test "a correction doesn't bring back repeats that a revision freed before the first recording" {
   play(() => {
     site = Cast()
@@ -192,6 +209,26 @@ test "a correction is suggested the day of the entry that was struck last" with 
     tab.type("Note", "By the culvert")
     tab.click("Record")
     expect tab.is_visible("The crew set 5 of 5 from Rev A on Mar 3, 2027.")
+  })
+}
+
+test "a second correction starts from the last entry, even if its day is the earlier one"
+    with test_tabs {
+  play(() => {
+    site = Cast()
+    site.set_road(0, 9_999)
+    site.preset(100, 104)
+    id = site.accept(site.abe, 100, 104)
+    wait(96h)
+    site.chief.send(Server.crew.record(id, [100], notes(1, march(4))))
+    strike_last(site)
+    site.chief.send(Server.crew.record(id, [103, 104], notes(1, march(2))))
+    strike_last(site)
+
+    tab = site.chief.open_tab("/requests/{id}/record")
+    expect tab.value("Set on") == "2027-03-02" and marked_not_set(tab) == ["103", "104"]
+    tab.click("Record")
+    expect tab.is_visible("Apex Curb pays $60.00")
   })
 }
 

@@ -3,11 +3,12 @@ import test_tabs { BrowserTab, css }
 import server/scenarios { anonymous, kill, start, wait }
 import ../share/money { Price }
 import ./board
-import ./cast { Cast, all_repeats, march, part }
+import ./cast { Cast, all_repeats, march, notes, part }
 import ./main { play }
 import ./people { invited }
 import ./sorting { run }
 import ./strikes
+import ./crew
 
 with scenarios
 
@@ -213,6 +214,21 @@ test "a foreman changes a request, withdraws it, and asks again" with test_tabs 
     tab.click("Ask again")
     tab.click("Send request")
     expect site.rita.send(Server.board.list(true)).map(it => it.order.run.label()) == ["109–111"]
+  })
+}
+
+test "asking again has the whole run, where only the skipped point is still new" with test_tabs {
+  play(() => {
+    site = Cast()
+    site.set_road(0, 9_999)
+    id = site.accept(site.rita, 100, 104)
+    site.chief.send(Server.crew.record(id, [104], notes()))
+    tab = site.rita.open_tab("/requests/{id}")
+    tab.click("Ask again")
+    wait(1s)
+    expect (tab.value("From point"), tab.value("To point")) == ("100", "104")
+    expect tab.texts(css(".tally li")) == ["1 new", "0 redesigned", "4 repeat"]
+    expect tab.is_visible("Your firm pays up to $80.00")
   })
 }
 

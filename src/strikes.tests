@@ -139,3 +139,24 @@ test "an entry that's struck and written again, for a day before the request, st
     expect result_of(site, id) == if day == 1 { "RRRN 60.00" } else { "NNNN 0.00" }
   })
 }
+
+test "an entry that's written again is a basis only for those who asked once its day had ended" {
+  play(() => {
+    site = Cast()
+    site.set_road(0, 9_999)
+    staked_before = Server.book.add(site.slope, run(100, 104), notes(1, march(2)))
+    wait(24h)
+    site.chief.send(staked_before)
+
+    // March 2 ends in the last time zone at 12:00 UTC. Ridge asks at 11:58, and Apex at 12:01.
+    wait(26h + 58m)
+    ridge = site.ask(site.rita, 100, 104).id
+    wait(3m)
+    both = [ridge, site.ask(site.abe, 100, 104).id]
+    expect both.map(id => result_of(site, id)) == ["RRRRR 100.00", "RRRRR 100.00"]
+    site.chief.send(Server.strikes.strike(1, "Wrong"))
+    expect both.map(id => result_of(site, id)) == ["NNNNN 0.00", "NNNNN 0.00"]
+    site.chief.send(staked_before)
+    expect both.map(id => result_of(site, id)) == ["NNNNN 0.00", "RRRRR 100.00"]
+  })
+}

@@ -9,7 +9,7 @@ import ./crew
 import ./disputes { seen_bill }
 import ./job { Kind }
 import ./main { play }
-import ./requests { Asked }
+import ./requests { Asked, reprice_slope }
 import ./sorting { run }
 import ./strikes
 import ./board
@@ -107,6 +107,21 @@ test "each charge counts at its own price, even if it's disputed or waived, unti
     site.chief.send(Server.strikes.strike(3, "Wrong"))
     expect becomes_true(15s, () => tab.is_visible("There are no trouble spots."))
     expect rows(site.manager) == []
+  })
+}
+
+test "a charge at no price still counts, and can be disputed" {
+  play(() => {
+    site = Cast()
+    site.set_road(0, 9_999)
+    reprice_slope(site, 0)
+    lose_twice(site, site.slope, run(100, 104))
+    statement = site.rita.send(Server.charges.statement(none))
+    expect statement.lines.size == 2
+    expect statement.totals.map(it => (it.repeats, it.owed.units)) == [(10, 0)]
+    expect rows(site.rita) == ["Slope 100–104, 2 times, March 1, 0.00"]
+    site.rita.send(Server.disputes.dispute(seen_bill(site.rita, statement.lines[0].id), "Not us"))
+    expect site.manager.send(Server.disputes.waiting()) == 1
   })
 }
 
