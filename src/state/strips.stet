@@ -1,0 +1,166 @@
+// Sorts a request by the saved rows. This gathers the entries and the revisions that count for it,
+// and sorting.stet decides each point's class.
+part of state
+
+// Sorts a run as things stand. Returns none if there's no such kind.
+pub fn State.quote(self, kind_id: Str, run: Run) -> Quote? {
+  // The rules and the mutations both call this, so only these claims would notice a slip in it.
+  claim result?.price == @kinds.row(kind_id)?.price
+  claim if result is some(quoted) {
+    quoted.revision == @revisions.size() and quoted.strip.run == run
+  }
+
+  claim if result is some(quoted) {
+    every point in run.first..=run.last {
+      quoted.strip.class_at(point)
+        == sorting.classify(@history(kind_id), @changes(kind_id), kind_id, point, @revisions.size())
+    }
+  }
+
+  (kind, revision) = (try @kinds.get(kind_id), @latest_revision())
+  Quote {
+    strip: sorting.sort(@history(kind_id), @changes(kind_id), kind_id, run, revision),
+    revision,
+    price: kind.price,
+  }
+}
+
+// A request's points as they're sorted today. They stop changing when it's closed.
+pub fn State.strip_of(self, request: Request) -> Strip {
+  claim if request.status is :waiting | :accepted {
+    result.run == request.order.run and every point in result.run.first..=result.run.last {
+      result.class_at(point)
+        == @class_today(request, @history_before(request.order.kind_id, request.cutoff), point)
+    }
+  } else {
+    result == (request.work?.strip else request.quote.strip)
+  }
+
+  Order { kind_id, run, .. } = request.order
+  records = @records(kind_id)
+  strip = @strip_from(records, request)
+  proof if records.history_near(@book, run, request.cutoff) returns near
+      and @history_before(kind_id, request.cutoff) returns all {
+    prove every staking in near { all.has(staking) }
+    prove every staking in all { staking.run.shared_with(run) is none or near.has(staking) }
+    prove every point in run.first..=run.last {
+      sorting.classify(near, records.changes, kind_id, point, @revision_for(request))
+        == sorting.classify(all, records.changes, kind_id, point, @revision_for(request))
+    }
+
+    if request.status is :waiting | :accepted {
+      prove strip == sorting.sort_again(
+        request.quote,
+        near,
+        records.changes,
+        kind_id,
+        @revision_for(request),
+        @revision_for(request),
+      )
+      prove every point in run.first..=run.last {
+        (strip.class_at(point) == :repeat) == (@class_today(request, all, point) == :repeat)
+      }
+
+      prove every point in run.first..=run.last {
+        (strip.class_at(point) == :new) == (@class_today(request, all, point) == :new)
+      }
+
+      prove every point in run.first..=run.last {
+        strip.class_at(point) == @class_today(request, all, point)
+      }
+    }
+  }
+
+  strip
+}
+
+// All that one kind of stake is sorted by. A query that sorts many requests reads this just once.
+pub type Records { entries: List<(Int, Entry)>, changes: List<Change> }
+
+fn State.records(self, kind_id: Str) -> Records {
+  Records { entries: @entries(kind_id), changes: @changes(kind_id) }
+}
+
+pub fn State.records_by_kind(self) -> Map<Text, Records> {
+  Map.of(@kinds.all().keys(), id => (copy id, @records(id)))
+}
+
+// What `strip_of` gives, if `records` are those of the request's kind.
+pub fn State.strip_from(self, records: Records, request: Request) -> Strip {
+  if not request.status.is_open { return request.work?.strip else request.quote.strip }
+  (order, revision) = (request.order, @revision_for(request))
+  history = records.history_near(@book, order.run, request.cutoff)
+  sorting.sort_again(request.quote, history, records.changes, order.kind_id, revision, revision)
+}
+
+// The trips that had been made by the cutoff, and that reach into this run.
+fn Records.history_near(self, book: Book, run: Run, cutoff: Cutoff?) -> List<Staking> {
+  claim every staking in result {
+    any (number, entry) in @entries {
+      entry.staking == staking and not came_after(book, number, entry, cutoff)
+    }
+  }
+
+  claim every (number, entry) in @entries {
+    came_after(book, number, entry, cutoff)
+      or entry.staking.run.shared_with(run) is none
+      or result.has(entry.staking)
+  }
+
+  @entries.filter_map(((number, entry)) => {
+    is_near = entry.staking.run.shared_with(run) is not none
+    if is_near and entry.is_before(book, number, cutoff) { copy entry.staking } else { none }
+  })
+}
+
+// The revision that a request is sorted under. That's the latest one until it's first recorded,
+// and stays the same through any corrections.
+pub fn State.revision_for(self, request: Request) -> Int {
+  claim if request.first_recorded_under is some(revision) {
+    result == revision
+  } else if every event in request.events { event.step is not :staked } {
+    result == @revisions.size()
+  }
+
+  if request.first_recorded_under is some(revision) { return revision }
+  first = request.events.first_where(event => event.step is :staked) else return @latest_revision()
+
+  // An earlier release recorded it, and only saved when.
+  @revisions.all().values().count(revision => revision.issued_at <= first.at)
+}
+
+// What the crew has set of one kind of stake.
+pub fn State.history(self, kind_id: Str) -> List<Staking> {
+  claim result.size == @entries(kind_id).size
+  claim every i in 0..result.size { result[i] == @entries(kind_id)[i].1.staking }
+
+  @entries(kind_id).map(((_, entry)) => entry.staking)
+}
+
+pub fn State.history_before(self, kind_id: Str, cutoff: Cutoff?) -> List<Staking> {
+  claim @is_history_before(result, kind_id, cutoff)
+
+  @entries_before(kind_id, cutoff).map(((_, entry)) => entry.staking)
+}
+
+// ## What the claims mean
+
+// A point stays a repeat only while the drawings and its reason stand. One that was new stays new
+// if an earlier trip from the current drawings is written down late. `history` is up to the cutoff.
+pub spec fn State.class_today(self, request: Request, history: [Staking], point: Int) -> Class {
+  (kind_id, quoted) = (request.order.kind_id, request.quote.strip.class_at(point))
+  today = sorting.classify(history, @changes(kind_id), kind_id, point, @revision_for(request))
+  if today != :repeat { return today }
+  if quoted == :new { return :new }
+  is_same_design =
+    drawings.are_same(@changes(kind_id), point, request.quote.revision, @revision_for(request))
+  if quoted == :repeat and is_same_design { :repeat } else { :redesigned }
+}
+
+spec fn State.is_history_before(self, history: [Staking], kind_id: Str, cutoff: Cutoff?) -> Bool {
+  opaque
+
+  earlier =
+    @entries(kind_id).filter(((number, entry)) => not came_after(@book, number, entry, cutoff))
+  history == earlier.map(((_, entry)) => entry.staking)
+}
