@@ -30,3 +30,39 @@ pub proof fn places_are_kept(before: Book, after: Book, changed: Int) {
     }
   }
 }
+
+// `strip_from` leaves out the entries that don't reach into the request's run, which changes no
+// point's class.
+proof fn near_entries_suffice(db: State, records: Records, request: Request, strip: Strip) {
+  require identical(records, db.records(request.order.kind_id))
+  require identical(strip, db.strip_from(records, request))
+  claim if request.status is :waiting | :accepted
+      and db.history_before(request.order.kind_id, request.cutoff) returns all {
+    every point in request.order.run.first..=request.order.run.last {
+      strip.class_at(point) == db.class_today(request, all, point)
+    }
+  }
+
+  Order { kind_id, run, .. } = request.order
+  if request.status is :waiting | :accepted
+      and records.history_near(db.book, run, request.cutoff) returns near
+      and db.history_before(kind_id, request.cutoff) returns all {
+    spec revision = db.revision_for(request)
+    prove every staking in near { all.has(staking) }
+    prove every staking in all { staking.run.shared_with(run) is none or near.has(staking) }
+    prove every point in run.first..=run.last {
+      sorting.classify(near, records.changes, kind_id, point, revision)
+        == sorting.classify(all, records.changes, kind_id, point, revision)
+    }
+
+    prove strip
+      == sorting.sort_again(request.quote, near, records.changes, kind_id, revision, revision)
+    prove every point in run.first..=run.last {
+      (strip.class_at(point) == :repeat) == (db.class_today(request, all, point) == :repeat)
+    }
+
+    prove every point in run.first..=run.last {
+      (strip.class_at(point) == :new) == (db.class_today(request, all, point) == :new)
+    }
+  }
+}

@@ -36,41 +36,9 @@ pub fn State.strip_of(self, request: Request) -> Strip {
     result == (request.work?.strip else request.quote.strip)
   }
 
-  Order { kind_id, run, .. } = request.order
-  records = @records(kind_id)
+  records = @records(request.order.kind_id)
   strip = @strip_from(records, request)
-  proof if records.history_near(@book, run, request.cutoff) returns near
-      and @history_before(kind_id, request.cutoff) returns all {
-    prove every staking in near { all.has(staking) }
-    prove every staking in all { staking.run.shared_with(run) is none or near.has(staking) }
-    prove every point in run.first..=run.last {
-      sorting.classify(near, records.changes, kind_id, point, @revision_for(request))
-        == sorting.classify(all, records.changes, kind_id, point, @revision_for(request))
-    }
-
-    if request.status is :waiting | :accepted {
-      prove strip == sorting.sort_again(
-        request.quote,
-        near,
-        records.changes,
-        kind_id,
-        @revision_for(request),
-        @revision_for(request),
-      )
-      prove every point in run.first..=run.last {
-        (strip.class_at(point) == :repeat) == (@class_today(request, all, point) == :repeat)
-      }
-
-      prove every point in run.first..=run.last {
-        (strip.class_at(point) == :new) == (@class_today(request, all, point) == :new)
-      }
-
-      prove every point in run.first..=run.last {
-        strip.class_at(point) == @class_today(request, all, point)
-      }
-    }
-  }
-
+  proof near_entries_suffice(self, records, request, strip)
   strip
 }
 
