@@ -9,7 +9,7 @@ import ./state { Charge, Request, State }
 
 pub type Action = see_job | see_every_firm | ask | stake | manage
 
-// The manager, who decides on charges, can't write the history that they rest on.
+// The manager, who decides on charges, can't write the entries that they rest on.
 table may(role: Role, action: Action) -> Bool {
   _           | :see_job                   => true
   :foreman    | :ask                       => true

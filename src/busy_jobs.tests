@@ -284,7 +284,7 @@ fn is_met(case: Awkward, before: Ledger, move: Move, after: Ledger) -> Bool {
     :replacement_is_charged => move is :record(at, _, _, _, _)
       and after != before
       and before.replaced(before.tickets[at]).any(it => after.tickets[at].charged.has(it))
-    :struck_repeat_is_set_later => open.any(it => after.has_only_later_reason(it))
+    :struck_repeat_is_set_later => open.any(it => after.has_only_later_basis(it))
     :correction_brings_back_a_repeat =>
       move is :record(_, _, _, _, _) and open.any(it => after.cost(it) > before.cost(it))
     :ruling_is_struck => move is :strike(at)

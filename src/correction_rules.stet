@@ -186,8 +186,8 @@ fn is_sorted_alike(
   _ = class_before(before, request, under, point)
   _ = class_before(after, request, under, point)
   prove every other: Int {
-    is_reason(after, request, under, point, other)
-      == is_reason(before, request, under, point, other)
+    is_basis_of_repeat(after, request, under, point, other)
+      == is_basis_of_repeat(before, request, under, point, other)
   }
 
   proof_only(true)
@@ -196,20 +196,21 @@ fn is_sorted_alike(
 fn class_before(db: State, request: Request, under: Int, point: Point) -> Class {
   spec kind = request.order.kind_id
   claim result == sorting.classify(
-    db.history_before(kind, request.cutoff),
+    db.stakings_within(kind, request.cutoff),
     db.changes(kind),
     kind,
     point,
     under,
   )
-  claim (result == :repeat) == any number: Int { is_reason(db, request, under, point, number) }
+  claim (result == :repeat)
+    == any number: Int { is_basis_of_repeat(db, request, under, point, number) }
   claim (result != :new) == any number: Int { was_set(db, request, point, number) }
 
   kind_id = request.order.kind_id
-  (entries, changes) = (db.entries_before(kind_id, request.cutoff), db.changes(kind_id))
-  history = db.history_before(kind_id, request.cutoff)
-  class = sorting.classify(history, changes, kind_id, point, under)
-  prove history == entries.map(((_, entry)) => entry.staking)
+  (entries, changes) = (db.entries_within(kind_id, request.cutoff), db.changes(kind_id))
+  stakings = db.stakings_within(kind_id, request.cutoff)
+  class = sorting.classify(stakings, changes, kind_id, point, under)
+  prove stakings == entries.map(((_, entry)) => entry.staking)
   prove (class == :repeat) == any (_, entry) in entries {
     entry.staking.did_set(kind_id, point)
       and are_same(changes, point, entry.staking.revision, under)
@@ -228,11 +229,17 @@ fn class_before(db: State, request: Request, under: Int, point: Point) -> Class 
 spec fn was_set(db: State, request: Request, point: Point, number: Int) -> Bool {
   db.book.row(number) is some(entry)
     and entry.struck is none
-    and not state.came_after(db.book, number, entry, request.cutoff)
+    and state.is_within_cutoff_spec(db.book, number, entry, request.cutoff)
     and entry.staking.did_set(request.order.kind_id, point)
 }
 
-spec fn is_reason(db: State, request: Request, under: Int, point: Point, number: Int) -> Bool {
+spec fn is_basis_of_repeat(
+  db: State,
+  request: Request,
+  under: Int,
+  point: Point,
+  number: Int,
+) -> Bool {
   was_set(db, request, point, number)
     and db.book.row(number) is some(entry)
     and are_same(db.changes(request.order.kind_id), point, entry.staking.revision, under)
@@ -250,11 +257,11 @@ spec fn asks_the_same(was: Request, now: Request) -> Bool {
 // Whether the point ends as a repeat, if it's sorted `under` one revision and set from `used`.
 spec fn is_repeat(db: State, request: Request, under: Int, used: Int, point: Point) -> Bool {
   kind_id = request.order.kind_id
-  (history, changes) = (db.history_before(kind_id, request.cutoff), db.changes(kind_id))
+  (stakings, changes) = (db.stakings_within(kind_id, request.cutoff), db.changes(kind_id))
   request.quote.strip.class_at(point) == :repeat
     and are_same(changes, point, request.quote.revision, under)
     and are_same(changes, point, used, under)
-    and sorting.classify(history, changes, kind_id, point, under) == :repeat
+    and sorting.classify(stakings, changes, kind_id, point, under) == :repeat
 }
 
 // ## Mending a note changes no other request
@@ -331,13 +338,13 @@ proof fn correction_takes_place(before: Book, struck: Book, after: Book, number:
     and (gone.request_id, gone.set_on) == (was.request_id, was.set_on)
     and (now.request_id, now.set_on) == (was.request_id, was.set_on)
 
-  claim keeps_places(before, after, number)
+  claim inherits_place(before, after, number)
 
   state.places_are_kept(before, struck, number)
   state.places_are_kept(struck, after, added)
   if before.row(number) is some(was) and after.row(added) is some(now) {
-    spec first = state.place_of(before, number, was)
-    spec again = state.place_of(after, added, now)
+    spec first = state.place_spec(before, number, was)
+    spec again = state.place_spec(after, added, now)
     prove state.is_same_recording(after.row(first), now)
     prove again <= first
     prove Int.min_value() <= again
@@ -345,14 +352,14 @@ proof fn correction_takes_place(before: Book, struck: Book, after: Book, number:
   }
 }
 
-spec fn keeps_places(before: Book, after: Book, number: Int) -> Bool {
+spec fn inherits_place(before: Book, after: Book, number: Int) -> Bool {
   added = before.size() + 1
   before.row(number) is some(was)
     and after.row(added) is some(now)
-    and state.place_of(after, added, now) == state.place_of(before, number, was)
+    and state.place_spec(after, added, now) == state.place_spec(before, number, was)
     and every other: Int {
       if other != number and before.row(other) is some(entry) {
-        state.place_of(after, other, entry) == state.place_of(before, other, entry)
+        state.place_spec(after, other, entry) == state.place_spec(before, other, entry)
       }
     }
 }
@@ -369,7 +376,7 @@ fn is_mended_alike(
   spec added = before.book.size() + 1
   spec kind = request.order.kind_id
   proved require identical(after.revisions, before.revisions)
-    and keeps_places(before.book, after.book, number)
+    and inherits_place(before.book, after.book, number)
   proved require every other: Int {
     other == number or other == added or identical(after.book.row(other), before.book.row(other))
   }
@@ -382,14 +389,14 @@ fn is_mended_alike(
     and (now.set_on, now.staking.revision) == (was.set_on, was.staking.revision)
     and now.staking.did_set(kind, point) == was.staking.did_set(kind, point)
   claim sorting.classify(
-    after.history_before(kind, request.cutoff),
+    after.stakings_within(kind, request.cutoff),
     after.changes(kind),
     kind,
     point,
     under,
   )
     == sorting.classify(
-      before.history_before(kind, request.cutoff),
+      before.stakings_within(kind, request.cutoff),
       before.changes(kind),
       kind,
       point,

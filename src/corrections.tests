@@ -385,7 +385,7 @@ test "a corrected replacement still has to be confirmed by a request that was se
   })
 }
 
-test "a corrected entry keeps its place as the reason for a repeat" {
+test "a corrected entry keeps its place as the first basis, which a repeat's reason names" {
   play(() => {
     site = Cast()
     (ridge, apex) = (site.accept(site.rita, 100, 104), site.accept(site.abe, 100, 104))

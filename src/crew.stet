@@ -94,7 +94,7 @@ fn assess(db: State, id: Str, request: Request, staking: Staking) -> (Strip, Cha
     staking.did_set(staking.kind_id, point)
       and request.quote.strip.class_at(point) == :repeat
       and sorting.classify(
-        db.history_before(staking.kind_id, request.cutoff),
+        db.stakings_within(staking.kind_id, request.cutoff),
         db.changes(staking.kind_id),
         staking.kind_id,
         point,
@@ -103,14 +103,20 @@ fn assess(db: State, id: Str, request: Request, staking: Staking) -> (Strip, Cha
   }
 
   Staking { kind_id, revision, skipped, .. } = staking
-  (history, changes) = (db.history_before(kind_id, request.cutoff), db.changes(kind_id))
-  strip =
-    sorting.sort_again(request.quote, history, changes, kind_id, db.revision_for(request), revision)
+  (stakings, changes) = (db.stakings_within(kind_id, request.cutoff), db.changes(kind_id))
+  strip = sorting.sort_again(
+    request.quote,
+    stakings,
+    changes,
+    kind_id,
+    db.revision_for(request),
+    revision,
+  )
   points = sorting.repeats_set(strip, skipped)
   prove every point in points {
     request.quote.strip.class_at(point) == :repeat
       and drawings.are_same(changes, point, request.quote.revision, db.revision_for(request))
-      and sorting.classify(history, changes, kind_id, point, db.revision_for(request)) == :repeat
+      and sorting.classify(stakings, changes, kind_id, point, db.revision_for(request)) == :repeat
   }
 
   standing = corrections.standing_for(db, id, request, points)
@@ -216,6 +222,6 @@ spec fn charges_as_confirmed(
 spec fn were_repeats(db: State, request: Request, points: [Point]) -> Bool {
   opaque
 
-  history = db.history_before(request.order.kind_id, request.cutoff)
-  every point in points { db.class_today(request, history, point) == :repeat }
+  stakings = db.stakings_within(request.order.kind_id, request.cutoff)
+  every point in points { db.class_today(request, stakings, point) == :repeat }
 }

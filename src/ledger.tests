@@ -222,12 +222,12 @@ fn Ledger.sorted_again(self, ticket: Ticket, used_revision: Int) -> Text {
 }
 
 // Whether a point that was quoted as a repeat is still on the road only by a trip that came later.
-pub fn Ledger.has_only_later_reason(self, ticket: Ticket) -> Bool {
+pub fn Ledger.has_only_later_basis(self, ticket: Ticket) -> Bool {
   by_all_trips = @strip(Ticket { ..ticket, trips_before: @trips.size })
   by_all_trips.bytes.count(it => it == 'R') > @strip(ticket).bytes.count(it => it == 'R')
 }
 
-// Tries it on a copy, and keeps that if every charge still has a reason.
+// Tries it on a copy, and keeps that if every charge still has a basis.
 fn Ledger.strike(edit self, at: Int) -> Bool {
   if not @trips[at].stands { return false }
   var next = copy self

@@ -1,5 +1,5 @@
-// Says why each point is in its class, so that a foreman can check a charge. A reason names only
-// the first time that a stake was set, since the later times are some firm's repeats.
+// Says why each point is in its class, so that a foreman can check a charge. A repeat's reason
+// names only its first basis, since the later ones are some firm's repeats.
 import time
 import ../share/classes { Class, Strip }
 import ../share/points { Run }
@@ -21,7 +21,7 @@ pub fn explain(
   cutoff: Cutoff?,
   names_current: Bool = false,
 ) -> List<Reason> {
-  entries = db.entries_before(kind_id, cutoff)
+  entries = db.entries_within(kind_id, cutoff)
     .map(((number, entry)) => (entry.place(db.book, number), entry))
     .sorted_by(((place, _)) => place)
     .map(((_, entry)) => entry)

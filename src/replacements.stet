@@ -17,7 +17,7 @@ pub fn since_asked(db: State, request: Request) -> List<Replacement> {
 
   kind_id = request.order.kind_id
   since = db.entries(kind_id)
-    .filter(((number, entry)) => not entry.is_before(db.book, number, request.cutoff))
+    .filter(((number, entry)) => not entry.is_within_cutoff(db.book, number, request.cutoff))
   changes = db.changes(kind_id)
   sorting.repeats_set(db.strip_of(request), []).filter_map(point => {
     quoted = drawings.at(changes, point, request.quote.revision)
@@ -52,7 +52,7 @@ pub spec fn is_replaced(db: State, request: Request, point: Int) -> Bool {
   any number: Int {
     db.book.row(number) is some(entry)
       and entry.struck is none
-      and state.came_after(db.book, number, entry, request.cutoff)
+      and not state.is_within_cutoff_spec(db.book, number, entry, request.cutoff)
       and drawings.are_same(
         db.changes(request.order.kind_id),
         point,

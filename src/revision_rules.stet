@@ -165,11 +165,11 @@ pub fn issuing_spares_forms(
   claim result
 
   (was, now) = (before.changes(kind_id), after.changes(kind_id))
-  (earlier, history) = (before.history(kind_id), after.history(kind_id))
-  old_class = sorting.classify(earlier, was, kind_id, point, before.latest_revision())
-  new_class = sorting.classify(history, now, kind_id, point, after.latest_revision())
+  (old_stakings, stakings) = (before.stakings(kind_id), after.stakings(kind_id))
+  old_class = sorting.classify(old_stakings, was, kind_id, point, before.latest_revision())
+  new_class = sorting.classify(stakings, now, kind_id, point, after.latest_revision())
   proof drawings_after_issue(before, after, coverage, was, now, kind_id, point)
-  prove history == earlier
+  prove stakings == old_stakings
   proof_only(is_harmless(before, coverage.covers(kind_id, point), old_class, new_class))
 }
 
@@ -191,11 +191,13 @@ pub fn issuing_spares_requests(
 
   kind_id = request.order.kind_id
   (was, now) = (before.changes(kind_id), after.changes(kind_id))
-  (earlier, history) =
-    (before.history_before(kind_id, request.cutoff), after.history_before(kind_id, request.cutoff))
+  (old_stakings, stakings) = (
+    before.stakings_within(kind_id, request.cutoff),
+    after.stakings_within(kind_id, request.cutoff),
+  )
   (old_strip, new_strip) = (before.strip_of(request), after.strip_of(request))
   proof drawings_after_issue(before, after, coverage, was, now, kind_id, point)
-  prove history == earlier
+  prove stakings == old_stakings
   proof_only(
     if is_by_number(before, request) {
       is_harmless(
@@ -232,16 +234,18 @@ pub fn issuing_spares_recordings(
 
   (kind_id, quote) = (request.order.kind_id, request.quote)
   (was, now) = (before.changes(kind_id), after.changes(kind_id))
-  (earlier, history) =
-    (before.history_before(kind_id, request.cutoff), after.history_before(kind_id, request.cutoff))
+  (old_stakings, stakings) = (
+    before.stakings_within(kind_id, request.cutoff),
+    after.stakings_within(kind_id, request.cutoff),
+  )
   (old_latest, new_latest) = (before.latest_revision(), after.latest_revision())
   old_used = if used == new_latest { old_latest } else { used }
-  old_strip = sorting.sort_again(quote, earlier, was, kind_id, old_latest, old_used)
-  new_strip = sorting.sort_again(quote, history, now, kind_id, new_latest, used)
+  old_strip = sorting.sort_again(quote, old_stakings, was, kind_id, old_latest, old_used)
+  new_strip = sorting.sort_again(quote, stakings, now, kind_id, new_latest, used)
   proof drawings_after_issue(before, after, coverage, was, now, kind_id, point)
   proof same_unless_covered_between(before, was, kind_id, point)
   proof same_unless_covered_between(after, now, kind_id, point)
-  prove history == earlier
+  prove stakings == old_stakings
   prove are_same(now, point, used, new_latest) == are_same(was, point, old_used, old_latest)
   proof_only((new_strip.class_at(point) == :repeat) == (old_strip.class_at(point) == :repeat))
 }
@@ -283,7 +287,7 @@ pub fn record_charges_unchanged_stakes(
 fn class_before(db: State, request: Request, point: Point, revision: Int) -> Class {
   spec kind = request.order.kind_id
   claim result == sorting.classify(
-    db.history_before(kind, request.cutoff),
+    db.stakings_within(kind, request.cutoff),
     db.changes(kind),
     kind,
     point,
@@ -292,11 +296,11 @@ fn class_before(db: State, request: Request, point: Point, revision: Int) -> Cla
   claim if result is :repeat { was_set_unchanged(db, request, point, revision) }
 
   kind_id = request.order.kind_id
-  (entries, changes) = (db.entries_before(kind_id, request.cutoff), db.changes(kind_id))
-  history = db.history_before(kind_id, request.cutoff)
-  class = sorting.classify(history, changes, kind_id, point, revision)
+  (entries, changes) = (db.entries_within(kind_id, request.cutoff), db.changes(kind_id))
+  stakings = db.stakings_within(kind_id, request.cutoff)
+  class = sorting.classify(stakings, changes, kind_id, point, revision)
   proof same_unless_covered_between(db, changes, kind_id, point)
-  prove history == entries.map(((_, entry)) => entry.staking)
+  prove stakings == entries.map(((_, entry)) => entry.staking)
   prove class != :repeat or any (_, entry) in entries {
     entry.staking.did_set(kind_id, point)
       and are_same(changes, point, entry.staking.revision, revision)
@@ -311,7 +315,7 @@ spec fn was_set_unchanged(db: State, request: Request, point: Point, recorded_un
   any number: Int {
     db.book.row(number) is some(entry)
       and entry.struck is none
-      and not state.came_after(db.book, number, entry, request.cutoff)
+      and state.is_within_cutoff_spec(db.book, number, entry, request.cutoff)
       and entry.staking.did_set(request.order.kind_id, point)
       and every between: Int {
         if entry.staking.revision < between <= recorded_under {

@@ -20,5 +20,5 @@ export query lanes(user: User, db: State) -> List<Lane> {
 }
 
 pub fn strip_for(db: State, kind_id: Str, run: Run) -> Strip {
-  sorting.sort(db.history(kind_id), db.changes(kind_id), kind_id, run, db.latest_revision())
+  sorting.sort(db.stakings(kind_id), db.changes(kind_id), kind_id, run, db.latest_revision())
 }

@@ -157,9 +157,9 @@ pub fn final_strips_are_right(before: State, after: State) -> Bool {
       opened(row) else return true
     revision = before.revision_for(opened(old_row else return false))
     used = after.book.get(work.entry)?.staking.revision else return false
-    history = before.history_before(order.kind_id, cutoff)
+    stakings = before.stakings_within(order.kind_id, cutoff)
     changes = before.changes(order.kind_id)
-    work.strip == sorting.sort_again(quote, history, changes, order.kind_id, revision, used)
+    work.strip == sorting.sort_again(quote, stakings, changes, order.kind_id, revision, used)
   })
 }
 
@@ -180,14 +180,14 @@ pub fn charges_are_earned(before: State, after: State) -> Bool {
     asked = after.requests.get(id) else return false
     Request { order, work, cutoff, .. } = opened(asked)
     entry = after.book.get(work?.entry else return false) else return false
-    history = before.history_before(order.kind_id, cutoff)
+    stakings = before.stakings_within(order.kind_id, cutoff)
     changes = before.changes(order.kind_id)
     revision = before.revision_for(opened(before.requests.get(id) else return false))
     is_for_request = row.owner == asked.owner and entry.request_id == id
     is_for_request and opened(row).points.all(point => {
       order.run.has(point)
         and entry.staking.did_set(order.kind_id, point)
-        and sorting.classify(history, changes, order.kind_id, point, revision) == :repeat
+        and sorting.classify(stakings, changes, order.kind_id, point, revision) == :repeat
     })
   })
 }
@@ -304,62 +304,64 @@ pub fn charges_keep_basis(before: State, after: State) -> Bool {
 }
 
 fn later_charges_have_basis(db: State, place: Int, struck: Staking) -> Bool {
-  claim result == later_charges_stand(db, place, struck)
+  claim result == later_charges_have_basis_spec(db, place, struck)
 
-  (standing, changes) = (db.entries(struck.kind_id), db.changes(struck.kind_id))
-  for done, (later, entry) in standing {
-    invariant every (other, _) in standing[..done] {
-      other < place or charge_stands(db, other, struck)
+  (entries, changes) = (db.entries(struck.kind_id), db.changes(struck.kind_id))
+  for done, (later, later_entry) in entries {
+    invariant every (other, _) in entries[..done] {
+      other < place or charge_has_basis(db, other, struck)
     }
 
     if later < place { continue }
-    charge = db.charges.get(entry.request_id else continue) else continue
-    again = entry.staking
-    (points, spans) = (opened(charge).points, drawings.along(changes, again.run, again.revision))
+    charge = db.charges.get(later_entry.request_id else continue) else continue
+    staking = later_entry.staking
+    (points, spans) =
+      (opened(charge).points, drawings.along(changes, staking.run, staking.revision))
     for at, point in points {
       invariant every checked in points[..at] {
-        if struck.run.has(checked) and again.run.has(checked) {
-          has_basis(db, later, entry, checked)
+        if struck.run.has(checked) and staking.run.has(checked) {
+          point_has_basis(db, later, later_entry, checked)
         }
       }
 
-      if not (struck.run.has(point) and again.run.has(point)) { continue }
-      same = spans[point - again.run.first]
-      was_set = standing.any(((earlier, basis)) => {
-        same.has(basis.staking.revision)
-          and basis.staking.did_set(again.kind_id, point)
-          and basis.precedes(db.book, earlier, later, entry)
+      if not (struck.run.has(point) and staking.run.has(point)) { continue }
+      same = spans[point - staking.run.first]
+      has_basis = entries.any(((number, entry)) => {
+        same.has(entry.staking.revision)
+          and entry.staking.did_set(staking.kind_id, point)
+          and entry.can_be_basis(db.book, number, later, later_entry)
       })
 
-      prove was_set == has_basis(db, later, entry, point)
-      if not was_set { return false }
+      prove has_basis == point_has_basis(db, later, later_entry, point)
+      if not has_basis { return false }
     }
   }
 
   true
 }
 
-// Wherever an entry after `place` is charged for one of `struck`'s stakes, an earlier entry that
-// stands had set that stake from the same drawings by the time that it was asked for.
-pub spec fn later_charges_stand(db: State, place: Int, struck: Staking) -> Bool {
+// Wherever an entry after `place` is charged for one of `struck`'s stakes, that still has a basis.
+pub spec fn later_charges_have_basis_spec(db: State, place: Int, struck: Staking) -> Bool {
   opaque
 
-  every later: Int { later < place or charge_stands(db, later, struck) }
+  every later: Int { later < place or charge_has_basis(db, later, struck) }
 }
 
-spec fn charge_stands(db: State, later: Int, struck: Staking) -> Bool {
-  if db.book.row(later) is some(again)
-      and again is Entry { staking, request_id: some(id), struck: none, .. }
+spec fn charge_has_basis(db: State, later: Int, struck: Staking) -> Bool {
+  if db.book.row(later) is some(later_entry)
+      and later_entry is Entry { staking, request_id: some(id), struck: none, .. }
       and staking.kind_id == struck.kind_id
       and db.charges.row(id) is some(charge) {
     every point in opened(charge).points {
-      if struck.run.has(point) and staking.run.has(point) { has_basis(db, later, again, point) }
+      if struck.run.has(point) and staking.run.has(point) {
+        point_has_basis(db, later, later_entry, point)
+      }
     }
   }
 }
 
-spec fn has_basis(db: State, later: Int, again: Entry, point: Int) -> Bool {
-  any earlier: Int { db.is_basis(earlier, later, again, point) }
+spec fn point_has_basis(db: State, later: Int, later_entry: Entry, point: Int) -> Bool {
+  any number: Int { db.is_basis_of_charge(number, later, later_entry, point) }
 }
 
 // ## How the tables agree

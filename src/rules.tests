@@ -389,7 +389,7 @@ fn striking_beside(
   if is_struck { strike_out(edit before, 2) }
   record(edit before)
   put_charge(edit before)
-  _ = before.add_entry(entry())  // This one comes too late to be the reason.
+  _ = before.add_entry(entry())  // This one comes too late to be a basis.
   before.revisions.put(2, state.Revision { ..revision("B"), coverage })
   broken_by(:crew_chief, before, db => strike_out(edit db, 1))
 }

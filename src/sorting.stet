@@ -8,13 +8,13 @@ import ./drawings { Change, Span, are_same }
 pub data Staking { kind_id: Text, revision: Int, run: Run, skipped: List<Point> }
 
 pub fn Staking.did_set(self, kind_id: Str, point: Int) -> Bool {
-  claim result == sets(self, kind_id, point)
+  claim result == did_set_spec(self, kind_id, point)
 
   @run.has(point) and @kind_id == kind_id and not @skipped.has(point)
 }
 
 // This says what `did_set` does, apart from it, so that a slip there would break the claims.
-spec fn sets(staking: Staking, kind_id: Str, point: Int) -> Bool {
+spec fn did_set_spec(staking: Staking, kind_id: Str, point: Int) -> Bool {
   staking.kind_id == kind_id
     and staking.run.first <= point <= staking.run.last
     and (every skipped in staking.skipped { skipped != point })
@@ -23,30 +23,32 @@ spec fn sets(staking: Staking, kind_id: Str, point: Int) -> Bool {
 // `changes` are where the job's revisions cover this kind. The point's own current revision is the
 // latest of those that covers it, up to and including `revision`.
 pub fn classify(
-  history: [Staking],
+  stakings: [Staking],
   changes: [Change],
   kind_id: Str,
   point: Int,
   revision: Int,
 ) -> Class {
-  claim (result == :repeat) == (any staking in history {
-    sets(staking, kind_id, point) and are_same(changes, point, staking.revision, revision)
+  claim (result == :repeat) == (any staking in stakings {
+    did_set_spec(staking, kind_id, point) and are_same(changes, point, staking.revision, revision)
   })
 
-  claim (result == :new) == (every staking in history { not sets(staking, kind_id, point) })
+  claim (result == :new)
+    == (every staking in stakings { not did_set_spec(staking, kind_id, point) })
 
-  classify_under(history, kind_id, point, drawings.at(changes, point, revision))
+  classify_under(stakings, kind_id, point, drawings.at(changes, point, revision))
 }
 
-fn classify_under(history: [Staking], kind_id: Str, point: Int, current: Span) -> Class {
-  claim (result == :repeat) == (any staking in history {
-    sets(staking, kind_id, point) and current.has(staking.revision)
+fn classify_under(stakings: [Staking], kind_id: Str, point: Int, current: Span) -> Class {
+  claim (result == :repeat) == (any staking in stakings {
+    did_set_spec(staking, kind_id, point) and current.has(staking.revision)
   })
 
-  claim (result == :new) == (every staking in history { not sets(staking, kind_id, point) })
+  claim (result == :new)
+    == (every staking in stakings { not did_set_spec(staking, kind_id, point) })
 
   var class = Class.new
-  for staking in history {
+  for staking in stakings {
     is_current = current.has(staking.revision)
     if class is :redesigned and not is_current { continue }  // It couldn't change the answer.
     if not staking.did_set(kind_id, point) { continue }
@@ -57,15 +59,21 @@ fn classify_under(history: [Staking], kind_id: Str, point: Int, current: Span) -
   class
 }
 
-pub fn sort(history: [Staking], changes: [Change], kind_id: Str, run: Run, revision: Int) -> Strip {
+pub fn sort(
+  stakings: [Staking],
+  changes: [Change],
+  kind_id: Str,
+  run: Run,
+  revision: Int,
+) -> Strip {
   claim result.run == run
   claim every point in run.first..=run.last {
-    result.class_at(point) == classify(history, changes, kind_id, point, revision)
+    result.class_at(point) == classify(stakings, changes, kind_id, point, revision)
   }
 
   spans = drawings.along(changes, run, revision)
   classes =
-    List.filled_by(run.size(), i => classify_under(history, kind_id, run.first + i, spans[i]))
+    List.filled_by(run.size(), i => classify_under(stakings, kind_id, run.first + i, spans[i]))
   Strip { run, classes }
 }
 
@@ -74,7 +82,7 @@ pub fn sort(history: [Staking], changes: [Change], kind_id: Str, run: Run, revis
 // correction, the one that was the latest at the first recording.
 pub fn sort_again(
   quote: Quote,
-  history: [Staking],
+  stakings: [Staking],
   changes: [Change],
   kind_id: Str,
   revision: Int,
@@ -82,14 +90,14 @@ pub fn sort_again(
 ) -> Strip {
   claim result.run == quote.strip.run
   claim result.count(:repeat) <= quote.strip.count(:repeat)
-  claim is_sorted_again(result, quote, history, changes, kind_id, revision, used_revision)
+  claim is_sorted_again(result, quote, stakings, changes, kind_id, revision, used_revision)
 
   Strip { run, classes: quoted } = quote.strip
   spans = drawings.along(changes, run, revision)
   classes = List.filled_by(quoted.size, i => {
     current = spans[i]
     is_same_design = current.has(quote.revision) and current.has(used_revision)
-    settle(quoted[i], classify_under(history, kind_id, run.first + i, current), is_same_design)
+    settle(quoted[i], classify_under(stakings, kind_id, run.first + i, current), is_same_design)
   })
 
   Strip { run, classes }
@@ -99,7 +107,7 @@ pub fn sort_again(
 spec fn is_sorted_again(
   strip: Strip,
   quote: Quote,
-  history: [Staking],
+  stakings: [Staking],
   changes: [Change],
   kind_id: Str,
   revision: Int,
@@ -112,11 +120,11 @@ spec fn is_sorted_again(
       == (quote.strip.class_at(point) == :repeat
         and are_same(changes, point, quote.revision, revision)
         and are_same(changes, point, used_revision, revision)
-        and classify(history, changes, kind_id, point, revision) == :repeat)
+        and classify(stakings, changes, kind_id, point, revision) == :repeat)
   }
 
   has_right_repeats and every point in strip.run.first..=strip.run.last {
-    (strip.class_at(point) == :new) == match classify(history, changes, kind_id, point, revision) {
+    (strip.class_at(point) == :new) == match classify(stakings, changes, kind_id, point, revision) {
       :new => true
       :redesigned => false
       :repeat => quote.strip.class_at(point) == :new

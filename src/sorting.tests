@@ -20,7 +20,7 @@ fn covers(revision: Int, first: Point, last: Point) -> Change {
 // This many revisions, each of which covers the whole job.
 fn whole_job(count: Size) -> List<Change> { List.filled_by(count, i => covers(i + 1, 0, 99_999)) }
 
-test "with no history, every point is new" {
+test "with nothing staked, every point is new" {
   expect letters(sort([], whole_job(1), "slope", run(0, 2), 1)) == "NNN"
   expect letters(sort([], whole_job(1), "slope", run(99_999, 99_999), 1)) == "N"
 }
@@ -33,34 +33,34 @@ test "another kind of stake at the same point doesn't count" {
   expect letters(sort([slope(1, 1, 3)], whole_job(1), "curb", run(1, 3), 1)) == "NNN"
 }
 
-test "only the current revision makes a repeat, whatever order the history is in" {
-  history = [slope(1, 1, 4), slope(2, 3, 5)]
-  expect letters(sort(history, whole_job(3), "slope", run(1, 6), 2)) == "DDRRRN"
-  expect letters(sort(history.reversed(), whole_job(3), "slope", run(1, 6), 2)) == "DDRRRN"
-  expect letters(sort(history, whole_job(3), "slope", run(1, 6), 3)) == "DDDDDN"
+test "only the current revision makes a repeat, whatever order the stakings are in" {
+  stakings = [slope(1, 1, 4), slope(2, 3, 5)]
+  expect letters(sort(stakings, whole_job(3), "slope", run(1, 6), 2)) == "DDRRRN"
+  expect letters(sort(stakings.reversed(), whole_job(3), "slope", run(1, 6), 2)) == "DDRRRN"
+  expect letters(sort(stakings, whole_job(3), "slope", run(1, 6), 3)) == "DDDDDN"
 }
 
 // Points 1 to 6, under revision 2, where 1 and 2 are redesigned and 3 and 4 are repeats.
 fn quoted() -> (Quote, List<Staking>) {
-  history: List<Staking> = [slope(1, 1, 2), slope(2, 3, 4)]
+  stakings: List<Staking> = [slope(1, 1, 2), slope(2, 3, 4)]
   (
-    Quote { strip: sort(history, whole_job(3), "slope", run(1, 6), 2), revision: 2, price: 20 },
-    history,
+    Quote { strip: sort(stakings, whole_job(3), "slope", run(1, 6), 2), revision: 2, price: 20 },
+    stakings,
   )
 }
 
 test "stakes that are set while a request waits don't add to its repeats" {
-  (quote, history) = quoted()
-  expect letters(sort_again(quote, history, whole_job(2), "slope", 2, 2)) == "DDRRNN"
-  expect letters(sort_again(quote, history + [slope(2, 1, 6)], whole_job(2), "slope", 2, 2))
+  (quote, stakings) = quoted()
+  expect letters(sort_again(quote, stakings, whole_job(2), "slope", 2, 2)) == "DDRRNN"
+  expect letters(sort_again(quote, stakings + [slope(2, 1, 6)], whole_job(2), "slope", 2, 2))
     == "DDRRNN"
 }
 
 test "nothing stays a repeat if the drawings change, or the crew uses old ones" {
-  (quote, history) = quoted()
+  (quote, stakings) = quoted()
   (current, used) = each((3, 3), (3, 2), (2, 1))
   expect letters(
-    sort_again(quote, history + [slope(current, 3, 4)], whole_job(current), "slope", current, used)
+    sort_again(quote, stakings + [slope(current, 3, 4)], whole_job(current), "slope", current, used)
   ) == "DDDDNN"
 }
 
@@ -71,8 +71,8 @@ test "each stake goes by the latest revision that covers it, whichever one its e
 }
 
 test "a quote keeps the repeats whose drawings are the same in all three revisions" {
-  (history, changes) = ([slope(2, 1, 6)], whole_job(1) + [covers(2, 1, 2), covers(3, 5, 6)])
-  quote = Quote { strip: sort(history, changes, "slope", run(1, 6), 2), revision: 2, price: 20 }
+  (stakings, changes) = ([slope(2, 1, 6)], whole_job(1) + [covers(2, 1, 2), covers(3, 5, 6)])
+  quote = Quote { strip: sort(stakings, changes, "slope", run(1, 6), 2), revision: 2, price: 20 }
   (revision, used, expected) = each(
     (2, 2, "RRRRRR"),
     (3, 3, "RRRRDD"),
@@ -81,5 +81,5 @@ test "a quote keeps the repeats whose drawings are the same in all three revisio
     (2, 1, "DDRRRR"),
     (2, 3, "RRRRDD"),
   )
-  expect letters(sort_again(quote, history, changes, "slope", revision, used)) == expected
+  expect letters(sort_again(quote, stakings, changes, "slope", revision, used)) == expected
 }

@@ -11,7 +11,11 @@ import ./state { Charge, Entry, Event, PastCharge, State }
 // If the entry was for a request, that has no charge until it's recorded again.
 export mutation strike(user: User, edit db: State, edit tx: Tx, number: Int, why: Explanation) {
   claim if succeeds and (old db).book.row(number) is some(struck) {
-    rules.later_charges_stand(db, state.place_of((old db).book, number, struck), struck.staking)
+    rules.later_charges_have_basis_spec(
+      db,
+      state.place_spec((old db).book, number, struck),
+      struck.staking,
+    )
   }
 
   viewer = access.permit(db, user, :stake)
@@ -30,14 +34,14 @@ export mutation strike(user: User, edit db: State, edit tx: Tx, number: Int, why
 fn check_no_charge_rests_on(db: State, viewer: Viewer, number: Int, entry: Entry) {
   claim succeeds == every later: Int {
     if is_later(db, later, number, entry) and request_over(db, later, entry) is some(id) {
-      stands_without(db, viewer.charge(db, id), later, number)
+      keeps_basis_without(db, viewer.charge(db, id), later, number)
     }
   }
 
   found = later_requests(db, number, entry)
   for done, (later, request_id) in found {
     invariant every (other, id) in found[..done] {
-      stands_without(db, viewer.charge(db, id), other, number)
+      keeps_basis_without(db, viewer.charge(db, id), other, number)
     }
 
     if viewer.charge(db, request_id) is some(charge)
@@ -86,7 +90,7 @@ fn later_requests(db: State, number: Int, entry: Entry) -> List<(Int, Text)> {
 }
 
 spec fn is_later(db: State, later: Int, number: Int, entry: Entry) -> Bool {
-  later != number and later >= state.place_of(db.book, number, entry)
+  later != number and later >= state.place_spec(db.book, number, entry)
 }
 
 // The request that entry `number` is for, if it stands and has some of the same stakes as `other`.
@@ -103,42 +107,46 @@ fn rests_on(db: State, later: Int, charged: [Point], number: Int) -> Bool {
     result == any point in charged { not has_other_basis(db, later, point, number) }
   }
 
-  again = db.book.get(later) else return false
-  staking = again.staking
+  later_entry = db.book.get(later) else return false
+  staking = later_entry.staking
   others = db.entries(staking.kind_id).filter(((other, entry)) => {
     other != number
       and entry.staking.run.shared_with(staking.run) is not none
-      and entry.precedes(db.book, other, later, again)
+      and entry.can_be_basis(db.book, other, later, later_entry)
   })
 
-  (history, changes) = (others.map(((_, entry)) => entry.staking), db.changes(staking.kind_id))
+  (stakings, changes) = (others.map(((_, entry)) => entry.staking), db.changes(staking.kind_id))
   prove every point in charged {
-    if sorting.classify(history, changes, staking.kind_id, point, staking.revision) == :repeat {
-      any found in others { db.is_basis(found.0, later, again, point) }
+    if sorting.classify(stakings, changes, staking.kind_id, point, staking.revision) == :repeat {
+      any found in others { db.is_basis_of_charge(found.0, later, later_entry, point) }
     }
   }
 
   prove every point in charged {
     every other: Int {
-      if other != number and staking.run.has(point) and db.is_basis(other, later, again, point) {
-        sorting.classify(history, changes, staking.kind_id, point, staking.revision) == :repeat
+      if other != number
+          and staking.run.has(point)
+          and db.is_basis_of_charge(other, later, later_entry, point) {
+        sorting.classify(stakings, changes, staking.kind_id, point, staking.revision) == :repeat
       }
     }
   }
 
-  strip = sorting.sort(history, changes, staking.kind_id, staking.run, staking.revision)
+  strip = sorting.sort(stakings, changes, staking.kind_id, staking.run, staking.revision)
   charged.any(point => strip.class_at(point) != :repeat)
 }
 
 // Whether the charge for entry `later`, if it has one, would still be due without entry `number`.
-spec fn stands_without(db: State, charge: Charge?, later: Int, number: Int) -> Bool {
+spec fn keeps_basis_without(db: State, charge: Charge?, later: Int, number: Int) -> Bool {
   if charge is some(it) {
     every point in it.points { has_other_basis(db, later, point, number) }
   }
 }
 
 spec fn has_other_basis(db: State, later: Int, point: Int, number: Int) -> Bool {
-  db.book.row(later) is some(again)
-    and again.staking.run.has(point)
-    and any other: Int { other != number and db.is_basis(other, later, again, point) }
+  db.book.row(later) is some(later_entry)
+    and later_entry.staking.run.has(point)
+    and any other: Int {
+      other != number and db.is_basis_of_charge(other, later, later_entry, point)
+    }
 }

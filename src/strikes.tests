@@ -71,7 +71,7 @@ test "only a crew chief strikes an entry" {
   })
 }
 
-test "a closed request says so if the reason for its repeats has been struck" with test_tabs {
+test "a closed request says so if the basis of its repeats has been struck" with test_tabs {
   play(() => {
     site = Cast()
     site.preset(100, 102)

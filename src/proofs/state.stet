@@ -13,18 +13,18 @@ pub proof fn places_are_kept(before: Book, after: Book, changed: Int) {
 
   claim every number: Int {
     if before.row(number) is some(entry) and (before.has(changed) or number < changed) {
-      place_of(after, number, entry) == place_of(before, number, entry)
+      place_spec(after, number, entry) == place_spec(before, number, entry)
     }
   }
 
   prove every number: Int {
     if before.row(number) is some(entry) and (before.has(changed) or number < changed) {
-      place_of(after, number, entry) == place_of(before, number, entry)
+      place_spec(after, number, entry) == place_spec(before, number, entry)
     }
   } by {
     if before.row(number) is some(entry) {
-      spec was = place_of(before, number, entry)
-      spec now = place_of(after, number, entry)
+      spec was = place_spec(before, number, entry)
+      spec now = place_spec(after, number, entry)
       prove was == number or is_same_recording(after.row(was), entry)
       prove now == number or is_same_recording(before.row(now), entry)
     }
@@ -37,7 +37,7 @@ proof fn near_entries_suffice(db: State, records: Records, request: Request, str
   require identical(records, db.records(request.order.kind_id))
   require identical(strip, db.strip_from(records, request))
   claim if request.status is :waiting | :accepted
-      and db.history_before(request.order.kind_id, request.cutoff) returns all {
+      and db.stakings_within(request.order.kind_id, request.cutoff) returns all {
     every point in request.order.run.first..=request.order.run.last {
       strip.class_at(point) == db.class_today(request, all, point)
     }
@@ -45,8 +45,8 @@ proof fn near_entries_suffice(db: State, records: Records, request: Request, str
 
   Order { kind_id, run, .. } = request.order
   if request.status is :waiting | :accepted
-      and records.history_near(db.book, run, request.cutoff) returns near
-      and db.history_before(kind_id, request.cutoff) returns all {
+      and records.stakings_near(db.book, run, request.cutoff) returns near
+      and db.stakings_within(kind_id, request.cutoff) returns all {
     spec revision = db.revision_for(request)
     prove every staking in near { all.has(staking) }
     prove every staking in all { staking.run.shared_with(run) is none or near.has(staking) }

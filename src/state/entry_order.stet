@@ -5,30 +5,31 @@ part of state
 // The number that an entry counts as written under. For a correction, that's the first that its
 // request had for the same day.
 pub fn Entry.place(self, book: Book, number: Int) -> Int {
-  claim result == place_of(book, number, self)
+  claim result == place_spec(book, number, self)
 
   id = @request_id else return number
   first = book.all_with_key(it => it.recording, (copy id, @set_on)).keys().min()
   min(number, first else number)
 }
 
-// Whether these stakes had been set by the cutoff. An entry that counts as written later goes by
-// its day. A request from before cutoffs were saved has none.
-pub fn Entry.is_before(self, book: Book, number: Int, cutoff: Cutoff?) -> Bool {
-  claim result != came_after(book, number, self, cutoff)
+// Whether these stakes had been set when a request was asked. An entry that counts as written later
+// goes by its day. A request from before cutoffs were saved has none.
+pub fn Entry.is_within_cutoff(self, book: Book, number: Int, cutoff: Cutoff?) -> Bool {
+  claim result == is_within_cutoff_spec(book, number, self, cutoff)
 
   limit = cutoff else return true
   number <= limit.last_entry or @set_on < limit.day or @place(book, number) <= limit.last_entry
 }
 
-// Whether the charge for `again`, which is entry `later`, can rest on this entry. Without a cutoff,
-// a correction goes by its own place too, or it and a later charge could each rest on the other.
-pub fn Entry.precedes(self, book: Book, number: Int, later: Int, again: Entry) -> Bool {
-  claim result == came_first(book, number, self, later, again)
+// Whether this entry came early enough to be a basis of the charge for entry `later`. Without a
+// cutoff, a correction goes by its own place too, or it and a later charge could each rest on the
+// other.
+pub fn Entry.can_be_basis(self, book: Book, number: Int, later: Int, later_entry: Entry) -> Bool {
+  claim result == can_be_basis_spec(book, number, self, later, later_entry)
 
-  limit = if again.cutoff is none { again.place(book, later) } else { later }
+  limit = if later_entry.cutoff is none { later_entry.place(book, later) } else { later }
   number != later
-    and @is_before(book, number, again.cutoff)
+    and @is_within_cutoff(book, number, later_entry.cutoff)
     and (number < limit or @place(book, number) < limit)
 }
 
@@ -37,15 +38,16 @@ pub fn State.cutoff(self, now: Moment) -> Cutoff {
   Cutoff { last_entry: @book.size(), day: dates.earliest_today(now) }
 }
 
-// Those of `entries` whose stakes had been set by the cutoff.
-pub fn State.entries_before(self, kind_id: Str, cutoff: Cutoff?) -> List<(Int, Entry)> {
-  @entries(kind_id).filter(((number, entry)) => entry.is_before(@book, number, cutoff))
+// Those of `entries` that are within the cutoff.
+pub fn State.entries_within(self, kind_id: Str, cutoff: Cutoff?) -> List<(Int, Entry)> {
+  @entries(kind_id).filter(((number, entry)) => entry.is_within_cutoff(@book, number, cutoff))
 }
 
 // ## What the claims mean
-// These are apart from the code above, so that a slip there would break the claims.
+// Each `_spec` says what the function of that name does. They're apart, so that a slip in the code
+// would break its claim.
 
-pub spec fn place_of(book: Book, number: Int, entry: Entry) -> Int {
+pub spec fn place_spec(book: Book, number: Int, entry: Entry) -> Int {
   opaque
 
   claim result == number or (result < number and is_same_recording(book.row(result), entry))
@@ -65,30 +67,42 @@ pub spec fn is_same_recording(other: Entry?, entry: Entry) -> Bool {
     and it.set_on == entry.set_on
 }
 
-pub spec fn came_after(book: Book, number: Int, entry: Entry, cutoff: Cutoff?) -> Bool {
-  cutoff is some(limit)
-    and place_of(book, number, entry) > limit.last_entry
-    and not (entry.set_on < limit.day)
+pub spec fn is_within_cutoff_spec(book: Book, number: Int, entry: Entry, cutoff: Cutoff?) -> Bool {
+  if cutoff is some(limit) {
+    place_spec(book, number, entry) <= limit.last_entry or entry.set_on < limit.day
+  }
 }
 
-spec fn came_first(book: Book, number: Int, entry: Entry, later: Int, again: Entry) -> Bool {
+spec fn can_be_basis_spec(
+  book: Book,
+  number: Int,
+  entry: Entry,
+  later: Int,
+  later_entry: Entry,
+) -> Bool {
   number != later
-    and not came_after(book, number, entry, again.cutoff)
-    and place_of(book, number, entry)
-      < if again.cutoff is none { place_of(book, later, again) } else { later }
+    and is_within_cutoff_spec(book, number, entry, later_entry.cutoff)
+    and place_spec(book, number, entry)
+      < if later_entry.cutoff is none { place_spec(book, later, later_entry) } else { later }
 }
 
-// Whether entry `number` stands, and set the same stake as `again`, which is entry `later`, from
-// the same drawings, before that was asked for.
-pub spec fn State.is_basis(self, number: Int, later: Int, again: Entry, point: Int) -> Bool {
+// A basis is an entry that makes a point a repeat. Entry `number` is one for entry `later`'s charge
+// if it isn't struck out, came early enough, and set the same stake from the same drawings.
+pub spec fn State.is_basis_of_charge(
+  self,
+  number: Int,
+  later: Int,
+  later_entry: Entry,
+  point: Int,
+) -> Bool {
   @book.row(number) is some(entry)
     and entry.struck is none
-    and came_first(@book, number, entry, later, again)
+    and can_be_basis_spec(@book, number, entry, later, later_entry)
     and drawings.are_same(
-      @changes(again.staking.kind_id),
+      @changes(later_entry.staking.kind_id),
       point,
       entry.staking.revision,
-      again.staking.revision,
+      later_entry.staking.revision,
     )
-    and entry.staking.did_set(again.staking.kind_id, point)
+    and entry.staking.did_set(later_entry.staking.kind_id, point)
 }

@@ -12,14 +12,19 @@ pub fn State.quote(self, kind_id: Str, run: Run) -> Quote? {
 
   claim if result is some(quoted) {
     every point in run.first..=run.last {
-      quoted.strip.class_at(point)
-        == sorting.classify(@history(kind_id), @changes(kind_id), kind_id, point, @revisions.size())
+      quoted.strip.class_at(point) == sorting.classify(
+        @stakings(kind_id),
+        @changes(kind_id),
+        kind_id,
+        point,
+        @revisions.size(),
+      )
     }
   }
 
   (kind, revision) = (try @kinds.get(kind_id), @latest_revision())
   Quote {
-    strip: sorting.sort(@history(kind_id), @changes(kind_id), kind_id, run, revision),
+    strip: sorting.sort(@stakings(kind_id), @changes(kind_id), kind_id, run, revision),
     revision,
     price: kind.price,
   }
@@ -30,7 +35,7 @@ pub fn State.strip_of(self, request: Request) -> Strip {
   claim if request.status is :waiting | :accepted {
     result.run == request.order.run and every point in result.run.first..=result.run.last {
       result.class_at(point)
-        == @class_today(request, @history_before(request.order.kind_id, request.cutoff), point)
+        == @class_today(request, @stakings_within(request.order.kind_id, request.cutoff), point)
     }
   } else {
     result == (request.work?.strip else request.quote.strip)
@@ -57,27 +62,27 @@ pub fn State.records_by_kind(self) -> Map<Text, Records> {
 pub fn State.strip_from(self, records: Records, request: Request) -> Strip {
   if not request.status.is_open { return request.work?.strip else request.quote.strip }
   (order, revision) = (request.order, @revision_for(request))
-  history = records.history_near(@book, order.run, request.cutoff)
-  sorting.sort_again(request.quote, history, records.changes, order.kind_id, revision, revision)
+  stakings = records.stakings_near(@book, order.run, request.cutoff)
+  sorting.sort_again(request.quote, stakings, records.changes, order.kind_id, revision, revision)
 }
 
-// The trips that had been made by the cutoff, and that reach into this run.
-fn Records.history_near(self, book: Book, run: Run, cutoff: Cutoff?) -> List<Staking> {
+// The stakings that are within the cutoff, and that reach into this run.
+fn Records.stakings_near(self, book: Book, run: Run, cutoff: Cutoff?) -> List<Staking> {
   claim every staking in result {
     any (number, entry) in @entries {
-      entry.staking == staking and not came_after(book, number, entry, cutoff)
+      entry.staking == staking and is_within_cutoff_spec(book, number, entry, cutoff)
     }
   }
 
   claim every (number, entry) in @entries {
-    came_after(book, number, entry, cutoff)
+    not is_within_cutoff_spec(book, number, entry, cutoff)
       or entry.staking.run.shared_with(run) is none
       or result.has(entry.staking)
   }
 
   @entries.filter_map(((number, entry)) => {
     is_near = entry.staking.run.shared_with(run) is not none
-    if is_near and entry.is_before(book, number, cutoff) { copy entry.staking } else { none }
+    if is_near and entry.is_within_cutoff(book, number, cutoff) { copy entry.staking } else { none }
   })
 }
 
@@ -98,26 +103,27 @@ pub fn State.revision_for(self, request: Request) -> Int {
 }
 
 // What the crew has set of one kind of stake.
-pub fn State.history(self, kind_id: Str) -> List<Staking> {
+pub fn State.stakings(self, kind_id: Str) -> List<Staking> {
   claim result.size == @entries(kind_id).size
   claim every i in 0..result.size { result[i] == @entries(kind_id)[i].1.staking }
 
   @entries(kind_id).map(((_, entry)) => entry.staking)
 }
 
-pub fn State.history_before(self, kind_id: Str, cutoff: Cutoff?) -> List<Staking> {
-  claim @is_history_before(result, kind_id, cutoff)
+pub fn State.stakings_within(self, kind_id: Str, cutoff: Cutoff?) -> List<Staking> {
+  claim @are_stakings_within(result, kind_id, cutoff)
 
-  @entries_before(kind_id, cutoff).map(((_, entry)) => entry.staking)
+  @entries_within(kind_id, cutoff).map(((_, entry)) => entry.staking)
 }
 
 // ## What the claims mean
 
-// A point stays a repeat only while the drawings and its reason stand. One that was new stays new
-// if an earlier trip from the current drawings is written down late. `history` is up to the cutoff.
-pub spec fn State.class_today(self, request: Request, history: [Staking], point: Int) -> Class {
+// A point stays a repeat only while the drawings and a basis remain. One that was new stays new
+// if an earlier trip from the current drawings is written down late. `stakings` are within the
+// cutoff.
+pub spec fn State.class_today(self, request: Request, stakings: [Staking], point: Int) -> Class {
   (kind_id, quoted) = (request.order.kind_id, request.quote.strip.class_at(point))
-  today = sorting.classify(history, @changes(kind_id), kind_id, point, @revision_for(request))
+  today = sorting.classify(stakings, @changes(kind_id), kind_id, point, @revision_for(request))
   if today != :repeat { return today }
   if quoted == :new { return :new }
   is_same_design =
@@ -125,10 +131,15 @@ pub spec fn State.class_today(self, request: Request, history: [Staking], point:
   if quoted == :repeat and is_same_design { :repeat } else { :redesigned }
 }
 
-spec fn State.is_history_before(self, history: [Staking], kind_id: Str, cutoff: Cutoff?) -> Bool {
+spec fn State.are_stakings_within(
+  self,
+  stakings: [Staking],
+  kind_id: Str,
+  cutoff: Cutoff?,
+) -> Bool {
   opaque
 
-  earlier =
-    @entries(kind_id).filter(((number, entry)) => not came_after(@book, number, entry, cutoff))
-  history == earlier.map(((_, entry)) => entry.staking)
+  earlier = @entries(kind_id)
+    .filter(((number, entry)) => is_within_cutoff_spec(@book, number, entry, cutoff))
+  stakings == earlier.map(((_, entry)) => entry.staking)
 }
