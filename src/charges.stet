@@ -98,7 +98,7 @@ fn lines_for(db: State, viewer: Viewer) -> List<Line> {
     }
   }
 
-  // privacy.stet's proof can follow a charge that's read in `map`, but not in `filter_map`.
+  // proofs/privacy.stet can follow a charge that's read in `map`, but not in `filter_map`.
   asked = viewer.requests(db)
   found = asked.map(((id, firm_id, request)) => line_for(db, viewer, id, firm_id, request))
 

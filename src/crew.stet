@@ -166,60 +166,10 @@ fn too_late(status: Status) -> calls.CallError {
   calls.invalid("This request has already been {status.name}.")
 }
 
-// ## A replaced repeat is only charged if the chief confirmed it
-// Nothing calls this. If `record` had the claim itself, the proofs of State.rules would go by that.
-
-pub fn record_needs_confirming(
-  user: User,
-  edit db: State,
-  edit tx: Tx,
-  id: Text,
-  skipped: List<Point>,
-  notes: FieldNotes,
-  confirmed: List<Replacement>,
-  strikes_seen: Int?,
-) -> ProofOnly<Bool> {
-  claim result
-
-  before = copy db
-  record(user, edit db, edit tx, id, skipped, notes, confirmed, strikes_seen) catch _ {
-    return proof_only(true)
-  }
-
-  proof if before.saved_request(id) is some(request)
-      and before.saved_charge(id) is none
-      and db.saved_charge(id) is some(charge) {
-    prove request.status is :accepted
-    prove replacements.are_settled(before, request, skipped, confirmed)
-    prove every point in charge.points { not skipped.has(point) }
-    prove were_repeats(before, request, charge.points)
-    if before.strip_of(request) returns today {
-      prove every point in charge.points { today.class_at(point) == :repeat }
-    }
-  }
-
-  proof_only(charges_as_confirmed(before, db, id, confirmed))
-}
-
-spec fn charges_as_confirmed(
-  before: State,
-  after: State,
-  id: Str,
-  confirmed: [Replacement],
-) -> Bool {
-  if before.saved_request(id) is some(request)
-      and before.saved_charge(id) is none
-      and after.saved_charge(id) is some(charge) {
-    every point in charge.points {
-      if replacements.is_replaced(before, request, point) {
-        any it in confirmed { it.point == point }
-      }
-    }
-  }
-}
+// ## What the claims mean
 
 // Whether the open request's strip has each of these as a repeat.
-spec fn were_repeats(db: State, request: Request, points: [Point]) -> Bool {
+pub spec fn were_repeats(db: State, request: Request, points: [Point]) -> Bool {
   opaque
 
   stakings = db.stakings_within(request.order.kind_id, request.cutoff)

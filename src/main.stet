@@ -13,12 +13,18 @@ import server/http
 import server/private_rows
 import server/saved_state
 import ./access
-import ./correction_rules
 import ./people
-import ./privacy
-import ./revision_rules
 import ./routes
 import ./state { database }
+
+// Nothing in proofs/ runs. These are imported so that they're proved with the server. Their claims
+// aren't on the mutations themselves, since the proofs of State.rules would then go by those claims
+// and not by the code.
+import ./proofs/confirmations
+import ./proofs/corrections
+import ./proofs/forms
+import ./proofs/privacy
+import ./proofs/revisions
 
 // Only these can look inside a firm's rows. This doesn't cover a copy that they've given out.
 claim never uses private_rows.read_as except [

@@ -164,44 +164,10 @@ fn check_is_waiting(request: Request) {
   }
 }
 
-// ## A request is only saved with repeats that its form showed, at no higher price
-// Nothing calls these. If the mutations had the claims themselves, the proofs of State.rules would
-// go by those, and not by their bodies.
+// ## What the claims mean
 
-pub fn send_keeps_to_form(
-  user: User,
-  edit db: State,
-  edit tx: Tx,
-  shown: Quote?,
-  order: Order,
-) -> ProofOnly<Bool> {
-  claim result
-
-  id = send(user, edit db, edit tx, shown, order) catch _ { return proof_only(true) }
-  proof_only(is_saved_as_shown(db, id, order, shown))
-}
-
-pub fn change_keeps_to_form(
-  user: User,
-  edit db: State,
-  edit tx: Tx,
-  id: Text,
-  shown: Quote?,
-  edited: Edit<Order>,
-) -> ProofOnly<Bool> {
-  claim result
-
-  order = change(user, edit db, edit tx, id, shown, edited) catch _ { return proof_only(true) }
-  proof_only(is_saved_as_shown(db, id, order, shown))
-}
-
-spec fn is_saved_as_shown(db: State, id: Str, order: Order, shown: Quote?) -> Bool {
-  db.saved_request(id) is some(request)
-    and request.order == order
-    and is_agreed(request.quote, shown)
-}
-
-spec fn is_agreed(quote: Quote, shown: Quote?) -> Bool {
+// Whether the form showed each of the quote's repeats, at that price or more.
+pub spec fn is_agreed(quote: Quote, shown: Quote?) -> Bool {
   opaque
 
   every point: Int {

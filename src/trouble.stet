@@ -82,7 +82,7 @@ fn losses_for(db: State, viewer: Viewer) -> List<Loss> {
     }
   }
 
-  // privacy.stet's proof can follow a charge that's read in `map`, but not in `filter_map`.
+  // proofs/privacy.stet can follow a charge that's read in `map`, but not in `filter_map`.
   found = viewer.requests(db).map(((id, _, request)) => loss_for(db, viewer, id, request))
   prove every i in 0..found.size {
     every j in 0..i { found[i] is none or found[i]?.id != found[j]?.id }

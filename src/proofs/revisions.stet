@@ -1,18 +1,17 @@
-// Proves what a revision may and may not do, in terms of what the saved revisions cover. Nothing
-// calls this code.
+// Proves what a revision may and may not do, in terms of what the saved revisions cover.
 import calls { Seen }
 import server/backend { Tx, User }
-import ../share/classes { Class }
-import ../share/coverage { Coverage }
-import ../share/orders { Note }
-import ../share/points { Point }
-import ./book { FieldNotes }
-import ./crew
-import ./drawings { Change, are_same }
-import ./job { RevisionName }
-import ./replacements { Replacement }
-import ./sorting
-import ./state { Request, State }
+import /share/classes { Class }
+import /share/coverage { Coverage }
+import /share/orders { Note }
+import /share/points { Point }
+import ../book { FieldNotes }
+import ../crew
+import ../drawings { Change, are_same }
+import ../job { RevisionName }
+import ../replacements { Replacement }
+import ../sorting
+import ../state { Request, State }
 
 spec fn covers(db: State, number: Int, kind_id: Str, point: Point) -> Bool {
   db.revisions.row(number) is some(revision) and revision.coverage.covers(kind_id, point)

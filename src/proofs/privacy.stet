@@ -1,16 +1,16 @@
 // Proves that another firm's charge makes no difference to what a foreman is sent, by any export
-// that reads charges for them. Add a proof here for each new one. Nothing calls this code.
+// that reads charges for them. Add a proof here for each new one.
 import calls { Seen }
 import time
 import server/backend { Tx, User }
 import server/private_rows { Private }
-import ../share/orders { Explanation }
-import ./board
-import ./charges
-import ./disputes { Bill }
-import ./roles
-import ./state { Charge, State }
-import ./trouble
+import /share/orders { Explanation }
+import ../board
+import ../charges
+import ../disputes { Bill }
+import ../roles
+import ../state { Charge, State }
+import ../trouble
 
 type Outcome<T, E> = replied(T) | refused(E)
 

@@ -1,18 +1,18 @@
 // Proves that a correction which is recorded as suggested gives the same charge again, and changes
-// no other request. Nothing calls this code.
+// no other request.
 import time
 import server/backend { Tx, User }
-import ../share/classes { Class }
-import ../share/orders { Explanation, Note }
-import ../share/points { Point }
-import ./board
-import ./book { FieldNotes }
-import ./crew
-import ./drawings { are_same }
-import ./replacements { Replacement }
-import ./sorting
-import ./state { Book, Entry, Request, State }
-import ./strikes
+import /share/classes { Class }
+import /share/orders { Explanation, Note }
+import /share/points { Point }
+import ../board
+import ../book { FieldNotes }
+import ../crew
+import ../drawings { are_same }
+import ../replacements { Replacement }
+import ../sorting
+import ../state { Book, Entry, Request, State }
+import ../strikes
 
 // The chief records a request, strikes that out, and records it again from the struck entry.
 pub fn suggestion_keeps_charge(
@@ -36,12 +36,22 @@ pub fn suggestion_keeps_charge(
   claim result
 
   before = copy db
-  record(user, edit db, edit tx, id, skipped, notes, confirmed, strikes_seen, point) catch _ {
+  record_with_claims(
+    user,
+    edit db,
+    edit tx,
+    id,
+    skipped,
+    notes,
+    confirmed,
+    strikes_seen,
+    point,
+  ) catch _ {
     return proof_only(true)
   }
 
   first = copy db
-  strike(user, edit db, edit tx, id, before.book.size() + 1, why) catch _ {
+  strike_with_claims(user, edit db, edit tx, id, before.book.size() + 1, why) catch _ {
     return proof_only(true)
   }
 
@@ -49,7 +59,7 @@ pub fn suggestion_keeps_charge(
   prove board.is_last_entry(db, id, before.book.size() + 1)
   struck = board.struck_entry(db, id) else return proof_only(false)
   suggested = FieldNotes { revision: struck.revision, set_on: struck.set_on, note }
-  record(
+  record_with_claims(
     user,
     edit db,
     edit tx,
@@ -88,9 +98,9 @@ spec fn day_set(db: State, id: Str) -> time.Date? {
 }
 
 // ## What each step does
-// If the mutations had these claims themselves, the proofs of State.rules would go by them.
+// Each of these only calls its mutation, and claims what the proofs here need to know of it.
 
-fn record(
+fn record_with_claims(
   user: User,
   edit db: State,
   edit tx: Tx,
@@ -147,7 +157,14 @@ fn record(
   }
 }
 
-fn strike(user: User, edit db: State, edit tx: Tx, id: Text, number: Int, why: Explanation) {
+fn strike_with_claims(
+  user: User,
+  edit db: State,
+  edit tx: Tx,
+  id: Text,
+  number: Int,
+  why: Explanation,
+) {
   claim if succeeds and (old db).book.row(number) is some(entry) and entry.request_id == id {
     identical(db.revisions, (old db).revisions)
       and db.book.differs_only_at((old db).book, number)
@@ -289,10 +306,10 @@ pub fn mending_spares_others(
   claim result
 
   before = copy db
-  strike(user, edit db, edit tx, id, number, why) catch _ { return proof_only(true) }
+  strike_with_claims(user, edit db, edit tx, id, number, why) catch _ { return proof_only(true) }
   struck = copy db
   notes = FieldNotes { revision: entry.staking.revision, set_on: entry.set_on, note }
-  record(
+  record_with_claims(
     user,
     edit db,
     edit tx,
