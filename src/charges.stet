@@ -6,6 +6,7 @@ import server/backend { User }
 import ../share/money { Standing, Usd }
 import ../share/points { Run }
 import ./access { Viewer }
+import ./proofs/sums
 import ./state { Request, State }
 
 // One request's charge. `id` and `number` are the request's.
@@ -183,20 +184,15 @@ spec fn figure(db: State, id: Str, column: Column) -> Int {
   }
 }
 
-spec fn day_set(db: State, id: Str) -> time.Date? {
-  work = try (try db.saved_request(id)).work
-  db.book.row(work.entry)?.set_on
-}
-
 spec fn is_in(db: State, id: Str, month: time.YearMonth?) -> Bool {
-  month is none or day_set(db, id)?.year_month() == month
+  month is none or db.day_set(id)?.year_month() == month
 }
 
 spec fn is_as_saved(db: State, line: Line) -> Bool {
   db.requests.row(line.id)?.owner == line.firm_id
     and db.firms.row(line.firm_id) == line.firm
     and db.saved_charge(line.id)?.standing == line.standing
-    and day_set(db, line.id) == line.set_on
+    and db.day_set(line.id) == line.set_on
     and line.repeats == figure(db, line.id, :repeats)
     and line.amount.units == figure(db, line.id, :amount)
     and line.owed.units == figure(db, line.id, :owed)

@@ -239,6 +239,12 @@ pub spec fn State.saved_charge(self, id: Str) -> Charge? {
   stored.read(private_rows.read_as(stored.owner))
 }
 
+// The day on which a staked request's stakes were set.
+pub spec fn State.day_set(self, id: Str) -> time.Date? {
+  work = try (try @saved_request(id)).work
+  @book.row(work.entry)?.set_on
+}
+
 // The totals' claims rest on this, and `invariants` keeps it true.
 pub spec fn State.is_valid(self) -> Bool {
   every id: Text {

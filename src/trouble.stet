@@ -7,7 +7,7 @@ import server/backend { User }
 import ../share/money { Usd }
 import ../share/points { Point, Run }
 import ./access { Viewer }
-import ./charges
+import ./proofs/sums
 import ./state { Request, State }
 
 const max_shown = 10
@@ -261,11 +261,6 @@ spec fn cents_each(db: State, id: Str) -> Int {
   if charge.standing is :charged | :disputed | :upheld { charge.price.units } else { 0 }
 }
 
-spec fn day_set(db: State, id: Str) -> time.Date? {
-  work = try (try db.saved_request(id)).work
-  db.book.row(work.entry)?.set_on
-}
-
 spec fn times_replaced(db: State, user: User, kind_id: Str, point: Int) -> Int {
   opaque
 
@@ -284,7 +279,7 @@ spec fn was_replaced_on(db: State, user: User, kind_id: Str, point: Int, day: ti
   opaque
 
   any id: Text {
-    includes(db, user, id, kind_id, point) and day_set(db, id) == day
+    includes(db, user, id, kind_id, point) and db.day_set(id) == day
   }
 }
 

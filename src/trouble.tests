@@ -13,6 +13,7 @@ import ./requests { Asked, reprice_slope }
 import ./sorting { run }
 import ./strikes
 import ./board
+import ./charges
 
 with scenarios
 

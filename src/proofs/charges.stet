@@ -64,35 +64,17 @@ proof fn column_adds_up(
   claim lines.filter(line => line.firm_id == firm_id).sum(line => figure(db, line.id, column))
     == firm_total(db, firm_id, month, column)
 
-  same_sum(
+  sums.same_sum(
     lines.map(line => line.id),
     db.charges.entries().map(row => row.0),
     id => firm_figure(db, id, firm_id, month, column),
   )
 }
 
-// A sum over some of the ids is the sum over all of them, if the others add nothing.
-pub proof fn same_sum(listed: [Text], all: [Text], amount: fn(Text) -> Int) {
-  require listed.all_distinct(id => id), all.all_distinct(id => id)
-  require every id in listed { all.has(id) }
-  require every id in all { listed.has(id) or amount(id) == 0 }
-  claim listed.sum(amount) == all.sum(amount)
-
-  sum_by_rows_or_columns(
-    listed,
-    all,
-    (id, other) => if id == other { amount(id) } else { 0 },
-    amount,
-    amount,
-  )
-}
-
 proof fn months_cover(db: State, firm_id: Str, months: [time.YearMonth]) {
   require months.all_distinct(it => it)
   require every (id, stored) in db.charges.entries() {
-    if stored.owner == firm_id {
-      day_set(db, id) is some(day) and months.has(day.year_month())
-    }
+    if stored.owner == firm_id { db.day_set(id) is some(day) and months.has(day.year_month()) }
   }
 
   claim months_add_up(db, firm_id, months)

@@ -1,8 +1,6 @@
 // Proves that a correction which is recorded as suggested gives the same charge again, and changes
 // no other request.
-import time
 import server/backend { Tx, User }
-import /share/classes { Class }
 import /share/orders { Explanation, Note }
 import /share/points { Point }
 import ../board
@@ -13,6 +11,7 @@ import ../replacements { Replacement }
 import ../sorting
 import ../state { Book, Entry, Request, State }
 import ../strikes
+import ./bases { class_within_cutoff, is_basis_of_repeat, was_set }
 
 // The chief records a request, strikes that out, and records it again from the struck entry.
 pub fn suggestion_keeps_charge(
@@ -75,7 +74,7 @@ pub fn suggestion_keeps_charge(
 
   proof_only(
     price_paid(db, id, point) == price_paid(first, id, point)
-      and day_set(db, id) == day_set(first, id)
+      and db.day_set(id) == first.day_set(id)
   )
 }
 
@@ -90,11 +89,6 @@ spec fn is_numbered(db: State) -> Bool {
 spec fn price_paid(db: State, id: Str, point: Point) -> Int? {
   charge = try db.saved_charge(id)
   if charge.points.has(point) { charge.price.units } else { none }
-}
-
-spec fn day_set(db: State, id: Str) -> time.Date? {
-  work = try (try db.saved_request(id)).work
-  db.book.row(work.entry)?.set_on
 }
 
 // ## What each step does
@@ -200,66 +194,14 @@ fn is_sorted_alike(
   }
 
   proof state.places_are_kept(before.book, after.book, number)
-  _ = class_before(before, request, under, point)
-  _ = class_before(after, request, under, point)
+  _ = class_within_cutoff(before, request, under, point)
+  _ = class_within_cutoff(after, request, under, point)
   prove every other: Int {
     is_basis_of_repeat(after, request, under, point, other)
       == is_basis_of_repeat(before, request, under, point, other)
   }
 
   proof_only(true)
-}
-
-fn class_before(db: State, request: Request, under: Int, point: Point) -> Class {
-  spec kind = request.order.kind_id
-  claim result == sorting.classify(
-    db.stakings_within(kind, request.cutoff),
-    db.changes(kind),
-    kind,
-    point,
-    under,
-  )
-  claim (result == :repeat)
-    == any number: Int { is_basis_of_repeat(db, request, under, point, number) }
-  claim (result != :new) == any number: Int { was_set(db, request, point, number) }
-
-  kind_id = request.order.kind_id
-  (entries, changes) = (db.entries_within(kind_id, request.cutoff), db.changes(kind_id))
-  stakings = db.stakings_within(kind_id, request.cutoff)
-  class = sorting.classify(stakings, changes, kind_id, point, under)
-  prove stakings == entries.map(((_, entry)) => entry.staking)
-  prove (class == :repeat) == any (_, entry) in entries {
-    entry.staking.did_set(kind_id, point)
-      and are_same(changes, point, entry.staking.revision, under)
-  }
-
-  prove (class != :new) == any (_, entry) in entries { entry.staking.did_set(kind_id, point) }
-  prove every number: Int {
-    if was_set(db, request, point, number) {
-      any found in entries { found.0 == number }
-    }
-  }
-
-  class
-}
-
-spec fn was_set(db: State, request: Request, point: Point, number: Int) -> Bool {
-  db.book.row(number) is some(entry)
-    and entry.struck is none
-    and state.is_within_cutoff_spec(db.book, number, entry, request.cutoff)
-    and entry.staking.did_set(request.order.kind_id, point)
-}
-
-spec fn is_basis_of_repeat(
-  db: State,
-  request: Request,
-  under: Int,
-  point: Point,
-  number: Int,
-) -> Bool {
-  was_set(db, request, point, number)
-    and db.book.row(number) is some(entry)
-    and are_same(db.changes(request.order.kind_id), point, entry.staking.revision, under)
 }
 
 spec fn changes_only(before: State, after: State, id: Text) -> Bool {
@@ -420,8 +362,8 @@ fn is_mended_alike(
       under,
     )
 
-  old_class = class_before(before, request, under, point)
-  new_class = class_before(after, request, under, point)
+  old_class = class_within_cutoff(before, request, under, point)
+  new_class = class_within_cutoff(after, request, under, point)
   prove was_set(after, request, point, added) == was_set(before, request, point, number)
   prove every other: Int {
     other == number

@@ -12,6 +12,7 @@ import ../job { RevisionName }
 import ../replacements { Replacement }
 import ../sorting
 import ../state { Request, State }
+import ./bases { class_within_cutoff, was_set }
 
 spec fn covers(db: State, number: Int, kind_id: Str, point: Point) -> Bool {
   db.revisions.row(number) is some(revision) and revision.coverage.covers(kind_id, point)
@@ -270,7 +271,10 @@ pub fn record_charges_unchanged_stakes(
 
   before = copy db
   revision = db.revision_for(request)
-  _ = class_before(db, request, point, revision)
+  changes = db.changes(request.order.kind_id)
+  class = class_within_cutoff(db, request, revision, point)
+  proof same_unless_covered_between(db, changes, request.order.kind_id, point)
+  prove if class is :repeat { was_set_unchanged(db, request, point, revision) }
   crew.record(user, edit db, edit tx, id, skipped, notes, confirmed, strikes_seen) catch _ {
     return proof_only(true)
   }
@@ -283,39 +287,12 @@ pub fn record_charges_unchanged_stakes(
   )
 }
 
-fn class_before(db: State, request: Request, point: Point, revision: Int) -> Class {
-  spec kind = request.order.kind_id
-  claim result == sorting.classify(
-    db.stakings_within(kind, request.cutoff),
-    db.changes(kind),
-    kind,
-    point,
-    revision,
-  )
-  claim if result is :repeat { was_set_unchanged(db, request, point, revision) }
-
-  kind_id = request.order.kind_id
-  (entries, changes) = (db.entries_within(kind_id, request.cutoff), db.changes(kind_id))
-  stakings = db.stakings_within(kind_id, request.cutoff)
-  class = sorting.classify(stakings, changes, kind_id, point, revision)
-  proof same_unless_covered_between(db, changes, kind_id, point)
-  prove stakings == entries.map(((_, entry)) => entry.staking)
-  prove class != :repeat or any (_, entry) in entries {
-    entry.staking.did_set(kind_id, point)
-      and are_same(changes, point, entry.staking.revision, revision)
-  }
-
-  class
-}
-
 spec fn was_set_unchanged(db: State, request: Request, point: Point, recorded_under: Int) -> Bool {
   opaque
 
   any number: Int {
-    db.book.row(number) is some(entry)
-      and entry.struck is none
-      and state.is_within_cutoff_spec(db.book, number, entry, request.cutoff)
-      and entry.staking.did_set(request.order.kind_id, point)
+    was_set(db, request, point, number)
+      and db.book.row(number) is some(entry)
       and every between: Int {
         if entry.staking.revision < between <= recorded_under {
           not covers(db, between, request.order.kind_id, point)

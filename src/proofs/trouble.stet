@@ -6,7 +6,7 @@ part of trouble
 spec fn is_as_saved(db: State, loss: Loss) -> Bool {
   db.saved_charge(loss.id)?.points == loss.points
     and db.saved_request(loss.id)?.order.kind_id == loss.kind_id
-    and day_set(db, loss.id) == loss.set_on
+    and db.day_set(loss.id) == loss.set_on
     and cents_each(db, loss.id) == loss.owed_each.units
 }
 
@@ -69,8 +69,8 @@ proof fn stake_matches(losses: [Loss], db: State, user: User, kind_id: Str, poin
     loss.has(kind_id, point) == includes(db, user, loss.id, kind_id, point)
   }
 
-  charges.same_sum(listed, all, id => if includes(db, user, id, kind_id, point) { 1 } else { 0 })
-  charges.same_sum(listed, all, id => if includes(db, user, id, kind_id, point) {
+  sums.same_sum(listed, all, id => if includes(db, user, id, kind_id, point) { 1 } else { 0 })
+  sums.same_sum(listed, all, id => if includes(db, user, id, kind_id, point) {
     cents_each(db, id)
   } else {
     0
