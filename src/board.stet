@@ -83,13 +83,12 @@ export query detail(user: User, db: State, id: Text) -> Detail {
   (firm_id, request) = viewer.request(db, id)
   charge = viewer.charge(db, id)
   strip = db.strip_of(request)
+  entries = db.entries_within(request.order.kind_id, request.cutoff)
   is_told = request.status.is_open and viewer.allowed().has(:see_every_firm)
   replaced: List<Replacement> = if is_told { replacements.since_asked(db, request) } else { [] }
   Detail {
     summary: summary(db, viewer, id, firm_id, request, strip),
-    reasons: reasons.explain(
-      db, request.order.kind_id, strip, request.quote.revision, request.cutoff,
-    ),
+    reasons: reasons.explain(db, request.order.kind_id, strip, entries, request.quote.revision),
     set_meanwhile: count_set_meanwhile(db, request, strip, replaced),
     replaced,
     strip,

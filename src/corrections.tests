@@ -1,8 +1,6 @@
 import tasks
 import test_tabs { BrowserTab, css }
-import time
 import server/scenarios { wait }
-import ../share/orders { Order, Step }
 import ./board
 import ./book
 import ./cast { Cast, column, march, notes, part }
@@ -10,8 +8,7 @@ import ./charges { Total }
 import ./crew { result_of }
 import ./disputes { seen_bill }
 import ./main { play }
-import ./sorting { Staking, letters, run }
-import ./state { Entry, Event }
+import ./sorting { letters }
 import ./strikes { rests }
 
 with scenarios
@@ -413,65 +410,4 @@ test "a charge can rest on a correction that was written after it" {
     site.chief.send(Server.strikes.strike(first, "Wrong"))
     expect site.chief.send(Server.strikes.strike(second, "Wrong")) fails e and e.message == rests(3)
   })
-}
-
-// ## Requests that an earlier release recorded
-
-fn on_march(day: Int) -> Moment {
-  time.parse("{march(day)}T12:00:00Z") else panic("that's a time")
-}
-
-// Points 100 to 104 were repeats under Rev A, and the request has been reopened. It took one of
-// `steps` each day from March 2, and each entry skipped 104. Rev B came on `rev_b_day`.
-fn saved_earlier(steps: [Step], rev_b_day: Int) -> (State, Request) {
-  var db = State {}
-  db.kinds.put("slope", state.Kind { name: "Slope", price: 20 })
-  db.revisions.put(1, state.Revision { name: "A", summary: "", issued_at: on_march(1) })
-  staking = Staking { kind_id: "slope", revision: 1, run: run(100, 104), skipped: [] }
-  first = Entry { staking, set_on: march(1), note: "", chief_id: "cleo" }
-  _ = db.add_entry(first)
-
-  order = Order { kind_id: "slope", run: staking.run, needed_by: march(3) }
-  quote = db.quote("slope", order.run) else panic("it has that kind")
-  var request = Request { number: 1, order, quote, status: :accepted }
-  for i, step in steps {
-    event = Event { step, user_id: "cleo", at: on_march(2 + i), note: "" }
-    request.events.push(event)
-    if step is not :struck { continue }
-    own = Staking { ..staking, skipped: [104] }
-    _ = db.add_entry(Entry { ..first, staking: own, request_id: "r", struck: event })
-  }
-
-  db.revisions.put(2, state.Revision {
-    name: "B",
-    summary: "",
-    issued_at: on_march(rev_b_day) + 1h,
-  })
-
-  (db, request)
-}
-
-test "an older request keeps its repeats if it was first recorded before a revision" {
-  rev_b_day = each(1, 2, 9)
-  (db, request) = saved_earlier([:staked, :struck, :staked, :struck], rev_b_day)
-  expect letters(db.strip_of(request)) == if rev_b_day == 1 { "DDDDD" } else { "RRRRR" }
-}
-
-// The standings of a new charge for 100 to 103, and of one for 101 to 104.
-fn standings_after(steps: [Step]) -> (Standing, Standing) {
-  (db, request) = saved_earlier(steps, 9)
-  (
-    standing_for(db, "r", request, [100, 101, 102, 103]),
-    standing_for(db, "r", request, [101, 102, 103, 104]),
-  )
-}
-
-test standings_after {
-  [:staked, :struck]                                       => (:charged, :charged)
-  [:staked, :disputed, :struck]                            => (:disputed, :disputed)
-  [:staked, :disputed, :upheld, :struck]                   => (:upheld, :charged)
-  [:staked, :struck, :staked, :waived, :upheld, :struck]   => (:upheld, :charged)
-  [:staked, :disputed, :upheld, :struck, :staked, :struck] => (:upheld, :charged)
-  [:staked, :waived, :struck]                              => (:waived, :waived)
-  [:staked, :waived, :struck, :staked, :disputed, :struck] => (:waived, :waived)
 }

@@ -4,24 +4,24 @@ import time
 import ../share/classes { Class, Strip }
 import ../share/points { Run }
 import ./drawings { Span }
-import ./state { Cutoff, Entry, State }
+import ./state { Entry, State }
 
 pub data FirstSet { revision: Text, on: time.Date }
 
 // Neighboring points that are in one class for the same reason.
 pub data Reason { run: Run, class: Class, first_set: FirstSet?, current_revision: Text? }
 
-// `revision` and `cutoff` are those that the strip was sorted under. A design change only
+// `entries` and `revision` are those that the strip was sorted by. A design change only
 // `names_current` on the form, since later on it may be one because the crew used other drawings.
 pub fn explain(
   db: State,
   kind_id: Str,
   strip: Strip,
+  entries: [(Int, Entry)],
   revision: Int,
-  cutoff: Cutoff?,
   names_current: Bool = false,
 ) -> List<Reason> {
-  entries = db.entries_within(kind_id, cutoff)
+  in_order = entries
     .map(((number, entry)) => (entry.place(db.book, number), entry))
     .sorted_by(((place, _)) => place)
     .map(((_, entry)) => entry)
@@ -30,7 +30,7 @@ pub fn explain(
   for i, class in strip.classes {
     point = strip.run.first + i
     current = drawings.at(changes, point, revision)
-    first_set = first_entry(entries, kind_id, point, class, current).map(entry => FirstSet {
+    first_set = first_entry(in_order, kind_id, point, class, current).map(entry => FirstSet {
       revision: db.revision_name(entry.staking.revision),
       on: entry.set_on,
     })

@@ -42,9 +42,10 @@ export query preview(user: User, db: State, own_id: Text?, kind_id: Text, run: R
     return :refused(refusal.message)
   }
 
+  entries = db.entries(kind_id)
   :sorted(
     copy quote,
-    reasons.explain(db, kind_id, quote.strip, quote.revision, none, names_current: true),
+    reasons.explain(db, kind_id, quote.strip, entries, quote.revision, names_current: true),
   )
 }
 

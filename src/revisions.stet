@@ -34,7 +34,7 @@ export query forecast(user: User, db: State, coverage: Coverage?) -> Forecast {
   by_kind = db.records_by_kind()
   for (_, _, request) in viewer.requests(db) {
     // A reopened request goes by the drawings as they were at its first recording.
-    if not request.status.is_open or request.events.any(event => event.step is :staked) { continue }
+    if not request.status.is_open or db.first_recorded_under(request) is not none { continue }
     records = by_kind.get(request.order.kind_id) else panic("kinds aren't removed")
     freed = repeats_in(db.strip_from(records, request), covered.runs_for(request.order.kind_id))
     effect.freed += freed

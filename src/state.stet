@@ -15,6 +15,7 @@ import ../share/orders { Note, Order, Quote, Status, Step }
 import ../share/points { Point, Run }
 import ./dates
 import ./drawings { Change }
+import ./old_data
 import ./roles { Role }
 import ./rules
 import ./sorting { Staking }
@@ -79,7 +80,8 @@ pub data Work { entry: Int, strip: Strip }
 pub data PastCharge { points: List<Point>, standing: Standing }
 
 // Each firm's requests are numbered from 1. `first_recorded_under` is the revision that was latest
-// then, whichever one the crew used.
+// then, whichever one the crew used. Earlier releases didn't save the last three fields, and
+// old_data.stet makes up for that.
 pub data Request {
   number: Int,
   order: Order,

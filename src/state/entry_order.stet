@@ -13,24 +13,25 @@ pub fn Entry.place(self, book: Book, number: Int) -> Int {
 }
 
 // Whether these stakes had been set when a request was asked. An entry that counts as written later
-// goes by its day. A request from before cutoffs were saved has none.
+// goes by its day.
 pub fn Entry.is_within_cutoff(self, book: Book, number: Int, cutoff: Cutoff?) -> Bool {
   claim result == is_within_cutoff_spec(book, number, self, cutoff)
 
-  limit = cutoff else return true
+  limit = cutoff else old_data.whole_book
   number <= limit.last_entry or @set_on < limit.day or @place(book, number) <= limit.last_entry
 }
 
-// Whether this entry came early enough to be a basis of the charge for entry `later`. Without a
-// cutoff, a correction goes by its own place too, or it and a later charge could each rest on the
-// other.
+// Whether this entry came early enough to be a basis of the charge for entry `later`.
 pub fn Entry.can_be_basis(self, book: Book, number: Int, later: Int, later_entry: Entry) -> Bool {
   claim result == can_be_basis_spec(book, number, self, later, later_entry)
 
-  limit = if later_entry.cutoff is none { later_entry.place(book, later) } else { later }
+  if later_entry.cutoff is none {
+    return old_data.can_be_basis(book, number, self, later, later_entry)
+  }
+
   number != later
     and @is_within_cutoff(book, number, later_entry.cutoff)
-    and (number < limit or @place(book, number) < limit)
+    and (number < later or @place(book, number) < later)
 }
 
 // The cutoff for a request that's sent or changed now.
@@ -45,7 +46,7 @@ pub fn State.entries_within(self, kind_id: Str, cutoff: Cutoff?) -> List<(Int, E
 
 // ## What the claims mean
 // Each `_spec` says what the function of that name does. They're apart, so that a slip in the code
-// would break its claim.
+// would break its claim. What they say of a missing cutoff is only for old data.
 
 pub spec fn place_spec(book: Book, number: Int, entry: Entry) -> Int {
   opaque

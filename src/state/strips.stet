@@ -95,11 +95,12 @@ pub fn State.revision_for(self, request: Request) -> Int {
     result == @revisions.size()
   }
 
-  if request.first_recorded_under is some(revision) { return revision }
-  first = request.events.first_where(event => event.step is :staked) else return @latest_revision()
+  @first_recorded_under(request) else @latest_revision()
+}
 
-  // An earlier release recorded it, and only saved when.
-  @revisions.all().values().count(revision => revision.issued_at <= first.at)
+// The revision that was the latest when the request was first recorded, or none if it never was.
+pub fn State.first_recorded_under(self, request: Request) -> Int? {
+  request.first_recorded_under else old_data.first_recorded_under(self, request)
 }
 
 // What the crew has set of one kind of stake.
