@@ -15,8 +15,9 @@ pub fn standing_for(db: State, id: Str, request: Request, points: [Point]) -> St
   }
 
   if old_data.has_lost_waiver(request) { return :waived }
-  last = request.last_charge else old_data.charge_in_history(db, id, request)
-  carry_over(last else return :charged, points)
+  if request.last_charge is some(last) { return carry_over(last, points) }
+  if old_data.charge_in_history(db, id, request) is some(last) { return carry_over(last, points) }
+  :charged
 }
 
 fn carry_over(last: PastCharge, points: [Point]) -> Standing {
