@@ -5,9 +5,10 @@ import time
 import server/backend { User }
 import ../share/money { Standing, Usd }
 import ../share/points { Run }
-import ./access { Viewer }
+import ./access
+import ./losses { Loss, losses_for }
 import ./proofs/sums
-import ./state { Request, State }
+import ./state { State }
 
 // One request's charge. `id` and `number` are the request's.
 pub data Line {
@@ -72,7 +73,7 @@ export query statement(user: User, db: State, month: time.YearMonth?) -> Stateme
   }
 
   viewer = access.permit(db, user, :see_job)
-  all_lines = lines_for(db, viewer)
+  all_lines = losses_for(db, viewer).map(loss => line_for(db, loss))
   lines = all_lines.filter(line => month is none or line.set_on.year_month() == month)
   (months, totals) = (months_of(all_lines), totals_for(db, viewer.firm_ids(db), lines))
   prove every total in totals {
@@ -88,43 +89,19 @@ export query statement(user: User, db: State, month: time.YearMonth?) -> Stateme
   Statement { months, totals, lines }
 }
 
-fn lines_for(db: State, viewer: Viewer) -> List<Line> {
-  claim every line in result { is_as_saved(db, line) and viewer.may_see(line.firm_id) }
-  claim result.all_distinct(line => line.id)
-  claim if db.is_valid() {
-    every (id, stored) in db.charges.entries() {
-      if viewer.may_see(stored.owner) {
-        any line in result { line.id == id }
-      }
-    }
-  }
-
-  // proofs/privacy.stet can follow a charge that's read in `map`, but not in `filter_map`.
-  asked = viewer.requests(db)
-  found = asked.map(((id, firm_id, request)) => line_for(db, viewer, id, firm_id, request))
-
-  prove every i in 0..found.size {
-    every j in 0..i { found[i] is none or found[i]?.id != found[j]?.id }
-  }
-
-  found.filter_map(line => line)
-}
-
-fn line_for(db: State, viewer: Viewer, id: Str, firm_id: Str, request: Request) -> Line? {
-  charge = try viewer.charge(db, id)
-  entry = db.entry_for(request) else panic("only a staked request is charged")
+fn line_for(db: State, loss: Loss) -> Line {
   Line {
-    id,
-    firm_id,
-    firm: db.firm_name(firm_id),
-    number: request.number,
-    kind: db.kind_name(request.order.kind_id),
-    run: request.order.run,
-    set_on: entry.set_on,
-    repeats: charge.points.size,
-    amount: charge.amount(),
-    standing: charge.standing,
-    owed: charge.owed(),
+    id: loss.id,
+    firm_id: loss.firm_id,
+    firm: db.firm_name(loss.firm_id),
+    number: loss.number,
+    kind: db.kind_name(loss.kind_id),
+    run: loss.run,
+    set_on: loss.set_on,
+    repeats: loss.charge.points.size,
+    amount: loss.charge.amount(),
+    standing: loss.charge.standing,
+    owed: loss.charge.owed(),
   }
 }
 

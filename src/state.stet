@@ -134,9 +134,12 @@ pub data Charge {
 
 pub fn Charge.amount(self) -> Usd { @price * @points.size }
 
-pub fn Charge.owed(self) -> Usd {
-  if @standing is :waived { 0 } else { @amount() }
+// What's owed for each of its points.
+pub fn Charge.owed_each(self) -> Usd {
+  if @standing is :waived { 0 } else { @price }
 }
+
+pub fn Charge.owed(self) -> Usd { @owed_each() * @points.size }
 
 pub data RequestIndexes { firm: store.Index<Text> }
 

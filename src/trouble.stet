@@ -6,9 +6,10 @@ import time
 import server/backend { User }
 import ../share/money { Usd }
 import ../share/points { Point, Run }
-import ./access { Viewer }
+import ./access
+import ./losses { Loss, losses_for }
 import ./proofs/sums
-import ./state { Request, State }
+import ./state { State }
 
 const max_shown = 10
 
@@ -18,9 +19,6 @@ pub data Spot { kind_id: Text, kind: Text, run: Run, times: Int, last_on: time.D
 
 // `more` counts the spots that come after those in `worst`.
 pub data TroubleSpots { worst: List<Spot>, more: Int }
-
-// One charge, by its request's id. Each of its stakes was replaced on `set_on`.
-data Loss { id: Text, kind_id: Text, points: List<Point>, set_on: time.Date, owed_each: Usd }
 
 // What the charges that include one stake add up to.
 data Tally { times: Int, last_on: time.Date, owed: Usd }
@@ -64,43 +62,6 @@ fn all_spots(db: State, user: User) -> List<Spot> {
   }
 
   found
-}
-
-fn losses_for(db: State, viewer: Viewer) -> List<Loss> {
-  claim every loss in result {
-    is_as_saved(db, loss)
-      and db.requests.row(loss.id) is some(stored)
-      and viewer.may_see(stored.owner)
-  }
-
-  claim result.all_distinct(loss => loss.id)
-  claim if db.is_valid() {
-    every (id, stored) in db.charges.entries() {
-      if viewer.may_see(stored.owner) {
-        any loss in result { loss.id == id }
-      }
-    }
-  }
-
-  // proofs/privacy.stet can follow a charge that's read in `map`, but not in `filter_map`.
-  found = viewer.requests(db).map(((id, _, request)) => loss_for(db, viewer, id, request))
-  prove every i in 0..found.size {
-    every j in 0..i { found[i] is none or found[i]?.id != found[j]?.id }
-  }
-
-  found.filter_map(loss => loss)
-}
-
-fn loss_for(db: State, viewer: Viewer, id: Str, request: Request) -> Loss? {
-  charge = try viewer.charge(db, id)
-  entry = db.entry_for(request) else panic("only a staked request is charged")
-  Loss {
-    id,
-    kind_id: request.order.kind_id,
-    points: charge.points,
-    set_on: entry.set_on,
-    owed_each: if charge.standing is :waived { 0 } else { charge.price },
-  }
 }
 
 // `kinds` has each kind's id and name.
@@ -155,23 +116,23 @@ fn tally(losses: [Loss], kind_id: Str) -> Map<Point, Tally> {
 }
 
 fn add_loss(edit tallies: Map<Point, Tally>, loss: Loss) {
-  claim if loss.points.all_distinct(point => point) {
+  claim if loss.charge.points.all_distinct(point => point) {
     every point: Point {
-      gains((old tallies).get(point), tallies.get(point), loss, loss.points.has(point))
+      gains((old tallies).get(point), tallies.get(point), loss, loss.charge.points.has(point))
     }
   }
 
-  for done, point in loss.points {
-    invariant if loss.points.all_distinct(it => it) {
+  for done, point in loss.charge.points {
+    invariant if loss.charge.points.all_distinct(it => it) {
       every it: Point {
-        gains((old tallies).get(it), tallies.get(it), loss, loss.points[..done].has(it))
+        gains((old tallies).get(it), tallies.get(it), loss, loss.charge.points[..done].has(it))
       }
     }
 
     edit stake = tallies.get_or_insert(point, Tally { times: 0, last_on: loss.set_on, owed: 0 })
     stake.times += 1
     stake.last_on = max(stake.last_on, loss.set_on)
-    stake.owed += loss.owed_each
+    stake.owed += loss.charge.owed_each()
   }
 }
 

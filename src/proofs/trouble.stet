@@ -3,15 +3,8 @@ part of trouble
 
 // ## The losses say what the charges do
 
-spec fn is_as_saved(db: State, loss: Loss) -> Bool {
-  db.saved_charge(loss.id)?.points == loss.points
-    and db.saved_request(loss.id)?.order.kind_id == loss.kind_id
-    and db.day_set(loss.id) == loss.set_on
-    and cents_each(db, loss.id) == loss.owed_each.units
-}
-
 spec fn have_no_point_twice(losses: [Loss]) -> Bool {
-  every loss in losses { loss.points.all_distinct(point => point) }
+  every loss in losses { loss.charge.points.all_distinct(point => point) }
 }
 
 // Whether `losses` have each charge that the user may see just once, and no other.
@@ -19,7 +12,7 @@ spec fn lists_charges(losses: [Loss], db: State, user: User) -> Bool {
   have_no_point_twice(losses)
     and losses.all_distinct(loss => loss.id)
     and (every loss in losses {
-      is_as_saved(db, loss)
+      loss.is_as_saved(db)
         and db.charges.row(loss.id) is some(stored)
         and access.sees(db, user, stored.owner)
     })
@@ -30,26 +23,30 @@ spec fn lists_charges(losses: [Loss], db: State, user: User) -> Bool {
     }
 }
 
-spec fn Loss.has(self, kind_id: Str, point: Int) -> Bool {
-  @kind_id == kind_id and any lost in @points { lost == point }
+spec fn has_stake(loss: Loss, kind_id: Str, point: Int) -> Bool {
+  loss.kind_id == kind_id and any lost in loss.charge.points { lost == point }
 }
 
 spec fn times_lost(losses: [Loss], kind_id: Str, point: Int) -> Int {
   opaque
 
-  losses.sum(loss => if loss.has(kind_id, point) { 1 } else { 0 })
+  losses.sum(loss => if has_stake(loss, kind_id, point) { 1 } else { 0 })
 }
 
 spec fn cents_lost(losses: [Loss], kind_id: Str, point: Int) -> Int {
   opaque
 
-  losses.sum(loss => if loss.has(kind_id, point) { loss.owed_each.units } else { 0 })
+  losses.sum(loss => if has_stake(loss, kind_id, point) {
+    loss.charge.owed_each().units
+  } else {
+    0
+  })
 }
 
 spec fn was_lost_on(losses: [Loss], kind_id: Str, point: Int, day: time.Date) -> Bool {
   opaque
 
-  any loss in losses { loss.has(kind_id, point) and loss.set_on == day }
+  any loss in losses { has_stake(loss, kind_id, point) and loss.set_on == day }
 }
 
 spec fn stake_is_alike(losses: [Loss], db: State, user: User, kind_id: Str, point: Int) -> Bool {
@@ -66,7 +63,7 @@ proof fn stake_matches(losses: [Loss], db: State, user: User, kind_id: Str, poin
 
   (listed, all) = (losses.map(loss => loss.id), db.charges.entries().map(row => row.0))
   prove every loss in losses {
-    loss.has(kind_id, point) == includes(db, user, loss.id, kind_id, point)
+    has_stake(loss, kind_id, point) == includes(db, user, loss.id, kind_id, point)
   }
 
   sums.same_sum(listed, all, id => if includes(db, user, id, kind_id, point) { 1 } else { 0 })
@@ -130,13 +127,13 @@ spec fn gains(was: Tally?, now: Tally?, loss: Loss, is_included: Bool) -> Bool {
   if not is_included { return now == was }
   now is some(it)
     and it.times == (was?.times else 0) + 1
-    and it.owed.units == (was?.owed.units else 0) + loss.owed_each.units
+    and it.owed.units == (was?.owed.units else 0) + loss.charge.owed_each().units
     and it.last_on == max(was?.last_on else loss.set_on, loss.set_on)
 }
 
 proof fn one_more(was: Tally?, now: Tally?, losses: [Loss], done: Int, kind_id: Str, point: Int) {
   require 0 <= done < losses.size, sums_up(was, losses[..done], kind_id, point)
-  require gains(was, now, losses[done], losses[done].has(kind_id, point))
+  require gains(was, now, losses[done], has_stake(losses[done], kind_id, point))
   claim sums_up(now, losses[..done + 1], kind_id, point)
 }
 
