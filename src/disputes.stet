@@ -30,12 +30,9 @@ export mutation dispute(
   seen: Seen<Bill>,
   why: Explanation,
 ) {
-  (firm_id, charge) = find(db, access.permit(db, user, :ask), seen)
+  charge = find(db, access.permit(db, user, :ask), seen)
   if charge.standing is not :charged { fail already(charge.standing) }
-  db.charges.put(
-    seen.value.request_id,
-    Private(firm_id, moved(charge, :disputed, Event(:disputed, tx, why))),
-  )
+  save(edit db, seen.value.request_id, charge, :disputed, Event(:disputed, tx, why))
 }
 
 // This also brings back a charge that was waived by mistake.
@@ -46,35 +43,35 @@ export mutation uphold(
   seen: Seen<Bill>,
   why: Explanation,
 ) {
-  (firm_id, charge) = find(db, access.permit(db, user, :manage), seen)
+  charge = find(db, access.permit(db, user, :manage), seen)
   if charge.standing is :charged { fail calls.invalid("Nobody has disputed this charge.") }
   if charge.standing is :upheld { fail already(charge.standing) }
-  db.charges.put(
-    seen.value.request_id,
-    Private(firm_id, moved(charge, :upheld, Event(:upheld, tx, why))),
-  )
+  save(edit db, seen.value.request_id, charge, :upheld, Event(:upheld, tx, why))
 }
 
 export mutation waive(user: User, edit db: State, edit tx: Tx, seen: Seen<Bill>, why: Explanation) {
-  (firm_id, charge) = find(db, access.permit(db, user, :manage), seen)
+  charge = find(db, access.permit(db, user, :manage), seen)
   if charge.standing is :waived { fail already(charge.standing) }
-  db.charges.put(
-    seen.value.request_id,
-    Private(firm_id, moved(charge, :waived, Event(:waived, tx, why))),
-  )
+  save(edit db, seen.value.request_id, charge, :waived, Event(:waived, tx, why))
 }
 
-// Returns the charge after its firm's id, if it's still as it was seen.
-fn find(db: State, viewer: Viewer, seen: Seen<Bill>) -> (Text, Charge) {
+// Returns the charge, if it's still as it was seen.
+fn find(db: State, viewer: Viewer, seen: Seen<Bill>) -> Charge {
   id = seen.value.request_id
   charge = viewer.charge(db, id)
     else fail calls.not_found("That charge has been removed, or is another firm's.")
   seen.check_unchanged(bill_for(id, charge))
-  (db.charges.get(id)?.owner else never, charge)
+  charge
 }
 
-fn moved(charge: Charge, standing: Standing, event: Event) -> Charge {
-  Charge { ..charge, standing, events: charge.events + [event] }
+// Saves the charge with its new standing, and with the line for that in its history.
+fn save(edit db: State, id: Str, charge: Charge, standing: Standing, event: Event) {
+  firm_id = db.charges.get(id)?.owner else panic("the charge has just been found")
+  db.charges.put(id, Private(firm_id, Charge {
+    ..charge,
+    standing,
+    events: charge.events + [event],
+  }))
 }
 
 fn already(standing: Standing) -> calls.CallError {
