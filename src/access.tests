@@ -4,17 +4,17 @@ import server/scenarios { TestClient, anonymous }
 import server/two_worlds
 import ../share/classes { Class, Strip }
 import ../share/orders { Order, Quote }
-import ./account { joined, signed_in }
 import ./book
-import ./cast { Cast, march, notes, set_up_job }
 import ./crew
-import ./disputes { seen_bill }
+import ./helpers/accounts { invited, joined, signed_in }
+import ./helpers/cast { Cast, seen_bill, set_up_job }
+import ./helpers/values { march, notes, run }
 import ./job
 import ./main { play }
-import ./people { Position, invited }
+import ./people { Position }
 import ./requests { Asked }
-import ./sorting { run }
 import ./strikes
+import ./disputes
 
 with scenarios
 

@@ -2,10 +2,11 @@ import calls { Seen }
 import test_tabs { css }
 import server/scenarios { wait }
 import ./book
-import ./cast { Cast, column, march, notes }
+import ./helpers/cast { Cast }
+import ./helpers/screens { column }
+import ./helpers/values { march, notes, run }
 import ./main { play }
 import ./requests
-import ./sorting { run }
 
 with scenarios, test_tabs
 

@@ -1,8 +1,8 @@
 import test_tabs { css }
 import server/scenarios
-import ./cast { Cast, march, notes }
+import ./helpers/cast { Cast }
+import ./helpers/values { march, notes, run }
 import ./main { play }
-import ./sorting { run }
 
 with scenarios
 

@@ -11,19 +11,19 @@ import ../share/orders { Order }
 import ../share/points { Point, Run }
 import ./board { Detail }
 import ./book
-import ./cast { Cast, all_repeats, march, notes }
 import ./charges
 import ./crew
-import ./disputes { seen_bill }
+import ./helpers/cast { Cast, seen_bill }
+import ./helpers/values { all_repeats, letters, march, notes }
 import ./job { Kind }
 import ./ledger { Ledger, Move, Patch, Ruling, Stakes, Ticket, Trouble }
 import ./main { play }
 import ./requests { Asked }
 import ./revisions { Effect }
 import ./road
-import ./sorting { letters }
 import ./strikes
 import ./trouble
+import ./disputes
 
 with scenarios
 

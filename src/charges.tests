@@ -2,40 +2,25 @@ import calls { Edit, Seen }
 import test_tabs { BrowserTab, css }
 import server/scenarios { anonymous, kill, start, wait }
 import server/two_worlds
-import ./account { signed_in }
-import ./cast { Cast, all_repeats, march, notes }
-import ./crew
-import ./disputes { seen_bill }
-import ./main { play }
-import ./people { Position, firm_named, invited }
-import ./requests
 import ./board
+import ./crew
+import ./helpers/accounts { firm_named, invited, signed_in }
+import ./helpers/cast { Cast, seen_bill }
+import ./helpers/screens { cells }
+import ./helpers/values { all_repeats, march, notes }
+import ./main { play }
+import ./people { Position }
+import ./requests
 import ./strikes
 import ./trouble
+import ./disputes
 
 with scenarios
-
-// Ridge has 3 repeats and then 1 more, and Apex has 6. Returns the id of Ridge's first request.
-pub fn run_up_charges(site: Cast) -> Text {
-  site.preset(100, 109)
-  first = site.stake(site.rita, 107, 112)
-  _ = site.stake(site.abe, 100, 105)
-  _ = site.stake(site.rita, 112, 113)
-
-  // Neither first-time work nor an open request is a charge.
-  _ = site.stake(site.abe, 200, 210)
-  _ = site.accept(site.rita, 100, 109)
-  first
-}
-
-pub fn cells(tab: BrowserTab, section: Str) -> Text {
-  tab.texts(css("#{section} tbody td")).filter(it => not it.is_empty()).join(" | ")
-}
 
 test "the manager sees the repeats totaled by subcontractor, even after a restart" with test_tabs {
   play(() => {
     site = Cast()
-    _ = (run_up_charges(site), firm_named(site.manager, "Delta Pipe"))
+    _ = (site.run_up_charges(), firm_named(site.manager, "Delta Pipe"))
     kill()
     start([])
     tab = site.manager.open_tab("/charges")
@@ -80,7 +65,7 @@ fn totals_in_words(site: Cast) -> List<Text> {
 test "a foreman sees only their own firm's charges" with test_tabs {
   play(() => {
     site = Cast()
-    _ = run_up_charges(site)
+    _ = site.run_up_charges()
     tab = site.abe.open_tab("/charges")
     expect tab.texts(css(".stats dd")) == ["$120.00", "6", "$0.00", "$0.00"]
     expect cells(tab, "lines") == "Slope 100–105 #1 | Mar 1, 2027 | Charged | 6 | $120.00"
@@ -138,7 +123,9 @@ test "a month is still named if it has no charges, or its last one goes" with te
 test "the charges download as a spreadsheet" with test_tabs {
   play(() => {
     site = Cast()
-    site.manager.send(Server.disputes.waive(seen_bill(site.manager, run_up_charges(site)), "Storm"))
+    site.manager.send(
+      Server.disputes.waive(seen_bill(site.manager, site.run_up_charges()), "Storm")
+    )
     tab = site.manager.open_tab("/charges?month=2027-03")
     tab.click("Download")
     file = copy tab.downloads()[0]

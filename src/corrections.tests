@@ -2,24 +2,20 @@ import tasks
 import test_tabs { BrowserTab, css }
 import server/scenarios { wait }
 import ./board
-import ./book
-import ./cast { Cast, column, march, notes, part }
 import ./charges { Total }
-import ./crew { result_of }
-import ./disputes { seen_bill }
+import ./helpers/cast { Cast, seen_bill }
+import ./helpers/screens { column, marked_not_set }
+import ./helpers/values { letters, march, notes, part, rests }
 import ./main { play }
-import ./sorting { letters }
-import ./strikes { rests }
+import ./crew
+import ./disputes
+import ./strikes
 
 with scenarios
 
-pub fn strike_last(site: Cast) {
-  site.chief.send(Server.strikes.strike(site.chief.send(Server.book.list()).size, "A slip"))
-}
-
 // Returns the new strip and charge, as in "RRN 40.00 upheld".
 fn correct(site: Cast, id: Str, skipped: List<Point> = [], revision: Int = 1) -> Text {
-  strike_last(site)
+  site.strike_last()
   site.chief.send(Server.crew.record(id, skipped, notes(revision)))
   detail = site.manager.send(Server.board.detail(id))
   bill = detail.bill else return "{letters(detail.strip)} free"
@@ -81,8 +77,8 @@ test "an upheld charge outlasts a new revision, and a correction with no charge"
     uphold(site, id)
     site.issue_rev_b()
 
-    strike_last(site)
-    expect result_of(site, id) == "RRRRR 100.00" and total_for(site, "Apex Curb").owed == 0
+    site.strike_last()
+    expect site.result_of(id) == "RRRRR 100.00" and total_for(site, "Apex Curb").owed == 0
     expect column(site.abe.open_tab("/"), 5) == ["$100.00"]
     tab = site.abe.open_tab("/requests/{id}")
     expect tab.texts(css(".tally li")) == ["0 new", "0 redesigned", "5 repeat"]
@@ -177,7 +173,7 @@ test "a chief who only mends a note after a revision leaves the charge as it was
     site.preset(100, 104)
     id = site.stake(site.rita, 100, 104)
     site.issue_rev_b()
-    strike_last(site)
+    site.strike_last()
     tab = site.chief.open_tab("/requests/{id}/record")
     expect tab.texts(css("form .alert")) == [
       "This was first recorded while Rev A was the latest revision. If you choose another, nobody is charged for the stakes whose drawings differ in it.",
@@ -195,11 +191,11 @@ test "a correction is suggested the day of the entry that was struck last" with 
     site.preset(100, 104)
     (id, other) = (site.stake(site.rita, 100, 104), site.accept(site.abe, 200, 204))
     wait(96h)
-    strike_last(site)
+    site.strike_last()
     site.chief.send(Server.crew.record(id, [], notes(1, march(3))))
-    strike_last(site)
+    site.strike_last()
     site.preset(150, 150)
-    strike_last(site)
+    site.strike_last()
     expect site.chief.open_tab("/requests/{other}/record").value("Set on") == "2027-03-05"
 
     tab = site.chief.open_tab("/requests/{id}/record")
@@ -218,19 +214,15 @@ test "a second correction starts from the last entry, even if its day is the ear
     id = site.accept(site.abe, 100, 104)
     wait(96h)
     site.chief.send(Server.crew.record(id, [100], notes(1, march(4))))
-    strike_last(site)
+    site.strike_last()
     site.chief.send(Server.crew.record(id, [103, 104], notes(1, march(2))))
-    strike_last(site)
+    site.strike_last()
 
     tab = site.chief.open_tab("/requests/{id}/record")
     expect tab.value("Set on") == "2027-03-02" and marked_not_set(tab) == ["103", "104"]
     tab.click("Record")
     expect tab.is_visible("Apex Curb pays $60.00")
   })
-}
-
-pub fn marked_not_set(tab: BrowserTab) -> List<Text> {
-  tab.texts(css(".skipped .point")).map(label => Text(label.cut(' ').0))
 }
 
 test "mending a note keeps the struck entry's revision and skipped points" with test_tabs {
@@ -243,7 +235,7 @@ test "mending a note keeps the struck entry's revision and skipped points" with 
     site.chief.send(Server.crew.record(id, [500], notes(1)))
     expect total_for(site, "Apex Curb").owed == 80
     wait(96h)
-    strike_last(site)
+    site.strike_last()
 
     tab = site.chief.open_tab("/requests/{id}/record")
     expect tab.value("Set on") == "2027-03-01" and marked_not_set(tab) == ["500"]
@@ -262,7 +254,7 @@ test "the points that a correction starts without can be tapped or dragged back"
     id = site.accept(site.rita, 100, 109)
     site.chief.send(Server.crew.record(id, [102], notes()))
     _ = correct(site, id, [100, 103, 105, 107, 108, 109])
-    strike_last(site)
+    site.strike_last()
 
     tab = site.chief.open_tab("/requests/{id}/record")
     expect marked_not_set(tab) == ["100", "103", "105", "107", "108", "109"]
@@ -333,7 +325,7 @@ test "mending a note on one firm's entry keeps another firm's charge" with test_
     for id in [ridge, apex] { record_as_suggested(site, id) }
 
     expect total_for(site, "Ridge Grading").owed == 0 and total_for(site, "Apex Curb").owed == 200
-    expect result_of(site, apex) == "RRRRRRRRRR 200.00"
+    expect site.result_of(apex) == "RRRRRRRRRR 200.00"
     expect site.abe.send(Server.board.detail(apex)).outcome?.set_on == march(1)
     expect site.chief.send(Server.strikes.strike(3, "A slip")) fails e and e.message == rests(4)
   })
@@ -345,20 +337,20 @@ test "a correction is earlier than another firm's open request just for the day 
     site = Cast()
     (ridge, apex) = ridge_then_apex(site)
     wait(96h)
-    strike_last(site)
+    site.strike_last()
     record_as_suggested(site, ridge)
-    expect result_of(site, apex) == "RRRRRRRRRR 200.00"
+    expect site.result_of(apex) == "RRRRRRRRRR 200.00"
     for someone in [site.abe, site.chief] {
       expect someone.open_tab("/requests/{apex}").count(css(".alert")) == 0
     }
 
     _ = correct(site, ridge, [100, 101])
-    expect result_of(site, apex) == "NNRRRRRRRR 160.00"
-    strike_last(site)
+    expect site.result_of(apex) == "NNRRRRRRRR 160.00"
+    site.strike_last()
     site.chief.send(Server.crew.record(ridge, [], notes(1, march(2))))
-    expect result_of(site, apex) == "NNNNNNNNNN 0.00"
+    expect site.result_of(apex) == "NNNNNNNNNN 0.00"
     _ = correct(site, ridge)
-    expect result_of(site, apex) == "RRRRRRRRRR 200.00"
+    expect site.result_of(apex) == "RRRRRRRRRR 200.00"
   })
 }
 
@@ -369,9 +361,9 @@ test "a corrected replacement still has to be confirmed by a request that was se
     site.preset(200, 204)
     (ridge, apex) = (site.accept(site.rita, 200, 204), site.accept(site.abe, 200, 204))
     site.chief.send(Server.crew.record(ridge, [], notes()))
-    strike_last(site)
+    site.strike_last()
     record_as_suggested(site, ridge)
-    expect result_of(site, ridge) == "RRRRR 100.00"
+    expect site.result_of(ridge) == "RRRRR 100.00"
 
     tab = site.chief.open_tab("/requests/{apex}/record")
     tab.click("Record")

@@ -3,11 +3,11 @@ import tasks
 import test_tabs { css }
 import server/scenarios { becomes_true, wait }
 import ./board
-import ./cast { Cast, all_repeats, march, notes }
+import ./helpers/accounts { invited }
+import ./helpers/cast { Cast }
+import ./helpers/values { all_repeats, march, notes, run }
 import ./job { Kind }
 import ./main { play }
-import ./people { invited }
-import ./sorting { letters, run }
 import ./strikes
 
 with scenarios
@@ -118,20 +118,14 @@ test "nobody but a crew chief accepts or declines" {
 
 // ## Recording
 
-// A request's strip and its cost, as in "RRN 40.00".
-pub fn result_of(site: Cast, id: Str) -> Text {
-  detail = site.manager.send(Server.board.detail(id))
-  "{letters(detail.strip)} {detail.summary.cost}"
-}
-
 test "a firm pays for the repeats that were set, and a skipped point stays as it was" {
   play(() => {
     site = Cast()
     site.preset(100, 102)
     id = site.accept(site.rita, 100, 104)
     site.chief.send(Server.crew.record(id, [104, 101], notes()))
-    expect result_of(site, id) == "RRRNN 40.00"
-    expect result_of(site, site.ask(site.abe, 100, 104).id) == "RRRRN 80.00"
+    expect site.result_of(id) == "RRRNN 40.00"
+    expect site.result_of(site.ask(site.abe, 100, 104).id) == "RRRRN 80.00"
   })
 }
 
@@ -141,7 +135,7 @@ test "of two firms that ask for the same new stakes, neither pays" {
     second = site.accept(site.abe, 100, 102)
     first = site.stake(site.rita, 100, 102)
     site.chief.send(Server.crew.record(second, [], notes()))
-    expect result_of(site, first) == "NNN 0.00" and result_of(site, second) == "NNN 0.00"
+    expect site.result_of(first) == "NNN 0.00" and site.result_of(second) == "NNN 0.00"
   })
 }
 
@@ -153,8 +147,8 @@ test "a revision that comes before the stakes are recorded makes them free, and 
     site.issue_rev_b()
     used = each(1, 2)
     site.chief.send(Server.crew.record(pending, [], notes(used)))
-    expect result_of(site, done) == "RRR 60.00" and result_of(site, pending) == "DDD 0.00"
-    expect result_of(site, site.ask(site.rita, 103, 105).id)
+    expect site.result_of(done) == "RRR 60.00" and site.result_of(pending) == "DDD 0.00"
+    expect site.result_of(site.ask(site.rita, 103, 105).id)
       == if used == 2 { "RRR 60.00" } else { "DDD 0.00" }
   })
 }
@@ -166,7 +160,7 @@ test "nobody pays for stakes that the crew set from old drawings" {
     site.preset(100, 102, revision: 2)
     id = site.accept(site.rita, 100, 102)
     site.chief.send(Server.crew.record(id, [], notes(1)))
-    expect result_of(site, id) == "DDD 0.00"
+    expect site.result_of(id) == "DDD 0.00"
   })
 }
 
@@ -178,8 +172,8 @@ test "a request keeps the price that its foreman saw" {
     dearer = Edit.of(Kind { name: "Slope", price: 20 }, Kind { name: "Slope", price: 50 })
     _ = site.manager.send(Server.job.change_kind(site.slope, dearer))
     site.chief.send(Server.crew.record(id, [], notes()))
-    expect result_of(site, id) == "RRR 60.00"
-    expect result_of(site, site.stake(site.rita, 100, 100)) == "R 50.00"
+    expect site.result_of(id) == "RRR 60.00"
+    expect site.result_of(site.stake(site.rita, 100, 100)) == "R 50.00"
   })
 }
 
@@ -233,7 +227,7 @@ test "two chiefs record the same request at once, and it's charged once" {
       () => tasks.map_index(2, i => chiefs[i].post_call(Server.crew.record(id, [], notes()))),
     )
     expect replies.count(reply => reply.contains("has already been staked")) == 1
-    expect result_of(site, id) == "RNN 20.00"
+    expect site.result_of(id) == "RNN 20.00"
   })
 }
 
@@ -246,7 +240,7 @@ test "the entry and the charge are saved together and once, even if the server o
       (site.accept(site.rita, 100, 102), site.chief.with_header("idempotency-key", "k1"))
     _ = simulate(() => chief.post_call(Server.crew.record(id, [], notes())))
     chief.send(Server.crew.record(id, [], notes()))
-    expect result_of(site, id) == "RNN 20.00" and site.chief.send(Server.book.list()).size == 2
+    expect site.result_of(id) == "RNN 20.00" and site.chief.send(Server.book.list()).size == 2
   })
 }
 

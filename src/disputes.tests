@@ -1,17 +1,12 @@
 import test_tabs { BrowserTab, css }
 import server/scenarios { TestClient, becomes_true }
-import ./board
-import ./cast { Cast, column }
-import ./charges { cells, run_up_charges }
+import ./helpers/cast { Cast, seen_bill }
+import ./helpers/screens { cells, column }
 import ./main { play }
 
 with scenarios
 
-pub fn seen_bill(viewer: TestClient, id: Str) -> Seen<Bill> {
-  Seen.of(viewer.send(Server.board.detail(id)).bill else panic("there's no charge"))
-}
-
-pub fn explain(tab: BrowserTab, button: Str, why: Str) {
+fn explain(tab: BrowserTab, button: Str, why: Str) {
   tab.click(button)
   tab.type("Why", why)
   tab.click("{button} it")
@@ -20,7 +15,7 @@ pub fn explain(tab: BrowserTab, button: Str, why: Str) {
 test "a disputed charge is still owed, and a waived one isn't" with test_tabs {
   play(() => {
     site = Cast()
-    address = "/requests/{run_up_charges(site)}"
+    address = "/requests/{site.run_up_charges()}"
     foreman = site.rita.open_tab(address)
     expect foreman.is_visible("The crew set 3 repeats at $20.00.")
     explain(foreman, "Dispute", "Apex's truck did it.")
@@ -44,7 +39,7 @@ test "a disputed charge is still owed, and a waived one isn't" with test_tabs {
 test "a charge that's upheld can't be disputed again" with test_tabs {
   play(() => {
     site = Cast()
-    id = run_up_charges(site)
+    id = site.run_up_charges()
     site.rita.send(Server.disputes.dispute(seen_bill(site.manager, id), "Not us."))
     explain(site.manager.open_tab("/requests/{id}"), "Uphold", "It was your scraper.")
     expect site.rita.send(
@@ -58,7 +53,7 @@ test "a charge that's upheld can't be disputed again" with test_tabs {
 test "a manager whose screen is behind doesn't undo a waiver unawares" {
   play(() => {
     site = Cast()
-    id = run_up_charges(site)
+    id = site.run_up_charges()
     site.rita.send(Server.disputes.dispute(seen_bill(site.manager, id), "Not us."))
     disputed = seen_bill(site.manager, id)
     site.manager.send(Server.disputes.waive(disputed, "Fine."))
@@ -71,7 +66,7 @@ test "a manager whose screen is behind doesn't undo a waiver unawares" {
 test "only its own foremen dispute a charge, and only a manager decides" {
   play(() => {
     site = Cast()
-    seen = seen_bill(site.manager, run_up_charges(site))
+    seen = seen_bill(site.manager, site.run_up_charges())
     expect site.abe.send(Server.disputes.dispute(seen, "Hm.")) fails e and e.kind is :not_found
     expect site.manager.send(Server.disputes.uphold(seen, "Hm.")) fails e
       and e.message == "Nobody has disputed this charge."
@@ -89,7 +84,7 @@ test "only its own foremen dispute a charge, and only a manager decides" {
 test "the manager's first screen says how many disputes are waiting" with test_tabs {
   play(() => {
     site = Cast()
-    site.rita.send(Server.disputes.dispute(seen_bill(site.rita, run_up_charges(site)), "Not us."))
+    site.rita.send(Server.disputes.dispute(seen_bill(site.rita, site.run_up_charges()), "Not us."))
     expect site.manager.open_tab("/").is_visible("1 dispute is waiting for your decision.")
     expect site.rita.send(Server.disputes.waiting()) == 0
   })

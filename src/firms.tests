@@ -1,8 +1,7 @@
 import test_tabs { css }
 import server/scenarios
-import ./account { signed_in }
+import ./helpers/accounts { invited, signed_in }
 import ./main { play }
-import ./people { invited }
 
 test "the manager adds and renames subcontractors, each under its own name"
     with scenarios, test_tabs {

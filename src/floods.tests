@@ -2,12 +2,12 @@
 import calls { Edit, Seen }
 import server/scenarios { wait }
 import ../share/points { Point }
-import ./cast { Cast }
+import ./helpers/accounts { invited }
+import ./helpers/cast { Cast }
+import ./helpers/values { run }
 import ./job { Road }
 import ./main { play }
-import ./people { invited }
 import ./requests { Asked }
-import ./sorting { run }
 
 with scenarios
 

@@ -1,11 +1,10 @@
 import test_tabs { css }
 import server/scenarios
 import ../share/points { Run }
-import ./account { signed_in }
-import ./cast { Cast, every_kind, part }
+import ./helpers/accounts { invited, signed_in }
+import ./helpers/cast { Cast }
+import ./helpers/values { every_kind, part, run }
 import ./main { play }
-import ./people { invited }
-import ./sorting { run }
 
 with scenarios
 

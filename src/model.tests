@@ -6,13 +6,13 @@ import ../share/money { Usd }
 import ../share/orders { Order }
 import ../share/points { Point }
 import ./board
-import ./cast { Cast, all_repeats, march, notes }
 import ./charges
 import ./crew
+import ./helpers/cast { Cast }
+import ./helpers/values { all_repeats, letters, march, notes, run }
 import ./job
 import ./main { play }
 import ./requests { Asked }
-import ./sorting { letters, run }
 
 // A short stretch of road, so that requests often meet.
 type Few = Int where 0 <= it <= 3

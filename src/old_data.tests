@@ -1,9 +1,9 @@
 // No scene can make these rows, so they're built by hand.
 import ../share/money { Standing }
 import ../share/orders { Order, Step }
-import ./cast { march }
 import ./corrections { standing_for }
-import ./sorting { Staking, letters, run }
+import ./helpers/values { letters, march, run }
+import ./sorting { Staking }
 import ./state { Event }
 
 fn on_march(day: Int) -> Moment {

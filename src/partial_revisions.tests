@@ -3,19 +3,19 @@ import calls { Seen }
 import tasks
 import test_tabs { BrowserTab, css }
 import server/scenarios { kill, start, wait }
-import ./cast { Cast, every_kind, march, notes, part }
-import ./crew { result_of }
-import ./disputes { seen_bill }
-import ./main { play }
-import ./requests { Asked, fill_in, press_late }
-import ./revisions { figures, fill_in_part, start_revision }
-import ./sorting { letters, run }
-import ./book
-import ./job
-import ./road
-import ./strikes { rests }
 import ./board { Summary }
+import ./book
 import ./charges
+import ./helpers/cast { Cast, seen_bill }
+import ./helpers/screens { figures, fill_in, fill_in_part, press_late, start_revision }
+import ./helpers/values { every_kind, letters, march, notes, part, rests, run }
+import ./job
+import ./main { play }
+import ./requests { Asked }
+import ./road
+import ./crew
+import ./strikes
+import ./disputes
 
 with scenarios, test_tabs
 
@@ -91,7 +91,7 @@ test "a revision frees just the repeats that its form said it would" {
     site = fresh_job()
     site.preset(200, 209)
     id = site.accept(site.rita, 200, 209)
-    expect result_of(site, id) == "RRRRRRRRRR 200.00"
+    expect site.result_of(id) == "RRRRRRRRRR 200.00"
     tab = start_revision(site, "Rev B")
     fill_in_part(tab, 1, 207, 300)
     expect figures(tab) == [
@@ -101,7 +101,7 @@ test "a revision frees just the repeats that its form said it would" {
     tab.click("Issue it")
     kill()
     start([])
-    expect result_of(site, id) == "RRRRRRRDDD 140.00"
+    expect site.result_of(id) == "RRRRRRRDDD 140.00"
 
     (used, lane) = each((2, "10 current, 0 out of date"), (1, "7 current, 3 out of date"))
     site.chief.send(Server.crew.record(id, [], notes(used)))
@@ -118,9 +118,9 @@ test "a crew that works from an older revision frees only the repeats whose draw
     cover_slope(site, 305, 309)
     site.preset(300, 309, revision: 2)
     id = site.accept(site.abe, 300, 309)
-    expect result_of(site, id) == "RRRRRRRRRR 200.00"
+    expect site.result_of(id) == "RRRRRRRRRR 200.00"
     site.chief.send(Server.crew.record(id, [], notes(1)))
-    expect result_of(site, id) == "RRRRRDDDDD 100.00"
+    expect site.result_of(id) == "RRRRRDDDDD 100.00"
   })
 }
 
@@ -135,7 +135,7 @@ test "a repeat rests on its first entry, and names it, whichever revision a late
 
     id = site.accept(site.abe, 400, 404)
     site.chief.send(Server.crew.record(id, [], notes(2, march(3))))
-    expect result_of(site, id) == "RRRRR 100.00"
+    expect site.result_of(id) == "RRRRR 100.00"
     expect reasons_on(ritas_form(site, 400, 404)) == reasons
     expect site.chief.send(Server.strikes.strike(1, "Wrong")) fails e and e.message == rests(2)
   })
@@ -149,14 +149,14 @@ test "a replacement needs confirming if its drawings are the same, whichever rev
     cover_slope(site, 504, 504)
     apex = site.accept(site.abe, 502, 504)
     site.chief.send(Server.crew.record(apex, [], notes(2)))
-    expect result_of(site, apex) == "RRD 40.00"
+    expect site.result_of(apex) == "RRD 40.00"
     expect site.chief.send(Server.crew.record(ridge, [], notes(2))) fails e
       and e.message.starts_with("Not recorded, since the crew has already replaced 502–503.")
 
     // Ridge is only told of 504, which was set for the first time from its new drawings.
     expect site.rita.send(Server.board.detail(ridge)).set_meanwhile == 1
     site.chief.send(Server.crew.record(ridge, [502, 503], notes(2)))
-    expect result_of(site, ridge) == "RRRRD 40.00"
+    expect site.result_of(ridge) == "RRRRD 40.00"
     expect seen_bill(site.rita, ridge).value.points == [500, 501]
   })
 }
@@ -175,20 +175,20 @@ test "a correction keeps the repeats whose drawings are those that they were quo
 
     wait(48h)
     cover_slope(site, 603, 604)
-    expect result_of(site, id) == "RRRRR 100.00"
+    expect site.result_of(id) == "RRRRR 100.00"
     site.chief.send(Server.strikes.strike(2, "A slip"))
-    expect result_of(site, id) == "RRRRR 100.00"
+    expect site.result_of(id) == "RRRRR 100.00"
 
     tab = site.chief.open_tab("/requests/{id}/record")
     expect (tab.value("Revision used"), tab.value("Set on")) == ("1", "2027-02-28")
     tab.type("Revision used", "Rev B")
     tab.click("Record")
-    expect result_of(site, id) == "RRRDD 60.00" and tab.is_visible("Upheld")
+    expect site.result_of(id) == "RRRDD 60.00" and tab.is_visible("Upheld")
     expect site.manager.send(Server.charges.statement(none)).months == [february.year_month()]
 
     site.chief.send(Server.strikes.strike(3, "Another slip"))
     site.chief.send(Server.crew.record(id, [], notes(1)))
-    expect result_of(site, id) == "RRRRR 100.00"
+    expect site.result_of(id) == "RRRRR 100.00"
     site.abe.send(Server.disputes.dispute(seen_bill(site.abe, id), "Still not us"))
   })
 }
@@ -209,11 +209,11 @@ test "a revision with parts that overlap doesn't stop a Send that it crosses" {
     press_late(form, "Send request", () => tab.click("Issue it"))
     expect form.is_visible("Ridge Grading pays up to $100.00")
     Summary { id, order, .. } = site.rita.send(Server.board.list(true))[0]
-    expect result_of(site, id) == "RRDDDDDRRR 100.00"
+    expect site.result_of(id) == "RRDDDDDRRR 100.00"
 
     // A withdrawn request shows its quote, so this says that Rev C really came first.
     site.rita.send(Server.requests.withdraw(Seen.of(Asked { id, order })))
-    expect result_of(site, id) == "RRDDDDDRRR 0.00"
+    expect site.result_of(id) == "RRDDDDDRRR 0.00"
   })
 }
 
@@ -233,6 +233,6 @@ test "a revision that crosses a recording frees the repeats that it covers, or n
 
     expect replies.all(reply => reply.status() == 200)
     was_first = site.chief.send(Server.board.detail(id)).revision == 2
-    expect result_of(site, id) == if was_first { "RRRDD 60.00" } else { "RRRRR 100.00" }
+    expect site.result_of(id) == if was_first { "RRRDD 60.00" } else { "RRRRR 100.00" }
   })
 }

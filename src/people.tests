@@ -1,39 +1,11 @@
 import tasks
 import test_tabs { css }
 import server/scenarios { TestClient, anonymous, checkpoint }
-import ./account { mailed_code, signed_in }
-import ./cast { Cast }
-import ./firms
+import ./helpers/accounts { firm_named, id_of, invited, mailed_code, signed_in }
+import ./helpers/cast { Cast }
 import ./main { play }
 import ./people
 import ./reset
-import ./roles { Role }
-
-// Returns someone whom the manager has invited, and their account's id. A foreman gets a firm of
-// their own, unless `firm` names one.
-pub fn invited(name: Str, role: Role = :foreman, firm: Str? = none) -> (TestClient, Text) {
-  (admin, since) = (signed_in("admin"), checkpoint())
-  var position = Position { role }
-  if role is :foreman {
-    position.firm_id = firm_named(admin, firm else "{name} & Sons")
-  }
-
-  admin.send(Server.people.invite(name, "{name.lower_ascii()}@example.com", position))
-  anonymous().send(Server.reset.set_password(mailed_code(name, since), "a-password"))
-  (signed_in(name), id_of(admin, name))
-}
-
-// Returns the firm's id, and adds the firm if it's new.
-pub fn firm_named(manager: TestClient, name: Str) -> Text {
-  known = manager.send(Server.firms.list())
-  known.first_where(firm => firm.name == name)?.id else manager.send(Server.firms.add(name))
-}
-
-fn id_of(staff: TestClient, name: Str) -> Text {
-  everyone = staff.send(Server.people.list())
-  copy (everyone.first_where(it => it.email.lower_ascii() == "{name.lower_ascii()}@example.com")
-    else panic("not listed")).id
-}
 
 test "a manager invites another, demotes them, and disables them" with scenarios, test_tabs {
   play(() => {

@@ -3,14 +3,14 @@
 import calls { Edit, Seen }
 import server/scenarios { Reply, anonymous }
 import server/two_worlds
-import ./cast { Cast, all_repeats, march, notes, part }
+import ./board
 import ./crew
-import ./disputes { seen_bill }
+import ./helpers/cast { Cast, seen_bill }
+import ./helpers/values { all_repeats, march, notes, part, run }
 import ./main { play }
 import ./requests { Asked }
-import ./sorting { run }
 import ./strikes
-import ./board
+import ./disputes
 
 with scenarios
 

@@ -6,13 +6,12 @@ import server/scenarios { wait }
 import ../share/points { Point }
 import ./board
 import ./book { FieldNotes }
-import ./cast { Cast, notes, part }
-import ./corrections { marked_not_set, strike_last }
 import ./crew
-import ./disputes { seen_bill }
+import ./helpers/cast { Cast, seen_bill }
+import ./helpers/screens { marked_not_set }
+import ./helpers/values { notes, part, run }
 import ./job
 import ./main { play }
-import ./sorting { run }
 
 with scenarios, test_tabs
 
@@ -183,7 +182,7 @@ fn accept_under_rev_b(site: Cast) -> Text {
 fn record_and_strike(site: Cast, id: Str, skipped: List<Point>, used: FieldNotes) {
   site.chief.send(Server.crew.record(id, skipped, used))
   wait(5s)
-  strike_last(site)
+  site.strike_last()
   wait(5s)
 }
 

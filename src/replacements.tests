@@ -3,12 +3,13 @@ import test_tabs { css }
 import server/scenarios { wait }
 import ./board
 import ./book
-import ./cast { Cast, march, notes }
-import ./crew { result_of }
+import ./helpers/accounts { invited }
+import ./helpers/cast { Cast }
+import ./helpers/screens { press_late }
+import ./helpers/values { march, notes }
 import ./main { play }
-import ./people { invited }
-import ./requests { press_late }
 import ./strikes
+import ./crew
 
 with scenarios
 
@@ -25,7 +26,7 @@ test "stakes that were just replaced for another firm aren't recorded again unaw
     (ridge, apex) = both_ask(site)
     tab = site.chief.open_tab("/requests/{apex}/record")
     press_late(tab, "Record", () => site.chief.send(Server.crew.record(ridge, [], notes())))
-    expect result_of(site, ridge) == "RRRRR 100.00"
+    expect site.result_of(ridge) == "RRRRR 100.00"
     expect site.chief.send(Server.book.list()).size == 2
     expect tab.has_text(css("form"), "Not recorded, since the crew has already replaced 203–204.")
   })
@@ -129,7 +130,7 @@ test "mending a replacement's note doesn't make it replace a stake that was aske
     site.chief.send(Server.crew.record(first, [], notes()))
     expect site.chief.send(Server.board.detail(second)).set_meanwhile == 0
     site.chief.send(Server.crew.record(second, [], notes()))
-    expect result_of(site, first) == "R 20.00" and result_of(site, second) == "R 20.00"
+    expect site.result_of(first) == "R 20.00" and site.result_of(second) == "R 20.00"
   })
 }
 

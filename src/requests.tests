@@ -1,14 +1,14 @@
 import tasks
 import test_tabs { BrowserTab, css }
 import server/scenarios { anonymous, kill, start, wait }
-import ../share/money { Price }
 import ./board
-import ./cast { Cast, all_repeats, march, notes, part }
-import ./main { play }
-import ./people { invited }
-import ./sorting { run }
-import ./strikes
 import ./crew
+import ./helpers/accounts { invited }
+import ./helpers/cast { Cast }
+import ./helpers/screens { fill_in, press_late }
+import ./helpers/values { all_repeats, march, notes, part, run }
+import ./main { play }
+import ./strikes
 
 with scenarios
 
@@ -131,13 +131,6 @@ test "a request is saved once, even if it's sent again after the server is kille
 }
 
 // ## Through the page
-
-pub fn fill_in(tab: BrowserTab, first: Int, last: Int, kind: Str = "Slope") {
-  tab.type("Kind of stake", kind)
-  tab.type("From point", "{first}")
-  tab.type("To point", "{last}")
-  wait(1s)
-}
 
 test "a foreman sees the strip and the cost before they send a request" with test_tabs {
   play(() => {
@@ -273,15 +266,6 @@ test "a refusal is in view on a phone, however long the strip is" with test_tabs
   })
 }
 
-// Presses a button, and has `meanwhile` happen before that reaches the server.
-pub fn press_late(tab: BrowserTab, button: Str, meanwhile: fn()) {
-  tab.set_network(:late_request(2s))
-  tab.click(button)
-  meanwhile()
-  wait(15s)
-  tab.set_network(:ok)
-}
-
 // Rita's form for 300 and 301, which shows a repeat and a new point.
 fn open_form(site: Cast, button: Str) -> BrowserTab {
   site.set_road(100, 500)
@@ -323,16 +307,11 @@ test "a point that has become free is no reason to refuse a form" with test_tabs
   })
 }
 
-pub fn reprice_slope(site: Cast, price: Price) {
-  edited = Edit.of(job.Kind { name: "Slope", price: 20 }, job.Kind { name: "Slope", price })
-  _ = site.manager.send(Server.job.change_kind(site.slope, edited))
-}
-
 test "a higher price is refused even if the total falls, but not if no repeat is left" {
   play(() => {
     site = Cast()
     site.preset(100, 100)
-    reprice_slope(site, 25)
+    site.reprice_slope(25)
     shown = all_repeats(run(100, 110), 20)
     expect site.rita.send(Server.requests.send(shown, site.order(100, 110))) fails e
       and e.message.starts_with("Each repeat now costs $25.00,")
@@ -346,7 +325,7 @@ test "saving a request just as it is gives it the cost that the form showed" wit
     site = Cast()
     site.preset(100, 102)
     id = site.ask(site.rita, 100, 102).id
-    reprice_slope(site, 5)
+    site.reprice_slope(5)
 
     tab = site.rita.open_tab("/requests/{id}/change")
     expect tab.texts(css(".verdict")) == ["Your firm pays up to $15.00"]

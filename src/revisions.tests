@@ -1,13 +1,14 @@
 import calls { Edit, Seen }
 import test_tabs { BrowserTab, css }
 import server/scenarios { becomes_true, wait }
-import ./account { signed_in }
-import ./cast { Cast, all_repeats, every_kind, notes, part }
-import ./main { play }
-import ./requests { reprice_slope }
-import ./sorting { run }
-import ./strikes
 import ./book
+import ./helpers/accounts { signed_in }
+import ./helpers/cast { Cast }
+import ./helpers/screens { figures, fill_in_part, start_revision }
+import ./helpers/values { every_kind, notes, part, run }
+import ./main { play }
+import ./strikes
+import ./requests
 
 with scenarios
 
@@ -23,7 +24,7 @@ test "a forecast counts each stake once, and each request's repeats at its own p
     site.preset(105, 109)
     site.chief.send(Server.book.add(site.curb, run(108, 111), notes()))
     _ = site.ask(site.rita, 100, 112)
-    reprice_slope(site, 7)
+    site.reprice_slope(7)
     _ = site.accept(site.abe, 108, 109)
     site.abe.send(Server.requests.withdraw(Seen.of(site.ask(site.abe, 100, 105))))
     expect effect_of(site, :whole_job) == (14, 12, 214)
@@ -60,38 +61,6 @@ test "a job with nothing in it has a forecast too" {
 }
 
 // ## Through the page
-
-pub fn start_revision(site: Cast, name: Str) -> BrowserTab {
-  tab = site.manager.open_tab("/job")
-  tab.click("Issue a revision")
-  tab.type("Name", name)
-  tab.type("Covers", "Parts of the job")
-  tab
-}
-
-// With no list of kinds, the part is for every kind.
-pub fn fill_in_part(
-  tab: BrowserTab,
-  number: Int,
-  first: Int,
-  last: Int,
-  kinds: List<Text>? = none,
-) {
-  if number > tab.count(css(".part")) { tab.click("Add a part") }
-  tab.type("From point, part {number}", "{first}")
-  tab.type("To point, part {number}", "{last}")
-  if kinds is some(names) {
-    tab.type("Stakes, part {number}", "Chosen kinds")
-    for name in names {
-      tab.type("Kinds, part {number}", name)
-      tab.click(css("[role=option]", text: name))
-    }
-  }
-
-  wait(1s)
-}
-
-pub fn figures(tab: BrowserTab) -> List<Text> { tab.texts(css(".forecast p"))[..2] }
 
 test "the form follows what's typed and what's asked for, and issues what it shows" with test_tabs {
   play(() => {

@@ -4,12 +4,12 @@ import server/scenarios { becomes_true }
 import ../share/classes { Class, Strip }
 import ../share/coverage { Part }
 import ../share/points { Point, Run }
-import ./account { signed_in }
-import ./cast { Cast, every_kind, notes, part }
 import ./board
 import ./crew
+import ./helpers/accounts { signed_in }
+import ./helpers/cast { Cast }
+import ./helpers/values { every_kind, notes, part, run }
 import ./main { play }
-import ./sorting { run }
 
 with scenarios, test_tabs
 

@@ -6,7 +6,7 @@ import ../share/coverage { Coverage, Part }
 import ../share/money { Price, Standing }
 import ../share/orders { Order, Status, Step }
 import ../share/points { Point, Run }
-import ./cast { march }
+import ./helpers/values { march }
 import ./sorting { Staking }
 
 fn noon(day: Int) -> Moment {

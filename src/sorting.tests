@@ -1,13 +1,4 @@
-// Writes a strip with a letter for each point: N for new, D for redesigned and R for a repeat.
-pub fn letters(strip: Strip) -> Text { strip.classes.map(class => Text(letter(class))).join("") }
-
-table letter(class: Class) -> Str {
-  :new        => "N"
-  :redesigned => "D"
-  :repeat     => "R"
-}
-
-pub fn run(first: Point, last: Point) -> Run { Run { first, last } }
+import ./helpers/values { letters, run }
 
 fn slope(revision: Int, first: Point, last: Point, skipped: List<Point> = []) -> Staking {
   Staking { kind_id: "slope", revision, run: run(first, last), skipped }

@@ -2,18 +2,15 @@ import test_tabs { css }
 import server/scenarios { wait }
 import ./board
 import ./book
-import ./cast { Cast, column, march, notes }
 import ./charges
-import ./crew { result_of }
-import ./disputes { seen_bill }
+import ./helpers/cast { Cast, seen_bill }
+import ./helpers/screens { column }
+import ./helpers/values { march, notes, rests, run }
 import ./main { play }
-import ./sorting { run }
+import ./disputes
+import ./crew
 
 with scenarios
-
-pub fn rests(number: Int) -> Text {
-  "The charge for entry {number} rests on this one, so strike that out first, and record it again last."
-}
 
 test "a struck entry no longer makes repeats, and stays in the book" with test_tabs {
   play(() => {
@@ -26,7 +23,7 @@ test "a struck entry no longer makes repeats, and stays in the book" with test_t
     tab.type("Why", "Wrong road")
     tab.click("Strike it")
     expect column(tab, 8) == ["Struck out by Cleo: Wrong road"]
-    expect result_of(site, id) == "NNN 0.00"
+    expect site.result_of(id) == "NNN 0.00"
     expect site.chief.send(Server.strikes.strike(1, "Again")) fails e
       and e.message == "That entry has already been struck out."
   })
@@ -42,7 +39,7 @@ test "a request whose entry is struck loses its charge, and is recorded again" w
     expect site.manager.send(Server.charges.statement(none)).lines.is_empty()
 
     site.chief.send(Server.crew.record(id, [102], notes()))
-    expect result_of(site, id) == "RRR 40.00"
+    expect site.result_of(id) == "RRR 40.00"
     expect site.rita.open_tab("/requests/{id}").texts(css(".timeline q"))
       == ["102 isn't there", "We missed one"]
   })
@@ -92,9 +89,9 @@ test "a firm doesn't pay for stakes that were first set after it asked" {
     id = site.accept(site.rita, 100, 102)
     site.chief.send(Server.strikes.strike(1, "Those were never set"))
     _ = site.stake(site.abe, 100, 102)
-    expect result_of(site, id) == "NNN 0.00"
+    expect site.result_of(id) == "NNN 0.00"
     site.chief.send(Server.crew.record(id, [], notes()))
-    expect result_of(site, id) == "NNN 0.00"
+    expect site.result_of(id) == "NNN 0.00"
   })
 }
 
@@ -136,7 +133,7 @@ test "an entry that's struck and written again, for a day before the request, st
     site.chief.send(Server.crew.record(id, [], notes(1, march(3))))
 
     // When it was sent, it was still March 2 somewhere.
-    expect result_of(site, id) == if day == 1 { "RRRN 60.00" } else { "NNNN 0.00" }
+    expect site.result_of(id) == if day == 1 { "RRRN 60.00" } else { "NNNN 0.00" }
   })
 }
 
@@ -153,10 +150,10 @@ test "an entry that's written again is a basis only for those who asked once its
     ridge = site.ask(site.rita, 100, 104).id
     wait(3m)
     both = [ridge, site.ask(site.abe, 100, 104).id]
-    expect both.map(id => result_of(site, id)) == ["RRRRR 100.00", "RRRRR 100.00"]
+    expect both.map(id => site.result_of(id)) == ["RRRRR 100.00", "RRRRR 100.00"]
     site.chief.send(Server.strikes.strike(1, "Wrong"))
-    expect both.map(id => result_of(site, id)) == ["NNNNN 0.00", "NNNNN 0.00"]
+    expect both.map(id => site.result_of(id)) == ["NNNNN 0.00", "NNNNN 0.00"]
     site.chief.send(staked_before)
-    expect both.map(id => result_of(site, id)) == ["NNNNN 0.00", "RRRRR 100.00"]
+    expect both.map(id => site.result_of(id)) == ["NNNNN 0.00", "RRRRR 100.00"]
   })
 }

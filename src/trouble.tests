@@ -3,17 +3,17 @@ import calls { Edit, Seen }
 import test_tabs { BrowserTab, css }
 import server/scenarios { TestClient, becomes_true, wait }
 import ../share/orders { Order }
+import ./board
 import ./book
-import ./cast { Cast, all_repeats, march, notes, part }
+import ./charges
 import ./crew
-import ./disputes { seen_bill }
+import ./helpers/cast { Cast, seen_bill }
+import ./helpers/values { all_repeats, march, notes, part, run }
 import ./job { Kind }
 import ./main { play }
-import ./requests { Asked, reprice_slope }
-import ./sorting { run }
+import ./requests { Asked }
 import ./strikes
-import ./board
-import ./charges
+import ./disputes
 
 with scenarios
 
@@ -115,7 +115,7 @@ test "a charge at no price still counts, and can be disputed" {
   play(() => {
     site = Cast()
     site.set_road(0, 9_999)
-    reprice_slope(site, 0)
+    site.reprice_slope(0)
     lose_twice(site, site.slope, run(100, 104))
     statement = site.rita.send(Server.charges.statement(none))
     expect statement.lines.size == 2

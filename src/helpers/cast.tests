@@ -1,20 +1,20 @@
-// The job and the people that most scenes start with.
+// The job and the people that most scenes start with, and what they do without opening the page.
 import calls { Edit, Seen }
-import test_tabs { BrowserTab, css }
 import time
 import server/scenarios { TestClient }
-import ../share/classes { Class, Strip }
-import ../share/coverage { Coverage, Part }
-import ../share/money { Price }
-import ../share/orders { Order, Quote }
-import ../share/points { Point, Run }
-import ./account { signed_in }
-import ./book { FieldNotes }
-import ./crew
-import ./job { Kind, Road }
-import ./people { invited }
-import ./requests { Asked }
-import ./sorting { run }
+import /share/coverage { Coverage }
+import /share/money { Price }
+import /share/orders { Order }
+import /share/points { Point }
+import ../board
+import ../book
+import ../crew
+import ../disputes { Bill }
+import ../job { Kind, Road }
+import ../requests { Asked }
+import ../strikes
+import ./accounts { invited, signed_in }
+import ./values { all_repeats, letters, march, notes, run }
 
 // Rita is Ridge Grading's foreman, and Abe is Apex Curb's. `slope` and `curb` are kinds' ids.
 pub data Cast {
@@ -48,13 +48,6 @@ pub fn set_up_job(manager: TestClient) -> (Text, Text) {
   (slope, manager.send(Server.job.add_kind(Kind { name: "Curb", price: 12.50 })))
 }
 
-// A scene starts on March 1.
-pub fn march(day: Int) -> time.Date { time.Date.of(2027, 3, day) else panic("not in March") }
-
-pub fn notes(revision: Int = 1, set_on: time.Date = march(1)) -> FieldNotes {
-  FieldNotes { revision, set_on, note: "" }
-}
-
 pub fn Cast.set_road(self, first: Point, last: Point) {
   (was, now) =
     (@manager.send(Server.job.setup()).road, Road { name: "Route 9", run: run(first, last) })
@@ -67,15 +60,6 @@ pub fn Cast.issue_rev_b(self, coverage: Coverage = :whole_job) {
   )
 }
 
-// A part of a revision, for one kind of stake.
-pub fn part(kind_id: Str, first: Point, last: Point) -> Part {
-  Part { run: run(first, last), kinds: :chosen([kind_id]) }
-}
-
-pub fn every_kind(first: Point, last: Point) -> Part {
-  Part { run: run(first, last), kinds: :every_kind }
-}
-
 // Has the chief record slope stakes that nobody asked for.
 pub fn Cast.preset(self, first: Point, last: Point, revision: Int = 1) {
   @chief.send(Server.book.add(@slope, run(first, last), notes(revision)))
@@ -85,24 +69,10 @@ pub fn Cast.order(self, first: Point, last: Point) -> Order {
   Order { kind_id: @slope, run: run(first, last), needed_by: march(3) }
 }
 
-// What a form would show if each of these points were a repeat. By default, no price is higher.
-pub fn all_repeats(points: Run, price: Price = 10_000) -> Quote {
-  Quote {
-    strip: Strip { run: points, classes: List.filled(points.size(), Class.repeat) },
-    revision: 1,
-    price,
-  }
-}
-
 // Has a foreman ask for slope stakes, whatever they cost.
 pub fn Cast.ask(self, foreman: TestClient, first: Point, last: Point) -> Asked {
   order = @order(first, last)
   Asked { id: foreman.send(Server.requests.send(all_repeats(order.run), order)), order }
-}
-
-// The cells in one column of the page's table, counting from 1.
-pub fn column(tab: BrowserTab, number: Int) -> List<Text> {
-  tab.texts(css("tbody td:nth-child({number})"))
 }
 
 // Has a foreman ask for slope stakes and the chief accept. Returns the request's id.
@@ -117,4 +87,36 @@ pub fn Cast.stake(self, foreman: TestClient, first: Point, last: Point) -> Text 
   id = @accept(foreman, first, last)
   @chief.send(Server.crew.record(id, [], notes(1, time.date(Clock.now()))))
   id
+}
+
+pub fn Cast.reprice_slope(self, price: Price) {
+  edited = Edit.of(Kind { name: "Slope", price: 20 }, Kind { name: "Slope", price })
+  _ = @manager.send(Server.job.change_kind(@slope, edited))
+}
+
+pub fn Cast.strike_last(self) {
+  @chief.send(Server.strikes.strike(@chief.send(Server.book.list()).size, "A slip"))
+}
+
+// Ridge has 3 repeats and then 1 more, and Apex has 6. Returns the id of Ridge's first request.
+pub fn Cast.run_up_charges(self) -> Text {
+  @preset(100, 109)
+  first = @stake(@rita, 107, 112)
+  _ = @stake(@abe, 100, 105)
+  _ = @stake(@rita, 112, 113)
+
+  // Neither first-time work nor an open request is a charge.
+  _ = @stake(@abe, 200, 210)
+  _ = @accept(@rita, 100, 109)
+  first
+}
+
+// A request's strip and its cost, as in "RRN 40.00".
+pub fn Cast.result_of(self, id: Str) -> Text {
+  detail = @manager.send(Server.board.detail(id))
+  "{letters(detail.strip)} {detail.summary.cost}"
+}
+
+pub fn seen_bill(viewer: TestClient, id: Str) -> Seen<Bill> {
+  Seen.of(viewer.send(Server.board.detail(id)).bill else panic("there's no charge"))
 }
