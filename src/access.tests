@@ -2,19 +2,19 @@ import calls { Edit, Seen }
 import server/access_test { Customer }
 import server/scenarios { TestClient, anonymous }
 import server/two_worlds
-import ../share/classes { Class, Strip }
-import ../share/orders { Order, Quote }
+import ../share/classes { Class }
+import ../share/orders { Order }
 import ./book
 import ./crew
+import ./disputes
 import ./helpers/accounts { invited, joined, signed_in }
 import ./helpers/cast { Cast, seen_bill, set_up_job }
-import ./helpers/values { march, notes, run }
+import ./helpers/values { all_in, all_repeats, march, notes, run }
 import ./job
 import ./main { play }
 import ./people { Position }
 import ./requests { Asked }
 import ./strikes
-import ./disputes
 
 with scenarios
 
@@ -118,15 +118,11 @@ fn make_requests(name: Str, foreman: TestClient, chief: TestClient, manager: Tes
 
   longer = Edit.of(order, Order { ..order, run: run(100, 106) })
   _ = foreman.send(
-    Server.requests.change(ask(foreman, order).value.id, shown(order, :repeat), longer)
+    Server.requests.change(ask(foreman, order).value.id, all_repeats(order.run, 20), longer)
   )
 }
 
 fn ask(foreman: TestClient, order: Order, shown_as: Class = :repeat) -> Seen<Asked> {
-  Seen.of(Asked { id: foreman.send(Server.requests.send(shown(order, shown_as), order)), order })
-}
-
-fn shown(order: Order, class: Class) -> Quote {
-  strip = Strip { run: order.run, classes: List.filled(order.run.size(), class) }
-  Quote { strip, revision: 1, price: 20 }
+  id = foreman.send(Server.requests.send(all_in(shown_as, order.run, 20), order))
+  Seen.of(Asked { id, order })
 }

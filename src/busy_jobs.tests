@@ -13,6 +13,7 @@ import ./board { Detail }
 import ./book
 import ./charges
 import ./crew
+import ./disputes
 import ./helpers/cast { Cast, seen_bill }
 import ./helpers/values { all_repeats, letters, march, notes }
 import ./job { Kind }
@@ -23,7 +24,6 @@ import ./revisions { Effect }
 import ./road
 import ./strikes
 import ./trouble
-import ./disputes
 
 with scenarios
 
@@ -68,7 +68,7 @@ test "a busy job's last charge comes back the same if it's corrected as suggeste
     (bill, statement) = (seen_bill(chief, id).value, chief.send(Server.charges.statement(none)))
 
     chief.send(Server.strikes.strike(played.model.trips.size, "The note is wrong"))
-    record_as_suggested(chief, id)
+    send_struck_entry_again(chief, id)
     expect seen_bill(chief, id).value == bill
     expect chief.send(Server.charges.statement(none)) == statement
   })
@@ -83,13 +83,13 @@ test "mending the note on any entry of a busy job changes no other request" (see
       id = played.ids[trip.ticket else continue]
       others = played.as_shown(but: id)
       if not played.is_done(:strike(at)) { continue }
-      record_as_suggested(played.site.chief, id)
+      send_struck_entry_again(played.site.chief, id)
       expect played.as_shown(but: id) == others
     }
   })
 }
 
-fn record_as_suggested(chief: TestClient, id: Str) {
+fn send_struck_entry_again(chief: TestClient, id: Str) {
   detail = chief.send(Server.board.detail(id))
   struck = detail.struck else panic("it has just been struck")
   chief.send(

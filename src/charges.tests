@@ -1,11 +1,12 @@
 import calls { Edit, Seen }
-import test_tabs { BrowserTab, css }
+import test_tabs { css }
 import server/scenarios { anonymous, kill, start, wait }
 import server/two_worlds
 import ./board
 import ./crew
+import ./disputes
 import ./helpers/accounts { firm_named, invited, signed_in }
-import ./helpers/cast { Cast, seen_bill }
+import ./helpers/cast { Cast, fresh_job, seen_bill }
 import ./helpers/screens { cells }
 import ./helpers/values { all_repeats, march, notes }
 import ./main { play }
@@ -13,7 +14,6 @@ import ./people { Position }
 import ./requests
 import ./strikes
 import ./trouble
-import ./disputes
 
 with scenarios
 
@@ -36,8 +36,7 @@ test "the manager sees the repeats totaled by subcontractor, even after a restar
 
 test "the totals go by what's owed and then by name, and agree with the trouble spots" {
   play(() => {
-    site = Cast()
-    site.set_road(0, 9_999)
+    site = fresh_job(last_point: 9_999)
     site.preset(100, 104)
     _ = site.stake(site.rita, 100, 104)
     apex = site.stake(site.abe, 100, 104)
@@ -46,7 +45,7 @@ test "the totals go by what's owed and then by name, and agree with the trouble 
       "Ridge Grading: 5 repeats, 100.00 owed, 0.00 waived",
     ]
 
-    site.manager.send(Server.disputes.waive(seen_bill(site.manager, apex), "Storm"))
+    site.waive(apex)
     expect totals_in_words(site) == [
       "Ridge Grading: 5 repeats, 100.00 owed, 0.00 waived",
       "Apex Curb: 5 repeats, 0.00 owed, 100.00 waived",
@@ -123,9 +122,7 @@ test "a month is still named if it has no charges, or its last one goes" with te
 test "the charges download as a spreadsheet" with test_tabs {
   play(() => {
     site = Cast()
-    site.manager.send(
-      Server.disputes.waive(seen_bill(site.manager, site.run_up_charges()), "Storm")
-    )
+    site.waive(site.run_up_charges())
     tab = site.manager.open_tab("/charges?month=2027-03")
     tab.click("Download")
     file = copy tab.downloads()[0]

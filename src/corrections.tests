@@ -1,14 +1,14 @@
 import tasks
-import test_tabs { BrowserTab, css }
+import test_tabs { css }
 import server/scenarios { wait }
 import ./board
 import ./charges { Total }
-import ./helpers/cast { Cast, seen_bill }
+import ./crew
+import ./disputes
+import ./helpers/cast { Cast, fresh_job, seen_bill }
 import ./helpers/screens { column, marked_not_set }
 import ./helpers/values { letters, march, notes, part, rests }
 import ./main { play }
-import ./crew
-import ./disputes
 import ./strikes
 
 with scenarios
@@ -35,24 +35,12 @@ fn charge_for_four(site: Cast) -> Text {
   id
 }
 
-fn dispute(site: Cast, id: Str) {
-  site.rita.send(Server.disputes.dispute(seen_bill(site.rita, id), "Not us"))
-}
-
-fn uphold(site: Cast, id: Str) {
-  site.manager.send(Server.disputes.uphold(seen_bill(site.manager, id), "It was"))
-}
-
-fn waive(site: Cast, id: Str) {
-  site.manager.send(Server.disputes.waive(seen_bill(site.manager, id), "Storm"))
-}
-
 test "a waived charge is still waived after a correction" with test_tabs {
   play(() => {
     site = Cast()
     site.preset(100, 104)
     id = site.stake(site.rita, 100, 104)
-    waive(site, id)
+    site.waive(id)
     expect correct(site, id, [104]) == "RRRRR 80.00 waived"
     total = total_for(site, "Ridge Grading")
     expect total.repeats == 4 and total.owed == 0
@@ -73,8 +61,8 @@ test "an upheld charge outlasts a new revision, and a correction with no charge"
     site.set_road(100, 500)
     site.preset(400, 404)
     id = site.stake(site.abe, 400, 404)
-    site.abe.send(Server.disputes.dispute(seen_bill(site.abe, id), "Not us"))
-    uphold(site, id)
+    site.dispute(site.abe, id)
+    site.uphold(id)
     site.issue_rev_b()
 
     site.strike_last()
@@ -97,10 +85,10 @@ test "an upheld charge that gains a point can be disputed afresh" {
   play(() => {
     site = Cast()
     id = charge_for_four(site)
-    dispute(site, id)
-    uphold(site, id)
+    site.dispute(site.rita, id)
+    site.uphold(id)
     expect correct(site, id) == "RRRRR 100.00 charged"
-    dispute(site, id)
+    site.dispute(site.rita, id)
   })
 }
 
@@ -108,7 +96,7 @@ test "a disputed charge still waits for the manager after a correction" {
   play(() => {
     site = Cast()
     id = charge_for_four(site)
-    dispute(site, id)
+    site.dispute(site.rita, id)
     expect correct(site, id) == "RRRRR 100.00 disputed"
     expect site.manager.send(Server.disputes.waiting()) == 1
   })
@@ -118,8 +106,8 @@ test "an upheld charge is compared with the last one, and not with the first" {
   play(() => {
     site = Cast()
     id = charge_for_four(site)
-    dispute(site, id)
-    uphold(site, id)
+    site.dispute(site.rita, id)
+    site.uphold(id)
     expect correct(site, id, [103, 104]) == "RRRRR 60.00 upheld"
     expect correct(site, id, [102, 104]) == "RRRRR 60.00 charged"
     expect correct(site, id, [102, 104]) == "RRRRR 60.00 charged"
@@ -130,29 +118,28 @@ test "a waiver covers points that are added, until the manager brings the charge
   play(() => {
     site = Cast()
     id = charge_for_four(site)
-    waive(site, id)
+    site.waive(id)
     site.issue_rev_b()
     expect correct(site, id, revision: 2) == "DDDDD free"
     expect correct(site, id) == "RRRRR 100.00 waived"
-    uphold(site, id)
+    site.uphold(id)
     expect correct(site, id) == "RRRRR 100.00 upheld"
   })
 }
 
 test "a waiver that's undone after one correction doesn't come back with the next" {
   play(() => {
-    site = Cast()
-    site.set_road(0, 9_999)
+    site = fresh_job(last_point: 9_999)
     site.preset(100, 104)
     id = site.stake(site.abe, 100, 104)
-    waive(site, id)
+    site.waive(id)
     expect correct(site, id, [104]) == "RRRRR 80.00 waived"
     expect total_for(site, "Apex Curb").owed == 0
-    uphold(site, id)
+    site.uphold(id)
     expect total_for(site, "Apex Curb").owed == 80
     expect correct(site, id) == "RRRRR 100.00 charged"
     expect total_for(site, "Apex Curb").owed == 100
-    site.abe.send(Server.disputes.dispute(seen_bill(site.abe, id), "Not us"))
+    site.dispute(site.abe, id)
   })
 }
 
@@ -208,8 +195,7 @@ test "a correction is suggested the day of the entry that was struck last" with 
 test "a second correction starts from the last entry, even if its day is the earlier one"
     with test_tabs {
   play(() => {
-    site = Cast()
-    site.set_road(0, 9_999)
+    site = fresh_job(last_point: 9_999)
     site.preset(100, 104)
     id = site.accept(site.abe, 100, 104)
     wait(96h)
@@ -227,8 +213,7 @@ test "a second correction starts from the last entry, even if its day is the ear
 
 test "mending a note keeps the struck entry's revision and skipped points" with test_tabs {
   play(() => {
-    site = Cast()
-    site.set_road(0, 999)
+    site = fresh_job()
     site.issue_rev_b(coverage: :parts([part(site.slope, 505, 509)]))
     site.preset(500, 509, revision: 2)
     id = site.accept(site.abe, 500, 509)
@@ -272,7 +257,7 @@ test "a manager whose screen is behind doesn't uphold points that a correction h
   play(() => {
     site = Cast()
     id = charge_for_four(site)
-    dispute(site, id)
+    site.dispute(site.rita, id)
     seen = seen_bill(site.manager, id)
     expect correct(site, id, [100]) == "RRRRR 80.00 disputed"
     expect site.manager.send(Server.disputes.uphold(seen, "It was")) fails e

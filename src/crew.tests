@@ -6,7 +6,6 @@ import ./board
 import ./helpers/accounts { invited }
 import ./helpers/cast { Cast }
 import ./helpers/values { all_repeats, march, notes, run }
-import ./job { Kind }
 import ./main { play }
 import ./strikes
 
@@ -169,8 +168,7 @@ test "a request keeps the price that its foreman saw" {
     site = Cast()
     site.preset(100, 102)
     id = site.accept(site.rita, 100, 102)
-    dearer = Edit.of(Kind { name: "Slope", price: 20 }, Kind { name: "Slope", price: 50 })
-    _ = site.manager.send(Server.job.change_kind(site.slope, dearer))
+    site.reprice_slope(50)
     site.chief.send(Server.crew.record(id, [], notes()))
     expect site.result_of(id) == "RRR 60.00"
     expect site.result_of(site.stake(site.rita, 100, 100)) == "R 50.00"

@@ -1,5 +1,5 @@
 import test_tabs { BrowserTab, css }
-import server/scenarios { TestClient, becomes_true }
+import server/scenarios { becomes_true }
 import ./helpers/cast { Cast, seen_bill }
 import ./helpers/screens { cells, column }
 import ./main { play }

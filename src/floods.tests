@@ -3,9 +3,7 @@ import calls { Edit, Seen }
 import server/scenarios { wait }
 import ../share/points { Point }
 import ./helpers/accounts { invited }
-import ./helpers/cast { Cast }
-import ./helpers/values { run }
-import ./job { Road }
+import ./helpers/cast { Cast, fresh_job }
 import ./main { play }
 import ./requests { Asked }
 
@@ -29,11 +27,7 @@ fn add_to(flood: Flood, site: Cast, first: Asked, point: Point) {
 test "in any mix, a foreman can send or change 500 requests in a day, and no more" {
   set_time_limit(5m)
   play(() => {
-    site = Cast()
-    road = site.manager.send(Server.job.setup()).road
-    longer = Road { name: "Route 9", run: run(0, 999) }
-    _ = site.manager.send(Server.job.set_road(Edit.of(road, some(longer))))
-
+    site = fresh_job()
     mix: List<Flood> = if each(true, false) { Flood.all } else { [:changes] }
     first = site.ask(site.rita, 0, 0)
     for point in 1..500 { add_to(mix[point % mix.size], site, first, point) }

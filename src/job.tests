@@ -2,7 +2,7 @@ import test_tabs { css }
 import server/scenarios
 import ../share/points { Run }
 import ./helpers/accounts { invited, signed_in }
-import ./helpers/cast { Cast }
+import ./helpers/cast { Cast, fresh_job }
 import ./helpers/values { every_kind, part, run }
 import ./main { play }
 
@@ -79,8 +79,7 @@ fn refusal_of(site: Cast, parts: List<Part>) -> Text {
 
 test "a revision has 1 to 20 parts, each on the road and with a kind" {
   play(() => {
-    site = Cast()
-    site.set_road(0, 999)
+    site = fresh_job()
     good = part(site.slope, 0, 999)
     for count in [0, 21] {
       expect refusal_of(site, List.filled(count, good))

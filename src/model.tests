@@ -1,5 +1,10 @@
 // Plays generated jobs on the real server, and compares each strip and each firm's total with a
 // plain model that shares no code with it.
+//
+// busy_jobs.tests has far more kinds of move, but it reads strips from the chief's list, and this
+// reads each from the foreman's own screen, which has its own query. This model is also a second
+// opinion on ledger.tests, short enough to check by eye. And a job that fails here is shrunk to its
+// fewest trips, where a busy job only has its seed.
 import calls { Seen }
 import server/scenarios
 import ../share/money { Usd }

@@ -2,20 +2,16 @@
 import ../share/money { Standing }
 import ../share/orders { Order, Step }
 import ./corrections { standing_for }
-import ./helpers/values { letters, march, run }
+import ./helpers/values { letters, march, noon, run }
 import ./sorting { Staking }
 import ./state { Event }
-
-fn on_march(day: Int) -> Moment {
-  time.parse("{march(day)}T12:00:00Z") else panic("that's a time")
-}
 
 // Points 100 to 104 were repeats under Rev A, and the request has been reopened. It took one of
 // `steps` each day from March 2, and each entry skipped 104. Rev B came on `rev_b_day`.
 fn saved_earlier(steps: [Step], rev_b_day: Int) -> (State, Request) {
   var db = State {}
   db.kinds.put("slope", state.Kind { name: "Slope", price: 20 })
-  db.revisions.put(1, state.Revision { name: "A", summary: "", issued_at: on_march(1) })
+  db.revisions.put(1, state.Revision { name: "A", summary: "", issued_at: noon(1) })
   staking = Staking { kind_id: "slope", revision: 1, run: run(100, 104), skipped: [] }
   first = Entry { staking, set_on: march(1), note: "", chief_id: "cleo" }
   _ = db.add_entry(first)
@@ -24,18 +20,14 @@ fn saved_earlier(steps: [Step], rev_b_day: Int) -> (State, Request) {
   quote = db.quote("slope", order.run) else panic("it has that kind")
   var request = Request { number: 1, order, quote, status: :accepted }
   for i, step in steps {
-    event = Event { step, user_id: "cleo", at: on_march(2 + i), note: "" }
+    event = Event { step, user_id: "cleo", at: noon(2 + i), note: "" }
     request.events.push(event)
     if step is not :struck { continue }
     own = Staking { ..staking, skipped: [104] }
     _ = db.add_entry(Entry { ..first, staking: own, request_id: "r", struck: event })
   }
 
-  db.revisions.put(2, state.Revision {
-    name: "B",
-    summary: "",
-    issued_at: on_march(rev_b_day) + 1h,
-  })
+  db.revisions.put(2, state.Revision { name: "B", summary: "", issued_at: noon(rev_b_day) + 1h })
 
   (db, request)
 }

@@ -1,4 +1,4 @@
-// Whole stories about revisions that cover only some stakes, as the owner told them.
+// Whole stories about revisions that cover only some stakes.
 import calls { Seen }
 import tasks
 import test_tabs { BrowserTab, css }
@@ -6,24 +6,17 @@ import server/scenarios { kill, start, wait }
 import ./board { Summary }
 import ./book
 import ./charges
-import ./helpers/cast { Cast, seen_bill }
+import ./crew
+import ./helpers/cast { Cast, fresh_job, seen_bill }
 import ./helpers/screens { figures, fill_in, fill_in_part, press_late, start_revision }
 import ./helpers/values { every_kind, letters, march, notes, part, rests, run }
 import ./job
 import ./main { play }
 import ./requests { Asked }
 import ./road
-import ./crew
 import ./strikes
-import ./disputes
 
 with scenarios, test_tabs
-
-fn fresh_job() -> Cast {
-  site = Cast()
-  site.set_road(0, 999)
-  site
-}
 
 fn ritas_form(site: Cast, first: Int, last: Int, kind: Str = "Slope") -> BrowserTab {
   tab = site.rita.open_tab("/requests/new")
@@ -170,8 +163,8 @@ test "a correction keeps the repeats whose drawings are those that they were quo
     site.chief.send(Server.book.add(site.slope, run(600, 604), notes(1, february)))
     id = site.accept(site.abe, 600, 604)
     site.chief.send(Server.crew.record(id, [], notes(1, february)))
-    site.abe.send(Server.disputes.dispute(seen_bill(site.abe, id), "Not us"))
-    site.manager.send(Server.disputes.uphold(seen_bill(site.abe, id), "It was"))
+    site.dispute(site.abe, id)
+    site.uphold(id)
 
     wait(48h)
     cover_slope(site, 603, 604)
@@ -189,7 +182,7 @@ test "a correction keeps the repeats whose drawings are those that they were quo
     site.chief.send(Server.strikes.strike(3, "Another slip"))
     site.chief.send(Server.crew.record(id, [], notes(1)))
     expect site.result_of(id) == "RRRRR 100.00"
-    site.abe.send(Server.disputes.dispute(seen_bill(site.abe, id), "Still not us"))
+    site.dispute(site.abe, id)
   })
 }
 

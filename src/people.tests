@@ -1,6 +1,6 @@
 import tasks
 import test_tabs { css }
-import server/scenarios { TestClient, anonymous, checkpoint }
+import server/scenarios { anonymous, checkpoint }
 import ./helpers/accounts { firm_named, id_of, invited, mailed_code, signed_in }
 import ./helpers/cast { Cast }
 import ./main { play }

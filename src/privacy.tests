@@ -5,12 +5,12 @@ import server/scenarios { Reply, anonymous }
 import server/two_worlds
 import ./board
 import ./crew
+import ./disputes
 import ./helpers/cast { Cast, seen_bill }
 import ./helpers/values { all_repeats, march, notes, part, run }
 import ./main { play }
 import ./requests { Asked }
 import ./strikes
-import ./disputes
 
 with scenarios
 
@@ -122,7 +122,7 @@ test "a foreman can't tell whether another firm's charge is upheld" {
   expect_hidden(
     site => charged(site),
     (site, id) => {
-      site.rita.send(Server.disputes.dispute(seen_bill(site.rita, id), "Not us"))
+      site.dispute(site.rita, id)
       site.manager.post_call(Server.disputes.uphold(seen_bill(site.rita, id), "It was"))
     },
   )

@@ -3,13 +3,13 @@ import test_tabs { css }
 import server/scenarios { wait }
 import ./board
 import ./book
+import ./crew
 import ./helpers/accounts { invited }
 import ./helpers/cast { Cast }
 import ./helpers/screens { press_late }
 import ./helpers/values { march, notes }
 import ./main { play }
 import ./strikes
-import ./crew
 
 with scenarios
 

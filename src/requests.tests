@@ -4,7 +4,7 @@ import server/scenarios { anonymous, kill, start, wait }
 import ./board
 import ./crew
 import ./helpers/accounts { invited }
-import ./helpers/cast { Cast }
+import ./helpers/cast { Cast, fresh_job }
 import ./helpers/screens { fill_in, press_late }
 import ./helpers/values { all_repeats, march, notes, part, run }
 import ./main { play }
@@ -48,8 +48,7 @@ test "a request is refused if it would cost more than the foreman was shown" {
 
 test "a request can have 500 points, and no more" {
   play(() => {
-    site = Cast()
-    site.set_road(0, 999)
+    site = fresh_job()
     expect site.ask(site.rita, 0, 500) fails e
       and e.message == "Ask for up to 500 points at a time."
     _ = site.ask(site.rita, 0, 499)
@@ -212,8 +211,7 @@ test "a foreman changes a request, withdraws it, and asks again" with test_tabs 
 
 test "asking again has the whole run, where only the skipped point is still new" with test_tabs {
   play(() => {
-    site = Cast()
-    site.set_road(0, 9_999)
+    site = fresh_job(last_point: 9_999)
     id = site.accept(site.rita, 100, 104)
     site.chief.send(Server.crew.record(id, [104], notes()))
     tab = site.rita.open_tab("/requests/{id}")

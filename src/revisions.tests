@@ -1,14 +1,14 @@
-import calls { Edit, Seen }
-import test_tabs { BrowserTab, css }
+import calls { Seen }
+import test_tabs { css }
 import server/scenarios { becomes_true, wait }
 import ./book
 import ./helpers/accounts { signed_in }
-import ./helpers/cast { Cast }
+import ./helpers/cast { Cast, fresh_job }
 import ./helpers/screens { figures, fill_in_part, start_revision }
 import ./helpers/values { every_kind, notes, part, run }
 import ./main { play }
-import ./strikes
 import ./requests
+import ./strikes
 
 with scenarios
 
@@ -91,8 +91,7 @@ test "the form follows what's typed and what's asked for, and issues what it sho
 
 test "a coverage that's refused is kept on the form, and nothing is saved" with test_tabs {
   play(() => {
-    site = Cast()
-    site.set_road(0, 999)
+    site = fresh_job()
     tab = start_revision(site, "Rev B")
     fill_in_part(tab, 1, 990, 999)
     why = match each("no parts", "21 parts", "no kind", "off the road", "backwards") {

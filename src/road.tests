@@ -5,10 +5,9 @@ import ../share/classes { Class, Strip }
 import ../share/coverage { Part }
 import ../share/points { Point, Run }
 import ./board
-import ./crew
 import ./helpers/accounts { signed_in }
-import ./helpers/cast { Cast }
-import ./helpers/values { every_kind, notes, part, run }
+import ./helpers/cast { Cast, fresh_job }
+import ./helpers/values { every_kind, part, run }
 import ./main { play }
 
 with scenarios, test_tabs
@@ -77,10 +76,8 @@ test "the map says so if there's no road yet" {
 
 const slope_lane = ".lane:nth-child(2)"
 
-// Ridge has a run set, apart from the points that are `skipped`.
-fn stake_but(site: Cast, first: Point, last: Point, skipped: fn(Point) -> Bool, revision: Int = 1) {
-  points = List.filled_by(last - first + 1, i => Point(first + i)).filter(point => skipped(point))
-  site.chief.send(Server.crew.record(site.accept(site.rita, first, last), points, notes(revision)))
+fn points_where(first: Point, last: Point, is_chosen: fn(Point) -> Bool) -> List<Point> {
+  List.filled_by(last - first + 1, i => Point(first + i)).filter(point => is_chosen(point))
 }
 
 fn boxes_in(tab: BrowserTab, holder: Str, class: Class) -> List<BoundingBox> {
@@ -141,9 +138,9 @@ fn strip_where(first: Point, last: Point, is_set: fn(Int) -> Bool) -> Strip {
 test "many gaps at the start of the road don't move the stakes after them" {
   set_time_limit(5m)
   play(() => {
-    site = Cast()
-    site.set_road(0, 9_999)
-    stake_but(site, 0, 199, point => point % 2 == 1)
+    site = fresh_job(last_point: 9_999)
+    skipped = points_where(0, 199, point => point % 2 == 1)
+    _ = site.stake(site.rita, 0, 199, skipped: skipped)
     site.preset(5_000, 8_999)
     tab = site.chief.open_tab("/road")
     tab.resize(each(390, 1_280), 800)
@@ -164,10 +161,10 @@ test "many gaps at the start of the road don't move the stakes after them" {
 test "a road that's almost wholly staked looks it" {
   set_time_limit(5m)
   play(() => {
-    site = Cast()
-    site.set_road(0, 9_999)
+    site = fresh_job(last_point: 9_999)
     for first in 0..9_000 by 500 {
-      stake_but(site, first, first + 499, point => point % 30 == 0)
+      skipped = points_where(first, first + 499, point => point % 30 == 0)
+      _ = site.stake(site.rita, first, first + 499, skipped: skipped)
     }
 
     tab = site.chief.open_tab("/road")
@@ -186,7 +183,8 @@ fn stake_at_random(site: Cast, edit rng: random.Rng, road: Run) -> Text {
   starts = List.filled_by(4, _ => Point(road.first + rng.below(road.size() - 499)))
   for i, first in starts {
     percent = [50, 3, 97, rng.below(100)][i]
-    stake_but(site, first, first + 499, point => point > first and rng.below(100) < percent)
+    skipped = points_where(first, first + 499, point => point > first and rng.below(100) < percent)
+    _ = site.stake(site.rita, first, first + 499, skipped: skipped)
   }
 
   site.issue_rev_b(coverage: :parts(List.filled_by(20, i => {

@@ -1,17 +1,12 @@
 // These tests break each rule on purpose. The mutations never do, so nothing else would notice if
 // a rule were weakened or removed.
-import time
 import ../share/classes { Class, Strip }
 import ../share/coverage { Coverage, Part }
 import ../share/money { Price, Standing }
 import ../share/orders { Order, Status, Step }
 import ../share/points { Point, Run }
-import ./helpers/values { march }
+import ./helpers/values { march, noon }
 import ./sorting { Staking }
-
-fn noon(day: Int) -> Moment {
-  time.parse("{march(day)}T12:00:00Z") else panic("that's a time")
-}
 
 // Makes one change as Ann in this role, and returns the name of the rule that stops it.
 fn broken_by(role: Role, before: State, change: fn(edit State)) -> Text? {

@@ -3,12 +3,12 @@ import server/scenarios { wait }
 import ./board
 import ./book
 import ./charges
-import ./helpers/cast { Cast, seen_bill }
+import ./crew
+import ./disputes
+import ./helpers/cast { Cast, fresh_job, seen_bill }
 import ./helpers/screens { column }
 import ./helpers/values { march, notes, rests, run }
 import ./main { play }
-import ./disputes
-import ./crew
 
 with scenarios
 
@@ -139,8 +139,7 @@ test "an entry that's struck and written again, for a day before the request, st
 
 test "an entry that's written again is a basis only for those who asked once its day had ended" {
   play(() => {
-    site = Cast()
-    site.set_road(0, 9_999)
+    site = fresh_job(last_point: 9_999)
     staked_before = Server.book.add(site.slope, run(100, 104), notes(1, march(2)))
     wait(24h)
     site.chief.send(staked_before)

@@ -1,54 +1,24 @@
-// The first four tests are the owner's own cases.
-import calls { Edit, Seen }
 import test_tabs { BrowserTab, css }
 import server/scenarios { TestClient, becomes_true, wait }
-import ../share/orders { Order }
 import ./board
 import ./book
 import ./charges
 import ./crew
-import ./helpers/cast { Cast, seen_bill }
-import ./helpers/values { all_repeats, march, notes, part, run }
+import ./disputes
+import ./helpers/cast { Cast, fresh_job }
+import ./helpers/values { march, notes, part, run }
 import ./job { Kind }
 import ./main { play }
-import ./requests { Asked }
 import ./strikes
-import ./disputes
 
 with scenarios
-
-fn fresh_job() -> Cast {
-  site = Cast()
-  site.set_road(0, 999)
-  site
-}
-
-// A foreman asks for these, and the chief records them today under the latest revision.
-fn have_set(
-  site: Cast,
-  foreman: TestClient,
-  kind_id: Str,
-  points: Run,
-  skipped: List<Point> = [],
-) -> Text {
-  today = time.date(Clock.now())
-  order = Order { kind_id, run: points, needed_by: today }
-  id = foreman.send(Server.requests.send(all_repeats(points), order))
-  site.chief.send(Server.crew.accept(Seen.of(Asked { id, order })))
-  latest = site.chief.send(Server.job.setup()).revisions.size
-  site.chief.send(Server.crew.record(id, skipped, notes(latest, today)))
-  id
-}
 
 // These were staked before, and Ridge has them set twice.
 fn lose_twice(site: Cast, kind_id: Str, points: Run) {
   site.chief.send(Server.book.add(kind_id, points, notes()))
-  for _ in 0..2 { _ = have_set(site, site.rita, kind_id, points) }
-}
-
-fn raise_slope_to_30(site: Cast) {
-  raise = Edit.of(Kind { name: "Slope", price: 20 }, Kind { name: "Slope", price: 30 })
-  _ = site.manager.send(Server.job.change_kind(site.slope, raise))
+  for _ in 0..2 {
+    _ = site.stake(site.rita, points.first, points.last, kind_id: kind_id)
+  }
 }
 
 fn rows(person: TestClient) -> List<Text> {
@@ -66,11 +36,11 @@ test "a spot is a run of stakes that were replaced equally often, and at least t
   play(() => {
     site = fresh_job()
     site.preset(100, 109)
-    _ = have_set(site, site.rita, site.slope, run(100, 109))
+    _ = site.stake(site.rita, 100, 109)
     expect rows(site.manager) == []
     for points in [run(103, 106), run(105, 106)] {
       wait(24h)
-      _ = have_set(site, site.rita, site.slope, points)
+      _ = site.stake(site.rita, points.first, points.last)
     }
 
     for person in [site.manager, site.chief, site.rita] {
@@ -94,13 +64,13 @@ test "each charge counts at its own price, even if it's disputed or waived, unti
   play(() => {
     site = fresh_job()
     site.preset(200, 204)
-    _ = have_set(site, site.rita, site.slope, run(200, 204))
-    raise_slope_to_30(site)
-    id = have_set(site, site.abe, site.slope, run(200, 204))
+    _ = site.stake(site.rita, 200, 204)
+    site.reprice_slope(30)
+    id = site.stake(site.abe, 200, 204)
     expect rows(site.manager) == ["Slope 200–204, 2 times, March 1, 250.00"]
-    site.abe.send(Server.disputes.dispute(seen_bill(site.abe, id), "Not us"))
+    site.dispute(site.abe, id)
     expect rows(site.manager) == ["Slope 200–204, 2 times, March 1, 250.00"]
-    site.manager.send(Server.disputes.waive(seen_bill(site.manager, id), "Storm"))
+    site.waive(id)
     expect rows(site.manager) == ["Slope 200–204, 2 times, March 1, 100.00"]
 
     tab = site.manager.open_tab("/road")
@@ -113,15 +83,14 @@ test "each charge counts at its own price, even if it's disputed or waived, unti
 
 test "a charge at no price still counts, and can be disputed" {
   play(() => {
-    site = Cast()
-    site.set_road(0, 9_999)
+    site = fresh_job(last_point: 9_999)
     site.reprice_slope(0)
     lose_twice(site, site.slope, run(100, 104))
     statement = site.rita.send(Server.charges.statement(none))
     expect statement.lines.size == 2
     expect statement.totals.map(it => (it.repeats, it.owed.units)) == [(10, 0)]
     expect rows(site.rita) == ["Slope 100–104, 2 times, March 1, 0.00"]
-    site.rita.send(Server.disputes.dispute(seen_bill(site.rita, statement.lines[0].id), "Not us"))
+    site.dispute(site.rita, statement.lines[0].id)
     expect site.manager.send(Server.disputes.waiting()) == 1
   })
 }
@@ -129,16 +98,16 @@ test "a charge at no price still counts, and can be disputed" {
 test "only the stakes that were charged count, under any revision" {
   play(() => {
     site = fresh_job()
-    _ = have_set(site, site.rita, site.slope, run(300, 304))
+    _ = site.stake(site.rita, 300, 304)
     site.preset(300, 304)
-    _ = have_set(site, site.rita, site.slope, run(300, 304))
+    _ = site.stake(site.rita, 300, 304)
     expect rows(site.manager) == []
 
     site.issue_rev_b(coverage: :parts([part(site.slope, 300, 301)]))
-    _ = have_set(site, site.rita, site.slope, run(300, 304), skipped: [304])
+    _ = site.stake(site.rita, 300, 304, skipped: [304], revision: 2)
     expect rows(site.manager) == ["Slope 302–303, 2 times, March 1, 80.00"]
     wait(72h)
-    _ = have_set(site, site.rita, site.slope, run(300, 301))
+    _ = site.stake(site.rita, 300, 301, revision: 2)
     expect rows(site.manager) == ["Slope 300–303, 2 times, March 4, 160.00"]
   })
 }
@@ -178,7 +147,7 @@ test "a foreman's spots go by their own firm's charges alone, and their screen s
     site = fresh_job()
     lose_twice(site, site.slope, run(100, 104))
     wait(24h)
-    _ = have_set(site, site.abe, site.slope, run(103, 104))
+    _ = site.stake(site.abe, 103, 104)
     expect rows(site.manager)
       == ["Slope 103–104, 3 times, March 2, 120.00", "Slope 100–102, 2 times, March 1, 120.00"]
     expect rows(site.rita) == ["Slope 100–104, 2 times, March 1, 200.00"]
@@ -198,7 +167,7 @@ test "the most often replaced comes before the most owed, and the map's order br
     lose_twice(site, site.slope, run(10, 12))
     lose_twice(site, anchor, run(5, 7))
     lose_twice(site, site.curb, run(13, 13))
-    _ = have_set(site, site.abe, site.curb, run(13, 13))
+    _ = site.stake(site.abe, 13, 13, kind_id: site.curb)
     expect rows(site.manager) == [
       "Curb 13, 3 times, March 1, 37.50",
       "Anchor 5–7, 2 times, March 1, 120.00",
@@ -214,7 +183,7 @@ test "a spot's day is the latest that was set, and not the last that was written
     site.preset(100, 101)
     late = site.accept(site.abe, 100, 101)
     wait(96h)
-    _ = have_set(site, site.rita, site.slope, run(100, 101))
+    _ = site.stake(site.rita, 100, 101)
     replaced = site.chief.send(Server.board.detail(late)).replaced
     site.chief.send(Server.crew.record(late, [], notes(1, march(2)), replaced))
     expect rows(site.manager) == ["Slope 100–101, 2 times, March 5, 80.00"]

@@ -39,6 +39,13 @@ pub fn Cast.new() -> Cast {
   }
 }
 
+// The same, on a road that starts at 0.
+pub fn fresh_job(last_point: Point = 999) -> Cast {
+  site = Cast()
+  site.set_road(0, last_point)
+  site
+}
+
 // Returns the ids of the two kinds of stake.
 pub fn set_up_job(manager: TestClient) -> (Text, Text) {
   road = Road { name: "Route 9 widening", run: run(100, 300) }
@@ -69,25 +76,49 @@ pub fn Cast.order(self, first: Point, last: Point) -> Order {
   Order { kind_id: @slope, run: run(first, last), needed_by: march(3) }
 }
 
-// Has a foreman ask for slope stakes, whatever they cost.
-pub fn Cast.ask(self, foreman: TestClient, first: Point, last: Point) -> Asked {
-  order = @order(first, last)
+// Has a foreman ask for stakes, whatever they cost. They're slope stakes unless `kind_id` is given.
+pub fn Cast.ask(
+  self,
+  foreman: TestClient,
+  first: Point,
+  last: Point,
+  kind_id: Str? = none,
+) -> Asked {
+  var order = @order(first, last)
+  if kind_id is some(id) { order.kind_id = id }
+  order.needed_by = max(order.needed_by, today())
   Asked { id: foreman.send(Server.requests.send(all_repeats(order.run), order)), order }
 }
 
-// Has a foreman ask for slope stakes and the chief accept. Returns the request's id.
-pub fn Cast.accept(self, foreman: TestClient, first: Point, last: Point) -> Text {
-  asked = @ask(foreman, first, last)
+// The same, and then the chief accepts. Returns the request's id.
+pub fn Cast.accept(
+  self,
+  foreman: TestClient,
+  first: Point,
+  last: Point,
+  kind_id: Str? = none,
+) -> Text {
+  asked = @ask(foreman, first, last, kind_id: kind_id)
   @chief.send(Server.crew.accept(Seen.of(asked)))
   asked.id
 }
 
-// The same, and then the crew sets them all from Rev A.
-pub fn Cast.stake(self, foreman: TestClient, first: Point, last: Point) -> Text {
-  id = @accept(foreman, first, last)
-  @chief.send(Server.crew.record(id, [], notes(1, time.date(Clock.now()))))
+// The same, and then the crew sets them today.
+pub fn Cast.stake(
+  self,
+  foreman: TestClient,
+  first: Point,
+  last: Point,
+  kind_id: Str? = none,
+  skipped: List<Point> = [],
+  revision: Int = 1,
+) -> Text {
+  id = @accept(foreman, first, last, kind_id: kind_id)
+  @chief.send(Server.crew.record(id, skipped, notes(revision, today())))
   id
 }
+
+fn today() -> time.Date { time.date(Clock.now()) }
 
 pub fn Cast.reprice_slope(self, price: Price) {
   edited = Edit.of(Kind { name: "Slope", price: 20 }, Kind { name: "Slope", price })
@@ -119,4 +150,16 @@ pub fn Cast.result_of(self, id: Str) -> Text {
 
 pub fn seen_bill(viewer: TestClient, id: Str) -> Seen<Bill> {
   Seen.of(viewer.send(Server.board.detail(id)).bill else panic("there's no charge"))
+}
+
+pub fn Cast.dispute(self, foreman: TestClient, id: Str) {
+  foreman.send(Server.disputes.dispute(seen_bill(foreman, id), "Not us"))
+}
+
+pub fn Cast.uphold(self, id: Str) {
+  @manager.send(Server.disputes.uphold(seen_bill(@manager, id), "It was"))
+}
+
+pub fn Cast.waive(self, id: Str) {
+  @manager.send(Server.disputes.waive(seen_bill(@manager, id), "Storm"))
 }

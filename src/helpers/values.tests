@@ -21,6 +21,10 @@ table letter(class: Class) -> Str {
 // A scene starts on March 1.
 pub fn march(day: Int) -> time.Date { time.Date.of(2027, 3, day) else panic("not in March") }
 
+pub fn noon(day: Int) -> Moment {
+  time.parse("{march(day)}T12:00:00Z") else panic("that's a time")
+}
+
 pub fn notes(revision: Int = 1, set_on: time.Date = march(1)) -> FieldNotes {
   FieldNotes { revision, set_on, note: "" }
 }
@@ -34,14 +38,14 @@ pub fn every_kind(first: Point, last: Point) -> Part {
   Part { run: run(first, last), kinds: :every_kind }
 }
 
-// What a form would show if each of these points were a repeat. By default, no price is higher.
-pub fn all_repeats(points: Run, price: Price = 10_000) -> Quote {
-  Quote {
-    strip: Strip { run: points, classes: List.filled(points.size(), Class.repeat) },
-    revision: 1,
-    price,
-  }
+// What a form would show if each of these points were in this class.
+pub fn all_in(class: Class, points: Run, price: Price) -> Quote {
+  strip = Strip { run: points, classes: List.filled(points.size(), class) }
+  Quote { strip, revision: 1, price }
 }
+
+// By default no price is higher, so a request that's sent with this is never refused for its cost.
+pub fn all_repeats(points: Run, price: Price = 10_000) -> Quote { all_in(:repeat, points, price) }
 
 // The refusal to strike out the only basis of entry `number`'s charge.
 pub fn rests(number: Int) -> Text {
