@@ -8,7 +8,6 @@ import { tmpdir } from "node:os";
 import { setTimeout as sleep } from "node:timers/promises";
 
 const password = "a-long-password";
-export const today = new Date().toISOString().slice(0, 10);
 const port = await freePort();
 const site = `http://127.0.0.1:${port}`;
 const folder = mkdtempSync(`${tmpdir()}/restaking-`);
@@ -29,10 +28,6 @@ export async function withServer(runJob) {
     await stopped;
     rmSync(folder, { recursive: true });
   }
-}
-
-export function allRepeats(run) {
-  return { strip: { run, classes: Array(run.last - run.first + 1).fill("repeat") }, revision: 1, price: 10_000 };
 }
 
 async function post(name, body, cookie = "") {
