@@ -74,8 +74,9 @@ export query statement(user: User, db: State, month: time.YearMonth?) -> Stateme
 
   viewer = access.permit(db, user, :see_job)
   all_lines = losses_for(db, viewer).map(loss => line_for(db, loss))
-  lines = all_lines.filter(line => month is none or line.set_on.year_month() == month)
-  (months, totals) = (months_of(all_lines), totals_for(db, viewer.firm_ids(db), lines))
+  months = months_of(all_lines)
+  lines = all_lines.into_filtered(line => month is none or line.set_on.year_month() == month)
+  totals = totals_for(db, viewer.firm_ids(db), lines)
   prove every total in totals {
     if db.is_valid() {
       adds_up(db, total, month) and months_add_up(db, total.firm_id, months)

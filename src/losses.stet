@@ -31,11 +31,7 @@ pub fn losses_for(db: State, viewer: Viewer) -> List<Loss> {
   // proofs/privacy.stet can follow a charge that's read in `map`, but not in `filter_map`.
   asked = viewer.requests(db)
   found = asked.map(((id, firm_id, request)) => loss_for(db, viewer, id, firm_id, request))
-  prove every i in 0..found.size {
-    every j in 0..i { found[i] is none or found[i]?.id != found[j]?.id }
-  }
-
-  found.filter_map(loss => loss)
+  without_gaps(found)
 }
 
 fn loss_for(db: State, viewer: Viewer, id: Str, firm_id: Str, request: Request) -> Loss? {
@@ -52,6 +48,26 @@ fn loss_for(db: State, viewer: Viewer, id: Str, firm_id: Str, request: Request) 
   }
 }
 
+// `filter_map` would copy every charge's points, and this moves them.
+fn without_gaps(take found: List<Loss?>) -> List<Loss> {
+  claim identical(result, (old found).filter_map(loss => loss))
+  claim if have_distinct_ids(old found) { result.all_distinct(loss => loss.id) }
+
+  var losses = List<Loss>()
+  for done, maybe in take found {
+    invariant identical(losses, (old found)[..done].filter_map(loss => loss))
+    invariant every loss in losses {
+      any i in 0..done { (old found)[i]?.id == loss.id }
+    }
+
+    invariant if have_distinct_ids(old found) { losses.all_distinct(loss => loss.id) }
+
+    if take maybe is some(loss) { losses.push(loss) }
+  }
+
+  losses
+}
+
 // ## What the claims mean
 
 pub spec fn Loss.is_as_saved(self, db: State) -> Bool {
@@ -59,4 +75,10 @@ pub spec fn Loss.is_as_saved(self, db: State) -> Bool {
     and db.saved_request(@id)?.order.kind_id == @kind_id
     and db.day_set(@id) == @set_on
     and identical(db.saved_charge(@id), some(@charge))
+}
+
+spec fn have_distinct_ids(found: [Loss?]) -> Bool {
+  every i in 0..found.size {
+    every j in 0..i { found[i] is none or found[i]?.id != found[j]?.id }
+  }
 }
