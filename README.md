@@ -1,26 +1,56 @@
 # Who Pays for Restaking
 
-A survey crew's request desk for a highway job. It sorts every stake that's asked for into first-time work, a design change, or a replacement that a subcontractor pays for.
+On a highway job, a survey crew sets the stakes that show where to build. Stakes get run over, and someone has to pay to set them again. This web app is the crew's request desk, and it works out who pays.
 
-- **Foremen** ask for a kind of stake along a run of points. As they type, they see a strip of new, redesigned and repeated points, with the reason for each and the cost. They can dispute a charge.
-- **The crew chief** accepts a request, which locks it, and then records the points that were really set and the revision that was used. If a lost stake has just been replaced for another request, they have to skip it or confirm that it was set again. A wrong entry in the field book is struck out, and never erased, and recording its request again starts from that entry and keeps the manager's ruling.
-- **The project manager** sets up the job and issues revisions. Each covers the whole job or just some stakes, and its form first shows what it would put out of date and free. They see the repeats totaled by subcontractor, for a month or the whole job. They uphold or waive charges, and can download them. Only they can change someone's name.
-- **Everyone** has a map of what's staked along the road, and under it the ten worst trouble spots, where stakes keep getting lost. A foreman's go by their own firm's charges alone.
+It compares each point that's asked for with the *field book*, which has an *entry* for each trip that the crew has made. A point is *new* if that kind of stake was never set there, *redesigned* if its drawings have been revised since, and otherwise a *repeat*. The firm that asks pays for the repeats, and for nothing else.
 
-[NOTES.md](NOTES.md) has the rules and any open questions.
+- **Foremen** ask for stakes, and see a strip of their points and the cost before they send the request. They can dispute a charge.
+- **The crew chief** accepts a request, and then records the points that were really set. To correct an entry, they strike it out and record the request again.
+- **The project manager** sets up the job, issues revisions, and upholds or waives charges. They see the totals by subcontractor, for a month or the whole job, and can download the charges.
+
+Everyone also has a map of what's staked, with a list of the trouble spots where stakes keep getting lost. [NOTES.md](NOTES.md) has the full rules.
+
+## Trying it
+You need Stet, and Node 22.15 or later. Start the server from this folder. It saves in data/, and this example assumes that there's nothing there yet.
+
+    ADMIN_EMAIL=pat@example.com ADMIN_PASSWORD=a-long-password stet run
+
+1. Open http://127.0.0.1:8080, and sign in with that address and password. You're the project manager.
+2. Go to **Job**. Enter the name `Route 9` and the points `0` and `999`, and press **Save the road**. Press **Issue a revision**, name it `Rev A`, and press **Issue it**. Add the kind `Slope` at `20` dollars, and the subcontractor `Ridge Grading`.
+3. Press **Invite people**, and then **Invite someone**. Invite `Cleo`, at `cleo@example.com`, as a crew chief. Then invite `Rita`, at `rita@example.com`, as a foreman for Ridge Grading. The server prints each invitation's link instead of mailing it.
+4. Open Cleo's link, set the password `a-long-password`, and sign in as her. Go to **Field book**, and press **Record other stakes**. Choose Slope from `100` to `104`, and press **Record**. Those five stakes now count as set.
+5. Open Rita's link, and sign in as her in the same way. Press **Ask for stakes**, and choose Slope from `100` to `107`. The form shows 3 new points and 5 repeats, and says "Your firm pays up to $100.00". Press **Send request**.
+6. Sign out from the menu under her name, and sign in as Cleo. Open **Slope 100–107**, press **Accept**, and then press **Record stakes**. Tap stake 104 to mark it as not set, and press **Record**. The request now says "Ridge Grading pays $80.00".
+7. Sign in as the manager again, and go to **Charges**. Ridge Grading has 4 repeats, and owes $80.00.
+
+## What's proved and what's tested
+The proofs cover the server and not the page. They take Stet's store and libraries on trust, and they don't show that a valid call is accepted or that it can't panic. The exact conditions are beside each claim in the code.
+
+These things are proved:
+- When a request is sent, each of its points gets exactly one class. It's a repeat just when the field book has that kind set there under that stake's current revision.
+- Only a firm's own foreman can change its request, and only until the crew accepts it. Only a crew chief writes in the field book, and only a manager rules on a charge.
+- A firm is charged for just the repeats on its final strip that the entry doesn't skip. It never pays for a point that it was quoted as free, or at another price.
+- A request is only saved if the page reports having shown its repeats, at that price or more. If a repeat is replaced while the request is open, it's only charged if the page reports that the chief confirmed it.
+- Issuing a revision alters no charge. It makes no point a repeat, and leaves the class of any stake that it doesn't cover, though that isn't proved for a request that an earlier release recorded.
+- An entry can only be struck out, and not while it's all that made a charged point a repeat. A request's history is only added to, and a waiver outlasts a correction.
+- Correcting only an entry's note changes no other request's strip or charge, if nothing else happens between the strike and the new recording.
+- The totals and the trouble spots that the server sends agree with the saved charges.
+- A foreman's queries can't read another firm's request or charge. Keeping foremen out of the field book, which shows every firm's trips, is only tested.
+
+The proofs are about what this release saves. When the server starts on an earlier release's data, it checks only that the requests, entries and charges agree, and stops if they don't.
+
+The rest is only tested. That includes everything that the page shows and sends, the map, the costs and reasons on the request screens, a revision's forecast, the limits on sizes and dates, and the handling of earlier releases' data. Tests also cover races, stale screens, lost replies and crashes, and check that no reply gives away another firm's requests or charges. Generated jobs are compared with a plain model after every move, and the main queries have to answer within a second with 3,000 requests. Chromium is the only browser that has been tried.
 
 ## Known limits
-[REVIEWS.md](REVIEWS.md) has an example of most of these, among all that reviews have found.
-
 **A firm can pay too much**
 - Two requests can both pay for one lost stake, with nothing to confirm. That happens if a waiting one is edited, even just its note, after the other is set. It also happens if the first was recorded before it was really set, the second was then sent, and the first is corrected for the same day.
 - An entry can name a revision that was issued after its day, and the form suggests the latest. A design change is then charged as a repeat.
-- A request's screen can show no charge while its reason is struck, and be charged once that's written again. An entry that's written late can likewise raise a charge at its next correction, up to the quote.
+- A request's screen can show no charge while the entry behind its repeats is struck out, and be charged once that's written again. An entry that's written late can likewise raise a charge at its next correction, up to the quote.
 - A half-made record isn't put back by itself on a later day. Every point shows as set until the chief presses "Continue here".
 - Undoing a waiver upholds the charge, so the firm can't dispute it even if it never had.
 
 **A charge can be lost**
-- A request that's recorded while its reason is struck is free, so corrections have to be recorded in the order that the refusal gives.
+- A request that's recorded while the entry behind its repeats is struck out is free, so corrections have to be recorded in the order that the refusal gives.
 - A chief can cancel even an upheld charge without the manager, by striking its entry and declining the request.
 - A request for new stakes stays free however long it's left open, even if they're set and lost meanwhile.
 - Correcting an older replacement asks the chief to skip or confirm any stake that has been replaced since. Skipping it drops a charge that was due.
@@ -29,95 +59,23 @@ A survey crew's request desk for a highway job. It sorts every stake that's aske
 - Foremen read the chief's reason for striking their request's entry, and the dialog doesn't say so. An entry with no request loses its note from every screen once it's struck.
 - On a revision's form, Enter on a mistyped kind issues the revision without that kind, and it can't be taken back.
 - The spreadsheet ignores the search, so it has every firm's charges.
+- An entry can't be struck out until each later charge that rests on it has been, even if the chief has since written the right one for the same early day.
 - A disabled manager's invitations still work until they're withdrawn.
 - With thousands of charges of one kind, striking an entry takes seconds, and may be refused as too much work.
 
 **After an upgrade**
 - Correcting a request that an earlier release recorded can turn no charge into one.
-- A request that was saved without a cutoff is never warned of a replacement, and can be charged on stakes that were set after it was sent.
+- A request that an earlier release saved without a cutoff, which says how far the field book had got, is never warned of a replacement, and can be charged on stakes that were set after it was sent.
 
-## Starting it
-It's written in Stet, and needs Node 22.15 or later to develop, and Chromium for some of its tests.
-
-    ADMIN_EMAIL=you@example.com ADMIN_PASSWORD=a-long-password stet run --watch
-
-Open http://127.0.0.1:8081 and sign in with those, as the project manager. Under Job, enter the road, a revision, the kinds of stake and the subcontractors. Then invite a crew chief and the foremen. `stet run` prints the mail that has each invitation's link. With no settings the server starts too, but has no accounts.
+## Working on it
+These two commands prove the claims and run all the tests, some of which need Chromium.
 
     stet prove --thorough
     stet test --thorough --scripts
 
-To read the code, begin with src/sorting.stet, which decides each point's class, and src/drawings.stet, which says which revisions have the same drawings for a stake. src/rules.stet has the rules that every change has to pass, and src/access.stet says who may see what. The page is in site/, and share/ is used by both.
+The server is in src/, the page is in site/, and both use share/. Begin with src/sorting.stet, which decides each point's class. [AGENTS.md](AGENTS.md) says where the rest is.
 
-## What's proved and what's tested
-The proofs take Stet's store and libraries on trust. They say nothing of a call that panics, and none shows that a valid call is accepted. The rules below are about the server, and not the page.
-
-Below, a request is *asked* when it's sent or last changed, and an entry *stands* until it's struck out. A correction counts as *written* when its request was first recorded for that same day. An entry is *earlier* than a request if it was written before the request was asked, or is dated on a day that had by then ended in every time zone. Any other entry is *later*, even if its stakes were really set first. So an entry whose day is corrected, or one with no request that's struck and entered again, can become later than a request from that day or the next, whose repeats then become free.
-
-### Proved
-**Strips and quotes** (src/sorting.stet, src/state.stet, src/requests.stet)
-- When a request is asked, each of its points gets exactly one class. It's a repeat just when the field book has the same kind set there under that stake's current revision, and new just when it has none of that kind there.
-- Its quote has the kind's price and the revision that was issued last. It's saved only if the page reports having shown each of its repeats, at that price or more. That check refuses nothing else.
-- On an open request's screen, a point is a repeat just when it was quoted as one, no revision has covered it since, and an earlier entry that stands still makes it one. Revisions that came after the request was first recorded don't count.
-- When the request is recorded, the point stays a repeat only if the crew also used the drawings that it was quoted under. A closed request shows its saved strip.
-
-**Revisions** (src/revision_rules.stet, src/drawings.stet, src/job.stet)
-- Two revisions count as the same drawings for a stake just when the latest that covers it, up to each of them, is the same one.
-- Issuing a revision saves it with the coverage that was sent, and changes nothing else, so it alters no charge and no quote. The check on its coverage refuses only what NOTES.md rules out.
-- A new revision turns no point into a repeat. A stake that it doesn't cover keeps its class on new and saved requests, and is charged for as it would have been, whether the crew names the new revision or an older one. This isn't proved for a request that an older release recorded, and it assumes that nothing saved names a revision that's still to come.
-- Each point that a recording charges for was set by an earlier entry, and no revision covered it between that entry's revision and the request's first recording.
-
-**Replacements and histories** (src/replacements.stet, src/crew.stet, src/board.stet)
-- An open request's repeat counts as replaced just when a later entry that stands has set it from the same drawings. It's never charged for unless the page reports that the chief confirmed that point. A foreman's screen is never sent the list of replaced repeats.
-- A request's screen is sent each line of its saved history once, in order, with its person's name as it is today.
-
-**Corrections** (src/correction_rules.stet, src/board.stet)
-- A correction with the struck entry's revision, day and skipped points is charged for the same points, at the same price and on the same day. That's proved only if nothing else at all happens on the job between the first recording and the second. Other entries that are written or struck meanwhile can raise the charge or remove it.
-- Striking out a request's entry, however old, and recording it again with the same revision, day and skipped points changes no other request, its strip or its charge. That's proved if nothing happens between the strike and the recording. That its reasons and warnings stay too, and that striking two entries and recording both keeps a charge, are only tested.
-- Starting the Record screen from the struck entry is only tested.
-
-**What no mutation can do,** including one that's added later (src/rules.stet)
-- Only a firm's own foreman sends, changes or withdraws its request, and only while it's waiting. Only a crew chief accepts, declines or stakes one. Only an accepted one is staked, and a withdrawn or declined one never changes.
-- Nobody alters an accepted request's order or price, deletes a request, or gives it to another firm.
-- A staked request has one entry that stands, for its kind and run, and that isn't dated before the request was asked, though time zones allow it to be a day early. Its firm is charged for every repeat on its strip that the entry doesn't skip, and for nothing else. No other request has a charge.
-- No charge is for a point that was quoted as free, or at any price but the quote's. Its points and price never change, and it goes just when its entry is struck out. Recording the request again makes a new charge, which can have other points.
-- Through a correction, a request keeps the revision that was current at its first recording, and its charge stays disputed, upheld or waived. But an upheld charge that gains a point becomes an ordinary one. If the manager's last ruling was a waiver, the new charge is always waived.
-- A request's history, with its disputes and rulings, is only added to. A change adds at most one line, at its end, which has the caller and the time of that change.
-- Only its own firm disputes a charge, only a manager decides on one, changes a name or sets up the job, and only a crew chief writes in the field book. Revisions never change, and firms and kinds aren't removed.
-- The first revision covers the whole job. A later one covers that or 1 to 20 parts, each on the road and with at least one of the job's kinds, or with every kind. No entry names a revision that's still to come.
-- An entry can only be struck out, and not while it's the only reason for a point that's charged. Only an entry that's earlier than the charged request, and was written before the charge's own, counts as a reason.
-
-**Totals** (src/charges.stet)
-- A statement lists once each charge of its month that the user may see, with the right firm, day, repeats, amount and what's owed. It lists no other.
-- A firm's repeats, and what it owes, has in dispute and has had waived, are each the sum over its own saved charges.
-- In each of those columns, the months that are offered add up to the whole job.
-
-**Trouble spots** (src/trouble.stet)
-- Each one that's sent is a longest run of one kind whose stakes are each in the same number of the saved charges that the user may see, and in at least two. It has that number, those charges' latest day, and what's owed for just its stakes, at each charge's own price.
-- Every such run is counted once. The first ten are sent, in the order that NOTES.md gives, with the number that are left. The last tie goes by the kinds' ids, and that the map has that order too is only tested.
-- The figures assume that each charge belongs to its request's firm and has no point twice, which the rules above keep true.
-
-**Privacy** (src/access.stet, src/privacy.stet)
-- A query can read a saved request or charge through just one function, which gives a foreman only their own firm's. The field book shows every firm's trips, and keeping foremen out of it is only tested.
-- Adding, altering or removing another firm's charge changes no reply or refusal that a foreman gets from the statement, the list of requests, a request's screen, the count of disputes, the trouble spots, or disputing a charge. That covers the charge alone, and not the request and the entry that come with it.
-
-### Checked when the server starts
-The proofs are about this release's changes. Rows that another release saved are checked for requests, entries and charges that disagree, and the server won't start if any do. The other rules aren't checked on those rows. A request that was saved without a cutoff (src/state.stet) is compared with the whole field book, including stakes that were set after it was sent, and its repeats never count as replaced. One that an older release recorded goes by the times in its history for its first recording's revision, and one whose charge that release struck out goes by its history and the struck entry for its standing. Both of those are only tested.
-
-### Only tested
-- That valid calls succeed, and that an entry has the day, the revision and the skipped points that the chief gave.
-- That a request is refused if it overlaps another of its firm's, and the other limits on dates, sizes and requests in a day.
-- The strips and costs in the list of requests, the cost, the reasons and the warning on a request's screen, and the road's map.
-- The figures on a revision's form, the words for what each revision covers, and what the Record screen suggests for a correction.
-- That the Record screen saves just the marks that any taps and drags made, and that one which was hidden or offline catches up with a strike, and is refused until then.
-- In Chromium, from 320 to 1,280 pixels wide, that each stake of a long request can be tapped, and that the map draws each stretch within two pixels of its points.
-- That each screen's query takes under a second with 100 revisions of 20 parts, 3,000 requests and 10,000 points (test/revised_job.sh), and that the Road screen's do together with 3,000 charges (test/charged_job.sh).
-- That no export at all lets a foreman tell whether another firm has a request or a charge, how large that is, whether it's for their own request's repeats, or whether it's disputed, upheld, waived or struck out. Stakes that are set for the first time from their drawings do show, without their firm. How long a reply takes isn't compared.
-- That each step adds the right line to a request's history. The rules about an entry's day and about a waiver rely on that.
-- That a confirmation lapses if its stake is replaced once more, and that a ruling from a stale screen is refused.
-- Which roles may read the field book and the lists of people and firms.
-- All that the page shows and sends, including its grand totals and the spreadsheet, and what happens with stale screens, races, lost replies, crashes and restarts.
-
-src/busy_jobs.tests plays generated jobs with several requests open at once, changes, new prices, revisions of the whole job or of parts, strikes, rulings, corrections, confirmations and two months. After each move, it compares what was refused, every request, the accepted ones' warnings, the map, the trouble spots, each revision's figures and every total with the plain model in src/ledger.tests. It also mends the note on each request's entry that can be struck, and compares every other request's screen before and after.
+`stet run --watch` rebuilds as you edit, and serves the page at http://127.0.0.1:8081. An invitation's link still says 8080, so change that to 8081 before you open it.
 
 ## The page's parts
 It uses Stet's look, data tables, dialogs, toasts, tabs, menus, tooltips, range slider and icons, and the combobox's MultiSelect for a part's kinds. It leaves out extra/zoomable, since the road's map should stretch only lengthwise and keep its labels' size, and the combobox where just one kind or firm is chosen, since a job has few enough for a plain select. The revisions are a list and not a data table, since each is a few lines of words in a fixed order.

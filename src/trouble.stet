@@ -189,7 +189,7 @@ fn spot_from(tallies: Map<Point, Tally>, first: Point, kind_id: Str, kind: Str) 
   Spot { kind_id, kind, run: Run { first, last }, times, last_on, owed }
 }
 
-// The map has its kinds in the order of their ids.
+// The last tie goes by the kinds' ids. The map has that order too, though no claim says so.
 fn worst_of(take spots: List<Spot>) -> TroubleSpots {
   claim are_worst_of(result, old spots)
 

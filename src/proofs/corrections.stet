@@ -1,5 +1,7 @@
 // Proves that a correction which is recorded as suggested gives the same charge again, and changes
-// no other request.
+// no other request. Each proof covers just the calls that it makes, with nothing else happening on
+// the job between them. An entry that's written or struck meanwhile can raise a charge or remove
+// it.
 import server/backend { Tx, User }
 import /share/orders { Explanation, Note }
 import /share/points { Point }
@@ -226,7 +228,8 @@ spec fn is_repeat(db: State, request: Request, under: Int, used: Int, point: Poi
 // ## Mending a note changes no other request
 
 // The chief strikes out a request's entry, however long after it was written, and records that
-// again with a new note. `other` is any other request, open or closed.
+// again with a new note. `other` is any other request, open or closed. This covers its row, its
+// charge and its strip, and not its reasons or its warnings.
 pub fn mending_spares_others(
   user: User,
   edit db: State,

@@ -1,5 +1,6 @@
 // Proves that another firm's charge makes no difference to what a foreman is sent, by any export
-// that reads charges for them. Add a proof here for each new one.
+// that reads charges for them. Add a proof here for each new one. This covers the charge alone, and
+// not the request and the entry that come with it, or how long a reply takes.
 import calls { Seen }
 import time
 import server/backend { Tx, User }

@@ -1,4 +1,5 @@
-// Proves what a revision may and may not do, in terms of what the saved revisions cover.
+// Proves what a revision may and may not do, in terms of what the saved revisions cover. That no
+// point becomes a repeat assumes that nothing saved names a revision that's still to come.
 import calls { Seen }
 import server/backend { Tx, User }
 import /share/classes { Class }

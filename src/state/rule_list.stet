@@ -1,5 +1,7 @@
 // The list of rules that the store runs after every change, and that are proved of every mutation.
-// rules.stet says what each of them tests.
+// rules.stet says what each of them tests. Rows that another release saved only have to pass the
+// invariants. The rules about an entry's day and about a waiver go by a request's history, so they
+// rely on each step's adding the right line to it, which no claim says.
 part of state
 
 pub State is saved_state.Stored {
