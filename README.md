@@ -28,7 +28,7 @@ The proofs cover the server and not the page. They take Stet's store and librari
 
 These things are proved:
 - When a request is sent, each of its points gets exactly one class. It's a repeat just when the field book has that kind set there under that stake's current revision.
-- Only a firm's own foreman can change its request, and only until the crew accepts it. Only a crew chief writes in the field book, and only a manager rules on a charge.
+- Only a firm's own foreman can change what a request asks for, and only until the crew accepts it. Only a crew chief writes in the field book, and only a manager rules on a charge.
 - A firm is charged for just the repeats on its final strip that the entry doesn't skip. It never pays for a point that it was quoted as free, or at another price.
 - A request is only saved if the page reports having shown its repeats, at that price or more. If a repeat is replaced while the request is open, it's only charged if the page reports that the chief confirmed it.
 - Issuing a revision alters no charge. It makes no point a repeat, and leaves the class of any stake that it doesn't cover, though that isn't proved for a request that an earlier release recorded.
